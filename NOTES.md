@@ -1,0 +1,21 @@
+# Notes
+
+## Open questions about the spec
+- **Is an assignment a copy?** SPEC.md allows copies "only at joins or before a remembered local is
+  overwritten". `x = y` and `x = 5` can't run without a `move`, so that one is taken to be the
+  program's own work.
+- **What is the stack machine?** SPEC.md leaves it to be invented. It has 64-bit integers, locals,
+  a memory of words, jumps and calls.
+
+## Rules that must always hold
+1. My function does the same after translation: the same result, memory writes, calls and traps,
+   in the same order.
+2. A value that I push from a local keeps its old contents, even if that local changes before the
+   pop.
+3. All paths into a join agree on where each value lives.
+4. Every output instruction maps back to the exact offset of the instruction that it came from.
+5. Pushes, pops and shuffles cost me no instructions. A value is copied only on the way to a join,
+   before a remembered local is overwritten, or because I assigned it.
+6. Bad bytecode is refused, with its function and offset. It never crashes my loader, or becomes
+   code that reaches outside its frame.
+7. Loading stays quick: time and output grow in proportion to the bytecode, whatever its shape.
