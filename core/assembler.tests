@@ -1,0 +1,50 @@
+test "the format, worked by hand" {
+  expect assemble("get 258; push -2; add; ret") == [3, 2, 1, 0, 254, 10, 34]
+  expect assemble("call 7") == [33, 7, 0, 0, 0]
+  expect assemble("") == []
+}
+
+// Bytecode that's been saved depends on these numbers.
+test "opcodes keep their numbers" {
+  names = "push8 push32 push64 get set drop dup swap over rot add sub mul div rem bit_and bit_or "
+    + "bit_xor shl shr eq ne lt le gt ge neg is_zero load store jump jump_if jump_unless call ret trap"
+
+  for opcode, name in names.words().list() { expect StackOp.all[opcode].name == name }
+}
+
+test "push takes the shortest form" {
+  expect assemble("push 127") == [0, 127]
+  expect assemble("push -128") == [0, 128]
+  expect assemble("push 128") == [1, 128, 0, 0, 0]
+  expect assemble("push -2147483648") == [1, 0, 0, 0, 128]
+  expect assemble("push 2147483648") == [2, 0, 0, 0, 128, 0, 0, 0, 0]
+}
+
+test "a label can come before or after its jump" {
+  source = """
+    jump end  # This is a comment; and so is this.
+    again:
+    jump_if again
+    end:; trap
+    """
+
+  expect assemble(source) == [30, 10, 0, 0, 0, 31, 5, 0, 0, 0, 35]
+}
+
+test "a mistake is reported with its line" {
+  statement = each(
+    "hop",
+    "get",
+    "get x",
+    "get 65536",
+    "get -1",
+    "push8 128",
+    "add 0",
+    "get 1 2",
+    "jump",
+    "jump nowhere",
+    "top:",
+  )
+
+  expect assemble("top:\n\ndup; {statement}") fails BadAssembly { line: 3, .. }
+}

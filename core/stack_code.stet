@@ -1,0 +1,84 @@
+// The stack machine's bytecode. An instruction is one byte of opcode and then its operand, if it
+// has one, in little-endian order. Every value is a signed 64-bit integer.
+
+// The parameters are the first locals, and the other locals start at 0.
+pub data StackFunction { parameter_count: u8, local_count: u16, code: List<u8> }
+
+// What follows an opcode, and how many bytes it takes.
+pub table Operand | size: Size {
+  nothing         | 0
+  int8            | 1
+  int32           | 4
+  int64           | 8
+  local           | 2
+  target          | 4  // This is an offset from the start of the function's code.
+  function        | 4  // This is a position in the module's list of functions.
+}
+
+// An opcode is its row's position, so a new row has to go at the end. In the stack pictures, the
+// top is on the right.
+pub table StackOp | operand: Operand | pops: u8 | pushes: u8 | falls_through: Bool = true {
+  push8           | :int8            | 0        | 1
+  push32          | :int32           | 0        | 1
+  push64          | :int64           | 0        | 1
+  get             | :local           | 0        | 1
+  set             | :local           | 1        | 0
+  drop            | :nothing         | 1        | 0
+  dup             | :nothing         | 1        | 2  // a -> a a
+  swap            | :nothing         | 2        | 2  // a b -> b a
+  over            | :nothing         | 2        | 3  // a b -> a b a
+  rot             | :nothing         | 3        | 3  // a b c -> b c a
+  add             | :nothing         | 2        | 1
+  sub             | :nothing         | 2        | 1  // a b -> a - b
+  mul             | :nothing         | 2        | 1
+  div             | :nothing         | 2        | 1
+  rem             | :nothing         | 2        | 1
+  bit_and         | :nothing         | 2        | 1
+  bit_or          | :nothing         | 2        | 1
+  bit_xor         | :nothing         | 2        | 1
+  shl             | :nothing         | 2        | 1
+  shr             | :nothing         | 2        | 1
+  eq              | :nothing         | 2        | 1
+  ne              | :nothing         | 2        | 1
+  lt              | :nothing         | 2        | 1
+  le              | :nothing         | 2        | 1
+  gt              | :nothing         | 2        | 1
+  ge              | :nothing         | 2        | 1
+  neg             | :nothing         | 1        | 1
+  is_zero         | :nothing         | 1        | 1
+  load            | :nothing         | 1        | 1  // address -> value
+  store           | :nothing         | 2        | 0  // address value ->
+  jump            | :target          | 0        | 0          | false
+  jump_if         | :target          | 1        | 0
+  jump_unless     | :target          | 1        | 0
+  call            | :function        | 0        | 1  // It also pops one value for each of the callee's parameters.
+  ret             | :nothing         | 1        | 0          | false
+  trap            | :nothing         | 0        | 0          | false
+}
+
+pub fn Operand.can_hold(self, number: Int) -> Bool {
+  match self {
+    :nothing => number == 0
+    :int8 => -128 <= number < 128
+    :int32 => -(1 << 31) <= number < 1 << 31
+    :int64 => true
+    :local => 0 <= number < 1 << 16
+    :target | :function => 0 <= number < 1 << 32
+  }
+}
+
+// Returns the shortest instruction that pushes this number.
+pub fn StackOp.for_constant(number: Int) -> StackOp {
+  claim result is :push8 | :push32 | :push64 and result.operand.can_hold(number)
+
+  if Operand.int8.can_hold(number) { return :push8 }
+  if Operand.int32.can_hold(number) { :push32 } else { :push64 }
+}
+
+// Adds an instruction to the end of a function's code.
+pub fn StackOp.append_to(self, edit code: List<u8>, operand: Int = 0) {
+  require @operand.can_hold(operand)
+
+  code.push(u8(Int(self)))
+  code.extend(u64.wrap(operand).le_bytes()[..@operand.size])
+}
