@@ -25,8 +25,14 @@ pub BadCode is Shown {
   fn text(self) -> Text { "function {@function}, offset {@offset}: {@problem.message}" }
 }
 
-// One instruction. The operand of a push is its constant's register, and a jump's is a step.
-pub data Step { op: StackOp, offset: u32, operand: u32 }
+// One instruction. The operand of a push is its constant's register, and a jump's is a step. The
+// second pass fills in how it's reached, and the depth of the stack before it.
+pub data Step { op: StackOp, entry: Entry = :unreached, offset: u32, operand: u32, depth: u32 = 0 }
+
+pub type Entry =
+  | unreached
+  | in_order  // Its only way in is from the step before, or from the caller.
+  | join      // A jump leads to it.
 
 // It holds one function at a time, and keeps its memory for the next.
 pub type Decoder {
