@@ -1,0 +1,112 @@
+// The register machine's bytecode. A call has a frame of registers, which are its locals, then its
+// constants, and then its temporaries.
+
+// An instruction writes the register a, or jumps to the address a, and reads the registers b and
+// c. It reads before it writes, and a field that it doesn't use is 0.
+pub data Instruction { op: RegisterOp, a: u32, b: u32, c: u32 }
+
+// Which of an instruction's fields it uses, and what for.
+pub type Shape =
+  | unary   // a = op b
+  | binary  // a = b op c
+  | store   // memory[b] = c
+  | jump    // Go to a.
+  | branch  // Go to a, depending on b.
+  | call    // a = what function number b returns. `arguments_of` finds its arguments from c.
+  | ret     // Return b.
+  | trap
+
+// Apart from move, each does what the stack instruction of the same name does.
+pub table RegisterOp | shape: Shape {
+  move               | :unary
+  add                | :binary
+  sub                | :binary
+  mul                | :binary
+  div                | :binary
+  rem                | :binary
+  bit_and            | :binary
+  bit_or             | :binary
+  bit_xor            | :binary
+  shl                | :binary
+  shr                | :binary
+  eq                 | :binary
+  ne                 | :binary
+  lt                 | :binary
+  le                 | :binary
+  gt                 | :binary
+  ge                 | :binary
+  neg                | :unary
+  is_zero            | :unary
+  load               | :unary
+  store              | :store
+  jump               | :jump
+  jump_if            | :branch
+  jump_unless        | :branch
+  call               | :call
+  ret                | :ret
+  trap               | :trap
+}
+
+pub data RegisterFunction {
+  parameter_count: u8,
+  local_count: u16,
+
+  // These are the contents of the registers after the locals, which no instruction writes.
+  constants: List<Int>,
+
+  // This counts the temporaries too. Each is written before it's read, so they needn't be cleared.
+  register_count: u32,
+
+  // An address is a position in this list, and a call starts at 0.
+  instructions: List<Instruction>,
+
+  // For each address, the offset of the stack instruction that it came from.
+  offsets: List<u32>,
+
+  // For each call, the number of its arguments and then their registers.
+  arguments: List<u32>,
+}
+
+pub fn RegisterFunction.first_temporary(self) -> Int { @local_count + @constants.size }
+
+// Returns the registers that one of this function's calls passes, first parameter first.
+pub fn RegisterFunction.arguments_of(self, call: Instruction) -> [u32] {
+  require call.op is :call
+
+  @arguments[Int(call.c) + 1..][..@arguments[call.c]]
+}
+
+// Returns a line for each instruction, with its address and its original offset.
+pub fn RegisterFunction.listing(self) -> Text {
+  var lines = ""
+  for address, instruction in @instructions {
+    text = @describe(instruction)
+    lines.add("{"{address}".pad_start(4)}  {text.pad_end(24)}  @{@offsets[address]}\n")
+  }
+
+  lines
+}
+
+// Locals are shown as l0, l1 and so on, temporaries as t0, t1, and constants as #5.
+pub fn RegisterFunction.describe(self, instruction: Instruction) -> Text {
+  Instruction { op, a, b, c } = instruction
+  match op.shape {
+    :unary => "{@name_of(a)} = {op.name} {@name_of(b)}"
+    :binary => "{@name_of(a)} = {op.name} {@name_of(b)} {@name_of(c)}"
+    :store => "store {@name_of(b)} {@name_of(c)}"
+    :jump => "jump -> {a}"
+    :branch => "{op.name} {@name_of(b)} -> {a}"
+    :call => {
+      passed = @arguments_of(instruction).map(register => @name_of(register))
+      "{@name_of(a)} = call {b}({passed.join(" ")})"
+    }
+    :ret => "ret {@name_of(b)}"
+    :trap => "trap"
+  }
+}
+
+fn RegisterFunction.name_of(self, register: u32) -> Text {
+  if register < @local_count { return "l{register}" }
+  if register >= @first_temporary() { return "t{register - @first_temporary()}" }
+  "#{@constants[register - @local_count]}"
+}
