@@ -75,6 +75,47 @@ pub inline fn PretendStack.vacate(edit self, local: u32) -> Move? {
   @relocate(local, @free_temporary(cell.lowest_slot))
 }
 
+// Puts every value in its home, as a join expects, and passes each copy to emit. The copies are
+// ordered so that none overwrites a value that's still needed. There are at most two for a slot.
+pub fn PretendStack.settle(edit self, emit: fn(Move)) {
+  for index in 0..@loose.size { @bring_home(index, emit) }
+
+  // What's left is waiting in a cycle, or for a register that's being kept.
+  for index in 0..@loose.size {
+    if not @is_home(index) {
+      emit(@relocate(@home(@settled + u32(index)), @free_spare()))
+      @bring_home(index, emit)
+    }
+  }
+
+  @reset(@depth())
+}
+
+// Settles the stack before a branch that still has to read two registers, which it has popped.
+// Returns where their values are afterward.
+pub fn PretendStack.settle_keeping(edit self, b: u32, c: u32, emit: fn(Move)) -> (u32, u32) {
+  (b_cell, c_cell) = (@hold(b), @hold(c))
+  @settle(emit)
+  (@release(b_cell), @release(c_cell))
+}
+
+// Moves a loose slot's value to its home, if that's free. This may free another slot's home, and
+// then that slot is next.
+fn PretendStack.bring_home(edit self, first: Int, emit: fn(Move)) {
+  lowest_home = @home(@settled)
+  var index = first
+  while 0 <= index < @loose.size and @is_free(lowest_home + u32(index)) {
+    move = Move { to: lowest_home + u32(index), from: @release(@loose[index]) }
+    @loose[index] = @hold(move.to)
+    emit(move)
+    index = Int(move.from) - lowest_home
+  }
+}
+
+fn PretendStack.is_home(self, index: Size) -> Bool {
+  @cells[@loose[index]].register == @home(@settled + u32(index))
+}
+
 // Gives the slots that use one register a free one instead, by exchanging their cells.
 fn PretendStack.relocate(edit self, from: u32, to: u32) -> Move {
   @cell_of.swap(from, to)

@@ -62,3 +62,38 @@ test "every pop finds the value that was pushed" (actions: List<Action>) {
 
   for value in reverse model { expect registers[stack.pop()] == value }
 }
+
+fn moves_to_settle(sources: [u32]) -> List<(u32, u32)> {
+  var stack = started(u32(sources.size)), moves = List<(u32, u32)>()
+  for source in sources { stack.push(source) }
+  stack.settle(move => moves.push((move.to, move.from)))
+  moves
+}
+
+test "settling copies only the values that aren't home, and breaks a cycle with a spare" {
+  expect moves_to_settle([3, 4]) == []
+  expect moves_to_settle([3, 3, 0]) == [(4, 3), (5, 0)]
+  expect moves_to_settle([0, 3, 4]) == [(5, 4), (4, 3), (3, 0)]
+  expect moves_to_settle([4, 3]) == [(5, 3), (3, 4), (4, 5)]
+  expect moves_to_settle([4, 3, 6, 5]) == [(7, 3), (3, 4), (4, 7), (7, 5), (5, 6), (6, 7)]
+}
+
+// Each of three slots and two kept operands is in a local or in any of four homes. Every register
+// starts out holding its own number.
+test "every small arrangement settles, and a branch's operands survive" {
+  for arrangement in 0..5.pow(5) {
+    sources = List.filled_by(5, place => u32(2 + arrangement / 5.pow(place) % 5))
+    var stack = started(4), registers = List.filled_by(12, register => u32(register)), copies = 0
+    for source in sources[..3] { stack.push(source) }
+    (b, c) = stack.settle_keeping(sources[3], sources[4], move => {
+      expect move.to >= local_count
+      registers[move.to] = registers[move.from]
+      copies += 1
+    })
+
+    expect registers[3..6] == sources[..3] and copies <= 6
+    expect registers[b] == sources[3] and registers[c] == sources[4]
+    expect [stack.pop(), stack.pop(), stack.pop()] == [5, 4, 3]
+    expect stack.cells.all(cell => cell.uses == 0)
+  }
+}
