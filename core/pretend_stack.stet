@@ -60,6 +60,8 @@ pub inline fn PretendStack.pop(edit self) -> u32 {
   @home(@settled)
 }
 
+pub fn PretendStack.is_on_top(self, local: u32) -> Bool { @loose.last() == @cell_of[local] }
+
 // Pushes a temporary that no slot is using, for an instruction to write, and returns it.
 pub inline fn PretendStack.push_temporary(edit self) -> u32 {
   register = @free_temporary(@depth())

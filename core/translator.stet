@@ -1,0 +1,190 @@
+// The last pass, which follows a function's steps with a pretend stack and emits instructions.
+import ./decoder { BadCode, Decoder, Step }
+import ./flow
+import ./pretend_stack { Move, PretendStack }
+import ./register_code { Instruction, RegisterFunction, RegisterOp }
+import ./stack_code { StackFunction }
+
+// It keeps its memory from one function to the next.
+pub type Translator {
+  stack: PretendStack = PretendStack(),
+  output: Output = Output {},
+
+  // The address of each step that a jump leads to.
+  addresses: List<u32> = [],
+
+  // The addresses of the jumps, whose targets are steps until the function is finished.
+  jumps: List<u32> = [],
+}
+
+type Output {
+  instructions: List<Instruction> = [],
+  offsets: List<u32> = [],
+  arguments: List<u32> = [],
+}
+
+pub fn translate(functions: [StackFunction]) -> List<RegisterFunction> fails BadCode {
+  var decoder = Decoder(), translator = Translator {}, translated = List<RegisterFunction>()
+  for index, function in functions {
+    decoder.decode(functions, index)
+    deepest = flow.trace_paths(edit decoder.steps, functions, index)
+    translator.stack.start(u32(function.local_count + decoder.constants.size), u32(deepest))
+    translator.follow(decoder.steps, functions)
+    translated.push(RegisterFunction {
+      parameter_count: function.parameter_count,
+      local_count: function.local_count,
+      constants: decoder.constants,
+      register_count: translator.stack.register_count,
+      instructions: translator.output.instructions,
+      offsets: translator.output.offsets,
+      arguments: translator.output.arguments,
+    })
+  }
+
+  translated
+}
+
+fn Translator.follow(edit self, steps: [Step], functions: [StackFunction]) {
+  @output.clear()
+  @jumps.clear()
+  @addresses.grow_to(steps.size, 0)
+  for index, step in steps {
+    match step.entry {
+      :unreached => continue
+      :in_order => {}
+      :join => @enter_join(steps, index)
+    }
+
+    @translate_step(step, functions)
+  }
+
+  for address in @jumps {
+    edit jump = @output.instructions[address]
+    jump.a = @addresses[jump.a]
+  }
+}
+
+// Every path arrives with the stack settled. The copies for the path that falls in belong to the
+// step before, since the other paths don't run them.
+fn Translator.enter_join(edit self, steps: [Step], index: Size) {
+  if steps.get(index - 1) is some(before)
+      and before.entry is not :unreached
+      and before.op.falls_through {
+    @stack.settle(move => @output.add_move(move, before.offset))
+  }
+
+  @stack.reset(steps[index].depth)
+  @addresses[index] = @output.next_address()
+}
+
+inline fn Translator.translate_step(edit self, step: Step, functions: [StackFunction]) {
+  match step.op {
+    :push8 | :push32 | :push64 | :get => @stack.push(step.operand)
+    :set => @assign(step)
+    :drop => _ = @stack.pop()
+    :dup => @shuffle(1, [0, 0])
+    :swap => @shuffle(2, [1, 0])
+    :over => @shuffle(2, [0, 1, 0])
+    :rot => @shuffle(3, [1, 2, 0])
+    :add => @binary(:add, step)
+    :sub => @binary(:sub, step)
+    :mul => @binary(:mul, step)
+    :div => @binary(:div, step)
+    :rem => @binary(:rem, step)
+    :bit_and => @binary(:bit_and, step)
+    :bit_or => @binary(:bit_or, step)
+    :bit_xor => @binary(:bit_xor, step)
+    :shl => @binary(:shl, step)
+    :shr => @binary(:shr, step)
+    :eq => @binary(:eq, step)
+    :ne => @binary(:ne, step)
+    :lt => @binary(:lt, step)
+    :le => @binary(:le, step)
+    :gt => @binary(:gt, step)
+    :ge => @binary(:ge, step)
+    :neg => @unary(:neg, step)
+    :is_zero => @unary(:is_zero, step)
+    :load => @unary(:load, step)
+    :store => {
+      c = @stack.pop()
+      @output.add(Instruction { op: :store, a: 0, b: @stack.pop(), c }, step.offset)
+    }
+    :jump => {
+      @stack.settle(move => @output.add_move(move, step.offset))
+      @add_jump(:jump, 0, 0, step)
+    }
+    :jump_if => @branch(:jump_if, step)
+    :jump_unless => @branch(:jump_unless, step)
+    :call => @call(step, functions[step.operand].parameter_count)
+    :ret => @output.add(Instruction { op: :ret, a: 0, b: @stack.pop(), c: 0 }, step.offset)
+    :trap => @output.add(Instruction { op: :trap, a: 0, b: 0, c: 0 }, step.offset)
+  }
+}
+
+// Pops some values, and pushes them in another order. The lowest of them is number 0.
+inline fn Translator.shuffle(edit self, count: Size, order: [Int]) {
+  var registers = [u32(0); 3]
+  for index in reverse 0..count { registers[index] = @stack.pop() }
+  for index in order { @stack.push(registers[index]) }
+}
+
+fn Translator.assign(edit self, step: Step) {
+  local = step.operand
+  if @stack.is_on_top(local) {
+    _ = @stack.pop()
+    return
+  }
+
+  // The value stays on the stack until the local is saved, so that the copy can't land on it.
+  if @stack.vacate(local) is some(move) { @output.add_move(move, step.offset) }
+  @output.add_move(Move { to: local, from: @stack.pop() }, step.offset)
+}
+
+fn Translator.unary(edit self, op: RegisterOp, step: Step) {
+  b = @stack.pop()
+  @output.add(Instruction { op, a: @stack.push_temporary(), b, c: 0 }, step.offset)
+}
+
+fn Translator.binary(edit self, op: RegisterOp, step: Step) {
+  c = @stack.pop()
+  b = @stack.pop()
+  @output.add(Instruction { op, a: @stack.push_temporary(), b, c }, step.offset)
+}
+
+// A call lists its arguments' registers, so that they needn't be copied into a row.
+fn Translator.call(edit self, step: Step, count: u8) {
+  start = @output.arguments.size
+  @output.arguments.push(count)
+  @output.arguments.grow_by(count, 0)
+  for edit register in reverse @output.arguments[start + 1..] { register = @stack.pop() }
+  a = @stack.push_temporary()
+  @output.add(Instruction { op: :call, a, b: step.operand, c: u32(start) }, step.offset)
+}
+
+fn Translator.branch(edit self, op: RegisterOp, step: Step) {
+  condition = @stack.pop()
+  (b, _) = @stack.settle_keeping(condition, condition, move => @output.add_move(move, step.offset))
+  @add_jump(op, b, 0, step)
+}
+
+fn Translator.add_jump(edit self, op: RegisterOp, b: u32, c: u32, step: Step) {
+  @jumps.push(@output.next_address())
+  @output.add(Instruction { op, a: step.operand, b, c }, step.offset)
+}
+
+fn Output.clear(edit self) {
+  @instructions.clear()
+  @offsets.clear()
+  @arguments.clear()
+}
+
+fn Output.next_address(self) -> u32 { u32(@instructions.size) }
+
+inline fn Output.add(edit self, instruction: Instruction, offset: u32) {
+  @instructions.push(instruction)
+  @offsets.push(offset)
+}
+
+fn Output.add_move(edit self, move: Move, offset: u32) {
+  @add(Instruction { op: :move, a: move.to, b: move.from, c: 0 }, offset)
+}

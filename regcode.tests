@@ -1,0 +1,80 @@
+// The function has three locals, of which two are parameters, and it can call itself.
+fn function_of(source: Str) -> StackFunction {
+  StackFunction { parameter_count: 2, local_count: 3, code: assemble(source) }
+}
+
+// Returns each instruction with its original offset.
+fn translated(source: Str) -> List<Text> {
+  function = translate([function_of(source)])[0]
+  List.filled_by(function.instructions.size, address => {
+    "{function.describe(function.instructions[address])} @{function.offsets[address]}"
+  })
+}
+
+test "pushes become operands" {
+  expect translated("get 0; push 2; mul; get 1; neg; sub; ret")
+    == ["t0 = mul l0 #2 @5", "t1 = neg l1 @9", "t0 = sub t0 t1 @10", "ret t0 @11"]
+}
+
+test "shuffles make no instructions" {
+  expect translated("get 0; get 1; get 2; rot; swap; over; dup; drop; store; store; trap")
+    == ["store l2 l0 @14", "store l1 l0 @15", "trap @16"]
+}
+
+test "a result doesn't overwrite a value that a shuffle left in its home" {
+  expect translated("get 0; get 1; neg; swap; neg; sub; ret")
+    == ["t1 = neg l1 @6", "t2 = neg l0 @8", "t0 = sub t1 t2 @9", "ret t0 @10"]
+}
+
+test "a call reads its arguments where they are" {
+  expect translated("push 4; get 0; call 0; get 2; call 0; ret")
+    == ["t0 = call 0(#4 l0) @5", "t0 = call 0(t0 l2) @13", "ret t0 @18"]
+}
+
+test "a value pushed from a local is saved before the local is overwritten" {
+  expect translated("get 0; dup; push 9; set 0; add; ret")
+    == ["t0 = move l0 @6", "l0 = move #9 @6", "t0 = add t0 t0 @9", "ret t0 @10"]
+}
+
+test "a local that nothing remembers isn't saved" {
+  expect translated("get 1; get 0; drop; push 9; set 0; ret") == ["l0 = move #9 @9", "ret l1 @12"]
+}
+
+test "assigning a local to itself makes no instruction" {
+  expect translated("get 0; get 0; set 0; ret") == ["ret l0 @9"]
+}
+
+test "both arms of a choice leave their value in the same register" {
+  expect translated("get 0; jump_if other; get 1; jump end; other:; push 7; end:; ret") == [
+    "jump_if l0 -> 3 @3",
+    "t0 = move l1 @11",
+    "jump -> 4 @11",
+    "t0 = move #7 @16",
+    "ret t0 @18",
+  ]
+}
+
+test "a local that's remembered across a loop is saved once, before it" {
+  expect translated("get 0; top:; get 1; set 0; get 2; jump_if top; ret")
+    == ["t0 = move l0 @0", "l0 = move l1 @6", "jump_if l2 -> 1 @12", "ret t0 @17"]
+}
+
+test "a condition survives the copies before its branch" {
+  expect translated("get 0; neg; top:; get 1; swap; jump_if top; ret")
+    == ["t0 = neg l0 @3", "t2 = move t0 @8", "t0 = move l1 @8", "jump_if t2 -> 1 @8", "ret t0 @13"]
+}
+
+test "code that no path reaches is left out" {
+  expect translated("get 0; ret; add; ret") == ["ret l0 @3"]
+}
+
+test "a refusal names the function and the offset" {
+  _ = translate([function_of("trap"), function_of("get 0; add")]) catch e {
+    expect "{e}" == "function 1, offset 3: the stack has too few values for this instruction"
+    return
+  }
+
+  expect false
+}
+
+expect translate([]).is_empty()
