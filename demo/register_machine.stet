@@ -1,0 +1,89 @@
+// An interpreter of the register code, which you can copy as a start for your own.
+import regcode { Instruction, RegisterFunction }
+import ./runtime { Place, Trap, checked_address, divide, max_call_depth, remainder }
+
+// Before each instruction, watch gets its function, its address and the frame's registers.
+pub fn run(
+  functions: [RegisterFunction],
+  function: Int,
+  arguments: [Int],
+  edit memory: [Int],
+  watch: fn(Int, Int, [Int]) fails Trap,
+) -> Int fails Trap {
+  require arguments.size == functions[function].parameter_count
+
+  var frames = copy arguments
+  call(functions, function, edit frames, 0, edit memory, 0, watch)
+}
+
+// The new frame starts at base, where the caller has put the arguments.
+fn call(
+  functions: [RegisterFunction],
+  function: Int,
+  edit frames: List<Int>,
+  base: Int,
+  edit memory: [Int],
+  depth: Int,
+  watch: fn(Int, Int, [Int]) fails Trap,
+) -> Int fails Trap {
+  code = functions[function]
+  end = base + code.register_count
+  frames.grow_to(end, 0)
+  frames[base + code.parameter_count..base + code.local_count].fill(0)
+  frames[base + code.local_count..base + code.first_temporary()].copy_from(code.constants)
+
+  var next = 0
+  loop {
+    address = next
+    edit r = frames[base..end]
+    watch(function, address, r)
+    next += 1
+    Instruction { op, a, b, c } = code.instructions[address]
+    match op {
+      :move => r[a] = r[b]
+      :add => r[a] = r[b] +% r[c]
+      :sub => r[a] = r[b] -% r[c]
+      :mul => r[a] = r[b] *% r[c]
+      :div => r[a] = divide(r[b], r[c], place_of(code, function, address))
+      :rem => r[a] = remainder(r[b], r[c], place_of(code, function, address))
+      :bit_and => r[a] = r[b] & r[c]
+      :bit_or => r[a] = r[b] | r[c]
+      :bit_xor => r[a] = r[b] ^ r[c]
+      :shl => r[a] = r[b] <<% (r[c] & 63)
+      :shr => r[a] = r[b] >> (r[c] & 63)
+      :eq => r[a] = Int(r[b] == r[c])
+      :ne => r[a] = Int(r[b] != r[c])
+      :lt => r[a] = Int(r[b] < r[c])
+      :le => r[a] = Int(r[b] <= r[c])
+      :gt => r[a] = Int(r[b] > r[c])
+      :ge => r[a] = Int(r[b] >= r[c])
+      :neg => r[a] = 0 -% r[b]
+      :is_zero => r[a] = Int(r[b] == 0)
+      :load => r[a] = memory[checked_address(r[b], memory, place_of(code, function, address))]
+      :store => memory[checked_address(r[b], memory, place_of(code, function, address))] = r[c]
+      :jump => next = a
+      :jump_if => if r[b] != 0 { next = a }
+      :jump_unless => if r[b] == 0 { next = a }
+      :call => {
+        if depth == max_call_depth {
+          fail Trap { place: place_of(code, function, address), reason: :too_deep }
+        }
+
+        passed = code.arguments_of(code.instructions[address])
+        frames.grow_to(end + passed.size, 0)
+        for index, register in passed { frames[end + index] = frames[base + register] }
+
+        // allow(may-not-terminate): The depth is limited, and watch can stop a loop.
+        value = call(functions, b, edit frames, end, edit memory, depth + 1, watch)
+        frames[base + a] = value
+      }
+      :ret => return r[b]
+      :trap => fail Trap { place: place_of(code, function, address), reason: :asked }
+    }
+  }
+}
+
+// A trap is reported where it would have happened in the stack code.
+fn place_of(code: RegisterFunction, function: Int, address: Int) -> Place {
+  Place { function, offset: code.offsets[address] }
+}
