@@ -44,6 +44,27 @@ test "assigning a local to itself makes no instruction" {
   expect translated("get 0; get 0; set 0; ret") == ["ret l0 @9"]
 }
 
+test "a result goes straight to the local that it's assigned to" {
+  expect translated("get 0; get 0; add; set 0; trap") == ["l0 = add l0 l0 @6", "trap @10"]
+  expect translated("get 0; neg; dup; set 1; ret") == ["l1 = neg l0 @3", "ret l1 @8"]
+  expect translated("get 0; get 1; call 0; set 1; trap") == ["l1 = call 0(l0 l1) @6", "trap @14"]
+}
+
+test "a remembered local is saved before a result overwrites it, as in x++" {
+  expect translated("get 0; dup; push 1; add; set 0; ret")
+    == ["t0 = move l0 @7", "l0 = add t0 #1 @6", "ret t0 @10"]
+}
+
+test "saving a local doesn't overwrite an operand" {
+  expect translated("get 1; neg; get 0; swap; neg; set 0; ret")
+    == ["t0 = neg l1 @3", "t2 = move l0 @9", "l0 = neg t0 @8", "ret t2 @12"]
+}
+
+test "an assignment that another path shares stays a move" {
+  expect translated("get 0; neg; top:; set 1; get 2; jump top")
+    == ["t0 = neg l0 @3", "l1 = move t0 @4", "t0 = move l2 @10", "jump -> 1 @10"]
+}
+
 test "both arms of a choice leave their value in the same register" {
   expect translated("get 0; jump_if other; get 1; jump end; other:; push 7; end:; ret") == [
     "jump_if l0 -> 3 @3",

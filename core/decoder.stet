@@ -34,6 +34,9 @@ pub type Entry =
   | in_order  // Its only way in is from the step before, or from the caller.
   | join      // A jump leads to it.
 
+// Whether it's this instruction, and can be combined with the step before, as no jump leads to it.
+pub fn Step.is_plain(self, op: StackOp) -> Bool { @op == op and @entry is :in_order }
+
 // It holds one function at a time, and keeps its memory for the next.
 pub type Decoder {
   pub steps: List<Step> = [],

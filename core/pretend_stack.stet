@@ -69,11 +69,11 @@ pub inline fn PretendStack.push_temporary(edit self) -> u32 {
   register
 }
 
-// Call this before a local is overwritten. If any slots remember it, they're all moved to one
-// temporary, by the copy that's returned.
-pub inline fn PretendStack.vacate(edit self, local: u32) -> Move? {
+// Call this before a local is overwritten, by an instruction that first pops its operands. If any
+// slot below those remembers the local, the copy that's returned saves it for all that do.
+pub inline fn PretendStack.vacate(edit self, local: u32, operand_count: Size) -> Move? {
   cell = @cells[@cell_of[local]]
-  if cell.uses == 0 { return none }
+  if cell.uses == 0 or cell.lowest_slot + operand_count >= @depth() { return none }
   @relocate(local, @free_temporary(cell.lowest_slot))
 }
 

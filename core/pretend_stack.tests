@@ -10,10 +10,10 @@ fn started(deepest: u32) -> PretendStack {
 test "one copy saves a local for every slot that remembers it" {
   var stack = started(4)
   for register in [1, 0, 2, 0] { stack.push(u32(register)) }
-  expect stack.vacate(0) == Move { to: 4, from: 0 }
-  expect stack.vacate(0) is none
+  expect stack.vacate(0, 0) == Move { to: 4, from: 0 }
+  expect stack.vacate(0, 0) is none
   expect [stack.pop(), stack.pop(), stack.pop(), stack.pop()] == [4, 2, 4, 1]
-  expect stack.vacate(1) is none
+  expect stack.vacate(1, 0) is none
 }
 
 test "a spare is used only while the home is occupied, and is then used again" {
@@ -40,7 +40,7 @@ test "every pop finds the value that was pushed" (actions: List<Action>) {
         model.push(registers[local])
       }
       :overwrite(local) => {
-        if stack.vacate(local) is some(move) { registers[move.to] = registers[move.from] }
+        if stack.vacate(local, 0) is some(move) { registers[move.to] = registers[move.from] }
         registers[local] = new_value
       }
       :compute => {

@@ -55,7 +55,7 @@ fn Translator.follow(edit self, steps: [Step], functions: [StackFunction]) {
       :join => @enter_join(steps, index)
     }
 
-    @translate_step(step, functions)
+    @translate_step(step, steps[index + 1..], functions)
   }
 
   for address in @jumps {
@@ -77,7 +77,12 @@ fn Translator.enter_join(edit self, steps: [Step], index: Size) {
   @addresses[index] = @output.next_address()
 }
 
-inline fn Translator.translate_step(edit self, step: Step, functions: [StackFunction]) {
+inline fn Translator.translate_step(
+  edit self,
+  step: Step,
+  rest: [Step],
+  functions: [StackFunction],
+) {
   match step.op {
     :push8 | :push32 | :push64 | :get => @stack.push(step.operand)
     :set => @assign(step)
@@ -86,25 +91,25 @@ inline fn Translator.translate_step(edit self, step: Step, functions: [StackFunc
     :swap => @shuffle(2, [1, 0])
     :over => @shuffle(2, [0, 1, 0])
     :rot => @shuffle(3, [1, 2, 0])
-    :add => @binary(:add, step)
-    :sub => @binary(:sub, step)
-    :mul => @binary(:mul, step)
-    :div => @binary(:div, step)
-    :rem => @binary(:rem, step)
-    :bit_and => @binary(:bit_and, step)
-    :bit_or => @binary(:bit_or, step)
-    :bit_xor => @binary(:bit_xor, step)
-    :shl => @binary(:shl, step)
-    :shr => @binary(:shr, step)
-    :eq => @binary(:eq, step)
-    :ne => @binary(:ne, step)
-    :lt => @binary(:lt, step)
-    :le => @binary(:le, step)
-    :gt => @binary(:gt, step)
-    :ge => @binary(:ge, step)
-    :neg => @unary(:neg, step)
-    :is_zero => @unary(:is_zero, step)
-    :load => @unary(:load, step)
+    :add => @binary(:add, step, rest)
+    :sub => @binary(:sub, step, rest)
+    :mul => @binary(:mul, step, rest)
+    :div => @binary(:div, step, rest)
+    :rem => @binary(:rem, step, rest)
+    :bit_and => @binary(:bit_and, step, rest)
+    :bit_or => @binary(:bit_or, step, rest)
+    :bit_xor => @binary(:bit_xor, step, rest)
+    :shl => @binary(:shl, step, rest)
+    :shr => @binary(:shr, step, rest)
+    :eq => @binary(:eq, step, rest)
+    :ne => @binary(:ne, step, rest)
+    :lt => @binary(:lt, step, rest)
+    :le => @binary(:le, step, rest)
+    :gt => @binary(:gt, step, rest)
+    :ge => @binary(:ge, step, rest)
+    :neg => @unary(:neg, step, rest)
+    :is_zero => @unary(:is_zero, step, rest)
+    :load => @unary(:load, step, rest)
     :store => {
       c = @stack.pop()
       @output.add(Instruction { op: :store, a: 0, b: @stack.pop(), c }, step.offset)
@@ -115,7 +120,7 @@ inline fn Translator.translate_step(edit self, step: Step, functions: [StackFunc
     }
     :jump_if => @branch(:jump_if, step)
     :jump_unless => @branch(:jump_unless, step)
-    :call => @call(step, functions[step.operand].parameter_count)
+    :call => @call(step, rest, functions[step.operand].parameter_count)
     :ret => @output.add(Instruction { op: :ret, a: 0, b: @stack.pop(), c: 0 }, step.offset)
     :trap => @output.add(Instruction { op: :trap, a: 0, b: 0, c: 0 }, step.offset)
   }
@@ -136,29 +141,52 @@ fn Translator.assign(edit self, step: Step) {
   }
 
   // The value stays on the stack until the local is saved, so that the copy can't land on it.
-  if @stack.vacate(local) is some(move) { @output.add_move(move, step.offset) }
+  if @stack.vacate(local, 0) is some(move) { @output.add_move(move, step.offset) }
   @output.add_move(Move { to: local, from: @stack.pop() }, step.offset)
 }
 
-fn Translator.unary(edit self, op: RegisterOp, step: Step) {
+fn Translator.unary(edit self, op: RegisterOp, step: Step, rest: [Step]) {
+  local = @prepare_local(rest, 1)
   b = @stack.pop()
-  @output.add(Instruction { op, a: @stack.push_temporary(), b, c: 0 }, step.offset)
+  @output.add(Instruction { op, a: @push_result(local), b, c: 0 }, step.offset)
 }
 
-fn Translator.binary(edit self, op: RegisterOp, step: Step) {
+fn Translator.binary(edit self, op: RegisterOp, step: Step, rest: [Step]) {
+  local = @prepare_local(rest, 2)
   c = @stack.pop()
   b = @stack.pop()
-  @output.add(Instruction { op, a: @stack.push_temporary(), b, c }, step.offset)
+  @output.add(Instruction { op, a: @push_result(local), b, c }, step.offset)
 }
 
 // A call lists its arguments' registers, so that they needn't be copied into a row.
-fn Translator.call(edit self, step: Step, count: u8) {
+fn Translator.call(edit self, step: Step, rest: [Step], count: u8) {
+  local = @prepare_local(rest, count)
   start = @output.arguments.size
   @output.arguments.push(count)
   @output.arguments.grow_by(count, 0)
   for edit register in reverse @output.arguments[start + 1..] { register = @stack.pop() }
-  a = @stack.push_temporary()
+  a = @push_result(local)
   @output.add(Instruction { op: :call, a, b: step.operand, c: u32(start) }, step.offset)
+}
+
+// If a result is about to be assigned to a local, by "set" or "dup; set", it's written straight
+// there, and the set then finds nothing to do. This returns that local, once it's safe to
+// overwrite. The operands have to be on the stack still, so that the copy which saves it can't land
+// on one.
+inline fn Translator.prepare_local(edit self, rest: [Step], operand_count: Size) -> u32? {
+  next = if rest[0].is_plain(:dup) { rest[1] } else { rest[0] }
+  if not next.is_plain(:set) { return none }
+  if @stack.vacate(next.operand, operand_count) is some(move) {
+    @output.add_move(move, next.offset)
+  }
+
+  next.operand
+}
+
+inline fn Translator.push_result(edit self, local: u32?) -> u32 {
+  register = local else return @stack.push_temporary()
+  @stack.push(register)
+  register
 }
 
 fn Translator.branch(edit self, op: RegisterOp, step: Step) {
