@@ -85,6 +85,17 @@ test "a condition survives the copies before its branch" {
     == ["t0 = neg l0 @3", "t2 = move t0 @8", "t0 = move l1 @8", "jump_if t2 -> 1 @8", "ret t0 @13"]
 }
 
+test "a comparison and its branch become one instruction" {
+  expect translated("top:; get 0; push 5; lt; jump_if top; trap")[0] == "jump_lt l0 #5 -> 0 @6"
+  expect translated("top:; get 0; push 5; lt; jump_unless top; trap")[0] == "jump_ge l0 #5 -> 0 @6"
+  expect translated("top:; get 0; is_zero; jump_if top; trap")[0] == "jump_unless l0 -> 0 @4"
+}
+
+test "a branch that another path shares is kept apart from a comparison" {
+  expect translated("get 0; is_zero; top:; jump_if end; get 1; jump top; end:; trap")[..2]
+    == ["t0 = is_zero l0 @3", "jump_if t0 -> 4 @4"]
+}
+
 test "code that no path reaches is left out" {
   expect translated("get 0; ret; add; ret") == ["ret l0 @3"]
 }

@@ -7,16 +7,18 @@ pub data Instruction { op: RegisterOp, a: u32, b: u32, c: u32 }
 
 // Which of an instruction's fields it uses, and what for.
 pub type Shape =
-  | unary   // a = op b
-  | binary  // a = b op c
-  | store   // memory[b] = c
-  | jump    // Go to a.
-  | branch  // Go to a, depending on b.
-  | call    // a = what function number b returns. `arguments_of` finds its arguments from c.
-  | ret     // Return b.
+  | unary    // a = op b
+  | binary   // a = b op c
+  | store    // memory[b] = c
+  | jump     // Go to a.
+  | branch   // Go to a, depending on b.
+  | compare  // Go to a, depending on how b compares with c.
+  | call     // a = what function number b returns. `arguments_of` finds its arguments from c.
+  | ret      // Return b.
   | trap
 
-// Apart from move, each does what the stack instruction of the same name does.
+// Each does what the stack instruction of the same name does, if there is one. jump_lt and the like
+// are a comparison and a jump_if in one.
 pub table RegisterOp | shape: Shape {
   move               | :unary
   add                | :binary
@@ -42,9 +44,49 @@ pub table RegisterOp | shape: Shape {
   jump               | :jump
   jump_if            | :branch
   jump_unless        | :branch
+  jump_eq            | :compare
+  jump_ne            | :compare
+  jump_lt            | :compare
+  jump_le            | :compare
+  jump_gt            | :compare
+  jump_ge            | :compare
   call               | :call
   ret                | :ret
   trap               | :trap
+}
+
+pub type ConditionalJump = RegisterOp where it.shape is :branch | :compare
+
+// Returns the jump that's taken exactly when this one isn't.
+pub fn opposite(jump: ConditionalJump) -> ConditionalJump {
+  claim result.shape == jump.shape
+  claim every b: Int, c: Int { is_taken(result, b, c) != is_taken(jump, b, c) }
+
+  match jump {
+    :jump_if => :jump_unless
+    :jump_unless => :jump_if
+    :jump_eq => :jump_ne
+    :jump_ne => :jump_eq
+    :jump_lt => :jump_ge
+    :jump_le => :jump_gt
+    :jump_gt => :jump_le
+    :jump_ge => :jump_lt
+    else => panic("the type allows no other")
+  }
+}
+
+spec fn is_taken(op: RegisterOp, b: Int, c: Int) -> Bool {
+  match op {
+    :jump_if => b != 0
+    :jump_unless => b == 0
+    :jump_eq => b == c
+    :jump_ne => b != c
+    :jump_lt => b < c
+    :jump_le => b <= c
+    :jump_gt => b > c
+    :jump_ge => b >= c
+    else => op is :jump
+  }
 }
 
 pub data RegisterFunction {
@@ -96,6 +138,7 @@ pub fn RegisterFunction.describe(self, instruction: Instruction) -> Text {
     :store => "store {@name_of(b)} {@name_of(c)}"
     :jump => "jump -> {a}"
     :branch => "{op.name} {@name_of(b)} -> {a}"
+    :compare => "{op.name} {@name_of(b)} {@name_of(c)} -> {a}"
     :call => {
       passed = @arguments_of(instruction).map(register => @name_of(register))
       "{@name_of(a)} = call {b}({passed.join(" ")})"

@@ -2,7 +2,7 @@
 import ./decoder { BadCode, Decoder, Step }
 import ./flow
 import ./pretend_stack { Move, PretendStack }
-import ./register_code { Instruction, RegisterFunction, RegisterOp }
+import ./register_code { ConditionalJump, Instruction, RegisterFunction, RegisterOp, opposite }
 import ./stack_code { StackFunction }
 
 // It keeps its memory from one function to the next.
@@ -48,14 +48,15 @@ fn Translator.follow(edit self, steps: [Step], functions: [StackFunction]) {
   @output.clear()
   @jumps.clear()
   @addresses.grow_to(steps.size, 0)
-  for index, step in steps {
-    match step.entry {
-      :unreached => continue
-      :in_order => {}
-      :join => @enter_join(steps, index)
+  var index: Size = 0
+  while index < steps.size {
+    step = steps[index]
+    if step.entry is :join { @enter_join(steps, index) }
+    index += if step.entry is :unreached {
+      1
+    } else {
+      @translate_step(step, steps[index + 1..], functions)
     }
-
-    @translate_step(step, steps[index + 1..], functions)
   }
 
   for address in @jumps {
@@ -77,12 +78,13 @@ fn Translator.enter_join(edit self, steps: [Step], index: Size) {
   @addresses[index] = @output.next_address()
 }
 
+// Returns how many steps it took, which is two if it took the next one as well.
 inline fn Translator.translate_step(
   edit self,
   step: Step,
   rest: [Step],
   functions: [StackFunction],
-) {
+) -> Size {
   match step.op {
     :push8 | :push32 | :push64 | :get => @stack.push(step.operand)
     :set => @assign(step)
@@ -101,14 +103,14 @@ inline fn Translator.translate_step(
     :bit_xor => @binary(:bit_xor, step, rest)
     :shl => @binary(:shl, step, rest)
     :shr => @binary(:shr, step, rest)
-    :eq => @binary(:eq, step, rest)
-    :ne => @binary(:ne, step, rest)
-    :lt => @binary(:lt, step, rest)
-    :le => @binary(:le, step, rest)
-    :gt => @binary(:gt, step, rest)
-    :ge => @binary(:ge, step, rest)
+    :eq => return @compare(:eq, :jump_eq, step, rest)
+    :ne => return @compare(:ne, :jump_ne, step, rest)
+    :lt => return @compare(:lt, :jump_lt, step, rest)
+    :le => return @compare(:le, :jump_le, step, rest)
+    :gt => return @compare(:gt, :jump_gt, step, rest)
+    :ge => return @compare(:ge, :jump_ge, step, rest)
     :neg => @unary(:neg, step, rest)
-    :is_zero => @unary(:is_zero, step, rest)
+    :is_zero => return @compare(:is_zero, :jump_unless, step, rest)
     :load => @unary(:load, step, rest)
     :store => {
       c = @stack.pop()
@@ -124,6 +126,8 @@ inline fn Translator.translate_step(
     :ret => @output.add(Instruction { op: :ret, a: 0, b: @stack.pop(), c: 0 }, step.offset)
     :trap => @output.add(Instruction { op: :trap, a: 0, b: 0, c: 0 }, step.offset)
   }
+
+  1
 }
 
 // Pops some values, and pushes them in another order. The lowest of them is number 0.
@@ -189,10 +193,30 @@ inline fn Translator.push_result(edit self, local: u32?) -> u32 {
   register
 }
 
-fn Translator.branch(edit self, op: RegisterOp, step: Step) {
-  condition = @stack.pop()
-  (b, _) = @stack.settle_keeping(condition, condition, move => @output.add_move(move, step.offset))
-  @add_jump(op, b, 0, step)
+// A comparison that only decides a branch becomes part of it, and takes the branch's offset.
+fn Translator.compare(
+  edit self,
+  op: RegisterOp,
+  jump: ConditionalJump,
+  step: Step,
+  rest: [Step],
+) -> Size {
+  next = rest[0]
+  if next.is_plain(:jump_if) or next.is_plain(:jump_unless) {
+    @branch(if next.op is :jump_if { jump } else { opposite(jump) }, next)
+    return 2
+  }
+
+  if op.shape is :unary { @unary(op, step, rest) } else { @binary(op, step, rest) }
+  1
+}
+
+fn Translator.branch(edit self, op: ConditionalJump, step: Step) {
+  has_two = op.shape is :compare
+  right = @stack.pop()
+  left = if has_two { @stack.pop() } else { right }
+  (b, c) = @stack.settle_keeping(left, right, move => @output.add_move(move, step.offset))
+  @add_jump(op, b, if has_two { c } else { 0 }, step)
 }
 
 fn Translator.add_jump(edit self, op: RegisterOp, b: u32, c: u32, step: Step) {

@@ -64,6 +64,12 @@ fn call(
       :jump => next = a
       :jump_if => if r[b] != 0 { next = a }
       :jump_unless => if r[b] == 0 { next = a }
+      :jump_eq => if r[b] == r[c] { next = a }
+      :jump_ne => if r[b] != r[c] { next = a }
+      :jump_lt => if r[b] < r[c] { next = a }
+      :jump_le => if r[b] <= r[c] { next = a }
+      :jump_gt => if r[b] > r[c] { next = a }
+      :jump_ge => if r[b] >= r[c] { next = a }
       :call => {
         if depth == max_call_depth {
           fail Trap { place: place_of(code, function, address), reason: :too_deep }

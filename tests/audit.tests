@@ -9,7 +9,8 @@ import ./programs { memory_size }
 // A run that's still going after this many instructions is only compared that far.
 const max_events = 150
 
-// The stack machine's locals and stack, just before an instruction that the output has to keep.
+// The stack machine's locals and stack, just before an instruction that the output has to keep, or
+// before the comparison that it absorbs.
 data Event { place: Place, frame: List<Int> }
 
 type Ending = returned(Int) | trapped(Trap)
@@ -52,9 +53,25 @@ fn ways_in(code: [u8]) -> Map<Int, List<Int>> {
   ways
 }
 
-fn is_absorbed(code: [u8], offset: Int) -> Bool {
-  op_at(code, offset) is :push8 | :push32 | :push64 | :get | :set | :drop | :dup | :swap | :over
-    | :rot
+// A comparison is absorbed if it's the only way into a branch that follows it.
+fn is_absorbed(code: [u8], ways: Map<Int, List<Int>>, offset: Int) -> Bool {
+  match op_at(code, offset) {
+    :push8 | :push32 | :push64 | :get | :set | :drop | :dup | :swap | :over | :rot => true
+    :eq | :ne | :lt | :le | :gt | :ge | :is_zero =>
+      op_at(code, offset + 1) is :jump_if | :jump_unless and ways[offset + 1].size == 1
+    else => false
+  }
+}
+
+// Returns the comparison that the instruction at this offset has absorbed, if there is one.
+fn comparison_before(code: [u8], ways: Map<Int, List<Int>>, offset: Int) -> StackOp? {
+  if ways[offset] != [offset - 1] or offset == 0 { return none }
+  op = op_at(code, offset - 1)
+  if op is :eq | :ne | :lt | :le | :gt | :ge | :is_zero and is_absorbed(code, ways, offset - 1) {
+    op
+  } else {
+    none
+  }
 }
 
 // Each instruction that does work is there exactly once, and each copy has a reason.
@@ -66,7 +83,7 @@ fn audit_copies(original: StackFunction, translated: RegisterFunction, ways: Map
     op = op_at(code, offset)
     expect ways.has(offset)
     if instruction.op is not :move {
-      expect instruction.op.name == op.name
+      expect instruction.op.name == op.name or comparison_before(code, ways, offset) is not none
       working.push(offset)
       continue
     }
@@ -81,7 +98,7 @@ fn audit_copies(original: StackFunction, translated: RegisterFunction, ways: Map
     }
   }
 
-  expect working == ways.keys().filter(offset => not is_absorbed(code, offset)).sorted()
+  expect working == ways.keys().filter(offset => not is_absorbed(code, ways, offset)).sorted()
 }
 
 fn is_join(code: [u8], ways: Map<Int, List<Int>>, offset: Int) -> Bool {
@@ -96,7 +113,7 @@ fn audit_run(
 ) {
   main = original.size - 1
   var events = List<Event>(), expected_memory = List.filled_by(memory_size, word => word * 1009 - 5)
-  var memory = copy expected_memory, seen = 0
+  var memory = copy expected_memory, seen = 0, previous = List<Int>()
   expected = ending_of(
     () => stack_machine.run(
       original,
@@ -105,9 +122,15 @@ fn audit_run(
       edit expected_memory,
       (function, offset, frame) => {
         place = Place { function, offset }
-        if is_absorbed(original[function].code, offset) { return }
+        code = original[function].code
+        if is_absorbed(code, ways[function], offset) {
+          previous = frame
+          return
+        }
+
         if events.size == max_events { fail Trap { place, reason: :stopped } }
-        events.push(Event { place, frame })
+        has_comparison = comparison_before(code, ways[function], offset) is not none
+        events.push(Event { place, frame: if has_comparison { previous } else { frame } })
       },
     )
   )
@@ -168,7 +191,7 @@ fn sources(output: RegisterFunction, instruction: Instruction) -> List<u32> {
   match instruction.op.shape {
     :jump | :trap => []
     :unary | :branch | :ret => [instruction.b]
-    :binary | :store => [instruction.b, instruction.c]
+    :binary | :store | :compare => [instruction.b, instruction.c]
     :call => output.arguments_of(instruction)
   }
 }

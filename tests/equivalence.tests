@@ -1,7 +1,7 @@
 import random
 import regcode { BadCode, StackFunction, assemble }
 import ./audit { audit }
-import ./programs { random_module }
+import ./programs { comparisons, random_module }
 
 fn random_arguments(edit rng: random.Rng) -> List<List<Int>> {
   [List.filled_by(3, _ => rng.between(-2, 3)), List.filled_by(3, _ => Int.wrap(rng.next()))]
@@ -34,6 +34,13 @@ test "every short series of shuffles, assignments and joins keeps every rule" {
     code = assemble("get 0; get 1; neg; get 0; {middle.join("; ")}; end:; sub; sub; ret")
     audit([StackFunction { parameter_count: 2, local_count: 2, code }], [[3, 50], [0, 7], [7, 0]])
   }
+}
+
+test "every comparison branches the same way, for less, equal and greater" {
+  comparison = each(comparisons + ["is_zero"])
+  code =
+    assemble("get 0; get 1; {comparison}; {each("jump_if", "jump_unless")} end; trap; end:; trap")
+  audit([StackFunction { parameter_count: 2, local_count: 2, code }], [[-1, 0], [0, 0], [2, 1]])
 }
 
 test "damaged code is refused, or else keeps every rule" (seed: u64) {
