@@ -4,6 +4,9 @@
 - **Is an assignment a copy?** SPEC.md allows copies "only at joins or before a remembered local is
   overwritten". `x = y` and `x = 5` can't run without a `move`, so that one is taken to be the
   program's own work.
+- **May a jump copy values when its target has no other way in?** It does in two cases, so that
+  translation stays one linear pass: when it goes backward, and when more than 32 values on the
+  stack have been pushed or shuffled since the last join. Both are treated as joins.
 - **What is the stack machine?** SPEC.md leaves it to be invented. It has 64-bit integers, locals,
   a memory of words, jumps and calls.
 

@@ -80,6 +80,23 @@ test "a local that's remembered across a loop is saved once, before it" {
     == ["t0 = move l0 @0", "l0 = move l1 @6", "jump_if l2 -> 1 @12", "ret t0 @17"]
 }
 
+test "a jump that isn't to a join makes no copies, whatever the other path does" {
+  expect translated("get 0; get 1; jump_if other; push 5; set 0; ret; other:; neg; ret") == [
+    "jump_if l1 -> 4 @6",
+    "t0 = move l0 @13",
+    "l0 = move #5 @13",
+    "ret t0 @16",
+    "t0 = neg l0 @17",
+    "ret t0 @18",
+  ]
+}
+
+test "a jump takes up to 32 values along, and settles more" {
+  ending = "get 1; jump_if other; ret; other:; ret"
+  expect translated("get 0; ".repeat(32) + ending).size == 3
+  expect translated("get 0; ".repeat(33) + ending).size == 3 + 33
+}
+
 test "a condition survives the copies before its branch" {
   expect translated("get 0; neg; top:; get 1; swap; jump_if top; ret")
     == ["t0 = neg l0 @3", "t2 = move t0 @8", "t0 = move l1 @8", "jump_if t2 -> 1 @8", "ret t0 @13"]

@@ -32,7 +32,8 @@ pub data Step { op: StackOp, entry: Entry = :unreached, offset: u32, operand: u3
 pub type Entry =
   | unreached
   | in_order  // Its only way in is from the step before, or from the caller.
-  | join      // A jump leads to it.
+  | by_jump   // Its only way in is one jump, from an earlier step.
+  | join      // It has several ways in, or a jump leads back to it.
 
 // Whether it's this instruction, and can be combined with the step before, as no jump leads to it.
 pub fn Step.is_plain(self, op: StackOp) -> Bool { @op == op and @entry is :in_order }

@@ -25,8 +25,9 @@ pub fn trace_paths(edit steps: [Step], functions: [StackFunction], function: Siz
     depth = depth - pops + op.pushes
     deepest = max(deepest, depth)
 
-    if op.operand is :target and arrive(edit steps[operand], :join, depth, function) {
-      waiting.push(operand)
+    if op.operand is :target {
+      entry: Entry = if operand > index { :by_jump } else { :join }
+      if arrive(edit steps[operand], entry, depth, function) { waiting.push(operand) }
     }
 
     index += 1

@@ -25,6 +25,13 @@ test "a loop's top is a join, even at the start of the function" {
   expect traced("top:; get 0; jump_if top; trap").entries == [:join, :in_order, :in_order]
 }
 
+test "the second arm of a choice isn't a join, but its end is" {
+  expect traced("get 0; jump_if other; jump end; other:; jump end; end:; trap").entries
+    == [:in_order, :in_order, :in_order, :by_jump, :join]
+
+  expect traced("get 0; jump_if end; end:; trap").entries == [:in_order, :in_order, :join]
+}
+
 test "code that only a later jump reaches gets its depth" {
   found = traced("get 0; jump check; body:; neg; check:; dup; jump_if body; ret")
   expect found.depths == [0, 1, 1, 1, 2, 1]

@@ -31,6 +31,9 @@ pub type PretendStack {
 
   // This has every spare that's free, and may have some that have been used since.
   released_spares: List<u32> = [],
+
+  // Each has the number of settled slots, the number of loose ones, and the loose ones' registers.
+  snapshots: List<u32> = [],
 }
 
 pub fn PretendStack.new() -> PretendStack { PretendStack {} }
@@ -39,6 +42,7 @@ pub fn PretendStack.new() -> PretendStack { PretendStack {} }
 pub fn PretendStack.start(edit self, first_home: u32, deepest: u32) {
   @reset(0)
   @released_spares.clear()
+  @snapshots.clear()
   @first_home = first_home
   @first_spare = first_home + deepest
   @grow_frame(@first_spare)
@@ -49,6 +53,21 @@ pub fn PretendStack.reset(edit self, settled: u32) {
   while @loose.pop() is some(cell) { _ = @release(cell) }
   @settled = settled
 }
+
+// Records where each value is, and returns a number that `restore` accepts until the next function.
+pub fn PretendStack.snapshot(edit self) -> u32 {
+  start = u32(@snapshots.size)
+  @snapshots.extend([@settled, u32(@loose.size)])
+  for cell in @loose { @snapshots.push(@cells[cell].register) }
+  start
+}
+
+pub fn PretendStack.restore(edit self, snapshot: u32) {
+  @reset(@snapshots[snapshot])
+  for index in 0..@snapshots[snapshot + 1] { @push(@snapshots[snapshot + 2 + index]) }
+}
+
+pub fn PretendStack.loose_count(self) -> Size { @loose.size }
 
 pub fn PretendStack.depth(self) -> u32 { @settled + u32(@loose.size) }
 

@@ -5,17 +5,25 @@ import ./pretend_stack { Move, PretendStack }
 import ./register_code { ConditionalJump, Instruction, RegisterFunction, RegisterOp, opposite }
 import ./stack_code { StackFunction }
 
+// A jump to a step that isn't a join makes no copies, and takes the loose slots along. With more
+// than this many it settles them first. Otherwise n such jumps could each leave n values to be
+// copied later, and the output would grow with the square of the input.
+const max_carried = 32
+
 // It keeps its memory from one function to the next.
 pub type Translator {
   stack: PretendStack = PretendStack(),
   output: Output = Output {},
 
-  // The address of each step that a jump leads to.
-  addresses: List<u32> = [],
+  // There's one for each step, but it's only filled in if a jump leads there.
+  labels: List<Label> = [],
 
   // The addresses of the jumps, whose targets are steps until the function is finished.
   jumps: List<u32> = [],
 }
+
+// The snapshot is of the stack at the jump, for a step that has no other way in.
+type Label { address: u32 = 0, snapshot: u32 = 0 }
 
 type Output {
   instructions: List<Instruction> = [],
@@ -47,21 +55,25 @@ pub fn translate(functions: [StackFunction]) -> List<RegisterFunction> fails Bad
 fn Translator.follow(edit self, steps: [Step], functions: [StackFunction]) {
   @output.clear()
   @jumps.clear()
-  @addresses.grow_to(steps.size, 0)
+  @labels.grow_to(steps.size, Label {})
   var index: Size = 0
   while index < steps.size {
-    step = steps[index]
-    if step.entry is :join { @enter_join(steps, index) }
-    index += if step.entry is :unreached {
-      1
-    } else {
-      @translate_step(step, steps[index + 1..], functions)
+    match steps[index].entry {
+      :unreached => {
+        index += 1
+        continue
+      }
+      :in_order => {}
+      :by_jump => @enter_by_jump(index)
+      :join => @enter_join(steps, index)
     }
+
+    index += @translate_step(steps, index, functions)
   }
 
   for address in @jumps {
     edit jump = @output.instructions[address]
-    jump.a = @addresses[jump.a]
+    jump.a = @labels[jump.a].address
   }
 }
 
@@ -75,16 +87,22 @@ fn Translator.enter_join(edit self, steps: [Step], index: Size) {
   }
 
   @stack.reset(steps[index].depth)
-  @addresses[index] = @output.next_address()
+  @labels[index].address = @output.next_address()
+}
+
+fn Translator.enter_by_jump(edit self, index: Size) {
+  @stack.restore(@labels[index].snapshot)
+  @labels[index].address = @output.next_address()
 }
 
 // Returns how many steps it took, which is two if it took the next one as well.
 inline fn Translator.translate_step(
   edit self,
-  step: Step,
-  rest: [Step],
+  steps: [Step],
+  index: Size,
   functions: [StackFunction],
 ) -> Size {
+  step = steps[index]
   match step.op {
     :push8 | :push32 | :push64 | :get => @stack.push(step.operand)
     :set => @assign(step)
@@ -93,36 +111,33 @@ inline fn Translator.translate_step(
     :swap => @shuffle(2, [1, 0])
     :over => @shuffle(2, [0, 1, 0])
     :rot => @shuffle(3, [1, 2, 0])
-    :add => @binary(:add, step, rest)
-    :sub => @binary(:sub, step, rest)
-    :mul => @binary(:mul, step, rest)
-    :div => @binary(:div, step, rest)
-    :rem => @binary(:rem, step, rest)
-    :bit_and => @binary(:bit_and, step, rest)
-    :bit_or => @binary(:bit_or, step, rest)
-    :bit_xor => @binary(:bit_xor, step, rest)
-    :shl => @binary(:shl, step, rest)
-    :shr => @binary(:shr, step, rest)
-    :eq => return @compare(:eq, :jump_eq, step, rest)
-    :ne => return @compare(:ne, :jump_ne, step, rest)
-    :lt => return @compare(:lt, :jump_lt, step, rest)
-    :le => return @compare(:le, :jump_le, step, rest)
-    :gt => return @compare(:gt, :jump_gt, step, rest)
-    :ge => return @compare(:ge, :jump_ge, step, rest)
-    :neg => @unary(:neg, step, rest)
-    :is_zero => return @compare(:is_zero, :jump_unless, step, rest)
-    :load => @unary(:load, step, rest)
+    :add => @binary(:add, steps, index)
+    :sub => @binary(:sub, steps, index)
+    :mul => @binary(:mul, steps, index)
+    :div => @binary(:div, steps, index)
+    :rem => @binary(:rem, steps, index)
+    :bit_and => @binary(:bit_and, steps, index)
+    :bit_or => @binary(:bit_or, steps, index)
+    :bit_xor => @binary(:bit_xor, steps, index)
+    :shl => @binary(:shl, steps, index)
+    :shr => @binary(:shr, steps, index)
+    :eq => return @compare(:eq, :jump_eq, steps, index)
+    :ne => return @compare(:ne, :jump_ne, steps, index)
+    :lt => return @compare(:lt, :jump_lt, steps, index)
+    :le => return @compare(:le, :jump_le, steps, index)
+    :gt => return @compare(:gt, :jump_gt, steps, index)
+    :ge => return @compare(:ge, :jump_ge, steps, index)
+    :neg => @unary(:neg, steps, index)
+    :is_zero => return @compare(:is_zero, :jump_unless, steps, index)
+    :load => @unary(:load, steps, index)
     :store => {
       c = @stack.pop()
       @output.add(Instruction { op: :store, a: 0, b: @stack.pop(), c }, step.offset)
     }
-    :jump => {
-      @stack.settle(move => @output.add_move(move, step.offset))
-      @add_jump(:jump, 0, 0, step)
-    }
-    :jump_if => @branch(:jump_if, step)
-    :jump_unless => @branch(:jump_unless, step)
-    :call => @call(step, rest, functions[step.operand].parameter_count)
+    :jump => @jump(steps, index)
+    :jump_if => @branch(:jump_if, steps, index)
+    :jump_unless => @branch(:jump_unless, steps, index)
+    :call => @call(steps, index, functions[step.operand].parameter_count)
     :ret => @output.add(Instruction { op: :ret, a: 0, b: @stack.pop(), c: 0 }, step.offset)
     :trap => @output.add(Instruction { op: :trap, a: 0, b: 0, c: 0 }, step.offset)
   }
@@ -149,28 +164,31 @@ fn Translator.assign(edit self, step: Step) {
   @output.add_move(Move { to: local, from: @stack.pop() }, step.offset)
 }
 
-fn Translator.unary(edit self, op: RegisterOp, step: Step, rest: [Step]) {
-  local = @prepare_local(rest, 1)
+fn Translator.unary(edit self, op: RegisterOp, steps: [Step], index: Size) {
+  local = @prepare_local(steps[index + 1..], 1)
   b = @stack.pop()
-  @output.add(Instruction { op, a: @push_result(local), b, c: 0 }, step.offset)
+  @output.add(Instruction { op, a: @push_result(local), b, c: 0 }, steps[index].offset)
 }
 
-fn Translator.binary(edit self, op: RegisterOp, step: Step, rest: [Step]) {
-  local = @prepare_local(rest, 2)
+fn Translator.binary(edit self, op: RegisterOp, steps: [Step], index: Size) {
+  local = @prepare_local(steps[index + 1..], 2)
   c = @stack.pop()
   b = @stack.pop()
-  @output.add(Instruction { op, a: @push_result(local), b, c }, step.offset)
+  @output.add(Instruction { op, a: @push_result(local), b, c }, steps[index].offset)
 }
 
 // A call lists its arguments' registers, so that they needn't be copied into a row.
-fn Translator.call(edit self, step: Step, rest: [Step], count: u8) {
-  local = @prepare_local(rest, count)
+fn Translator.call(edit self, steps: [Step], index: Size, count: u8) {
+  local = @prepare_local(steps[index + 1..], count)
   start = @output.arguments.size
   @output.arguments.push(count)
   @output.arguments.grow_by(count, 0)
   for edit register in reverse @output.arguments[start + 1..] { register = @stack.pop() }
   a = @push_result(local)
-  @output.add(Instruction { op: :call, a, b: step.operand, c: u32(start) }, step.offset)
+  @output.add(
+    Instruction { op: :call, a, b: steps[index].operand, c: u32(start) },
+    steps[index].offset,
+  )
 }
 
 // If a result is about to be assigned to a local, by "set" or "dup; set", it's written straight
@@ -198,30 +216,49 @@ fn Translator.compare(
   edit self,
   op: RegisterOp,
   jump: ConditionalJump,
-  step: Step,
-  rest: [Step],
+  steps: [Step],
+  index: Size,
 ) -> Size {
-  next = rest[0]
+  next = steps[index + 1]
   if next.is_plain(:jump_if) or next.is_plain(:jump_unless) {
-    @branch(if next.op is :jump_if { jump } else { opposite(jump) }, next)
+    @branch(if next.op is :jump_if { jump } else { opposite(jump) }, steps, index + 1)
     return 2
   }
 
-  if op.shape is :unary { @unary(op, step, rest) } else { @binary(op, step, rest) }
+  if op.shape is :unary { @unary(op, steps, index) } else { @binary(op, steps, index) }
   1
 }
 
-fn Translator.branch(edit self, op: ConditionalJump, step: Step) {
-  has_two = op.shape is :compare
-  right = @stack.pop()
-  left = if has_two { @stack.pop() } else { right }
-  (b, c) = @stack.settle_keeping(left, right, move => @output.add_move(move, step.offset))
-  @add_jump(op, b, if has_two { c } else { 0 }, step)
+fn Translator.jump(edit self, steps: [Step], index: Size) {
+  step = steps[index]
+  if @must_settle(steps[step.operand]) {
+    @stack.settle(move => @output.add_move(move, step.offset))
+  }
+
+  @add_jump(:jump, 0, 0, steps, index)
 }
 
-fn Translator.add_jump(edit self, op: RegisterOp, b: u32, c: u32, step: Step) {
+fn Translator.branch(edit self, op: ConditionalJump, steps: [Step], index: Size) {
+  step = steps[index]
+  has_two = op.shape is :compare
+  var c = @stack.pop()
+  var b = if has_two { @stack.pop() } else { c }
+  if @must_settle(steps[step.operand]) {
+    (b, c) = @stack.settle_keeping(b, c, move => @output.add_move(move, step.offset))
+  }
+
+  @add_jump(op, b, if has_two { c } else { 0 }, steps, index)
+}
+
+fn Translator.must_settle(self, target: Step) -> Bool {
+  @stack.loose_count() > if target.entry is :join { 0 } else { max_carried }
+}
+
+fn Translator.add_jump(edit self, op: RegisterOp, b: u32, c: u32, steps: [Step], index: Size) {
+  target = steps[index].operand
+  if steps[target].entry is :by_jump { @labels[target].snapshot = @stack.snapshot() }
   @jumps.push(@output.next_address())
-  @output.add(Instruction { op, a: step.operand, b, c }, step.offset)
+  @output.add(Instruction { op, a: target, b, c }, steps[index].offset)
 }
 
 fn Output.clear(edit self) {

@@ -78,6 +78,9 @@ fn comparison_before(code: [u8], ways: Map<Int, List<Int>>, offset: Int) -> Stac
 fn audit_copies(original: StackFunction, translated: RegisterFunction, ways: Map<Int, List<Int>>) {
   code = original.code
   var working = List<Int>()
+
+  // A jump may have more values than it's allowed to take along.
+  is_crowded = translated.register_count - translated.first_temporary() > 32
   for address, instruction in translated.instructions {
     offset = Int(translated.offsets[address])
     op = op_at(code, offset)
@@ -89,20 +92,20 @@ fn audit_copies(original: StackFunction, translated: RegisterFunction, ways: Map
     }
 
     local: Int? = if op is :set { code.load_le16(offset + 1) } else { none }
-    leads_to_join = successors(code, offset).any(next => is_join(code, ways, next))
+    leads_to_join = successors(code, offset).any(next => is_join(ways, next))
     expect instruction.a != instruction.b
     if instruction.a < original.local_count {
       expect local == Int(instruction.a)
     } else {
-      expect local == Int(instruction.b) or leads_to_join
+      expect local == Int(instruction.b) or leads_to_join or (is_crowded and op.operand is :target)
     }
   }
 
   expect working == ways.keys().filter(offset => not is_absorbed(code, ways, offset)).sorted()
 }
 
-fn is_join(code: [u8], ways: Map<Int, List<Int>>, offset: Int) -> Bool {
-  (ways.get(offset) else []).any(from => from >= 0 and target_of(code, from) == offset)
+fn is_join(ways: Map<Int, List<Int>>, offset: Int) -> Bool {
+  ways[offset].size > 1 or ways[offset][0] >= offset
 }
 
 fn audit_run(
@@ -181,7 +184,7 @@ fn audit_step(
   operands = sources(output, output.instructions[address]).map(register => registers[register])
   expect registers[..output.local_count] == event.frame[..output.local_count]
   expect operands == stack.last_items(operands.size)
-  if target_of(code, event.place.offset) is some(target) and is_join(code, ways, target) {
+  if target_of(code, event.place.offset) is some(target) and is_join(ways, target) {
     carried = stack[..stack.size - operands.size]
     expect registers[output.first_temporary()..][..carried.size] == carried
   }

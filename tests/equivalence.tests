@@ -14,6 +14,11 @@ test "a random module keeps every rule" (seed: u64) {
   }
 }
 
+test "so does one with about as many values as a jump can take along" (seed: u64) {
+  var rng = random.new(seed)
+  audit(random_module(edit rng, 34), random_arguments(edit rng))
+}
+
 // Three values are on the stack, and the phrases leave three.
 test "every short series of shuffles, assignments and joins keeps every rule" {
   phrases: List<Text> = [
