@@ -1,0 +1,71 @@
+// Times translation, and then the demo's two interpreters.
+import regcode { StackFunction, StackOp }
+import ../demo/register_machine
+import ../demo/samples
+import ../demo/stack_machine
+import ./typical { typical_module }
+
+const rounds = 9
+
+fn main() {
+  time_translation("100,000 small functions", typical_module(100_000, 50))
+  time_translation("10,000 medium functions", typical_module(10_000, 1000))
+  time_translation("1 huge function", typical_module(1, 10_000_000))
+  time_running("fibonacci(32)", samples.fibonacci, 32)
+  time_running("count_primes(1,000,000)", samples.count_primes, 1_000_000)
+}
+
+fn time_translation(title: Str, functions: [StackFunction]) {
+  var after = 0
+  time = best_time(() => {
+    after = regcode.translate(functions).sum(function => function.instructions.size)
+  })
+
+  bytes = functions.sum(function => function.code.size)
+  before = functions.sum(function => instruction_count(function.code))
+  Console.print(
+    "{title}: {bytes.with_commas()} bytes in {time.ms()} ms, {bytes / time.micros()} MB/s"
+  )
+  Console.print("  {before.with_commas()} instructions became {after.with_commas()}")
+}
+
+fn time_running(title: Str, function: Int, argument: Int) {
+  original = samples.functions()
+  translated = regcode.translate(original)
+  var memory = List.filled(argument, 0), expected = 0, answer = 0
+  before = best_time(() => {
+    memory.fill(0)
+    expected = stack_machine.run(original, function, [argument], edit memory, (_, _, _) => {})
+  })
+
+  after = best_time(() => {
+    memory.fill(0)
+    answer = register_machine.run(translated, function, [argument], edit memory, (_, _, _) => {})
+  })
+
+  if answer != expected { panic("the two machines disagree") }
+  Console.print(
+    "{title} = {answer}: {before.ms()} ms as stack code, {after.ms()} ms as register code"
+  )
+}
+
+fn best_time<E>(work: fn() fails E) -> Duration fails E {
+  var best = 1h
+  for _ in 0..rounds {
+    start = Clock.monotonic()
+    work()
+    best = min(best, Clock.monotonic() - start)
+  }
+
+  best
+}
+
+fn instruction_count(code: [u8]) -> Int {
+  var offset = 0, count = 0
+  while offset < code.size {
+    offset += 1 + StackOp.all[code[offset]].operand.size
+    count += 1
+  }
+
+  count
+}
