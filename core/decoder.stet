@@ -1,5 +1,6 @@
 // The first pass, which reads a function's bytes into steps of one size and checks each operand.
-import ./stack_code { StackFunction, StackOp }
+import hint
+import ./stack_code { Operand, StackFunction, StackOp }
 
 // This limit keeps every register number, address and argument position of the output within
 // 32 bits. A byte of input makes fewer than 64 of any of them.
@@ -38,15 +39,35 @@ pub type Entry =
 // Whether it's this instruction, and can be combined with the step before, as no jump leads to it.
 pub fn Step.is_plain(self, op: StackOp) -> Bool { @op == op and @entry is :in_order }
 
+// An opcode's row of StackOp, in the form that the hot loop needs.
+data Format { op: StackOp, kind: Operand, size: u8, is_push: Bool, is_jump: Bool, mask: u32 }
+
+const formats: List<Format> = StackOp.all.map(op => Format {
+  op,
+  kind: op.operand,
+  size: u8(1 + op.operand.size),
+  is_push: op.operand is :int8 | :int32 | :int64,
+  is_jump: op.operand is :target,
+  mask: u32((1 << (8 * min(op.operand.size, 4))) - 1),
+})
+
 // It holds one function at a time, and keeps its memory for the next.
 pub type Decoder {
   pub steps: List<Step> = [],
   pub readonly constants: List<Int> = [],
-  constant_registers: Map<Int, u32> = Map(),
+
+  // The code and eight more bytes, so that a word can be read after any opcode.
+  padded: List<u8> = [],
+
+  // The steps that push a constant, and those that jump. Only the start of each list is in use.
+  pushes: List<u32> = [],
   jumps: List<u32> = [],
 
-  // The step at each offset. It's never cleared, so an entry counts only if its step agrees.
+  // The step at each offset, and the position of each constant that fits in a byte. These are never
+  // cleared, so an entry counts only if what it points to agrees.
   step_at: List<u32> = [],
+  small_constants: [u32; 256] = [0; 256],
+  large_constants: Map<Int, u32> = Map(),
 }
 
 pub fn Decoder.new() -> Decoder { Decoder {} }
@@ -58,62 +79,99 @@ pub fn Decoder.decode(edit self, functions: [StackFunction], function: Size) fai
     fail BadCode { function, offset: 0, problem: :too_many_parameters }
   }
 
-  @steps.clear()
-  @constants.clear()
-  @constant_registers = Map()
-  @jumps.clear()
-  @step_at.grow_to(code.size, 0)
+  @start(code)
+  (push_count, jump_count) = @read_steps(code.size, local_count, functions.size, function)
 
-  var offset: Size = 0
-  while offset < code.size {
-    op = StackOp.all.get(code[offset])
-      else fail BadCode { function, offset, problem: :unknown_opcode }
-
-    next = offset + 1 + op.operand.size
-    if next > code.size { fail BadCode { function, offset, problem: :truncated } }
-
-    operand: u32 = match op.operand {
-      :nothing => 0
-      :int8 => @constant_register(i8.wrap(code[offset + 1]), local_count)
-      :int32 => @constant_register(i32.wrap(code.load_le32(offset + 1)), local_count)
-      :int64 => @constant_register(Int.wrap(code.load_le64(offset + 1)), local_count)
-      :local => {
-        local = code.load_le16(offset + 1)
-        if local >= local_count { fail BadCode { function, offset, problem: :no_such_local } }
-        local
-      }
-      :target => {
-        @jumps.push(u32(@steps.size))
-        code.load_le32(offset + 1)
-      }
-      :function => {
-        callee = code.load_le32(offset + 1)
-        if callee >= functions.size {
-          fail BadCode { function, offset, problem: :no_such_function }
-        }
-
-        callee
-      }
-    }
-
-    @step_at[offset] = u32(@steps.size)
-    @steps.push(Step { op, offset: u32(offset), operand })
-    offset = next
+  // The constants' registers follow the locals'.
+  for index in 0..push_count {
+    step = @steps[@pushes[index]]
+    unused_bits = 64 - 8 * step.op.operand.size
+    number = Int.wrap(@padded.load_le64(step.offset + 1) <<% unused_bits) >> unused_bits
+    position = @find_or_add_constant(number)
+    @steps[@pushes[index]].operand = local_count + position
   }
 
-  for index in @jumps {
+  for index in @jumps[..jump_count] {
     jump = @steps[index]
     @steps[index].operand = @find_step(jump.operand)
       else fail BadCode { function, offset: jump.offset, problem: :bad_target }
   }
 }
 
-// The constants' registers follow the locals', and equal constants share one.
-fn Decoder.constant_register(edit self, number: Int, local_count: u16) -> u32 {
-  unused = u32(local_count + @constants.size)
-  register = @constant_registers.get_or_insert(number, unused)
-  if register == unused { @constants.push(number) }
-  register
+fn Decoder.start(edit self, code: [u8]) {
+  @steps.clear()
+  @constants.clear()
+  @padded.clear()
+  @padded.extend(code)
+  @padded.put_le64(0)
+  @step_at.grow_to(code.size, 0)
+
+  // A push takes at least two bytes, and a jump five.
+  @pushes.grow_to(code.size / 2 + 1, 0)
+  @jumps.grow_to(code.size / 5 + 1, 0)
+
+  // Clearing would cost each later function as much as the one with the most constants.
+  if not @large_constants.is_empty() { @large_constants = Map() }
+}
+
+// Returns how many pushes and jumps there are. The next opcode is hard to predict, so this loop
+// treats them all alike, and only branches on bad code.
+fn Decoder.read_steps(
+  edit self,
+  size: Size,
+  local_count: u16,
+  function_count: Size,
+  function: Size,
+) -> (Size, Size) fails BadCode {
+  hint.no_inline()
+  var limits = [1 << 32; 7]
+  limits[Int(Operand.local)] = local_count
+  limits[Int(Operand.function)] = function_count
+
+  code = @padded[..]
+  edit step_at = @step_at[..size]
+  edit pushes = @pushes[..]
+  edit jumps = @jumps[..]
+  var steps = @steps.take(), offset: Size = 0, push_count: Size = 0, jump_count: Size = 0
+  while offset < size {
+    format = formats.get(code[offset])
+      else fail BadCode { function, offset, problem: :unknown_opcode }
+
+    if offset + format.size > size { fail BadCode { function, offset, problem: :truncated } }
+    operand = code.load_le32(offset + 1) & format.mask
+    if operand >= limits[Int(format.kind)] {
+      problem: Problem = if format.kind is :local { :no_such_local } else { :no_such_function }
+      fail BadCode { function, offset, problem }
+    }
+
+    index = u32(steps.size)
+    step_at[offset] = index
+    pushes[push_count] = index
+    push_count += Int(format.is_push)
+    jumps[jump_count] = index
+    jump_count += Int(format.is_jump)
+    steps.push(Step { op: format.op, offset: u32(offset), operand })
+    offset += format.size
+  }
+
+  @steps = steps
+  (push_count, jump_count)
+}
+
+fn Decoder.find_or_add_constant(edit self, number: Int) -> u32 {
+  unused = u32(@constants.size)
+  edit position = if -128 <= number < 128 {
+    @small_constants[number + 128]
+  } else {
+    @large_constants.get_or_insert(number, unused)
+  }
+
+  if @constants.get(position) != number {
+    position = unused
+    @constants.push(number)
+  }
+
+  position
 }
 
 fn Decoder.find_step(self, offset: u32) -> u32? {
