@@ -1,0 +1,112 @@
+// Translates the largest function that's allowed, and shapes that would take a simpler translator
+// quadratic time or space. Each is then run on both machines.
+import regcode { StackFunction, assemble }
+import ../bench/typical { typical_module }
+import ../demo/register_machine
+import ../demo/stack_machine
+
+const n = 300_000
+const most_locals = 65_535
+const largest_size = 1 << 26
+
+// This is far more than linear work needs on a slow machine, and far less than n * n steps take.
+const time_per_byte = 2us
+
+fn main() {
+  adding = "add; ".repeat(n - 1) + "ret"
+  overwriting = numbered(most_locals, "get ?; ")
+    + "push 1; ".repeat(n - most_locals)
+    + numbered(most_locals, "push 5; set ?; ")
+
+  check("locals overwritten deep in the stack", [function_of(overwriting + adding)])
+  check("joins above a deep stack", [
+    function_of("get 0; ".repeat(n) + numbered(n, "get 0; jump_if a?; a?:; ") + adding),
+  ])
+
+  check("many ways out of a deep stack", [
+    function_of(
+      "get 0; ".repeat(n)
+        + numbered(n, "get 1; jump_if a?; ")
+        + numbered(n, "jump end; a?:; ")
+        + "end:; "
+        + adding
+    ),
+  ])
+
+  check("many ways out, each with all that it can take along", [
+    function_of(
+      "get 0; ".repeat(32)
+        + numbered(n, "get 1; jump_if a?; ")
+        + numbered(n, "jump end; a?:; ")
+        + "end:; ret"
+    ),
+  ])
+
+  check("cycles at a join", [
+    function_of(
+      numbered(n / 2, "push ?; neg; get 0; neg; swap; ")
+        + "get 0; jump_if end; end:; "
+        + "sub; ".repeat(n - 1)
+        + "ret"
+    ),
+  ])
+
+  // Each block is reached only from the one after it.
+  check("jumps that all go backward", [
+    function_of(
+      "get 0; jump last; done:; ret; a0:; jump done; "
+        + List.filled_by(n, i => "a{i + 1}:; neg; jump a{i}; ").join("")
+        + "last:; jump a{n}"
+    ),
+  ])
+
+  constants = function_of(numbered(n, "push ?00000000; ") + adding)
+  check(
+    "small functions after a large one",
+    [constants] + List.filled(n, function_of("push 999; ret")),
+  )
+
+  _ = timed_translation("typical functions", typical_module(10_000, 1000))
+  check_largest()
+}
+
+fn check_largest() {
+  var largest = function_of("get 0")
+  largest.code.grow_to(largest_size - 1, assemble("neg")[0])
+  largest.code.extend(assemble("ret"))
+  check("the largest function", [largest])
+
+  largest.code.extend(assemble("ret"))
+  _ = regcode.translate([largest]) catch regcode.BadCode { problem: :too_large, .. } { return }
+  panic("a function that's too large was accepted")
+}
+
+// Repeats some source, with a count in place of each question mark.
+fn numbered(count: Size, source: Str) -> Text {
+  List.filled_by(count, i => source.replace("?", "{i}")).join("")
+}
+
+fn function_of(source: Str) -> StackFunction {
+  StackFunction { parameter_count: 1, local_count: most_locals, code: assemble(source) }
+}
+
+fn check(title: Str, original: [StackFunction]) {
+  translated = timed_translation(title, original)
+  var memory = List<Int>()
+  expected = stack_machine.run(original, 0, [7], edit memory, (_, _, _) => {})
+  answer = register_machine.run(translated, 0, [7], edit memory, (_, _, _) => {})
+  if answer != expected { panic("{title}: got {answer}, and not {expected}") }
+}
+
+fn timed_translation(title: Str, original: [StackFunction]) -> List<regcode.RegisterFunction> {
+  start = Clock.monotonic()
+  translated = regcode.translate(original)
+  time = Clock.monotonic() - start
+
+  bytes = original.sum(function => function.code.size)
+  instructions = translated.sum(function => function.instructions.size)
+  Console.print("{title}: {bytes} bytes to {instructions} instructions in {time.ms()} ms")
+  if time > time_per_byte * bytes { panic("{title}: too slow") }
+  if instructions > 3 * bytes { panic("{title}: too many instructions") }
+  translated
+}
