@@ -1,3 +1,6 @@
+import random
+import ./tests/programs { random_module }
+
 // The function has three locals, of which two are parameters, and it can call itself.
 fn function_of(source: Str) -> StackFunction {
   StackFunction { parameter_count: 2, local_count: 3, code: assemble(source) }
@@ -65,6 +68,11 @@ test "an assignment that another path shares stays a move" {
     == ["t0 = neg l0 @3", "l1 = move t0 @4", "t0 = move l2 @10", "jump -> 1 @10"]
 }
 
+test "a result isn't written to a local across a join" {
+  expect translated("get 0; neg; top:; dup; set 1; jump top")
+    == ["t0 = neg l0 @3", "l1 = move t0 @5", "jump -> 1 @8"]
+}
+
 test "both arms of a choice leave their value in the same register" {
   expect translated("get 0; jump_if other; get 1; jump end; other:; push 7; end:; ret") == [
     "jump_if l0 -> 3 @3",
@@ -127,3 +135,16 @@ test "a refusal names the function and the offset" {
 }
 
 expect translate([]).is_empty()
+
+// The claim on translate is only checked in this module's own tests.
+test "the output is contained and maps back, for random modules and damaged ones" (seed: u64) {
+  var rng = random.new(seed)
+  for depth in 0..4 {
+    var functions = random_module(edit rng, depth)
+    expect translate(functions) succeeds
+
+    edit code = functions[3].code
+    code[rng.below(code.size)] = u8(rng.below(40))
+    _ = translate(functions) catch e { expect e.function == 3 }
+  }
+}

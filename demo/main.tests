@@ -1,4 +1,5 @@
 import system { FakeLog, FakeStdout }
+import ./runtime { Place, Trap }
 
 test "the demo gets the known answers, and reports its trap at the store" {
   var stdout = FakeStdout.new()
@@ -10,4 +11,25 @@ test "the demo gets the known answers, and reports its trap at the store" {
   expect printed.contains("count_primes(1000) = 168,")
   expect printed.contains("traps: bad_address in function 2 at offset 60\n")
   expect samples.functions()[samples.count_primes].code[60] == Int(regcode.StackOp.store)
+}
+
+test "both machines stop an endless recursion at its call" {
+  original = [
+    StackFunction {
+      parameter_count: 1,
+      local_count: 1,
+      code: regcode.assemble("get 0; call 0; ret"),
+    },
+  ]
+  translated = regcode.translate(original)
+  var memory = List<Int>()
+  expect stack_machine.run(original, 0, [1], edit memory, (_, _, _) => {}) fails Trap {
+    place: Place { function: 0, offset: 3 },
+    reason: :too_deep,
+  }
+
+  expect register_machine.run(translated, 0, [1], edit memory, (_, _, _) => {}) fails Trap {
+    place: Place { function: 0, offset: 3 },
+    reason: :too_deep,
+  }
 }

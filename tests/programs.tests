@@ -57,6 +57,9 @@ fn random_function(edit rng: random.Rng, most_carried: Int) -> Text {
     ending = rng.below(8)
     if ending < 4 and block + 1 < depths.size {
       reach_depth(edit rng, edit source, depth, depths[block + 1])
+
+      // This puts a result just before the label, where it mustn't be combined with what follows.
+      if depths[block + 1] > 0 { source.add(pick(edit rng, ["", "neg", "is_zero"])) }
     } else if ending < 6 {
       target = rng.below(depths.size)
       reach_depth(edit rng, edit source, depth, depths[target])
