@@ -1,5 +1,4 @@
 // The first pass, which reads a function's bytes into steps of one size and checks each operand.
-import hint
 import ./stack_code { Operand, StackFunction, StackOp }
 
 // This limit keeps every register number, address and argument position of the output within
@@ -123,7 +122,6 @@ fn Decoder.read_steps(
   function_count: Size,
   function: Size,
 ) -> (Size, Size) fails BadCode {
-  hint.no_inline()
   var limits = [1 << 32; 7]
   limits[Int(Operand.local)] = local_count
   limits[Int(Operand.function)] = function_count
