@@ -22,3 +22,10 @@
 6. Bad bytecode is refused, with its function and offset. It never crashes my loader, or becomes
    code that reaches outside its frame.
 7. Loading stays quick: time and output grow in proportion to the bytecode, whatever its shape.
+
+## Other rules
+- Code that no path reaches is left out of the output. It still has to have valid opcodes, operands
+  and jump targets, but its stack needn't balance. Its constants still get registers.
+- One bad function fails the whole module, and the first such function is the one that's reported.
+- An operation whose result is dropped still runs, since it may trap.
+- Equal constants in a function share one register.
