@@ -1,5 +1,5 @@
 // Times translation, and then the demo's two interpreters.
-import regcode { StackFunction, StackOp }
+import regcode { StackFunction, StackOp, assemble }
 import ../demo/register_machine
 import ../demo/samples
 import ../demo/stack_machine
@@ -11,8 +11,29 @@ fn main() {
   time_translation("100,000 small functions", typical_module(100_000, 50))
   time_translation("10,000 medium functions", typical_module(10_000, 1000))
   time_translation("1 huge function", typical_module(1, 10_000_000))
+  time_translation("a deep stack", repeating("get 0; ".repeat(40), "get 1; add; neg; "))
+  time_translation("many shuffles", repeating("get 0; neg; get 1; ", "swap; neg; over; add; "))
+  time_tiny_module()
   time_running("fibonacci(32)", samples.fibonacci, 32)
   time_running("count_primes(1,000,000)", samples.count_primes, 1_000_000)
+}
+
+// Makes a module of code that a compiler would seldom write.
+fn repeating(start: Str, phrase: Str) -> List<StackFunction> {
+  code = assemble(start + phrase.repeat(200) + "ret")
+  List.filled(10_000, StackFunction { parameter_count: 2, local_count: 2, code })
+}
+
+fn time_tiny_module() {
+  code = assemble("get 0; push 1; add; ret")
+  functions = [StackFunction { parameter_count: 1, local_count: 1, code }]
+  var after = 0
+  time = best_time(() => {
+    after = 0
+    for _ in 0..100_000 { after += regcode.translate(functions)[0].instructions.size }
+  })
+
+  Console.print("a tiny module: {time.micros() / 100} ns for {after / 100_000} instructions")
 }
 
 fn time_translation(title: Str, functions: [StackFunction]) {
