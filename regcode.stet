@@ -4,10 +4,10 @@
 pub module
 
 import ./core/assembler
+import ./core/batches
 import ./core/decoder
 import ./core/register_code
 import ./core/stack_code
-import ./core/translator
 
 // What goes in.
 pub type StackFunction = stack_code.StackFunction
@@ -34,7 +34,7 @@ pub fn translate(functions: [StackFunction]) -> List<RegisterFunction> fails Bad
     }
   }
 
-  translator.translate(functions)
+  batches.translate(functions)
 }
 
 // Makes stack bytecode from text such as "again:; get 0; jump_if again; push 1; ret".

@@ -12,6 +12,7 @@ const max_carried = 32
 
 // It keeps its memory from one function to the next.
 pub type Translator {
+  decoder: Decoder = Decoder(),
   stack: PretendStack = PretendStack(),
   output: Output = Output {},
 
@@ -32,24 +33,30 @@ type Output {
 }
 
 pub fn translate(functions: [StackFunction]) -> List<RegisterFunction> fails BadCode {
-  var decoder = Decoder(), translator = Translator {}, translated = List<RegisterFunction>()
-  for index, function in functions {
-    decoder.decode(functions, index)
-    deepest = flow.trace_paths(edit decoder.steps, functions, index)
-    translator.stack.start(u32(function.local_count + decoder.constants.size), u32(deepest))
-    translator.follow(decoder.steps, functions)
-    translated.push(RegisterFunction {
-      parameter_count: function.parameter_count,
-      local_count: function.local_count,
-      constants: decoder.constants,
-      register_count: translator.stack.register_count,
-      instructions: translator.output.instructions,
-      offsets: translator.output.offsets,
-      arguments: translator.output.arguments,
-    })
-  }
+  var translator = Translator()
+  List.filled_by(functions.size, index => translator.translate(functions, index))
+}
 
-  translated
+pub fn Translator.new() -> Translator { Translator {} }
+
+pub fn Translator.translate(edit self, functions: [StackFunction], index: Size) -> RegisterFunction
+    fails BadCode {
+  function = functions[index]
+  @decoder.decode(functions, index)
+  deepest = flow.trace_paths(edit @decoder.steps, functions, index)
+  @stack.start(u32(function.local_count + @decoder.constants.size), u32(deepest))
+  steps = @decoder.steps.take()
+  @follow(steps, functions)
+  @decoder.steps = steps
+  RegisterFunction {
+    parameter_count: function.parameter_count,
+    local_count: function.local_count,
+    constants: @decoder.constants,
+    register_count: @stack.register_count,
+    instructions: @output.instructions,
+    offsets: @output.offsets,
+    arguments: @output.arguments,
+  }
 }
 
 fn Translator.follow(edit self, steps: [Step], functions: [StackFunction]) {

@@ -1,0 +1,58 @@
+// Shares a module's functions among the processor's cores.
+import parallel
+import ./register_code { RegisterFunction }
+import ./stack_code { StackFunction }
+import ./translator { Translator }
+import ./decoder { BadCode }
+
+// A batch with fewer bytes than this takes less time to translate than to hand to another core.
+const smallest_batch = 1000
+
+// Each batch makes its own scratch space, so a few large ones are quickest.
+const usual_batch_count = 4
+const largest_batch = 32_000
+
+pub fn translate(functions: [StackFunction]) -> List<RegisterFunction> fails BadCode {
+  var translated = List.filled_by(functions.size, _ => RegisterFunction {
+    parameter_count: 0,
+    local_count: 0,
+    constants: [],
+    register_count: 0,
+    instructions: [],
+    offsets: [],
+    arguments: [],
+  })
+
+  bounds = batch_bounds(functions)
+
+  // This fails as the first batch to fail does, so the first bad function is the one reported.
+  parallel.parts(edit translated, bounds, (batch, edit outputs) => {
+    var worker = Translator()
+    for index, edit output in outputs {
+      output = worker.translate(functions, bounds[batch] + index)
+    }
+  })
+
+  translated
+}
+
+// Returns where each batch starts, and then the number of functions. The batches have about the
+// same number of bytes.
+fn batch_bounds(functions: [StackFunction]) -> List<Int> {
+  total = functions.sum(function => function.code.size)
+  share = (total / usual_batch_count).clamp(smallest_batch, largest_batch)
+  var bounds: List<Int> = [0], before = 0, goal = share
+  for index, function in functions {
+    // A function belongs to the batch that its middle falls in.
+    middle = before + function.code.size / 2
+    if index > 0 and middle > goal {
+      bounds.push(index)
+      goal = middle.round_up(share)
+    }
+
+    before += function.code.size
+  }
+
+  bounds.push(functions.size)
+  bounds
+}
