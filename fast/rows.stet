@@ -1,0 +1,29 @@
+// A row is 64 bytes that the processor works on together, with a lane for each.
+import ../core/stack_code { StackOp }
+
+pub const lanes = 64
+
+pub type Row = [u8; lanes]
+
+// Makes a table for `look_up`, with a lane for each opcode and `otherwise` in the rest.
+pub fn by_opcode(otherwise: u8, entry: fn(StackOp) -> Int) -> Row {
+  var table = [otherwise; lanes]
+  for opcode, op in StackOp.all { table[opcode] = u8(entry(op)) }
+  table
+}
+
+pub inline fn row_at(bytes: [u8], start: Int) -> Row {
+  part = bytes[start..][..lanes]
+  var row = [u8(0); lanes]
+  for lane in 0..lanes { row[lane] = part[lane] }
+  row
+}
+
+// An index wraps around, as it does in the processor's shuffle.
+pub inline fn look_up<T: Plain>(table: [T; lanes], indexes: Row) -> [T; lanes] {
+  var row = table
+  for lane in 0..lanes { row[lane] = table[indexes[lane] & 63] }
+  row
+}
+
+pub inline fn opcode(op: StackOp) -> u8 { u8(Int(op)) }

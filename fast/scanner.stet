@@ -1,0 +1,136 @@
+// Splits a function's bytes into instructions, 64 bytes at a time and without branching on any.
+import masks
+import ../core/stack_code { StackFunction, StackOp }
+import ./rows { Row, by_opcode, lanes, look_up, opcode, row_at }
+
+const opcode_count = StackOp.all.size
+const sizes = by_opcode(1, op => 1 + op.operand.size)
+const local_masks = by_opcode(0, op => if op.operand is :local { 255 } else { 0 })
+
+// It holds one function at a time, and keeps its memory for the next. A *step* is an instruction's
+// position in the function.
+pub type Scanner {
+  pub readonly step_count: Size = 0,
+
+  // These have an item for each step, and room to read two rows more. The opcodes there are traps.
+  // An operand is 0 unless it's a local.
+  pub opcodes: List<u8> = [],
+  pub operands: List<u32> = [],
+  pub readonly offsets: List<u32> = [],
+
+  // The code and then traps, so that a row can be read from any offset.
+  padded: List<u8> = [],
+
+  // For each 64 bytes, where its instructions start in it, and the step of the first of them.
+  starts: List<u8> = [],
+  first_steps: List<u32> = [],
+}
+
+pub fn Scanner.new() -> Scanner { Scanner {} }
+
+// Returns false if an opcode is unknown, a local is missing or the last instruction is cut short.
+pub simd fn Scanner.scan(edit self, function: StackFunction) -> Bool {
+  size = function.code.size
+  block_count = size / lanes + 1
+  @start(function.code, block_count)
+
+  var step: Size = 0, first: u8 = 0, bad: u64 = 0
+  for block in 0..block_count {
+    if step + 3 * lanes > @opcodes.size { @make_room(step + step / 4) }
+
+    bytes = @padded[block * lanes..][..lanes + 2]
+    row = row_at(bytes, 0)
+    (starts, count, next_first) = find_starts(row, first)
+    opcodes = look_up(row, starts)
+    has_local = look_up(local_masks, opcodes)
+    var low = look_up(row_at(bytes, 1), starts), high = look_up(row_at(bytes, 2), starts)
+    for lane in 0..lanes {
+      low[lane] &= has_local[lane]
+      high[lane] &= has_local[lane]
+    }
+
+    bad |= masks.bitmask_x64(lane => opcodes[lane] >= opcode_count)
+    bad |= masks.bitmask_x64(lane => has_local[lane] != 0)
+      & at_least(low, high, function.local_count)
+
+    // The lanes after the count are overwritten by the next block.
+    @first_steps[block] = u32(step)
+    @starts[block * lanes..][..lanes].copy_from(starts)
+    @opcodes[step..][..lanes].copy_from(opcodes)
+    edit operands = @operands[step..][..lanes]
+    for lane in 0..lanes { operands[lane] = u32(low[lane]) | (u32(high[lane]) << 8) }
+    edit offsets = @offsets[step..][..lanes]
+    block_offset = u32(block * lanes)
+    for lane in 0..lanes { offsets[lane] = block_offset | u32(starts[lane]) }
+    step += count
+    first = next_first
+  }
+
+  @step_count = @step_at(size) else return false
+  @opcodes[@step_count..][..2 * lanes].fill(opcode(:trap))
+  bad == 0
+}
+
+fn Scanner.start(edit self, code: [u8], block_count: Size) {
+  @padded.clear()
+  @padded.reserve(code.size + 2 * lanes)
+  @padded.extend(code)
+  @padded.extend([opcode(:trap); 2 * lanes])
+  @starts.grow_to(block_count * lanes, 0)
+  @first_steps.grow_to(block_count, 0)
+}
+
+fn Scanner.make_room(edit self, step_count: Size) {
+  // Typical code has two instructions in five bytes.
+  size = max(step_count, @padded.size * 2 / 5) + 3 * lanes
+  @opcodes.grow_to(size, 0)
+  @operands.grow_to(size, 0)
+  @offsets.grow_to(size, 0)
+}
+
+// Given the lane of a row's first instruction, returns the lanes of them all, how many there are,
+// and the lane of the next row's first. The last one is repeated to fill the row.
+inline fn find_starts(row: Row, first: u8) -> (Row, Size, u8) {
+  // From each lane, where the next instruction would start if one started there.
+  var ends = look_up(sizes, row), leap = [u8(0); lanes]
+  for lane in 0..lanes {
+    ends[lane] = ends[lane] +% u8(lane)
+    leap[lane] = if ends[lane] < lanes { ends[lane] } else { u8(lane) }
+  }
+
+  // Lane n moves on by n instructions, with a leap for each bit of n.
+  var starts = [first; lanes]
+  for bit in 0..6 {
+    moved = look_up(leap, starts)
+    for lane in 0..lanes {
+      starts[lane] = if lane & (1 << bit) != 0 { moved[lane] } else { starts[lane] }
+    }
+
+    leap = look_up(leap, leap)
+  }
+
+  own_ends = look_up(ends, starts)
+  count = masks.first_set_bit(masks.bitmask_x64(lane => own_ends[lane] >= lanes)) + 1
+  (starts, count, own_ends[lanes - 1] - lanes)
+}
+
+// Returns a bit for each lane whose two bytes make a number that's at least the limit.
+inline fn at_least(low: Row, high: Row, limit: u16) -> u64 {
+  (low_limit, high_limit) = (u8(limit & 255), u8(limit >> 8))
+  masks.bitmask_x64(lane => high[lane] > high_limit)
+    | (masks.bitmask_x64(lane => high[lane] == high_limit)
+      & masks.bitmask_x64(lane => low[lane] >= low_limit))
+}
+
+// Returns the step that starts at an offset, which is at most the code's size.
+pub inline fn Scanner.step_at(self, offset: Size) -> Size? {
+  starts = row_at(@starts, offset & ~(lanes - 1))
+  wanted = u8(offset & (lanes - 1))
+  found = masks.bitmask_x64(lane => starts[lane] == wanted)
+  if found == 0 { none } else { @first_steps[offset >> 6] + masks.first_set_bit(found) }
+}
+
+// Returns the eight bytes after a step's opcode.
+pub inline fn Scanner.word_after(self, step: Size) -> u64 {
+  @padded.load_le64(Int(@offsets[step]) + 1)
+}
