@@ -1,0 +1,178 @@
+// Finds which steps can be reached, and the jumps that lead to each, by looking only at the steps
+// that jump, return or trap. Each of those is the *exit* of a *run* of steps.
+import masks
+import ../core/stack_code { StackFunction, StackOp }
+import ./rows { lanes, opcode, row_at }
+import ./scanner { Scanner }
+
+// This replaces the opcode of a step that no path reaches.
+pub const dead = u8(StackOp.all.size)
+
+// The jumps that lead to a step are summed up in these bits.
+pub const from_before: u8 = 1   // At least one of them is from an earlier step.
+pub const many_or_back: u8 = 2  // There are several, or one of them goes backward.
+
+const not_entered = u32.max_value()
+
+pub data Jump { step: u32, target: u32 }
+
+// An exit that isn't a jump is given the first step as its target, since that's reached anyway.
+data Exit { step: u32, target: u32, target_run: u32 }
+
+pub type Routes {
+  // There's one for each step, and room to read two rows more.
+  pub readonly ways_in: List<u8> = [],
+
+  // The jumps that can be reached, in no particular order.
+  jumps: List<Jump> = [],
+  jump_count: Size = 0,
+
+  // For each row of steps, which of them are exits, and the run of the first.
+  rows: List<ExitRow> = [],
+
+  // For each run, its exit and the first of its steps that's been reached.
+  exits: List<Exit> = [],
+  entries: List<u32> = [],
+
+  // Runs that a backward jump has just reached, after they were passed over.
+  revived: List<u32> = [],
+}
+
+data ExitRow { exits: u64, first_run: Size }
+
+pub fn Routes.new() -> Routes { Routes {} }
+
+pub fn Routes.jumps_taken(self) -> [Jump] { @jumps[..@jump_count] }
+
+// Also marks the steps that are dead. Returns false if a jump has a bad target, a path runs off the
+// end, or a dead step calls a function that isn't there.
+pub simd fn Routes.trace(edit self, edit scanner: Scanner, function_count: Size) -> Bool {
+  // The trap after the last step is an exit too, which no path may reach.
+  end = scanner.step_count
+  run_count = @find_exits(scanner)
+  size = Int(scanner.offsets[end])
+
+  var run: Size = 0, start: Size = 0, has_gaps = false
+  for row in 0..=end >> 6 {
+    var exits = @rows[row].exits
+    while exits != 0 {
+      step = row * lanes + masks.first_set_bit(exits)
+      exits = masks.clear_first_set_bit(exits)
+      offset = u32.wrap(scanner.word_after(step)) & (0 -% u32(is_jump(scanner.opcodes[step])))
+      if offset >= size { return false }
+      target = scanner.step_at(offset) else return false
+      exit = Exit { step: u32(step), target: u32(target), target_run: @run_of(target) }
+      @exits[run] = exit
+
+      has_gaps |= (@entries[run] != start) & (step != end)
+      if @entries[run] != not_entered {
+        if (exit.target_run < run) & (@entries[exit.target_run] == not_entered) {
+          @revive(exit.target_run, run, scanner.opcodes)
+        }
+
+        @leave(run, exit, scanner.opcodes[step])
+      }
+
+      run += 1
+      start = step + 1
+    }
+  }
+
+  if @entries[run_count - 1] != not_entered { return false }
+  if not has_gaps and @exits[run_count - 2].step == end - 1 { return true }
+  @mark_dead(edit scanner, run_count, function_count)
+}
+
+// Returns the number of runs.
+inline fn Routes.find_exits(edit self, scanner: Scanner) -> Size {
+  end = scanner.step_count
+  row_count = (end >> 6) + 1
+  @rows.grow_to(row_count, ExitRow { exits: 0, first_run: 0 })
+  @ways_in.grow_to((row_count + 2) * lanes, 0)
+
+  var run_count: Size = 0
+  for row in 0..row_count {
+    opcodes = row_at(scanner.opcodes, row * lanes)
+    exits = masks.bitmask_x64(lane => opcodes[lane] >= opcode(:jump))
+      & masks.bitmask_x64(lane => opcodes[lane] != opcode(:call))
+      & (u64.max_value() >> max(0, row * lanes + 63 - end))
+
+    @rows[row] = ExitRow { exits, first_run: run_count }
+    @ways_in[row * lanes..][..2 * lanes].fill(0)
+    run_count += exits.count_ones()
+  }
+
+  @exits.grow_to(run_count, Exit { step: 0, target: 0, target_run: 0 })
+  @jumps.grow_to(run_count, Jump { step: 0, target: 0 })
+  @jump_count = 0
+  @entries.grow_to(run_count + 16, 0)
+  for run in 0..=run_count by 16 { @entries[run..][..16].fill(not_entered) }
+  @entries[0] = 0
+  run_count
+}
+
+inline fn Routes.run_of(self, step: Size) -> u32 {
+  row = @rows[step >> 6]
+  u32(row.first_run + (row.exits & ((u64(1) << (step & 63)) - 1)).count_ones())
+}
+
+inline fn is_jump(exit: u8) -> Bool { exit <= opcode(:jump_unless) }
+
+inline fn is_branch(exit: u8) -> Bool {
+  (exit == opcode(:jump_if)) | (exit == opcode(:jump_unless))
+}
+
+// Records the ways out of a run that's been reached. Exits are hard to predict, so it treats them
+// all alike.
+inline fn Routes.leave(edit self, run: Size, exit: Exit, exit_opcode: u8) {
+  edit next = @entries[run + 1]
+  next = if is_branch(exit_opcode) { exit.step + 1 } else { next }
+  edit entry = @entries[exit.target_run]
+  entry = min(entry, exit.target)
+
+  edit ways = @ways_in[exit.target]
+  way = (many_or_back >> Int(exit.target > exit.step)) | ((ways & from_before) << 1)
+  ways |= way & (0 -% u8(is_jump(exit_opcode)))
+  @jumps[@jump_count] = Jump { step: exit.step, target: exit.target }
+  @jump_count += Int(is_jump(exit_opcode))
+}
+
+// Follows a run that was passed over, and all that it leads to before the current run. That's the
+// usual way into a loop whose test is at the bottom.
+fn Routes.revive(edit self, first: u32, current: Size, opcodes: [u8]) {
+  @entries[first] = @exits[first].step
+  @revived.push(first)
+  while @revived.pop() is some(run) {
+    exit = @exits[run]
+    if is_branch(opcodes[exit.step]) and run + 1 < current and @entries[run + 1] == not_entered {
+      @entries[run + 1] = exit.step + 1
+      @revived.push(run + 1)
+    }
+
+    if exit.target_run < current and @entries[exit.target_run] == not_entered {
+      @revived.push(exit.target_run)
+    }
+
+    @leave(run, exit, opcodes[exit.step])
+  }
+}
+
+fn Routes.mark_dead(self, edit scanner: Scanner, run_count: Size, function_count: Size) -> Bool {
+  var start: Size = 0
+  for run, exit in @exits[..run_count] {
+    if @entries[run] != start {
+      for step in start..min(Int(@entries[run]), Int(exit.step) + 1) {
+        if scanner.opcodes[step] == opcode(:call)
+            and u32.wrap(scanner.word_after(step)) >= function_count {
+          return false
+        }
+
+        scanner.opcodes[step] = dead
+      }
+    }
+
+    start = Int(exit.step) + 1
+  }
+
+  true
+}
