@@ -1,5 +1,6 @@
 // Shares a module's functions among the processor's cores.
 import parallel
+import ../fast/emitter { Emitter }
 import ./register_code { RegisterFunction }
 import ./stack_code { StackFunction }
 import ./translator { Translator }
@@ -13,6 +14,8 @@ const usual_batch_count = 4
 const largest_batch = 32_000
 
 pub fn translate(functions: [StackFunction]) -> List<RegisterFunction> fails BadCode {
+  tested claim same as translator.translate
+
   var translated = List.filled_by(functions.size, _ => RegisterFunction {
     parameter_count: 0,
     local_count: 0,
@@ -27,9 +30,10 @@ pub fn translate(functions: [StackFunction]) -> List<RegisterFunction> fails Bad
 
   // This fails as the first batch to fail does, so the first bad function is the one reported.
   parallel.parts(edit translated, bounds, (batch, edit outputs) => {
-    var worker = Translator()
+    var fast = Emitter(), plain = Translator()
     for index, edit output in outputs {
-      output = worker.translate(functions, bounds[batch] + index)
+      function = bounds[batch] + index
+      output = fast.translate(functions, function) else plain.translate(functions, function)
     }
   })
 

@@ -36,7 +36,7 @@ pub simd fn Scanner.scan(edit self, function: StackFunction) -> Bool {
 
   var step: Size = 0, first: u8 = 0, bad: u64 = 0
   for block in 0..block_count {
-    if step + 3 * lanes > @opcodes.size { @make_room(step + step / 4) }
+    if step + 6 * lanes > @opcodes.size { @make_room(step + step / 4) }
 
     bytes = @padded[block * lanes..][..lanes + 2]
     row = row_at(bytes, 0)
@@ -82,7 +82,7 @@ fn Scanner.start(edit self, code: [u8], block_count: Size) {
 
 fn Scanner.make_room(edit self, step_count: Size) {
   // Typical code has two instructions in five bytes.
-  size = max(step_count, @padded.size * 2 / 5) + 3 * lanes
+  size = max(step_count, @padded.size * 2 / 5) + 6 * lanes
   @opcodes.grow_to(size, 0)
   @operands.grow_to(size, 0)
   @offsets.grow_to(size, 0)

@@ -1,0 +1,112 @@
+// The fast translator may decline a function. Otherwise its output has to be the plain one's.
+import random
+import ../bench/application { compile_module }
+import ../core/assembler { assemble }
+import ../core/translator { Translator }
+import ../tests/programs { random_module }
+
+// Returns how many of the functions were accepted.
+fn compare(functions: [StackFunction]) -> Int {
+  var fast = Emitter(), plain = Translator(), accepted = 0
+  for index in 0..functions.size {
+    output = fast.translate(functions, index) else continue
+    expect output == plain.translate(functions, index)
+    accepted += 1
+  }
+
+  accepted
+}
+
+// The function has three locals, of which two are parameters, and it can call itself.
+fn is_accepted(source: Str) -> Bool {
+  compare([StackFunction { parameter_count: 2, local_count: 3, code: assemble(source) }]) == 1
+}
+
+test "all of a compiler's code is accepted" (seed: u32) {
+  expect compare(compile_module(seed, 4, 0)) == 4
+}
+
+test "so is an initializer with thousands of constants, and the functions after it" {
+  expect compare(compile_module(1, 20, 50_000)) == 20
+}
+
+test "random modules, up to the deepest stack and beyond" (seed: u64) {
+  var rng = random.new(seed)
+  for depth in [0, 1, 2, 3, 5, 29, 32] { _ = compare(random_module(edit rng, depth)) }
+}
+
+test "damaged code" (seed: u32) {
+  var rng = random.new(seed)
+  for intact in [random_module(edit rng, 2), compile_module(seed, 2, 0)] {
+    for _ in 0..10 {
+      var functions = copy intact
+      edit code = functions[0].code
+      at = rng.below(code.size)
+      match rng.below(4) {
+        0 => code.truncate(at)
+        1 => code.remove(at)
+        else => code[at] = u8(rng.below(40))
+      }
+
+      _ = compare(functions)
+    }
+  }
+}
+
+test "steps that belong together are accepted in every lane of a row" {
+  phrase = each(
+    "get 0; get 1; add; set 0",
+    "get 0; get 0; neg; dup; set 0; store",
+    "get 0; get 1; lt; jump_unless end",
+    "get 0; get 1; get 2; call 0; set 0; set 1",
+    "get 0; get 1; jump_if a; push 1; jump b; a:; push 2; b:; store",
+    "get 0; dup; jump_if a; drop; get 1; is_zero; a:; jump_if end",
+    "get 0; get 1; jump_if a; ret; neg; a:; set 1",
+    "get 0; jump b; a:; neg; b:; dup; jump_if a; drop",
+    "get 0; neg; get 1; swap; neg; get 2; rot; call 0; store",
+    "get 0; set 0",
+    "get 1; ".repeat(20) + "store; ".repeat(10),
+  )
+
+  for before in 0..70 {
+    expect is_accepted("get 0; {"neg; ".repeat(before)}drop; {phrase}; end:; trap")
+  }
+}
+
+test "a call can have as many arguments as the stack holds" {
+  for count in 0..=max_depth + 1 {
+    code = assemble("{List.filled_by(count, i => "push {i}; ").join("")}call 0; ret")
+    accepted = compare([StackFunction { parameter_count: u8(count), local_count: 40, code }])
+    expect accepted == Int(count <= max_depth)
+  }
+}
+
+test "unusual code is declined" {
+  expect not is_accepted(
+    each(
+      "get 0; ".repeat(max_depth + 1) + "ret",
+      "get 0; ".repeat(300) + "ret",
+      "get 0" + "; dup".repeat(300) + "; ret",
+
+      // These need two spares, and an order for the copies at a join.
+      "get 0; get 1; neg; swap; neg; get 0; get 0; neg; swap; neg; ret",
+      "get 0; neg; get 1; neg; swap; top:; get 0; jump_if top; ret",
+
+      // The depth at `back` isn't that of the jump before it.
+      "jump on; back:; ret; on:; get 0; jump back",
+    )
+  )
+}
+
+test "paths into a label need the same depth" {
+  expect not is_accepted(
+    each(
+      "get 0; jump_if end; get 1; end:; trap",
+      "get 0; get 0; jump_if end; drop; end:; trap",
+      "get 0; jump_if end; get 0; get 0; jump_if end; trap; end:; trap",
+      "get 0; get 0; jump_if end; jump_if end; trap; end:; trap",
+      "top:; get 0; jump top",
+      "get 0; top:; drop; jump top",
+    )
+  )
+}

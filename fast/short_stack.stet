@@ -1,0 +1,51 @@
+// A pretend stack of a few slots, which is just the register of each. It's short enough to search.
+//
+// Each slot has a temporary as its *home*. The stack is *tidy* if every temporary on it is the home
+// of a slot that holds it, and no slot below that one does. Only swap and rot can make it untidy.
+import ./plan { max_depth, max_pushes }
+
+// The spare's register isn't known until the function's greatest depth is, so this stands for it.
+pub const spare = u32.max_value()
+
+pub data ShortStack {
+  // There's room above the greatest depth, so that pushes can be copied in before it's checked.
+  slots: [u32; 256 + max_pushes] = [0; 256 + max_pushes],
+  depth: u8 = 0,
+  deepest: u8 = 0,
+  first_home: u32 = 0,
+  is_tidy: Bool = true,
+  uses_spare: Bool = false,
+}
+
+pub fn ShortStack.start(edit self, first_home: u32) {
+  (@depth, @deepest, @first_home, @is_tidy, @uses_spare) = (0, 0, first_home, true, false)
+}
+
+pub inline fn ShortStack.home(self, slot: Size) -> u32 { u32(@first_home + slot) }
+
+pub inline fn ShortStack.push(edit self, register: u32) {
+  @slots[@depth] = register
+  @depth += 1
+  @deepest = max(@deepest, @depth)
+}
+
+pub inline fn ShortStack.pop(edit self) -> u32 {
+  @depth -= 1
+  @slots[@depth]
+}
+
+// Returns a temporary that no slot is using, for this slot's value. There's none if its home and
+// the spare are both in use.
+pub inline fn ShortStack.free_temporary(edit self, slot: Size) -> u32? {
+  if @is_tidy or not @slots[..@depth].has(@home(slot)) { return @home(slot) }
+  @uses_spare = true
+  if @slots[..@depth].has(spare) { none } else { spare }
+}
+
+pub fn ShortStack.check_tidiness(edit self) {
+  @is_tidy = true
+  for slot, register in @slots[..@depth] {
+    owner = Int(register) - @first_home
+    if owner > slot or (owner >= 0 and @slots[owner] != register) { @is_tidy = false }
+  }
+}
