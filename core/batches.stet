@@ -16,27 +16,20 @@ const largest_batch = 32_000
 pub fn translate(functions: [StackFunction]) -> List<RegisterFunction> fails BadCode {
   tested claim same as translator.translate
 
-  var translated = List.filled_by(functions.size, _ => RegisterFunction {
-    parameter_count: 0,
-    local_count: 0,
-    constants: [],
-    register_count: 0,
-    instructions: [],
-    offsets: [],
-    arguments: [],
-  })
-
   bounds = batch_bounds(functions)
 
   // This fails as the first batch to fail does, so the first bad function is the one reported.
-  parallel.parts(edit translated, bounds, (batch, edit outputs) => {
+  batches = parallel.filled_by(bounds.size - 1, batch => {
     var fast = Emitter(), plain = Translator()
-    for index, edit output in outputs {
+    List.filled_by(bounds[batch + 1] - bounds[batch], index => {
       function = bounds[batch] + index
-      output = fast.translate(functions, function) else plain.translate(functions, function)
-    }
+      fast.translate(functions, function) else plain.translate(functions, function)
+    })
   })
 
+  var translated = List<RegisterFunction>()
+  translated.reserve_exact(functions.size)
+  for batch in take batches { translated.append(batch) }
   translated
 }
 
