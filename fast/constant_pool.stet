@@ -6,9 +6,6 @@ import ./scanner { Scanner }
 // This is 2^64 divided by the golden ratio, which spreads nearby numbers evenly.
 const multiplier: u64 = 0x9e37_79b9_7f4a_7c15
 
-// How many bits of a word are left over by the operands of push8, push32 and push64.
-const unused_bits: [u8; 3] = [56, 32, 0]
-
 // Numbers can be chosen to collide. Giving up after this many collisions for each step keeps the
 // time linear.
 const collisions_per_step = 4
@@ -45,13 +42,16 @@ pub simd fn ConstantPool.assign_registers(
     var pushes = masks.bitmask_x64(lane => opcodes[lane] <= opcode(:push64))
     first = @first
     var end = @end
+    edit operands = scanner.operands[base..][..lanes]
     edit numbers = @numbers[..]
     edit slots = @slots[..]
     while pushes != 0 {
-      step = base + masks.first_set_bit(pushes)
+      lane = masks.first_set_bit(pushes)
       pushes = masks.clear_first_set_bit(pushes)
-      shift = unused_bits[scanner.opcodes[step]]
-      number = Int.wrap(scanner.word_after(step) <<% shift) >> shift
+      var number: Int = i32.wrap(operands[lane])
+      if opcodes[lane] == opcode(:push64) {
+        number = Int.wrap(scanner.padded.load_le64(Int(scanner.offsets[base + lane]) + 1))
+      }
 
       // Whether a constant is new is hard to predict. So it's added either way, and an empty slot
       // leads to the new copy.
@@ -67,7 +67,7 @@ pub simd fn ConstantPool.assign_registers(
 
       slots[slot] = position
       end += u32(position == end)
-      scanner.operands[step] = position - first + local_count
+      operands[lane] = position - first + local_count
     }
 
     @end = end

@@ -8,8 +8,8 @@ import ../core/decoder { max_code_size }
 import ../core/register_code { Instruction, RegisterFunction, RegisterOp }
 import ../core/stack_code { StackFunction, StackOp }
 import ./constant_pool { ConstantPool }
-import ./plan { Plan, max_depth, max_pushes }
-import ./routes { Routes, dead, from_before }
+import ./plan { Plan, max_depth, max_pushes, varies }
+import ./routes { Routes, dead, from_before, has_snapshot }
 import ./rows { by_opcode, lanes, opcode }
 import ./scanner { Scanner }
 import ./short_stack { ShortStack, spare }
@@ -22,6 +22,13 @@ const max_emitted = 2 * max_depth + 1
 // The function is bad or unusual, and is left to the plain translator.
 type Declined {}
 
+// How things stand before a step. Until the emitter gets to a label that has a snapshot, the
+// address is the snapshot's position.
+data Mark { address: u32 = 0, depth: u32 = 0 }
+
+// A lane of the current row, or one of the first two of the next.
+type Lane = Int where 0 <= it <= lanes + 1
+
 pub type Emitter {
   scanner: Scanner = Scanner(),
   pool: ConstantPool = ConstantPool(),
@@ -29,7 +36,7 @@ pub type Emitter {
   plan: Plan = Plan {},
   stack: ShortStack = ShortStack {},
 
-  // Only the start of each list is in use. Until the end, a jump has the stack's depth in place of
+  // Only the start of each list is in use. Until the end, a jump has the next free home in place of
   // an address.
   instructions: List<Instruction> = [],
   offsets: List<u32> = [],
@@ -37,13 +44,11 @@ pub type Emitter {
   arguments: List<u32> = [],
   argument_count: Size = 0,
 
-  // For each step that follows a stop, the address of the next instruction. Until then, for a label
-  // that only jumps lead to, it's the position in `snapshots` of the stack that they leave.
-  addresses: List<u32> = [],
-  snapshots: List<u32> = [],
+  // There's one for each step, but it's only filled in after a stop.
+  marks: List<Mark> = [],
 
-  // The stack's depth at each label. A routine stop leaves it at 0.
-  label_depths: List<u8> = [],
+  // Each has the stack's depth and then its registers, for a label that only jumps lead to.
+  snapshots: List<u32> = [],
 }
 
 pub fn Emitter.new() -> Emitter { Emitter {} }
@@ -78,33 +83,28 @@ simd fn Emitter.follow(edit self, functions: [StackFunction]) fails Declined {
   step_count = @scanner.step_count
   (@count, @argument_count) = (0, 0)
   @snapshots.clear()
-  @addresses.grow_to(step_count + 2 * lanes, 0)
-  @label_depths.grow_to(step_count + 2 * lanes, 0)
-  for base in 0..=step_count by lanes { @label_depths[base..][..2 * lanes].fill(0) }
+  @marks.grow_to(step_count + 2 * lanes, Mark {})
 
   // This is the lane of the first step that hasn't been handled.
-  var waiting: u8 = 0
+  var waiting: Lane = 0
   for base in 0..step_count by lanes {
-    var stops = @plan.fill(
-      @scanner.opcodes[base..][..2 * lanes],
-      @routes.ways_in[base..][..2 * lanes],
-      @label_depths[base..][..2 * lanes],
-      u64(waiting),
-    )
-
+    var stops = @plan.fill(@scanner, @routes, base, @stack.first_home, u64(waiting))
     stops &= u64.max_value() >> max(0, base + lanes - step_count)
     while stops != 0 {
       if @count + lanes + max_emitted > @instructions.size { @make_room() }
-      if @stack.is_tidy { (stops, waiting) = @emit_routine(base, stops, waiting) }
+      if @stack.is_tidy {
+        (stops, waiting) = @emit_routine(functions, base, stops, waiting)
+      }
+
       if stops == 0 { break }
 
       lane = masks.first_set_bit(stops)
       stops = masks.clear_first_set_bit(stops)
       @emit_special(functions, base, lane, waiting)
-      waiting = u8(lane) + @plan.extra_steps[lane] + 1
+      waiting = lane + Int(@plan.takes_next[lane] != 0) + 1
     }
 
-    waiting = u8(waiting > lanes)
+    waiting = Int(waiting > lanes)
   }
 }
 
@@ -114,43 +114,64 @@ fn Emitter.make_room(edit self) {
   @offsets.grow_to(size, 0)
 }
 
-inline fn widen(mask: u8) -> u32 { u32.wrap(i8.wrap(mask)) }
-
 // Handles stops up to the first that isn't routine. Returns the stops that are left, and the lane
 // of the first step that hasn't been handled.
-inline fn Emitter.emit_routine(edit self, base: Size, all_stops: u64, first: u8) -> (u64, u8) {
-  operands = @scanner.operands[base..][..256 + max_pushes]
-  step_offsets = @scanner.offsets[base..][..lanes]
-  edit addresses = @addresses[base..][..lanes + 2]
-  edit instructions = @instructions[..]
-  edit offsets = @offsets[..instructions.size]
-  var stops = all_stops, waiting: Int = first, count = @count
+inline fn Emitter.emit_routine(
+  edit self,
+  functions: [StackFunction],
+  base: Size,
+  all_stops: u64,
+  first: Lane,
+) -> (u64, Lane) {
+  edit marks = @marks[base..][..lanes + 2]
+  room = u32(@instructions.size)
+  edit instructions = @instructions[..room]
+  edit offsets = @offsets[..room]
+  var stops = all_stops, waiting: Lane = first, count = @count
   var depth: Int = @stack.depth, deepest: Int = @stack.deepest
   while stops != 0 {
     lane = masks.first_set_bit(stops)
+    @stack.slots[depth..][..max_pushes].copy_from(@plan.operands[waiting..][..max_pushes])
     top = depth + lane - waiting
-    below = top - @plan.pops[lane]
-    if not (0 <= below < @plan.limits[lane]) { break }
-
-    @stack.slots[depth..][..max_pushes].copy_from(operands[waiting..][..max_pushes])
     deepest = max(deepest, top)
-    last = lane + (@plan.extra_steps[lane] & 1)
-    a = operands[last] | ((@stack.first_home +% u32(below)) & widen(@plan.temporary_masks[lane]))
-    b = @stack.slots[below] & widen(@plan.b_masks[lane])
-    c = @stack.slots[below + 1] & widen(@plan.c_masks[lane])
-    @stack.slots[below] = a
-    depth = below + @plan.pushes[lane]
+    var below = top - @plan.pops[lane]
+    if not (0 <= below < @plan.limits[lane]) {
+      if @plan.pops[lane] != varies { break }
 
-    instructions[count] = Instruction { op: @plan.ops[lane], a, b, c }
-    offsets[count] = step_offsets[lane] + @plan.extra_offsets[lane]
-    count += Int((a ^ b) >= widen(@plan.thresholds[lane]))
-    waiting = last + 1
-    addresses[waiting] = u32(count)
+      // Once a call's arguments are listed, its callee and their position are its two operands.
+      callee = @plan.operands[lane]
+      argument_count = (functions.get(callee) else break).parameter_count
+      below = top - argument_count
+      start = @argument_count
+      if argument_count > 8
+          or not (0 <= below < @plan.limits[lane])
+          or start + 9 > @arguments.size {
+        break
+      }
+
+      @arguments[start] = argument_count
+      @arguments[start + 1..][..8].copy_from(@stack.slots[below..][..8])
+      @argument_count = start + 1 + argument_count
+      (@stack.slots[below], @stack.slots[below + 1]) = (callee, u32(start))
+      deepest = max(deepest, below + 1)
+    }
+
+    a = @plan.a_bases[lane] +% (u32(below) & @plan.a_masks[lane])
+    b = @stack.slots[below] & @plan.b_masks[lane]
+    c = @stack.slots[below + 1] & @plan.c_masks[lane]
+    @stack.slots[below] = a
+    depth = below + Int(@plan.pushes[lane] != 0)
+
+    instructions[count] = Instruction { op: @plan.op(lane), a, b, c }
+    offsets[count] = @plan.offsets[lane]
+    count += Int((a ^ b) >= @plan.thresholds[lane])
+    waiting = lane + 1 + Int(@plan.takes_next[lane] != 0)
+    marks[waiting] = Mark { address: u32(count), depth: u32(depth) }
     stops = masks.clear_first_set_bit(stops)
   }
 
   (@count, @stack.depth, @stack.deepest) = (count, u8(depth), u8(deepest))
-  (stops, u8(waiting))
+  (stops, waiting)
 }
 
 inline fn Emitter.emit_special(
@@ -158,29 +179,28 @@ inline fn Emitter.emit_special(
   functions: [StackFunction],
   base: Size,
   lane: Size,
-  waiting: u8,
+  waiting: Lane,
 ) fails Declined {
-  @stack.slots[@stack.depth..][..max_pushes].copy_from(
-    @scanner.operands[base + waiting..][..max_pushes]
-  )
+  @stack.slots[@stack.depth..][..max_pushes].copy_from(@plan.operands[waiting..][..max_pushes])
   @stack.depth += u8(lane - waiting)
   @stack.deepest = max(@stack.deepest, @stack.depth)
-  if @stack.depth > max_depth or @stack.depth < @plan.pops[lane] { fail Declined {} }
+  if @stack.depth > max_depth { fail Declined {} }
 
   step = base + lane
-  last = step + @plan.extra_steps[lane]
-  code = @scanner.opcodes[step]
-  if code == opcode(:call) {
+  last = step + Int(@plan.takes_next[lane] != 0)
+  if @plan.pops[lane] == varies {
     @call(functions, step, last)
-  } else if @plan.extra_offsets[lane] == 1 or opcode(:jump) <= code <= opcode(:jump_unless) {
-    @jump(@plan.ops[lane], @plan.pops[lane], last, base)
+  } else if @stack.depth < @plan.pops[lane] {
+    fail Declined {}
+  } else if @plan.op(lane).shape is :jump | :branch | :compare {
+    @jump(@plan.op(lane), @plan.pops[lane], last, base)
   } else {
-    @emit_other(step, last, @plan.ops[lane])
+    @emit_other(step, last, @plan.op(lane))
   }
 
   if not @stack.is_tidy { @stack.check_tidiness() }
   if @routes.ways_in[last + 1] != 0 { @enter_label(last + 1) }
-  @addresses[last + 1] = u32(@count)
+  @marks[last + 1] = Mark { address: u32(@count), depth: @stack.depth }
 }
 
 inline fn Emitter.emit_other(edit self, step: Size, last: Size, op: RegisterOp) fails Declined {
@@ -263,7 +283,7 @@ inline fn Emitter.push_result(edit self, local: u32?) -> u32 fails Declined {
 
 inline fn Emitter.call(edit self, functions: [StackFunction], step: Size, last: Size)
     fails Declined {
-  callee = u32.wrap(@scanner.word_after(step))
+  callee = @scanner.operands[step]
   count = (functions.get(callee) else fail Declined {}).parameter_count
   if count > @stack.depth { fail Declined {} }
   local = @prepare_local(step, count)
@@ -292,18 +312,19 @@ inline fn Emitter.jump(edit self, op: RegisterOp, pops: u8, step: Size, base: Si
   offset = @scanner.offsets[step]
   if @stack.depth > 0 {
     if not @stack.is_tidy { fail Declined {} }
-    target = @scanner.step_at(u32.wrap(@scanner.word_after(step))) else panic("it was checked")
+    target = @scanner.step_at(@scanner.operands[step]) else panic("it was checked")
     is_fallen_into = target == 0 or falls_through[@scanner.opcodes[target - 1]] == 1
     if is_fallen_into or @routes.ways_in[target] != from_before { @settle(offset) }
     if not is_fallen_into and target > step {
-      @label_depths[target] = @stack.depth
-      @addresses[target] = u32(@snapshots.size)
+      @routes.ways_in[target] |= has_snapshot
+      @marks[target].address = u32(@snapshots.size)
+      @snapshots.push(@stack.depth)
       @snapshots.extend(@stack.slots[..@stack.depth])
       if target - 1 < base + lanes { @plan.limits[target - 1 - base] = 0 }
     }
   }
 
-  @add(Instruction { op, a: @stack.depth, b, c }, offset)
+  @add(Instruction { op, a: @stack.home(@stack.depth), b, c }, offset)
   if op is :jump and @routes.ways_in[step + 1] == 0 { @stack.depth = 0 }
 }
 
@@ -322,28 +343,28 @@ inline fn Emitter.enter_label(edit self, label: Size) fails Declined {
   if falls_through[@scanner.opcodes[label - 1]] == 1 {
     if not @stack.is_tidy { fail Declined {} }
     @settle(@scanner.offsets[label - 1])
+  } else if @routes.ways_in[label] & has_snapshot != 0 {
+    snapshot = @snapshots[@marks[label].address..]
+    @stack.depth = u8(snapshot[0])
+    for slot in 0..@stack.depth { @stack.slots[slot] = snapshot[1 + slot] }
   } else if @routes.ways_in[label] & from_before != 0 {
-    @stack.depth = @label_depths[label]
-    for slot in 0..@stack.depth { @stack.slots[slot] = @snapshots[@addresses[label] + slot] }
+    @stack.depth = 0
   } else {
     // Only later jumps lead here. If it's a loop's body, its depth is that of the jump before it,
     // and if that guess is wrong, those jumps won't match it.
     for slot in 0..@stack.depth { @stack.slots[slot] = @stack.home(slot) }
   }
-
-  @label_depths[label] = @stack.depth
 }
 
 // Gives each jump its address. Returns false if its depth isn't its label's.
 fn Emitter.link_jumps(edit self) -> Bool {
-  @addresses[0] = 0
   for jump in @routes.jumps_taken() {
     // The copies for a label that follows a branch come between the two.
-    var address = @addresses[jump.step + 1] - 1
+    var address = @marks[jump.step + 1].address - 1
     while @instructions[address].op is :move { address -= 1 }
     edit instruction = @instructions[address]
-    if instruction.a != @label_depths[jump.target] { return false }
-    instruction.a = @addresses[jump.target]
+    if instruction.a != @stack.home(@marks[jump.target].depth) { return false }
+    instruction.a = @marks[jump.target].address
   }
 
   true

@@ -5,37 +5,44 @@
 import masks
 import ../core/register_code { RegisterOp, opposite }
 import ../core/stack_code { StackOp }
+import ./routes { Routes, has_snapshot }
+import ./scanner { Scanner }
 import ./rows { Row, by_opcode, lanes, look_up, opcode, row_at }
 
 // A function with a deeper stack is left to the plain translator.
 pub const max_depth = 32
 
-// A stop has at most this many pushes before it, so that one vector holds them.
+// A stop has fewer pushes than this before it, so that one vector holds them and its own.
 pub const max_pushes = 8
 
-// A push that's a stop needs no instruction, and so has this threshold.
-pub const never_emitted = i8(-1)
+// A call's lane of `pops` has this, since its count depends on the callee.
+pub const varies: u8 = 255
 
+// Each field has a lane for each step. A mask is all ones or all zeros.
 pub data Plan {
-  ops: [RegisterOp; lanes] = [:move; lanes],
+  // The registers that pushes push, and the other steps' operands.
+  operands: [u32; lanes + 2 * max_pushes] = [0; lanes + 2 * max_pushes],
+
   pops: Row = [0; lanes],
   pushes: Row = [0; lanes],
 
   // The stop is routine if it leaves fewer values than this below its operands.
   limits: Row = [0; lanes],
 
-  // This is 1 if the stop takes the next step along, and the second is 1 if that's a branch.
-  extra_steps: Row = [0; lanes],
-  extra_offsets: Row = [0; lanes],
+  takes_next: Row = [0; lanes],
+  ops: Row = [0; lanes],
+  offsets: [u32; lanes] = [0; lanes],
 
-  // These are all ones if the instruction writes a temporary, reads b and reads c.
-  temporary_masks: Row = [0; lanes],
-  b_masks: Row = [0; lanes],
-  c_masks: Row = [0; lanes],
+  // The field a is its base, plus the depth below the operands if that's masked in. So it's a
+  // local, or a result's home. A jump gets a home too, which says how deep the stack is.
+  a_bases: [u32; lanes] = [0; lanes],
+  a_masks: [u32; lanes] = [0; lanes],
+  b_masks: [u32; lanes] = [0; lanes],
+  c_masks: [u32; lanes] = [0; lanes],
 
-  // The instruction is emitted if a ^ b, unsigned, is at least this. That's 1 for a move, which
-  // isn't needed from a register to itself, and otherwise 0 or `never_emitted`.
-  thresholds: Row = [0; lanes],
+  // The instruction is emitted if a ^ b is at least this. That's 0 for most, and 1 for a move,
+  // which isn't needed from a register to itself. It's out of reach for a stop that emits nothing.
+  thresholds: [u32; lanes] = [0; lanes],
 }
 
 fn register_op(op: StackOp) -> RegisterOp { RegisterOp.from_name(op.name) else :move }
@@ -51,93 +58,109 @@ fn branch_for(op: StackOp) -> RegisterOp {
 
 fn usual_limit(op: StackOp) -> Int {
   match op {
-    :dup | :swap | :over | :rot | :call => 0
+    :dup | :swap | :over | :rot => 0
     :set | :jump | :jump_if | :jump_unless | :ret | :trap => 1
     else => max_depth
   }
 }
 
-fn mask(is_set: Bool) -> Int {
-  if is_set { 255 } else { 0 }
+fn usual_threshold(op: StackOp) -> Int {
+  if op is :set { 1 } else if register_op(op) is :move { 255 } else { 0 }
 }
 
-fn all_register_ops() -> [RegisterOp; lanes] {
-  var ops = [RegisterOp.move; lanes]
+fn ops_by_number() -> [RegisterOp; 256] {
+  var ops = [RegisterOp.move; 256]
   for number, op in RegisterOp.all { ops[number] = op }
   ops
 }
 
-const register_ops = all_register_ops()
+const register_ops = ops_by_number()
 const usual_ops = by_opcode(0, op => Int(register_op(op)))
 const ops_if = by_opcode(0, op => Int(branch_for(op)))
 const ops_unless = by_opcode(0, op => Int(opposite(branch_for(op))))
-const pops = by_opcode(0, op => op.pops)
+const pops = by_opcode(0, op => if op is :call { varies } else { op.pops })
 const pushes = by_opcode(0, op => op.pushes)
 const limits = by_opcode(max_depth, usual_limit)
-const result_masks = by_opcode(0, op => mask(has_result(op)))
-const comparison_masks = by_opcode(0, op => mask(is_comparison(op)))
+const results = by_opcode(0, op => Int(has_result(op)))
+const comparisons = by_opcode(0, op => Int(is_comparison(op)))
+const jumps = by_opcode(0, op => Int(op.operand is :target))
+const thresholds = by_opcode(255, usual_threshold)
 
-const thresholds = by_opcode(255, op => {
-  if op is :set { 1 } else { mask(register_op(op) is :move) }
-})
+pub inline fn Plan.op(self, lane: Size) -> RegisterOp { register_ops[@ops[lane]] }
 
-// Plans the first row of these steps, and returns a bit for each stop. The first step is skipped if
-// the row before took it along. `label_depths` has the depths that forward jumps have left.
+// Plans the row of steps from `base`, and returns a bit for each stop. The first step is skipped if
+// the row before took it along.
 pub inline fn Plan.fill(
   edit self,
-  opcodes: [u8],
-  ways_in: [u8],
-  label_depths: [u8],
+  scanner: Scanner,
+  routes: Routes,
+  base: Size,
+  first_home: u32,
   skipped: u64,
 ) -> u64 {
+  opcodes = scanner.opcodes[base..][..2 * lanes]
+  ways_in = routes.ways_in[base..][..2 * lanes]
+  operands = scanner.operands[base..][..2 * lanes]
+  offsets = scanner.offsets[base..][..lanes]
   (this, next, third) = (row_at(opcodes, 0), row_at(opcodes, 1), row_at(opcodes, 2))
   (next_ways, third_ways) = (row_at(ways_in, 1), row_at(ways_in, 2))
-  next_depths = row_at(label_depths, 1)
-  (results, comparisons) = (look_up(result_masks, this), look_up(comparison_masks, this))
+  (gives_result, compares) = (look_up(results, this), look_up(comparisons, this))
   (if_true, if_false) = (look_up(ops_if, this), look_up(ops_unless, this))
+  popped = look_up(pops, this)
+  is_jump = look_up(jumps, this)
   var ops = look_up(usual_ops, this), limit = look_up(limits, this), pushed = look_up(pushes, this)
-  var extra_steps = [u8(0); lanes], extra_offsets = [u8(0); lanes], temporaries = results
+  var threshold = look_up(thresholds, this)
+  var assigning = [u8(0); lanes], branching = [u8(0); lanes], homing = [u8(0); lanes]
+  var reading_b = [u8(0); lanes], reading_c = [u8(0); lanes], takes_next = [u8(0); lanes]
   for lane in 0..lanes {
     is_plain = next_ways[lane] == 0
-    can_assign = is_plain & (results[lane] != 0)
-    can_branch = is_plain & (comparisons[lane] != 0)
+    can_assign = is_plain & (gives_result[lane] != 0)
+    can_branch = is_plain & (compares[lane] != 0)
     assigns = can_assign & (next[lane] == opcode(:set))
     branches_if = can_branch & (next[lane] == opcode(:jump_if))
     branches_unless = can_branch & (next[lane] == opcode(:jump_unless))
-    takes_next = assigns | branches_if | branches_unless
+    takes = assigns | branches_if | branches_unless
+    takes_next[lane] = u8(takes)
+
+    // A value that's pushed just before a label is moved to its home.
+    settles = (this[lane] <= opcode(:get)) & (not is_plain)
+    threshold[lane] = if settles { 1 } else { threshold[lane] }
 
     ops[lane] = if branches_if { if_true[lane] } else { ops[lane] }
     ops[lane] = if branches_unless { if_false[lane] } else { ops[lane] }
-    extra_steps[lane] = u8(takes_next)
-    extra_offsets[lane] = u8(branches_if | branches_unless)
-    pushed[lane] = if takes_next { 0 } else { pushed[lane] }
-    temporaries[lane] = if takes_next { 0 } else { temporaries[lane] }
+    pushed[lane] = if takes { 0 } else { pushed[lane] }
+    assigning[lane] = if assigns { 255 } else { 0 }
+    branching[lane] = u8(branches_if | branches_unless)
+    homing[lane] = if ((gives_result[lane] != 0) & (not assigns)) | (is_jump[lane] != 0) | settles {
+      255
+    } else {
+      0
+    }
 
-    // An assignment, a branch and a label are routine only if the stack is empty.
-    needs_empty = takes_next | (not is_plain)
-    limit[lane] = if needs_empty { min(limit[lane], u8(pushed[lane] == 0)) } else { limit[lane] }
+    reading_b[lane] = if (popped[lane] >= 1) | settles { 255 } else { 0 }
+    reading_c[lane] = if popped[lane] >= 2 { 255 } else { 0 }
 
+    // An assignment, a branch and a label are routine only if there's nothing below the operands.
+    limit[lane] = if takes | (not is_plain) { min(limit[lane], 1) } else { limit[lane] }
     keeps_assigned = can_assign
       & (next[lane] == opcode(:dup))
       & (third[lane] == opcode(:set))
       & (third_ways[lane] == 0)
-    limit[lane] = if keeps_assigned | (next_depths[lane] != 0) { 0 } else { limit[lane] }
+    limit[lane] = if keeps_assigned | (next_ways[lane] >= has_snapshot) { 0 } else { limit[lane] }
   }
 
-  popped = look_up(pops, this)
-  @ops = look_up(register_ops, ops)
-  @pops = popped
-  @pushes = pushed
-  @limits = limit
-  @extra_steps = extra_steps
-  @extra_offsets = extra_offsets
-  @temporary_masks = temporaries
+  (@ops, @pops, @pushes, @limits, @takes_next) = (ops, popped, pushed, limit, takes_next)
   for lane in 0..lanes {
-    @b_masks[lane] = if popped[lane] >= 1 { 255 } else { 0 }
-    @c_masks[lane] = if popped[lane] >= 2 { 255 } else { 0 }
+    (assigns, homes) = (widen(assigning[lane]), widen(homing[lane]))
+    @operands[lane] = operands[lane]
+    @offsets[lane] = offsets[lane] +% u32(branching[lane])
+    @a_bases[lane] = (first_home & homes)
+      | (~homes & ((operands[lane + 1] & assigns) | (operands[lane] & ~assigns)))
+    @a_masks[lane] = homes
+    @b_masks[lane] = widen(reading_b[lane])
+    @c_masks[lane] = widen(reading_c[lane])
+    @thresholds[lane] = widen(threshold[lane])
   }
-
-  @thresholds = look_up(thresholds, this)
 
   // A push is a stop if it's before a label, at the end of the row, or after too many others.
   waiting = masks.bitmask_x64(lane => this[lane] <= opcode(:get))
@@ -147,6 +170,8 @@ pub inline fn Plan.fill(
   var too_many = waiting & (waiting <<% 1)
   too_many &= too_many <<% 2
   too_many &= too_many <<% 4
-  taken_along = (masks.bitmask_x64(lane => extra_steps[lane] != 0) <<% 1) | skipped
-  (~waiting | (too_many <<% 1)) & ~taken_along
+  taken_along = (masks.bitmask_x64(lane => takes_next[lane] != 0) <<% 1) | skipped
+  (~waiting | too_many) & ~taken_along
 }
+
+inline fn widen(mask: u8) -> u32 { u32.wrap(i8.wrap(mask)) }

@@ -11,6 +11,7 @@ pub const dead = u8(StackOp.all.size)
 // The jumps that lead to a step are summed up in these bits.
 pub const from_before: u8 = 1   // At least one of them is from an earlier step.
 pub const many_or_back: u8 = 2  // There are several, or one of them goes backward.
+pub const has_snapshot: u8 = 4  // The emitter has saved the stack that one of them leaves.
 
 const not_entered = u32.max_value()
 
@@ -21,7 +22,7 @@ data Exit { step: u32, target: u32, target_run: u32 }
 
 pub type Routes {
   // There's one for each step, and room to read two rows more.
-  pub readonly ways_in: List<u8> = [],
+  pub ways_in: List<u8> = [],
 
   // The jumps that can be reached, in no particular order.
   jumps: List<Jump> = [],
@@ -58,7 +59,7 @@ pub simd fn Routes.trace(edit self, edit scanner: Scanner, function_count: Size)
     while exits != 0 {
       step = row * lanes + masks.first_set_bit(exits)
       exits = masks.clear_first_set_bit(exits)
-      offset = u32.wrap(scanner.word_after(step)) & (0 -% u32(is_jump(scanner.opcodes[step])))
+      offset = scanner.operands[step]
       if offset >= size { return false }
       target = scanner.step_at(offset) else return false
       exit = Exit { step: u32(step), target: u32(target), target_run: @run_of(target) }
@@ -162,8 +163,7 @@ fn Routes.mark_dead(self, edit scanner: Scanner, run_count: Size, function_count
   for run, exit in @exits[..run_count] {
     if @entries[run] != start {
       for step in start..min(Int(@entries[run]), Int(exit.step) + 1) {
-        if scanner.opcodes[step] == opcode(:call)
-            and u32.wrap(scanner.word_after(step)) >= function_count {
+        if scanner.opcodes[step] == opcode(:call) and scanner.operands[step] >= function_count {
           return false
         }
 

@@ -20,7 +20,7 @@ pub inline fn row_at(bytes: [u8], start: Int) -> Row {
 }
 
 // An index wraps around, as it does in the processor's shuffle.
-pub inline fn look_up<T: Plain>(table: [T; lanes], indexes: Row) -> [T; lanes] {
+pub inline fn look_up(table: Row, indexes: Row) -> Row {
   var row = table
   for lane in 0..lanes { row[lane] = table[indexes[lane] & 63] }
   row

@@ -1,11 +1,11 @@
 // Splits a function's bytes into instructions, 64 bytes at a time and without branching on any.
 import masks
-import ../core/stack_code { StackFunction, StackOp }
+import ../core/stack_code { Operand, StackFunction, StackOp }
 import ./rows { Row, by_opcode, lanes, look_up, opcode, row_at }
 
 const opcode_count = StackOp.all.size
 const sizes = by_opcode(1, op => 1 + op.operand.size)
-const local_masks = by_opcode(0, op => if op.operand is :local { 255 } else { 0 })
+const operand_sizes_by_opcode = by_opcode(0, op => op.operand.size)
 
 // It holds one function at a time, and keeps its memory for the next. A *step* is an instruction's
 // position in the function.
@@ -13,13 +13,13 @@ pub type Scanner {
   pub readonly step_count: Size = 0,
 
   // These have an item for each step, and room to read two rows more. The opcodes there are traps.
-  // An operand is 0 unless it's a local.
+  // An operand is its low 32 bits, or 0 if there's none.
   pub opcodes: List<u8> = [],
   pub operands: List<u32> = [],
   pub readonly offsets: List<u32> = [],
 
   // The code and then traps, so that a row can be read from any offset.
-  padded: List<u8> = [],
+  pub readonly padded: List<u8> = [],
 
   // For each 64 bytes, where its instructions start in it, and the step of the first of them.
   starts: List<u8> = [],
@@ -36,29 +36,39 @@ pub simd fn Scanner.scan(edit self, function: StackFunction) -> Bool {
 
   var step: Size = 0, first: u8 = 0, bad: u64 = 0
   for block in 0..block_count {
-    if step + 6 * lanes > @opcodes.size { @make_room(step + step / 4) }
+    if step + 3 * lanes > @opcodes.size { @make_room(step + step / 4) }
 
-    bytes = @padded[block * lanes..][..lanes + 2]
+    bytes = @padded[block * lanes..][..lanes + 4]
     row = row_at(bytes, 0)
     (starts, count, next_first) = find_starts(row, first)
     opcodes = look_up(row, starts)
-    has_local = look_up(local_masks, opcodes)
-    var low = look_up(row_at(bytes, 1), starts), high = look_up(row_at(bytes, 2), starts)
+    operand_sizes = look_up(operand_sizes_by_opcode, opcodes)
+    var parts = [[u8(0); lanes]; 4]
+    for part in 0..4 { parts[part] = look_up(row_at(bytes, 1 + part), starts) }
     for lane in 0..lanes {
-      low[lane] &= has_local[lane]
-      high[lane] &= has_local[lane]
+      is_negative = (opcodes[lane] == opcode(:push8)) & (parts[0][lane] >= 128)
+      filler: u8 = if is_negative { 255 } else { 0 }
+      for part in 0..4 {
+        parts[part][lane] = if operand_sizes[lane] > part { parts[part][lane] } else { filler }
+      }
     }
 
     bad |= masks.bitmask_x64(lane => opcodes[lane] >= opcode_count)
-    bad |= masks.bitmask_x64(lane => has_local[lane] != 0)
-      & at_least(low, high, function.local_count)
+    bad |= masks.bitmask_x64(lane => operand_sizes[lane] == Operand.local.size)
+      & at_least(parts[0], parts[1], function.local_count)
 
     // The lanes after the count are overwritten by the next block.
     @first_steps[block] = u32(step)
     @starts[block * lanes..][..lanes].copy_from(starts)
     @opcodes[step..][..lanes].copy_from(opcodes)
     edit operands = @operands[step..][..lanes]
-    for lane in 0..lanes { operands[lane] = u32(low[lane]) | (u32(high[lane]) << 8) }
+    for lane in 0..lanes {
+      operands[lane] = u32(parts[0][lane])
+        | (u32(parts[1][lane]) << 8)
+        | (u32(parts[2][lane]) << 16)
+        | (u32(parts[3][lane]) << 24)
+    }
+
     edit offsets = @offsets[step..][..lanes]
     block_offset = u32(block * lanes)
     for lane in 0..lanes { offsets[lane] = block_offset | u32(starts[lane]) }
@@ -82,7 +92,7 @@ fn Scanner.start(edit self, code: [u8], block_count: Size) {
 
 fn Scanner.make_room(edit self, step_count: Size) {
   // Typical code has two instructions in five bytes.
-  size = max(step_count, @padded.size * 2 / 5) + 6 * lanes
+  size = max(step_count, @padded.size * 2 / 5) + 3 * lanes
   @opcodes.grow_to(size, 0)
   @operands.grow_to(size, 0)
   @offsets.grow_to(size, 0)
@@ -128,9 +138,4 @@ pub inline fn Scanner.step_at(self, offset: Size) -> Size? {
   wanted = u8(offset & (lanes - 1))
   found = masks.bitmask_x64(lane => starts[lane] == wanted)
   if found == 0 { none } else { @first_steps[offset >> 6] + masks.first_set_bit(found) }
-}
-
-// Returns the eight bytes after a step's opcode.
-pub inline fn Scanner.word_after(self, step: Size) -> u64 {
-  @padded.load_le64(Int(@offsets[step]) + 1)
 }

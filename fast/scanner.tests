@@ -17,17 +17,18 @@ test "it finds the instructions that were written, and no others" (seed: u64) {
     var code = List<u8>(), offsets = List<u32>(), operands = List<u32>()
     for _ in 0..rng.below(200) {
       op = StackOp.all[rng.below(1 + rng.below(opcode_count))]
-      operand = if op.operand is :local { rng.below(300) } else { 0 }
+      operand = match op.operand {
+        :nothing => 0
+        :int8 => rng.between(-128, 127)
+        :int32 => Int.wrap(rng.next()) >> 32
+        :int64 => Int.wrap(rng.next())
+        :local => rng.below(300)
+        :target | :function => rng.below(1 << 32)
+      }
+
       offsets.push(u32(code.size))
-      operands.push(u32(operand))
-      code.push(opcode(op))
-      code.extend(
-        if op.operand is :local {
-          u16(operand).le_bytes().list()
-        } else {
-          rng.bytes(op.operand.size)
-        }
-      )
+      operands.push(u32.wrap(operand))
+      op.append_to(edit code, operand)
     }
 
     expect scanner.scan(function_of(code))

@@ -2,6 +2,7 @@
 //
 // Each slot has a temporary as its *home*. The stack is *tidy* if every temporary on it is the home
 // of a slot that holds it, and no slot below that one does. Only swap and rot can make it untidy.
+import ./rows { lanes }
 import ./plan { max_depth, max_pushes }
 
 // The spare's register isn't known until the function's greatest depth is, so this stands for it.
@@ -9,7 +10,7 @@ pub const spare = u32.max_value()
 
 pub data ShortStack {
   // There's room above the greatest depth, so that pushes can be copied in before it's checked.
-  slots: [u32; 256 + max_pushes] = [0; 256 + max_pushes],
+  slots: [u32; 256 + lanes + max_pushes] = [0; 256 + lanes + max_pushes],
   depth: u8 = 0,
   deepest: u8 = 0,
   first_home: u32 = 0,
