@@ -20,7 +20,8 @@ pub fn translate(functions: [StackFunction]) -> List<RegisterFunction> fails Bad
 
   // This fails as the first batch to fail does, so the first bad function is the one reported.
   batches = parallel.filled_by(bounds.size - 1, batch => {
-    var fast = Emitter(), plain = Translator()
+    largest = functions[bounds[batch]..bounds[batch + 1]].max_by(function => function.code.size)
+    var fast = Emitter(largest?.code.size else 0), plain = Translator()
     List.filled_by(bounds[batch + 1] - bounds[batch], index => {
       function = bounds[batch] + index
       fast.translate(functions, function) else plain.translate(functions, function)

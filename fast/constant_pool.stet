@@ -13,7 +13,7 @@ const collisions_per_step = 4
 pub type ConstantPool {
   // The current function's constants are those from `first` to `end`. Keeping the earlier
   // functions' means that the table never has to be cleared.
-  numbers: List<Int> = [0],
+  numbers: List<Int> = List.filled(4 * lanes, 0),
   first: u32 = 1,
   end: u32 = 1,
 
@@ -78,7 +78,7 @@ pub simd fn ConstantPool.assign_registers(
 
 // Makes room for another row of pushes.
 fn ConstantPool.make_room(edit self) {
-  @numbers.grow_to(Int(@end) + 4 * lanes, 0)
+  if @numbers.size < @end + lanes { @numbers.grow_to(2 * Int(@end), 0) }
   count = Int(@end - @first)
   if @slots.size >= 4 * count + 2 * lanes { return }
 

@@ -10,10 +10,11 @@ import ../core/stack_code { StackFunction, StackOp }
 import ./constant_pool { ConstantPool }
 import ./plan { Plan, max_depth, max_pushes, varies }
 import ./routes { Routes, dead, from_before, has_snapshot }
-import ./rows { by_opcode, lanes, opcode }
-import ./scanner { Scanner }
+import ./rows { by_opcode, growth, lanes, opcode }
+import ./scanner { Scanner, typical_steps }
 import ./short_stack { ShortStack, spare }
 
+const blank = Instruction { op: :move, a: 0, b: 0, c: 0 }
 const falls_through = by_opcode(0, op => Int(op.falls_through))
 
 // One stop makes at most a copy for each slot, before and after its own instruction.
@@ -30,9 +31,9 @@ data Mark { address: u32 = 0, depth: u32 = 0 }
 type Lane = Int where 0 <= it <= lanes + 1
 
 pub type Emitter {
-  scanner: Scanner = Scanner(),
+  scanner: Scanner,
   pool: ConstantPool = ConstantPool(),
-  routes: Routes = Routes(),
+  routes: Routes,
   plan: Plan = Plan {},
   stack: ShortStack = ShortStack {},
 
@@ -51,7 +52,17 @@ pub type Emitter {
   snapshots: List<u32> = [],
 }
 
-pub fn Emitter.new() -> Emitter { Emitter {} }
+// It starts with room for a typical function of this size, and grows if it has to.
+pub inline fn Emitter.new(code_size: Size = 0) -> Emitter {
+  steps = typical_steps(code_size)
+  var emitter = Emitter { scanner: Scanner(code_size), routes: Routes(steps) }
+  room = steps * 2 / 5 + lanes + max_emitted + growth
+  emitter.instructions.reserve_exact(room)
+  emitter.offsets.reserve_exact(room)
+  emitter.arguments.reserve_exact(steps / 6 + growth)
+  emitter.marks.reserve_exact(steps + 2 * lanes + growth)
+  emitter
+}
 
 // Returns none for bad code, and for some unusual code.
 pub fn Emitter.translate(edit self, functions: [StackFunction], index: Size) -> RegisterFunction? {
@@ -83,11 +94,11 @@ simd fn Emitter.follow(edit self, functions: [StackFunction]) fails Declined {
   step_count = @scanner.step_count
   (@count, @argument_count) = (0, 0)
   @snapshots.clear()
-  @marks.grow_to(step_count + 2 * lanes, Mark {})
 
   // This is the lane of the first step that hasn't been handled.
   var waiting: Lane = 0
   for base in 0..step_count by lanes {
+    if base + 2 * lanes > @marks.size { @marks.grow_to(base + lanes + growth, Mark {}) }
     var stops = @plan.fill(@scanner, @routes, base, @stack.first_home, u64(waiting))
     stops &= u64.max_value() >> max(0, base + lanes - step_count)
     while stops != 0 {
@@ -109,8 +120,8 @@ simd fn Emitter.follow(edit self, functions: [StackFunction]) fails Declined {
 }
 
 fn Emitter.make_room(edit self) {
-  size = max(@count + @count / 4, @scanner.step_count / 2) + 2 * lanes + max_emitted
-  @instructions.grow_to(size, Instruction { op: :move, a: 0, b: 0, c: 0 })
+  size = @count + growth
+  @instructions.grow_to(size, blank)
   @offsets.grow_to(size, 0)
 }
 
@@ -290,7 +301,7 @@ inline fn Emitter.call(edit self, functions: [StackFunction], step: Size, last: 
   @stack.depth -= count
 
   start = @argument_count
-  if start + 1 + max_depth > @arguments.size { @arguments.grow_to(2 * start + 4 * max_depth, 0) }
+  if start + 1 + max_depth > @arguments.size { @arguments.grow_to(start + growth, 0) }
   @arguments[start] = count
   @arguments[start + 1..][..8].copy_from(@stack.slots[@stack.depth..][..8])
   if count > 8 {
@@ -317,6 +328,7 @@ inline fn Emitter.jump(edit self, op: RegisterOp, pops: u8, step: Size, base: Si
     if is_fallen_into or @routes.ways_in[target] != from_before { @settle(offset) }
     if not is_fallen_into and target > step {
       @routes.ways_in[target] |= has_snapshot
+      @marks.grow_to(target + 1, Mark {})
       @marks[target].address = u32(@snapshots.size)
       @snapshots.push(@stack.depth)
       @snapshots.extend(@stack.slots[..@stack.depth])

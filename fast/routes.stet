@@ -41,7 +41,24 @@ pub type Routes {
 
 data ExitRow { exits: u64, first_run: Size }
 
-pub fn Routes.new() -> Routes { Routes {} }
+// It starts with room for typical code with this many steps, and grows if it has to.
+pub fn Routes.new(step_count: Size = 0) -> Routes {
+  var routes = Routes {}
+  routes.make_room_for_rows((step_count >> 6) + 1)
+  routes.make_room_for_runs(min(step_count / 10, 200) + 16)
+  routes
+}
+
+fn Routes.make_room_for_rows(edit self, count: Size) {
+  @rows.grow_to(count, ExitRow { exits: 0, first_run: 0 })
+  @ways_in.grow_to((count + 2) * lanes, 0)
+}
+
+fn Routes.make_room_for_runs(edit self, count: Size) {
+  @exits.grow_to(count, Exit { step: 0, target: 0, target_run: 0 })
+  @jumps.grow_to(count, Jump { step: 0, target: 0 })
+  @entries.grow_to(count + 16, 0)
+}
 
 pub fn Routes.jumps_taken(self) -> [Jump] { @jumps[..@jump_count] }
 
@@ -88,8 +105,7 @@ pub simd fn Routes.trace(edit self, edit scanner: Scanner, function_count: Size)
 inline fn Routes.find_exits(edit self, scanner: Scanner) -> Size {
   end = scanner.step_count
   row_count = (end >> 6) + 1
-  @rows.grow_to(row_count, ExitRow { exits: 0, first_run: 0 })
-  @ways_in.grow_to((row_count + 2) * lanes, 0)
+  if row_count > @rows.size { @make_room_for_rows(row_count) }
 
   var run_count: Size = 0
   for row in 0..row_count {
@@ -103,10 +119,8 @@ inline fn Routes.find_exits(edit self, scanner: Scanner) -> Size {
     run_count += exits.count_ones()
   }
 
-  @exits.grow_to(run_count, Exit { step: 0, target: 0, target_run: 0 })
-  @jumps.grow_to(run_count, Jump { step: 0, target: 0 })
+  if run_count > @exits.size { @make_room_for_runs(run_count) }
   @jump_count = 0
-  @entries.grow_to(run_count + 16, 0)
   for run in 0..=run_count by 16 { @entries[run..][..16].fill(not_entered) }
   @entries[0] = 0
   run_count

@@ -3,6 +3,10 @@ import ../core/stack_code { StackOp }
 
 pub const lanes = 64
 
+// Long lists grow by this many items at a time, so that the zeros that they're filled with are
+// still in the cache when they're overwritten, and room that isn't needed is never touched.
+pub const growth = 4 * lanes
+
 pub type Row = [u8; lanes]
 
 // Makes a table for `look_up`, with a lane for each opcode and `otherwise` in the rest.

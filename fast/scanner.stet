@@ -1,7 +1,7 @@
 // Splits a function's bytes into instructions, 64 bytes at a time and without branching on any.
 import masks
 import ../core/stack_code { Operand, StackFunction, StackOp }
-import ./rows { Row, by_opcode, lanes, look_up, opcode, row_at }
+import ./rows { Row, by_opcode, growth, lanes, look_up, opcode, row_at }
 
 const opcode_count = StackOp.all.size
 const sizes = by_opcode(1, op => 1 + op.operand.size)
@@ -26,17 +26,31 @@ pub type Scanner {
   first_steps: List<u32> = [],
 }
 
-pub fn Scanner.new() -> Scanner { Scanner {} }
+// It starts with room for typical code of this size, and grows if it has to.
+pub fn Scanner.new(code_size: Size = 0) -> Scanner {
+  var scanner = Scanner {}
+  scanner.padded.reserve_exact(code_size + 2 * lanes)
+  scanner.starts.reserve_exact(code_size + lanes)
+  scanner.first_steps.reserve_exact(code_size / lanes + 1)
+  room = typical_steps(code_size) + 3 * lanes + growth
+  scanner.opcodes.reserve_exact(room)
+  scanner.operands.reserve_exact(room)
+  scanner.offsets.reserve_exact(room)
+  scanner
+}
+
+// Code seldom has more steps than this.
+pub fn typical_steps(code_size: Size) -> Size { code_size / 9 * 4 }
 
 // Returns false if an opcode is unknown, a local is missing or the last instruction is cut short.
 pub simd fn Scanner.scan(edit self, function: StackFunction) -> Bool {
   size = function.code.size
   block_count = size / lanes + 1
-  @start(function.code, block_count)
+  @start(function.code)
 
   var step: Size = 0, first: u8 = 0, bad: u64 = 0
   for block in 0..block_count {
-    if step + 3 * lanes > @opcodes.size { @make_room(step + step / 4) }
+    if step + 3 * lanes > @opcodes.size { @make_room(step + 3 * lanes + growth) }
 
     bytes = @padded[block * lanes..][..lanes + 4]
     row = row_at(bytes, 0)
@@ -58,8 +72,8 @@ pub simd fn Scanner.scan(edit self, function: StackFunction) -> Bool {
       & at_least(parts[0], parts[1], function.local_count)
 
     // The lanes after the count are overwritten by the next block.
-    @first_steps[block] = u32(step)
-    @starts[block * lanes..][..lanes].copy_from(starts)
+    @first_steps.push(u32(step))
+    @starts.extend(starts)
     @opcodes[step..][..lanes].copy_from(opcodes)
     edit operands = @operands[step..][..lanes]
     for lane in 0..lanes {
@@ -81,18 +95,16 @@ pub simd fn Scanner.scan(edit self, function: StackFunction) -> Bool {
   bad == 0
 }
 
-fn Scanner.start(edit self, code: [u8], block_count: Size) {
+fn Scanner.start(edit self, code: [u8]) {
   @padded.clear()
   @padded.reserve(code.size + 2 * lanes)
   @padded.extend(code)
   @padded.extend([opcode(:trap); 2 * lanes])
-  @starts.grow_to(block_count * lanes, 0)
-  @first_steps.grow_to(block_count, 0)
+  @starts.clear()
+  @first_steps.clear()
 }
 
-fn Scanner.make_room(edit self, step_count: Size) {
-  // Typical code has two instructions in five bytes.
-  size = max(step_count, @padded.size * 2 / 5) + 3 * lanes
+fn Scanner.make_room(edit self, size: Size) {
   @opcodes.grow_to(size, 0)
   @operands.grow_to(size, 0)
   @offsets.grow_to(size, 0)
