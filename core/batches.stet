@@ -1,56 +1,94 @@
-// Shares a module's functions among the processor's cores.
+// Shares a module's functions among the processor's cores, and has the fast translator try each
+// before the plain one.
 import parallel
 import ../fast/emitter { Emitter }
+import ./decoder { BadCode, max_code_size }
 import ./register_code { RegisterFunction }
 import ./stack_code { StackFunction }
 import ./translator { Translator }
-import ./decoder { BadCode }
+
+// Below this many bytes, the plain translator has finished before the fast one is set up.
+const tiny_module = 64
 
 // A batch with fewer bytes than this takes less time to translate than to hand to another core.
 const smallest_batch = 1000
 
-// Each batch makes its own scratch space, so a few large ones are quickest.
-const usual_batch_count = 4
-const largest_batch = 32_000
+// Each batch makes its own scratch space, so a few large ones are quickest. They come in fours,
+// which suits most processors.
+const bytes_per_four_batches = 100_000
+const most_batches = 64
+
+// The outputs are in reverse order. A batch stops at its first bad function.
+type Batch { outputs: List<RegisterFunction> = [], refusal: BadCode? = none }
 
 pub fn translate(functions: [StackFunction]) -> List<RegisterFunction> fails BadCode {
   tested claim same as translator.translate
 
-  bounds = batch_bounds(functions)
+  total = functions.sum(function => function.code.size)
+  if total < tiny_module { return translator.translate(functions) }
 
-  // This fails as the first batch to fail does, so the first bad function is the one reported.
-  batches = parallel.filled_by(bounds.size - 1, batch => {
-    largest = functions[bounds[batch]..bounds[batch + 1]].max_by(function => function.code.size)
-    var fast = Emitter(largest?.code.size else 0), plain = Translator()
-    List.filled_by(bounds[batch + 1] - bounds[batch], index => {
-      function = bounds[batch] + index
-      fast.translate(functions, function) else plain.translate(functions, function)
-    })
-  })
-
-  var translated = List<RegisterFunction>()
-  translated.reserve_exact(functions.size)
-  for batch in take batches { translated.append(batch) }
-  translated
+  wanted = min(4 * total.ceil_div(bytes_per_four_batches), most_batches)
+  count = max(1, min(wanted, min(functions.size, total / smallest_batch)))
+  owners = share_out(functions, total / count, count)
+  var batches = parallel.filled_by(count, owner => translate_batch(functions, owners, owner))
+  refusals = batches.filter_map(batch => batch.refusal)
+  if refusals.min_by(refusal => refusal.function) is some(first) { fail first }
+  owners.map(owner => batches[owner].outputs.pop() else panic("each function has an output"))
 }
 
-// Returns where each batch starts, and then the number of functions. The batches have about the
-// same number of bytes.
-fn batch_bounds(functions: [StackFunction]) -> List<Int> {
-  total = functions.sum(function => function.code.size)
-  share = (total / usual_batch_count).clamp(smallest_batch, largest_batch)
-  var bounds: List<Int> = [0], before = 0, goal = share
-  for index, function in functions {
-    // A function belongs to the batch that its middle falls in.
-    middle = before + function.code.size / 2
-    if index > 0 and middle > goal {
-      bounds.push(index)
-      goal = middle.round_up(share)
-    }
+// Returns each function's batch. Each batch gets about `share` bytes.
+fn share_out(functions: [StackFunction], share: Size, count: Size) -> List<u8> {
+  var owners = List.filled(functions.size, u8(0)), loads = List.filled(count, 0)
+  largest_small = share / 8
 
-    before += function.code.size
+  // The large functions go first, each to the batch that has the least so far.
+  var large = List<Int>()
+  for index, function in functions {
+    if function.code.size > largest_small { large.push(index) }
   }
 
-  bounds.push(functions.size)
-  bounds
+  large.sort_by(index => -functions[index].code.size)
+  for index in large {
+    lightest = loads.find_min_by(load => load) else panic("there's at least one batch")
+    owners[index] = u8(lightest)
+    loads[lightest] += functions[index].code.size
+  }
+
+  // The others fill what's left of each batch in turn.
+  var batch = 0
+  for index, function in functions {
+    size = function.code.size
+    if size > largest_small { continue }
+    while batch + 1 < count and loads[batch] + size / 2 > share { batch += 1 }
+    owners[index] = u8(batch)
+    loads[batch] += size
+  }
+
+  owners
+}
+
+fn translate_batch(functions: [StackFunction], owners: [u8], owner: Int) -> Batch {
+  var members = List<Int>(), largest = 0, start = 0
+  members.reserve_exact(owners.count(other => other == owner))
+  while owners[start..].find(u8(owner)) is some(distance) {
+    members.push(start + distance)
+    largest = max(largest, functions[start + distance].code.size)
+    start += distance + 1
+  }
+
+  var outputs = List<RegisterFunction>()
+  var fast = Emitter(min(largest, max_code_size))
+  var plain = Translator()
+  outputs.reserve_exact(members.size)
+  for index in members {
+    output = (fast.translate(functions, index)
+        else plain.translate(functions, index)) catch refusal {
+      return Batch { refusal }
+    }
+
+    outputs.push(output)
+  }
+
+  outputs.reverse()
+  Batch { outputs }
 }

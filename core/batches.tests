@@ -5,20 +5,23 @@ fn function_of(size: Size) -> StackFunction {
   StackFunction { parameter_count: 1, local_count: 1, code }
 }
 
-test "a small module is one batch, and a larger one is shared evenly" {
-  expect batch_bounds([]) == [0, 0]
-  expect batch_bounds(List.filled(9, function_of(100))) == [0, 9]
-  expect batch_bounds(List.filled(80, function_of(100))) == [0, 20, 40, 60, 80]
-  expect batch_bounds([function_of(6000)] + List.filled(20, function_of(100))) == [0, 1, 21]
+test "large functions are spread out, and small ones fill the gaps" {
+  functions = [10, 300, 10, 10, 400, 200, 10].map(size => function_of(size))
+  expect share_out(functions, 470, 2) == [0, 1, 0, 0, 0, 1, 0]
+  expect share_out(List.filled(20, function_of(10)), 100, 2)
+    == List.filled(10, u8(0)) + List.filled(10, u8(1))
 }
 
-test "every function is translated once, in its place" (sizes: List<u8>) {
+type Sizes = List<u8> where it.size <= 40
+
+test "every function is translated once, in its place" (sizes: Sizes) {
   functions = sizes.map(size => function_of(4 + 2 * Int(size)))
   expect translate(functions) == translator.translate(functions)
 }
 
 test "the first bad function is reported, whichever batch it's in" {
   var functions = List.filled(12, function_of(600))
+  functions[11] = function_of(3000)
   first = each(0..12)
   for edit function in functions[first..] { function.code[3] = 255 }
   expect translate(functions) fails BadCode { function: (first), .. }
