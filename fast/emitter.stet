@@ -323,7 +323,7 @@ inline fn Emitter.jump(edit self, op: RegisterOp, pops: u8, step: Size, base: Si
   offset = @scanner.offsets[step]
   if @stack.depth > 0 {
     if not @stack.is_tidy { fail Declined {} }
-    target = @scanner.step_at(@scanner.operands[step]) else panic("it was checked")
+    target = Int(@scanner.step_at(@scanner.operands[step]) else panic("it was checked"))
     is_fallen_into = target == 0 or falls_through[@scanner.opcodes[target - 1]] == 1
     if is_fallen_into or @routes.ways_in[target] != from_before { @settle(offset) }
     if not is_fallen_into and target > step {

@@ -18,7 +18,7 @@ const not_entered = u32.max_value()
 pub data Jump { step: u32, target: u32 }
 
 // An exit that isn't a jump is given the first step as its target, since that's reached anyway.
-data Exit { step: u32, target: u32, target_run: u32 }
+data Exit { step: u32, target: u32, target_run: u32, opcode: u8 }
 
 pub type Routes {
   // There's one for each step, and room to read two rows more.
@@ -55,7 +55,7 @@ fn Routes.make_room_for_rows(edit self, count: Size) {
 }
 
 fn Routes.make_room_for_runs(edit self, count: Size) {
-  @exits.grow_to(count, Exit { step: 0, target: 0, target_run: 0 })
+  @exits.grow_to(count, Exit { step: 0, target: 0, target_run: 0, opcode: 0 })
   @jumps.grow_to(count, Jump { step: 0, target: 0 })
   @entries.grow_to(count + 16, 0)
 }
@@ -66,39 +66,59 @@ pub fn Routes.jumps_taken(self) -> [Jump] { @jumps[..@jump_count] }
 // end, or a dead step calls a function that isn't there.
 pub simd fn Routes.trace(edit self, edit scanner: Scanner, function_count: Size) -> Bool {
   // The trap after the last step is an exit too, which no path may reach.
-  end = scanner.step_count
   run_count = @find_exits(scanner)
-  size = Int(scanner.offsets[end])
+  if not @find_targets(scanner) { return false }
 
-  var run: Size = 0, start: Size = 0, has_gaps = false
-  for row in 0..=end >> 6 {
-    var exits = @rows[row].exits
-    while exits != 0 {
-      step = row * lanes + masks.first_set_bit(exits)
-      exits = masks.clear_first_set_bit(exits)
-      offset = scanner.operands[step]
-      if offset >= size { return false }
-      target = scanner.step_at(offset) else return false
-      exit = Exit { step: u32(step), target: u32(target), target_run: @run_of(target) }
-      @exits[run] = exit
+  exits = @exits[..run_count]
+  edit entries = @entries[..=run_count]
+  edit ways_in = @ways_in[..]
+  edit jumps = @jumps[..]
+  var jump_count: Size = 0, start: u32 = 0, gaps = 0
+  for run, exit in exits {
+    gaps += Int(entries[run] != start)
+    start = exit.step +% 1
+    if entries[run] == not_entered { continue }
+    if (exit.target_run < run) & (entries[exit.target_run] == not_entered) {
+      jump_count =
+        revive(exits, run, edit entries, edit ways_in, edit jumps, jump_count, edit @revived)
+    }
 
-      has_gaps |= (@entries[run] != start) & (step != end)
-      if @entries[run] != not_entered {
-        if (exit.target_run < run) & (@entries[exit.target_run] == not_entered) {
-          @revive(exit.target_run, run, scanner.opcodes)
-        }
+    jump_count = leave(run, exit, edit entries, edit ways_in, edit jumps, jump_count)
+  }
 
-        @leave(run, exit, scanner.opcodes[step])
+  @jump_count = jump_count
+  if entries[run_count - 1] != not_entered { return false }
+  if gaps == 1 and exits[run_count - 2].step == scanner.step_count - 1 { return true }
+  @mark_dead(edit scanner, run_count, function_count)
+}
+
+// Returns false if a jump doesn't lead to the start of a step.
+inline fn Routes.find_targets(edit self, scanner: Scanner) -> Bool {
+  size = scanner.offsets[scanner.step_count]
+  rows = @rows[..=scanner.step_count >> 6]
+  edit exits = @exits[..]
+  var run: Size = 0
+  for index, row in rows {
+    base = u32(index * lanes)
+    (opcodes, operands) = (scanner.opcodes[base..][..lanes], scanner.operands[base..][..lanes])
+    var left = row.exits
+    while left != 0 {
+      lane = masks.first_set_bit(left)
+      left = masks.clear_first_set_bit(left)
+      if operands[lane] >= size { return false }
+      target = scanner.step_at(operands[lane]) else return false
+      exits[run] = Exit {
+        step: base | u32(lane),
+        target,
+        target_run: run_of(rows, target),
+        opcode: opcodes[lane],
       }
 
       run += 1
-      start = step + 1
     }
   }
 
-  if @entries[run_count - 1] != not_entered { return false }
-  if not has_gaps and @exits[run_count - 2].step == end - 1 { return true }
-  @mark_dead(edit scanner, run_count, function_count)
+  true
 }
 
 // Returns the number of runs.
@@ -126,8 +146,8 @@ inline fn Routes.find_exits(edit self, scanner: Scanner) -> Size {
   run_count
 }
 
-inline fn Routes.run_of(self, step: Size) -> u32 {
-  row = @rows[step >> 6]
+inline fn run_of(rows: [ExitRow], step: u32) -> u32 {
+  row = rows[step >> 6]
   u32(row.first_run + (row.exits & ((u64(1) << (step & 63)) - 1)).count_ones())
 }
 
@@ -139,37 +159,56 @@ inline fn is_branch(exit: u8) -> Bool {
 
 // Records the ways out of a run that's been reached. Exits are hard to predict, so it treats them
 // all alike.
-inline fn Routes.leave(edit self, run: Size, exit: Exit, exit_opcode: u8) {
-  edit next = @entries[run + 1]
-  next = if is_branch(exit_opcode) { exit.step + 1 } else { next }
-  edit entry = @entries[exit.target_run]
+inline fn leave(
+  run: Size,
+  exit: Exit,
+  edit entries: [u32],
+  edit ways_in: [u8],
+  edit jumps: [Jump],
+  jump_count: Size,
+) -> Size {
+  edit next = entries[run + 1]
+  next = if is_branch(exit.opcode) { exit.step +% 1 } else { next }
+  edit entry = entries[exit.target_run]
   entry = min(entry, exit.target)
 
-  edit ways = @ways_in[exit.target]
+  edit ways = ways_in[exit.target]
   way = (many_or_back >> Int(exit.target > exit.step)) | ((ways & from_before) << 1)
-  ways |= way & (0 -% u8(is_jump(exit_opcode)))
-  @jumps[@jump_count] = Jump { step: exit.step, target: exit.target }
-  @jump_count += Int(is_jump(exit_opcode))
+  ways |= way & (0 -% u8(is_jump(exit.opcode)))
+  jumps[jump_count] = Jump { step: exit.step, target: exit.target }
+  jump_count + Int(is_jump(exit.opcode))
 }
 
 // Follows a run that was passed over, and all that it leads to before the current run. That's the
 // usual way into a loop whose test is at the bottom.
-fn Routes.revive(edit self, first: u32, current: Size, opcodes: [u8]) {
-  @entries[first] = @exits[first].step
-  @revived.push(first)
-  while @revived.pop() is some(run) {
-    exit = @exits[run]
-    if is_branch(opcodes[exit.step]) and run + 1 < current and @entries[run + 1] == not_entered {
-      @entries[run + 1] = exit.step + 1
-      @revived.push(run + 1)
+fn revive(
+  exits: [Exit],
+  current: Size,
+  edit entries: [u32],
+  edit ways_in: [u8],
+  edit jumps: [Jump],
+  first_jump: Size,
+  edit revived: List<u32>,
+) -> Size {
+  var jump_count = first_jump
+  first = exits[current].target_run
+  entries[first] = exits[first].step
+  revived.push(first)
+  while revived.pop() is some(run) {
+    exit = exits[run]
+    if is_branch(exit.opcode) and run + 1 < current and entries[run + 1] == not_entered {
+      entries[run + 1] = exit.step + 1
+      revived.push(run + 1)
     }
 
-    if exit.target_run < current and @entries[exit.target_run] == not_entered {
-      @revived.push(exit.target_run)
+    if exit.target_run < current and entries[exit.target_run] == not_entered {
+      revived.push(exit.target_run)
     }
 
-    @leave(run, exit, opcodes[exit.step])
+    jump_count = leave(run, exit, edit entries, edit ways_in, edit jumps, jump_count)
   }
+
+  jump_count
 }
 
 fn Routes.mark_dead(self, edit scanner: Scanner, run_count: Size, function_count: Size) -> Bool {

@@ -90,7 +90,7 @@ pub simd fn Scanner.scan(edit self, function: StackFunction) -> Bool {
     first = next_first
   }
 
-  @step_count = @step_at(size) else return false
+  @step_count = @step_at(u32(size)) else return false
   @opcodes[@step_count..][..2 * lanes].fill(opcode(:trap))
   bad == 0
 }
@@ -145,9 +145,9 @@ inline fn at_least(low: Row, high: Row, limit: u16) -> u64 {
 }
 
 // Returns the step that starts at an offset, which is at most the code's size.
-pub inline fn Scanner.step_at(self, offset: Size) -> Size? {
-  starts = row_at(@starts, offset & ~(lanes - 1))
+pub inline fn Scanner.step_at(self, offset: u32) -> u32? {
+  starts = row_at(@starts, offset & ~u32(lanes - 1))
   wanted = u8(offset & (lanes - 1))
   found = masks.bitmask_x64(lane => starts[lane] == wanted)
-  if found == 0 { none } else { @first_steps[offset >> 6] + masks.first_set_bit(found) }
+  if found == 0 { none } else { @first_steps[offset >> 6] + u32(masks.first_set_bit(found)) }
 }

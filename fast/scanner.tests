@@ -35,7 +35,9 @@ test "it finds the instructions that were written, and no others" (seed: u64) {
     count = scanner.step_count
     expect scanner.offsets[..count] == offsets and scanner.operands[..count] == operands
     expect scanner.opcodes[..count] == offsets.map(offset => code[offset])
-    for offset in 0..code.size { expect scanner.step_at(offset) == offsets.find(u32(offset)) }
+    for offset in 0..code.size {
+      expect scanner.step_at(u32(offset)) == offsets.find(u32(offset)).map(step => u32(step))
+    }
   }
 }
 
