@@ -80,7 +80,12 @@ fn translate_batch(functions: [StackFunction], owners: [u8], owner: Int) -> Batc
   var fast = Emitter(min(largest, max_code_size))
   var plain = Translator()
   outputs.reserve_exact(members.size)
-  for index in members {
+  for place, index in members {
+    // The next function's code is seldom in the cache.
+    if members.get(place + 1) is some(next) {
+      for line in 0..6 { functions[next].code.prefetch(64 * line) }
+    }
+
     output = (fast.translate(functions, index)
         else plain.translate(functions, index)) catch refusal {
       return Batch { refusal }
