@@ -48,7 +48,7 @@ pub simd fn Scanner.scan(edit self, function: StackFunction) -> Bool {
   block_count = size / lanes + 1
   @start(function.code)
 
-  var step: Size = 0, first: u8 = 0, bad: u64 = 0
+  var step: Size = 0, first = [u8(0); lanes], bad: u64 = 0
   for block in 0..block_count {
     if step + 3 * lanes > @opcodes.size { @make_room(step + 3 * lanes + growth) }
 
@@ -111,8 +111,9 @@ fn Scanner.make_room(edit self, size: Size) {
 }
 
 // Given the lane of a row's first instruction, returns the lanes of them all, how many there are,
-// and the lane of the next row's first. The last one is repeated to fill the row.
-inline fn find_starts(row: Row, first: u8) -> (Row, Size, u8) {
+// and the lane of the next row's first. The last of the lanes is repeated to fill its row, as a
+// first lane is.
+inline fn find_starts(row: Row, first: Row) -> (Row, Size, Row) {
   // From each lane, where the next instruction would start if one started there.
   var ends = look_up(sizes, row), leap = [u8(0); lanes]
   for lane in 0..lanes {
@@ -121,7 +122,7 @@ inline fn find_starts(row: Row, first: u8) -> (Row, Size, u8) {
   }
 
   // Lane n moves on by n instructions, with a leap for each bit of n.
-  var starts = [first; lanes]
+  var starts = first
   for bit in 0..6 {
     moved = look_up(leap, starts)
     for lane in 0..lanes {
@@ -133,7 +134,11 @@ inline fn find_starts(row: Row, first: u8) -> (Row, Size, u8) {
 
   own_ends = look_up(ends, starts)
   count = masks.first_set_bit(masks.bitmask_x64(lane => own_ends[lane] >= lanes)) + 1
-  (starts, count, own_ends[lanes - 1] - lanes)
+
+  // By now a leap goes all the way, so the next row needn't wait for this one's starts.
+  var next_firsts = look_up(ends, leap)
+  for lane in 0..lanes { next_firsts[lane] &= lanes - 1 }
+  (starts, count, look_up(next_firsts, first))
 }
 
 // Returns a bit for each lane whose two bytes make a number that's at least the limit.
