@@ -27,13 +27,24 @@ pub fn translate(functions: [StackFunction]) -> List<RegisterFunction> fails Bad
   total = functions.sum(function => function.code.size)
   if total < tiny_module { return translator.translate(functions) }
 
-  wanted = min(4 * total.ceil_div(bytes_per_four_batches), most_batches)
-  count = max(1, min(wanted, min(functions.size, total / smallest_batch)))
+  count = batch_count(functions, total)
   owners = share_out(functions, total / count, count)
   var batches = parallel.filled_by(count, owner => translate_batch(functions, owners, owner))
   refusals = batches.filter_map(batch => batch.refusal)
   if refusals.min_by(refusal => refusal.function) is some(first) { fail first }
   owners.map(owner => batches[owner].outputs.pop() else panic("each function has an output"))
+}
+
+fn batch_count(functions: [StackFunction], total: Size) -> Size {
+  // Other cores can do little for a module that's mostly one long function. Worse, if this one is
+  // left waiting for it, the runtime stops using them for the next few hundred modules.
+  if total > bytes_per_four_batches
+      and functions.any(function => function.code.size > total / 3 * 2) {
+    return 1
+  }
+
+  wanted = min(4 * total.ceil_div(bytes_per_four_batches), most_batches)
+  max(1, min(wanted, min(functions.size, total / smallest_batch)))
 }
 
 // Returns each function's batch. Each batch gets about `share` bytes.

@@ -5,6 +5,13 @@ fn function_of(size: Size) -> StackFunction {
   StackFunction { parameter_count: 1, local_count: 1, code }
 }
 
+test "a module is shared out unless it's small, or mostly one long function" {
+  expect batch_count(List.filled(9, function_of(100)), 900) == 1
+  expect batch_count(List.filled(90, function_of(100)), 9000) == 4
+  expect batch_count(List.filled(1500, function_of(100)), 150_000) == 8
+  expect batch_count([function_of(140_000)] + List.filled(100, function_of(100)), 150_000) == 1
+}
+
 test "large functions are spread out, and small ones fill the gaps" {
   functions = [10, 300, 10, 10, 400, 200, 10].map(size => function_of(size))
   expect share_out(functions, 470, 2) == [0, 1, 0, 0, 0, 1, 0]
