@@ -60,7 +60,11 @@ pub simd fn ConstantPool.assign_registers(
       var position = if slots[slot] < first { end } else { slots[slot] }
       while numbers[position] != number {
         patience -= 1
-        if patience < 0 { return false }
+        if patience < 0 {
+          @end = end  // The next function has to start after every position that's in the table.
+          return false
+        }
+
         slot = next_slot(slot, slots.size)
         position = if slots[slot] < first { end } else { slots[slot] }
       }

@@ -44,7 +44,7 @@ test "it gives up on numbers that are chosen to collide, and still serves the ne
   colliding = List.filled_by(200, index => Int.wrap(inverse *% ~u64(index)))
   var pool = ConstantPool()
   expect registers(edit pool, pushing(colliding[..4] + colliding[..4])) == [2, 3, 4, 5, 2, 3, 4, 5]
-  expect registers(edit pool, pushing(colliding)) is none
-  expect registers(edit pool, pushing([colliding[9], 5, colliding[0]])) == [2, 3, 4]
-  expect pool.constants() == [colliding[9], 5, colliding[0]]
+  expect registers(edit pool, pushing([4, 5] + colliding)) is none
+  expect registers(edit pool, pushing([5, colliding[9], colliding[0]])) == [2, 3, 4]
+  expect pool.constants() == [5, colliding[9], colliding[0]]
 }
