@@ -1,4 +1,6 @@
-// The last pass, which follows a function's steps with a pretend stack and emits instructions.
+// The plain translator, which handles any function and says what's wrong with a bad one. The one in
+// fast/ is tested against it. It runs the other passes, and then follows a function's steps with a
+// pretend stack and emits instructions.
 import ./decoder { BadCode, Decoder, Step }
 import ./flow
 import ./pretend_stack { Move, PretendStack }

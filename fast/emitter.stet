@@ -1,7 +1,8 @@
-// The last pass, which follows the steps with a pretend stack and emits instructions.
+// The fast translator. It runs the other passes, and then follows the steps with a pretend stack
+// and emits instructions. Its output is exactly the plain translator's, unless it declines.
 //
 // Most stops are *routine*, and one short loop handles all of those alike, without branching on
-// what they are. It breaks off for the others: calls, shuffles, and whatever has to look at the
+// what they are. It breaks off for the *special* ones: shuffles, and whatever has to look at the
 // values below its operands.
 import masks
 import ../core/decoder { max_code_size }
@@ -9,7 +10,7 @@ import ../core/register_code { Instruction, RegisterFunction, RegisterOp }
 import ../core/stack_code { StackFunction, StackOp }
 import ./constant_pool { ConstantPool }
 import ./plan { Plan, max_depth, max_pushes, varies }
-import ./routes { Routes, dead, from_before, has_snapshot }
+import ./routes { Routes, from_before, has_snapshot }
 import ./rows { by_opcode, growth, lanes, opcode }
 import ./scanner { Scanner, typical_steps }
 import ./short_stack { ShortStack, spare }
@@ -64,7 +65,8 @@ pub inline fn Emitter.new(code_size: Size = 0) -> Emitter {
   emitter
 }
 
-// Returns none for bad code, and for some unusual code.
+// Returns none for bad code. It also declines a stack that's too deep, untidy at a jump or a label
+// or in need of two spares, and a label whose depth it can't guess.
 pub fn Emitter.translate(edit self, functions: [StackFunction], index: Size) -> RegisterFunction? {
   function = functions[index]
   if function.code.size > max_code_size or function.parameter_count > function.local_count {
@@ -167,7 +169,7 @@ inline fn Emitter.emit_routine(
       deepest = max(deepest, below + 1)
     }
 
-    a = @plan.a_bases[lane] +% (u32(below) & @plan.a_masks[lane])
+    a = @plan.a_bases[lane] + (u32(below) & @plan.a_masks[lane])
     b = @stack.slots[below] & @plan.b_masks[lane]
     c = @stack.slots[below + 1] & @plan.c_masks[lane]
     @stack.slots[below] = a
@@ -215,7 +217,7 @@ inline fn Emitter.emit_special(
 }
 
 inline fn Emitter.emit_other(edit self, step: Size, last: Size, op: RegisterOp) fails Declined {
-  original = StackOp.all.get(@scanner.opcodes[step]) else return
+  original = StackOp.all.get(@scanner.opcodes[step]) else return  // It's dead.
   offset = @scanner.offsets[step]
   match original {
     :push8 | :push32 | :push64 | :get => @stack.push(@scanner.operands[step])
@@ -326,6 +328,8 @@ inline fn Emitter.jump(edit self, op: RegisterOp, pops: u8, step: Size, base: Si
     target = Int(@scanner.step_at(@scanner.operands[step]) else panic("it was checked"))
     is_fallen_into = target == 0 or falls_through[@scanner.opcodes[target - 1]] == 1
     if is_fallen_into or @routes.ways_in[target] != from_before { @settle(offset) }
+
+    // The stop before such a label has to restore the stack, so it can't be routine.
     if not is_fallen_into and target > step {
       @routes.ways_in[target] |= has_snapshot
       @marks.grow_to(target + 1, Mark {})

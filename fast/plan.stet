@@ -101,7 +101,7 @@ pub inline fn Plan.fill(
   opcodes = scanner.opcodes[base..][..2 * lanes]
   ways_in = routes.ways_in[base..][..2 * lanes]
   operands = scanner.operands[base..][..2 * lanes]
-  offsets = scanner.offsets[base..][..lanes]
+  offsets = scanner.offsets[base..][..2 * lanes]
   (this, next, third) = (row_at(opcodes, 0), row_at(opcodes, 1), row_at(opcodes, 2))
   (next_ways, third_ways) = (row_at(ways_in, 1), row_at(ways_in, 2))
   (gives_result, compares) = (look_up(results, this), look_up(comparisons, this))
@@ -130,7 +130,7 @@ pub inline fn Plan.fill(
     ops[lane] = if branches_unless { if_false[lane] } else { ops[lane] }
     pushed[lane] = if takes { 0 } else { pushed[lane] }
     assigning[lane] = if assigns { 255 } else { 0 }
-    branching[lane] = u8(branches_if | branches_unless)
+    branching[lane] = if branches_if | branches_unless { 255 } else { 0 }
     homing[lane] = if ((gives_result[lane] != 0) & (not assigns)) | (is_jump[lane] != 0) | settles {
       255
     } else {
@@ -153,9 +153,8 @@ pub inline fn Plan.fill(
   for lane in 0..lanes {
     (assigns, homes) = (widen(assigning[lane]), widen(homing[lane]))
     @operands[lane] = operands[lane]
-    @offsets[lane] = offsets[lane] +% u32(branching[lane])
-    @a_bases[lane] = (first_home & homes)
-      | (~homes & ((operands[lane + 1] & assigns) | (operands[lane] & ~assigns)))
+    @offsets[lane] = blend(widen(branching[lane]), offsets[lane + 1], offsets[lane])
+    @a_bases[lane] = blend(homes, first_home, blend(assigns, operands[lane + 1], operands[lane]))
     @a_masks[lane] = homes
     @b_masks[lane] = widen(reading_b[lane])
     @c_masks[lane] = widen(reading_c[lane])
@@ -172,6 +171,10 @@ pub inline fn Plan.fill(
   too_many &= too_many <<% 4
   taken_along = (masks.bitmask_x64(lane => takes_next[lane] != 0) <<% 1) | skipped
   (~waiting | too_many) & ~taken_along
+}
+
+inline fn blend(mask: u32, if_set: u32, otherwise: u32) -> u32 {
+  (if_set & mask) | (otherwise & ~mask)
 }
 
 inline fn widen(mask: u8) -> u32 { u32.wrap(i8.wrap(mask)) }

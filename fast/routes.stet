@@ -6,7 +6,7 @@ import ./rows { lanes, opcode, row_at }
 import ./scanner { Scanner }
 
 // This replaces the opcode of a step that no path reaches.
-pub const dead = u8(StackOp.all.size)
+const dead = u8(StackOp.all.size)
 
 // The jumps that lead to a step are summed up in these bits.
 pub const from_before: u8 = 1   // At least one of them is from an earlier step.
@@ -76,7 +76,7 @@ pub simd fn Routes.trace(edit self, edit scanner: Scanner, function_count: Size)
   var jump_count: Size = 0, start: u32 = 0, gaps = 0
   for run, exit in exits {
     gaps += Int(entries[run] != start)
-    start = exit.step +% 1
+    start = exit.step + 1
     if entries[run] == not_entered { continue }
     if (exit.target_run < run) & (entries[exit.target_run] == not_entered) {
       jump_count =
@@ -88,6 +88,8 @@ pub simd fn Routes.trace(edit self, edit scanner: Scanner, function_count: Size)
 
   @jump_count = jump_count
   if entries[run_count - 1] != not_entered { return false }
+
+  // That trap is always a gap. If it's the only one, no step is dead.
   if gaps == 1 and exits[run_count - 2].step == scanner.step_count - 1 { return true }
   @mark_dead(edit scanner, run_count, function_count)
 }
@@ -140,7 +142,6 @@ inline fn Routes.find_exits(edit self, scanner: Scanner) -> Size {
   }
 
   if run_count > @exits.size { @make_room_for_runs(run_count) }
-  @jump_count = 0
   for run in 0..=run_count by 16 { @entries[run..][..16].fill(not_entered) }
   @entries[0] = 0
   run_count
@@ -168,10 +169,11 @@ inline fn leave(
   jump_count: Size,
 ) -> Size {
   edit next = entries[run + 1]
-  next = if is_branch(exit.opcode) { exit.step +% 1 } else { next }
+  next = if is_branch(exit.opcode) { exit.step + 1 } else { next }
   edit entry = entries[exit.target_run]
   entry = min(entry, exit.target)
 
+  // A first forward jump sets from_before, and any other jump sets many_or_back.
   edit ways = ways_in[exit.target]
   way = (many_or_back >> Int(exit.target > exit.step)) | ((ways & from_before) << 1)
   ways |= way & (0 -% u8(is_jump(exit.opcode)))

@@ -23,7 +23,8 @@ pub inline fn row_at(bytes: [u8], start: Int) -> Row {
   row
 }
 
-// An index wraps around, as it does in the processor's shuffle.
+// An index wraps around, as it does in the processor's shuffle. Only an unknown opcode is that
+// large, and the scanner refuses it.
 pub inline fn look_up(table: Row, indexes: Row) -> Row {
   var row = table
   for lane in 0..lanes { row[lane] = table[indexes[lane] & 63] }

@@ -117,7 +117,7 @@ inline fn find_starts(row: Row, first: Row) -> (Row, Size, Row) {
   // From each lane, where the next instruction would start if one started there.
   var ends = look_up(sizes, row), leap = [u8(0); lanes]
   for lane in 0..lanes {
-    ends[lane] = ends[lane] +% u8(lane)
+    ends[lane] += u8(lane)
     leap[lane] = if ends[lane] < lanes { ends[lane] } else { u8(lane) }
   }
 
