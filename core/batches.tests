@@ -1,3 +1,6 @@
+import random
+import ../bench/application { compile_module }
+import ../tests/programs { random_module }
 import ./assembler { assemble }
 
 fn function_of(size: Size) -> StackFunction {
@@ -32,4 +35,25 @@ test "the first bad function is reported, whichever batch it's in" {
   first = each(0..12)
   for edit function in functions[first..] { function.code[3] = 255 }
   expect translate(functions) fails BadCode { function: (first), .. }
+}
+
+test "a damaged module gets the plain translator's output or refusal" (seed: u32) {
+  var rng = random.new(seed)
+  var functions = if seed % 2 == 0 {
+    random_module(edit rng, 3)
+  } else {
+    compile_module(seed, 8, 0)
+  }
+
+  for _ in 0..rng.below(3) {
+    edit code = functions[rng.below(functions.size)].code
+    code[rng.below(code.size)] = u8(rng.below(40))
+  }
+
+  expected = translator.translate(functions) catch refusal {
+    expect translate(functions) fails (refusal)
+    return
+  }
+
+  expect translate(functions) == expected
 }

@@ -73,6 +73,34 @@ test "steps that belong together are accepted in every lane of a row" {
   }
 }
 
+// Three values are on the stack, and the phrases leave three.
+test "every short series of shuffles, assignments, calls and branches" {
+  phrases: List<Text> = [
+    "swap",
+    "rot",
+    "neg",
+    "drop; over",
+    "dup; set 0",
+    "set 0; get 1",
+    "call 0; get 0",
+    "call 0; set 0; get 0; push 1",
+    "dup; jump_if end",
+    "lt; get 1; jump_unless apart; get 1",
+  ]
+
+  for series in 0..phrases.size.pow(3) {
+    middle = List.filled_by(3, place => phrases[series / phrases.size.pow(place) % phrases.size])
+    source = "get 0; get 1; neg; get 0; {middle.join("; ")}; end:; sub; sub; ret; apart:; sub; ret"
+    expect is_accepted(source) or middle.has("swap") or middle.has("rot")
+  }
+}
+
+test "one spare is enough to shuffle results, and a call can read it" {
+  expect is_accepted(
+    "get 0; get 1; neg; swap; neg; call 0; get 0; get 1; neg; swap; neg; sub; store; trap"
+  )
+}
+
 test "a call can have as many arguments as the stack holds" {
   for count in 0..=max_depth + 1 {
     code = assemble("{List.filled_by(count, i => "push {i}; ").join("")}call 0; ret")

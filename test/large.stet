@@ -1,6 +1,9 @@
 // Translates the largest function that's allowed, and shapes that would take a simpler translator
-// quadratic time or space. Each is then run on both machines.
+// quadratic time or space. Each is then run on both machines. Only a built program uses vector
+// instructions and several cores, so it also compares each output with the plain translator's.
 import regcode { StackFunction, assemble }
+import ../bench/application { application }
+import ../core/translator
 import ../bench/typical { typical_module }
 import ../demo/register_machine
 import ../demo/stack_machine
@@ -66,6 +69,17 @@ fn main() {
     [constants] + List.filled(n, function_of("push 999; ret")),
   )
 
+  // Each of these times the constant pool's multiplier is a small number, so they all collide.
+  colliding = List.filled_by(n, i => "push {Int.wrap(u64(i) *% 0xf1de_83e1_9937_733d)}; add; ")
+  check("constants that collide", [function_of("get 0; {colliding.join("")}ret")])
+  check("different constants on a short stack", [
+    function_of("get 0; {numbered(n, "push ?00; add; ")}ret"),
+  ])
+
+  for module in application(2000) {
+    compare_with_plain("an application", module, regcode.translate(module))
+  }
+
   _ = timed_translation("typical functions", typical_module(10_000, 1000))
   check_largest()
 }
@@ -108,5 +122,16 @@ fn timed_translation(title: Str, original: [StackFunction]) -> List<regcode.Regi
   Console.print("{title}: {bytes} bytes to {instructions} instructions in {time.ms()} ms")
   if time > time_per_byte * bytes { panic("{title}: too slow") }
   if instructions > 3 * bytes { panic("{title}: too many instructions") }
+
+  // That one would take 5 GB.
+  if bytes < largest_size { compare_with_plain(title, original, translated) }
   translated
+}
+
+fn compare_with_plain(
+  title: Str,
+  original: [StackFunction],
+  translated: [regcode.RegisterFunction],
+) {
+  if translator.translate(original) != translated { panic("{title}: the translators disagree") }
 }
