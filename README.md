@@ -57,7 +57,19 @@ A `RegisterFunction` has a list of `Instruction { op, a, b, c }`, of 16 bytes ea
 - **Offsets.** `offsets[address]` is where an instruction came from, for traps and stack traces. A combined branch has the jump's offset. A `move` has that of the `set` or jump that needed it, or of the instruction that falls into the join. So offsets aren't always in order, as the example shows.
 
 ## Speed
-`stet build bench/main.stet -o tmp/bench && tmp/bench` measures these. The times are from one core of a shared cloud machine.
+`stet build bench/load.stet -o tmp/load && tmp/load` times the loading of a large application: 2,000 modules with 100,000 functions and 40 MB of bytecode, one call for each module. The times are from a shared cloud machine, and vary by about a fifth.
+
+| | One core | Four cores |
+|-|-:|-:|
+| With AVX-512 | 290 ms | 135 ms |
+| With AVX2 | 480 ms | 215 ms |
+
+That peaks at about 240 MB, nearly all of which is the bytecode and the results. Freeing the results takes another 15 to 30 ms.
+
+- **Cores.** A module of more than about 2 KB is shared among the idle cores, with the same output on any number. `STET_CORES=1` keeps a program to one. A function is never split, so one of 500 KB takes about 2 ms, and one of 64 MiB with an instruction in every byte takes about 2 seconds and 4 GB.
+- **Two translators.** The one in fast/ works on 64 instructions at a time. It leaves some functions to the plain one in core/, which runs at about 60 MB/s on a core: bad ones, those with a stack deeper than 32, and a few shapes that a compiler seldom writes, such as results that are swapped just before a jump. A module of under 64 bytes goes straight to the plain one, and takes about 300 ns.
+
+bench/main.stet times other kinds of module, and measures what the translation gains:
 
 | | Stack code | Register code |
 |-|-:|-:|
@@ -65,15 +77,14 @@ A `RegisterFunction` has a list of `Instruction { op, a, b, c }`, of 16 bytes ea
 | A sieve up to 1,000,000, in the demo's interpreters | 70 ms | 27 ms |
 | `fibonacci(32)`, where the calls take most of the time | 175 ms | 165 ms |
 
-Translation, with its checks, runs at 35 to 65 MB/s, or about 20 µs for a function of 1 KB. It works on one function at a time, and one of 64 MiB with an instruction in every byte takes about 3 seconds and 4 GB.
-
 ## What's proved, and what's tested
-Three small parts are proved: an inverted branch is taken exactly when the original isn't, looking up a jump's target never finds an instruction at another offset, and the push that's chosen for a constant can hold it.
+Three small parts are proved: an inverted branch is taken exactly when the original isn't, the plain translator's lookup of a jump's target never finds an instruction at another offset, and the push that's chosen for a constant can hold it.
 
 The translation as a whole is only tested:
 - Random modules, damaged ones, and every series of three from ten shuffles, assignments and branches run on both machines in step. At each instruction that does work, they must have the same offset, operands and locals, and at each jump to a join, the same stack. They must end with the same result or trap, and the same memory.
 - In those modules, each instruction that does work appears once, and each `move` has one of the three reasons above.
 - The output stays inside its frame and its code, and never writes a constant.
-- test/large.stet times the largest function, and shapes that would take a simpler translator quadratic time.
+- The fast translator gives exactly the plain one's output, and a module gets exactly the plain one's refusal. They're compared on compiler-like, random and damaged code.
+- test/large.stet times the largest function, and shapes that would take a simpler translator quadratic time. It also compares the two translators on the whole application, with real threads and vector instructions.
 
-Indexes and sums in the translator that aren't proved safe are checked as it runs.
+Indexes and sums in the translators that aren't proved safe are checked as they run.
