@@ -27,5 +27,7 @@
 - Code that no path reaches is left out of the output. It still has to have valid opcodes, operands
   and jump targets, but its stack needn't balance. Its constants still get registers.
 - One bad function fails the whole module, and the first such function is the one that's reported.
+- If a function has several faults, a bad instruction is reported before a bad jump target, and the
+  earliest of either. Then comes the first that's met on a path, going straight on at each branch.
 - An operation whose result is dropped still runs, since it may trap.
 - Equal constants in a function share one register.

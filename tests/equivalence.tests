@@ -1,7 +1,9 @@
 import random
-import regcode { BadCode, StackFunction, assemble }
+import regcode { StackFunction, assemble }
+import ../bench/application { compile_module }
 import ./audit { audit }
-import ./programs { comparisons, random_module }
+import ./faults { first_fault }
+import ./programs { comparisons, damage, random_module }
 
 fn random_arguments(edit rng: random.Rng) -> List<List<Int>> {
   [List.filled_by(3, _ => rng.between(-2, 3)), List.filled_by(3, _ => Int.wrap(rng.next()))]
@@ -48,24 +50,56 @@ test "every comparison branches the same way, for less, equal and greater" {
   audit([StackFunction { parameter_count: 2, local_count: 2, code }], [[-1, 0], [0, 0], [2, 1]])
 }
 
-test "damaged code is refused, or else keeps every rule" (seed: u64) {
+// Returns whether the module is valid.
+fn audit_or_refusal(functions: [StackFunction], runs: [List<Int>]) -> Bool {
+  if first_fault(functions) is some(fault) {
+    expect regcode.translate(functions) fails (fault)
+    return false
+  }
+
+  audit(functions, runs)
+  true
+}
+
+test "damaged code is refused for its first fault, or else keeps every rule" (seed: u64) {
   var rng = random.new(seed)
   intact = random_module(edit rng, 2)
   for _ in 0..10 {
     var functions = copy intact
-    edit code = functions[3].code
-    at = rng.below(code.size)
-    match rng.below(4) {
-      0 => code.truncate(at)
-      1 => code.remove(at)
-      else => code[at] = u8(rng.below(40))
-    }
-
-    _ = regcode.translate(functions) catch e {
-      expect e.function == 3 and 0 <= e.offset <= functions[3].code.size
-      continue
-    }
-
-    audit(functions, random_arguments(edit rng))
+    damage(edit rng, edit functions[3])
+    _ = audit_or_refusal(functions, random_arguments(edit rng))
   }
+}
+
+test "so is a compiler's code with several faults, in any of its functions" (seed: u32) {
+  var rng = random.new(seed)
+  intact = compile_module(seed, 3, 0)
+  for _ in 0..5 {
+    var functions = copy intact
+    for _ in 0..=rng.below(3) { damage(edit rng, edit functions[rng.below(3)]) }
+    _ = audit_or_refusal(functions, [])
+  }
+}
+
+// The first function is long enough to bring in the fast translator.
+test "so is every function of three instructions, with jumps to every offset" {
+  padding = StackFunction { parameter_count: 2, local_count: 2, code: List.filled(64, u8(35)) }
+  var choices = ["get 0", "get 1", "drop", "dup", "call 0", "call 2", "ret", "trap"].map(
+    source => assemble(source)
+  )
+
+  for target in 0..10 {
+    choices.append([[30, u8(target), 0, 0, 0], [31, u8(target), 0, 0, 0]])
+  }
+
+  first = each(choices)
+  var valid = 0
+  for second in choices {
+    for third in choices {
+      function = StackFunction { parameter_count: 1, local_count: 1, code: first + second + third }
+      valid += Int(audit_or_refusal([padding, function], [[0], [1]]))
+    }
+  }
+
+  expect valid > 0 or first != assemble("get 0")
 }

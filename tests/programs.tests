@@ -26,6 +26,21 @@ pub fn random_module(edit rng: random.Rng, depth: Int) -> List<StackFunction> {
   })
 }
 
+// Changes a function a little. It's often still valid.
+pub fn damage(edit rng: random.Rng, edit function: StackFunction) {
+  edit code = function.code
+  if code.is_empty() { return }
+  at = rng.below(code.size)
+  match rng.below(12) {
+    0 | 1 => code.truncate(at)
+    2 | 3 => code.remove(at)
+    4 => code.insert(at, u8(rng.below(40)))
+    5 => code[at] ^= u8(1 << rng.below(8))
+    6 => function.local_count = u16(rng.below(function.local_count + 1))
+    else => code[at] = u8(rng.below(40))
+  }
+}
+
 fn random_function(edit rng: random.Rng, most_carried: Int) -> Text {
   // The depth at the start of each block. A block can jump to any that has the depth it ends with.
   depths = List.filled_by(1 + rng.below(7), block => {
