@@ -4,6 +4,8 @@ import regcode { Instruction, RegisterFunction, StackFunction, StackOp }
 import ../demo/register_machine
 import ../demo/runtime { Place, Trap }
 import ../demo/stack_machine
+import ./copies { audit_copies }
+import ./paths { Ways, is_absorbed, is_join, op_at, target_of, ways_in }
 import ./programs { memory_size }
 
 // A run that's still going after this many instructions is only compared that far.
@@ -19,52 +21,16 @@ type Ending = returned(Int) | trapped(Trap)
 pub fn audit(original: [StackFunction], runs: [List<Int>]) {
   translated = regcode.translate(original)
   ways = original.map(function => ways_in(function.code))
-  for index, function in original { audit_copies(function, translated[index], ways[index]) }
+  for index, function in original {
+    audit_work(function.code, translated[index], ways[index])
+    audit_copies(original, index, translated[index], ways[index])
+  }
+
   for arguments in runs { audit_run(original, translated, ways, arguments) }
 }
 
-fn op_at(code: [u8], offset: Int) -> StackOp { StackOp.all[code[offset]] }
-
-fn after(code: [u8], offset: Int) -> Int { offset + 1 + op_at(code, offset).operand.size }
-
-fn target_of(code: [u8], offset: Int) -> Int? {
-  if op_at(code, offset) is :jump | :jump_if | :jump_unless {
-    code.load_le32(offset + 1)
-  } else {
-    none
-  }
-}
-
-fn successors(code: [u8], offset: Int) -> List<Int> {
-  var found = List<Int>()
-  if op_at(code, offset) is not (:jump | :ret | :trap) { found.push(after(code, offset)) }
-  if target_of(code, offset) is some(target) { found.push(target) }
-  found
-}
-
-// For each instruction that can be reached, the offsets that lead to it. The caller's is -1.
-fn ways_in(code: [u8]) -> Map<Int, List<Int>> {
-  var ways = Map<Int, List<Int>>(), edges: List<(Int, Int)> = [(-1, 0)]
-  while edges.pop() is some((from, to)) {
-    if not ways.has(to) { edges.extend(successors(code, to).map(next => (to, next))) }
-    ways.get_or_insert(to, []).push(from)
-  }
-
-  ways
-}
-
-// A comparison is absorbed if it's the only way into a branch that follows it.
-fn is_absorbed(code: [u8], ways: Map<Int, List<Int>>, offset: Int) -> Bool {
-  match op_at(code, offset) {
-    :push8 | :push32 | :push64 | :get | :set | :drop | :dup | :swap | :over | :rot => true
-    :eq | :ne | :lt | :le | :gt | :ge | :is_zero =>
-      op_at(code, offset + 1) is :jump_if | :jump_unless and ways[offset + 1].size == 1
-    else => false
-  }
-}
-
 // Returns the comparison that the instruction at this offset has absorbed, if there is one.
-fn comparison_before(code: [u8], ways: Map<Int, List<Int>>, offset: Int) -> StackOp? {
+fn comparison_before(code: [u8], ways: Ways, offset: Int) -> StackOp? {
   if ways[offset] != [offset - 1] or offset == 0 { return none }
   op = op_at(code, offset - 1)
   if op is :eq | :ne | :lt | :le | :gt | :ge | :is_zero and is_absorbed(code, ways, offset - 1) {
@@ -74,44 +40,26 @@ fn comparison_before(code: [u8], ways: Map<Int, List<Int>>, offset: Int) -> Stac
   }
 }
 
-// Each instruction that does work is there exactly once, and each copy has a reason.
-fn audit_copies(original: StackFunction, translated: RegisterFunction, ways: Map<Int, List<Int>>) {
-  code = original.code
+// Each instruction that does work is there exactly once.
+fn audit_work(code: [u8], output: RegisterFunction, ways: Ways) {
   var working = List<Int>()
-
-  // A jump may have more values than it's allowed to take along.
-  is_crowded = translated.register_count - translated.first_temporary() > 32
-  for address, instruction in translated.instructions {
-    offset = Int(translated.offsets[address])
-    op = op_at(code, offset)
+  for address, instruction in output.instructions {
+    if instruction.op is :move { continue }
+    offset = Int(output.offsets[address])
     expect ways.has(offset)
-    if instruction.op is not :move {
-      expect instruction.op.name == op.name or comparison_before(code, ways, offset) is not none
-      working.push(offset)
-      continue
-    }
+    expect instruction.op.name == op_at(code, offset).name
+      or comparison_before(code, ways, offset) is not none
 
-    local: Int? = if op is :set { code.load_le16(offset + 1) } else { none }
-    leads_to_join = successors(code, offset).any(next => is_join(ways, next))
-    expect instruction.a != instruction.b
-    if instruction.a < original.local_count {
-      expect local == Int(instruction.a)
-    } else {
-      expect local == Int(instruction.b) or leads_to_join or (is_crowded and op.operand is :target)
-    }
+    working.push(offset)
   }
 
   expect working == ways.keys().filter(offset => not is_absorbed(code, ways, offset)).sorted()
 }
 
-fn is_join(ways: Map<Int, List<Int>>, offset: Int) -> Bool {
-  ways[offset].size > 1 or ways[offset][0] >= offset
-}
-
 fn audit_run(
   original: [StackFunction],
   translated: [RegisterFunction],
-  ways: [Map<Int, List<Int>>],
+  ways: [Ways],
   arguments: [Int],
 ) {
   main = original.size - 1
@@ -174,7 +122,7 @@ fn ending_of(run: fn() -> Int fails Trap) -> Ending {
 // is in the temporaries, in order.
 fn audit_step(
   code: [u8],
-  ways: Map<Int, List<Int>>,
+  ways: Ways,
   event: Event,
   output: RegisterFunction,
   address: Int,

@@ -1,0 +1,51 @@
+// Finds the paths through valid stack code, for the audits.
+import regcode { StackOp }
+
+// For each instruction that can be reached, the offsets that lead to it. The caller's is -1. An
+// instruction comes after the first of those.
+pub type Ways = Map<Int, List<Int>>
+
+pub fn op_at(code: [u8], offset: Int) -> StackOp { StackOp.all[code[offset]] }
+
+pub fn after(code: [u8], offset: Int) -> Int { offset + 1 + op_at(code, offset).operand.size }
+
+pub fn target_of(code: [u8], offset: Int) -> Int? {
+  if op_at(code, offset) is :jump | :jump_if | :jump_unless {
+    code.load_le32(offset + 1)
+  } else {
+    none
+  }
+}
+
+pub fn falls_through(op: StackOp) -> Bool { op is not (:jump | :ret | :trap) }
+
+fn successors(code: [u8], offset: Int) -> List<Int> {
+  var found = List<Int>()
+  if falls_through(op_at(code, offset)) { found.push(after(code, offset)) }
+  if target_of(code, offset) is some(target) { found.push(target) }
+  found
+}
+
+pub fn ways_in(code: [u8]) -> Ways {
+  var ways = Ways(), edges: List<(Int, Int)> = [(-1, 0)]
+  while edges.pop() is some((from, to)) {
+    if not ways.has(to) { edges.extend(successors(code, to).map(next => (to, next))) }
+    ways.get_or_insert(to, []).push(from)
+  }
+
+  ways
+}
+
+pub fn is_join(ways: Ways, offset: Int) -> Bool {
+  ways[offset].size > 1 or ways[offset][0] >= offset
+}
+
+// A comparison is absorbed if it's the only way into a branch that follows it.
+pub fn is_absorbed(code: [u8], ways: Ways, offset: Int) -> Bool {
+  match op_at(code, offset) {
+    :push8 | :push32 | :push64 | :get | :set | :drop | :dup | :swap | :over | :rot => true
+    :eq | :ne | :lt | :le | :gt | :ge | :is_zero =>
+      op_at(code, offset + 1) is :jump_if | :jump_unless and ways[offset + 1].size == 1
+    else => false
+  }
+}
