@@ -1,4 +1,8 @@
 // The first pass, which reads a function's bytes into steps of one size and checks each operand.
+part proofs/decoder
+
+import ../rules/bytecode { is_start, offset_of, op_at, operand_at }
+import ../rules/faults { has_bad_target, has_fault, misreading }
 import ./stack_code { Operand, StackFunction, StackOp }
 
 // This limit keeps every register number, address and argument position of the output within
@@ -72,6 +76,22 @@ pub type Decoder {
 pub fn Decoder.new() -> Decoder { Decoder {} }
 
 pub fn Decoder.decode(edit self, functions: [StackFunction], function: Size) fails BadCode {
+  require function < functions.size
+  claim never panics
+  claim terminates
+  claim if succeeds {
+    is_decoded(functions, functions[function], @steps, @constants)
+  }
+
+  claim if succeeds {
+    every step in @steps { step.entry is :unreached }
+  }
+
+  claim if fails refusal {
+    refusal.function == function
+      and has_fault(functions, functions[function], refusal.offset, refusal.problem)
+  }
+
   StackFunction { parameter_count, local_count, code } = functions[function]
   if code.size > max_code_size { fail BadCode { function, offset: 0, problem: :too_large } }
   if parameter_count > local_count {
@@ -79,25 +99,59 @@ pub fn Decoder.decode(edit self, functions: [StackFunction], function: Size) fai
   }
 
   @start(code)
-  (push_count, jump_count) = @read_steps(code.size, local_count, functions.size, function)
+  (push_count, jump_count) = @read_steps(functions, function)
+  spec read = @steps
 
   // The constants' registers follow the locals'.
   for index in 0..push_count {
+    invariant keeps_places(read, @steps) and @constants.size <= index
+    invariant @large_constants.size <= index
+    invariant every place in 0..index {
+      has_register(functions[function], @steps[@pushes[place]], @constants)
+    }
+
+    invariant every at, step in @steps { is_push(step.op) or step.operand == read[at].operand }
+
     step = @steps[@pushes[index]]
-    unused_bits = 64 - 8 * step.op.operand.size
-    number = Int.wrap(@padded.load_le64(step.offset + 1) <<% unused_bits) >> unused_bits
-    position = @find_or_add_constant(number)
+    position = @find_or_add_constant(constant_at(@padded, step, proof_only(code)))
     @steps[@pushes[index]].operand = local_count + position
   }
 
-  for index in @jumps[..jump_count] {
+  spec with_registers = @steps
+  for place, index in @jumps[..jump_count] {
+    invariant keeps_places(read, @steps)
+    invariant every done in 0..place { has_target(code, @steps[@jumps[done]], @steps.size) }
+    invariant every left in place..jump_count {
+      @steps[@jumps[left]].operand == read[@jumps[left]].operand
+    }
+
+    invariant every at, step in @steps {
+      is_jump(step.op) or step.operand == with_registers[at].operand
+    }
+
     jump = @steps[index]
     @steps[index].operand = @find_step(jump.operand)
       else fail BadCode { function, offset: jump.offset, problem: :bad_target }
   }
 }
 
+inline fn constant_at(padded: [u8], push: Step, code: ProofOnly<[u8]>) -> Int {
+  proved require is_padded(padded, code)
+    and is_push(push.op)
+    and op_at(code, push.offset) == push.op
+  proved require push.offset + push.op.operand.size < code.size
+  claim result == operand_at(code, push.offset)
+
+  unused_bits = 64 - 8 * push.op.operand.size
+  Int.wrap(padded.load_le64(push.offset + 1) <<% unused_bits) >> unused_bits
+}
+
 fn Decoder.start(edit self, code: [u8]) {
+  proved require code.size <= max_code_size
+  claim @steps.is_empty() and @constants.is_empty() and @large_constants.is_empty()
+  claim is_padded(@padded, code) and @step_at.size >= code.size
+  claim @pushes.size > code.size / 2 and @jumps.size > code.size / 5
+
   @steps.clear()
   @constants.clear()
   @padded.clear()
@@ -115,16 +169,31 @@ fn Decoder.start(edit self, code: [u8]) {
 
 // Returns how many pushes and jumps there are. The next opcode is hard to predict, so this loop
 // treats them all alike, and only branches on bad code.
-fn Decoder.read_steps(
-  edit self,
-  size: Size,
-  local_count: u16,
-  function_count: Size,
-  function: Size,
-) -> (Size, Size) fails BadCode {
+fn Decoder.read_steps(edit self, functions: [StackFunction], function: Size) -> (Size, Size)
+    fails BadCode {
+  spec bytes = functions[function].code
+  require function < functions.size
+  proved require bytes.size <= max_code_size and is_padded(@padded, bytes) and @steps.is_empty()
+  proved require @step_at.size >= bytes.size
+  proved require @pushes.size > bytes.size / 2 and @jumps.size > bytes.size / 5
+  claim never panics
+  claim if succeeds {
+    are_read(functions, functions[function], @steps)
+      and offset_of(bytes, @steps.size) == bytes.size
+      and finds_steps(@step_at, bytes, @steps.size)
+      and lists_all(@pushes, result.0, @steps, false)
+      and lists_all(@jumps, result.1, @steps, true)
+  }
+
+  claim if fails refusal {
+    refusal.function == function
+      and has_fault(functions, functions[function], refusal.offset, refusal.problem)
+  }
+
+  size = functions[function].code.size
   var limits = [1 << 32; 7]
-  limits[Int(Operand.local)] = local_count
-  limits[Int(Operand.function)] = function_count
+  limits[Int(Operand.local)] = functions[function].local_count
+  limits[Int(Operand.function)] = functions.size
 
   code = @padded[..]
   edit step_at = @step_at[..size]
@@ -132,6 +201,13 @@ fn Decoder.read_steps(
   edit jumps = @jumps[..]
   var steps = @steps.take(), offset: Size = 0, push_count: Size = 0, jump_count: Size = 0
   while offset < size {
+    invariant offset <= size and offset == offset_of(bytes, steps.size)
+    invariant 2 * push_count <= offset and 5 * jump_count <= offset
+    invariant are_read(functions, functions[function], steps)
+    invariant finds_steps(step_at, bytes, steps.size)
+    invariant lists_all(pushes, push_count, steps, false)
+    invariant lists_all(jumps, jump_count, steps, true)
+
     format = formats.get(code[offset])
       else fail BadCode { function, offset, problem: :unknown_opcode }
 
@@ -157,6 +233,11 @@ fn Decoder.read_steps(
 }
 
 fn Decoder.find_or_add_constant(edit self, number: Int) -> u32 {
+  proved require @constants.size < max_code_size and @large_constants.size < max_code_size
+  claim @constants.get(result) == number
+  claim @constants == old @constants or @constants == old @constants + [number]
+  claim @large_constants.size <= old @large_constants.size + 1
+
   unused = u32(@constants.size)
   edit position = if -128 <= number < 128 {
     @small_constants[number + 128]
