@@ -1,11 +1,38 @@
 // The second pass, which follows every path through a function to find its joins and the depth of
 // the stack at each step. It visits each step once.
-import ./decoder { BadCode, Entry, Step }
+part proofs/flow
+
+import ../rules/bytecode { after }
+import ../rules/faults { Path, can_reach, depth_before, goes_on, has_fault, leads_there }
+import ./decoder { BadCode, Entry, Step, is_decoded, is_jump, is_label }
 import ./stack_code { StackFunction }
 
 // Returns the greatest depth that the stack reaches.
-pub fn trace_paths(edit steps: [Step], functions: [StackFunction], function: Size) -> Size
-    fails BadCode {
+pub fn trace_paths(
+  edit steps: [Step],
+  constants: ProofOnly<[Int]>,
+  functions: [StackFunction],
+  function: Size,
+) -> Size fails BadCode {
+  require function < functions.size
+  proved require is_decoded(functions, functions[function], steps, constants)
+  proved require every step in steps { step.entry is :unreached }
+  claim never panics
+  claim terminates
+  claim if succeeds {
+    is_decoded(functions, functions[function], steps, constants)
+      and is_traced(functions, steps, result)
+  }
+
+  claim if fails refusal {
+    refusal.function == function
+      and has_fault(functions, functions[function], refusal.offset, refusal.problem)
+  }
+
+  spec code = functions[function].code
+  spec var done = steps.map(_ => false)
+  spec var jumpers = steps.map(_ => 0)
+  proof the_start_is_reached(functions, code)
   var deepest: Size = 0, index: Size = 0, depth: Size = 0
 
   // Steps that a jump has reached, but that haven't been followed yet.
@@ -14,7 +41,18 @@ pub fn trace_paths(edit steps: [Step], functions: [StackFunction], function: Siz
   // Whether the path being followed has just come to a step that no other has reached.
   var is_new = fall_into(edit steps, 0, 0, functions, function)
   loop {
+    invariant keeps_instructions(old steps, steps)
+    invariant starts_well(steps) and done_steps_leave_well(functions, steps, done, deepest)
+    invariant entries_have_causes(steps, done, jumpers)
+    invariant lone_jumps_are_known(steps, done, jumpers)
+    invariant are_waiting(steps, done, waiting, if is_new { index } else { -1 })
+    invariant not is_new or depth == steps[index].depth
+    invariant deepest <= done.count(is_done => is_done)
+    invariant have_paths(functions, code, steps)
+    decreases steps.size - done.count(is_done => is_done)
+
     if not is_new {
+      proof if waiting.is_empty() { all_done_is_traced(functions, steps, done, jumpers, deepest) }
       index = waiting.pop() else return deepest
       depth = steps[index].depth
     }
@@ -24,10 +62,17 @@ pub fn trace_paths(edit steps: [Step], functions: [StackFunction], function: Siz
     if depth < pops { fail BadCode { function, offset, problem: :stack_underflow } }
     depth = depth - pops + op.pushes
     deepest = max(deepest, depth)
+    spec done[index] = true
 
     if op.operand is :target {
       entry: Entry = if operand > index { :by_jump } else { :join }
+      proof paths_go_on(functions, code, offset, steps[operand].offset, depth)
+      spec jumpers[operand] = index
       if arrive(edit steps[operand], entry, depth, function) { waiting.push(operand) }
+    }
+
+    proof if op.falls_through {
+      paths_go_on(functions, code, offset, after(code, offset), depth)
     }
 
     index += 1

@@ -43,9 +43,11 @@ pub fn Translator.new() -> Translator { Translator {} }
 
 pub fn Translator.translate(edit self, functions: [StackFunction], index: Size) -> RegisterFunction
     fails BadCode {
+  require index < functions.size
+
   function = functions[index]
   @decoder.decode(functions, index)
-  deepest = flow.trace_paths(edit @decoder.steps, functions, index)
+  deepest = flow.trace_paths(edit @decoder.steps, proof_only(@decoder.constants), functions, index)
   @stack.start(u32(function.local_count + @decoder.constants.size), u32(deepest))
   steps = @decoder.steps.take()
   @follow(steps, functions)

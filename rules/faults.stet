@@ -3,6 +3,10 @@ import ../core/decoder { Problem }
 import ../core/stack_code { StackFunction }
 import ./bytecode { after, is_start, op_at, operand_at }
 
+// A way through a function from its start: how many instructions it runs, and how many values it
+// leaves on the stack.
+pub spec data Path { length: Int, depth: Int }
+
 // The function has this problem at this offset.
 pub spec fn has_fault(
   functions: [StackFunction],
@@ -10,11 +14,23 @@ pub spec fn has_fault(
   offset: Int,
   problem: Problem,
 ) -> Bool {
+  code = function.code
   match problem {
-    :too_large => offset == 0 and function.code.size > 64 * 1024 * 1024
+    :too_large => offset == 0 and code.size > 64 * 1024 * 1024
     :too_many_parameters => offset == 0 and function.parameter_count > function.local_count
-    :bad_target => is_start(function.code, offset) and has_bad_target(function.code, offset)
-    else => is_start(function.code, offset) and misreading(functions, function, offset) == problem
+    :unknown_opcode | :truncated | :no_such_local | :no_such_function =>
+      is_start(code, offset) and misreading(functions, function, offset) == problem
+    :bad_target => is_start(code, offset) and has_bad_target(code, offset)
+    :stack_underflow => any depth: Int {
+      can_reach(functions, code, offset, depth) and depth < pops_at(functions, code, offset)
+    }
+    :depth_mismatch => any one: Int, other: Int {
+      can_reach(functions, code, offset, one)
+        and can_reach(functions, code, offset, other)
+        and one != other
+    }
+    :runs_off_end => offset == code.size
+      and any depth: Int { can_reach(functions, code, offset, depth) }
   }
 }
 
@@ -37,4 +53,50 @@ pub spec fn misreading(
 pub spec fn has_bad_target(code: [u8], offset: Int) -> Bool {
   op_at(code, offset) is some(:jump | :jump_if | :jump_unless)
     and not is_start(code, operand_at(code, offset))
+}
+
+// Some path gets to this offset with this many values on the stack. A branch may go either way.
+pub spec fn can_reach(functions: [StackFunction], code: [u8], offset: Int, depth: Int) -> Bool {
+  opaque
+
+  any path: Path {
+    path.depth == depth and leads_there(functions, code, offset, depth, path.length)
+  }
+}
+
+pub spec fn leads_there(
+  functions: [StackFunction],
+  code: [u8],
+  offset: Int,
+  depth: Int,
+  length: Int,
+) -> Bool {
+  decreases length
+
+  if length <= 0 { return offset == 0 and depth == 0 }
+  any from in 0..code.size {
+    goes_on(code, from, offset, depth)
+      and leads_there(functions, code, from, depth_before(functions, code, from, depth), length - 1)
+  }
+}
+
+// The instruction at `from` can be followed by the one at `to`, and can leave this many values.
+pub spec fn goes_on(code: [u8], from: Int, to: Int, depth: Int) -> Bool {
+  op = op_at(code, from) else return false
+  falls_there = op is not (:jump | :ret | :trap) and after(code, from) == to
+  jumps_there = op is :jump | :jump_if | :jump_unless and operand_at(code, from) == to
+  depth >= op.pushes and (falls_there or jumps_there)
+}
+
+// The depth before an instruction that leaves this depth.
+pub spec fn depth_before(functions: [StackFunction], code: [u8], offset: Int, depth: Int) -> Int {
+  op = op_at(code, offset) else return depth
+  depth - op.pushes + pops_at(functions, code, offset)
+}
+
+pub spec fn pops_at(functions: [StackFunction], code: [u8], offset: Int) -> Int {
+  op = op_at(code, offset) else return 0
+  if op is not :call { return op.pops }
+  callee = functions.get(operand_at(code, offset)) else return 0
+  callee.parameter_count
 }

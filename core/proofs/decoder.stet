@@ -38,6 +38,10 @@ pub spec fn is_push(op: StackOp) -> Bool { op is :push8 | :push32 | :push64 }
 
 pub spec fn is_jump(op: StackOp) -> Bool { op is :jump | :jump_if | :jump_unless }
 
+pub spec fn is_label(steps: [Step], index: Int) -> Bool {
+  any step in steps { is_jump(step.op) and step.operand == index }
+}
+
 pub spec fn has_register(function: StackFunction, step: Step, constants: [Int]) -> Bool {
   not is_push(step.op)
     or constants.get(step.operand - function.local_count) == operand_at(function.code, step.offset)
