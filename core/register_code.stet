@@ -75,7 +75,7 @@ pub fn opposite(jump: ConditionalJump) -> ConditionalJump {
   }
 }
 
-spec fn is_taken(op: RegisterOp, b: Int, c: Int) -> Bool {
+pub spec fn is_taken(op: RegisterOp, b: Int, c: Int) -> Bool {
   match op {
     :jump_if => b != 0
     :jump_unless => b == 0
