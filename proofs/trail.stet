@@ -7,6 +7,7 @@ import ../core/flow { pops_of }
 import ../core/register_code { Instruction, RegisterOp }
 import ../core/stack_code { StackFunction, StackOp }
 import ../rules/machines { counterpart, source_at, source_count }
+import ../rules/output { combination }
 
 // The function that's being translated.
 pub spec data Setting {
@@ -214,23 +215,6 @@ pub spec fn carries(draft: Draft, from: Point, to: Point, end: Int, count: Int) 
 pub spec fn origin(copies: [Instruction], register: Int) -> Int {
   last = copies.last() else return register
   origin(copies[..copies.size - 1], if last.a == register { last.b } else { register })
-}
-
-// The one instruction that a comparison and a branch become.
-pub spec fn combination(comparison: StackOp, branch: StackOp) -> RegisterOp? {
-  if branch is not (:jump_if | :jump_unless) { return none }
-  (if_true, if_false): (RegisterOp, RegisterOp) = match comparison {
-    :eq => (:jump_eq, :jump_ne)
-    :ne => (:jump_ne, :jump_eq)
-    :lt => (:jump_lt, :jump_ge)
-    :le => (:jump_le, :jump_gt)
-    :gt => (:jump_gt, :jump_le)
-    :ge => (:jump_ge, :jump_lt)
-    :is_zero => (:jump_unless, :jump_if)
-    else => return none
-  }
-
-  if branch is :jump_if { if_true } else { if_false }
 }
 
 // The trail ends with the code, and each jump leads to a point that has the stack it takes along.

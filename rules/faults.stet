@@ -7,6 +7,12 @@ import ./bytecode { after, is_start, op_at, operand_at }
 // leaves on the stack.
 pub spec data Path { length: Int, depth: Int }
 
+pub spec fn is_valid(functions: [StackFunction], function: StackFunction) -> Bool {
+  opaque
+
+  every offset: Int, problem: Problem { not has_fault(functions, function, offset, problem) }
+}
+
 // The function has this problem at this offset.
 pub spec fn has_fault(
   functions: [StackFunction],

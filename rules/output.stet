@@ -1,0 +1,111 @@
+// What a caller is promised about each function that comes out.
+import ../core/register_code { Instruction, RegisterFunction, RegisterOp }
+import ../core/stack_code { StackFunction, StackOp }
+import ./bytecode { after, is_start, op_at, operand_at }
+import ./faults { is_valid }
+import ./machines { counterpart, does_the_same, source_at, source_count }
+
+pub spec fn is_translation(
+  functions: [StackFunction],
+  function: StackFunction,
+  output: RegisterFunction,
+) -> Bool {
+  is_valid(functions, function)
+    and output.parameter_count == function.parameter_count
+    and output.local_count == function.local_count
+    and does_the_same(functions, function, output)
+    and is_contained(output, functions)
+    and maps_back(output, function.code)
+}
+
+// No instruction can take an interpreter outside the function's frame or its code, change a
+// constant, or give a callee the wrong number of arguments.
+pub spec fn is_contained(output: RegisterFunction, functions: [StackFunction]) -> Bool {
+  opaque
+
+  output.local_count + output.constants.size <= output.register_count
+    and output.instructions.last() is some(last)
+    and last.op is :jump | :ret | :trap
+    and every instruction in output.instructions { is_in_range(instruction, output, functions) }
+}
+
+pub spec fn is_in_range(
+  instruction: Instruction,
+  output: RegisterFunction,
+  functions: [StackFunction],
+) -> Bool {
+  Instruction { op, a, b, c } = instruction
+  size = output.register_count
+  can_write = a < output.local_count or output.local_count + output.constants.size <= a < size
+  can_jump = a < output.instructions.size
+  match op.shape {
+    :unary => can_write and b < size and c == 0
+    :binary => can_write and b < size and c < size
+    :store => a == 0 and b < size and c < size
+    :jump => can_jump and b == 0 and c == 0
+    :branch => can_jump and b < size and c == 0
+    :compare => can_jump and b < size and c < size
+    :call => can_write
+      and b < functions.size
+      and source_count(instruction, output.arguments) == functions[b].parameter_count
+      and c + functions[b].parameter_count < output.arguments.size
+      and every place in 0..functions[b].parameter_count {
+        source_at(instruction, output.arguments, place) < size
+      }
+    :ret => a == 0 and b < size and c == 0
+    :trap => a == 0 and b == 0 and c == 0
+  }
+}
+
+pub spec fn maps_back(output: RegisterFunction, code: [u8]) -> Bool {
+  opaque
+
+  output.offsets.size == output.instructions.size
+    and every address, instruction in output.instructions {
+      comes_from(instruction, code, output.offsets[address])
+    }
+}
+
+// An instruction starts at the offset. It's the same operation, or the branch that a comparison was
+// combined with. For a move, it's a `set` of one of its registers, a jump, or what falls into a
+// jump's target.
+pub spec fn comes_from(instruction: Instruction, code: [u8], offset: Int) -> Bool {
+  original = op_at(code, offset) else return false
+  if not is_start(code, offset) { return false }
+  if instruction.op is :move {
+    operand = operand_at(code, offset)
+    return (original is :set and (instruction.a == operand or instruction.b == operand))
+      or original is :jump | :jump_if | :jump_unless
+      or is_target(code, after(code, offset))
+  }
+
+  counterpart(original) == instruction.op
+    or (is_start(code, offset - 1)
+      and op_at(code, offset - 1) is some(comparison)
+      and combination(comparison, original) == instruction.op)
+}
+
+pub spec fn is_target(code: [u8], offset: Int) -> Bool {
+  any jump in 0..code.size {
+    is_start(code, jump)
+      and op_at(code, jump) is some(:jump | :jump_if | :jump_unless)
+      and operand_at(code, jump) == offset
+  }
+}
+
+// The one instruction that a comparison and a branch become.
+pub spec fn combination(comparison: StackOp, branch: StackOp) -> RegisterOp? {
+  if branch is not (:jump_if | :jump_unless) { return none }
+  (if_true, if_false): (RegisterOp, RegisterOp) = match comparison {
+    :eq => (:jump_eq, :jump_ne)
+    :ne => (:jump_ne, :jump_eq)
+    :lt => (:jump_lt, :jump_ge)
+    :le => (:jump_le, :jump_gt)
+    :gt => (:jump_gt, :jump_le)
+    :ge => (:jump_ge, :jump_lt)
+    :is_zero => (:jump_unless, :jump_if)
+    else => return none
+  }
+
+  if branch is :jump_if { if_true } else { if_false }
+}
