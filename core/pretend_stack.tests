@@ -64,10 +64,10 @@ test "every pop finds the value that was pushed" (actions: List<Action>) {
 }
 
 fn moves_to_settle(sources: [u32]) -> List<(u32, u32)> {
-  var stack = started(u32(sources.size)), moves = List<(u32, u32)>()
+  var stack = started(u32(sources.size)), moves = List<Instruction>()
   for source in sources { stack.push(source) }
-  stack.settle(move => moves.push((move.to, move.from)))
-  moves
+  stack.settle(edit moves)
+  moves.map(move => (move.a, move.b))
 }
 
 test "settling copies only the values that aren't home, and breaks a cycle with a spare" {
@@ -83,15 +83,16 @@ test "settling copies only the values that aren't home, and breaks a cycle with 
 test "every small arrangement settles, and a branch's operands survive" {
   for arrangement in 0..5.pow(5) {
     sources = List.filled_by(5, place => u32(2 + arrangement / 5.pow(place) % 5))
-    var stack = started(4), registers = List.filled_by(12, register => u32(register)), copies = 0
+    var stack = started(4), registers = List.filled_by(12, register => u32(register))
+    var copies = List<Instruction>()
     for source in sources[..3] { stack.push(source) }
-    (b, c) = stack.settle_keeping(sources[3], sources[4], move => {
-      expect move.to >= local_count
-      registers[move.to] = registers[move.from]
-      copies += 1
-    })
+    (b, c) = stack.settle_keeping(sources[3], sources[4], edit copies)
+    for move in copies {
+      expect move.op is :move and move.a >= local_count
+      registers[move.a] = registers[move.b]
+    }
 
-    expect registers[3..6] == sources[..3] and copies <= 6
+    expect registers[3..6] == sources[..3] and copies.size <= 6
     expect registers[b] == sources[3] and registers[c] == sources[4]
     expect [stack.pop(), stack.pop(), stack.pop()] == [5, 4, 3]
     expect stack.cells.all(cell => cell.uses == 0)

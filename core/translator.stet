@@ -94,7 +94,7 @@ fn Translator.enter_join(edit self, steps: [Step], index: Size) {
   if steps.get(index - 1) is some(before)
       and before.entry is not :unreached
       and before.op.falls_through {
-    @stack.settle(move => @output.add_move(move, before.offset))
+    @settle(before.offset)
   }
 
   @stack.reset(steps[index].depth)
@@ -102,7 +102,7 @@ fn Translator.enter_join(edit self, steps: [Step], index: Size) {
 }
 
 fn Translator.enter_by_jump(edit self, index: Size) {
-  @stack.restore(@labels[index].snapshot)
+  @stack.restore(@labels[index].snapshot, proof_only([]), proof_only(max_carried))
   @labels[index].address = @output.next_address()
 }
 
@@ -242,9 +242,7 @@ fn Translator.compare(
 
 fn Translator.jump(edit self, steps: [Step], index: Size) {
   step = steps[index]
-  if @must_settle(steps[step.operand]) {
-    @stack.settle(move => @output.add_move(move, step.offset))
-  }
+  if @must_settle(steps[step.operand]) { @settle(step.offset) }
 
   @add_jump(:jump, 0, 0, steps, index)
 }
@@ -255,10 +253,16 @@ fn Translator.branch(edit self, op: ConditionalJump, steps: [Step], index: Size)
   var c = @stack.pop()
   var b = if has_two { @stack.pop() } else { c }
   if @must_settle(steps[step.operand]) {
-    (b, c) = @stack.settle_keeping(b, c, move => @output.add_move(move, step.offset))
+    (b, c) = @stack.settle_keeping(b, c, edit @output.instructions)
+    @output.give_offset(step.offset)
   }
 
   @add_jump(op, b, if has_two { c } else { 0 }, steps, index)
+}
+
+fn Translator.settle(edit self, offset: u32) {
+  @stack.settle(edit @output.instructions)
+  @output.give_offset(offset)
 }
 
 fn Translator.must_settle(self, target: Step) -> Bool {
@@ -285,6 +289,7 @@ inline fn Output.add(edit self, instruction: Instruction, offset: u32) {
   @offsets.push(offset)
 }
 
-fn Output.add_move(edit self, move: Move, offset: u32) {
-  @add(Instruction { op: :move, a: move.to, b: move.from, c: 0 }, offset)
-}
+fn Output.add_move(edit self, move: Move, offset: u32) { @add(move.instruction(), offset) }
+
+// Gives an offset to the instructions that have been added without one.
+fn Output.give_offset(edit self, offset: u32) { @offsets.grow_to(@instructions.size, offset) }
