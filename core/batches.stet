@@ -92,6 +92,8 @@ fn translate_batch(functions: [StackFunction], owners: [u8], owner: Int) -> Batc
   var plain = Translator()
   outputs.reserve_exact(members.size)
   for place, index in members {
+    invariant plain.is_ready()
+
     // The next function's code is seldom in the cache.
     if members.get(place + 1) is some(next) {
       for line in 0..6 { functions[next].code.prefetch(64 * line) }

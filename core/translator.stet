@@ -1,9 +1,24 @@
 // The plain translator, which handles any function and says what's wrong with a bad one. The one in
 // fast/ is tested against it. It runs the other passes, and then follows a function's steps with a
 // pretend stack and emits instructions.
-import ./decoder { BadCode, Decoder, Step }
-import ./flow
-import ./pretend_stack { Move, PretendStack }
+part proofs/translator, proofs/progress
+
+import ../proofs/consequences { trail_shows_translation }
+import ../proofs/simulation { Translation }
+import ../proofs/trail {
+  Draft, Point, Setting, absorbs, adds_to, follows, is_complete, is_copy, is_landing, is_trail,
+  is_well_formed, links, next_set, origin, performs, point_after, settles, trail_goes_on,
+  trail_starts, trail_stays,
+}
+import ../rules/bytecode { offset_of }
+import ../rules/faults { has_fault, is_first_refusal }
+import ../rules/machines { counterpart, source_at }
+import ../rules/output { are_translations, combination, is_translation }
+import ./decoder { BadCode, Decoder, Step, is_decoded, is_jump, is_label, max_code_size }
+import ./flow {
+  depth_after, has_its_way_in, is_reached, is_traced, jumps_to, leaves_well, pops_of, starts_well,
+}
+import ./pretend_stack { Move, PretendStack, snapshot_stays }
 import ./register_code { ConditionalJump, Instruction, RegisterFunction, RegisterOp, opposite }
 import ./stack_code { StackFunction }
 
@@ -23,6 +38,9 @@ pub type Translator {
 
   // The addresses of the jumps, whose targets are steps until the function is finished.
   jumps: List<u32> = [],
+
+  setting: ProofOnly<Setting> =
+    proof_only(Setting { functions: [], steps: [], local_count: 0, first_temporary: 0 }),
 }
 
 // The snapshot is of the stack at the jump, for a step that has no other way in.
@@ -35,24 +53,61 @@ type Output {
 }
 
 pub fn translate(functions: [StackFunction]) -> List<RegisterFunction> fails BadCode {
-  var translator = Translator()
-  List.filled_by(functions.size, index => translator.translate(functions, index))
+  claim never panics
+  claim terminates
+  claim if succeeds { are_translations(functions, result) }
+  claim if fails refusal { is_first_refusal(functions, refusal) }
+
+  var translator = Translator(), outputs = List<RegisterFunction>()
+  outputs.reserve_exact(functions.size)
+  for index in 0..functions.size {
+    invariant translator.is_ready() and outputs.size == index
+    invariant every earlier, output in outputs {
+      is_translation(functions, functions[earlier], output)
+    }
+
+    outputs.push(translator.translate(functions, index))
+  }
+
+  outputs
 }
 
-pub fn Translator.new() -> Translator { Translator {} }
+pub fn Translator.new() -> Translator {
+  claim result.is_ready()
+
+  Translator {}
+}
 
 pub fn Translator.translate(edit self, functions: [StackFunction], index: Size) -> RegisterFunction
     fails BadCode {
   require index < functions.size
+  proved require @is_ready()
+  claim never panics
+  claim terminates
+  claim @is_ready()
+  claim if succeeds { is_translation(functions, functions[index], result) }
+  claim if succeeds { result.instructions.size <= 13 * functions[index].code.size }
+  claim if fails refusal {
+    refusal.function == index
+      and has_fault(functions, functions[index], refusal.offset, refusal.problem)
+  }
 
   function = functions[index]
   @decoder.decode(functions, index)
   deepest = flow.trace_paths(edit @decoder.steps, proof_only(@decoder.constants), functions, index)
-  @stack.start(u32(function.local_count + @decoder.constants.size), u32(deepest))
   steps = @decoder.steps.take()
-  @follow(steps, functions)
-  @decoder.steps = steps
-  RegisterFunction {
+  @setting = proof_only(
+    Setting {
+      functions,
+      steps,
+      local_count: function.local_count,
+      first_temporary: function.local_count + @decoder.constants.size,
+    }
+  )
+  proof passes_prepare(@setting, function, @decoder.constants, deepest)
+  @stack.start(u32(function.local_count + @decoder.constants.size), u32(deepest))
+  trail = @follow(steps, functions)
+  output = RegisterFunction {
     parameter_count: function.parameter_count,
     local_count: function.local_count,
     constants: @decoder.constants,
@@ -61,28 +116,74 @@ pub fn Translator.translate(edit self, functions: [StackFunction], index: Size) 
     offsets: @output.offsets,
     arguments: @output.arguments,
   }
+
+  proof trail_shows_translation(Translation { functions, function, steps, output }, trail)
+  @decoder.steps = steps
+  output
 }
 
-fn Translator.follow(edit self, steps: [Step], functions: [StackFunction]) {
+fn Translator.follow(
+  edit self,
+  steps: [Step],
+  functions: [StackFunction],
+) -> ProofOnly<List<Point>> {
+  proved require @is_ready() and @setting.steps == steps and @setting.functions == functions
+  proved require is_prepared(@setting, @stack.room())
+    and @stack.first_home == @setting.first_temporary
+  proved require @stack.slots() == [] and @stack.snapshot_space() == 0
+  proved require @stack.register_count == @stack.first_home + @stack.room()
+  claim never panics
+  claim terminates
+  claim @is_ready() and is_complete(@setting, @draft(), result)
+  claim @setting.first_temporary <= @stack.register_count
+  claim @output.instructions.size <= 13 * bytes_before(steps, steps.size)
+
   @output.clear()
   @jumps.clear()
   @labels.grow_to(steps.size, Label {})
+  spec var progress = Progress.at_start(@setting)
+  proof progress_starts(self)
   var index: Size = 0
   while index < steps.size {
+    invariant @is_working(steps) and index <= steps.size and @is_at(progress, index)
+    decreases steps.size - index
+
+    spec before = self
+    proof can_enter(self, progress, index)
     match steps[index].entry {
       :unreached => {
         index += 1
         continue
       }
       :in_order => {}
-      :by_jump => @enter_by_jump(index)
+      :by_jump => @enter_by_jump(index, proof_only(progress.expected[index]))
       :join => @enter_join(steps, index)
     }
 
-    index += @translate_step(steps, index, functions)
+    proof entering_keeps_progress(before, self, progress, index)
+    spec progress = progress.entered(@point(index))
+    spec entered = self
+    end = index + @translate_step(steps, index, functions)
+    proof step_keeps_progress(entered, self, progress, index, end)
+    spec progress = @after_step(progress, end)
+    index = end
   }
 
-  for address in @jumps {
+  spec unlinked = self
+  proof can_link(self, progress)
+  @link_jumps()
+  proof linking_completes_trail(unlinked, self, progress)
+  proof_only(progress.trail)
+}
+
+fn Translator.link_jumps(edit self) {
+  proved require @lists_jumps()
+  claim never panics
+  claim @has_linked(old self, @jumps.size)
+
+  for done, address in @jumps {
+    invariant @has_linked(old self, done)
+
     edit jump = @output.instructions[address]
     jump.a = @labels[jump.a].address
   }
@@ -91,18 +192,29 @@ fn Translator.follow(edit self, steps: [Step], functions: [StackFunction]) {
 // Every path arrives with the stack settled. The copies for the path that falls in belong to the
 // step before, since the other paths don't run them.
 fn Translator.enter_join(edit self, steps: [Step], index: Size) {
+  proved require @can_enter(steps, index) and steps[index].entry is :join
+  claim never panics
+  claim terminates
+  claim @has_entered(old self, index, homes(@setting, steps[index]))
+
   if steps.get(index - 1) is some(before)
       and before.entry is not :unreached
       and before.op.falls_through {
     @settle(before.offset)
+    prove settles(@setting, @draft(), (old self).point(index), @point(index))
   }
 
   @stack.reset(steps[index].depth)
   @labels[index].address = @output.next_address()
 }
 
-fn Translator.enter_by_jump(edit self, index: Size) {
-  @stack.restore(@labels[index].snapshot, proof_only([]), proof_only(max_carried))
+fn Translator.enter_by_jump(edit self, index: Size, slots: ProofOnly<[Int]>) {
+  proved require @can_enter(@setting.steps, index) and @setting.steps[index].entry is :by_jump
+  proved require @stack.has_snapshot(@labels[index].snapshot, slots, max_carried)
+  claim never panics
+  claim @has_entered(old self, index, slots)
+
+  @stack.restore(@labels[index].snapshot, slots, proof_only(max_carried))
   @labels[index].address = @output.next_address()
 }
 
@@ -113,15 +225,20 @@ inline fn Translator.translate_step(
   index: Size,
   functions: [StackFunction],
 ) -> Size {
+  proved require @is_before(steps, index) and functions == @setting.functions
+  claim never panics
+  claim terminates
+  claim @has_translated(old self, index, index + result)
+  claim result == 1
+    or (result == 2
+      and steps.get(index + 1) is some(next)
+      and next.entry is :in_order
+      and next.op is :jump_if | :jump_unless)
+
   step = steps[index]
   match step.op {
-    :push8 | :push32 | :push64 | :get => @stack.push(step.operand)
-    :set => @assign(step)
-    :drop => _ = @stack.pop()
-    :dup => @shuffle(1, [0, 0])
-    :swap => @shuffle(2, [1, 0])
-    :over => @shuffle(2, [0, 1, 0])
-    :rot => @shuffle(3, [1, 2, 0])
+    :push8 | :push32 | :push64 | :get | :drop | :dup | :swap | :over | :rot => @absorb(steps, index)
+    :set => @assign(steps, index)
     :add => @binary(:add, steps, index)
     :sub => @binary(:sub, steps, index)
     :mul => @binary(:mul, steps, index)
@@ -141,78 +258,200 @@ inline fn Translator.translate_step(
     :neg => @unary(:neg, steps, index)
     :is_zero => return @compare(:is_zero, :jump_unless, steps, index)
     :load => @unary(:load, steps, index)
-    :store => {
-      c = @stack.pop()
-      @output.add(Instruction { op: :store, a: 0, b: @stack.pop(), c }, step.offset)
-    }
+    :store => @consume(:store, steps, index)
     :jump => @jump(steps, index)
-    :jump_if => @branch(:jump_if, steps, index)
-    :jump_unless => @branch(:jump_unless, steps, index)
+    :jump_if => @branch(:jump_if, steps, index, proof_only(index))
+    :jump_unless => @branch(:jump_unless, steps, index, proof_only(index))
     :call => @call(steps, index, functions[step.operand].parameter_count)
-    :ret => @output.add(Instruction { op: :ret, a: 0, b: @stack.pop(), c: 0 }, step.offset)
-    :trap => @output.add(Instruction { op: :trap, a: 0, b: 0, c: 0 }, step.offset)
+    :ret => @consume(:ret, steps, index)
+    :trap => @consume(:trap, steps, index)
   }
 
   1
 }
 
-// Pops some values, and pushes them in another order. The lowest of them is number 0.
-inline fn Translator.shuffle(edit self, count: Size, order: [Int]) {
-  var registers = [u32(0); 3]
-  for index in reverse 0..count { registers[index] = @stack.pop() }
-  for index in order { @stack.push(registers[index]) }
+inline fn Translator.absorb(edit self, steps: [Step], index: Size) {
+  proved require @is_before(steps, index) and counterpart(steps[index].op) is none
+  claim never panics
+  claim @has_translated(old self, index, index + 1)
+
+  match steps[index].op {
+    :drop => _ = @stack.pop()
+    :dup => @shuffle(1, [0, 0])
+    :swap => @shuffle(2, [1, 0])
+    :over => @shuffle(2, [0, 1, 0])
+    :rot => @shuffle(3, [1, 2, 0])
+    else => @stack.push(steps[index].operand)
+  }
+
+  prove absorbs(@setting, (old self).point(index), @point(index + 1))
 }
 
-fn Translator.assign(edit self, step: Step) {
-  local = step.operand
-  if @stack.is_on_top(local) {
+// Pops some values, and pushes them in another order. The lowest of them is number 0.
+inline fn Translator.shuffle(edit self, count: Size, order: [Int]) {
+  spec before = old @stack.slots()
+  spec kept = before.size - count
+  proved require @stack.is_valid() and count <= 3 and 0 <= kept <= @stack.room() - order.size
+  proved require every index in order { 0 <= index < count }
+  claim never panics
+  claim @stack.is_valid() and @stack.continues(old @stack, 0)
+  claim @stack.loose_slots() <= old @stack.loose_slots() + order.size
+  claim @stack.slots().size == kept + order.size and every slot, register in @stack.slots() {
+    register == before[if slot < kept { slot } else { kept + order[slot - kept] }]
+  }
+
+  var registers = [u32(0); 3]
+  for index in reverse 0..count {
+    invariant @stack.is_valid() and @stack.continues(old @stack, 0)
+    invariant @stack.slots() == before[..kept + index]
+      and @stack.loose_slots() <= old @stack.loose_slots()
+    invariant every popped in index..count {
+      registers[popped] == before[kept + popped] and @stack.can_push(registers[popped])
+    }
+
+    registers[index] = @stack.pop()
+  }
+
+  for done, index in order {
+    invariant @stack.is_valid() and @stack.continues(old @stack, 0)
+    invariant @stack.loose_slots() <= old @stack.loose_slots() + done
+    invariant every popped in 0..count { @stack.can_push(registers[popped]) }
+    invariant @stack.slots().size == kept + done and every slot, register in @stack.slots() {
+      register == before[if slot < kept { slot } else { kept + order[slot - kept] }]
+    }
+
+    @stack.push(registers[index])
+  }
+}
+
+fn Translator.assign(edit self, steps: [Step], index: Size) {
+  proved require @is_before(steps, index) and steps[index].op is :set
+  claim never panics
+  claim @has_translated(old self, index, index + 1)
+
+  step = steps[index]
+  if @stack.is_on_top(step.operand) {
     _ = @stack.pop()
+    prove absorbs(@setting, (old self).point(index), @point(index + 1))
     return
   }
 
   // The value stays on the stack until the local is saved, so that the copy can't land on it.
-  if @stack.vacate(local, 0) is some(move) { @output.add_move(move, step.offset) }
-  @output.add_move(Move { to: local, from: @stack.pop() }, step.offset)
+  @save_local(step, 0)
+  spec saved = self
+  @output.add_move(Move { to: step.operand, from: @stack.pop() }, step.offset)
+  proof saving_then_working(old self, saved, self, index, step)
+}
+
+inline fn Translator.save_local(edit self, set: Step, operand_count: Size) {
+  proved require @is_working(@setting.steps) and @has_room(13) and set.operand < @stack.first_home
+  claim never panics
+  claim @has_saved(old self, set, operand_count)
+
+  if @stack.vacate(set.operand, operand_count) is some(move) { @output.add_move(move, set.offset) }
+}
+
+// This is for an instruction that has no result, and doesn't jump.
+inline fn Translator.consume(edit self, op: RegisterOp, steps: [Step], index: Size) {
+  proved require @is_before(steps, index)
+    and counterpart(steps[index].op) == op
+    and op is :store | :ret | :trap
+  claim never panics
+  claim @has_translated(old self, index, index + 1)
+
+  c = if op is :store { @stack.pop() } else { 0 }
+  b = if op is :trap { 0 } else { @stack.pop() }
+  @output.add(Instruction { op, a: 0, b, c }, steps[index].offset)
+  prove performs(@setting, @draft(), (old self).point(index), @point(index + 1))
 }
 
 fn Translator.unary(edit self, op: RegisterOp, steps: [Step], index: Size) {
-  local = @prepare_local(steps[index + 1..], 1)
+  proved require @is_before(steps, index)
+    and counterpart(steps[index].op) == op
+    and op is :neg | :is_zero | :load
+  claim never panics
+  claim @has_translated(old self, index, index + 1)
+
+  local = @prepare_local(steps, index, 1)
+  spec saved = self
   b = @stack.pop()
   @output.add(Instruction { op, a: @push_result(local), b, c: 0 }, steps[index].offset)
+  proof saving_then_working(old self, saved, self, index, assignment_after(steps, index))
 }
 
 fn Translator.binary(edit self, op: RegisterOp, steps: [Step], index: Size) {
-  local = @prepare_local(steps[index + 1..], 2)
+  proved require @is_before(steps, index)
+    and counterpart(steps[index].op) == op
+    and op.shape is :binary
+  claim never panics
+  claim @has_translated(old self, index, index + 1)
+
+  local = @prepare_local(steps, index, 2)
+  spec saved = self
   c = @stack.pop()
   b = @stack.pop()
   @output.add(Instruction { op, a: @push_result(local), b, c }, steps[index].offset)
+  proof saving_then_working(old self, saved, self, index, assignment_after(steps, index))
 }
 
 // A call lists its arguments' registers, so that they needn't be copied into a row.
 fn Translator.call(edit self, steps: [Step], index: Size, count: u8) {
-  local = @prepare_local(steps[index + 1..], count)
+  proved require @is_before(steps, index)
+    and steps[index].op is :call
+    and count == pops_of(@setting.functions, steps[index])
+  claim never panics
+  claim @has_translated(old self, index, index + 1)
+
+  local = @prepare_local(steps, index, count)
+  spec saved = self
+  spec kept = @stack.slots().size - count
   start = @output.arguments.size
   @output.arguments.push(count)
   @output.arguments.grow_by(count, 0)
-  for edit register in reverse @output.arguments[start + 1..] { register = @stack.pop() }
+  spec listed = @output.arguments
+  for place in reverse 0..count {
+    invariant @stack.is_valid() and @stack.continues(saved.stack, 0)
+    invariant @stack.slots() == saved.stack.slots()[..kept + place]
+      and @stack.loose_slots() <= saved.stack.loose_slots()
+    invariant @output.arguments.size == listed.size
+      and every position, register in @output.arguments {
+        register
+          == if position <= start + place {
+            listed[position]
+          } else {
+            saved.stack.slots()[kept + position - start - 1]
+          }
+      }
+
+    @output.arguments[start + 1 + place] = @stack.pop()
+  }
+
   a = @push_result(local)
   @output.add(
     Instruction { op: :call, a, b: steps[index].operand, c: u32(start) },
     steps[index].offset,
   )
+  proof saving_then_working(old self, saved, self, index, assignment_after(steps, index))
 }
 
 // If a result is about to be assigned to a local, by "set" or "dup; set", it's written straight
 // there, and the set then finds nothing to do. This returns that local, once it's safe to
 // overwrite. The operands have to be on the stack still, so that the copy which saves it can't land
 // on one.
-inline fn Translator.prepare_local(edit self, rest: [Step], operand_count: Size) -> u32? {
-  next = if rest[0].is_plain(:dup) { rest[1] } else { rest[0] }
-  if not next.is_plain(:set) { return none }
-  if @stack.vacate(next.operand, operand_count) is some(move) {
-    @output.add_move(move, next.offset)
-  }
+inline fn Translator.prepare_local(
+  edit self,
+  steps: [Step],
+  index: Size,
+  operand_count: Size,
+) -> u32? {
+  proved require @is_before(steps, index) and steps[index].op.falls_through
+  claim never panics
+  claim result == assignment_after(steps, index)?.operand
+  claim @has_saved(old self, assignment_after(steps, index), operand_count)
 
+  next = if steps[index + 1].is_plain(:dup) { steps[index + 2] } else { steps[index + 1] }
+  if not next.is_plain(:set) { return none }
+  @save_local(next, operand_count)
   next.operand
 }
 
@@ -230,9 +469,25 @@ fn Translator.compare(
   steps: [Step],
   index: Size,
 ) -> Size {
+  proved require @is_before(steps, index) and counterpart(steps[index].op) == op
+  proved require combination(steps[index].op, :jump_if) == jump
+  claim never panics
+  claim terminates
+  claim @has_translated(old self, index, index + result)
+  claim result == 1
+    or (result == 2
+      and steps.get(index + 1) is some(next)
+      and next.entry is :in_order
+      and next.op is :jump_if | :jump_unless)
+
   next = steps[index + 1]
   if next.is_plain(:jump_if) or next.is_plain(:jump_unless) {
-    @branch(if next.op is :jump_if { jump } else { opposite(jump) }, steps, index + 1)
+    @branch(
+      if next.op is :jump_if { jump } else { opposite(jump) },
+      steps,
+      index + 1,
+      proof_only(index),
+    )
     return 2
   }
 
@@ -241,15 +496,38 @@ fn Translator.compare(
 }
 
 fn Translator.jump(edit self, steps: [Step], index: Size) {
+  proved require @is_before(steps, index) and steps[index].op is :jump
+  claim never panics
+  claim terminates
+  claim @has_translated(old self, index, index + 1)
+
   step = steps[index]
   if @must_settle(steps[step.operand]) { @settle(step.offset) }
-
+  spec settled = self
+  prove @has_made_copies(old self, step.offset, step.depth)
   @add_jump(:jump, 0, 0, steps, index)
+  proof copying_then_jumping(old self, settled, self, index, index + 1)
 }
 
-fn Translator.branch(edit self, op: ConditionalJump, steps: [Step], index: Size) {
+// `first` is the comparison's step, if there's one.
+fn Translator.branch(
+  edit self,
+  op: ConditionalJump,
+  steps: [Step],
+  index: Size,
+  first: ProofOnly<Int>,
+) {
+  proved require @is_before(steps, first) and index < steps.size
+  proved require (first == index and counterpart(steps[index].op) == op)
+    or (first + 1 == index and combination(steps[first].op, steps[index].op) == op)
+  claim never panics
+  claim terminates
+  claim @has_translated(old self, first, index + 1)
+
   step = steps[index]
   has_two = op.shape is :compare
+  prove is_jump(step.op) and pops_of(@setting.functions, steps[first]) == 1 + Int(has_two)
+  prove depth_after(@setting.functions, step) == steps[first].depth - 1 - Int(has_two)
   var c = @stack.pop()
   var b = if has_two { @stack.pop() } else { c }
   if @must_settle(steps[step.operand]) {
@@ -257,10 +535,13 @@ fn Translator.branch(edit self, op: ConditionalJump, steps: [Step], index: Size)
     @output.give_offset(step.offset)
   }
 
+  spec settled = self
+  prove @has_made_copies(old self, step.offset, depth_after(@setting.functions, step))
   @add_jump(op, b, if has_two { c } else { 0 }, steps, index)
+  proof copying_then_jumping(old self, settled, self, first, index + 1)
 }
 
-fn Translator.settle(edit self, offset: u32) {
+inline fn Translator.settle(edit self, offset: u32) {
   @stack.settle(edit @output.instructions)
   @output.give_offset(offset)
 }
@@ -270,6 +551,21 @@ fn Translator.must_settle(self, target: Step) -> Bool {
 }
 
 fn Translator.add_jump(edit self, op: RegisterOp, b: u32, c: u32, steps: [Step], index: Size) {
+  proved require @is_working(steps)
+    and @output.instructions.size < 1 << 31
+    and @stack.snapshot_space() < 1 << 31
+  proved require op.shape is :jump | :branch | :compare
+  proved require steps.get(index) is some(step)
+    and steps.get(step.operand) is some(target)
+    and @stack.slots().size == target.depth
+    and @stack.loose_slots() <= if target.entry is :by_jump { max_carried } else { 0 }
+  claim never panics
+  claim @is_working(steps) and @has_jumped(old self, steps[index].operand)
+  claim @stack.slots() == old @stack.slots() and @stack.register_count == old @stack.register_count
+  claim @output.instructions
+    == old @output.instructions + [Instruction { op, a: steps[index].operand, b, c }]
+  claim @output.offsets == old @output.offsets + [steps[index].offset]
+
   target = steps[index].operand
   if steps[target].entry is :by_jump { @labels[target].snapshot = @stack.snapshot() }
   @jumps.push(@output.next_address())

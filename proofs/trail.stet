@@ -60,17 +60,16 @@ pub spec fn follows(setting: Setting, draft: Draft, from: Point, to: Point) -> B
     and (absorbs(setting, from, to) or performs(setting, draft, from, to))
 }
 
-// Only copies come between the points, on the way into a label.
+// Nothing comes between the points but any copies on the way into a label.
 pub spec fn settles(setting: Setting, draft: Draft, from: Point, to: Point) -> Bool {
   opaque
 
-  before = setting.steps.get(from.step - 1) else return false
   is_span(draft, from.address, to.address)
-    and is_label(setting.steps, from.step)
+    and (from.address == to.address or is_label(setting.steps, from.step))
     and to.slots.size == from.slots.size
     and (every address in from.address..to.address {
       is_copy(setting, draft, draft.instructions[address])
-        and draft.offsets[address] == before.offset
+        and setting.steps.get(from.step - 1)?.offset == draft.offsets[address]
     })
     and carries(draft, from, to, to.address, to.slots.size)
 }
@@ -237,4 +236,86 @@ pub spec fn is_landing(setting: Setting, draft: Draft, jumped: Point, target: Po
     and target.step == step.operand
     and target.address == jump.a
     and target.slots == jumped.slots
+}
+
+// The point that a step, or a comparison and its branch, leads to.
+pub spec fn point_after(setting: Setting, step: Int, address: Int, slots: [Int]) -> Point {
+  last = setting.steps.get(step - 1) else return Point { step, address, slots }
+  Point { step, address, slots, is_live: last.op.falls_through, has_jumped: is_jump(last.op) }
+}
+
+// More has been added, and nothing has changed.
+pub spec fn adds_to(before: Draft, now: Draft) -> Bool {
+  adds_to_all_but_instructions(before, now) and every address, instruction in before.instructions {
+    now.instructions[address] == instruction
+  }
+}
+
+// Only the jumps' addresses have changed.
+pub spec fn links(before: Draft, now: Draft) -> Bool {
+  adds_to_all_but_instructions(before, now) and every address, instruction in before.instructions {
+    linked = now.instructions[address]
+    linked == instruction
+      or (instruction.op.shape is :jump | :branch | :compare
+        and linked == Instruction { ..instruction, a: linked.a })
+  }
+}
+
+spec fn adds_to_all_but_instructions(before: Draft, now: Draft) -> Bool {
+  now.spare == before.spare
+    and now.register_count >= before.register_count
+    and now.instructions.size >= before.instructions.size
+    and now.offsets.size >= before.offsets.size
+    and now.arguments.size >= before.arguments.size
+    and (every address, offset in before.offsets { now.offsets[address] == offset })
+    and every position, register in before.arguments { now.arguments[position] == register }
+}
+
+pub proof fn trail_starts(setting: Setting, draft: Draft) {
+  claim is_trail(setting, draft, [Point { step: 0, address: 0, slots: [] }])
+}
+
+pub proof fn trail_goes_on(
+  setting: Setting,
+  before: Draft,
+  now: Draft,
+  trail: [Point],
+  point: Point,
+) {
+  require is_trail(setting, before, trail), adds_to(before, now)
+  require trail.last() is some(last) and follows(setting, now, last, point)
+  claim is_trail(setting, now, trail + [point])
+
+  trail_stays(setting, before, now, trail)
+  unfold is_trail(setting, now, trail)
+  unfold is_trail(setting, now, trail + [point])
+}
+
+pub proof fn trail_stays(setting: Setting, before: Draft, now: Draft, trail: [Point]) {
+  require is_trail(setting, before, trail), links(before, now)
+  claim is_trail(setting, now, trail)
+
+  unfold is_trail(setting, before, trail)
+  prove every place in 1..trail.size { follows(setting, now, trail[place - 1], trail[place]) } by {
+    (from, to) = (trail[place - 1], trail[place])
+    if settles(setting, before, from, to) { settling_stays(setting, before, now, from, to) }
+    if performs(setting, before, from, to) { performing_stays(setting, before, now, from, to) }
+  }
+}
+
+proof fn settling_stays(setting: Setting, before: Draft, now: Draft, from: Point, to: Point) {
+  require settles(setting, before, from, to), links(before, now)
+  claim settles(setting, now, from, to)
+
+  unfold settles(setting, before, from, to)
+  prove now.instructions[from.address..to.address] == before.instructions[from.address..to.address]
+}
+
+proof fn performing_stays(setting: Setting, before: Draft, now: Draft, from: Point, to: Point) {
+  require performs(setting, before, from, to), links(before, now)
+  claim performs(setting, now, from, to)
+
+  unfold performs(setting, before, from, to)
+  prove now.instructions[from.address..to.address - 1]
+    == before.instructions[from.address..to.address - 1]
 }

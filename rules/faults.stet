@@ -1,11 +1,18 @@
 // What makes stack code bad, for the claims about refusals.
-import ../core/decoder { Problem }
+import ../core/decoder { BadCode, Problem }
 import ../core/stack_code { StackFunction }
 import ./bytecode { after, is_start, op_at, operand_at }
 
 // A way through a function from its start: how many instructions it runs, and how many values it
 // leaves on the stack.
 pub spec data Path { length: Int, depth: Int }
+
+// The function that's named has that problem at that offset, and those before it have none.
+pub spec fn is_first_refusal(functions: [StackFunction], refusal: BadCode) -> Bool {
+  function = functions.get(refusal.function) else return false
+  has_fault(functions, function, refusal.offset, refusal.problem)
+    and every earlier in 0..refusal.function { is_valid(functions, functions[earlier]) }
+}
 
 pub spec fn is_valid(functions: [StackFunction], function: StackFunction) -> Bool {
   opaque

@@ -5,6 +5,11 @@ import ./bytecode { after, is_start, op_at, operand_at }
 import ./faults { is_valid }
 import ./machines { counterpart, does_the_same, source_at, source_count }
 
+pub spec fn are_translations(functions: [StackFunction], outputs: [RegisterFunction]) -> Bool {
+  outputs.size == functions.size
+    and every index, output in outputs { is_translation(functions, functions[index], output) }
+}
+
 pub spec fn is_translation(
   functions: [StackFunction],
   function: StackFunction,

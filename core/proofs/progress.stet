@@ -1,0 +1,462 @@
+// How the plain translator's steps add up to a complete trail.
+part of translator
+
+// Each list but the trail has an item for each step, which only matters if it's a label.
+spec data Progress {
+  trail: List<Point>,
+  expected: List<List<Int>>,  // The stack that a jump has to bring.
+  places: List<Int>,          // Where the label is in the trail, once it's been entered.
+  is_awaited: List<Bool>,     // Its one jump has been translated, and it hasn't been entered.
+}
+
+spec fn Progress.at_start(setting: Setting) -> Progress {
+  Progress {
+    trail: [Point { step: 0, address: 0, slots: [] }],
+    expected: setting.steps.map(step => homes(setting, step)),
+    places: setting.steps.map(_ => 0),
+    is_awaited: setting.steps.map(_ => false),
+  }
+}
+
+spec fn Progress.entered(self, point: Point) -> Progress {
+  if not (0 <= point.step < min(@places.size, @is_awaited.size)) { return self }
+  trail = @trail + [point]
+  Progress {
+    ..self,
+    trail,
+    places: @places.with_item_at(point.step, trail.size - 1),
+    is_awaited: @is_awaited.with_item_at(point.step, false),
+  }
+}
+
+spec fn Progress.stepped(self, setting: Setting, point: Point) -> Progress {
+  target: Int = setting.steps.get(point.step - 1)?.operand else 0
+  is_lone = point.has_jumped and setting.steps.get(target) is some(step) and step.entry is :by_jump
+  if not is_lone or target >= min(@expected.size, @is_awaited.size) {
+    return Progress { ..self, trail: @trail + [point] }
+  }
+
+  Progress {
+    ..self,
+    trail: @trail + [point],
+    expected: @expected.with_item_at(target, point.slots),
+    is_awaited: @is_awaited.with_item_at(target, true),
+  }
+}
+
+spec fn is_fallen_into(steps: [Step], index: Int) -> Bool {
+  before = steps.get(index - 1) else return index == 0
+  is_reached(before) and before.op.falls_through
+}
+
+// The steps before this one are done.
+spec fn Translator.is_at(self, progress: Progress, index: Int) -> Bool {
+  opaque
+
+  last = progress.trail.last() else return false
+  @has_progress(progress, index, index)
+    and last.step <= index
+    and last.address == @output.instructions.size
+    and if is_fallen_into(@setting.steps, index) {
+      @stands_at(last, index)
+    } else {
+      not last.is_live
+    }
+}
+
+// This step's label has been entered too.
+spec fn Translator.is_in(self, progress: Progress, index: Int) -> Bool {
+  opaque
+
+  last = progress.trail.last() else return false
+  @has_progress(progress, index, index + 1) and @stands_at(last, index) and not last.has_jumped
+}
+
+spec fn Translator.stands_at(self, last: Point, index: Int) -> Bool {
+  step = @setting.steps.get(index) else return false
+  Point { ..last, has_jumped: false } == @point(index)
+    and is_reached(step)
+    and @stack.slots().size == step.depth
+}
+
+spec fn Translator.has_progress(self, progress: Progress, done: Int, entered: Int) -> Bool {
+  steps = @setting.steps
+  @is_working(steps)
+    and is_prepared(@setting, @stack.room())
+    and progress.expected.size == steps.size
+    and progress.places.size == steps.size
+    and progress.is_awaited.size == steps.size
+    and is_trail(@setting, @draft(), progress.trail)
+    and @lists_jumps()
+    and @knows_jumps(progress, done)
+    and @knows_labels(progress, entered)
+    and @knows_snapshots(progress, done, entered)
+    and @keeps_budget(progress, bytes_before(steps, done))
+}
+
+spec fn Translator.lists_jumps(self) -> Bool {
+  opaque
+
+  (every address in @jumps {
+    @output.instructions.get(address) is some(jump)
+      and jump.op.shape is :jump | :branch | :compare
+      and jump.a < @labels.size
+  })
+    and every later in 0..@jumps.size {
+      every earlier in 0..later { @jumps[earlier] < @jumps[later] }
+    }
+}
+
+spec fn Translator.knows_jumps(self, progress: Progress, done: Int) -> Bool {
+  opaque
+
+  every point in progress.trail {
+    not point.has_jumped
+      or (point.step <= done
+        and @setting.steps.get(point.step - 1) is some(step)
+        and is_reached(step)
+        and is_jump(step.op)
+        and progress.expected.get(step.operand) == point.slots
+        and @output.instructions.get(point.address - 1) is some(jump)
+        and jump.a == step.operand
+        and any address in @jumps { address == point.address - 1 })
+  }
+}
+
+spec fn Translator.knows_labels(self, progress: Progress, entered: Int) -> Bool {
+  opaque
+
+  every index, step in @setting.steps {
+    progress.expected.get(index) is some(slots)
+      and progress.places.get(index) is some(place)
+      and @labels.get(index) is some(label)
+      and (step.entry is not :join or slots == homes(@setting, step))
+      and (index >= entered
+        or step.entry is :unreached | :in_order
+        or progress.trail.get(place) == Point { step: index, address: label.address, slots })
+  }
+}
+
+spec fn Translator.knows_snapshots(self, progress: Progress, done: Int, entered: Int) -> Bool {
+  opaque
+
+  steps = @setting.steps
+  (every index, step in steps {
+    index >= done
+      or not (is_reached(step) and is_jump(step.op))
+      or step.operand < entered
+      or (steps.get(step.operand) is some(target) and target.entry is :join)
+      or progress.is_awaited.get(step.operand) == true
+  })
+    and every index, is_awaited in progress.is_awaited {
+      not is_awaited
+        or (progress.expected.get(index) is some(slots)
+          and @labels.get(index) is some(label)
+          and steps.get(index) is some(step)
+          and slots.size == step.depth
+          and @stack.has_snapshot(label.snapshot, slots, max_carried))
+    }
+}
+
+// A jump has five bytes, which pay for it and for settling the values that it takes along.
+spec fn Translator.keeps_budget(self, progress: Progress, bytes: Int) -> Bool {
+  bytes <= max_code_size
+    and @debt() + 2 * max_carried * progress.is_awaited.count_of(true) <= 13 * bytes
+    and @setting.first_temporary
+      <= @stack.register_count
+      <= 3 * max_code_size + @output.instructions.size
+    and @output.arguments.size <= 52 * bytes
+    and @stack.snapshot_space() <= 7 * bytes
+}
+
+proof fn progress_starts(translator: Translator) {
+  spec stack = translator.stack
+
+  require translator.is_working(translator.setting.steps),
+    is_prepared(translator.setting, stack.room())
+  require translator.output.instructions.is_empty(), translator.output.arguments.is_empty()
+  require stack.slots() == [],
+    stack.snapshot_space() == 0,
+    stack.register_count == stack.first_home + stack.room()
+
+  claim translator.is_at(Progress.at_start(translator.setting), 0)
+
+  unfold is_prepared(translator.setting, stack.room())
+  trail_starts(translator.setting, translator.draft())
+}
+
+spec fn Translator.can_enter(self, steps: [Step], index: Int) -> Bool {
+  step = steps.get(index) else return false
+  @is_working(steps)
+    and @has_room(13)
+    and step.depth <= @stack.room()
+    and (step.entry is not :join or is_label(steps, index))
+    and (not is_fallen_into(steps, index)
+      or (@stack.slots().size == step.depth and step.entry is not :by_jump))
+}
+
+spec fn Translator.has_entered(self, before: Translator, index: Int, slots: [Int]) -> Bool {
+  added = @output.instructions.size - before.output.instructions.size
+  @is_working(before.setting.steps)
+    and @setting == before.setting
+    and @jumps == before.jumps
+    and @output.arguments == before.output.arguments
+    and adds_to(before.draft(), @draft())
+    and @stack.continues(before.stack, added)
+    and @stack.slots() == slots
+    and @labels.size == before.labels.size
+    and (every other, label in @labels {
+      label.snapshot == before.labels[other].snapshot
+        and label.address
+          == if other == index { @output.instructions.size } else { before.labels[other].address }
+    })
+    and @setting.steps.get(index) is some(step)
+    and @debt() <= before.debt() + (if step.entry is :by_jump { 2 * max_carried } else { 0 })
+    and if index > 0 and is_fallen_into(@setting.steps, index) {
+      settles(@setting, @draft(), before.point(index), @point(index))
+    } else {
+      added == 0
+    }
+}
+
+proof fn can_enter(translator: Translator, progress: Progress, index: Int) {
+  require translator.is_at(progress, index), 0 <= index < translator.setting.steps.size
+
+  spec step = translator.setting.steps[index]
+  claim index < progress.expected.size and index < translator.labels.size
+  claim if is_reached(step) {
+    translator.can_enter(translator.setting.steps, index)
+  } else {
+    translator.is_at(progress, index + 1)
+  }
+
+  claim if step.entry is :by_jump {
+    progress.is_awaited.get(index) == true
+      and progress.expected[index].size == step.depth
+      and translator.stack.has_snapshot(
+        translator.labels[index].snapshot,
+        progress.expected[index],
+        max_carried,
+      )
+  }
+
+  unfold translator.is_at(progress, index)
+  step_is_prepared(translator.setting, index, translator.stack.room())
+  if index > 0 {
+    step_is_prepared(translator.setting, index - 1, translator.stack.room())
+  }
+
+  if step.entry is :by_jump { unfold translator.knows_snapshots(progress, index, index) }
+  if not is_reached(step) {
+    prove translator.knows_jumps(progress, index + 1)
+    prove translator.knows_labels(progress, index + 1)
+    prove translator.knows_snapshots(progress, index + 1, index + 1)
+  }
+}
+
+proof fn entering_keeps_progress(
+  before: Translator,
+  now: Translator,
+  progress: Progress,
+  index: Int,
+) {
+  require before.is_at(progress, index),
+    0 <= index < before.setting.steps.size,
+    index < progress.expected.size
+
+  spec step = before.setting.steps[index]
+
+  require match step.entry {
+    :unreached => false
+    :in_order => identical(now, before)
+    :by_jump => now.has_entered(before, index, progress.expected[index])
+    :join => now.has_entered(before, index, homes(before.setting, step))
+  }
+
+  spec next = progress.entered(now.point(index))
+  claim now.is_in(next, index) and now.is_before(now.setting.steps, index)
+
+  can_enter(before, progress, index)
+  unfold before.is_at(progress, index)
+  step_is_prepared(before.setting, index, before.stack.room())
+  prove follows(
+    now.setting,
+    now.draft(),
+    progress.trail[progress.trail.size - 1],
+    now.point(index),
+  ) by {
+    unfold settles(now.setting, now.draft(), before.point(index), now.point(index))
+  }
+
+  trail_goes_on(now.setting, before.draft(), now.draft(), progress.trail, now.point(index))
+  prove now.lists_jumps() by { unfold before.lists_jumps() }
+  prove now.knows_jumps(next, index) by { unfold before.knows_jumps(progress, index) }
+  prove now.knows_labels(next, index + 1) by { unfold before.knows_labels(progress, index) }
+  prove now.knows_snapshots(next, index, index + 1) by {
+    unfold before.knows_snapshots(progress, index, index)
+    prove every other, slots in progress.expected {
+      if before.stack.has_snapshot(before.labels[other].snapshot, slots, max_carried) {
+        now.stack.has_snapshot(before.labels[other].snapshot, slots, max_carried)
+      }
+    } by {
+      snapshot_stays(before.stack, now.stack, before.labels[other].snapshot, slots, max_carried)
+    }
+  }
+
+  prove now.keeps_budget(next, bytes_before(now.setting.steps, index))
+}
+
+spec fn Translator.has_stepped(
+  self,
+  before: Translator,
+  progress: Progress,
+  index: Int,
+  end: Int,
+) -> Bool {
+  0 <= index
+    and before.is_in(progress, index)
+    and @has_translated(before, index, end)
+    and (end == index + 1
+      or (end == index + 2
+        and @setting.steps.get(index + 1) is some(next)
+        and next.entry is :in_order
+        and next.op is :jump_if | :jump_unless))
+}
+
+spec fn Translator.after_step(self, progress: Progress, end: Int) -> Progress {
+  progress.stepped(@setting, point_after(@setting, end, @output.instructions.size, @stack.slots()))
+}
+
+proof fn step_keeps_progress(
+  before: Translator,
+  now: Translator,
+  progress: Progress,
+  index: Int,
+  end: Int,
+) {
+  require now.has_stepped(before, progress, index, end)
+  claim now.is_at(now.after_step(progress, end), end)
+
+  unfold before.is_in(progress, index)
+  step_is_prepared(before.setting, index, before.stack.room())
+  point = point_after(now.setting, end, now.output.instructions.size, now.stack.slots())
+  prove follows(now.setting, now.draft(), before.point(index), point) by {
+    unfold absorbs(now.setting, before.point(index), now.point(end))
+    unfold performs(now.setting, now.draft(), before.point(index), now.point(end))
+  }
+
+  trail_goes_on(now.setting, before.draft(), now.draft(), progress.trail, point)
+  prove now.lists_jumps() by { unfold before.lists_jumps() }
+  step_keeps_jumps(before, now, progress, index, end)
+  step_keeps_labels(before, now, progress, index, end)
+  step_keeps_snapshots(before, now, progress, index, end)
+  prove now.keeps_budget(now.after_step(progress, end), bytes_before(now.setting.steps, end))
+}
+
+proof fn step_keeps_jumps(
+  before: Translator,
+  now: Translator,
+  progress: Progress,
+  index: Int,
+  end: Int,
+) {
+  require now.has_stepped(before, progress, index, end)
+  claim now.knows_jumps(now.after_step(progress, end), end)
+
+  unfold before.is_in(progress, index)
+  unfold before.knows_jumps(progress, index)
+  last = now.setting.steps[end - 1]
+  step_is_prepared(before.setting, end - 1, before.stack.room())
+  if is_jump(last.op) {
+    step_is_prepared(before.setting, last.operand, before.stack.room())
+    prove now.after_step(progress, end).expected[last.operand] == now.stack.slots() by {
+      unfold before.knows_labels(progress, index + 1)
+    }
+
+    prove now.jumps[before.jumps.size] == now.output.instructions.size - 1
+    prove every place, address in before.jumps { now.jumps[place] == address }
+  }
+}
+
+proof fn step_keeps_labels(
+  before: Translator,
+  now: Translator,
+  progress: Progress,
+  index: Int,
+  end: Int,
+) {
+  require now.has_stepped(before, progress, index, end)
+  claim now.knows_labels(now.after_step(progress, end), end)
+
+  unfold before.is_in(progress, index)
+  unfold before.knows_labels(progress, index + 1)
+  step_is_prepared(before.setting, end - 1, before.stack.room())
+}
+
+proof fn step_keeps_snapshots(
+  before: Translator,
+  now: Translator,
+  progress: Progress,
+  index: Int,
+  end: Int,
+) {
+  require now.has_stepped(before, progress, index, end)
+  claim now.knows_snapshots(now.after_step(progress, end), end, end)
+
+  unfold before.is_in(progress, index)
+  unfold before.knows_snapshots(progress, index, index + 1)
+  step_is_prepared(before.setting, end - 1, before.stack.room())
+  prove end == index + 1 or not is_jump(now.setting.steps[index].op)
+  prove every other, slots in progress.expected {
+    if before.stack.has_snapshot(before.labels[other].snapshot, slots, max_carried) {
+      now.stack.has_snapshot(before.labels[other].snapshot, slots, max_carried)
+    }
+  } by {
+    snapshot_stays(before.stack, now.stack, before.labels[other].snapshot, slots, max_carried)
+  }
+}
+
+// The first few jumps have their addresses.
+spec fn Translator.has_linked(self, before: Translator, count: Int) -> Bool {
+  links(before.draft(), @draft())
+    and @output.instructions.size == before.output.instructions.size
+    and every place, address in @jumps {
+      before.output.instructions.get(address) is some(jump)
+        and @labels.get(jump.a) is some(label)
+        and @output.instructions[address].a == if place < count { label.address } else { jump.a }
+    }
+}
+
+proof fn can_link(translator: Translator, progress: Progress) {
+  require translator.is_at(progress, translator.setting.steps.size)
+  claim translator.lists_jumps()
+    and translator.keeps_budget(
+      progress,
+      bytes_before(translator.setting.steps, translator.setting.steps.size),
+    )
+}
+
+proof fn linking_completes_trail(before: Translator, now: Translator, progress: Progress) {
+  spec end = before.setting.steps.size
+
+  require before.is_at(progress, end), now.has_linked(before, now.jumps.size)
+  require now.setting == before.setting, now.jumps == before.jumps, now.labels == before.labels
+  require now.output.offsets == before.output.offsets
+
+  claim is_complete(now.setting, now.draft(), progress.trail)
+
+  unfold before.is_at(progress, end)
+  unfold before.knows_jumps(progress, end)
+  unfold before.knows_labels(progress, end)
+  trail_stays(now.setting, before.draft(), now.draft(), progress.trail)
+  prove every point in progress.trail {
+    if point.has_jumped {
+      now.setting.steps.get(point.step - 1) is some(step)
+        and progress.places.get(step.operand) is some(place)
+        and progress.trail.get(place) is some(target)
+        and is_landing(now.setting, now.draft(), point, target)
+    }
+  } by {
+    step_is_prepared(before.setting, point.step - 1, before.stack.room())
+  }
+}
