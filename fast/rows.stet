@@ -17,6 +17,9 @@ pub fn by_opcode(otherwise: u8, entry: fn(StackOp) -> Int) -> Row {
 }
 
 pub inline fn row_at(bytes: [u8], start: Int) -> Row {
+  claim 0 <= start <= bytes.size - lanes
+    and every lane in 0..lanes { result[lane] == bytes[start + lane] }
+
   part = bytes[start..][..lanes]
   var row = [u8(0); lanes]
   for lane in 0..lanes { row[lane] = part[lane] }
@@ -26,6 +29,8 @@ pub inline fn row_at(bytes: [u8], start: Int) -> Row {
 // An index wraps around, as it does in the processor's shuffle. Only an unknown opcode is that
 // large, and the scanner refuses it.
 pub inline fn look_up(table: Row, indexes: Row) -> Row {
+  claim every lane in 0..lanes { result[lane] == table[indexes[lane] & 63] }
+
   var row = table
   for lane in 0..lanes { row[lane] = table[indexes[lane] & 63] }
   row

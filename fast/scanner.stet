@@ -1,6 +1,10 @@
 // Splits a function's bytes into instructions, 64 bytes at a time and without branching on any.
+part proofs/scanner
+
 import masks
+import ../core/decoder { max_code_size }
 import ../core/stack_code { Operand, StackFunction, StackOp }
+import ../rules/bytecode { offset_of, op_at, operand_at }
 import ./rows { Row, by_opcode, growth, lanes, look_up, opcode, row_at }
 
 const opcode_count = StackOp.all.size
@@ -28,6 +32,10 @@ pub type Scanner {
 
 // It starts with room for typical code of this size, and grows if it has to.
 pub fn Scanner.new(code_size: Size = 0) -> Scanner {
+  proved require code_size <= max_code_size
+  claim never panics
+  claim result.is_ready()
+
   var scanner = Scanner {}
   scanner.padded.reserve_exact(code_size + 2 * lanes)
   scanner.starts.reserve_exact(code_size + lanes)
@@ -44,58 +52,160 @@ pub fn typical_steps(code_size: Size) -> Size { code_size / 9 * 4 }
 
 // Returns false if an opcode is unknown, a local is missing or the last instruction is cut short.
 pub simd fn Scanner.scan(edit self, function: StackFunction) -> Bool {
+  proved require @is_ready() and function.code.size <= max_code_size
+  claim never panics
+  claim @is_ready()
+  claim if result { @has_split(function.code) and @has_read(function) }
+
   size = function.code.size
   block_count = size / lanes + 1
   @start(function.code)
 
   var step: Size = 0, first = [u8(0); lanes], bad: u64 = 0
   for block in 0..block_count {
+    invariant @has_stored(step) and (block == 0 or step + 2 * lanes <= @opcodes.size)
+    invariant @first_steps.size == block and lists_blocks(@padded, @starts, @first_steps, step)
+    invariant step <= block * lanes and every lane in 0..lanes {
+      first[lane] < lanes and block * lanes + first[lane] == start_in(@padded, step)
+    }
+
+    invariant bad != 0 or every earlier in 0..step {
+      is_known(@padded, start_in(@padded, earlier), function.local_count)
+    }
+
     if step + 3 * lanes > @opcodes.size { @make_room(step + 3 * lanes + growth) }
 
-    bytes = @padded[block * lanes..][..lanes + 4]
-    row = row_at(bytes, 0)
+    row = row_at(@padded, block * lanes)
     (starts, count, next_first) = find_starts(row, first)
-    opcodes = look_up(row, starts)
-    operand_sizes = look_up(operand_sizes_by_opcode, opcodes)
-    var parts = [[u8(0); lanes]; 4]
-    for part in 0..4 { parts[part] = look_up(row_at(bytes, 1 + part), starts) }
-    for lane in 0..lanes {
-      is_negative = (opcodes[lane] == opcode(:push8)) & (parts[0][lane] >= 128)
-      filler: u8 = if is_negative { 255 } else { 0 }
-      for part in 0..4 {
-        parts[part][lane] = if operand_sizes[lane] > part { parts[part][lane] } else { filler }
-      }
-    }
-
-    bad |= masks.bitmask_x64(lane => opcodes[lane] >= opcode_count)
-    bad |= masks.bitmask_x64(lane => operand_sizes[lane] == Operand.local.size)
-      & at_least(parts[0], parts[1], function.local_count)
+    proof row_starts_are_block_starts(@padded, block, step, row, first[0], starts, count)
+    (opcodes, parts, bad_lanes) = read_row(@padded, block * lanes, starts, function.local_count)
+    bad |= bad_lanes
 
     // The lanes after the count are overwritten by the next block.
+    proof block_is_listed(@padded, @starts, @first_steps, u32(step), starts, count)
     @first_steps.push(u32(step))
     @starts.extend(starts)
-    @opcodes[step..][..lanes].copy_from(opcodes)
-    edit operands = @operands[step..][..lanes]
-    for lane in 0..lanes {
-      operands[lane] = u32(parts[0][lane])
-        | (u32(parts[1][lane]) << 8)
-        | (u32(parts[2][lane]) << 16)
-        | (u32(parts[3][lane]) << 24)
-    }
-
-    edit offsets = @offsets[step..][..lanes]
-    block_offset = u32(block * lanes)
-    for lane in 0..lanes { offsets[lane] = block_offset | u32(starts[lane]) }
+    @store_row(step, block, starts, opcodes, parts, proof_only(count))
     step += count
     first = next_first
   }
 
-  @step_count = @step_at(u32(size)) else return false
+  proof unfold lists_blocks(@padded, @starts, @first_steps, step)
+  @step_count = @find_step(u32(size)) else return false
+  prove @step_count < step and start_in(@padded, @step_count) == size
+  proof blocks_are_indexed(@padded, @starts, @first_steps, @offsets, step, @step_count)
+  spec stored = self
   @opcodes[@step_count..][..2 * lanes].fill(opcode(:trap))
+  proof if bad == 0 { stored_steps_are_read(stored, function, step) }
   bad == 0
 }
 
+// Returns the opcodes at these lanes of a block, each byte of their operands, and a bit for each
+// that has an unknown opcode or local.
+inline fn read_row(
+  padded: [u8],
+  block_offset: Size,
+  starts: Row,
+  local_count: u16,
+) -> (Row, [Row; 4], u64) {
+  proved require block_offset + lanes + 4 <= padded.size
+    and every lane in 0..lanes { starts[lane] < lanes }
+  claim never panics
+  claim every lane in 0..lanes {
+    offset = block_offset + starts[lane]
+    result.0[lane] == padded[offset]
+      and word_of(result.1, lane) == operand_in(padded, offset)
+      and (result.2 != 0 or is_known(padded, offset, local_count))
+  }
+
+  bytes = padded[block_offset..][..lanes + 4]
+  opcodes = look_up(row_at(bytes, 0), starts)
+  operand_sizes = look_up(operand_sizes_by_opcode, opcodes)
+  var parts = [[u8(0); lanes]; 4]
+  for part in 0..4 { parts[part] = look_up(row_at(bytes, 1 + part), starts) }
+  prove every lane in 0..lanes, part in 0..4 {
+    parts[part][lane] == padded[block_offset + starts[lane] + 1 + part]
+  }
+
+  spec raw = parts
+  for lane in 0..lanes {
+    invariant every other in 0..lanes, part in 0..4 {
+      parts[part][other]
+        == if other < lane {
+          operand_byte(padded, block_offset + starts[other], part)
+        } else {
+          raw[part][other]
+        }
+    }
+
+    is_negative = (opcodes[lane] == opcode(:push8)) & (parts[0][lane] >= 128)
+    filler: u8 = if is_negative { 255 } else { 0 }
+    for part in 0..4 {
+      parts[part][lane] = if operand_sizes[lane] > part { parts[part][lane] } else { filler }
+    }
+  }
+
+  prove every lane in 0..lanes {
+    word_of(parts, lane) == operand_in(padded, block_offset + starts[lane])
+  }
+
+  unknown = masks.bitmask_x64(lane => opcodes[lane] >= opcode_count)
+  has_local = masks.bitmask_x64(lane => operand_sizes[lane] == Operand.local.size)
+  too_high = at_least(parts[0], parts[1], local_count)
+  bad = unknown | (has_local & too_high)
+  prove every lane in 0..lanes {
+    bad != 0
+      or not (has_bit(unknown, lane) or (has_bit(has_local, lane) and has_bit(too_high, lane)))
+  }
+
+  (opcodes, parts, bad)
+}
+
+inline fn Scanner.store_row(
+  edit self,
+  step: Size,
+  block: Size,
+  starts: Row,
+  opcodes: Row,
+  parts: [Row; 4],
+  count: ProofOnly<Int>,
+) {
+  proved require @has_stored(step)
+    and step + lanes <= @opcodes.size
+    and block * lanes <= max_code_size
+  proved require are_block_starts(@padded, block, step, starts, count)
+  proved require every lane in 0..lanes {
+    @padded.get(block * lanes + starts[lane]) == opcodes[lane]
+      and word_of(parts, lane) == operand_in(@padded, block * lanes + starts[lane])
+  }
+
+  claim never panics
+  claim @has_stored(step + count) and @opcodes.size == old @opcodes.size
+
+  @opcodes[step..][..lanes].copy_from(opcodes)
+  edit operands = @operands[step..][..lanes]
+  for lane in 0..lanes {
+    invariant every earlier in 0..lane { operands[earlier] == word_of(parts, earlier) }
+
+    operands[lane] = u32(parts[0][lane])
+      | (u32(parts[1][lane]) << 8)
+      | (u32(parts[2][lane]) << 16)
+      | (u32(parts[3][lane]) << 24)
+  }
+
+  edit offsets = @offsets[step..][..lanes]
+  block_offset = u32(block * lanes)
+  for lane in 0..lanes {
+    invariant every earlier in 0..lane { offsets[earlier] == block_offset + starts[earlier] }
+
+    offsets[lane] = block_offset | u32(starts[lane])
+  }
+}
+
 fn Scanner.start(edit self, code: [u8]) {
+  proved require code.size <= max_code_size
+  claim is_padded(@padded, code) and @starts.is_empty() and @first_steps.is_empty()
+
   @padded.clear()
   @padded.reserve(code.size + 2 * lanes)
   @padded.extend(code)
@@ -114,9 +224,22 @@ fn Scanner.make_room(edit self, size: Size) {
 // and the lane of the next row's first. The last of the lanes is repeated to fill its row, as a
 // first lane is.
 inline fn find_starts(row: Row, first: Row) -> (Row, Size, Row) {
+  proved require every lane in 0..lanes { first[lane] == first[0] < lanes }
+  claim never panics
+  claim are_starts(row, first[0], result.0, result.1)
+  claim every lane in 0..lanes {
+    result.2[lane] == end_in(row, result.0[result.1 - 1]) - lanes
+  }
+
   // From each lane, where the next instruction would start if one started there.
   var ends = look_up(sizes, row), leap = [u8(0); lanes]
   for lane in 0..lanes {
+    invariant every other in 0..lanes {
+      ends[other] == end_in(row, other) - if other < lane { 0 } else { other }
+    }
+
+    invariant every earlier in 0..lane { leap[earlier] == hop(row, earlier, 1) }
+
     ends[lane] += u8(lane)
     leap[lane] = if ends[lane] < lanes { ends[lane] } else { u8(lane) }
   }
@@ -124,16 +247,40 @@ inline fn find_starts(row: Row, first: Row) -> (Row, Size, Row) {
   // Lane n moves on by n instructions, with a leap for each bit of n.
   var starts = first
   for bit in 0..6 {
+    invariant every lane in 0..lanes { leap[lane] == hop(row, lane, 1 << bit) }
+    invariant every lane in 0..lanes { starts[lane] == hop(row, first[0], lane % (1 << bit)) }
+
     moved = look_up(leap, starts)
+    prove every lane in 0..lanes {
+      moved[lane] == hop(row, first[0], lane % (1 << bit) + (1 << bit))
+    } by {
+      hops_add_up(row, first[0], lane % (1 << bit), 1 << bit)
+    }
+
+    prove every lane in 0..lanes {
+      lane % (1 << (bit + 1))
+        == lane % (1 << bit) + if lane & (1 << bit) != 0 { 1 << bit } else { 0 }
+    } by {
+      cases bit
+    }
+
     for lane in 0..lanes {
       starts[lane] = if lane & (1 << bit) != 0 { moved[lane] } else { starts[lane] }
+    }
+
+    prove every lane in 0..lanes { leap[leap[lane]] == hop(row, lane, 1 << (bit + 1)) } by {
+      hops_add_up(row, lane, 1 << bit, 1 << bit)
     }
 
     leap = look_up(leap, leap)
   }
 
   own_ends = look_up(ends, starts)
+  prove own_ends[lanes - 1] >= lanes
   count = masks.first_set_bit(masks.bitmask_x64(lane => own_ends[lane] >= lanes)) + 1
+  prove every later in count - 1..lanes + 1 { hop(row, first[0], later) == starts[count - 1] } by {
+    hops_stop(row, first[0], count - 1, later)
+  }
 
   // By now a leap goes all the way, so the next row needn't wait for this one's starts.
   var next_firsts = look_up(ends, leap)
@@ -143,6 +290,10 @@ inline fn find_starts(row: Row, first: Row) -> (Row, Size, Row) {
 
 // Returns a bit for each lane whose two bytes make a number that's at least the limit.
 inline fn at_least(low: Row, high: Row, limit: u16) -> u64 {
+  claim every lane in 0..lanes {
+    has_bit(result, lane) == (low[lane] + 256 * high[lane] >= limit)
+  }
+
   (low_limit, high_limit) = (u8(limit & 255), u8(limit >> 8))
   masks.bitmask_x64(lane => high[lane] > high_limit)
     | (masks.bitmask_x64(lane => high[lane] == high_limit)
@@ -151,8 +302,38 @@ inline fn at_least(low: Row, high: Row, limit: u16) -> u64 {
 
 // Returns the step that starts at an offset, which is at most the code's size.
 pub inline fn Scanner.step_at(self, offset: u32) -> u32? {
+  proved require @can_find(offset)
+  claim never panics
+  claim if result is some(step) {
+    @position_of(offset) == Int(step)
+  } else {
+    @position_of(offset) is none
+  }
+
+  proof unfold are_indexed(@starts, @first_steps, @offsets, @step_count)
+  @find_step(offset)
+}
+
+inline fn Scanner.find_step(self, offset: u32) -> u32? {
+  spec block = offset / lanes
+  proved require block < @first_steps.size and @starts.size == @first_steps.size * lanes
+  proved require @first_steps[block] <= 2 * max_code_size
+  claim never panics
+  claim if result is some(step) {
+    place = block * lanes + step - @first_steps[block]
+    0 <= step - @first_steps[block] < lanes
+      and @starts[place] == offset % lanes
+      and (place % lanes == 0 or @starts[place - 1] != @starts[place])
+  } else {
+    every place in block * lanes..block * lanes + lanes { @starts[place] != offset % lanes }
+  }
+
   starts = row_at(@starts, offset & ~u32(lanes - 1))
   wanted = u8(offset & (lanes - 1))
   found = masks.bitmask_x64(lane => starts[lane] == wanted)
+  prove every place in block * lanes..block * lanes + lanes {
+    has_bit(found, place - block * lanes) == (@starts[place] == wanted)
+  }
+
   if found == 0 { none } else { @first_steps[offset >> 6] + u32(masks.first_set_bit(found)) }
 }
