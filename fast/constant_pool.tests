@@ -7,8 +7,9 @@ const local_count = 2
 // Returns each step's operand, or none if the pool gave up.
 fn registers(edit pool: ConstantPool, code: [u8]) -> List<u32>? {
   var scanner = Scanner()
-  expect scanner.scan(StackFunction { parameter_count: 0, local_count, code })
-  if not pool.assign_registers(edit scanner, local_count) { return none }
+  function = StackFunction { parameter_count: 0, local_count, code }
+  expect scanner.scan(function)
+  if not pool.assign_registers(edit scanner, function) { return none }
   copy scanner.operands[..scanner.step_count]
 }
 

@@ -74,8 +74,8 @@ pub fn Emitter.translate(edit self, functions: [StackFunction], index: Size) -> 
   }
 
   if not @scanner.scan(function) { return none }
-  if not @pool.assign_registers(edit @scanner, function.local_count) { return none }
-  if not @routes.trace(edit @scanner, functions.size) { return none }
+  if not @pool.assign_registers(edit @scanner, function) { return none }
+  if not @routes.trace(edit @scanner, functions.size, proof_only([])) { return none }
 
   @stack.start(u32(function.local_count + @pool.constants().size))
   @follow(functions) catch _ { return none }

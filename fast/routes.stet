@@ -1,12 +1,15 @@
 // Finds which steps can be reached, and the jumps that lead to each, by looking only at the steps
 // that jump, return or trap. Each of those is the *exit* of a *run* of steps.
+part proofs/routes
+
 import masks
+import ../core/decoder { Step, is_label, max_code_size }
 import ../core/stack_code { StackFunction, StackOp }
-import ./rows { lanes, opcode, row_at }
+import ./rows { first_lanes, lanes, opcode, row_at }
 import ./scanner { Scanner }
 
 // This replaces the opcode of a step that no path reaches.
-const dead = u8(StackOp.all.size)
+pub const dead = u8(StackOp.all.size)
 
 // The jumps that lead to a step are summed up in these bits.
 pub const from_before: u8 = 1   // At least one of them is from an earlier step.
@@ -43,6 +46,10 @@ data ExitRow { exits: u64, first_run: Size }
 
 // It starts with room for typical code with this many steps, and grows if it has to.
 pub fn Routes.new(step_count: Size = 0) -> Routes {
+  proved require step_count <= max_code_size
+  claim never panics
+  claim result.is_ready()
+
   var routes = Routes {}
   routes.make_room_for_rows((step_count >> 6) + 1)
   routes.make_room_for_runs(min(step_count / 10, 200) + 16)
@@ -64,91 +71,209 @@ pub fn Routes.jumps_taken(self) -> [Jump] { @jumps[..@jump_count] }
 
 // Also marks the steps that are dead. Returns false if a jump has a bad target, a path runs off the
 // end, or a dead step calls a function that isn't there.
-pub simd fn Routes.trace(edit self, edit scanner: Scanner, function_count: Size) -> Bool {
+pub simd fn Routes.trace(
+  edit self,
+  edit scanner: Scanner,
+  function_count: Size,
+  steps: ProofOnly<[Step]>,
+) -> Bool {
+  proved require @is_ready() and shows(scanner, steps)
+  claim never panics
+  claim terminates
+  claim @is_ready() and scanner.is_ready()
+  claim if result {
+    has_marked(old scanner, scanner, steps, function_count)
+      and is_routed(steps, scanner.opcodes, @ways_in)
+      and @lists_live_jumps(steps, scanner.opcodes)
+      and @ways_in.size >= steps.size + 2 * lanes
+  }
+
   // The trap after the last step is an exit too, which no path may reach.
-  run_count = @find_exits(scanner)
-  if not @find_targets(scanner) { return false }
+  run_count = @find_exits(scanner, steps)
+  if not @find_targets(scanner, steps) { return false }
 
   exits = @exits[..run_count]
+  proof exits_end_runs(steps, exits)
   edit entries = @entries[..=run_count]
   edit ways_in = @ways_in[..]
   edit jumps = @jumps[..]
   var jump_count: Size = 0, start: u32 = 0, gaps = 0
+  var done: ProofOnly<List<Bool>> = proof_only(exits.map(_ => false))
   for run, exit in exits {
+    invariant has_left(exits, done, entries, ways_in, jumps, jump_count, steps.size)
+    invariant has_caught_up(done, entries, run, [])
+    invariant start == start_of(exits, run) and 0 <= gaps <= run
+    invariant gaps > 0 or every earlier in 0..run { entries[earlier] == start_of(exits, earlier) }
+    invariant gaps > 1
+      or run == 0
+      or entries[run - 1] != not_entered
+      or every earlier in 0..run - 1 { entries[earlier] == start_of(exits, earlier) }
+
     gaps += Int(entries[run] != start)
     start = exit.step + 1
     if entries[run] == not_entered { continue }
     if (exit.target_run < run) & (entries[exit.target_run] == not_entered) {
-      jump_count =
-        revive(exits, run, edit entries, edit ways_in, edit jumps, jump_count, edit @revived)
+      jump_count = revive(
+        exits,
+        run,
+        edit entries,
+        edit ways_in,
+        edit jumps,
+        jump_count,
+        edit @revived,
+        edit done,
+      )
     }
 
-    jump_count = leave(run, exit, edit entries, edit ways_in, edit jumps, jump_count)
+    jump_count = leave(
+      run,
+      exit,
+      edit entries,
+      edit ways_in,
+      edit jumps,
+      jump_count,
+      proof_only(exits),
+      edit done,
+    )
   }
 
   @jump_count = jump_count
   if entries[run_count - 1] != not_entered { return false }
 
   // That trap is always a gap. If it's the only one, no step is dead.
-  if gaps == 1 and exits[run_count - 2].step == scanner.step_count - 1 { return true }
-  @mark_dead(edit scanner, run_count, function_count)
+  if gaps == 1 and exits[run_count - 2].step == scanner.step_count - 1 {
+    prove every index in 0..steps.size {
+      run_at(steps, index) < run_count and entries[run_at(steps, index)] <= index
+    } by {
+      step_is_in_its_run(steps, exits, index)
+    }
+  } else if not mark_dead(exits, entries, edit scanner, function_count, steps) {
+    return false
+  }
+
+  proof runs_show_routes(steps, exits, done, entries, ways_in, jumps, jump_count, scanner.opcodes)
+  true
 }
 
 // Returns false if a jump doesn't lead to the start of a step.
-inline fn Routes.find_targets(edit self, scanner: Scanner) -> Bool {
+inline fn Routes.find_targets(edit self, scanner: Scanner, steps: ProofOnly<[Step]>) -> Bool {
+  spec run_count = run_at(steps, steps.size) + 1
+  proved require shows(scanner, steps)
+    and @exits.size >= run_count
+    and @rows.size > steps.size / lanes
+  proved require every index in 0..steps.size / lanes + 1 { is_row(steps, index, @rows[index]) }
+  claim never panics
+  claim terminates
+  claim @exits.size == old @exits.size
+  claim if result {
+    are_exits(steps, @exits[..run_count]) and has_marked(scanner, scanner, steps, 0)
+  }
+
   size = scanner.offsets[scanner.step_count]
   rows = @rows[..=scanner.step_count >> 6]
   edit exits = @exits[..]
   var run: Size = 0
   for index, row in rows {
+    invariant run == run_at(steps, index * lanes) <= run_count
+      and every earlier in 0..run { is_exit_of(steps, earlier, exits[earlier]) }
+    invariant every step in 0..index * lanes { has_good_target(scanner, steps, step) }
+
     base = u32(index * lanes)
     (opcodes, operands) = (scanner.opcodes[base..][..lanes], scanner.operands[base..][..lanes])
     var left = row.exits
+    spec var from = 0
     while left != 0 {
+      invariant 0 <= from <= lanes and every lane in 0..lanes {
+        has_bit(left, lane) == (lane >= from and has_bit(row.exits, lane))
+      }
+
+      invariant run == run_at(steps, base + from) <= run_count
+        and every earlier in 0..run { is_exit_of(steps, earlier, exits[earlier]) }
+      invariant every step in 0..base + from { has_good_target(scanner, steps, step) }
+      decreases lanes - from
+
       lane = masks.first_set_bit(left)
+      prove every step in base + from..base + lane {
+        not has_bit(left, step - base) and not is_exit(steps, step)
+      }
+
+      proof no_exits_between(steps, base + from, base + lane)
+      spec from = lane + 1
       left = masks.clear_first_set_bit(left)
       if operands[lane] >= size { return false }
       target = scanner.step_at(operands[lane]) else return false
       exits[run] = Exit {
         step: base | u32(lane),
         target,
-        target_run: run_of(rows, target),
+        target_run: run_of(rows, target, steps),
         opcode: opcodes[lane],
       }
 
+      prove exits[run].step == base + lane and is_exit_of(steps, run, exits[run])
       run += 1
     }
+
+    prove every step in base + from..base + lanes {
+      not has_bit(left, step - base) and not is_exit(steps, step)
+    }
+
+    proof no_exits_between(steps, base + from, base + lanes)
   }
 
   true
 }
 
 // Returns the number of runs.
-inline fn Routes.find_exits(edit self, scanner: Scanner) -> Size {
+inline fn Routes.find_exits(edit self, scanner: Scanner, steps: ProofOnly<[Step]>) -> Size {
+  proved require @is_ready() and shows(scanner, steps)
+  claim never panics
+  claim @is_ready()
+    and result == run_at(steps, steps.size) + 1 <= @exits.size
+    and @rows.size > steps.size / lanes
+  claim every index in 0..steps.size / lanes + 1 { is_row(steps, index, @rows[index]) }
+  claim every step in 0..steps.size + 2 { @ways_in[step] == 0 }
+  claim @entries[0] == 0 and every run in 1..result + 1 { @entries[run] == not_entered }
+
   end = scanner.step_count
   row_count = (end >> 6) + 1
   if row_count > @rows.size { @make_room_for_rows(row_count) }
 
   var run_count: Size = 0
   for row in 0..row_count {
+    invariant run_count == run_at(steps, row * lanes)
+      and every index in 0..row { is_row(steps, index, @rows[index]) }
+    invariant row == 0 or every step in 0..(row + 1) * lanes { @ways_in[step] == 0 }
+
     opcodes = row_at(scanner.opcodes, row * lanes)
     exits = masks.bitmask_x64(lane => opcodes[lane] >= opcode(:jump))
       & masks.bitmask_x64(lane => opcodes[lane] != opcode(:call))
-      & (u64.max_value() >> max(0, row * lanes + 63 - end))
+      & first_lanes(end + 1 - row * lanes)
 
     @rows[row] = ExitRow { exits, first_run: run_count }
+    proof row_counts_runs(steps, row, @rows[row])
     @ways_in[row * lanes..][..2 * lanes].fill(0)
     run_count += exits.count_ones()
   }
 
+  proof no_exits_between(steps, end + 1, row_count * lanes)
   if run_count > @exits.size { @make_room_for_runs(run_count) }
-  for run in 0..=run_count by 16 { @entries[run..][..16].fill(not_entered) }
+  for group in 0..run_count / 16 + 1 {
+    invariant every run in 0..16 * group { @entries[run] == not_entered }
+
+    @entries[16 * group..][..16].fill(not_entered)
+  }
+
   @entries[0] = 0
   run_count
 }
 
-inline fn run_of(rows: [ExitRow], step: u32) -> u32 {
+inline fn run_of(rows: [ExitRow], step: u32, steps: ProofOnly<[Step]>) -> u32 {
+  proved require rows.get(step / lanes) is some(row) and is_row(steps, step / lanes, row)
+  claim never panics
+  claim result == run_at(steps, step)
+
   row = rows[step >> 6]
+  proof bits_count_runs(steps, step / lanes, row, step % lanes)
   u32(row.first_run + (row.exits & ((u64(1) << (step & 63)) - 1)).count_ones())
 }
 
@@ -167,7 +292,22 @@ inline fn leave(
   edit ways_in: [u8],
   edit jumps: [Jump],
   jump_count: Size,
+  exits: ProofOnly<[Exit]>,
+  edit done: ProofOnly<List<Bool>>,
 ) -> Size {
+  spec step_count = exits.last()?.step else 0
+  proved require has_left(exits, done, entries, ways_in, jumps, jump_count, step_count)
+  proved require exits.get(run) == exit and not done[run] and entries[run] != not_entered
+  claim never panics
+  claim done == (old done).with_item_at(run, true)
+  claim has_left(exits, done, entries, ways_in, jumps, result, step_count)
+  claim only_enters(old entries, entries) and every other, entry in entries {
+    entry == (old entries)[other]
+      or other == exit.target_run
+      or (is_branch(exit.opcode) and other == run + 1)
+  }
+
+  done = proof_only(done.with_item_at(run, true))
   edit next = entries[run + 1]
   next = if is_branch(exit.opcode) { exit.step + 1 } else { next }
   edit entry = entries[exit.target_run]
@@ -177,7 +317,22 @@ inline fn leave(
   edit ways = ways_in[exit.target]
   way = (many_or_back >> Int(exit.target > exit.step)) | ((ways & from_before) << 1)
   ways |= way & (0 -% u8(is_jump(exit.opcode)))
+  prove has_ways(exits, done, ways_in, step_count) by {
+    unfold has_ways(exits, old done, old ways_in, step_count)
+    (was, now) = ((old ways_in)[exit.target], ways_in[exit.target])
+    prove now < has_snapshot
+      and if is_jump(exit.opcode) {
+        now != 0 and (now != from_before or (was == 0 and exit.target > exit.step))
+      } else {
+        now == was
+      }
+  }
+
   jumps[jump_count] = Jump { step: exit.step, target: exit.target }
+  prove has_jumps(exits, done, jumps, jump_count + Int(is_jump(exit.opcode))) by {
+    unfold has_jumps(exits, old done, old jumps, jump_count)
+  }
+
   jump_count + Int(is_jump(exit.opcode))
 }
 
@@ -191,12 +346,31 @@ fn revive(
   edit jumps: [Jump],
   first_jump: Size,
   edit revived: List<u32>,
+  edit done: ProofOnly<List<Bool>>,
 ) -> Size {
+  spec step_count = exits.last()?.step else 0
+  proved require has_left(exits, done, entries, ways_in, jumps, first_jump, step_count)
+    and has_caught_up(done, entries, current, [])
+  proved require exits.get(current) is some(exit)
+    and exit.target_run < current
+    and entries[exit.target_run] == not_entered
+  claim never panics
+  claim terminates
+  claim has_left(exits, done, entries, ways_in, jumps, result, step_count)
+    and has_caught_up(done, entries, current, [])
+  claim only_enters(old entries, entries) and entries[exits[current].target_run] != not_entered
+
   var jump_count = first_jump
   first = exits[current].target_run
   entries[first] = exits[first].step
+  revived.clear()
   revived.push(first)
   while revived.pop() is some(run) {
+    invariant has_left(exits, done, entries, ways_in, jumps, jump_count, step_count)
+    invariant has_caught_up(done, entries, current, revived)
+    invariant only_enters(old entries, entries) and entries[first] != not_entered
+    decreases done.size - done.count_of(true)
+
     exit = exits[run]
     if is_branch(exit.opcode) and run + 1 < current and entries[run + 1] == not_entered {
       entries[run + 1] = exit.step + 1
@@ -207,22 +381,58 @@ fn revive(
       revived.push(exit.target_run)
     }
 
-    jump_count = leave(run, exit, edit entries, edit ways_in, edit jumps, jump_count)
+    jump_count = leave(
+      run,
+      exit,
+      edit entries,
+      edit ways_in,
+      edit jumps,
+      jump_count,
+      proof_only(exits),
+      edit done,
+    )
   }
 
   jump_count
 }
 
-fn Routes.mark_dead(self, edit scanner: Scanner, run_count: Size, function_count: Size) -> Bool {
+// A dead step loses its operand too, which the emitter could otherwise mistake for a register.
+fn mark_dead(
+  exits: [Exit],
+  entries: [u32],
+  edit scanner: Scanner,
+  function_count: Size,
+  steps: ProofOnly<[Step]>,
+) -> Bool {
+  proved require are_exits(steps, exits)
+    and are_runs(exits, steps.size)
+    and entries.size > exits.size
+  proved require scanner.is_ready() and scanner.opcodes.size > steps.size
+  claim never panics
+  claim marks_only(old scanner, scanner, function_count)
+  claim if result {
+    marks_dead(steps, entries, old scanner.opcodes, scanner.opcodes, steps.size + 1)
+  }
+
   var start: Size = 0
-  for run, exit in @exits[..run_count] {
-    if @entries[run] != start {
-      for step in start..min(Int(@entries[run]), Int(exit.step) + 1) {
+  for run, exit in exits {
+    invariant start == start_of(exits, run) and marks_only(old scanner, scanner, function_count)
+    invariant marks_dead(steps, entries, old scanner.opcodes, scanner.opcodes, start)
+
+    prove every step in start..exit.step + 1 { run_at(steps, step) == run } by {
+      step_is_in_its_run(steps, exits, step)
+    }
+
+    if entries[run] != start {
+      for step in start..min(Int(entries[run]), Int(exit.step) + 1) {
+        invariant marks_only(old scanner, scanner, function_count)
+        invariant marks_dead(steps, entries, old scanner.opcodes, scanner.opcodes, step)
+
         if scanner.opcodes[step] == opcode(:call) and scanner.operands[step] >= function_count {
           return false
         }
 
-        scanner.opcodes[step] = dead
+        (scanner.opcodes[step], scanner.operands[step]) = (dead, 0)
       }
     }
 

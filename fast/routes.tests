@@ -6,7 +6,7 @@ import ../core/flow
 fn is_accepted(code: [u8]) -> Bool {
   var scanner = Scanner(), routes = Routes()
   expect scanner.scan(StackFunction { parameter_count: 0, local_count: 1, code })
-  routes.trace(edit scanner, 1)
+  routes.trace(edit scanner, 1, proof_only([]))
 }
 
 // Every statement has a label, and leaves the stack empty.
@@ -35,7 +35,7 @@ test "it finds the same dead steps and joins as the plain pass" (seed: u64) {
     functions = [random_maze(edit rng)]
     decoder.decode(functions, 0)
     _ = flow.trace_paths(edit decoder.steps, proof_only(decoder.constants), functions, 0)
-    expect scanner.scan(functions[0]) and routes.trace(edit scanner, 1)
+    expect scanner.scan(functions[0]) and routes.trace(edit scanner, 1, proof_only([]))
 
     var jumps = List<Jump>()
     for index, step in decoder.steps {

@@ -37,3 +37,12 @@ pub inline fn look_up(table: Row, indexes: Row) -> Row {
 }
 
 pub inline fn opcode(op: StackOp) -> u8 { u8(Int(op)) }
+
+// Returns a bit for each of the first few lanes, or for all of them.
+pub inline fn first_lanes(count: Int) -> u64 {
+  proved require count > 0
+  claim never panics
+  claim every lane in 0..lanes { has_bit(result, lane) == (lane < count) }
+
+  u64.max_value() >> max(0, lanes - count)
+}

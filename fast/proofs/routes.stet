@@ -1,0 +1,418 @@
+// What the routes say about a function, for their proof and the emitter's.
+part of routes
+
+pub spec fn Routes.is_ready(self) -> Bool {
+  @ways_in.size == (@rows.size + 2) * lanes
+    and @jumps.size == @exits.size
+    and @entries.size == @exits.size + 16
+}
+
+// The scanner has these steps, none of which is marked as dead. A jump's operand is still an
+// offset.
+pub spec fn shows(scanner: Scanner, steps: [Step]) -> Bool {
+  count = steps.size
+  scanner.is_ready()
+    and scanner.step_count == count <= max_code_size
+    and count + 2 * lanes <= scanner.opcodes.size
+    and scanner.can_find(scanner.offsets[count])
+    and scanner.offsets[0] == 0
+    and scanner.operands[count] == 0
+    and (every index in count..count + 2 * lanes { scanner.opcodes[index] == opcode(:trap) })
+    and every index, step in steps {
+      scanner.opcodes[index] == Int(step.op)
+        and (step.op is not (:ret | :trap) or step.operand == 0)
+        and step.operand
+          == if decoder.is_jump(step.op) {
+            scanner.position_of(scanner.operands[index]) else 0
+          } else {
+            scanner.operands[index]
+          }
+    }
+}
+
+// The dead steps have been marked, and the operands of all the jumps and dead calls checked.
+pub spec fn has_marked(before: Scanner, now: Scanner, steps: [Step], function_count: Int) -> Bool {
+  marks_only(before, now, function_count)
+    and every index in 0..steps.size { has_good_target(before, steps, index) }
+}
+
+spec fn has_good_target(scanner: Scanner, steps: [Step], index: Int) -> Bool {
+  step = steps.get(index) else return true
+  not decoder.is_jump(step.op)
+    or (scanner.operands.get(index) is some(offset)
+      and scanner.position_of(offset) is some(target)
+      and target < steps.size)
+}
+
+spec fn marks_only(before: Scanner, now: Scanner, function_count: Int) -> Bool {
+  now.opcodes.size == before.opcodes.size == before.operands.size == now.operands.size
+    and every index, byte in now.opcodes {
+      (byte == before.opcodes[index] and now.operands[index] == before.operands[index])
+        or (byte == dead
+          and now.operands[index] == 0
+          and (before.opcodes[index] != opcode(:call) or before.operands[index] < function_count))
+    }
+}
+
+pub spec fn is_live(steps: [Step], opcodes: [u8], index: Int) -> Bool {
+  0 <= index < steps.size and opcodes.get(index) is some(byte) and byte != dead
+}
+
+pub spec fn is_live_jump(steps: [Step], opcodes: [u8], index: Int) -> Bool {
+  is_live(steps, opcodes, index) and decoder.is_jump(steps[index].op)
+}
+
+// A live step only leads to live ones, and `ways` sums up the live jumps.
+pub spec fn is_routed(steps: [Step], opcodes: [u8], ways: [u8]) -> Bool {
+  opaque
+
+  is_live(steps, opcodes, 0)
+    and ways.size >= steps.size + 2
+    and (every index in 0..steps.size + 2 { is_step_routed(steps, opcodes, ways, index) })
+    and every one in 0..steps.size, other in 0..steps.size {
+      one == other
+        or not (is_live_jump(steps, opcodes, one) and is_live_jump(steps, opcodes, other))
+        or steps[one].operand != steps[other].operand
+        or ways.get(steps[one].operand) != from_before
+    }
+}
+
+pub spec fn is_step_routed(steps: [Step], opcodes: [u8], ways: [u8], index: Int) -> Bool {
+  own = ways.get(index) else return false
+  if not is_live(steps, opcodes, index) { return own == 0 }
+  Step { op, operand, .. } = steps[index]
+  own < has_snapshot
+    and (own == 0 or is_label(steps, index))
+    and (not op.falls_through or is_live(steps, opcodes, index + 1))
+    and (not decoder.is_jump(op)
+      or (ways.get(operand) is some(way)
+        and way != 0
+        and is_live(steps, opcodes, operand)
+        and (way != from_before or operand > index)))
+}
+
+// These are the live jumps, once each.
+pub spec fn Routes.lists_live_jumps(self, steps: [Step], opcodes: [u8]) -> Bool {
+  @jump_count <= @jumps.size and are_live_jumps(@jumps[..@jump_count], steps, opcodes)
+}
+
+pub spec fn are_live_jumps(jumps: [Jump], steps: [Step], opcodes: [u8]) -> Bool {
+  opaque
+
+  (every jump in jumps {
+    is_live_jump(steps, opcodes, jump.step) and steps[jump.step].operand == jump.target
+  })
+    and (every later in 0..jumps.size {
+      every earlier in 0..later { jumps[earlier].step != jumps[later].step }
+    })
+    and every index in 0..steps.size {
+      not is_live_jump(steps, opcodes, index) or any jump in jumps { jump.step == index }
+    }
+}
+
+spec fn is_exit(steps: [Step], index: Int) -> Bool {
+  step = steps.get(index) else return index == steps.size
+  decoder.is_jump(step.op) or step.op is :ret | :trap
+}
+
+// The run that a step is in, which is the number of exits before it.
+spec fn run_at(steps: [Step], index: Int) -> Int {
+  claim 0 <= result <= max(index, 0)
+
+  if index <= 0 { 0 } else { run_at(steps, index - 1) + Int(is_exit(steps, index - 1)) }
+}
+
+proof fn runs_rise(steps: [Step], earlier: Int, later: Int) {
+  about run_at(steps, earlier), run_at(steps, later)
+
+  require 0 <= earlier < later
+
+  claim run_at(steps, earlier) + Int(is_exit(steps, earlier)) <= run_at(steps, later)
+}
+
+spec fn is_row(steps: [Step], index: Int, row: ExitRow) -> Bool {
+  row.first_run == run_at(steps, index * lanes) and every lane in 0..lanes {
+    has_bit(row.exits, lane) == is_exit(steps, index * lanes + lane)
+  }
+}
+
+spec fn bits_below(mask: u64, lane: Int) -> Int {
+  require 0 <= lane < lanes
+
+  (mask & ((u64(1) << lane) - 1)).count_ones()
+}
+
+proof fn one_more_bit(mask: u64, lane: Int) {
+  require 0 <= lane < lanes - 1
+  claim bits_below(mask, lane + 1) == bits_below(mask, lane) + Int(has_bit(mask, lane)) by {
+    cases lane
+  }
+}
+
+proof fn bits_count_runs(steps: [Step], index: Int, row: ExitRow, lane: Int) {
+  require is_row(steps, index, row), index >= 0, 0 <= lane < lanes
+  decreases lane
+  claim run_at(steps, index * lanes + lane) == row.first_run + bits_below(row.exits, lane)
+
+  if lane > 0 {
+    bits_count_runs(steps, index, row, lane - 1)
+    one_more_bit(row.exits, lane - 1)
+  }
+}
+
+proof fn row_counts_runs(steps: [Step], index: Int, row: ExitRow) {
+  require is_row(steps, index, row), index >= 0
+  claim run_at(steps, (index + 1) * lanes) == row.first_run + row.exits.count_ones()
+
+  bits_count_runs(steps, index, row, lanes - 1)
+  prove row.exits.count_ones()
+    == bits_below(row.exits, lanes - 1) + Int(has_bit(row.exits, lanes - 1)) by bits
+}
+
+proof fn no_exits_between(steps: [Step], start: Int, end: Int) {
+  require 0 <= start <= end, every index in start..end { not is_exit(steps, index) }
+  decreases end - start
+  claim run_at(steps, end) == run_at(steps, start)
+
+  if start < end { no_exits_between(steps, start, end - 1) }
+}
+
+spec fn is_exit_of(steps: [Step], run: Int, exit: Exit) -> Bool {
+  step = steps.get(exit.step)
+  is_exit(steps, exit.step)
+    and run_at(steps, exit.step) == run
+    and exit.opcode == Int(step?.op else :trap)
+    and exit.target == (step?.operand else 0)
+    and exit.target < steps.size
+    and exit.target_run == run_at(steps, exit.target)
+}
+
+spec fn are_exits(steps: [Step], exits: [Exit]) -> Bool {
+  opaque
+
+  exits.size == run_at(steps, steps.size) + 1
+    and every run, exit in exits { is_exit_of(steps, run, exit) }
+}
+
+spec fn start_of(exits: [Exit], run: Int) -> Int {
+  before = exits.get(run - 1) else return 0
+  before.step + 1
+}
+
+// Each run ends with its exit, whose target is in the run that it names.
+spec fn are_runs(exits: [Exit], step_count: Int) -> Bool {
+  0 < exits.size <= step_count + 1
+    and 0 < step_count <= max_code_size
+    and exits[exits.size - 1].step == step_count
+    and exits[exits.size - 1].opcode == opcode(:trap)
+    and (every later in 0..exits.size {
+      every earlier in 0..later { exits[earlier].step < exits[later].step }
+    })
+    and every exit in exits {
+      exit.step <= step_count
+        and exit.target < step_count
+        and exit.target_run < exits.size
+        and start_of(exits, exit.target_run) <= exit.target <= exits[exit.target_run].step
+    }
+}
+
+proof fn step_is_in_its_run(steps: [Step], exits: [Exit], index: Int) {
+  require are_exits(steps, exits), 0 <= index <= steps.size
+
+  spec run = run_at(steps, index)
+  claim run < exits.size and start_of(exits, run) <= index <= exits[run].step
+  claim is_exit(steps, index) == (exits[run].step == index) and is_exit_of(steps, run, exits[run])
+
+  unfold are_exits(steps, exits)
+  prove run < exits.size and is_exit_of(steps, run, exits[run])
+  prove run == 0 or is_exit_of(steps, run - 1, exits[run - 1])
+}
+
+proof fn exits_end_runs(steps: [Step], exits: [Exit]) {
+  require are_exits(steps, exits), steps.size <= max_code_size
+  claim are_runs(exits, steps.size)
+
+  unfold are_exits(steps, exits)
+  step_is_in_its_run(steps, exits, steps.size)
+  prove every exit in exits {
+    exit.target_run < exits.size
+      and start_of(exits, exit.target_run) <= exit.target <= exits[exit.target_run].step
+  } by {
+    step_is_in_its_run(steps, exits, exit.target)
+  }
+}
+
+// The ways out of the runs that are `done` have been recorded.
+spec fn has_left(
+  exits: [Exit],
+  done: [Bool],
+  entries: [u32],
+  ways_in: [u8],
+  jumps: [Jump],
+  jump_count: Int,
+  step_count: Int,
+) -> Bool {
+  are_runs(exits, step_count)
+    and done.size == exits.size
+    and entries.size == exits.size + 1
+    and ways_in.size >= step_count + 2
+    and 0 <= jump_count <= done.count_of(true)
+    and jumps.size >= exits.size
+    and has_entries(exits, done, entries)
+    and has_ways(exits, done, ways_in, step_count)
+    and has_jumps(exits, done, jumps, jump_count)
+}
+
+spec fn has_entries(exits: [Exit], done: [Bool], entries: [u32]) -> Bool {
+  done.size == exits.size
+    and entries.size == exits.size + 1
+    and entries[0] == 0
+    and every run, exit in exits {
+      (entries[run] == not_entered or start_of(exits, run) <= entries[run] <= exit.step)
+        and (not done[run]
+          or (entries[run] != not_entered
+            and entries.get(exit.target_run) is some(entry)
+            and entry <= exit.target
+            and (not is_branch(exit.opcode) or entries[run + 1] == exit.step + 1)))
+    }
+}
+
+spec fn has_jumped(exits: [Exit], done: [Bool], run: Int) -> Bool {
+  done.get(run) == true and exits.get(run) is some(exit) and is_jump(exit.opcode)
+}
+
+spec fn has_ways(exits: [Exit], done: [Bool], ways_in: [u8], step_count: Int) -> Bool {
+  opaque
+
+  ways_in.size >= step_count + 2
+    and (every step in 0..step_count + 2 {
+      ways_in[step] < has_snapshot
+        and (ways_in[step] == 0
+          or any run, exit in exits { has_jumped(exits, done, run) and exit.target == step })
+    })
+    and (every run, exit in exits {
+      not has_jumped(exits, done, run)
+        or (ways_in.get(exit.target) is some(way)
+          and way != 0
+          and (way != from_before or exit.target > exit.step))
+    })
+    and every one in 0..exits.size, other in 0..exits.size {
+      one == other
+        or not (has_jumped(exits, done, one) and has_jumped(exits, done, other))
+        or exits[one].target != exits[other].target
+        or ways_in.get(exits[one].target) != from_before
+    }
+}
+
+spec fn has_jumps(exits: [Exit], done: [Bool], jumps: [Jump], jump_count: Int) -> Bool {
+  opaque
+
+  0 <= jump_count <= jumps.size
+    and (every place in 0..jump_count {
+      any run, exit in exits {
+        has_jumped(exits, done, run)
+          and jumps[place] == Jump { step: exit.step, target: exit.target }
+      }
+    })
+    and (every later in 0..jump_count {
+      every earlier in 0..later { jumps[earlier].step != jumps[later].step }
+    })
+    and every run, exit in exits {
+      not has_jumped(exits, done, run)
+        or any place in 0..jump_count { jumps[place].step == exit.step }
+    }
+}
+
+// No entry has moved later.
+spec fn only_enters(before: [u32], now: [u32]) -> Bool {
+  now.size == before.size and every run, entry in now { entry <= before[run] }
+}
+
+// Before the current run, those that have been entered are done or waiting. None from it on is.
+spec fn has_caught_up(done: [Bool], entries: [u32], current: Int, waiting: [u32]) -> Bool {
+  done.size < entries.size
+    and (every run in waiting {
+      run < current and run < done.size and not done[run] and entries[run] != not_entered
+    })
+    and (every later in 0..waiting.size {
+      every earlier in 0..later { waiting[earlier] != waiting[later] }
+    })
+    and every run, is_done in done {
+      if run >= current {
+        not is_done
+      } else {
+        is_done or entries[run] == not_entered or any other in waiting { other == run }
+      }
+    }
+}
+
+// The steps up to `end` are dead if they're before their run's entry, and the others are as they
+// were.
+spec fn marks_dead(steps: [Step], entries: [u32], before: [u8], now: [u8], end: Int) -> Bool {
+  now.size == before.size and every index, byte in now {
+    is_dead = index < end and entries.get(run_at(steps, index)) is some(entry) and index < entry
+    byte == if is_dead { dead } else { before[index] }
+  }
+}
+
+proof fn runs_show_routes(
+  steps: [Step],
+  exits: [Exit],
+  done: [Bool],
+  entries: [u32],
+  ways_in: [u8],
+  jumps: [Jump],
+  jump_count: Int,
+  opcodes: [u8],
+) {
+  require are_exits(steps, exits),
+    has_left(exits, done, entries, ways_in, jumps, jump_count, steps.size)
+  require has_caught_up(done, entries, exits.size, []), entries[exits.size - 1] == not_entered
+  require opcodes.size > steps.size,
+    every index in 0..steps.size {
+      entries.get(run_at(steps, index)) is some(entry)
+        and (opcodes[index] == dead) == (index < entry)
+    }
+
+  claim is_routed(steps, opcodes, ways_in) and are_live_jumps(jumps[..jump_count], steps, opcodes)
+
+  prove every index in 0..steps.size + 1 {
+    run = run_at(steps, index)
+    run < exits.size
+      and start_of(exits, run) <= index <= exits[run].step
+      and is_exit(steps, index) == (exits[run].step == index)
+      and is_exit_of(steps, run, exits[run])
+  } by {
+    step_is_in_its_run(steps, exits, index)
+  }
+
+  prove every index in 0..steps.size {
+    not is_live_jump(steps, opcodes, index)
+      or (has_jumped(exits, done, run_at(steps, index))
+        and exits[run_at(steps, index)].step == index
+        and exits[run_at(steps, index)].target == steps[index].operand)
+  }
+
+  prove every run, exit in exits {
+    not has_jumped(exits, done, run)
+      or (is_live_jump(steps, opcodes, exit.step)
+        and steps[exit.step].operand == exit.target
+        and is_live(steps, opcodes, exit.target))
+  } by {
+    unfold are_exits(steps, exits)
+  }
+
+  prove every index in 0..steps.size {
+    not (is_live(steps, opcodes, index) and steps[index].op.falls_through)
+      or is_live(steps, opcodes, index + 1)
+  } by {
+    prove run_at(steps, index + 1) == run_at(steps, index) + Int(is_exit(steps, index))
+  }
+
+  prove is_routed(steps, opcodes, ways_in) by {
+    unfold has_ways(exits, done, ways_in, steps.size)
+    prove every index in 0..steps.size + 2 { is_step_routed(steps, opcodes, ways_in, index) }
+  }
+
+  unfold has_jumps(exits, done, jumps, jump_count)
+}
