@@ -6,8 +6,8 @@ part proofs/translator, proofs/progress
 import ../proofs/consequences { trail_shows_translation }
 import ../proofs/simulation { Translation }
 import ../proofs/trail {
-  Draft, Point, Setting, absorbs, adds_to, follows, is_complete, is_copy, is_landing, is_trail,
-  is_well_formed, links, next_set, origin, performs, point_after, settles, trail_goes_on,
+  Draft, Point, Setting, absorbs, adds_to, bytes_before, follows, is_complete, is_copy, is_landing,
+  is_trail, is_well_formed, links, next_set, origin, performs, point_after, settles, trail_goes_on,
   trail_starts, trail_stays,
 }
 import ../rules/bytecode { offset_of }

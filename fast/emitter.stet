@@ -8,6 +8,8 @@ import masks
 import ../core/decoder { max_code_size }
 import ../core/register_code { Instruction, RegisterFunction, RegisterOp }
 import ../core/stack_code { StackFunction, StackOp }
+import ../proofs/trail { Setting }
+import ./proofs/chart { Chart }
 import ./constant_pool { ConstantPool }
 import ./plan { Plan, max_depth, max_pushes, varies }
 import ./routes { Routes, from_before, has_snapshot }
@@ -51,6 +53,14 @@ pub type Emitter {
 
   // Each has the stack's depth and then its registers, for a label that only jumps lead to.
   snapshots: List<u32> = [],
+
+  chart: ProofOnly<Chart> = proof_only(
+    Chart {
+      setting: Setting { functions: [], steps: [], local_count: 0, first_temporary: 0 },
+      opcodes: [],
+      ways: [],
+    }
+  ),
 }
 
 // It starts with room for a typical function of this size, and grows if it has to.
@@ -101,8 +111,7 @@ simd fn Emitter.follow(edit self, functions: [StackFunction]) fails Declined {
   var waiting: Lane = 0
   for base in 0..step_count by lanes {
     if base + 2 * lanes > @marks.size { @marks.grow_to(base + lanes + growth, Mark {}) }
-    var stops = @plan.fill(@scanner, @routes, base, @stack.first_home, u64(waiting))
-    stops &= u64.max_value() >> max(0, base + lanes - step_count)
+    var stops = @plan.fill(@scanner, @routes, base, @stack.first_home, u64(waiting), @chart)
     while stops != 0 {
       if @count + lanes + max_emitted > @instructions.size { @make_room() }
       if @stack.is_tidy {

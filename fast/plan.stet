@@ -2,12 +2,17 @@
 //
 // The emitter doesn't visit every step. It visits *stops*, and each takes care of the pushes before
 // it, and of the `set` or branch after it if the two make one instruction.
+part proofs/plan
+
 import masks
 import ../core/register_code { RegisterOp, opposite }
 import ../core/stack_code { StackOp }
-import ./routes { Routes, has_snapshot }
+import ../rules/machines { counterpart }
+import ../rules/output { combination }
+import ./proofs/chart { Chart }
+import ./routes { Routes, dead, has_snapshot }
 import ./scanner { Scanner }
-import ./rows { Row, by_opcode, lanes, look_up, opcode, row_at }
+import ./rows { Row, by_opcode, first_lanes, lanes, look_up, opcode, row_at }
 
 // A function with a deeper stack is left to the plain translator.
 pub const max_depth = 32
@@ -97,7 +102,23 @@ pub inline fn Plan.fill(
   base: Size,
   first_home: u32,
   skipped: u64,
+  chart: ProofOnly<Chart>,
 ) -> u64 {
+  proved require chart.is_shown_by(scanner)
+    and base < chart.size()
+    and first_home == chart.setting.first_temporary
+  proved require chart.size() + 2 * lanes <= routes.ways_in.size
+    and every index in 0..chart.size() + 1 {
+      (routes.ways_in[index] == 0) == (chart.way(index) == 0)
+    }
+
+  proved require skipped == Int(chart.takes_next(base - 1))
+  claim never panics
+  claim @describes_row(chart, base) and chart.has_stops(base, result, skipped)
+  claim every lane in 0..lanes {
+    routes.ways_in[base + lane + 1] < has_snapshot or @limits[lane] == 0
+  }
+
   opcodes = scanner.opcodes[base..][..2 * lanes]
   ways_in = routes.ways_in[base..][..2 * lanes]
   operands = scanner.operands[base..][..2 * lanes]
@@ -149,6 +170,19 @@ pub inline fn Plan.fill(
     limit[lane] = if keeps_assigned | (next_ways[lane] >= has_snapshot) { 0 } else { limit[lane] }
   }
 
+  prove every lane in 0..lanes {
+    index = base + lane
+    if index < chart.size() {
+      (takes_next[lane] != 0) == chart.takes_next(index)
+        and widen(assigning[lane]) == mask(chart.assigns(index))
+        and widen(branching[lane]) == mask(chart.combined(index) is not none)
+        and widen(homing[lane]) == mask(chart.homes(index))
+        and (this[lane] <= opcode(:get) and next_ways[lane] == 0) == chart.can_wait(index)
+    }
+  } by {
+    tables_fit(chart, scanner, base + lane)
+  }
+
   (@ops, @pops, @pushes, @limits, @takes_next) = (ops, popped, pushed, limit, takes_next)
   for lane in 0..lanes {
     (assigns, homes) = (widen(assigning[lane]), widen(homing[lane]))
@@ -161,19 +195,80 @@ pub inline fn Plan.fill(
     @thresholds[lane] = widen(threshold[lane])
   }
 
-  // A push is a stop if it's before a label, at the end of the row, or after too many others.
-  waiting = masks.bitmask_x64(lane => this[lane] <= opcode(:get))
-    & masks.bitmask_x64(lane => next_ways[lane] == 0)
-    & (u64.max_value() >> 1)
+  prove every lane in 0..lanes {
+    index = base + lane
+    if index < chart.size() {
+      @offsets[lane]
+          == (if chart.combined(index) is none { offsets[lane] } else { offsets[lane + 1] })
+        and @a_bases[lane]
+          == if chart.homes(index) {
+            first_home
+          } else if chart.assigns(index) {
+            operands[lane + 1]
+          } else {
+            operands[lane]
+          }
+    }
+  }
 
+  prove every lane in 0..lanes {
+    base + lane >= chart.size() or @describes(chart, base + lane, lane)
+  } by {
+    tables_fit(chart, scanner, base + lane)
+  }
+
+  pushing = masks.bitmask_x64(lane => this[lane] <= opcode(:get))
+    & masks.bitmask_x64(lane => next_ways[lane] == 0)
+
+  taking = masks.bitmask_x64(lane => takes_next[lane] != 0)
+  find_stops(pushing, taking, skipped, scanner.step_count - base, chart, proof_only(base))
+}
+
+// A push is a stop if it's before a label, at the end of the row, or after too many others.
+inline fn find_stops(
+  pushing: u64,
+  taking: u64,
+  skipped: u64,
+  step_count: Int,
+  chart: ProofOnly<Chart>,
+  base: ProofOnly<Size>,
+) -> u64 {
+  proved require 0 < step_count == chart.size() - base
+    and skipped == Int(chart.takes_next(base - 1))
+  proved require every lane in 0..min(step_count, lanes) {
+    has_bit(pushing, lane) == chart.can_wait(base + lane)
+      and has_bit(taking, lane) == chart.takes_next(base + lane)
+  }
+
+  claim never panics
+  claim chart.has_stops(base, result, skipped)
+
+  waiting = pushing & (u64.max_value() >> 1)
   var too_many = waiting & (waiting <<% 1)
   too_many &= too_many <<% 2
   too_many &= too_many <<% 4
-  taken_along = (masks.bitmask_x64(lane => takes_next[lane] != 0) <<% 1) | skipped
-  (~waiting | too_many) & ~taken_along
+  taken_along = (taking <<% 1) | skipped
+  stops = (~waiting | too_many) & ~taken_along
+  prove every lane in 0..lanes {
+    has_bit(stops, lane)
+      == (not (if lane == 0 { skipped == 1 } else { has_bit(taking, lane - 1) })
+        and (lane == lanes - 1 or not has_bit(pushing, lane) or ends_a_full_run(pushing, lane)))
+  } by bits
+
+  prove every lane in 0..min(step_count, lanes) {
+    has_bit(stops, lane) == chart.is_stop(base, lane)
+  } by {
+    prove every earlier in base..base + lane {
+      has_bit(pushing, earlier - base) == chart.can_wait(earlier)
+    }
+  }
+
+  stops & first_lanes(step_count)
 }
 
 inline fn blend(mask: u32, if_set: u32, otherwise: u32) -> u32 {
+  claim if mask == 0 { result == otherwise } else { mask != u32.max_value() or result == if_set }
+
   (if_set & mask) | (otherwise & ~mask)
 }
 

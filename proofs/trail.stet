@@ -262,7 +262,7 @@ pub spec fn links(before: Draft, now: Draft) -> Bool {
 }
 
 spec fn adds_to_all_but_instructions(before: Draft, now: Draft) -> Bool {
-  now.spare == before.spare
+  (before.spare < 0 or now.spare == before.spare)
     and now.register_count >= before.register_count
     and now.instructions.size >= before.instructions.size
     and now.offsets.size >= before.offsets.size
@@ -318,4 +318,9 @@ proof fn performing_stays(setting: Setting, before: Draft, now: Draft, from: Poi
   unfold performs(setting, before, from, to)
   prove now.instructions[from.address..to.address - 1]
     == before.instructions[from.address..to.address - 1]
+}
+
+pub spec fn bytes_before(steps: [Step], index: Int) -> Int {
+  step = steps.get(index - 1) else return 0
+  step.offset + 1 + step.op.operand.size
 }

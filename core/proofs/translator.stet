@@ -12,11 +12,6 @@ spec fn Translator.point(self, step: Int) -> Point {
   Point { step, address: @output.instructions.size, slots: @stack.slots() }
 }
 
-spec fn bytes_before(steps: [Step], index: Int) -> Int {
-  step = steps.get(index - 1) else return 0
-  step.offset + 1 + step.op.operand.size
-}
-
 // What the earlier passes have made sure of.
 spec fn is_prepared(setting: Setting, deepest: Int) -> Bool {
   opaque
