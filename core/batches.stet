@@ -1,7 +1,11 @@
 // Shares a module's functions among the processor's cores, and has the fast translator try each
 // before the plain one.
+part proofs/batches
+
 import parallel
 import ../fast/emitter { Emitter }
+import ../rules/faults { has_fault, is_first_refusal, is_valid }
+import ../rules/output { are_translations, is_in_proportion, is_translation }
 import ./decoder { BadCode, max_code_size }
 import ./register_code { RegisterFunction }
 import ./stack_code { StackFunction }
@@ -23,19 +27,73 @@ type Batch { outputs: List<RegisterFunction> = [], refusal: BadCode? = none }
 
 pub fn translate(functions: [StackFunction]) -> List<RegisterFunction> fails BadCode {
   tested claim same as translator.translate
+  claim never panics
+  claim terminates
+  claim if succeeds { are_translations(functions, result) }
+  claim if fails refusal { is_first_refusal(functions, refusal) }
 
-  total = functions.sum(function => function.code.size)
+  var total: Size = 0
+  for function in functions { total = add_sizes(total, function.code.size) }
   if total < tiny_module { return translator.translate(functions) }
 
   count = batch_count(functions, total)
   owners = share_out(functions, total / count, count)
-  var batches = parallel.filled_by(count, owner => translate_batch(functions, owners, owner))
+  var batches = parallel.filled_by(count, owner => translate_batch(functions, owners, u8(owner)))
+  prove every owner, batch in batches { is_batch(functions, owners, owner, batch) }
   refusals = batches.filter_map(batch => batch.refusal)
-  if refusals.min_by(refusal => refusal.function) is some(first) { fail first }
-  owners.map(owner => batches[owner].outputs.pop() else panic("each function has an output"))
+  if refusals.min_by(refusal => refusal.function) is some(first) {
+    prove every batch in batches {
+      if batch.refusal is some(refusal) { refusal.function >= first.function }
+    }
+
+    prove every index in 0..min(first.function, functions.size) {
+      is_batch(functions, owners, owners[index], batches[owners[index]])
+        and is_valid(functions, functions[index])
+    }
+
+    fail first
+  }
+
+  prove every batch in batches { batch.refusal is none }
+  gather(batches, owners, proof_only(functions))
 }
 
+fn gather(
+  take batches: List<Batch>,
+  owners: [u8],
+  functions: ProofOnly<[StackFunction]>,
+) -> List<RegisterFunction> {
+  proved require owners.size == functions.size
+    and batches.size <= most_batches
+    and every owner in owners { owner < batches.size }
+  proved require every owner, batch in batches {
+    has_outputs(functions, owners, owner, batch.outputs, 0)
+  }
+
+  claim never panics
+  claim are_translations(functions, result)
+
+  var outputs = List<RegisterFunction>()
+  outputs.reserve_exact(owners.size)
+  for index, owner in owners {
+    invariant outputs.size == index
+      and every earlier, output in outputs { is_good(functions, earlier, output) }
+    invariant batches.size == old batches.size and every other, batch in batches {
+      has_outputs(functions, owners, other, batch.outputs, index)
+    }
+
+    outputs.push(batches[owner].outputs.pop() else panic("each function has an output"))
+  }
+
+  outputs
+}
+
+// Sizes only decide how the work is shared, and no memory holds enough code to reach this limit.
+inline fn add_sizes(one: Size, other: Size) -> Size { min(one + other, 1 << 56) }
+
 fn batch_count(functions: [StackFunction], total: Size) -> Size {
+  claim 1 <= result <= most_batches
+
   // Other cores can do little for a module that's mostly one long function. Worse, if this one is
   // left waiting for it, the runtime stops using them for the next few hundred modules.
   if total > bytes_per_four_batches
@@ -49,7 +107,12 @@ fn batch_count(functions: [StackFunction], total: Size) -> Size {
 
 // Returns each function's batch. Each batch gets about `share` bytes.
 fn share_out(functions: [StackFunction], share: Size, count: Size) -> List<u8> {
-  var owners = List.filled(functions.size, u8(0)), loads = List.filled(count, 0)
+  proved require 1 <= count <= most_batches
+  claim never panics
+  claim terminates
+  claim result.size == functions.size and every owner in result { owner < count }
+
+  var owners = List.filled(functions.size, u8(0)), loads = List<Size>.filled(count, 0)
   largest_small = share / 8
 
   // The large functions go first, each to the batch that has the least so far.
@@ -62,7 +125,7 @@ fn share_out(functions: [StackFunction], share: Size, count: Size) -> List<u8> {
   for index in large {
     lightest = loads.find_min_by(load => load) else panic("there's at least one batch")
     owners[index] = u8(lightest)
-    loads[lightest] += functions[index].code.size
+    loads[lightest] = add_sizes(loads[lightest], functions[index].code.size)
   }
 
   // The others fill what's left of each batch in turn.
@@ -72,27 +135,38 @@ fn share_out(functions: [StackFunction], share: Size, count: Size) -> List<u8> {
     if size > largest_small { continue }
     while batch + 1 < count and loads[batch] + size / 2 > share { batch += 1 }
     owners[index] = u8(batch)
-    loads[batch] += size
+    loads[batch] = add_sizes(loads[batch], size)
   }
 
   owners
 }
 
-fn translate_batch(functions: [StackFunction], owners: [u8], owner: Int) -> Batch {
+fn translate_batch(functions: [StackFunction], owners: [u8], owner: u8) -> Batch {
+  proved require owners.size == functions.size
+  claim never panics
+  claim terminates
+  claim is_batch(functions, owners, owner, result)
+
   var members = List<Int>(), largest = 0, start = 0
   members.reserve_exact(owners.count(other => other == owner))
-  while owners[start..].find(u8(owner)) is some(distance) {
+  while owners[start..].find(owner) is some(distance) {
+    invariant 0 <= start <= owners.size and lists_members(members, owners, owner, start)
+    decreases owners.size - start
+
+    proof others_do_not_count(owners, owner, start, start + distance)
     members.push(start + distance)
     largest = max(largest, functions[start + distance].code.size)
     start += distance + 1
   }
 
+  proof others_do_not_count(owners, owner, start, owners.size)
   var outputs = List<RegisterFunction>()
   var fast = Emitter(min(largest, max_code_size))
   var plain = Translator()
   outputs.reserve_exact(members.size)
   for place, index in members {
-    invariant plain.is_ready()
+    invariant plain.is_ready() and fast.is_ready() and outputs.size == place
+    invariant every earlier, output in outputs { is_good(functions, members[earlier], output) }
 
     // The next function's code is seldom in the cache.
     if members.get(place + 1) is some(next) {

@@ -13,7 +13,7 @@ import ../proofs/trail {
 import ../rules/bytecode { offset_of }
 import ../rules/faults { has_fault, is_first_refusal }
 import ../rules/machines { counterpart, source_at }
-import ../rules/output { are_translations, combination, is_translation }
+import ../rules/output { are_translations, combination, is_in_proportion, is_translation }
 import ./decoder { BadCode, Decoder, Step, is_decoded, is_jump, is_label, max_code_size }
 import ./flow {
   depth_after, has_its_way_in, is_reached, is_traced, jumps_to, leaves_well, pops_of, starts_well,
@@ -64,6 +64,7 @@ pub fn translate(functions: [StackFunction]) -> List<RegisterFunction> fails Bad
     invariant translator.is_ready() and outputs.size == index
     invariant every earlier, output in outputs {
       is_translation(functions, functions[earlier], output)
+        and is_in_proportion(output, functions[earlier].code)
     }
 
     outputs.push(translator.translate(functions, index))
@@ -86,7 +87,7 @@ pub fn Translator.translate(edit self, functions: [StackFunction], index: Size) 
   claim terminates
   claim @is_ready()
   claim if succeeds { is_translation(functions, functions[index], result) }
-  claim if succeeds { result.instructions.size <= 13 * functions[index].code.size }
+  claim if succeeds { is_in_proportion(result, functions[index].code) }
   claim if fails refusal {
     refusal.function == index
       and has_fault(functions, functions[index], refusal.offset, refusal.problem)
@@ -137,6 +138,7 @@ fn Translator.follow(
   claim @is_ready() and is_complete(@setting, @draft(), result)
   claim @setting.first_temporary <= @stack.register_count
   claim @output.instructions.size <= 13 * bytes_before(steps, steps.size)
+  claim @output.arguments.size <= 52 * bytes_before(steps, steps.size)
 
   @output.clear()
   @jumps.clear()

@@ -4,18 +4,33 @@
 // Most stops are *routine*, and one short loop handles all of those alike, without branching on
 // what they are. It breaks off for the *special* ones: shuffles, and whatever has to look at the
 // values below its operands.
+part proofs/emitter, proofs/walk
+
 import masks
-import ../core/decoder { max_code_size }
+import ../core/decoder { Step, is_decoded, is_jump, is_label, is_read, max_code_size }
+import ../core/flow { pops_of }
 import ../core/register_code { Instruction, RegisterFunction, RegisterOp }
 import ../core/stack_code { StackFunction, StackOp }
-import ../proofs/trail { Setting }
-import ./proofs/chart { Chart }
-import ./constant_pool { ConstantPool }
+import ../proofs/consequences { trail_shows_translation }
+import ../proofs/simulation { Translation }
+import ../rules/bytecode { offset_of, op_at }
+import ../rules/machines { counterpart, source_at }
+import ../rules/output { is_in_proportion, is_translation }
+import ./proofs/renaming { can_rename, is_renamed, is_renamed_instruction, renaming_keeps_trail }
+import ../proofs/trail {
+  Trail, bytes_before, is_complete, is_copy, is_well_formed, next_set, origin, Draft, Point,
+  Setting, absorbs, adds_to, follows, has_trail, is_a_trail, is_landing, is_register, is_trail,
+  lands, links, performs, point_after, settles, trail_goes_on, trail_starts, trail_stays,
+}
+import ./proofs/chart { Chart, lone_label_has_one_jump, next_stop, row_ends, step_is_sound }
+import ./constant_pool { ConstantPool, has_its_register }
 import ./plan { Plan, max_depth, max_pushes, varies }
-import ./routes { Routes, from_before, has_snapshot }
+import ./routes {
+  Jump, Routes, are_live_jumps, from_before, has_marked, has_snapshot, is_routed, shows,
+}
 import ./rows { by_opcode, growth, lanes, opcode }
 import ./scanner { Scanner, typical_steps }
-import ./short_stack { ShortStack, spare }
+import ./short_stack { ShortStack, are_tidy, spare }
 
 const blank = Instruction { op: :move, a: 0, b: 0, c: 0 }
 const falls_through = by_opcode(0, op => Int(op.falls_through))
@@ -54,17 +69,17 @@ pub type Emitter {
   // Each has the stack's depth and then its registers, for a label that only jumps lead to.
   snapshots: List<u32> = [],
 
-  chart: ProofOnly<Chart> = proof_only(
-    Chart {
-      setting: Setting { functions: [], steps: [], local_count: 0, first_temporary: 0 },
-      opcodes: [],
-      ways: [],
-    }
-  ),
+  // These are for the proof: the current function's chart, and the stack in each label's snapshot.
+  chart: ProofOnly<Chart> = proof_only(no_chart()),
+  saved: ProofOnly<List<List<Int>?>> = proof_only([]),
 }
 
 // It starts with room for a typical function of this size, and grows if it has to.
 pub inline fn Emitter.new(code_size: Size = 0) -> Emitter {
+  proved require code_size <= max_code_size
+  claim never panics
+  claim result.is_ready()
+
   steps = typical_steps(code_size)
   var emitter = Emitter { scanner: Scanner(code_size), routes: Routes(steps) }
   room = steps * 2 / 5 + lanes + max_emitted + growth
@@ -78,20 +93,57 @@ pub inline fn Emitter.new(code_size: Size = 0) -> Emitter {
 // Returns none for bad code. It also declines a stack that's too deep, untidy at a jump or a label
 // or in need of two spares, and a label whose depth it can't guess.
 pub fn Emitter.translate(edit self, functions: [StackFunction], index: Size) -> RegisterFunction? {
+  require index < functions.size
+  proved require @is_ready()
+  claim never panics
+  claim terminates
+  claim @is_ready()
+  claim if result is some(output) {
+    is_translation(functions, functions[index], output)
+      and is_in_proportion(output, functions[index].code)
+  }
+
   function = functions[index]
   if function.code.size > max_code_size or function.parameter_count > function.local_count {
     return none
   }
 
   if not @scanner.scan(function) { return none }
+  spec scanned = @scanner
   if not @pool.assign_registers(edit @scanner, function) { return none }
-  if not @routes.trace(edit @scanner, functions.size, proof_only([])) { return none }
+  spec (pooled, constants) = (@scanner, @pool.constants())
+  spec steps = steps_of(@scanner)
+  proof passes_show_steps(scanned, pooled, function, constants)
+  if not @routes.trace(edit @scanner, functions.size, proof_only(steps)) { return none }
 
+  @chart = proof_only(
+    Chart {
+      setting: Setting {
+        functions,
+        steps,
+        local_count: function.local_count,
+        first_temporary: function.local_count + constants.size,
+      },
+      opcodes: @scanner.opcodes,
+      ways: @routes.ways_in,
+    }
+  )
+
+  proof passes_make_chart(scanned, pooled, @scanner, function, constants, @chart)
   @stack.start(u32(function.local_count + @pool.constants().size))
   @follow(functions) catch _ { return none }
   if @stack.deepest > max_depth or not @link_jumps() { return none }
-  if @stack.uses_spare { @name_spare(@stack.home(@stack.deepest)) }
-  RegisterFunction {
+  spec linked = @view().draft
+  if @stack.uses_spare {
+    @name_spare(@stack.home(@stack.deepest))
+    proof renaming_keeps_trail(@chart.setting, linked, Draft {
+      ..@view().draft,
+      register_count: linked.register_count + 1,
+      spare: -1,
+    })
+  }
+
+  output = RegisterFunction {
     parameter_count: function.parameter_count,
     local_count: function.local_count,
     constants: @pool.constants(),
@@ -100,20 +152,53 @@ pub fn Emitter.translate(edit self, functions: [StackFunction], index: Size) -> 
     offsets: @offsets[..@count],
     arguments: @arguments[..@argument_count],
   }
+
+  proof any_trail_shows_translation(Translation { functions, function, steps, output })
+  output
 }
 
 simd fn Emitter.follow(edit self, functions: [StackFunction]) fails Declined {
+  proved require @has_chart()
+    and @chart.setting.functions == functions
+    and @routes.ways_in == @chart.ways
+  proved require @stack.is_sound() and @stack.depth == 0 and @stack.deepest == 0
+  claim never panics
+  claim terminates
+  claim @has_lists() and @routes.ways_in.size == old @routes.ways_in.size
+  claim if succeeds { @is_at(@chart.size()) and @stack.depth <= @stack.deepest }
+
   step_count = @scanner.step_count
   (@count, @argument_count) = (0, 0)
   @snapshots.clear()
+  @marks.grow_to(1, Mark {})
+  @marks[0] = Mark {}
+  @saved = proof_only(range_list(0, step_count + 2).map(_ => nothing_saved()))
+  proof emitter_starts(@chart, @view())
 
   // This is the lane of the first step that hasn't been handled.
-  var waiting: Lane = 0
-  for base in 0..step_count by lanes {
-    if base + 2 * lanes > @marks.size { @marks.grow_to(base + lanes + growth, Mark {}) }
+  var base: Size = 0, waiting: Lane = 0
+  while base < step_count {
+    invariant @routes.ways_in.size == old @routes.ways_in.size
+      and @is_at(min(base + waiting, step_count))
+    invariant base >= step_count or waiting == Int(@chart.takes_next(base - 1))
+
+    if base + 2 * lanes > @marks.size {
+      @make_room_for_marks(base + lanes + growth, proof_only(base + waiting))
+    }
+
+    proof unfold @view().keeps_snapshots(@chart, base + waiting + 1)
     var stops = @plan.fill(@scanner, @routes, base, @stack.first_home, u64(waiting), @chart)
     while stops != 0 {
-      if @count + lanes + max_emitted > @instructions.size { @make_room() }
+      invariant @routes.ways_in.size == old @routes.ways_in.size
+        and @is_at(base + waiting)
+        and @has_plan(base)
+      invariant @chart.has_stops(base, stops, waiting) and base + waiting <= step_count
+      decreases stops
+
+      if @count + lanes + max_emitted > @instructions.size {
+        @make_room(proof_only(base + waiting))
+      }
+
       if @stack.is_tidy {
         (stops, waiting) = @emit_routine(functions, base, stops, waiting)
       }
@@ -121,19 +206,37 @@ simd fn Emitter.follow(edit self, functions: [StackFunction]) fails Declined {
       if stops == 0 { break }
 
       lane = masks.first_set_bit(stops)
+      proof next_stop(@chart, base, stops, waiting, lane, masks.clear_first_set_bit(stops))
       stops = masks.clear_first_set_bit(stops)
       @emit_special(functions, base, lane, waiting)
       waiting = lane + Int(@plan.takes_next[lane] != 0) + 1
     }
 
-    waiting = Int(waiting > lanes)
+    proof row_ends(@chart, base, waiting)
+    (base, waiting) = (base + lanes, Int(waiting > lanes))
   }
+
+  proof step_is_sound(@chart, step_count - 1)
 }
 
-fn Emitter.make_room(edit self) {
+fn Emitter.make_room(edit self, index: ProofOnly<Int>) {
+  proved require @is_at(index)
+  claim never panics
+  claim @is_at(index) and @count + growth <= @instructions.size
+
   size = @count + growth
   @instructions.grow_to(size, blank)
   @offsets.grow_to(size, 0)
+  prove @view() == (old self).view()
+}
+
+inline fn Emitter.make_room_for_marks(edit self, size: Size, index: ProofOnly<Int>) {
+  proved require @is_at(index) and size <= 2 * max_code_size
+  claim never panics
+  claim @is_at(index) and @marks.size >= size
+
+  @marks.grow_to(size, Mark {})
+  proof view_stays(@chart, (old self).view(), @view(), index)
 }
 
 // Handles stops up to the first that isn't routine. Returns the stops that are left, and the lane
@@ -145,6 +248,18 @@ inline fn Emitter.emit_routine(
   all_stops: u64,
   first: Lane,
 ) -> (u64, Lane) {
+  proved require @is_at(base + first)
+    and @has_plan(base)
+    and @stack.is_tidy
+    and @chart.setting.functions == functions
+  proved require @chart.has_stops(base, all_stops, first) and @count + lanes <= @instructions.size
+  claim never panics
+  claim terminates
+  claim @is_at(base + result.1) and @has_plan(base) and @chart.has_stops(base, result.0, result.1)
+  claim result.0 <= all_stops
+    and @count <= old @count + lanes
+    and @instructions.size == old @instructions.size
+
   edit marks = @marks[base..][..lanes + 2]
   room = u32(@instructions.size)
   edit instructions = @instructions[..room]
@@ -152,10 +267,21 @@ inline fn Emitter.emit_routine(
   var stops = all_stops, waiting: Lane = first, count = @count
   var depth: Int = @stack.depth, deepest: Int = @stack.deepest
   while stops != 0 {
+    invariant 0 <= depth <= max_depth + 1
+      and 0 <= deepest <= max_depth + max_pushes
+      and count <= old @count + min(waiting, lanes)
+    invariant @with_counts(count, depth, deepest).is_at(base + waiting)
+    invariant @chart.has_stops(base, stops, waiting) and stops <= all_stops
+    decreases stops
+
+    spec waited = @with_counts(count, depth, deepest)
     lane = masks.first_set_bit(stops)
+    proof next_stop(@chart, base, stops, waiting, lane, masks.clear_first_set_bit(stops))
     @stack.slots[depth..][..max_pushes].copy_from(@plan.operands[waiting..][..max_pushes])
     top = depth + lane - waiting
     deepest = max(deepest, top)
+    proof pushes_are_taken(waited, @with_counts(count, depth, deepest), base, waiting, lane)
+    spec pushed = @with_counts(count, top, deepest)
     var below = top - @plan.pops[lane]
     if not (0 <= below < @plan.limits[lane]) {
       if @plan.pops[lane] != varies { break }
@@ -178,9 +304,18 @@ inline fn Emitter.emit_routine(
       deepest = max(deepest, below + 1)
     }
 
+    spec listed = @with_counts(count, top, deepest)
+    prove listed.has_listed(pushed, base + lane, below)
     a = @plan.a_bases[lane] + (u32(below) & @plan.a_masks[lane])
     b = @stack.slots[below] & @plan.b_masks[lane]
     c = @stack.slots[below + 1] & @plan.c_masks[lane]
+    proof masks_make_work(pushed, listed, base, lane, below, Instruction {
+      op: @plan.op(lane),
+      a,
+      b,
+      c,
+    })
+
     @stack.slots[below] = a
     depth = below + Int(@plan.pushes[lane] != 0)
 
@@ -190,6 +325,14 @@ inline fn Emitter.emit_routine(
     waiting = lane + 1 + Int(@plan.takes_next[lane] != 0)
     marks[waiting] = Mark { address: u32(count), depth: u32(depth) }
     stops = masks.clear_first_set_bit(stops)
+    proof routine_stop_is_done(
+      pushed,
+      listed,
+      @with_counts(count, depth, deepest),
+      base + lane,
+      below,
+      Instruction { op: @plan.op(lane), a, b, c },
+    )
   }
 
   (@count, @stack.depth, @stack.deepest) = (count, u8(depth), u8(deepest))
@@ -203,57 +346,131 @@ inline fn Emitter.emit_special(
   lane: Size,
   waiting: Lane,
 ) fails Declined {
+  proved require @is_at(base + waiting)
+    and @has_plan(base)
+    and @chart.setting.functions == functions
+  proved require @chart.can_reach_stop(base, waiting, lane)
+    and @count + max_emitted <= @instructions.size
+  claim never panics
+  claim @keeps_sizes(old self)
+  claim if succeeds { @is_at(@chart.end(base + lane)) and @has_plan(base) }
+  claim if succeeds {
+    (@plan.takes_next[lane] != 0) == @chart.takes_next(base + lane)
+  }
+
   @stack.slots[@stack.depth..][..max_pushes].copy_from(@plan.operands[waiting..][..max_pushes])
+  @stack.deepest = max(@stack.deepest, @stack.depth + u8(lane - waiting))
+  proof pushes_are_taken(old self, self, base, waiting, lane)
   @stack.depth += u8(lane - waiting)
-  @stack.deepest = max(@stack.deepest, @stack.depth)
   if @stack.depth > max_depth { fail Declined {} }
 
   step = base + lane
   last = step + Int(@plan.takes_next[lane] != 0)
+  prove @plan.describes(@chart, step, lane)
   if @plan.pops[lane] == varies {
     @call(functions, step, last)
   } else if @stack.depth < @plan.pops[lane] {
     fail Declined {}
   } else if @plan.op(lane).shape is :jump | :branch | :compare {
-    @jump(@plan.op(lane), @plan.pops[lane], last, base)
+    @jump(@plan.op(lane), @plan.pops[lane], last, base, proof_only(step))
   } else {
     @emit_other(step, last, @plan.op(lane))
   }
 
-  if not @stack.is_tidy { @stack.check_tidiness() }
-  if @routes.ways_in[last + 1] != 0 { @enter_label(last + 1) }
-  @marks[last + 1] = Mark { address: u32(@count), depth: @stack.depth }
+  @enter(last + 1)
 }
 
 inline fn Emitter.emit_other(edit self, step: Size, last: Size, op: RegisterOp) fails Declined {
+  proved require @is_before(step)
+    and last + 1 == @chart.end(step)
+    and op == @chart.register_op(step)
+  proved require op.shape is not (:jump | :branch | :compare | :call)
+    and (@chart.op(step)?.pops else 0) <= @stack.depth
+  claim never panics
+  claim @keeps_sizes(old self)
+  claim if succeeds { @is_after(step) }
+
+  prove @chart.is_step_shown(@scanner, step)
+  proof if @chart.op(step) is none { dead_step_is_done(@chart, @view(), step) }
   original = StackOp.all.get(@scanner.opcodes[step]) else return  // It's dead.
-  offset = @scanner.offsets[step]
   match original {
-    :push8 | :push32 | :push64 | :get => @stack.push(@scanner.operands[step])
+    :push8 | :push32 | :push64 | :get | :drop | :dup | :over | :swap | :rot =>
+      @absorb(original, step)
     :set => @assign(step)
+    :store | :ret | :trap => @consume(op, step)
+    else => @compute(op, original.pops, step, last)
+  }
+}
+
+inline fn Emitter.absorb(edit self, op: StackOp, step: Size) {
+  proved require @is_before(step)
+    and @chart.op(step) == op
+    and counterpart(op) is none
+    and op.pops <= @stack.depth
+  claim never panics
+  claim @is_after(step)
+
+  proof step_is_shown(self, step)
+  match op {
     :drop => _ = @stack.pop()
     :dup => @stack.push(@stack.slots[@stack.depth - 1])
     :over => @stack.push(@stack.slots[@stack.depth - 2])
     :swap | :rot => {
-      @stack.slots[@stack.depth - original.pops..@stack.depth].rotate_left(1)
+      @stack.slots[@stack.depth - op.pops..@stack.depth].rotate_left(1)
       @stack.is_tidy = false
     }
-    :store => {
-      c = @stack.pop()
-      @add(Instruction { op, a: 0, b: @stack.pop(), c }, offset)
-    }
-    :ret | :trap => {
-      @add(Instruction { op, a: 0, b: if op is :ret { @stack.pop() } else { 0 }, c: 0 }, offset)
-      @stack.depth = 0
-    }
-    else => {
-      local = @prepare_local(step, original.pops)
-      c = if original.pops == 2 { @stack.pop() } else { 0 }
-      b = @stack.pop()
-      @add(Instruction { op, a: @push_result(local), b, c }, offset)
-      @stack.depth -= u8(last - step)
-    }
+    else => @stack.push(@scanner.operands[step])
   }
+
+  prove absorbs(@chart.setting, (old self).view().point(step), @view().point(step + 1))
+  proof plain_stop_is_done(@chart, (old self).view(), @view(), step, @stack.registers())
+}
+
+// This is for an instruction that has no result, and doesn't jump.
+inline fn Emitter.consume(edit self, op: RegisterOp, step: Size) {
+  proved require @is_before(step) and op == @chart.register_op(step) and op is :store | :ret | :trap
+  proved require (@chart.op(step)?.pops else 0) <= @stack.depth
+  claim never panics
+  claim @keeps_sizes(old self) and @is_after(step)
+
+  proof step_is_shown(self, step)
+  c = if op is :store { @stack.pop() } else { 0 }
+  b = if op is :trap { 0 } else { @stack.pop() }
+  @add(Instruction { op, a: 0, b, c }, @scanner.offsets[step])
+  spec left = @stack.registers()
+  if op is not :store { @stack.depth = 0 }
+  prove performs(@chart.setting, @view().draft, (old self).view().point(step), Point {
+    step: step + 1,
+    address: @count,
+    slots: left,
+  })
+
+  proof plain_stop_is_done(@chart, (old self).view(), @view(), step, left)
+}
+
+inline fn Emitter.compute(edit self, op: RegisterOp, pops: u8, step: Size, last: Size)
+    fails Declined {
+  proved require @is_before(step)
+    and last + 1 == @chart.end(step)
+    and op == @chart.register_op(step)
+  proved require @chart.has_result(step)
+    and op.shape is :unary | :binary
+    and @chart.op(step)?.pops == pops
+    and pops <= @stack.depth
+  claim never panics
+  claim @keeps_sizes(old self)
+  claim if succeeds { @is_after(step) }
+
+  proof step_is_shown(self, step)
+  local = @prepare_local(step, pops)
+  spec saved = self
+  c = if pops == 2 { @stack.pop() } else { 0 }
+  b = @stack.pop()
+  @add(Instruction { op, a: @push_result(local), b, c }, @scanner.offsets[step])
+  proof saving_then_working(old self, saved, self, step, @chart.assignment_after(step))
+  spec computed = @stack.registers()
+  @stack.depth -= u8(last - step)
+  proof plain_stop_is_done(@chart, (old self).view(), @view(), step, computed)
 }
 
 inline fn Emitter.add(edit self, instruction: Instruction, offset: u32) {
@@ -263,23 +480,47 @@ inline fn Emitter.add(edit self, instruction: Instruction, offset: u32) {
 }
 
 inline fn Emitter.assign(edit self, step: Size) fails Declined {
+  proved require @is_before(step) and @chart.op(step) == :set and @stack.depth > 0
+  claim never panics
+  claim @keeps_sizes(old self)
+  claim if succeeds { @is_after(step) }
+
+  proof step_is_shown(self, step)
   local = @scanner.operands[step]
   if @stack.slots[@stack.depth - 1] == local {
     _ = @stack.pop()
-    return
+    prove absorbs(@chart.setting, (old self).view().point(step), @view().point(step + 1))
+  } else {
+    @vacate(step, 1)
+    spec saved = self
+    @add(Instruction { op: :move, a: local, b: @stack.pop(), c: 0 }, @scanner.offsets[step])
+    proof saving_then_working(old self, saved, self, step, step)
   }
 
-  @vacate(step, 1)
-  @add(Instruction { op: :move, a: local, b: @stack.pop(), c: 0 }, @scanner.offsets[step])
+  proof plain_stop_is_done(@chart, (old self).view(), @view(), step, @stack.registers())
 }
 
 // If a slot below the operands remembers the local that a `set` overwrites, this saves it.
 inline fn Emitter.vacate(edit self, set: Size, operand_count: Size) fails Declined {
+  proved require @is_working()
+    and @chart.op(set) == :set
+    and operand_count <= @stack.depth
+    and @count < @instructions.size
+  claim never panics
+  claim @keeps_sizes(old self)
+  claim if succeeds { @has_saved(old self, set, operand_count) }
+
+  proof step_is_shown(self, set)
   local = @scanner.operands[set]
   lowest = @stack.slots[..@stack.depth - operand_count].find(local) else return
   temporary = @stack.free_temporary(lowest) else fail Declined {}
   for edit register in @stack.slots[lowest..@stack.depth] {
     register = if register == local { temporary } else { register }
+  }
+
+  prove every slot in 0..@stack.depth {
+    @stack.slots[slot]
+      == if (old @stack.slots)[slot] == local { temporary } else { (old @stack.slots)[slot] }
   }
 
   @add(Instruction { op: :move, a: temporary, b: local, c: 0 }, @scanner.offsets[set])
@@ -291,6 +532,21 @@ inline fn Emitter.is_plain(self, step: Size, op: StackOp) -> Bool {
 
 // Returns the local that a step's result goes straight to, once it's safe to overwrite.
 inline fn Emitter.prepare_local(edit self, step: Size, operand_count: Size) -> u32? fails Declined {
+  proved require @is_before(step) and operand_count <= @stack.depth
+  spec assignment = old @chart.assignment_after(step)
+  claim never panics
+  claim @keeps_sizes(old self)
+  claim if succeeds { @has_saved(old self, assignment, operand_count) }
+  claim if succeeds {
+    if assignment is some(set) {
+      result is some(local) and local == @chart.operand(set)
+    } else {
+      result is none
+    }
+  }
+
+  proof unfold @view().keeps_snapshots(@chart, step + 1)
+  prove @chart.is_step_shown(@scanner, step + 1) and @chart.is_step_shown(@scanner, step + 2)
   set = if @is_plain(step + 1, :dup) { step + 2 } else { step + 1 }
   if not @is_plain(set, :set) { return none }
   @vacate(set, operand_count)
@@ -305,11 +561,42 @@ inline fn Emitter.push_result(edit self, local: u32?) -> u32 fails Declined {
 
 inline fn Emitter.call(edit self, functions: [StackFunction], step: Size, last: Size)
     fails Declined {
+  proved require @is_before(step)
+    and last + 1 == @chart.end(step)
+    and @chart.op(step) == :call
+    and @chart.setting.functions == functions
+  claim never panics
+  claim @keeps_sizes(old self)
+  claim if succeeds { @is_after(step) }
+
+  proof step_is_shown(self, step)
   callee = @scanner.operands[step]
   count = (functions.get(callee) else fail Declined {}).parameter_count
   if count > @stack.depth { fail Declined {} }
   local = @prepare_local(step, count)
+  spec saved = self
   @stack.depth -= count
+  start = @list_arguments(count)
+  a = @push_result(local)
+  @add(Instruction { op: :call, a, b: callee, c: start }, @scanner.offsets[step])
+  proof saving_then_working(old self, saved, self, step, @chart.assignment_after(step))
+  spec computed = @stack.registers()
+  @stack.depth -= u8(last - step)
+  proof plain_stop_is_done(@chart, (old self).view(), @view(), step, computed)
+}
+
+// Lists the registers that have just been popped, and returns their position.
+inline fn Emitter.list_arguments(edit self, count: u8) -> u32 {
+  proved require @stack.depth + count <= max_depth
+    and @argument_count <= min(@arguments.size, 7 * max_code_size)
+  claim never panics
+  claim result == old @argument_count
+    and @argument_count == result + 1 + count <= @arguments.size
+    and @arguments[result] == count
+  claim every position in 0..result { @arguments[position] == (old @arguments)[position] }
+  claim every place in 0..count {
+    @arguments[result + 1 + place] == @stack.slots[@stack.depth + place]
+  }
 
   start = @argument_count
   if start + 1 + max_depth > @arguments.size { @arguments.grow_to(start + growth, 0) }
@@ -320,58 +607,175 @@ inline fn Emitter.call(edit self, functions: [StackFunction], step: Size, last: 
   }
 
   @argument_count += 1 + count
-
-  a = @push_result(local)
-  @add(Instruction { op: :call, a, b: callee, c: u32(start) }, @scanner.offsets[step])
-  @stack.depth -= u8(last - step)
+  u32(start)
 }
 
-// The stack's depth is checked against the label's once every label has one.
-inline fn Emitter.jump(edit self, op: RegisterOp, pops: u8, step: Size, base: Size) fails Declined {
+// The stack's depth is checked against the label's once every label has one. `first` is the
+// comparison's step, if there's one.
+inline fn Emitter.jump(
+  edit self,
+  op: RegisterOp,
+  pops: u8,
+  step: Size,
+  base: Size,
+  first: ProofOnly<Int>,
+) fails Declined {
+  proved require @is_before(first)
+    and step + 1 == @chart.end(first)
+    and op == @chart.register_op(first)
+  proved require @has_plan(base) and base <= first and op.shape is :jump | :branch | :compare
+  proved require @chart.op(first)?.pops == pops and pops <= @stack.depth
+  claim never panics
+  claim @keeps_sizes(old self)
+  claim if succeeds { @is_after(first) and @has_plan(base) }
+
+  proof step_is_shown(self, step)
+  prove @chart.jumps(step) and pops <= 2
   @stack.depth -= pops
   b = if pops >= 1 { @stack.slots[@stack.depth] } else { 0 }
   c = if pops == 2 { @stack.slots[@stack.depth + 1] } else { 0 }
   offset = @scanner.offsets[step]
+  spec popped = self
+  spec var settled = self
   if @stack.depth > 0 {
     if not @stack.is_tidy { fail Declined {} }
     target = Int(@scanner.step_at(@scanner.operands[step]) else panic("it was checked"))
+    proof label_is_shown(old self, target, first + 1)
     is_fallen_into = target == 0 or falls_through[@scanner.opcodes[target - 1]] == 1
     if is_fallen_into or @routes.ways_in[target] != from_before { @settle(offset) }
-
-    // The stop before such a label has to restore the stack, so it can't be routine.
-    if not is_fallen_into and target > step {
-      @routes.ways_in[target] |= has_snapshot
-      @marks.grow_to(target + 1, Mark {})
-      @marks[target].address = u32(@snapshots.size)
-      @snapshots.push(@stack.depth)
-      @snapshots.extend(@stack.slots[..@stack.depth])
-      if target - 1 < base + lanes { @plan.limits[target - 1 - base] = 0 }
-    }
+    spec settled = self
+    proof snapshots_stay(@chart, (old self).view(), @view(), first + 1, step + 1)
+    if not is_fallen_into and target > step { @save_snapshot(target, base, proof_only(step + 1)) }
   }
 
+  prove settled.has_made_copies(popped, offset)
+    and (@chart.is_lone(@chart.operand(step)) or is_settled(@chart, @stack.registers()))
+  spec noted = self
   @add(Instruction { op, a: @stack.home(@stack.depth), b, c }, offset)
+  spec carried = @stack.registers()
   if op is :jump and @routes.ways_in[step + 1] == 0 { @stack.depth = 0 }
+  proof copying_then_jumping(old self, popped, settled, @view().draft, first)
+  proof if noted.stack.depth == 0 {
+    snapshots_stay(@chart, (old self).view(), noted.view(), first + 1, step + 1)
+  }
+
+  proof snapshots_stay(@chart, noted.view(), @view(), step + 1, step + 1)
+  proof stop_is_done(@chart, (old self).view(), @view(), first, carried)
+}
+
+// The stop before such a label has to restore the stack, so it can't be routine.
+inline fn Emitter.save_snapshot(edit self, target: Size, base: Size, entered: ProofOnly<Int>) {
+  proved require @is_working()
+    and @has_plan(base)
+    and @view().keeps_snapshots(@chart, entered)
+    and @snapshots.size <= 7 * max_code_size
+  proved require base < entered <= target < @chart.size()
+    and @chart.way(target) != 0
+    and not @chart.is_fallen_into(target)
+  proved require @stack.is_tidy
+    and @stack.depth <= max_depth
+    and (@chart.is_lone(target) or is_settled(@chart, @stack.registers()))
+  claim never panics
+  claim @keeps_sizes(old self) and @has_plan(base) and @view().keeps_snapshots(@chart, entered)
+  claim @saved == (old @saved).with_item_at(target, @stack.registers())
+    and @snapshots.size == old @snapshots.size + 1 + @stack.depth
+  claim @marks.size >= old @marks.size
+    and every label, mark in old @marks { label == target or @marks[label] == mark }
+
+  proof unfold @view().keeps_snapshots(@chart, entered)
+  proof step_is_sound(@chart, target)
+  @routes.ways_in[target] |= has_snapshot
+  @marks.grow_to(target + 1, Mark {})
+  @marks[target].address = u32(@snapshots.size)
+  @snapshots.push(@stack.depth)
+  @snapshots.extend(@stack.slots[..@stack.depth])
+  @saved = proof_only(@saved.with_item_at(target, @stack.registers()))
+  if target - 1 < base + lanes { @plan.limits[target - 1 - base] = 0 }
+  prove every label in entered..@saved.size {
+    if @saved[label] is some(slots) { @view().has_snapshot(@chart, label, slots) }
+  } by {
+    if label != target and @saved[label] is some(slots) {
+      snapshot_stays(@chart, (old self).view(), @view(), label, slots)
+    }
+  }
 }
 
 // Puts every value in its home. On a tidy stack, no copy can overwrite a value that's needed.
 inline fn Emitter.settle(edit self, offset: u32) {
+  proved require @is_working() and @stack.is_tidy and @count + @stack.depth <= @instructions.size
+  claim never panics
+  claim @keeps_sizes(old self)
+    and @has_made_copies(old self, offset)
+    and is_settled(@chart, @stack.registers())
+
   for slot in 0..@stack.depth {
+    invariant @instructions.size == old @instructions.size and @offsets.size == old @offsets.size
+    invariant old @count <= @count <= old @count + slot and @has_copies(old self, offset)
+    invariant every other in 0..@stack.slots.size {
+      @stack.slots[other]
+        == if other < slot { @stack.first_home + other } else { (old @stack.slots)[other] }
+    }
+
+    invariant every register: u32 {
+      owner = register - @stack.first_home
+      origin(@instructions[old @count..@count], register)
+        == if 0 <= owner < slot { (old @stack.slots)[owner] } else { register }
+    }
+
+    spec earlier = @instructions[old @count..@count]
     (home, register) = (@stack.home(slot), @stack.slots[slot])
     @instructions[@count] = Instruction { op: :move, a: home, b: register, c: 0 }
     @offsets[@count] = offset
+    prove @instructions[old @count..@count] == earlier
+      and @instructions[old @count..@count + 1] == earlier + [@instructions[@count]]
     @count += Int(register != home)
     @stack.slots[slot] = home
   }
 }
 
+// Gets ready for the step after a special stop.
+inline fn Emitter.enter(edit self, step: Size) fails Declined {
+  proved require @has_arrived(step)
+  claim never panics
+  claim @keeps_sizes(old self) and @marks.size == old @marks.size
+  claim if succeeds { @is_at(step) }
+
+  proof label_is_shown(self, step, step)
+  if not @stack.is_tidy { @stack.check_tidiness() }
+  if @routes.ways_in[step] != 0 { @enter_label(step) }
+  @marks[step] = Mark { address: u32(@count), depth: @stack.depth }
+  prove not @chart.is_fallen_into(step)
+    or settles(@chart.setting, @view().draft, (old self).view().point(step), @view().point(step))
+  proof label_is_done(@chart, (old self).view(), @view(), step)
+}
+
 inline fn Emitter.enter_label(edit self, label: Size) fails Declined {
+  proved require @has_arrived(label) and @chart.way(label) != 0
+  claim never panics
+  claim @keeps_sizes(old self)
+  claim if succeeds {
+    @is_working()
+      and @stack.depth <= min(@stack.deepest, max_depth + 1)
+      and (@chart.is_lone(label) or is_settled(@chart, @stack.registers()))
+      and if @chart.is_fallen_into(label) {
+        @has_made_copies(old self, @chart.offset(label - 1))
+      } else {
+        @view().draft == (old self).view().draft
+          and (@view().saved_at(label) is none or @view().saved_at(label) == @stack.registers())
+      }
+  }
+
+  proof label_is_shown(self, label, label)
   if falls_through[@scanner.opcodes[label - 1]] == 1 {
     if not @stack.is_tidy { fail Declined {} }
     @settle(@scanner.offsets[label - 1])
   } else if @routes.ways_in[label] & has_snapshot != 0 {
+    spec slots = @view().saved_at(label) else []
+    proof unfold @view().has_snapshot(@chart, label, slots)
     snapshot = @snapshots[@marks[label].address..]
     @stack.depth = u8(snapshot[0])
     for slot in 0..@stack.depth { @stack.slots[slot] = snapshot[1 + slot] }
+    prove @stack.registers() == slots
   } else if @routes.ways_in[label] & from_before != 0 {
     @stack.depth = 0
   } else {
@@ -383,19 +787,60 @@ inline fn Emitter.enter_label(edit self, label: Size) fails Declined {
 
 // Gives each jump its address. Returns false if its depth isn't its label's.
 fn Emitter.link_jumps(edit self) -> Bool {
-  for jump in @routes.jumps_taken() {
+  spec chart = old @chart
+  spec view = (old self).view()
+  proved require @is_at(chart.size())
+    and @routes.lists_live_jumps(chart.setting.steps, chart.opcodes)
+  claim never panics
+  claim terminates
+  claim @instructions.size == old @instructions.size
+  claim if result { has_trail(chart.setting, @view().draft) }
+
+  proof jumps_are_apart(chart, view, @routes.jumps_taken())
+  for done, jump in @routes.jumps_taken() {
+    invariant @instructions.size == old @instructions.size and links(view.draft, @view().draft)
+    invariant every place, other in @routes.jumps_taken() {
+      if place < done {
+        view.is_linked(chart, @view().draft.instructions, other.step)
+      } else {
+        @instructions[view.address_of(other.step)]
+          == (old @instructions)[view.address_of(other.step)]
+      }
+    }
+
     // The copies for a label that follows a branch come between the two.
-    var address = @marks[jump.step + 1].address - 1
-    while @instructions[address].op is :move { address -= 1 }
+    var address: Int = @marks[Int(jump.step) + 1].address - 1
+    while @instructions[address].op is :move {
+      invariant view.address_of(jump.step) <= address < @marks[jump.step + 1].address
+      decreases address
+
+      address -= 1
+    }
+
+    prove address == view.address_of(jump.step)
     edit instruction = @instructions[address]
-    if instruction.a != @stack.home(@marks[jump.target].depth) { return false }
+    if instruction.a != Int(@stack.first_home) + @marks[jump.target].depth { return false }
     instruction.a = @marks[jump.target].address
   }
 
+  proof unfold are_live_jumps(@routes.jumps_taken(), chart.setting.steps, chart.opcodes)
+  proof linking_completes_trail(chart, view, @view().draft)
   true
 }
 
 fn Emitter.name_spare(edit self, register: u32) {
+  proved require @count <= @instructions.size and @argument_count <= @arguments.size
+  claim never panics
+  claim @instructions.size == old @instructions.size and @arguments.size == old @arguments.size
+  claim every address in 0..@count {
+    is_renamed_instruction((old @instructions)[address], @instructions[address], spare, register)
+  }
+
+  claim every position in 0..@argument_count {
+    @arguments[position]
+      == if (old @arguments)[position] == spare { register } else { (old @arguments)[position] }
+  }
+
   for edit instruction in @instructions[..@count] {
     if instruction.a == spare { instruction.a = register }
     if instruction.b == spare and instruction.op is not :call { instruction.b = register }

@@ -324,3 +324,18 @@ pub spec fn bytes_before(steps: [Step], index: Int) -> Int {
   step = steps.get(index - 1) else return 0
   step.offset + 1 + step.op.operand.size
 }
+
+pub spec data Trail { points: List<Point> }
+
+pub spec fn has_trail(setting: Setting, draft: Draft) -> Bool {
+  opaque
+
+  any trail: Trail { is_complete(setting, draft, trail.points) }
+}
+
+pub proof fn is_a_trail(setting: Setting, draft: Draft, points: [Point]) {
+  require is_complete(setting, draft, points)
+  claim has_trail(setting, draft)
+
+  prove is_complete(setting, draft, Trail { points }.points)
+}

@@ -6,8 +6,15 @@ import ./faults { is_valid }
 import ./machines { counterpart, does_the_same, source_at, source_count }
 
 pub spec fn are_translations(functions: [StackFunction], outputs: [RegisterFunction]) -> Bool {
-  outputs.size == functions.size
-    and every index, output in outputs { is_translation(functions, functions[index], output) }
+  outputs.size == functions.size and every index, output in outputs {
+    is_translation(functions, functions[index], output)
+      and is_in_proportion(output, functions[index].code)
+  }
+}
+
+// Real code comes nowhere near this, but no shape makes the output grow faster than the input.
+pub spec fn is_in_proportion(output: RegisterFunction, code: [u8]) -> Bool {
+  output.instructions.size <= 35 * code.size and output.arguments.size <= 52 * code.size
 }
 
 pub spec fn is_translation(

@@ -1,6 +1,7 @@
 // A *chart* is all that the fast translator's earlier passes have found out about a function. The
 // claims about the plan and the emitter are in its terms.
 import ../../core/decoder { is_jump, is_label, is_push, max_code_size }
+import ../../core/flow { pops_of }
 import ../../core/register_code { RegisterOp }
 import ../../core/stack_code { StackOp }
 import ../../proofs/trail { Setting, bytes_before }
@@ -179,9 +180,7 @@ pub proof fn next_stop(chart: Chart, base: Int, stops: u64, waiting: Int, lane: 
     has_bit(rest, other) == (has_bit(stops, other) and other != lane)
   }
 
-  claim 0 <= waiting <= lane < min(waiting + max_pushes, lanes)
-    and chart.end(base + lane) <= chart.size()
-  claim every index in base + waiting..base + lane { chart.can_wait(index) }
+  claim chart.can_reach_stop(base, waiting, lane)
   claim chart.has_stops(base, rest, chart.end(base + lane) - base)
 
   unfold chart.has_stops(base, stops, waiting)
@@ -214,5 +213,30 @@ pub proof fn row_ends(chart: Chart, base: Int, waiting: Int) {
   step_is_sound(chart, chart.size() - 1)
   if waiting < lanes {
     pushes_wait(chart, base, 0, waiting, min(lanes, chart.size() - base))
+  }
+}
+
+// Only pushes that can wait come between the lanes.
+pub spec fn Chart.can_reach_stop(self, base: Int, waiting: Int, lane: Int) -> Bool {
+  0 <= base
+    and 0 <= waiting <= lane < min(waiting + max_pushes, lanes)
+    and @end(base + lane) <= @size()
+    and every index in base + waiting..base + lane { @can_wait(index) }
+}
+
+// The step of the `set` that a step's result goes straight to.
+pub spec fn Chart.assignment_after(self, index: Int) -> Int? {
+  set = if @op(index + 1) == :dup and @way(index + 1) == 0 { index + 2 } else { index + 1 }
+  if @op(set) == :set and @way(set) == 0 { set } else { none }
+}
+
+pub spec fn Chart.pops(self, index: Int) -> Int {
+  if @op(index) is none { 0 } else { pops_of(@setting.functions, @setting.steps[index]) }
+}
+
+// The live calls before this step name functions of the module.
+pub spec fn Chart.has_callees(self, end: Int) -> Bool {
+  every index in 0..end {
+    @op(index) != :call or @operand(index) < @setting.functions.size
   }
 }

@@ -13,6 +13,11 @@ pub spec fn Scanner.has_split(self, code: [u8]) -> Bool {
     and are_indexed(@starts, @first_steps, @offsets, @step_count)
 }
 
+// Only opcodes and operands differ.
+pub spec fn Scanner.has_same_split(self, other: Scanner) -> Bool {
+  identical(self, Scanner { ..other, opcodes: @opcodes, operands: @operands })
+}
+
 pub spec fn Scanner.can_find(self, offset: Int) -> Bool {
   are_indexed(@starts, @first_steps, @offsets, @step_count)
     and @offsets.get(@step_count) is some(size)
