@@ -3,6 +3,8 @@
 
 pub module
 
+must not panic
+
 import ./core/assembler
 import ./core/batches
 import ./core/decoder

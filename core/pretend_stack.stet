@@ -141,7 +141,11 @@ pub fn PretendStack.restore(
 
 pub fn PretendStack.loose_count(self) -> Size { @loose.size }
 
-pub fn PretendStack.depth(self) -> u32 { @settled + u32(@loose.size) }
+pub fn PretendStack.depth(self) -> u32 {
+  proved require @slots().size < 1 << 32
+
+  @settled + u32(@loose.size)
+}
 
 pub inline fn PretendStack.push(edit self, register: u32) {
   proved require @is_valid() and @can_push(register) and @slots().size < @room()

@@ -113,13 +113,23 @@ pub fn RegisterFunction.first_temporary(self) -> Int { @local_count + @constants
 
 // Returns the registers that one of this function's calls passes, first parameter first.
 pub fn RegisterFunction.arguments_of(self, call: Instruction) -> [u32] {
-  require call.op is :call
+  require call.op is :call and @has_arguments_for(call)
+  claim result.size == @arguments[call.c]
+  claim every place, register in result { register == @arguments[call.c + 1 + place] }
 
   @arguments[Int(call.c) + 1..][..@arguments[call.c]]
 }
 
+fn RegisterFunction.has_arguments_for(self, instruction: Instruction) -> Bool {
+  instruction.op is not :call
+    or (@arguments.get(instruction.c) is some(count) and count < @arguments.size - instruction.c)
+}
+
 // Returns a line for each instruction, with its address and its original offset.
 pub fn RegisterFunction.listing(self) -> Text {
+  require @offsets.size == @instructions.size
+  require @instructions.all(instruction => @has_arguments_for(instruction))
+
   var lines = ""
   for address, instruction in @instructions {
     text = @describe(instruction)
@@ -131,6 +141,8 @@ pub fn RegisterFunction.listing(self) -> Text {
 
 // Locals are shown as l0, l1 and so on, temporaries as t0, t1, and constants as #5.
 pub fn RegisterFunction.describe(self, instruction: Instruction) -> Text {
+  require @has_arguments_for(instruction)
+
   Instruction { op, a, b, c } = instruction
   match op.shape {
     :unary => "{@name_of(a)} = {op.name} {@name_of(b)}"

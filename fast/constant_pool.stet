@@ -36,7 +36,11 @@ pub fn ConstantPool.new() -> ConstantPool {
   ConstantPool {}
 }
 
-pub fn ConstantPool.constants(self) -> [Int] { @numbers[@first..@end] }
+pub fn ConstantPool.constants(self) -> [Int] {
+  proved require @is_ready()
+
+  @numbers[@first..@end]
+}
 
 // Makes each push's operand the register of its constant. Returns false if too many collide.
 pub simd fn ConstantPool.assign_registers(

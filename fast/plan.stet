@@ -91,7 +91,11 @@ const comparisons = by_opcode(0, op => Int(is_comparison(op)))
 const jumps = by_opcode(0, op => Int(op.operand is :target))
 const thresholds = by_opcode(255, usual_threshold)
 
-pub inline fn Plan.op(self, lane: Size) -> RegisterOp { register_ops[@ops[lane]] }
+pub inline fn Plan.op(self, lane: Size) -> RegisterOp {
+  proved require lane < lanes
+
+  register_ops[@ops[lane]]
+}
 
 // Plans the row of steps from `base`, and returns a bit for each stop. The first step is skipped if
 // the row before took it along.

@@ -67,7 +67,11 @@ fn Routes.make_room_for_runs(edit self, count: Size) {
   @entries.grow_to(count + 16, 0)
 }
 
-pub fn Routes.jumps_taken(self) -> [Jump] { @jumps[..@jump_count] }
+pub fn Routes.jumps_taken(self) -> [Jump] {
+  proved require @jump_count <= @jumps.size
+
+  @jumps[..@jump_count]
+}
 
 // Also marks the steps that are dead. Returns false if a jump has a bad target, a path runs off the
 // end, or a dead step calls a function that isn't there.

@@ -17,8 +17,8 @@ pub fn by_opcode(otherwise: u8, entry: fn(StackOp) -> Int) -> Row {
 }
 
 pub inline fn row_at(bytes: [u8], start: Int) -> Row {
-  claim 0 <= start <= bytes.size - lanes
-    and every lane in 0..lanes { result[lane] == bytes[start + lane] }
+  proved require 0 <= start <= bytes.size - lanes
+  claim every lane in 0..lanes { result[lane] == bytes[start + lane] }
 
   part = bytes[start..][..lanes]
   var row = [u8(0); lanes]

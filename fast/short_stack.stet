@@ -44,15 +44,23 @@ pub fn ShortStack.start(edit self, first_home: u32) {
   (@depth, @deepest, @first_home, @is_tidy, @uses_spare) = (0, 0, first_home, true, false)
 }
 
-pub inline fn ShortStack.home(self, slot: Size) -> u32 { u32(@first_home + slot) }
+pub inline fn ShortStack.home(self, slot: Size) -> u32 {
+  proved require @first_home + slot < 1 << 32
+
+  u32(@first_home + slot)
+}
 
 pub inline fn ShortStack.push(edit self, register: u32) {
+  proved require @depth < 255
+
   @slots[@depth] = register
   @depth += 1
   @deepest = max(@deepest, @depth)
 }
 
 pub inline fn ShortStack.pop(edit self) -> u32 {
+  proved require @depth > 0
+
   @depth -= 1
   @slots[@depth]
 }
