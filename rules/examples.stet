@@ -1,0 +1,152 @@
+// The claims on `translate` are only as good as the definitions in this folder. These examples show
+// that they give the answers that a person would, and that they rule out the usual mistakes.
+import ../core/register_code { Instruction, RegisterFunction, RegisterOp }
+import ../core/stack_code { StackFunction }
+import ./bytecode { is_start, offset_of }
+import ./faults { Path, can_reach, has_fault, leads_there }
+import ../core/decoder { Problem }
+import ./faults { Path, can_reach, has_fault, is_valid, leads_there }
+import ./machines { Event, RegisterState, StackState, does_the_same, register_events, stack_events }
+import ./output { comes_from }
+
+// get 0; push 5; set 0; ret
+const overwrites: List<u8> = [3, 0, 0, 0, 5, 4, 0, 0, 34]
+
+// get 0; get 1; lt; jump_if end; get 0; get 1; div; ret; end:; trap
+const branches: List<u8> = [3, 0, 0, 3, 1, 0, 22, 31, 20, 0, 0, 0, 3, 0, 0, 3, 1, 0, 13, 34, 35]
+
+// get 0; get 1; get 2; rot; swap; over; dup; drop; store; store; trap
+const shuffles: List<u8> = [3, 0, 0, 3, 1, 0, 3, 2, 0, 9, 7, 8, 6, 5, 29, 29, 35]
+
+spec fn events_from(
+  code: [u8],
+  offset: Int,
+  locals: [Int],
+  stack: [Int],
+  answers: [Int],
+) -> List<Event> {
+  stack_events([], code, StackState { offset, locals, stack }, answers)
+}
+
+pub proof fn a_pushed_local_keeps_its_old_contents(x: Int) {
+  claim events_from(overwrites, 0, [x], [], [0]) == [Event { offset: 8, op: :ret, operands: [x] }]
+
+  prove events_from(overwrites, 8, [5], [x], [0]) == [Event { offset: 8, op: :ret, operands: [x] }]
+  prove events_from(overwrites, 5, [x], [x, 5], [0]) == events_from(overwrites, 8, [5], [x], [0])
+  prove events_from(overwrites, 3, [x], [x], [0]) == events_from(overwrites, 5, [x], [x, 5], [0])
+}
+
+pub proof fn a_branch_decides_what_happens(x: Int, y: Int, quotient: Int) {
+  claim events_from(branches, 0, [x, y], [], [0, quotient, 0])
+    == if x < y {
+      [Event { offset: 7, op: :jump }, Event { offset: 20, op: :trap }]
+    } else {
+      [
+        Event { offset: 7, op: :jump },
+        Event { offset: 18, op: :div, operands: [x, y] },
+        Event { offset: 19, op: :ret, operands: [quotient] },
+      ]
+    }
+}
+
+pub proof fn shuffles_are_as_in_forth(a: Int, b: Int, c: Int) {
+  claim events_from(shuffles, 0, [a, b, c], [], [0, 0]) == [
+    Event { offset: 14, op: :store, operands: [c, a] },
+    Event { offset: 15, op: :store, operands: [b, a] },
+  ]
+}
+
+// l0 = move #5; ret REGISTER. That's the new value, or a temporary that nothing has written.
+pub proof fn returning_anything_but_the_old_value_is_ruled_out(register: u32) {
+  require register < 3
+  claim not does_the_same(
+    [],
+    StackFunction { parameter_count: 1, local_count: 1, code: overwrites },
+    careless(register),
+  )
+
+  output = careless(register)
+  a_pushed_local_keeps_its_old_contents(7)
+  prove register_events(output, RegisterState { address: 1, registers: [5, 5, 9] }, [0])
+    != [Event { offset: 8, op: :ret, operands: [7] }]
+  prove register_events(
+    output,
+    RegisterState { address: 0, registers: [7] + output.constants + [9] },
+    [0],
+  ) != [Event { offset: 8, op: :ret, operands: [7] }]
+  unfold does_the_same(
+    [],
+    StackFunction { parameter_count: 1, local_count: 1, code: overwrites },
+    output,
+  )
+}
+
+spec fn careless(register: u32) -> RegisterFunction {
+  RegisterFunction {
+    parameter_count: 1,
+    local_count: 1,
+    constants: [5],
+    register_count: 3,
+    instructions: [
+      Instruction { op: :move, a: 0, b: 1, c: 0 },
+      Instruction { op: :ret, a: 0, b: register, c: 0 },
+    ],
+    offsets: [5, 8],
+    arguments: [],
+  }
+}
+
+// push 34; ret. The constant is the opcode of `ret`.
+pub proof fn an_offset_inside_an_operand_is_ruled_out() {
+  claim not comes_from(Instruction { op: :ret, a: 0, b: 0, c: 0 }, [0, 34, 34], 1)
+  claim comes_from(Instruction { op: :ret, a: 0, b: 0, c: 0 }, [0, 34, 34], 2)
+
+  prove offset_of([0, 34, 34], 1) == 2
+}
+
+// push 34; ret. So a translator that refused everything would break its claim.
+pub proof fn sound_code_has_no_fault() {
+  claim is_valid([], StackFunction { parameter_count: 0, local_count: 0, code: [0, 34, 34] })
+
+  function = StackFunction { parameter_count: 0, local_count: 0, code: [0, 34, 34] }
+  prove offset_of(function.code, 1) == 2
+  prove every offset: Int, depth: Int, length: Int {
+    not leads_there([], function.code, offset, depth, length) or (offset, depth) is (0, 0) | (2, 1)
+  } by {
+    ways_are_known(offset, depth, length)
+  }
+
+  prove every offset: Int, depth: Int {
+    not can_reach([], function.code, offset, depth) or (offset, depth) is (0, 0) | (2, 1)
+  } by {
+    unfold can_reach([], function.code, offset, depth)
+  }
+
+  unfold is_valid([], function)
+}
+
+proof fn ways_are_known(offset: Int, depth: Int, length: Int) {
+  decreases length
+  claim not leads_there([], [0, 34, 34], offset, depth, length)
+    or (offset, depth) is (0, 0) | (2, 1)
+
+  if length > 0 {
+    ways_are_known(0, depth - 1, length - 1)
+    ways_are_known(1, depth + 1, length - 1)
+    ways_are_known(2, depth + 1, length - 1)
+  }
+}
+
+// ret
+pub proof fn popping_an_empty_stack_is_a_fault() {
+  claim has_fault(
+    [],
+    StackFunction { parameter_count: 0, local_count: 0, code: [34] },
+    0,
+    :stack_underflow,
+  )
+
+  path = Path { length: 0, depth: 0 }
+  prove leads_there([], [34], 0, path.depth, path.length)
+  unfold can_reach([], [34], 0, 0)
+}
