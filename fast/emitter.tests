@@ -3,7 +3,7 @@ import random
 import ../bench/application { compile_module }
 import ../core/assembler { assemble }
 import ../core/translator { Translator }
-import ../tests/programs { random_module }
+import ../tests/programs { damage, random_module }
 
 // Returns how many of the functions were accepted.
 fn compare(functions: [StackFunction]) -> Int {
@@ -51,6 +51,35 @@ test "damaged code" (seed: u32) {
       _ = compare(functions)
     }
   }
+}
+
+// Long functions leave more behind than short ones overwrite, and a declined one stops halfway.
+test "what the scratch space held before makes no difference" (seed: u32) {
+  var rng = random.new(seed)
+  var functions = compile_module(seed, 4, 0)
+  for depth in [0, 3, 34] { functions.append(random_module(edit rng, depth)) }
+  for index in 0..functions.size {
+    if rng.below(3) == 0 { damage(edit rng, edit functions[index]) }
+  }
+
+  fresh = List.filled_by(functions.size, index => {
+    var unused = Emitter()
+    unused.translate(functions, index)
+  })
+
+  var fast = Emitter(), plain = Translator()
+  for _ in 0..40 {
+    index = rng.below(functions.size)
+    expect fast.translate(functions, index) == fresh[index]
+    if fresh[index] is some(output) { expect output == plain.translate(functions, index) }
+  }
+}
+
+test "code that no path reaches makes no instructions, whatever its operand" {
+  last = 65_534
+  phrase = each("set {last}", "get {last}; set 0", "push -1; set 0", "call 0", "jump end")
+  code = assemble("jump end; {phrase}; end:; trap")
+  expect compare([StackFunction { parameter_count: 0, local_count: 65_535, code }]) == 1
 }
 
 test "steps that belong together are accepted in every lane of a row" {

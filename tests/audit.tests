@@ -1,6 +1,6 @@
 // Checks a translation against the rules in NOTES.md. It reads the stack code for itself, and takes
 // nothing from the translator but its output.
-import regcode { Instruction, RegisterFunction, StackFunction, StackOp }
+import regcode { Instruction, RegisterFunction, StackFunction, StackOp, assemble }
 import ../demo/register_machine
 import ../demo/runtime { Place, Trap }
 import ../demo/stack_machine
@@ -24,6 +24,7 @@ pub fn audit(original: [StackFunction], runs: [List<Int>]) {
   for index, function in original {
     audit_work(function.code, translated[index], ways[index])
     audit_copies(original, index, translated[index], ways[index])
+    expect first_unwritten_read(translated[index]) is none
   }
 
   for arguments in runs { audit_run(original, translated, ways, arguments) }
@@ -54,6 +55,43 @@ fn audit_work(code: [u8], output: RegisterFunction, ways: Ways) {
   }
 
   expect working == ways.keys().filter(offset => not is_absorbed(code, ways, offset)).sorted()
+}
+
+// Returns an address that reads a temporary which some path there hasn't written. It takes every
+// branch both ways, so it also sees the paths that no run takes.
+fn first_unwritten_read(output: RegisterFunction) -> Int? {
+  var written = Map<Int, List<u32>>(), waiting: List<(Int, List<u32>)> = [(0, [])]
+  while waiting.pop() is some((address, arriving)) {
+    var known = arriving.filter(register => written.get(address)?.has(register) else true)
+    if written.get(address)?.size == known.size { continue }
+    written[address] = copy known
+
+    instruction = output.instructions[address]
+    for register in sources(output, instruction) {
+      if register >= output.first_temporary() and not known.has(register) { return address }
+    }
+
+    shape = instruction.op.shape
+    if shape is :unary | :binary | :call and not known.has(instruction.a) {
+      known.push(instruction.a)
+    }
+
+    if shape is :jump | :branch | :compare { waiting.push((instruction.a, copy known)) }
+    if shape is not (:jump | :ret | :trap) { waiting.push((address + 1, known)) }
+  }
+
+  none
+}
+
+test "the audit sees a temporary that only one path writes" {
+  code = assemble("get 0; jump_if a; push 1; jump b; a:; push 2; b:; ret")
+  var output =
+    copy regcode.translate([StackFunction { parameter_count: 1, local_count: 1, code }])[0]
+  expect first_unwritten_read(output) is none
+
+  // Each arm has a move to the temporary that's returned.
+  output.instructions[each(1, 3)].a = 0
+  expect first_unwritten_read(output) == 4
 }
 
 fn audit_run(
