@@ -39,13 +39,11 @@ pub fn translate(functions: [StackFunction]) -> List<RegisterFunction> fails Bad
   count = batch_count(functions, total)
   owners = share_out(functions, total / count, count)
   var batches = parallel.filled_by(count, owner => translate_batch(functions, owners, u8(owner)))
+
+  // Each batch has its functions' translations, or the first refusal among them.
   prove every owner, batch in batches { is_batch(functions, owners, owner, batch) }
   refusals = batches.filter_map(batch => batch.refusal)
   if refusals.min_by(refusal => refusal.function) is some(first) {
-    prove every batch in batches {
-      if batch.refusal is some(refusal) { refusal.function >= first.function }
-    }
-
     prove every index in 0..min(first.function, functions.size) {
       is_batch(functions, owners, owners[index], batches[owners[index]])
         and is_valid(functions, functions[index])
@@ -54,7 +52,6 @@ pub fn translate(functions: [StackFunction]) -> List<RegisterFunction> fails Bad
     fail first
   }
 
-  prove every batch in batches { batch.refusal is none }
   gather(batches, owners, proof_only(functions))
 }
 

@@ -1,8 +1,8 @@
 // The first pass, which reads a function's bytes into steps of one size and checks each operand.
 part proofs/decoder
 
-import ../rules/bytecode { is_start, offset_of, op_at, operand_at }
-import ../rules/faults { has_bad_target, has_fault, misreading }
+import ../rules/bytecode { offset_of, op_at, operand_at }
+import ../rules/faults { has_fault, misreading }
 import ./stack_code { Operand, StackFunction, StackOp }
 
 // This limit keeps every register number, address and argument position of the output within

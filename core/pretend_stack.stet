@@ -83,7 +83,6 @@ inline fn PretendStack.release_loose(edit self, held: ProofOnly<[u32]>) {
 
   while @loose.pop() is some(cell) {
     invariant @is_sound(held) and @continues(old self, 0)
-    invariant every other in held { @register_of(other) == (old self).register_of(other) }
 
     _ = @release(cell)
   }
@@ -102,13 +101,8 @@ pub fn PretendStack.snapshot(edit self) -> u32 {
 
   start = u32(@snapshots.size)
   @snapshots.extend([@settled, u32(@loose.size)])
-  spec with_counts = @snapshots
   for done, cell in @loose {
     invariant @snapshots.size == start + 2 + done
-    invariant every position, word in with_counts { @snapshots[position] == word }
-    invariant every index in 0..done {
-      @snapshots[start + 2 + index] == @register_of(@loose[index])
-    }
 
     @snapshots.push(@cells[cell].register)
   }
@@ -129,10 +123,8 @@ pub fn PretendStack.restore(
     and @slots() == slots
     and @loose_slots() <= most_loose
 
-  proof unfold @has_snapshot(snapshot, slots, most_loose)
   @reset(@snapshots[snapshot])
   for index in 0..@snapshots[Int(snapshot) + 1] {
-    invariant @is_valid() and @continues(old self, 0) and @settled == @snapshots[snapshot]
     invariant @slots() == slots[..@settled + index]
 
     @push(@snapshots[Int(snapshot) + 2 + index])
@@ -264,7 +256,7 @@ fn PretendStack.settle_holding(edit self, edit output: List<Instruction>, held: 
   }
 
   for index in 0..@loose.size {
-    invariant @is_sound(held) and @continues(old self, 0) and @adds_copies(old output, output)
+    // Each slot still has its value once the copies so far have run.
     invariant @keeps_values(output[start..], old self, [], held)
     invariant output.size - start + @strays().count_of(true) <= @loose.size
 
@@ -333,11 +325,8 @@ fn PretendStack.bring_home(
   lowest_home = @home(@settled)
   var index: Int = first
   while 0 <= index < @loose.size and @is_free(lowest_home + u32(index)) {
-    invariant @is_sound(held) and @continues(old self, 0) and @adds_copies(old output, output)
-    invariant @keeps_values(output[start..], old self, (old output)[start..], held)
     invariant output.size + @strays().count_of(true)
       == old output.size + old @strays().count_of(true)
-    invariant every other, is_away in @strays() { not is_away or (old @strays())[other] }
     invariant not @strays()[first]
       or (index == first
         and @is_free(lowest_home + u32(first)) == old @is_free(@home(@settled + u32(first))))
@@ -420,8 +409,6 @@ fn PretendStack.free_spare(edit self, held: ProofOnly<[u32]>) -> u32 {
   claim @first_spare <= result < @register_count and @is_unused(result, held)
 
   while @released_spares.pop() is some(spare) {
-    invariant every other in @released_spares { @first_spare <= other < @register_count }
-
     if @is_free(spare) { return spare }
   }
 
@@ -438,11 +425,6 @@ fn PretendStack.grow_frame(edit self, register_count: u32) {
 
   @register_count = register_count
   for register in @cells.size..register_count {
-    invariant @cells.size == max(register, old @cells.size)
-      and @cells_match()
-      and @keeps_cells(old self)
-    invariant every index in old @cells.size..@cells.size { @cells[index].uses == 0 }
-
     @cells.push(Cell { register: u32(register) })
     @cell_of.push(u32(register))
   }

@@ -1,14 +1,14 @@
-// The plain translator, which handles any function and says what's wrong with a bad one. The one in
-// fast/ is tested against it. It runs the other passes, and then follows a function's steps with a
-// pretend stack and emits instructions.
+// The plain translator, which handles any function and says what's wrong with a bad one. It runs
+// the other passes, and then follows a function's steps with a pretend stack and emits
+// instructions. The one in fast/ is tested to give the same output.
 part proofs/translator, proofs/progress
 
 import ../proofs/consequences { trail_shows_translation }
 import ../proofs/simulation { Translation }
 import ../proofs/trail {
   Draft, Point, Setting, absorbs, adds_to, bytes_before, follows, is_complete, is_copy, is_landing,
-  is_trail, is_well_formed, links, next_set, origin, performs, point_after, settles, trail_goes_on,
-  trail_starts, trail_stays,
+  is_trail, is_well_formed, links, origin, performs, point_after, settles, trail_goes_on,
+  trail_stays,
 }
 import ../rules/bytecode { offset_of }
 import ../rules/faults { has_fault, is_first_refusal }
@@ -16,7 +16,7 @@ import ../rules/machines { counterpart, source_at }
 import ../rules/output { are_translations, combination, is_in_proportion, is_translation }
 import ./decoder { BadCode, Decoder, Step, is_decoded, is_jump, is_label, max_code_size }
 import ./flow {
-  depth_after, has_its_way_in, is_reached, is_traced, jumps_to, leaves_well, pops_of, starts_well,
+  depth_after, has_its_way_in, is_reached, is_traced, leaves_well, pops_of, starts_well,
 }
 import ./pretend_stack { Move, PretendStack, snapshot_stays }
 import ./register_code { ConditionalJump, Instruction, RegisterFunction, RegisterOp, opposite }
@@ -144,9 +144,9 @@ fn Translator.follow(
   @jumps.clear()
   @labels.grow_to(steps.size, Label {})
   spec var progress = Progress.at_start(@setting)
-  proof progress_starts(self)
   var index: Size = 0
   while index < steps.size {
+    // The output so far has a trail, which shows that it does what the steps before this one do.
     invariant @is_working(steps) and index <= steps.size and @is_at(progress, index)
     decreases steps.size - index
 
@@ -183,9 +183,7 @@ fn Translator.link_jumps(edit self) {
   claim never panics
   claim @has_linked(old self, @jumps.size)
 
-  for done, address in @jumps {
-    invariant @has_linked(old self, done)
-
+  for address in @jumps {
     edit jump = @output.instructions[address]
     jump.a = @labels[jump.a].address
   }
@@ -203,7 +201,6 @@ fn Translator.enter_join(edit self, steps: [Step], index: Size) {
       and before.entry is not :unreached
       and before.op.falls_through {
     @settle(before.offset)
-    prove settles(@setting, @draft(), (old self).point(index), @point(index))
   }
 
   @stack.reset(steps[index].depth)
@@ -285,8 +282,6 @@ inline fn Translator.absorb(edit self, steps: [Step], index: Size) {
     :rot => @shuffle(3, [1, 2, 0])
     else => @stack.push(steps[index].operand)
   }
-
-  prove absorbs(@setting, (old self).point(index), @point(index + 1))
 }
 
 // Pops some values, and pushes them in another order. The lowest of them is number 0.
@@ -304,7 +299,6 @@ inline fn Translator.shuffle(edit self, count: Size, order: [Int]) {
 
   var registers = [u32(0); 3]
   for index in reverse 0..count {
-    invariant @stack.is_valid() and @stack.continues(old @stack, 0)
     invariant @stack.slots() == before[..kept + index]
       and @stack.loose_slots() <= old @stack.loose_slots()
     invariant every popped in index..count {
@@ -315,9 +309,6 @@ inline fn Translator.shuffle(edit self, count: Size, order: [Int]) {
   }
 
   for done, index in order {
-    invariant @stack.is_valid() and @stack.continues(old @stack, 0)
-    invariant @stack.loose_slots() <= old @stack.loose_slots() + done
-    invariant every popped in 0..count { @stack.can_push(registers[popped]) }
     invariant @stack.slots().size == kept + done and every slot, register in @stack.slots() {
       register == before[if slot < kept { slot } else { kept + order[slot - kept] }]
     }
@@ -334,15 +325,12 @@ fn Translator.assign(edit self, steps: [Step], index: Size) {
   step = steps[index]
   if @stack.is_on_top(step.operand) {
     _ = @stack.pop()
-    prove absorbs(@setting, (old self).point(index), @point(index + 1))
     return
   }
 
   // The value stays on the stack until the local is saved, so that the copy can't land on it.
   @save_local(step, 0)
-  spec saved = self
   @output.add_move(Move { to: step.operand, from: @stack.pop() }, step.offset)
-  proof saving_then_working(old self, saved, self, index, step)
 }
 
 inline fn Translator.save_local(edit self, set: Step, operand_count: Size) {
@@ -412,7 +400,6 @@ fn Translator.call(edit self, steps: [Step], index: Size, count: u8) {
   @output.arguments.grow_by(count, 0)
   spec listed = @output.arguments
   for place in reverse 0..count {
-    invariant @stack.is_valid() and @stack.continues(saved.stack, 0)
     invariant @stack.slots() == saved.stack.slots()[..kept + place]
       and @stack.loose_slots() <= saved.stack.loose_slots()
     invariant @output.arguments.size == listed.size
@@ -505,10 +492,8 @@ fn Translator.jump(edit self, steps: [Step], index: Size) {
 
   step = steps[index]
   if @must_settle(steps[step.operand]) { @settle(step.offset) }
-  spec settled = self
   prove @has_made_copies(old self, step.offset, step.depth)
   @add_jump(:jump, 0, 0, steps, index)
-  proof copying_then_jumping(old self, settled, self, index, index + 1)
 }
 
 // `first` is the comparison's step, if there's one.

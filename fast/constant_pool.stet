@@ -4,7 +4,7 @@ part proofs/constant_pool
 import masks
 import ../core/decoder { max_code_size }
 import ../core/stack_code { StackFunction }
-import ../rules/bytecode { offset_of, operand_at }
+import ../rules/bytecode { operand_at }
 import ./rows { lanes, opcode, row_at }
 import ./scanner { Scanner, is_read }
 
@@ -68,7 +68,6 @@ pub simd fn ConstantPool.assign_registers(
       and @first <= most_kept
       and @end - @first <= min(base, scanner.step_count)
     invariant 4 * (@end - @first) <= @slots.size + 2 * lanes and patience >= 0
-    invariant scanner.operands.size == old scanner.operands.size
     invariant base + lanes <= scanner.operands.size and every step in 0..base {
       has_its_position(old scanner, scanner.operands[step], step, function, @numbers, @first, @end)
     }
@@ -151,13 +150,8 @@ pub simd fn ConstantPool.assign_registers(
     }
 
     @end = end
-    prove every position in 0..before.end { @numbers[position] == before.numbers[position] }
     prove every step, operand in earlier_operands {
       base <= step < base + lanes or scanner.operands[step] == operand
-    }
-
-    prove every step in 0..base {
-      has_its_position(old scanner, scanner.operands[step], step, function, @numbers, @first, @end)
     }
 
     base += lanes
@@ -183,12 +177,10 @@ fn ConstantPool.make_room(edit self) {
   @slots = List.filled(max(4 * @slots.size, 8 * lanes), u32(0))
   for position in @first..@end {
     invariant @slots.count_of(0) >= @slots.size - (position - @first)
-    invariant every earlier in @slots { earlier < @end }
 
     spec empty = @slots.find(0) else 0
     var slot = first_slot(@numbers[position], @slots.size)
     while @slots[slot] != 0 {
-      invariant 0 <= slot < @slots.size
       decreases if slot <= empty { empty - slot } else { empty + @slots.size - slot }
 
       slot = next_slot(slot, @slots.size)

@@ -8,7 +8,6 @@ part proofs/emitter, proofs/walk
 
 import masks
 import ../core/decoder { Step, is_decoded, is_jump, is_label, is_read, max_code_size }
-import ../core/flow { pops_of }
 import ../core/register_code { Instruction, RegisterFunction, RegisterOp }
 import ../core/stack_code { StackFunction, StackOp }
 import ../proofs/consequences { trail_shows_translation }
@@ -16,11 +15,11 @@ import ../proofs/simulation { Translation }
 import ../rules/bytecode { offset_of, op_at }
 import ../rules/machines { counterpart, source_at }
 import ../rules/output { is_in_proportion, is_translation }
-import ./proofs/renaming { can_rename, is_renamed, is_renamed_instruction, renaming_keeps_trail }
+import ./proofs/renaming { is_renamed_instruction, renaming_keeps_trail }
 import ../proofs/trail {
-  Trail, bytes_before, is_complete, is_copy, is_well_formed, next_set, origin, Draft, Point,
-  Setting, absorbs, adds_to, follows, has_trail, is_a_trail, is_landing, is_register, is_trail,
-  lands, links, performs, point_after, settles, trail_goes_on, trail_starts, trail_stays,
+  Trail, bytes_before, is_complete, is_copy, is_well_formed, origin, Draft, Point, Setting, absorbs,
+  adds_to, has_trail, is_register, is_trail, lands, links, performs, point_after, settles,
+  trail_goes_on, trail_starts, trail_stays,
 }
 import ./proofs/chart { Chart, lone_label_has_one_jump, next_stop, row_ends, step_is_sound }
 import ./constant_pool { ConstantPool, has_its_register }
@@ -186,7 +185,6 @@ simd fn Emitter.follow(edit self, functions: [StackFunction]) fails Declined {
       @make_room_for_marks(base + lanes + growth, proof_only(base + waiting))
     }
 
-    proof unfold @view().keeps_snapshots(@chart, base + waiting + 1)
     var stops = @plan.fill(@scanner, @routes, base, @stack.first_home, u64(waiting), @chart)
     while stops != 0 {
       invariant @routes.ways_in.size == old @routes.ways_in.size
@@ -227,7 +225,6 @@ fn Emitter.make_room(edit self, index: ProofOnly<Int>) {
   size = @count + growth
   @instructions.grow_to(size, blank)
   @offsets.grow_to(size, 0)
-  prove @view() == (old self).view()
 }
 
 inline fn Emitter.make_room_for_marks(edit self, size: Size, index: ProofOnly<Int>) {
@@ -236,7 +233,6 @@ inline fn Emitter.make_room_for_marks(edit self, size: Size, index: ProofOnly<In
   claim @is_at(index) and @marks.size >= size
 
   @marks.grow_to(size, Mark {})
-  proof view_stays(@chart, (old self).view(), @view(), index)
 }
 
 // Handles stops up to the first that isn't routine. Returns the stops that are left, and the lane
@@ -271,7 +267,6 @@ inline fn Emitter.emit_routine(
       and 0 <= deepest <= max_depth + max_pushes
       and count <= old @count + min(waiting, lanes)
     invariant @with_counts(count, depth, deepest).is_at(base + waiting)
-    invariant @chart.has_stops(base, stops, waiting) and stops <= all_stops
     decreases stops
 
     spec waited = @with_counts(count, depth, deepest)
@@ -510,17 +505,11 @@ inline fn Emitter.vacate(edit self, set: Size, operand_count: Size) fails Declin
   claim @keeps_sizes(old self)
   claim if succeeds { @has_saved(old self, set, operand_count) }
 
-  proof step_is_shown(self, set)
   local = @scanner.operands[set]
   lowest = @stack.slots[..@stack.depth - operand_count].find(local) else return
   temporary = @stack.free_temporary(lowest) else fail Declined {}
   for edit register in @stack.slots[lowest..@stack.depth] {
     register = if register == local { temporary } else { register }
-  }
-
-  prove every slot in 0..@stack.depth {
-    @stack.slots[slot]
-      == if (old @stack.slots)[slot] == local { temporary } else { (old @stack.slots)[slot] }
   }
 
   @add(Instruction { op: :move, a: temporary, b: local, c: 0 }, @scanner.offsets[set])
@@ -545,8 +534,6 @@ inline fn Emitter.prepare_local(edit self, step: Size, operand_count: Size) -> u
     }
   }
 
-  proof unfold @view().keeps_snapshots(@chart, step + 1)
-  prove @chart.is_step_shown(@scanner, step + 1) and @chart.is_step_shown(@scanner, step + 2)
   set = if @is_plain(step + 1, :dup) { step + 2 } else { step + 1 }
   if not @is_plain(set, :set) { return none }
   @vacate(set, operand_count)
@@ -682,8 +669,6 @@ inline fn Emitter.save_snapshot(edit self, target: Size, base: Size, entered: Pr
   claim @marks.size >= old @marks.size
     and every label, mark in old @marks { label == target or @marks[label] == mark }
 
-  proof unfold @view().keeps_snapshots(@chart, entered)
-  proof step_is_sound(@chart, target)
   @routes.ways_in[target] |= has_snapshot
   @marks.grow_to(target + 1, Mark {})
   @marks[target].address = u32(@snapshots.size)
@@ -693,10 +678,6 @@ inline fn Emitter.save_snapshot(edit self, target: Size, base: Size, entered: Pr
   if target - 1 < base + lanes { @plan.limits[target - 1 - base] = 0 }
   prove every label in entered..@saved.size {
     if @saved[label] is some(slots) { @view().has_snapshot(@chart, label, slots) }
-  } by {
-    if label != target and @saved[label] is some(slots) {
-      snapshot_stays(@chart, (old self).view(), @view(), label, slots)
-    }
   }
 }
 
@@ -709,8 +690,9 @@ inline fn Emitter.settle(edit self, offset: u32) {
     and is_settled(@chart, @stack.registers())
 
   for slot in 0..@stack.depth {
-    invariant @instructions.size == old @instructions.size and @offsets.size == old @offsets.size
     invariant old @count <= @count <= old @count + slot and @has_copies(old self, offset)
+
+    // The slots below this one are at home, and the others haven't been touched.
     invariant every other in 0..@stack.slots.size {
       @stack.slots[other]
         == if other < slot { @stack.first_home + other } else { (old @stack.slots)[other] }
@@ -722,12 +704,9 @@ inline fn Emitter.settle(edit self, offset: u32) {
         == if 0 <= owner < slot { (old @stack.slots)[owner] } else { register }
     }
 
-    spec earlier = @instructions[old @count..@count]
     (home, register) = (@stack.home(slot), @stack.slots[slot])
     @instructions[@count] = Instruction { op: :move, a: home, b: register, c: 0 }
     @offsets[@count] = offset
-    prove @instructions[old @count..@count] == earlier
-      and @instructions[old @count..@count + 1] == earlier + [@instructions[@count]]
     @count += Int(register != home)
     @stack.slots[slot] = home
   }
@@ -771,7 +750,6 @@ inline fn Emitter.enter_label(edit self, label: Size) fails Declined {
     @settle(@scanner.offsets[label - 1])
   } else if @routes.ways_in[label] & has_snapshot != 0 {
     spec slots = @view().saved_at(label) else []
-    proof unfold @view().has_snapshot(@chart, label, slots)
     snapshot = @snapshots[@marks[label].address..]
     @stack.depth = u8(snapshot[0])
     for slot in 0..@stack.depth { @stack.slots[slot] = snapshot[1 + slot] }
@@ -798,7 +776,6 @@ fn Emitter.link_jumps(edit self) -> Bool {
 
   proof jumps_are_apart(chart, view, @routes.jumps_taken())
   for done, jump in @routes.jumps_taken() {
-    invariant @instructions.size == old @instructions.size and links(view.draft, @view().draft)
     invariant every place, other in @routes.jumps_taken() {
       if place < done {
         view.is_linked(chart, @view().draft.instructions, other.step)
@@ -817,13 +794,11 @@ fn Emitter.link_jumps(edit self) -> Bool {
       address -= 1
     }
 
-    prove address == view.address_of(jump.step)
     edit instruction = @instructions[address]
     if instruction.a != Int(@stack.first_home) + @marks[jump.target].depth { return false }
     instruction.a = @marks[jump.target].address
   }
 
-  proof unfold are_live_jumps(@routes.jumps_taken(), chart.setting.steps, chart.opcodes)
   proof linking_completes_trail(chart, view, @view().draft)
   true
 }

@@ -261,11 +261,7 @@ inline fn Routes.find_exits(edit self, scanner: Scanner, steps: ProofOnly<[Step]
 
   proof no_exits_between(steps, end + 1, row_count * lanes)
   if run_count > @exits.size { @make_room_for_runs(run_count) }
-  for group in 0..run_count / 16 + 1 {
-    invariant every run in 0..16 * group { @entries[run] == not_entered }
-
-    @entries[16 * group..][..16].fill(not_entered)
-  }
+  for group in 0..run_count / 16 + 1 { @entries[16 * group..][..16].fill(not_entered) }
 
   @entries[0] = 0
   run_count
@@ -333,9 +329,7 @@ inline fn leave(
   }
 
   jumps[jump_count] = Jump { step: exit.step, target: exit.target }
-  prove has_jumps(exits, done, jumps, jump_count + Int(is_jump(exit.opcode))) by {
-    unfold has_jumps(exits, old done, old jumps, jump_count)
-  }
+  prove has_jumps(exits, done, jumps, jump_count + Int(is_jump(exit.opcode)))
 
   jump_count + Int(is_jump(exit.opcode))
 }
@@ -423,15 +417,8 @@ fn mark_dead(
     invariant start == start_of(exits, run) and marks_only(old scanner, scanner, function_count)
     invariant marks_dead(steps, entries, old scanner.opcodes, scanner.opcodes, start)
 
-    prove every step in start..exit.step + 1 { run_at(steps, step) == run } by {
-      step_is_in_its_run(steps, exits, step)
-    }
-
     if entries[run] != start {
       for step in start..min(Int(entries[run]), Int(exit.step) + 1) {
-        invariant marks_only(old scanner, scanner, function_count)
-        invariant marks_dead(steps, entries, old scanner.opcodes, scanner.opcodes, step)
-
         if scanner.opcodes[step] == opcode(:call) and scanner.operands[step] >= function_count {
           return false
         }

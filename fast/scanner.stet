@@ -90,9 +90,7 @@ pub simd fn Scanner.scan(edit self, function: StackFunction) -> Bool {
     first = next_first
   }
 
-  proof unfold lists_blocks(@padded, @starts, @first_steps, step)
   @step_count = @find_step(u32(size)) else return false
-  prove @step_count < step and start_in(@padded, @step_count) == size
   proof blocks_are_indexed(@padded, @starts, @first_steps, @offsets, step, @step_count)
   spec stored = self
   @opcodes[@step_count..][..2 * lanes].fill(opcode(:trap))
@@ -153,10 +151,6 @@ inline fn read_row(
   has_local = masks.bitmask_x64(lane => operand_sizes[lane] == Operand.local.size)
   too_high = at_least(parts[0], parts[1], local_count)
   bad = unknown | (has_local & too_high)
-  prove every lane in 0..lanes {
-    bad != 0
-      or not (has_bit(unknown, lane) or (has_bit(has_local, lane) and has_bit(too_high, lane)))
-  }
 
   (opcodes, parts, bad)
 }
@@ -238,8 +232,6 @@ inline fn find_starts(row: Row, first: Row) -> (Row, Size, Row) {
       ends[other] == end_in(row, other) - if other < lane { 0 } else { other }
     }
 
-    invariant every earlier in 0..lane { leap[earlier] == hop(row, earlier, 1) }
-
     ends[lane] += u8(lane)
     leap[lane] = if ends[lane] < lanes { ends[lane] } else { u8(lane) }
   }
@@ -260,8 +252,6 @@ inline fn find_starts(row: Row, first: Row) -> (Row, Size, Row) {
     prove every lane in 0..lanes {
       lane % (1 << (bit + 1))
         == lane % (1 << bit) + if lane & (1 << bit) != 0 { 1 << bit } else { 0 }
-    } by {
-      cases bit
     }
 
     for lane in 0..lanes {
@@ -278,9 +268,7 @@ inline fn find_starts(row: Row, first: Row) -> (Row, Size, Row) {
   own_ends = look_up(ends, starts)
   prove own_ends[lanes - 1] >= lanes
   count = masks.first_set_bit(masks.bitmask_x64(lane => own_ends[lane] >= lanes)) + 1
-  prove every later in count - 1..lanes + 1 { hop(row, first[0], later) == starts[count - 1] } by {
-    hops_stop(row, first[0], count - 1, later)
-  }
+  prove every later in count - 1..lanes + 1 { hop(row, first[0], later) == starts[count - 1] }
 
   // By now a leap goes all the way, so the next row needn't wait for this one's starts.
   var next_firsts = look_up(ends, leap)
@@ -310,7 +298,6 @@ pub inline fn Scanner.step_at(self, offset: u32) -> u32? {
     @position_of(offset) is none
   }
 
-  proof unfold are_indexed(@starts, @first_steps, @offsets, @step_count)
   @find_step(offset)
 }
 
@@ -331,9 +318,6 @@ inline fn Scanner.find_step(self, offset: u32) -> u32? {
   starts = row_at(@starts, offset & ~u32(lanes - 1))
   wanted = u8(offset & (lanes - 1))
   found = masks.bitmask_x64(lane => starts[lane] == wanted)
-  prove every place in block * lanes..block * lanes + lanes {
-    has_bit(found, place - block * lanes) == (@starts[place] == wanted)
-  }
 
   if found == 0 { none } else { @first_steps[offset >> 6] + u32(masks.first_set_bit(found)) }
 }

@@ -87,8 +87,6 @@ pub fn ShortStack.check_tidiness(edit self) {
 
   @is_tidy = true
   for slot, register in @slots[..@depth] {
-    invariant not @is_tidy or are_tidy(@slots[..slot], @first_home)
-
     owner = Int(register) - @first_home
     if owner > slot or (owner >= 0 and @slots[owner] != register) { @is_tidy = false }
   }

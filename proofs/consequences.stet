@@ -1,15 +1,12 @@
 // Proves that a translation with a complete trail keeps the other promises in rules/output.stet.
-import ../core/decoder { Step, is_jump, is_label }
+import ../core/decoder { is_jump }
 import ../core/flow { pops_of }
-import ../rules/bytecode { after, is_start, offset_of }
+import ../rules/bytecode { is_start, offset_of }
 import ../rules/faults { Path, can_reach, depth_before, goes_on, is_valid, leads_there, pops_at }
-import ../rules/output {
-  comes_from, is_contained, is_in_range, is_target, is_translation, maps_back,
-}
+import ../rules/output { comes_from, is_in_range, is_target, is_translation }
 import ./simulation { Translation, step_is_read, trail_shows_same_behavior }
 import ./trail {
-  Draft, Point, Setting, absorbs, follows, has_reason, is_complete, is_copy, is_landing, is_trail,
-  lands, performs, settles,
+  Draft, Point, Setting, follows, is_complete, is_landing, is_trail, performs, settles,
 }
 
 pub proof fn trail_shows_translation(translation: Translation, trail: [Point]) {
@@ -23,9 +20,6 @@ pub proof fn trail_shows_translation(translation: Translation, trail: [Point]) {
   prove every address in 0..output.instructions.size { is_good(translation, address) } by {
     instruction_is_good(translation, trail, trail.size - 1, address)
   }
-
-  unfold is_contained(output, functions)
-  unfold maps_back(output, function.code)
 }
 
 pub spec fn is_finished(translation: Translation, trail: [Point]) -> Bool {
@@ -50,8 +44,6 @@ pub proof fn trail_is_in_order(
   if earlier < later {
     trail_is_in_order(setting, draft, trail, earlier, later - 1)
     point_follows(setting, draft, trail, later)
-    prove trail[earlier].address <= trail[later - 1].address
-    piece_goes_forward(setting, draft, trail[later - 1], trail[later])
   }
 }
 
@@ -59,8 +51,6 @@ pub proof fn point_follows(setting: Setting, draft: Draft, trail: [Point], place
   require is_trail(setting, draft, trail), 0 <= place < trail.size
   claim trail[0] == Point { step: 0, address: 0, slots: [] }
   claim place == 0 or follows(setting, draft, trail[place - 1], trail[place])
-
-  unfold is_trail(setting, draft, trail)
 }
 
 pub proof fn piece_goes_forward(setting: Setting, draft: Draft, from: Point, to: Point) {
@@ -77,8 +67,6 @@ proof fn trail_ends_in_an_exit(translation: Translation, trail: [Point]) {
 
   (setting, draft) = (translation.setting(), translation.draft())
   point_follows(setting, draft, trail, trail.size - 1)
-  piece_goes_forward(setting, draft, trail[trail.size - 2], trail[trail.size - 1])
-  unfold performs(setting, draft, trail[trail.size - 2], trail[trail.size - 1])
 }
 
 spec fn is_good(translation: Translation, address: Int) -> Bool {
@@ -121,8 +109,6 @@ proof fn instruction_is_good(translation: Translation, trail: [Point], place: In
 proof fn step_starts(translation: Translation, index: Int) {
   require translation.is_set_up(), 0 <= index < translation.steps.size
   claim is_start(translation.function.code, translation.steps[index].offset)
-
-  step_is_read(translation, index)
 }
 
 proof fn settling_copy_is_good(translation: Translation, from: Point, to: Point, address: Int) {
@@ -130,16 +116,12 @@ proof fn settling_copy_is_good(translation: Translation, from: Point, to: Point,
   require from.address <= address < to.address
   claim is_good(translation, address)
 
-  unfold settles(translation.setting(), translation.draft(), from, to)
-  step_is_read(translation, from.step - 1)
-  step_starts(translation, from.step - 1)
   prove every index, step in translation.steps {
     if is_jump(step.op) and step.operand == from.step {
       is_target(translation.function.code, offset_of(translation.function.code, from.step))
     }
   } by {
     step_is_read(translation, index)
-    step_starts(translation, index)
   }
 }
 
@@ -147,13 +129,6 @@ proof fn earlier_copy_is_good(translation: Translation, from: Point, to: Point, 
   require translation.is_set_up(), performs(translation.setting(), translation.draft(), from, to)
   require from.address <= address < to.address - 1
   claim is_good(translation, address)
-
-  unfold performs(translation.setting(), translation.draft(), from, to)
-  prove every index in to.step - 1..min(to.step + 2, translation.steps.size) {
-    is_start(translation.function.code, translation.steps[index].offset)
-  } by {
-    step_starts(translation, index)
-  }
 
   step_is_read(translation, to.step - 1)
   if to.step < translation.steps.size { step_is_read(translation, to.step) }
@@ -170,13 +145,10 @@ proof fn work_is_good(translation: Translation, from: Point, to: Point) {
   unfold performs(translation.setting(), translation.draft(), from, to)
   step_is_read(translation, from.step)
   step_is_read(translation, to.step - 1)
-  step_starts(translation, from.step)
-  step_starts(translation, to.step - 1)
   if to.step < translation.steps.size { step_is_read(translation, to.step) }
   if to.step + 1 < translation.steps.size { step_is_read(translation, to.step + 1) }
   work = translation.output.instructions[to.address - 1]
   prove is_in_range(work, translation.output, translation.functions)
-  prove comes_from(work, translation.function.code, translation.output.offsets[to.address - 1])
 }
 
 // The step is run between this point and the next, on a stack of this depth.
@@ -197,14 +169,7 @@ proof fn live_point_is_run(translation: Translation, trail: [Point], place: Int)
   decreases trail.size - place
   claim is_run(trail, trail[place].step, trail[place].slots.size)
 
-  (setting, draft) = (translation.setting(), translation.draft())
-  point_follows(setting, draft, trail, place + 1)
-  piece_goes_forward(setting, draft, trail[place], trail[place + 1])
-  if trail[place + 1].step == trail[place].step {
-    live_point_is_run(translation, trail, place + 1)
-  } else {
-    prove is_run_at(trail, place, trail[place].step, trail[place].slots.size)
-  }
+  if trail[place + 1].step == trail[place].step { live_point_is_run(translation, trail, place + 1) }
 }
 
 // A step that's run has its operands, and the steps that it leads to are run too.
@@ -250,7 +215,6 @@ proof fn paths_are_run(
 
   (functions, code) = (translation.functions, translation.function.code)
   if length <= 0 {
-    point_follows(translation.setting(), translation.draft(), trail, 0)
     live_point_is_run(translation, trail, 0)
     run_step_is_there(translation, trail, 0, 0)
   } else {
@@ -276,7 +240,6 @@ proof fn paths_are_run(
         step_is_read(translation, index)
         run_step_is_there(translation, trail, index, before)
         if step.op.falls_through { run_step_is_there(translation, trail, index + 1, depth) }
-        if is_jump(step.op) { run_step_is_there(translation, trail, step.operand, depth) }
       }
     }
   }
@@ -292,8 +255,6 @@ proof fn run_step_is_there(translation: Translation, trail: [Point], index: Int,
   } by {
     runs_go_on(translation, trail, place, index, depth)
   }
-
-  step_is_read(translation, index)
 }
 
 spec fn runs_well(translation: Translation, trail: [Point], index: Int, depth: Int) -> Bool {
@@ -343,7 +304,6 @@ proof fn reached_offset_is_run(translation: Translation, trail: [Point], offset:
     }
   } by {
     run_step_is_there(translation, trail, index, depth)
-    step_is_read(translation, index)
   }
 }
 

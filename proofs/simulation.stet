@@ -1,11 +1,9 @@
 // Proves that a translation with a complete trail does the same as its original.
-import ../core/decoder {
-  Step, has_own_operand, has_register, has_target, is_decoded, is_jump, is_push, is_read,
-}
+import ../core/decoder { Step, has_own_operand, has_register, has_target, is_decoded, is_jump }
 import ../core/flow { pops_of }
 import ../core/register_code { Instruction, RegisterFunction }
 import ../core/stack_code { StackFunction }
-import ../rules/bytecode { after, offset_of, op_at, operand_at }
+import ../rules/bytecode { after, offset_of, op_at }
 import ../rules/faults { pops_at }
 import ../rules/machines {
   RegisterState, StackState, does_the_same, register_event, register_events, register_step,
@@ -91,21 +89,6 @@ spec fn copied(copies: [Instruction], registers: [Int]) -> List<Int> {
   with_value(before, last.a, value_at(before, last.b))
 }
 
-proof fn values_come_from_origins(copies: [Instruction], registers: [Int], register: Int) {
-  require every move in copies { move.a < registers.size }
-  decreases copies.size
-  claim value_at(copied(copies, registers), register)
-    == value_at(registers, origin(copies, register))
-
-  if copies.last() is some(last) {
-    values_come_from_origins(
-      copies[..copies.size - 1],
-      registers,
-      if last.a == register { last.b } else { register },
-    )
-  }
-}
-
 proof fn others_stay(copies: [Instruction], register: Int) {
   require every move in copies { move.a != register }
   claim origin(copies, register) == register
@@ -130,7 +113,6 @@ proof fn copies_are_silent(
 
   if start < end {
     copies_are_silent(output, start, end - 1, registers, answers)
-    prove output.instructions[start..end][..end - 1 - start] == output.instructions[start..end - 1]
   }
 }
 
@@ -157,14 +139,11 @@ proof fn run_copies(
     )
   claim every register in 0..registers.size {
     value_at(moved, register) == value_at(registers, origin(copies, register))
-  } by {
-    values_come_from_origins(copies, registers, register)
   }
 
   claim every register in 0..translation.setting().first_temporary {
     value_at(moved, register) == value_at(registers, register)
   } by {
-    values_come_from_origins(copies, registers, register)
     others_stay(copies, register)
   }
 
@@ -186,8 +165,6 @@ proof fn absorbed_step_agrees(
   claim stack_event(translation.functions, code, state) is none
   claim stack_step(translation.functions, code, state, answer) is some(next)
     and translation.agrees(to.step, to.slots, next, registers)
-
-  step_is_read(translation, from.step)
 }
 
 // The machines are just before a step's own instruction, with the copies made.
@@ -458,9 +435,6 @@ pub proof fn trail_shows_same_behavior(translation: Translation, trail: [Point])
   claim does_the_same(translation.functions, translation.function, translation.output)
 
   output = translation.output
-  prove trail.first() == Point { step: 0, address: 0, slots: [] } by {
-    unfold is_trail(translation.setting(), translation.draft(), trail)
-  }
 
   prove every locals: List<Int>, temporaries: List<Int>, answers: List<Int> {
     if locals.size == output.local_count

@@ -2,9 +2,9 @@
 // step of the stack code with an address of the register code, and says which register has each
 // value on the stack there. Each translator proves that it leaves a trail, and simulation.stet
 // proves what follows from one.
-import ../core/decoder { Step, is_jump, is_label, is_push }
+import ../core/decoder { Step, is_jump, is_label }
 import ../core/flow { pops_of }
-import ../core/register_code { Instruction, RegisterOp }
+import ../core/register_code { Instruction }
 import ../core/stack_code { StackFunction, StackOp }
 import ../rules/machines { counterpart, source_at, source_count }
 import ../rules/output { combination }
@@ -287,15 +287,12 @@ pub proof fn trail_goes_on(
   claim is_trail(setting, now, trail + [point])
 
   trail_stays(setting, before, now, trail)
-  unfold is_trail(setting, now, trail)
-  unfold is_trail(setting, now, trail + [point])
 }
 
 pub proof fn trail_stays(setting: Setting, before: Draft, now: Draft, trail: [Point]) {
   require is_trail(setting, before, trail), links(before, now)
   claim is_trail(setting, now, trail)
 
-  unfold is_trail(setting, before, trail)
   prove every place in 1..trail.size { follows(setting, now, trail[place - 1], trail[place]) } by {
     (from, to) = (trail[place - 1], trail[place])
     if settles(setting, before, from, to) { settling_stays(setting, before, now, from, to) }
@@ -306,18 +303,11 @@ pub proof fn trail_stays(setting: Setting, before: Draft, now: Draft, trail: [Po
 proof fn settling_stays(setting: Setting, before: Draft, now: Draft, from: Point, to: Point) {
   require settles(setting, before, from, to), links(before, now)
   claim settles(setting, now, from, to)
-
-  unfold settles(setting, before, from, to)
-  prove now.instructions[from.address..to.address] == before.instructions[from.address..to.address]
 }
 
 proof fn performing_stays(setting: Setting, before: Draft, now: Draft, from: Point, to: Point) {
   require performs(setting, before, from, to), links(before, now)
   claim performs(setting, now, from, to)
-
-  unfold performs(setting, before, from, to)
-  prove now.instructions[from.address..to.address - 1]
-    == before.instructions[from.address..to.address - 1]
 }
 
 pub spec fn bytes_before(steps: [Step], index: Int) -> Int {
@@ -336,6 +326,4 @@ pub spec fn has_trail(setting: Setting, draft: Draft) -> Bool {
 pub proof fn is_a_trail(setting: Setting, draft: Draft, points: [Point]) {
   require is_complete(setting, draft, points)
   claim has_trail(setting, draft)
-
-  prove is_complete(setting, draft, Trail { points }.points)
 }

@@ -1,11 +1,8 @@
 // The claims on `translate` are only as good as the definitions in this folder. These examples show
 // that they give the answers that a person would, and that they rule out the usual mistakes.
-import ../core/register_code { Instruction, RegisterFunction, RegisterOp }
+import ../core/register_code { Instruction, RegisterFunction }
 import ../core/stack_code { StackFunction }
-import ./bytecode { is_start, offset_of }
-import ./faults { Path, can_reach, has_fault, leads_there }
-import ../core/decoder { Problem }
-import ./faults { Path, can_reach, has_fault, is_valid, leads_there }
+import ./faults { can_reach, has_fault, is_valid }
 import ./machines { Event, RegisterState, StackState, does_the_same, register_events, stack_events }
 import ./output { comes_from }
 
@@ -67,18 +64,11 @@ pub proof fn returning_anything_but_the_old_value_is_ruled_out(register: u32) {
 
   output = careless(register)
   a_pushed_local_keeps_its_old_contents(7)
-  prove register_events(output, RegisterState { address: 1, registers: [5, 5, 9] }, [0])
-    != [Event { offset: 8, op: :ret, operands: [7] }]
   prove register_events(
     output,
     RegisterState { address: 0, registers: [7] + output.constants + [9] },
     [0],
   ) != [Event { offset: 8, op: :ret, operands: [7] }]
-  unfold does_the_same(
-    [],
-    StackFunction { parameter_count: 1, local_count: 1, code: overwrites },
-    output,
-  )
 }
 
 spec fn careless(register: u32) -> RegisterFunction {
@@ -100,8 +90,6 @@ spec fn careless(register: u32) -> RegisterFunction {
 pub proof fn an_offset_inside_an_operand_is_ruled_out() {
   claim not comes_from(Instruction { op: :ret, a: 0, b: 0, c: 0 }, [0, 34, 34], 1)
   claim comes_from(Instruction { op: :ret, a: 0, b: 0, c: 0 }, [0, 34, 34], 2)
-
-  prove offset_of([0, 34, 34], 1) == 2
 }
 
 // push 34; ret. So a translator that refused everything would break its claim.
@@ -109,31 +97,9 @@ pub proof fn sound_code_has_no_fault() {
   claim is_valid([], StackFunction { parameter_count: 0, local_count: 0, code: [0, 34, 34] })
 
   function = StackFunction { parameter_count: 0, local_count: 0, code: [0, 34, 34] }
-  prove offset_of(function.code, 1) == 2
-  prove every offset: Int, depth: Int, length: Int {
-    not leads_there([], function.code, offset, depth, length) or (offset, depth) is (0, 0) | (2, 1)
-  } by {
-    ways_are_known(offset, depth, length)
-  }
 
   prove every offset: Int, depth: Int {
     not can_reach([], function.code, offset, depth) or (offset, depth) is (0, 0) | (2, 1)
-  } by {
-    unfold can_reach([], function.code, offset, depth)
-  }
-
-  unfold is_valid([], function)
-}
-
-proof fn ways_are_known(offset: Int, depth: Int, length: Int) {
-  decreases length
-  claim not leads_there([], [0, 34, 34], offset, depth, length)
-    or (offset, depth) is (0, 0) | (2, 1)
-
-  if length > 0 {
-    ways_are_known(0, depth - 1, length - 1)
-    ways_are_known(1, depth + 1, length - 1)
-    ways_are_known(2, depth + 1, length - 1)
   }
 }
 
@@ -145,8 +111,4 @@ pub proof fn popping_an_empty_stack_is_a_fault() {
     0,
     :stack_underflow,
   )
-
-  path = Path { length: 0, depth: 0 }
-  prove leads_there([], [34], 0, path.depth, path.length)
-  unfold can_reach([], [34], 0, 0)
 }

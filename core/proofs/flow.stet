@@ -124,10 +124,6 @@ proof fn all_done_is_traced(
   require entries_have_causes(steps, done, jumpers), lone_jumps_are_known(steps, done, jumpers)
   require every index, step in steps { done[index] or not is_reached(step) }
   claim is_traced(functions, steps, deepest)
-
-  prove every index in 0..steps.size { has_its_way_in(steps, index) } by {
-    prove steps[index].entry is not :by_jump or is_only_jump(steps, jumpers[index], index)
-  }
 }
 
 // These are the steps that are reached and not done, once each. The current one may be -1.
@@ -157,8 +153,6 @@ spec fn have_paths(functions: [StackFunction], code: [u8], steps: [Step]) -> Boo
 
 proof fn the_start_is_reached(functions: [StackFunction], code: [u8]) {
   claim can_reach(functions, code, 0, 0)
-
-  is_a_way(functions, code, 0, Path { length: 0, depth: 0 })
 }
 
 proof fn is_a_way(functions: [StackFunction], code: [u8], offset: Int, path: Path) {

@@ -169,22 +169,6 @@ spec fn Translator.keeps_budget(self, progress: Progress, bytes: Int) -> Bool {
     and @stack.snapshot_space() <= 7 * bytes
 }
 
-proof fn progress_starts(translator: Translator) {
-  spec stack = translator.stack
-
-  require translator.is_working(translator.setting.steps),
-    is_prepared(translator.setting, stack.room())
-  require translator.output.instructions.is_empty(), translator.output.arguments.is_empty()
-  require stack.slots() == [],
-    stack.snapshot_space() == 0,
-    stack.register_count == stack.first_home + stack.room()
-
-  claim translator.is_at(Progress.at_start(translator.setting), 0)
-
-  unfold is_prepared(translator.setting, stack.room())
-  trail_starts(translator.setting, translator.draft())
-}
-
 spec fn Translator.can_enter(self, steps: [Step], index: Int) -> Bool {
   step = steps.get(index) else return false
   @is_working(steps)
@@ -244,13 +228,6 @@ proof fn can_enter(translator: Translator, progress: Progress, index: Int) {
   step_is_prepared(translator.setting, index, translator.stack.room())
   if index > 0 {
     step_is_prepared(translator.setting, index - 1, translator.stack.room())
-  }
-
-  if step.entry is :by_jump { unfold translator.knows_snapshots(progress, index, index) }
-  if not is_reached(step) {
-    prove translator.knows_jumps(progress, index + 1)
-    prove translator.knows_labels(progress, index + 1)
-    prove translator.knows_snapshots(progress, index + 1, index + 1)
   }
 }
 
@@ -340,13 +317,10 @@ proof fn step_keeps_progress(
   unfold before.is_in(progress, index)
   step_is_prepared(before.setting, index, before.stack.room())
   point = point_after(now.setting, end, now.output.instructions.size, now.stack.slots())
-  prove follows(now.setting, now.draft(), before.point(index), point) by {
-    unfold absorbs(now.setting, before.point(index), now.point(end))
-    unfold performs(now.setting, now.draft(), before.point(index), now.point(end))
-  }
+  prove follows(now.setting, now.draft(), before.point(index), point)
 
   trail_goes_on(now.setting, before.draft(), now.draft(), progress.trail, point)
-  prove now.lists_jumps() by { unfold before.lists_jumps() }
+  prove now.lists_jumps()
   step_keeps_jumps(before, now, progress, index, end)
   step_keeps_labels(before, now, progress, index, end)
   step_keeps_snapshots(before, now, progress, index, end)
@@ -364,17 +338,12 @@ proof fn step_keeps_jumps(
   claim now.knows_jumps(now.after_step(progress, end), end)
 
   unfold before.is_in(progress, index)
-  unfold before.knows_jumps(progress, index)
   last = now.setting.steps[end - 1]
   step_is_prepared(before.setting, end - 1, before.stack.room())
   if is_jump(last.op) {
     step_is_prepared(before.setting, last.operand, before.stack.room())
-    prove now.after_step(progress, end).expected[last.operand] == now.stack.slots() by {
-      unfold before.knows_labels(progress, index + 1)
-    }
 
     prove now.jumps[before.jumps.size] == now.output.instructions.size - 1
-    prove every place, address in before.jumps { now.jumps[place] == address }
   }
 }
 
@@ -389,8 +358,6 @@ proof fn step_keeps_labels(
   claim now.knows_labels(now.after_step(progress, end), end)
 
   unfold before.is_in(progress, index)
-  unfold before.knows_labels(progress, index + 1)
-  step_is_prepared(before.setting, end - 1, before.stack.room())
 }
 
 proof fn step_keeps_snapshots(
@@ -405,14 +372,10 @@ proof fn step_keeps_snapshots(
 
   unfold before.is_in(progress, index)
   unfold before.knows_snapshots(progress, index, index + 1)
-  step_is_prepared(before.setting, end - 1, before.stack.room())
-  prove end == index + 1 or not is_jump(now.setting.steps[index].op)
   prove every other, slots in progress.expected {
     if before.stack.has_snapshot(before.labels[other].snapshot, slots, max_carried) {
       now.stack.has_snapshot(before.labels[other].snapshot, slots, max_carried)
     }
-  } by {
-    snapshot_stays(before.stack, now.stack, before.labels[other].snapshot, slots, max_carried)
   }
 }
 
@@ -446,8 +409,6 @@ proof fn linking_completes_trail(before: Translator, now: Translator, progress: 
   claim is_complete(now.setting, now.draft(), progress.trail)
 
   unfold before.is_at(progress, end)
-  unfold before.knows_jumps(progress, end)
-  unfold before.knows_labels(progress, end)
   trail_stays(now.setting, before.draft(), now.draft(), progress.trail)
   prove every point in progress.trail {
     if point.has_jumped {

@@ -52,8 +52,6 @@ proof fn passes_prepare(setting: Setting, function: StackFunction, constants: [I
   prove every index in 0..setting.steps.size + 1 {
     bytes_before(setting.steps, index) == offset_of(function.code, index)
   }
-
-  prove every index in 0..setting.steps.size { is_in_place(setting, index) }
 }
 
 proof fn step_is_prepared(setting: Setting, index: Int, deepest: Int) {
@@ -63,8 +61,6 @@ proof fn step_is_prepared(setting: Setting, index: Int, deepest: Int) {
     and is_runnable(setting, index + 2, deepest)
   claim has_its_way_in(setting.steps, index) and starts_well(setting.steps)
   claim setting.first_temporary + deepest <= 3 * max_code_size
-
-  unfold is_prepared(setting, deepest)
 }
 
 // The numbers are far enough from 2^32 for one more step.
@@ -237,11 +233,6 @@ proof fn saving_then_working(
   }
 
   claim performs(now.setting, now.draft(), before.point(index), now.point(index + 1))
-
-  start = before.output.instructions.size
-  prove now.output.instructions[start..now.output.instructions.size - 1]
-    == saved.output.instructions[start..]
-  prove step.op is :set or set is none or next_set(steps, index + 1) == set
 }
 
 // Only copies with this offset have been added, and they keep the values of the slots that are
@@ -302,7 +293,4 @@ proof fn copying_then_jumping(
       and origin(copies, work.c) == before.stack.slots()[kept + 1])
 
   claim performs(now.setting, now.draft(), before.point(index), now.point(end))
-
-  prove now.output.instructions[before.output.instructions.size..now.output.instructions.size - 1]
-    == copies
 }

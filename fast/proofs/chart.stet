@@ -111,9 +111,6 @@ pub proof fn step_is_sound(chart: Chart, index: Int) {
     and chart.size() <= max_code_size
     and 0 <= chart.setting.first_temporary <= 2 * max_code_size
   claim chart.way(index) == 0 or is_label(chart.setting.steps, index)
-
-  unfold chart.is_sound()
-  unfold is_routed(chart.setting.steps, chart.opcodes, chart.ways)
 }
 
 pub proof fn lone_label_has_one_jump(chart: Chart, one: Int, other: Int) {
@@ -122,9 +119,6 @@ pub proof fn lone_label_has_one_jump(chart: Chart, one: Int, other: Int) {
     chart.jumps(other),
     chart.operand(one) == chart.operand(other)
   claim one == other or not chart.is_lone(chart.operand(one))
-
-  unfold chart.is_sound()
-  unfold is_routed(chart.setting.steps, chart.opcodes, chart.ways)
 }
 
 pub spec fn Chart.is_shown_by(self, scanner: Scanner) -> Bool {
@@ -185,7 +179,6 @@ pub proof fn next_stop(chart: Chart, base: Int, stops: u64, waiting: Int, lane: 
 
   unfold chart.has_stops(base, stops, waiting)
   pushes_wait(chart, base, stops, waiting, lane)
-  prove waiting + max_pushes > lane or not has_bit(stops, waiting + max_pushes - 1)
 }
 
 proof fn pushes_wait(chart: Chart, base: Int, stops: u64, waiting: Int, lane: Int) {
@@ -198,10 +191,7 @@ proof fn pushes_wait(chart: Chart, base: Int, stops: u64, waiting: Int, lane: In
   claim lane == waiting or lane < lanes
 
   unfold chart.has_stops(base, stops, waiting)
-  if lane > waiting {
-    pushes_wait(chart, base, stops, waiting, lane - 1)
-    prove not has_bit(stops, lane - 1) and not chart.takes_next(base + lane - 2)
-  }
+  if lane > waiting { pushes_wait(chart, base, stops, waiting, lane - 1) }
 }
 
 pub proof fn row_ends(chart: Chart, base: Int, waiting: Int) {
@@ -209,7 +199,6 @@ pub proof fn row_ends(chart: Chart, base: Int, waiting: Int) {
   claim base + waiting == chart.size() or waiting == lanes + Int(chart.takes_next(base + lanes - 1))
   claim base + waiting <= chart.size()
 
-  unfold chart.has_stops(base, 0, waiting)
   step_is_sound(chart, chart.size() - 1)
   if waiting < lanes {
     pushes_wait(chart, base, 0, waiting, min(lanes, chart.size() - base))

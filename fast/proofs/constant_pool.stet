@@ -59,7 +59,6 @@ proof fn push_is_read(scanner: Scanner, function: StackFunction, step: Int) {
       and Int.wrap(scanner.padded.load_le64(offset + 1)) == operand_at(function.code, offset)
   }
 
-  prove offset_of(function.code, step + 1) <= function.code.size
   prove is_read(function, offset, scanner.opcodes[step], scanner.operands[step])
   prove every at in 0..function.code.size { scanner.padded[at] == function.code[at] }
 }

@@ -145,17 +145,6 @@ spec fn View.has_snapshot(self, chart: Chart, label: Int, slots: [Int]) -> Bool 
     and (chart.is_lone(label) or is_settled(chart, slots))
 }
 
-proof fn snapshot_stays(chart: Chart, before: View, now: View, label: Int, slots: [Int]) {
-  require before.has_snapshot(chart, label, slots),
-    now.draft.register_count >= before.draft.register_count
-  require label >= before.marks.size or now.marks.get(label) == before.marks.get(label)
-  require now.snapshots.size >= before.snapshots.size,
-    every position, word in before.snapshots { now.snapshots[position] == word }
-  claim now.has_snapshot(chart, label, slots)
-
-  unfold before.has_snapshot(chart, label, slots)
-}
-
 // Only the marks of steps that have been entered have changed.
 spec fn View.has_same_snapshots(self, before: View, entered: Int) -> Bool {
   @ways_in == before.ways_in
@@ -171,13 +160,6 @@ proof fn snapshots_stay(chart: Chart, before: View, now: View, earlier: Int, ent
     earlier <= entered,
     now.has_same_snapshots(before, entered)
   claim now.keeps_snapshots(chart, entered)
-
-  unfold before.keeps_snapshots(chart, earlier)
-  prove every label, stack in now.saved {
-    if label >= entered and stack is some(slots) { now.has_snapshot(chart, label, slots) }
-  } by {
-    snapshot_stays(chart, before, now, label, stack else [])
-  }
 }
 
 proof fn step_is_shown(emitter: Emitter, index: Int) {
@@ -192,8 +174,6 @@ proof fn step_is_shown(emitter: Emitter, index: Int) {
       and chart.way(target) != 0
       and (chart.way(target) != from_before or target > index)
   }
-
-  step_is_sound(chart, index)
 }
 
 proof fn label_is_shown(emitter: Emitter, label: Int, entered: Int) {
@@ -219,10 +199,6 @@ proof fn label_is_shown(emitter: Emitter, label: Int, entered: Int) {
     } else {
       emitter.routes.ways_in[label] == chart.way(label)
     }
-
-  unfold view.keeps_snapshots(chart, entered)
-  step_is_sound(chart, label)
-  if label > 0 { step_is_shown(emitter, label - 1) }
 }
 
 proof fn emitter_starts(chart: Chart, view: View) {
@@ -236,7 +212,6 @@ proof fn emitter_starts(chart: Chart, view: View) {
   claim view.is_at(chart, 0, 1)
 
   walk_starts(chart, view)
-  step_is_sound(chart, chart.size() + 1)
 }
 
 // There's only more room for marks and registers.
@@ -249,7 +224,6 @@ proof fn view_stays(chart: Chart, before: View, now: View, index: Int) {
   claim now.is_at(chart, index, index + 1)
 
   walk_stays(chart, before, now, index)
-  snapshots_stay(chart, before, now, index + 1, index + 1)
 }
 
 // The pushes' registers have been copied in above the depth.
@@ -290,8 +264,6 @@ proof fn pushes_are_taken(before: Emitter, now: Emitter, base: Int, waiting: Int
       and now.stack.slots[slot] < chart.setting.first_temporary
   } by {
     step_is_sound(chart, from + slot - depth)
-    prove before.plan.describes(chart, from + slot - depth, waiting + slot - depth)
-      and chart.can_wait(from + slot - depth)
   }
 
   pushes_are_walked(chart, now.view(), pushed.stack.registers(), from, to)
@@ -307,7 +279,6 @@ proof fn bytes_rise(chart: Chart, earlier: Int, later: Int) {
     <= bytes_before(chart.setting.steps, later)
     <= max_code_size
 
-  if later > 0 { step_is_sound(chart, later - 1) }
   if earlier < later { bytes_rise(chart, earlier, later - 1) }
 }
 
@@ -342,7 +313,6 @@ proof fn plain_stop_is_done(chart: Chart, before: View, now: View, index: Int, s
   require now.has_same_snapshots(before, 0), now.has_paid(chart, before, index)
   claim now.is_at(chart, chart.end(index), chart.end(index))
 
-  snapshots_stay(chart, before, now, index + 1, chart.end(index))
   stop_is_done(chart, before, now, index, slots)
 }
 
@@ -354,7 +324,6 @@ proof fn dead_step_is_done(chart: Chart, view: View, index: Int) {
   claim view.is_at(chart, index + 1, index + 1)
 
   dead_step_is_walked(chart, view, index)
-  step_is_sound(chart, index)
 }
 
 proof fn label_is_done(chart: Chart, before: View, now: View, index: Int) {
@@ -366,7 +335,6 @@ proof fn label_is_done(chart: Chart, before: View, now: View, index: Int) {
   claim now.is_at(chart, index, index + 1)
 
   label_is_walked(chart, before, now, index)
-  snapshots_stay(chart, before, now, index, index + 1)
 }
 
 // Any instructions that have been added are copies with this offset.
@@ -448,12 +416,6 @@ proof fn saving_then_working(before: Emitter, saved: Emitter, now: Emitter, inde
   require before.count <= before.instructions.size
 
   claim performs(chart.setting, draft, before.view().point(index), now.view().point(index + 1))
-
-  prove draft.instructions[before.count..now.count - 1]
-    == saved.instructions[before.count..saved.count]
-  prove step.op is :set
-    or set is none
-    or next_set(chart.setting.steps, index + 1) == chart.setting.steps.get(set else 0)
 }
 
 // The stack may have been settled, which overwrites no value that was on it, even above its depth.
@@ -713,7 +675,6 @@ proof fn routine_stop_is_done(
 
   prove not chart.is_fallen_into(end)
     or settles(chart.setting, now.view().draft, arrived.point(end), now.view().point(end))
-  prove chart.way(end) == 0 or is_settled(chart, now.view().slots)
   label_is_done(chart, arrived, now.view(), end)
 }
 
@@ -730,8 +691,6 @@ proof fn routine_stop_keeps_stack(
     and now.view().has_registers()
     and adds_to(pushed.view().draft, now.view().draft)
   claim now.stack.depth <= now.stack.deepest or pushed.chart.pushes(index)
-
-  step_is_sound(pushed.chart, index)
 }
 
 proof fn routine_work_is_done(
@@ -783,20 +742,14 @@ proof fn jumps_are_apart(chart: Chart, view: View, jumps: [Jump]) {
   claim every jump in jumps {
     view.can_find(chart, jump.step) and jump.target == chart.operand(jump.step)
   } by {
-    unfold are_live_jumps(jumps, chart.setting.steps, chart.opcodes)
     jumps_can_be_found(chart, view, jump.step)
   }
 
   claim every one in 0..jumps.size, other in 0..jumps.size {
     one == other or view.address_of(jumps[one].step) != view.address_of(jumps[other].step)
   } by {
-    unfold are_live_jumps(jumps, chart.setting.steps, chart.opcodes)
     (earlier, later) =
       (min(jumps[one].step, jumps[other].step), max(jumps[one].step, jumps[other].step))
-    jumps_can_be_found(chart, view, earlier)
-    jumps_can_be_found(chart, view, later)
-    step_is_sound(chart, earlier)
-    step_is_sound(chart, later)
     bytes_rise(chart, earlier, later)
   }
 }
@@ -858,9 +811,7 @@ proof fn passes_show_steps(
   }
 }
 
-proof fn opcode_finds_its_op(op: StackOp) {
-  claim StackOp.all.get(Int(op)) == op by { cases op }
-}
+proof fn opcode_finds_its_op(op: StackOp) { claim StackOp.all.get(Int(op)) == op }
 
 proof fn passes_make_chart(
   scanned: Scanner,
@@ -911,7 +862,6 @@ proof fn any_trail_shows_translation(translation: Translation) {
   require translation.is_set_up(), has_trail(translation.setting(), translation.draft())
   claim is_translation(translation.functions, translation.function, translation.output)
 
-  unfold has_trail(translation.setting(), translation.draft())
   prove every trail: Trail {
     if is_complete(translation.setting(), translation.draft(), trail.points) {
       is_translation(translation.functions, translation.function, translation.output)

@@ -1,9 +1,9 @@
 // Proves that giving the spare a register of its own leaves a trail complete.
 import ../../core/register_code { Instruction }
-import ../../proofs/consequences { piece_goes_forward, point_follows, trail_is_in_order }
+import ../../proofs/consequences { trail_is_in_order }
 import ../../proofs/trail {
-  Draft, Point, Setting, Trail, absorbs, follows, has_trail, is_a_trail, is_complete, is_copy,
-  is_landing, is_register, is_trail, lands, origin, performs, settles,
+  Draft, Point, Setting, Trail, absorbs, follows, has_trail, is_complete, is_copy, is_landing,
+  is_register, is_trail, lands, origin, performs, settles,
 }
 import ../../rules/machines { source_at }
 
@@ -62,7 +62,6 @@ pub proof fn renaming_keeps_trail(setting: Setting, before: Draft, now: Draft) {
   require has_trail(setting, before), can_rename(setting, before), is_renamed(before, now)
   claim has_trail(setting, now)
 
-  unfold has_trail(setting, before)
   prove every trail: Trail {
     if is_complete(setting, before, trail.points) { has_trail(setting, now) }
   } by {
@@ -75,12 +74,10 @@ proof fn renamed_trail_is_complete(setting: Setting, before: Draft, now: Draft, 
   claim has_trail(setting, now)
 
   points = trail.map(point => renamed(before, point))
-  point_follows(setting, before, trail, 0)
   prove every place in 1..trail.size {
     follows(setting, now, points[place - 1], points[place])
   } by {
     (from, to) = (trail[place - 1], trail[place])
-    point_follows(setting, before, trail, place)
     if settles(setting, before, from, to) { renamed_settles(setting, before, now, from, to) }
     if absorbs(setting, from, to) { renamed_absorbs(setting, before, from, to) }
     if performs(setting, before, from, to) { renamed_performs(setting, before, now, from, to) }
@@ -100,8 +97,6 @@ proof fn renamed_trail_is_complete(setting: Setting, before: Draft, now: Draft, 
   } by {
     prove lands(setting, before, trail, trail[place])
   }
-
-  is_a_trail(setting, now, points)
 }
 
 proof fn origin_is_renamed(
@@ -131,8 +126,6 @@ proof fn origin_is_renamed(
       end - 1,
       if last.a == register { last.b } else { register },
     )
-    prove before.instructions[start..end][..end - start - 1] == before.instructions[start..end - 1]
-    prove now.instructions[start..end][..end - start - 1] == now.instructions[start..end - 1]
   }
 }
 
@@ -140,7 +133,6 @@ proof fn renamed_settles(setting: Setting, before: Draft, now: Draft, from: Poin
   require can_rename(setting, before), is_renamed(before, now), settles(setting, before, from, to)
   claim settles(setting, now, renamed(before, from), renamed(before, to))
 
-  unfold settles(setting, before, from, to)
   prove every slot, register in to.slots {
     origin(now.instructions[from.address..to.address], name_in(before, register))
       == name_in(before, from.slots[slot])
@@ -152,8 +144,6 @@ proof fn renamed_settles(setting: Setting, before: Draft, now: Draft, from: Poin
 proof fn renamed_absorbs(setting: Setting, before: Draft, from: Point, to: Point) {
   require can_rename(setting, before), absorbs(setting, from, to)
   claim absorbs(setting, renamed(before, from), renamed(before, to))
-
-  unfold absorbs(setting, from, to)
 }
 
 proof fn renamed_performs(setting: Setting, before: Draft, now: Draft, from: Point, to: Point) {

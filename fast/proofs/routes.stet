@@ -144,9 +144,7 @@ spec fn bits_below(mask: u64, lane: Int) -> Int {
 
 proof fn one_more_bit(mask: u64, lane: Int) {
   require 0 <= lane < lanes - 1
-  claim bits_below(mask, lane + 1) == bits_below(mask, lane) + Int(has_bit(mask, lane)) by {
-    cases lane
-  }
+  claim bits_below(mask, lane + 1) == bits_below(mask, lane) + Int(has_bit(mask, lane))
 }
 
 proof fn bits_count_runs(steps: [Step], index: Int, row: ExitRow, lane: Int) {
@@ -222,24 +220,11 @@ proof fn step_is_in_its_run(steps: [Step], exits: [Exit], index: Int) {
   spec run = run_at(steps, index)
   claim run < exits.size and start_of(exits, run) <= index <= exits[run].step
   claim is_exit(steps, index) == (exits[run].step == index) and is_exit_of(steps, run, exits[run])
-
-  unfold are_exits(steps, exits)
-  prove run < exits.size and is_exit_of(steps, run, exits[run])
-  prove run == 0 or is_exit_of(steps, run - 1, exits[run - 1])
 }
 
 proof fn exits_end_runs(steps: [Step], exits: [Exit]) {
   require are_exits(steps, exits), steps.size <= max_code_size
   claim are_runs(exits, steps.size)
-
-  unfold are_exits(steps, exits)
-  step_is_in_its_run(steps, exits, steps.size)
-  prove every exit in exits {
-    exit.target_run < exits.size
-      and start_of(exits, exit.target_run) <= exit.target <= exits[exit.target_run].step
-  } by {
-    step_is_in_its_run(steps, exits, exit.target)
-  }
 }
 
 // The ways out of the runs that are `done` have been recorded.
@@ -376,16 +361,6 @@ proof fn runs_show_routes(
 
   claim is_routed(steps, opcodes, ways_in) and are_live_jumps(jumps[..jump_count], steps, opcodes)
 
-  prove every index in 0..steps.size + 1 {
-    run = run_at(steps, index)
-    run < exits.size
-      and start_of(exits, run) <= index <= exits[run].step
-      and is_exit(steps, index) == (exits[run].step == index)
-      and is_exit_of(steps, run, exits[run])
-  } by {
-    step_is_in_its_run(steps, exits, index)
-  }
-
   prove every index in 0..steps.size {
     not is_live_jump(steps, opcodes, index)
       or (has_jumped(exits, done, run_at(steps, index))
@@ -398,21 +373,10 @@ proof fn runs_show_routes(
       or (is_live_jump(steps, opcodes, exit.step)
         and steps[exit.step].operand == exit.target
         and is_live(steps, opcodes, exit.target))
-  } by {
-    unfold are_exits(steps, exits)
   }
 
   prove every index in 0..steps.size {
     not (is_live(steps, opcodes, index) and steps[index].op.falls_through)
       or is_live(steps, opcodes, index + 1)
-  } by {
-    prove run_at(steps, index + 1) == run_at(steps, index) + Int(is_exit(steps, index))
   }
-
-  prove is_routed(steps, opcodes, ways_in) by {
-    unfold has_ways(exits, done, ways_in, steps.size)
-    prove every index in 0..steps.size + 2 { is_step_routed(steps, opcodes, ways_in, index) }
-  }
-
-  unfold has_jumps(exits, done, jumps, jump_count)
 }

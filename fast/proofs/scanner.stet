@@ -137,14 +137,6 @@ proof fn hops_add_up(row: Row, lane: Int, first: Int, second: Int) {
   if second > 0 { hops_add_up(row, lane, first, second - 1) }
 }
 
-proof fn hops_stop(row: Row, lane: Int, first: Int, later: Int) {
-  require 0 <= first <= later, end_in(row, hop(row, lane, first)) >= lanes
-  decreases later
-  claim hop(row, lane, later) == hop(row, lane, first)
-
-  if later > first { hops_stop(row, lane, first, later - 1) }
-}
-
 // These are the lanes of a row's instructions, from the first.
 spec fn are_starts(row: Row, first: Int, starts: Row, count: Int) -> Bool {
   1 <= count <= lanes
@@ -226,14 +218,6 @@ proof fn row_starts_are_block_starts(
   require are_starts(row, first, starts, count), start_in(padded, step) == block * lanes + first
   claim are_block_starts(padded, block, step, starts, count)
   claim start_in(padded, step + count) == block * lanes + end_in(row, starts[count - 1])
-
-  prove every lane in 0..count {
-    start_in(padded, step + lane) == block * lanes + starts[lane]
-  }
-
-  prove every next in step..step + count {
-    start_in(padded, step + (next - step)) == block * lanes + starts[next - step]
-  }
 }
 
 proof fn block_is_listed(
@@ -248,8 +232,6 @@ proof fn block_is_listed(
     are_block_starts(padded, first_steps.size, step, starts, count)
   require step <= first_steps.size * lanes
   claim lists_blocks(padded, all_starts + starts, first_steps + [step], step + count)
-
-  unfold lists_blocks(padded, all_starts, first_steps, step)
 }
 
 proof fn blocks_are_indexed(
@@ -265,8 +247,6 @@ proof fn blocks_are_indexed(
   require every step in 0..stored { offsets[step] == start_in(padded, step) }
   require first_steps.size == offsets[step_count] / lanes + 1
   claim are_indexed(starts, first_steps, offsets, step_count)
-
-  unfold lists_blocks(padded, starts, first_steps, stored)
 }
 
 // With no unknown opcode, the scanner's instructions are the real ones.
@@ -292,11 +272,7 @@ proof fn known_step_is_read(padded: [u8], function: StackFunction, offset: Int, 
     0 <= offset,
     end_in(padded, offset) <= function.code.size
   require is_known(padded, offset, function.local_count), operand == operand_in(padded, offset)
-  claim is_read(function, offset, padded[offset], operand) by {
-    cases op_at(function.code, offset)?.operand else :nothing
-  }
-
-  unfold operand_in(padded, offset)
+  claim is_read(function, offset, padded[offset], operand)
 }
 
 spec fn word_of(parts: [Row; 4], lane: Int) -> Int {
@@ -324,9 +300,8 @@ proof fn stored_steps_are_read(scanner: Scanner, function: StackFunction, stored
   claim every step in 0..step_count {
     is_read(function, scanner.offsets[step], scanner.opcodes[step], scanner.operands[step])
   } by {
-    prove start_in(padded, step + 1) <= function.code.size
     known_step_is_read(padded, function, scanner.offsets[step], scanner.operands[step])
   }
 
-  claim scanner.operands[step_count] == 0 by { unfold operand_in(padded, function.code.size) }
+  claim scanner.operands[step_count] == 0
 }

@@ -167,14 +167,11 @@ proof fn walk_stays(chart: Chart, before: View, now: View, index: Int) {
   require now.count() == before.count(), now.slots == before.slots, now.saved == before.saved
   claim now.has_walked(chart, index, index + 1)
 
-  unfold before.has_walked(chart, index, index + 1)
   prove every walk: Walk {
     if before.is_walk(chart, walk, index, index + 1) { now.has_walked(chart, index, index + 1) }
   } by {
     trail_stays(chart.setting, before.draft, now.draft, walk.trail)
-    unfold before.knows_jumps(chart, walk, index, index + 1)
     unfold before.knows_stacks(chart, walk, index, index + 1)
-    unfold before.knows_labels(chart, walk, index + 1)
     is_a_walk(chart, now, walk, index, index + 1)
   }
 }
@@ -219,7 +216,6 @@ proof fn step_is_walked(chart: Chart, before: View, now: View, index: Int, end: 
     now.has_stepped(chart, before, index, end, slots)
   claim now.has_walked(chart, end, end)
 
-  unfold before.has_walked(chart, index, index + 1)
   prove every walk: Walk {
     if before.is_walk(chart, walk, index, index + 1) { now.has_walked(chart, end, end) }
   } by {
@@ -247,31 +243,13 @@ proof fn step_extends_walk(
     departures: walk.departures.with_item_at(end - 1, point),
   }
 
-  prove follows(chart.setting, now.draft, before.point(index), point) by {
-    unfold absorbs(chart.setting, before.point(index), Point {
-      step: end,
-      address: now.count(),
-      slots,
-    })
-
-    unfold performs(chart.setting, now.draft, before.point(index), Point {
-      step: end,
-      address: now.count(),
-      slots,
-    })
-  }
-
   trail_goes_on(chart.setting, before.draft, now.draft, walk.trail, point)
   step_is_sound(chart, end - 1)
   prove end == index + 1 or not chart.jumps(index)
-  prove knows_departures(chart, next, end) by { unfold knows_departures(chart, walk, index) }
-  prove now.knows_jumps(chart, next, end, end) by {
-    unfold before.knows_jumps(chart, walk, index, index + 1)
-  }
+  prove now.knows_jumps(chart, next, end, end)
 
   prove now.knows_labels(chart, next, end) by { unfold before.knows_labels(chart, walk, index + 1) }
   prove now.knows_stacks(chart, next, end, end) by {
-    unfold before.knows_stacks(chart, walk, index, index + 1)
     prove every other in 0..index {
       if chart.jumps(other)
           and chart.jumps(end - 1)
@@ -282,23 +260,11 @@ proof fn step_extends_walk(
       lone_label_has_one_jump(chart, other, end - 1)
     }
   }
-
-  is_a_walk(chart, now, next, end, end)
 }
 
 proof fn dead_step_is_walked(chart: Chart, view: View, index: Int) {
   require view.has_walked(chart, index, index + 1), index < chart.size(), chart.op(index) is none
   claim view.has_walked(chart, index + 1, index + 1)
-
-  unfold view.has_walked(chart, index, index + 1)
-  prove every walk: Walk {
-    if view.is_walk(chart, walk, index, index + 1) { view.has_walked(chart, index + 1, index + 1) }
-  } by {
-    unfold knows_departures(chart, walk, index)
-    unfold view.knows_jumps(chart, walk, index, index + 1)
-    unfold view.knows_stacks(chart, walk, index, index + 1)
-    is_a_walk(chart, view, walk, index + 1, index + 1)
-  }
 }
 
 // The stack is now the one that the step expects, and the step has its mark if it needs one.
@@ -320,7 +286,6 @@ proof fn label_is_walked(chart: Chart, before: View, now: View, index: Int) {
   require before.has_walked(chart, index, index), index >= 0, now.has_entered(chart, before, index)
   claim now.has_walked(chart, index, index + 1)
 
-  unfold before.has_walked(chart, index, index)
   prove every walk: Walk {
     if before.is_walk(chart, walk, index, index) { now.has_walked(chart, index, index + 1) }
   } by {
@@ -334,7 +299,6 @@ proof fn label_extends_walk(chart: Chart, before: View, now: View, walk: Walk, i
 
   step_is_sound(chart, index - 1)
   step_is_sound(chart, index)
-  unfold settles(chart.setting, now.draft, before.point(index), now.point(index))
   next = if chart.op(index) is none {
     walk
   } else {
@@ -351,20 +315,11 @@ proof fn label_extends_walk(chart: Chart, before: View, now: View, walk: Walk, i
     trail_goes_on(chart.setting, before.draft, now.draft, walk.trail, now.point(index))
   }
 
-  prove knows_departures(chart, next, index) by { unfold knows_departures(chart, walk, index) }
-  prove now.knows_jumps(chart, next, index, index + 1) by {
-    unfold before.knows_jumps(chart, walk, index, index)
-  }
+  prove now.knows_jumps(chart, next, index, index + 1)
 
-  prove now.knows_labels(chart, next, index + 1) by {
-    unfold before.knows_labels(chart, walk, index)
-  }
+  prove now.knows_labels(chart, next, index + 1)
 
-  prove now.knows_stacks(chart, next, index, index + 1) by {
-    unfold before.knows_stacks(chart, walk, index, index)
-  }
-
-  is_a_walk(chart, now, next, index, index + 1)
+  prove now.knows_stacks(chart, next, index, index + 1)
 }
 
 spec fn View.has_registers(self) -> Bool {
@@ -376,9 +331,6 @@ proof fn plain_step_is_entered(chart: Chart, view: View, index: Int) {
   require view.has_walked(chart, index, index), 0 <= index < view.marks.size, view.has_registers()
   require chart.way(index) == 0, chart.is_fallen_into(index), not chart.jumps(index - 1)
   claim view.has_walked(chart, index, index + 1)
-
-  unfold view.has_walked(chart, index, index)
-  label_is_walked(chart, view, view, index)
 }
 
 proof fn pushes_are_walked(chart: Chart, before: View, slots: [Int], from: Int, to: Int) {
@@ -389,14 +341,10 @@ proof fn pushes_are_walked(chart: Chart, before: View, slots: [Int], from: Int, 
   decreases to - from
   claim View { ..before, slots }.has_walked(chart, to, to + 1)
 
-  if from == to {
-    prove slots == before.slots
-  } else {
+  if from < to {
     (earlier, now) = (View { ..before, slots: slots[..slots.size - 1] }, View { ..before, slots })
     pushes_are_walked(chart, before, earlier.slots, from, to - 1)
-    prove absorbs(chart.setting, earlier.point(to - 1), now.point(to))
     step_is_walked(chart, earlier, now, to - 1, to, slots)
-    plain_step_is_entered(chart, now, to)
   }
 }
 
@@ -426,7 +374,6 @@ proof fn stop_is_walked(chart: Chart, before: View, now: View, index: Int, slots
     computed = View { ..now, slots }
     step_is_walked(chart, before, computed, index, index + 1, slots)
     plain_step_is_entered(chart, computed, index + 1)
-    prove absorbs(chart.setting, computed.point(index + 1), now.point(index + 2))
     step_is_walked(chart, computed, now, index + 1, index + 2, now.slots)
   } else {
     step_is_walked(chart, before, now, index, chart.end(index), slots)
@@ -473,8 +420,6 @@ proof fn jump_can_be_found(chart: Chart, view: View, walk: Walk, jump: Int) {
   claim view.can_find(chart, jump) and view.address_of(jump) == walk.departures[jump].address - 1
   claim view.has_jump(chart, jump, walk.departures[jump].address, walk.departures[jump].slots.size)
 
-  unfold view.knows_jumps(chart, walk, chart.size(), chart.size() + 1)
-  step_is_sound(chart, jump)
   moves_are_skipped(
     view.draft.instructions,
     walk.departures[jump].address,
@@ -486,7 +431,6 @@ proof fn jumps_can_be_found(chart: Chart, view: View, jump: Int) {
   require view.has_walked(chart, chart.size(), chart.size() + 1), chart.jumps(jump)
   claim view.can_find(chart, jump)
 
-  unfold view.has_walked(chart, chart.size(), chart.size() + 1)
   prove every walk: Walk {
     if view.is_walk(chart, walk, chart.size(), chart.size() + 1) { view.can_find(chart, jump) }
   } by {
@@ -513,7 +457,6 @@ proof fn linking_completes_trail(chart: Chart, view: View, linked: Draft) {
 
   claim has_trail(chart.setting, linked)
 
-  unfold view.has_walked(chart, end, end + 1)
   prove every walk: Walk {
     if view.is_walk(chart, walk, end, end + 1) { has_trail(chart.setting, linked) }
   } by {
@@ -521,11 +464,8 @@ proof fn linking_completes_trail(chart: Chart, view: View, linked: Draft) {
     prove every point in walk.trail {
       if point.has_jumped { lands(chart.setting, linked, walk.trail, point) }
     } by {
-      unfold knows_departures(chart, walk, end)
       jump_lands(chart, view, walk, linked, point.step - 1, point)
     }
-
-    is_a_trail(chart.setting, linked, walk.trail)
   }
 }
 
@@ -539,7 +479,4 @@ proof fn jump_lands(chart: Chart, view: View, walk: Walk, linked: Draft, jump: I
   jump_can_be_found(chart, view, walk, jump)
   step_is_sound(chart, jump)
   unfold view.knows_stacks(chart, walk, chart.size(), chart.size() + 1)
-  unfold view.knows_labels(chart, walk, chart.size() + 1)
-  prove arrival(walk, chart.operand(jump)) is some(target)
-    and is_landing(chart.setting, linked, point, target)
 }
