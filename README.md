@@ -78,13 +78,32 @@ bench/main.stet times other kinds of module, and measures what the translation g
 | `fibonacci(32)`, where the calls take most of the time | 175 ms | 165 ms |
 
 ## What's proved, and what's tested
-Three small parts are proved: an inverted branch is taken exactly when the original isn't, the plain translator's lookup of a jump's target never finds an instruction at another offset, and the push that's chosen for a constant can hold it.
+### Proved
+These hold for every module that you give `translate`, whichever translator takes each function, and whatever the functions before it left in the scratch space.
 
-The translation as a whole is only tested:
-- Random modules, damaged ones, and every series of three from ten shuffles, assignments and branches run on both machines in step. At each instruction that does work, they must have the same offset, operands and locals, and at each jump to a join, the same stack. They must end with the same result or trap, and the same memory.
-- In those modules, each instruction that does work appears once, and each `move` has one of the three reasons above.
-- The output stays inside its frame and its code, and never writes a constant.
-- The fast translator gives exactly the plain one's output, and a module gets exactly the plain one's refusal. They're compared on compiler-like, random and damaged code.
-- test/large.stet times the largest function, and shapes that would take a simpler translator quadratic time. It also compares the two translators on the whole application, with real threads and vector instructions.
+- **It never panics or hangs.**
+- **It refuses bad code, and only that.** A refusal names a problem that the function really has at that offset, and the functions before it have none.
+- **A function does the same after translation.** It does the same arithmetic, loads, stores, calls and jumps, and ends with the same `ret` or `trap`. They come in the same order, with the same operands and the same offsets. So a pushed local keeps its old contents, and the code after a join finds each value by whichever path it came. That's so for any arguments, for any results that your interpreter gives the operations, and for anything that was left in the temporaries.
+- **The output stays inside its frame and its code.** It never writes a constant, and each call names a function of the module and passes as many arguments as that takes.
+- **Each offset is the start of an instruction,** which is the same operation, or the branch that a comparison was combined with. A `move`'s is a `set` of one of its two registers, a jump, or the instruction before a jump's target.
+- **The output grows in proportion.** There are at most 35 instructions and 52 entries of `arguments` for each byte of code.
 
-Indexes and sums in the translators that aren't proved safe are checked as they run.
+`assemble` never panics either, and the push that it chooses for a constant can hold it. The package says `must not panic`, so `stet add` takes about a minute to prove that again. It still mentions four loops, which the first claim above covers.
+
+### Where the proofs stop
+- They're about the machines and the faults that rules/ defines, so read that folder to see exactly what's promised. It relies on `is_taken` and the two tables of operations in core/, and the translators use those tables too. rules/examples.stet tries its definitions on examples that are worked by hand.
+- They're about one call at a time. Your interpreter has to set up each frame as described above, and give an operation the same meaning as the stack machine's. Comparisons have to be signed, and give 1 or 0. The interpreters in demo/ are only tested.
+- They assume that there's enough memory, and that the compiler and the standard library are right, including its parallel loops and vector instructions.
+
+proofs/trail.stet is the place to start reading the proofs. Each translator's own part is in core/proofs/ or fast/proofs/.
+
+### Only tested
+- **Where copies appear.** Each `move` has one of the three reasons above, and the offset of the instruction that needed it. An audit checks that against its own model of what the stack remembers, on random modules, damaged ones, and every series of three from ten shuffles, assignments and branches.
+- **The rest of the output's form,** on the same modules. Each instruction that does work appears once, at its own offset. No path reads a temporary before it's written. When both machines run in step, the value at depth i is in temporary i at each jump to a join.
+- **The two translators give identical output.** They're compared on compiler-like, random and damaged code, in any order, and on the whole application with real threads and vector instructions.
+- **Which of a function's faults is reported,** if it has several. Each refusal of damaged code is compared with a model that reads the bytes for itself.
+- **Linear time.** test/large.stet times the largest function, and shapes that would take a simpler translator quadratic time. None of those makes more than 3 instructions a byte.
+- Equal constants share a register, and `assemble` and `listing` read and write the right text.
+
+### Checked as it runs
+`arguments_of`, `describe` and `listing` panic if you give them a call whose arguments aren't in that function's list. So does `arguments_of` for an instruction that isn't a call, and `listing` for a function without an offset for each instruction.
