@@ -48,3 +48,8 @@ test "a mistake is reported with its line" {
 
   expect assemble("top:\n\ndup; {statement}") fails BadAssembly { line: 3, .. }
 }
+
+test "an instruction that ends in a colon isn't taken for a label" {
+  statement = each("jump_if top:", "ret done:", "ret :")
+  expect assemble("top:; get 0\n{statement}") fails BadAssembly { line: 2, .. }
+}
