@@ -53,3 +53,30 @@ test "an instruction that ends in a colon isn't taken for a label" {
   statement = each("jump_if top:", "ret done:", "ret :")
   expect assemble("top:; get 0\n{statement}") fails BadAssembly { line: 2, .. }
 }
+
+fn ops_in(code: [u8]) -> List<StackOp> {
+  var ops = List<StackOp>(), offset = 0
+  while offset < code.size {
+    op = StackOp.all[code[offset]]
+    ops.push(op)
+    offset += 1 + op.operand.size
+  }
+
+  ops
+}
+
+// No label here has an instruction's name, so each word that does has to become that instruction.
+test "whatever the punctuation, the text is refused or each instruction in it is assembled" {
+  words: List<Text> = ["ret", "get", "jump", "0", "end", "end:", ":", ";", "\n"]
+  first = each(words)
+  var accepted = 0
+  for series in 0..words.size.pow(3) {
+    rest = List.filled_by(3, place => words[series / words.size.pow(place) % words.size])
+    source = "{first} {rest.join(" ")}"
+    code = assemble(source) catch _ { continue }
+    expect ops_in(code) == source.words().filter_map(word => StackOp.from_name(word))
+    accepted += 1
+  }
+
+  expect accepted > 0 or first is "0" | "end"
+}
