@@ -14,12 +14,12 @@ type Statement { line: Int, text: Str }
 type Reference { offset: Int, label: Str, statement: Statement }
 
 // Statements are separated by line breaks or semicolons, and # starts a comment. A statement is a
-// label, as in "again:", or an instruction, as in "get 0" or "jump again". "push" stands for the
-// shortest of push8, push32 and push64 that fits.
+// label of one word, as in "again:", or an instruction, as in "get 0" or "jump again". "push"
+// stands for the shortest of push8, push32 and push64 that fits.
 pub fn assemble(source: Str) -> List<u8> fails BadAssembly {
   var code = List<u8>(), labels = Map<Text, Int>(), references = List<Reference>()
   for statement in statements(source) {
-    if statement.text.strip_suffix(":") is some(label) {
+    if parse_label(statement.text) is some(label) {
       if labels.has(label) { fail statement.refusal() }
       labels[label] = code.size
     } else if parse_jump(statement.text) is some((op, label)) {
@@ -52,6 +52,11 @@ fn statements(source: Str) -> List<Statement> {
 }
 
 fn Statement.refusal(self) -> BadAssembly { BadAssembly { line: @line, statement: @text } }
+
+fn parse_label(text: Str) -> Str? {
+  [word] = text.words().list() else return none
+  word.strip_suffix(":")
+}
 
 fn parse_jump(text: Str) -> (StackOp, Str)? {
   [name, label] = text.words().list() else return none
