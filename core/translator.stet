@@ -137,6 +137,7 @@ fn Translator.follow(
   claim terminates
   claim @is_ready() and is_complete(@setting, @draft(), result)
   claim @setting.first_temporary <= @stack.register_count
+  claim @stack.register_count <= old @stack.register_count + @output.instructions.size
   claim @output.instructions.size <= 13 * bytes_before(steps, steps.size)
   claim @output.arguments.size <= 52 * bytes_before(steps, steps.size)
 

@@ -14,7 +14,10 @@ pub spec fn are_translations(functions: [StackFunction], outputs: [RegisterFunct
 
 // Real code comes nowhere near this, but no shape makes the output grow faster than the input.
 pub spec fn is_in_proportion(output: RegisterFunction, code: [u8]) -> Bool {
-  output.instructions.size <= 35 * code.size and output.arguments.size <= 52 * code.size
+  output.instructions.size <= 35 * code.size
+    and output.arguments.size <= 52 * code.size
+    and output.constants.size <= code.size
+    and output.register_count <= output.local_count + 15 * code.size + 33
 }
 
 pub spec fn is_translation(

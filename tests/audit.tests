@@ -5,7 +5,7 @@ import ../demo/register_machine
 import ../demo/runtime { Place, Trap }
 import ../demo/stack_machine
 import ./copies { audit_copies }
-import ./paths { Ways, is_absorbed, is_join, op_at, target_of, ways_in }
+import ./paths { Ways, greatest_depth, is_absorbed, is_join, op_at, target_of, ways_in }
 import ./programs { memory_size }
 
 // A run that's still going after this many instructions is only compared that far.
@@ -24,6 +24,7 @@ pub fn audit(original: [StackFunction], runs: [List<Int>]) {
   for index, function in original {
     audit_work(function.code, translated[index], ways[index])
     audit_copies(original, index, translated[index], ways[index])
+    audit_frame(translated[index], greatest_depth(original, function.code, ways[index]))
     expect first_unwritten_read(translated[index]) is none
   }
 
@@ -55,6 +56,12 @@ fn audit_work(code: [u8], output: RegisterFunction, ways: Ways) {
   }
 
   expect working == ways.keys().filter(offset => not is_absorbed(code, ways, offset)).sorted()
+}
+
+// Each call pays for the frame. A slot of the stack needs a temporary, and at most one spare.
+fn audit_frame(output: RegisterFunction, deepest: Int) {
+  expect output.register_count - output.first_temporary() <= 2 * deepest
+  expect Set.of(output.constants).size == output.constants.size
 }
 
 // Returns an address that reads a temporary which some path there hasn't written. It takes every

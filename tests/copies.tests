@@ -1,7 +1,7 @@
 // Checks that each copy in a translation is one that rule 5 of NOTES.md allows. It follows the
 // stack code with a model of what each slot remembers, and takes nothing from the translator.
 import regcode { Instruction, RegisterFunction, StackFunction }
-import ./paths { Ways, after, falls_through, is_join, op_at, target_of }
+import ./paths { Ways, after, falls_through, is_join, op_at, pops_at, target_of }
 
 // A jump with more loose values than this counts as a join.
 const max_carried = 32
@@ -86,7 +86,7 @@ fn apply(
   edit found: Map<Int, Allowance>,
 ) {
   op = op_at(code, offset)
-  pops = if op is :call { functions[code.load_le32(offset + 1)].parameter_count } else { op.pops }
+  pops = pops_at(functions, code, offset)
   popped =
     stack.split_off(stack.size - pops).map(slot => if slot is :settled { :other } else { slot })
 

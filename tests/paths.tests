@@ -1,5 +1,5 @@
 // Finds the paths through valid stack code, for the audits.
-import regcode { StackOp }
+import regcode { StackFunction, StackOp }
 
 // For each instruction that can be reached, the offsets that lead to it. The caller's is -1. An
 // instruction comes after the first of those.
@@ -34,6 +34,22 @@ pub fn ways_in(code: [u8]) -> Ways {
   }
 
   ways
+}
+
+pub fn pops_at(functions: [StackFunction], code: [u8], offset: Int) -> Int {
+  op = op_at(code, offset)
+  if op is :call { functions[code.load_le32(offset + 1)].parameter_count } else { op.pops }
+}
+
+pub fn greatest_depth(functions: [StackFunction], code: [u8], ways: Ways) -> Int {
+  var depth_after = Map.of_pairs([(-1, 0)]), deepest = 0
+  for offset, sources in ways {
+    depth = depth_after[sources[0]] - pops_at(functions, code, offset) + op_at(code, offset).pushes
+    depth_after[offset] = depth
+    deepest = max(deepest, depth)
+  }
+
+  deepest
 }
 
 pub fn is_join(ways: Ways, offset: Int) -> Bool {

@@ -164,7 +164,7 @@ spec fn Translator.keeps_budget(self, progress: Progress, bytes: Int) -> Bool {
     and @debt() + 2 * max_carried * progress.is_awaited.count_of(true) <= 13 * bytes
     and @setting.first_temporary
       <= @stack.register_count
-      <= 3 * max_code_size + @output.instructions.size
+      <= @setting.first_temporary + @stack.room() + @output.instructions.size
     and @output.arguments.size <= 52 * bytes
     and @stack.snapshot_space() <= 7 * bytes
 }
