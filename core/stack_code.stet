@@ -1,5 +1,6 @@
 // The stack machine's bytecode. An instruction is one byte of opcode and then its operand, if it
 // has one, in little-endian order. Every value is a signed 64-bit integer.
+import ../rules/bytecode { after, op_at, operand_at }
 
 // The parameters are the first locals, and the other locals start at 0.
 pub data StackFunction { parameter_count: u8, local_count: u16, code: List<u8> }
@@ -78,6 +79,11 @@ pub fn StackOp.for_constant(number: Int) -> StackOp {
 // Adds an instruction to the end of a function's code.
 pub fn StackOp.append_to(self, edit code: List<u8>, operand: Int = 0) {
   require @operand.can_hold(operand)
+
+  // The instruction reads back as it was given, and the code before it is left alone.
+  spec offset = old code.size
+  claim code.size == after(code, offset) and code[..offset] == old code
+  claim op_at(code, offset) == self and operand_at(code, offset) == operand
 
   code.push(u8(Int(self)))
   code.extend(u64.wrap(operand).le_bytes()[..@operand.size])
