@@ -49,9 +49,9 @@ Bad code fails with `BadCode`, which has the function, the offset and the proble
 ## What comes out
 A `RegisterFunction` has a list of `Instruction { op, a, b, c }`, of 16 bytes each. `a` is the register that's written or the address that's jumped to, and `b` and `c` are the registers that are read. `op.shape` says which of them an operation uses.
 
-- **Frames.** A frame has `register_count` registers: the locals, then the constants, then the temporaries. On entry, copy in the arguments and `constants`, and zero the other locals.
+- **Frames.** A frame has `register_count` registers: the locals, then the constants, then the temporaries. On entry, copy in the arguments and `constants`, and zero the other locals. That copy makes each call slower if a function has many constants (see Speed).
 - **Calls.** `b` is the callee, and `arguments_of(instruction)` lists the registers to pass, wherever they are.
-- **Copies.** A `move` appears in three places: on the way to a join, before a local is overwritten while the stack remembers it, and for your own `x = y` or `x = 5`. A result that's assigned goes straight to its local.
+- **Copies.** A `move` appears in three places: on the way to a join, before a local is overwritten while the stack remembers it, and for your own assignments, such as `x = y` or `x = 5`. A result goes straight to its local if `set` or `dup; set` comes next, with no jump leading there. One that waits on the stack, as in `x, y = f(), g()`, needs a `move`.
 - **Joins.** Where paths meet, the value at depth i of the stack is in temporary i. The target of a backward jump always counts as a join. So does that of a forward jump with more than 32 values that were pushed or shuffled since the last join.
 - **Branches.** A comparison that's followed by a conditional jump becomes one instruction, such as `jump_lt`.
 - **Offsets.** `offsets[address]` is where an instruction came from, for traps and stack traces. A combined branch has the jump's offset. A `move` has that of the `set` or jump that needed it, or of the instruction that falls into the join. So offsets aren't always in order, as the example shows.
@@ -67,7 +67,8 @@ A `RegisterFunction` has a list of `Instruction { op, a, b, c }`, of 16 bytes ea
 That peaks at about 240 MB, nearly all of which is the bytecode and the results. Freeing the results takes another 15 to 30 ms.
 
 - **Cores.** A module of more than about 2 KB is shared among the idle cores, with the same output on any number. `STET_CORES=1` keeps a program to one. A function is never split, so one of 500 KB takes about 2 ms, and one of 64 MiB with an instruction in every byte takes about 2 seconds and 4 GB.
-- **Two translators.** The one in fast/ works on 64 instructions at a time. It leaves some functions to the plain one in core/, which runs at about 60 MB/s on a core: bad ones, those with a stack deeper than 32, and a few shapes that a compiler seldom writes, such as results that are swapped just before a jump. A module of under 64 bytes goes straight to the plain one, and takes about 300 ns.
+- **Memory.** That's about 60 bytes for each byte of code. Code that's crafted from calls with 255 arguments takes about 200, so limit the size of modules that you don't trust.
+- **Two translators.** The one in fast/ works on 64 instructions at a time. It leaves some functions to the plain one in core/, which runs at about 60 MB/s on a core: bad ones, those with a stack deeper than 32, and a few shapes that a compiler seldom writes, such as results that are swapped just before a jump. A module of under 64 bytes goes straight to the plain one, and takes about 300 ns, or up to a millisecond if it declares 65,535 locals.
 
 bench/main.stet times other kinds of module, and measures what the translation gains:
 
@@ -76,6 +77,8 @@ bench/main.stet times other kinds of module, and measures what the translation g
 | Instructions in 10 MB of compiler-like code | 4,090,261 | 1,714,576 |
 | A sieve up to 1,000,000, in the demo's interpreters | 70 ms | 27 ms |
 | `fibonacci(32)`, where the calls take most of the time | 175 ms | 165 ms |
+
+Every call copies all of the callee's constants, even those on paths that it doesn't take. So a function that has many and returns early can be slower as register code. In the demo's interpreters, a million such calls take 20 ms as stack code. As register code they take 25 ms with 100 constants, 90 ms with 1,000 and 2.5 seconds with 10,000.
 
 ## What's proved, and what's tested
 ### Proved
@@ -86,9 +89,9 @@ These hold for every module that you give `translate`, whichever translator take
 - **A function does the same after translation.** It does the same arithmetic, loads, stores, calls and jumps, and ends with the same `ret` or `trap`. They come in the same order, with the same operands and the same offsets. So a pushed local keeps its old contents, and the code after a join finds each value by whichever path it came. That's so for any arguments, for any results that your interpreter gives the operations, and for anything that was left in the temporaries.
 - **The output stays inside its frame and its code.** It never writes a constant, and each call names a function of the module and passes as many arguments as that takes.
 - **Each offset is the start of an instruction,** which is the same operation, or the branch that a comparison was combined with. A `move`'s is a `set` of one of its two registers, a jump, or the instruction before a jump's target.
-- **The output grows in proportion.** There are at most 35 instructions and 52 entries of `arguments` for each byte of code.
+- **The output grows in proportion.** For each byte of code, there are at most 35 instructions, 52 entries of `arguments` and one constant. Besides its locals, a frame has at most 15 registers for each byte, and 33 more.
 
-`assemble` never panics either, and the push that it chooses for a constant can hold it. The package says `must not panic`, so `stet add` takes about a minute to prove that again. It still mentions four loops, which the first claim above covers.
+An instruction that you write with `append_to` reads back with the same opcode and operand, and the push that `StackOp.for_constant` chooses can hold its number. `assemble` never panics. The package says `must not panic`, so `stet add` takes about a minute to prove that again. It still mentions four loops, which the first claim above covers.
 
 ### Where the proofs stop
 - They're about the machines and the faults that rules/ defines, so read that folder to see exactly what's promised. It relies on `is_taken` and the two tables of operations in core/, and the translators use those tables too. rules/examples.stet tries its definitions on examples that are worked by hand.
@@ -99,11 +102,11 @@ proofs/trail.stet is the place to start reading the proofs. Each translator's ow
 
 ### Only tested
 - **Where copies appear.** Each `move` has one of the three reasons above, and the offset of the instruction that needed it. An audit checks that against its own model of what the stack remembers, on random modules, damaged ones, and every series of three from ten shuffles, assignments and branches.
-- **The rest of the output's form,** on the same modules. Each instruction that does work appears once, at its own offset. No path reads a temporary before it's written. When both machines run in step, the value at depth i is in temporary i at each jump to a join.
+- **The rest of the output's form,** on the same modules. Each instruction that does work appears once, at its own offset. No path reads a temporary before it's written, and there are at most twice as many temporaries as the stack's greatest depth. When both machines run in step, the value at depth i is in temporary i at each jump to a join.
 - **The two translators give identical output.** They're compared on compiler-like, random and damaged code, in any order, and on the whole application with real threads and vector instructions.
 - **Which of a function's faults is reported,** if it has several. Each refusal of damaged code is compared with a model that reads the bytes for itself.
 - **Linear time.** test/large.stet times the largest function, and shapes that would take a simpler translator quadratic time. None of those makes more than 3 instructions a byte.
 - Equal constants share a register, and `assemble` and `listing` read and write the right text.
 
 ### Checked as it runs
-`arguments_of`, `describe` and `listing` panic if you give them a call whose arguments aren't in that function's list. So does `arguments_of` for an instruction that isn't a call, and `listing` for a function without an offset for each instruction.
+`append_to` panics if the operand doesn't fit its instruction, which you can ask first with `op.operand.can_hold(number)`. `arguments_of`, `describe` and `listing` panic if you give them a call whose arguments aren't in that function's list. So does `arguments_of` for an instruction that isn't a call, and `listing` for a function without an offset for each instruction.
