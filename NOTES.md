@@ -1,25 +1,7 @@
 # Notes
 
 ## Open questions about the spec
-- **Is an assignment a copy?** SPEC.md allows copies "only at joins or before a remembered local is
-  overwritten". `x = y` and `x = 5` can't run without a `move`, so that one is taken to be the
-  program's own work. So is the `move` for a result that's assigned later, as in `x, y = f(), g()`.
-- **May a jump copy values when its target has no other way in?** It does in two cases, so that
-  translation stays one linear pass: when it goes backward, and when more than 32 values on the
-  stack have been pushed or shuffled since the last join. Both are treated as joins. The first
-  costs a copy each time round a loop whose test is at the bottom and leaves a local on the stack,
-  and could be avoided by translating blocks in the order that they're reached. Without the second,
-  the output could grow with the square of the input.
-- **Should constants be in the frame?** They are, so that every operand is just a register. But each
-  call copies them all, and a function with thousands can run slower than its stack code did. The
-  alternative is operands that point into a table of constants, which changes every interpreter.
-- **Should a jump that no path reaches be allowed to lead to the end of the code?** It's refused as a
-  bad target. A simple compiler writes one for a final `if` whose arms both return, and has to add a
-  `trap` after it. The alternative is to check only the targets of jumps that can be reached.
-- **Should a module have a memory limit?** There's none but the 64 MiB for each function, and a
-  crafted one of 16 MiB takes over 3 GB. The alternative is a limit that the caller passes in.
-- **What is the stack machine?** SPEC.md leaves it to be invented. It has 64-bit integers, locals,
-  a memory of words, jumps and calls.
+None.
 
 ## Rules that must always hold
 1. My function does the same after translation: the same result, memory writes, calls and traps,
@@ -33,13 +15,33 @@
 6. Bad bytecode is refused, with its function and offset. It never crashes my loader, or becomes
    code that reaches outside its frame.
 7. Loading stays quick: time and output grow in proportion to the bytecode, whatever its shape.
+8. No accepted function can run off the end of its code.
+9. In the demo's register interpreter, each call starts with its own arguments, the right constants
+   and its other locals at 0, and disturbs no call that's still in progress.
 
 ## Other rules
+- The stack machine is the invented one that README.md describes, with 64-bit integers, locals, a
+  memory of words, jumps and calls.
+- The package says `must not panic`.
+- An assignment may need a `move`, as in `x = y`, `x = 5` or `x, y = f(), g()`.
+- The target of a backward jump counts as a join, even if it has no other way in. So does that of a
+  jump with more than 32 loose values, which are those pushed or shuffled since the last join.
+- There's no memory limit. README.md warns about modules that aren't trusted.
 - Code that no path reaches is left out of the output. It still has to have valid opcodes, operands
   and jump targets, but its stack needn't balance. Its constants still get registers.
+- A jump of any kind that no path reaches may lead to exactly the end of its function's code. The
+  function translates just as it would with a `trap` added there, and about as quickly.
+- A jump to the end that some path reaches is `bad_target`, at the jump's offset. So is a jump past
+  the end or into the middle of an instruction, reached or not.
 - One bad function fails the whole module, and the first such function is the one that's reported.
-- If a function has several faults, a bad instruction is reported before a bad jump target, and the
-  earliest of either. Then comes the first that's met on a path, going straight on at each branch.
+- If a function has several faults, a bad instruction is reported before a jump past the end or into
+  an instruction, and the earliest of either. Then comes the first that's met on a path, going
+  straight on at each branch. A jump to the end is one of those, and is met as soon as the path
+  reaches it, before its condition is popped.
 - An operation whose result is dropped still runs, since it may trap.
 - Equal constants in a function share one register.
 - In `assemble`'s text, a label is one word and a colon, and is a statement by itself.
+- In the demo's register interpreter, a call's time doesn't grow with the callee's number of
+  constants, whatever calls came before it. It pays for them only when it takes that function to
+  more calls in progress at once than it has had in this run. A function that's never called costs
+  nothing for its constants.
