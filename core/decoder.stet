@@ -29,8 +29,9 @@ pub BadCode is Shown {
   fn text(self) -> Text { "function {@function}, offset {@offset}: {@problem.message}" }
 }
 
-// One instruction. The operand of a push is its constant's register, and a jump's is a step. The
-// second pass fills in how it's reached, and the depth of the stack before it.
+// One instruction. The operand of a push is its constant's register. A jump's is a step, or the
+// number of steps if it leads to the end of the code. The second pass fills in how it's reached,
+// and the depth of the stack before it.
 pub data Step { op: StackOp, entry: Entry = :unreached, offset: u32, operand: u32, depth: u32 = 0 }
 
 pub type Entry =
@@ -129,8 +130,10 @@ pub fn Decoder.decode(edit self, functions: [StackFunction], function: Size) fai
       is_jump(step.op) or step.operand == with_registers[at].operand
     }
 
+    // A jump to the end is only bad if a path reaches it, which the second pass finds out.
     jump = @steps[index]
-    @steps[index].operand = @find_step(jump.operand)
+    target = if jump.operand == code.size { u32(@steps.size) } else { @find_step(jump.operand) }
+    @steps[index].operand = target
       else fail BadCode { function, offset: jump.offset, problem: :bad_target }
   }
 }

@@ -47,10 +47,14 @@ test "an operand that's cut short is refused" {
   }
 }
 
-test "a jump has to lead to the start of an instruction" {
+test "a jump can't lead into an instruction, or past the end" {
   var code = assemble("get 0")
-  StackOp.jump.append_to(edit code, each(1, 2, 4, 7, 8, 9, 0xffff_ffff))
+  StackOp.jump.append_to(edit code, each(1, 2, 4, 7, 9, 0xffff_ffff))
   expect decoded(code) fails BadCode { offset: 3, problem: :bad_target, .. }
+}
+
+test "a jump to the end names the step after the last" {
+  expect decoded(assemble("get 0; jump end; end:")).steps[1].operand == 2
 }
 
 test "nothing is left over from the function before" {

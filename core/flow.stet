@@ -58,6 +58,10 @@ pub fn trace_paths(
     }
 
     Step { op, offset, operand, .. } = steps[index]
+    if op.operand is :target and operand == steps.size {
+      fail BadCode { function, offset, problem: :bad_target }
+    }
+
     pops = if op is :call { functions[operand].parameter_count } else { op.pops }
     if depth < pops { fail BadCode { function, offset, problem: :stack_underflow } }
     depth = depth - pops + op.pushes

@@ -63,3 +63,8 @@ test "a path can't run past the end" {
   expect traced("") fails BadCode { offset: 0, problem: :runs_off_end, .. }
   expect traced("top:; get 0; jump_if top") fails BadCode { offset: 8, problem: :runs_off_end, .. }
 }
+
+test "a path can't reach a jump to the end" {
+  source = "get 0; {each("jump", "jump_if", "jump_unless")} end; end:"
+  expect traced(source) fails BadCode { offset: 3, problem: :bad_target, .. }
+}

@@ -33,7 +33,7 @@ pub spec fn has_fault(
     :too_many_parameters => offset == 0 and function.parameter_count > function.local_count
     :unknown_opcode | :truncated | :no_such_local | :no_such_function =>
       is_start(code, offset) and misreading(functions, function, offset) == problem
-    :bad_target => is_start(code, offset) and has_bad_target(code, offset)
+    :bad_target => is_start(code, offset) and has_bad_target(functions, code, offset)
     :stack_underflow => any depth: Int {
       can_reach(functions, code, offset, depth) and depth < pops_at(functions, code, offset)
     }
@@ -63,9 +63,12 @@ pub spec fn misreading(
   if op is :call and operand_at(code, offset) >= functions.size { :no_such_function } else { none }
 }
 
-pub spec fn has_bad_target(code: [u8], offset: Int) -> Bool {
+// A jump has to lead to the start of an instruction. If no path reaches it, the end will also do.
+pub spec fn has_bad_target(functions: [StackFunction], code: [u8], offset: Int) -> Bool {
+  target = operand_at(code, offset)
   op_at(code, offset) is some(:jump | :jump_if | :jump_unless)
-    and not is_start(code, operand_at(code, offset))
+    and not is_start(code, target)
+    and (target != code.size or any depth: Int { can_reach(functions, code, offset, depth) })
 }
 
 // Some path gets to this offset with this many values on the stack. A branch may go either way.

@@ -61,7 +61,7 @@ fn fault_in(functions: [StackFunction], function: StackFunction) -> (Int, Proble
   }
 
   for start, _ in effects {
-    if target_of(code, start) is some(target) and not effects.has(target) {
+    if target_of(code, start) is some(target) and not effects.has(target) and target != code.size {
       return (start, :bad_target)
     }
   }
@@ -78,6 +78,8 @@ fn fault_on_a_path(code: [u8], effects: Map<Int, Effect>) -> (Int, Problem)? {
 
   var depths = Map.of_pairs([(0, 0)]), waiting: List<Int> = [0]
   while waiting.pop() is some(offset) {
+    if target_of(code, offset) == code.size { return (offset, :bad_target) }
+
     effect = effects[offset]
     if depths[offset] < effect.pops { return (offset, :stack_underflow) }
 

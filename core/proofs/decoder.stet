@@ -49,7 +49,7 @@ pub spec fn has_register(function: StackFunction, step: Step, constants: [Int]) 
 
 pub spec fn has_target(code: [u8], step: Step, step_count: Int) -> Bool {
   not is_jump(step.op)
-    or (step.operand < step_count
+    or (step.operand <= step_count
       and offset_of(code, step.operand) == operand_at(code, step.offset))
 }
 

@@ -1,0 +1,121 @@
+// A jump to the end of a function's code is accepted if no path reaches it.
+import random
+import regcode { BadCode, Problem, RegisterFunction, StackFunction, assemble }
+import ../demo/register_machine
+import ./audit { audit }
+import ./faults { first_fault }
+import ./paths { after, target_of, ways_in }
+import ./programs { random_module }
+
+fn function_of(code: [u8]) -> StackFunction {
+  StackFunction { parameter_count: 1, local_count: 1, code }
+}
+
+// It tries the function alone, and in a module that's long enough to bring in the fast translator.
+fn translated(code: [u8]) -> RegisterFunction {
+  padding = function_of(assemble("trap; ".repeat(each(1, 64))))
+  regcode.translate([function_of(code), padding])[0]
+}
+
+fn listed(function: RegisterFunction) -> List<Text> {
+  List.filled_by(function.instructions.size, address => {
+    "{function.describe(function.instructions[address])} @{function.offsets[address]}"
+  })
+}
+
+fn expect_refusal(code: [u8], problem: Problem, offset: Int) {
+  expect translated(code) fails (BadCode { function: 0, offset, problem })
+}
+
+test "a function can end with a choice whose arms both return" {
+  function =
+    translated(assemble("get 0; jump_unless no; push 1; ret; jump end; no:; push 2; ret; end:"))
+  expect listed(function) == ["jump_unless l0 -> 2 @3", "ret #1 @10", "ret #2 @18"]
+
+  var memory = List<Int>()
+  expect register_machine.run([function], 0, [7], edit memory, (_, _, _) => {}) == 1
+  expect register_machine.run([function], 0, [0], edit memory, (_, _, _) => {}) == 2
+}
+
+test "a dead branch can lead to the end too" {
+  code = assemble("get 0; ret; get 0; jump_if end; get 0; jump_unless end; end:")
+  expect listed(translated(code)) == ["ret l0 @3"]
+}
+
+test "a jump to the end that a path reaches is refused, at the jump" {
+  expect_refusal(assemble("get 0; jump_unless end; push 1; ret; end:"), :bad_target, 3)
+  expect_refusal(assemble("jump b; a:; jump end; b:; jump a; end:"), :bad_target, 5)
+}
+
+test "a dead jump can't lead past the end, or into an instruction" {
+  expect listed(translated([3, 0, 0, 34, 30, 9, 0, 0, 0])) == ["ret l0 @3"]
+  expect_refusal([3, 0, 0, 34, 30, each(10, 1), 0, 0, 0], :bad_target, 4)
+}
+
+test "a jump to the end is met on a path, before its condition is popped" {
+  expect_refusal(assemble("drop; jump end; end:"), :stack_underflow, 0)
+  expect_refusal(assemble("jump_if end; trap; end:"), :bad_target, 0)
+  expect_refusal(
+    assemble("get 0; jump_if b; jump a; b:; jump end; a:; ret; end:"),
+    :stack_underflow,
+    18,
+  )
+}
+
+test "a jump into an instruction is reported before an earlier jump to the end" {
+  expect_refusal([30, 10, 0, 0, 0, 30, 1, 0, 0, 0], :bad_target, 5)
+}
+
+test "a dead jump to the end doesn't let a path run off it" {
+  expect_refusal(assemble("jump on; jump end; on:; get 0; end:"), :runs_off_end, 13)
+}
+
+// A module is either refused for its first fault, or comes out as it would with traps at the ends.
+fn check_against_model(functions: [StackFunction]) {
+  if first_fault(functions) is some(fault) {
+    expect regcode.translate(functions) fails (fault)
+    return
+  }
+
+  with_traps =
+    functions.map(function => StackFunction { ..function, code: function.code + assemble("trap") })
+  expect regcode.translate(functions) == regcode.translate(with_traps)
+  audit(functions, [List.filled(functions[functions.size - 1].parameter_count, 1)])
+}
+
+test "every series of three instructions, with and without a way into the last" {
+  phrases: List<Text> = [
+    "get 0", "ret", "trap", "jump end", "jump_if end", "jump_unless end", "jump last",
+    "jump_if last",
+  ]
+  padding = function_of(assemble("trap; ".repeat(64)))
+  first = each(phrases)
+  for second in phrases {
+    for third in phrases {
+      code = assemble("get 0; {first}; {second}; last:; {third}; end:")
+      check_against_model([padding, function_of(code)])
+    }
+  }
+}
+
+// Sends each dead jump to the end of the code, and one live jump in `odds`.
+fn send_jumps_to_the_end(edit rng: random.Rng, edit code: List<u8>, odds: Int) {
+  ways = ways_in(code)
+  var offset = 0
+  while offset < code.size {
+    if target_of(code, offset) is not none and (not ways.has(offset) or rng.below(odds) == 0) {
+      code.store_le32(offset + 1, u32(code.size))
+    }
+
+    offset = after(code, offset)
+  }
+}
+
+test "random modules whose jumps are sent to the end" (seed: u64) {
+  var rng = random.new(seed)
+  for depth in [0, 2, 34] {
+    var functions = random_module(edit rng, depth)
+    for edit function in functions { send_jumps_to_the_end(edit rng, edit function.code, 20) }
+    check_against_model(functions)
+  }
+}
