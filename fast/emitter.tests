@@ -82,6 +82,18 @@ test "code that no path reaches makes no instructions, whatever its operand" {
   expect compare([StackFunction { parameter_count: 0, local_count: 65_535, code }]) == 1
 }
 
+test "a dead jump to the end is accepted, wherever in a row the code ends" {
+  ending = each(
+    "jump_unless no; push 1; ret; jump end; no:; push 2; ret",
+    "ret; jump end",
+    "ret; get 0; jump_if end; get 0; jump_unless end; get 0",
+  )
+
+  for before in 0..70 {
+    expect is_accepted("get 0; {"neg; ".repeat(before)}{ending}; end:")
+  }
+}
+
 test "steps that belong together are accepted in every lane of a row" {
   phrase = each(
     "get 0; get 1; add; set 0",

@@ -55,11 +55,16 @@ test "it finds the same dead steps and joins as the plain pass" (seed: u64) {
   }
 }
 
-test "a jump has to lead to the start of an instruction, even if it's never reached" {
+test "a jump that's never reached has to lead to the start of an instruction, or to the end" {
   var code = assemble("get 0; ret")
   target = each(0, 1, 2, 3, 4, 5, 8, 9, 10, 0xffff_ffff)
   StackOp.jump.append_to(edit code, target)
-  expect is_accepted(code) == (target is 0 | 3 | 4)
+  expect is_accepted(code) == (target is 0 | 3 | 4 | 9)
+}
+
+test "a path can't reach a jump to the end, even by going backward" {
+  jump = "get 0; {each("jump", "jump_if", "jump_unless")} end; trap"
+  expect not is_accepted(assemble(each("{jump}; end:", "jump b; a:; {jump}; b:; jump a; end:")))
 }
 
 test "a path can't run past the end, but dead code can" {

@@ -63,6 +63,12 @@ fn main() {
     ),
   ])
 
+  check("dead jumps to the end", [
+    function_of(
+      numbered(n, "get 0; jump_if a?; push 1; ret; jump end; a?:; ") + "get 0; ret; end:"
+    ),
+  ])
+
   constants = function_of(numbered(n, "push ?00000000; ") + adding)
   check(
     "small functions after a large one",

@@ -39,9 +39,7 @@ pub spec fn has_marked(before: Scanner, now: Scanner, steps: [Step], function_co
 spec fn has_good_target(scanner: Scanner, steps: [Step], index: Int) -> Bool {
   step = steps.get(index) else return true
   not decoder.is_jump(step.op)
-    or (scanner.operands.get(index) is some(offset)
-      and scanner.position_of(offset) is some(target)
-      and target < steps.size)
+    or (scanner.operands.get(index) is some(offset) and scanner.position_of(offset) is not none)
 }
 
 spec fn marks_only(before: Scanner, now: Scanner, function_count: Int) -> Bool {
@@ -181,7 +179,7 @@ spec fn is_exit_of(steps: [Step], run: Int, exit: Exit) -> Bool {
     and run_at(steps, exit.step) == run
     and exit.opcode == Int(step?.op else :trap)
     and exit.target == (step?.operand else 0)
-    and exit.target < steps.size
+    and exit.target <= steps.size
     and exit.target_run == run_at(steps, exit.target)
 }
 
@@ -200,7 +198,7 @@ spec fn start_of(exits: [Exit], run: Int) -> Int {
 // Each run ends with its exit, whose target is in the run that it names.
 spec fn are_runs(exits: [Exit], step_count: Int) -> Bool {
   0 < exits.size <= step_count + 1
-    and 0 < step_count <= max_code_size
+    and 0 <= step_count <= max_code_size
     and exits[exits.size - 1].step == step_count
     and exits[exits.size - 1].opcode == opcode(:trap)
     and (every later in 0..exits.size {
@@ -208,7 +206,7 @@ spec fn are_runs(exits: [Exit], step_count: Int) -> Bool {
     })
     and every exit in exits {
       exit.step <= step_count
-        and exit.target < step_count
+        and exit.target <= step_count
         and exit.target_run < exits.size
         and start_of(exits, exit.target_run) <= exit.target <= exits[exit.target_run].step
     }
