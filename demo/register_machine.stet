@@ -2,6 +2,14 @@
 import regcode { Instruction, RegisterFunction }
 import ./runtime { Place, Trap, checked_address, divide, max_call_depth, remainder }
 
+// A frame's registers. No instruction writes a constant, so a frame whose call has returned still
+// has them all, and can serve the next call of the same function.
+type Frame = List<Int>
+
+// The frames that no call is using, by function. It's a map so that a run pays nothing for the
+// functions that it doesn't call.
+type Spares = Map<u32, List<Frame>>
+
 // Before each instruction, watch gets its function, its address and the frame's registers.
 pub fn run(
   functions: [RegisterFunction],
@@ -12,30 +20,33 @@ pub fn run(
 ) -> Int fails Trap {
   require arguments.size == functions[function].parameter_count
 
-  var frames = copy arguments
-  call(functions, function, edit frames, 0, edit memory, 0, watch)
+  var frame = new_frame(functions[function]), spares = Spares()
+  frame[..arguments.size].copy_from(arguments)
+  call(functions, function, edit frame, edit spares, edit memory, 0, watch)
 }
 
-// The new frame starts at base, where the caller has put the arguments.
+fn new_frame(code: RegisterFunction) -> Frame {
+  var frame = List.filled(code.register_count, 0)
+  frame[code.local_count..code.first_temporary()].copy_from(code.constants)
+  frame
+}
+
+// The frame r has the arguments and the constants. The rest of it may be left from an earlier call.
 fn call(
   functions: [RegisterFunction],
   function: Int,
-  edit frames: List<Int>,
-  base: Int,
+  edit r: [Int],
+  edit spares: Spares,
   edit memory: [Int],
   depth: Int,
   watch: fn(Int, Int, [Int]) fails Trap,
 ) -> Int fails Trap {
   code = functions[function]
-  end = base + code.register_count
-  frames.grow_to(end, 0)
-  frames[base + code.parameter_count..base + code.local_count].fill(0)
-  frames[base + code.local_count..base + code.first_temporary()].copy_from(code.constants)
+  r[code.parameter_count..code.local_count].fill(0)
 
   var next = 0
   loop {
     address = next
-    edit r = frames[base..end]
     watch(function, address, r)
     next += 1
     Instruction { op, a, b, c } = code.instructions[address]
@@ -75,13 +86,14 @@ fn call(
           fail Trap { place: place_of(code, function, address), reason: :too_deep }
         }
 
+        position = spares.position_or_insert(b, [])
+        var frame = spares.value_at(position).pop() else new_frame(functions[b])
         passed = code.arguments_of(code.instructions[address])
-        frames.grow_to(end + passed.size, 0)
-        for index, register in passed { frames[end + index] = frames[base + register] }
+        for index, register in passed { frame[index] = r[register] }
 
         // allow(may-not-terminate): The depth is limited, and watch can stop a loop.
-        value = call(functions, b, edit frames, end, edit memory, depth + 1, watch)
-        frames[base + a] = value
+        r[a] = call(functions, b, edit frame, edit spares, edit memory, depth + 1, watch)
+        spares.value_at(position).push(frame)
       }
       :ret => return r[b]
       :trap => fail Trap { place: place_of(code, function, address), reason: :asked }

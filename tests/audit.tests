@@ -163,8 +163,8 @@ fn ending_of(run: fn() -> Int fails Trap) -> Ending {
   :returned(run() catch trap { return :trapped(trap) })
 }
 
-// The two machines have the same locals and operands. At a jump to a join, the rest of the stack
-// is in the temporaries, in order.
+// The two machines have the same locals and operands, and the frame has its constants. At a jump to
+// a join, the rest of the stack is in the temporaries, in order.
 fn audit_step(
   code: [u8],
   ways: Ways,
@@ -176,6 +176,8 @@ fn audit_step(
   stack = event.frame[output.local_count..]
   operands = sources(output, output.instructions[address]).map(register => registers[register])
   expect registers[..output.local_count] == event.frame[..output.local_count]
+  expect registers.size == output.register_count
+  expect registers[output.local_count..output.first_temporary()] == output.constants
   expect operands == stack.last_items(operands.size)
   if target_of(code, event.place.offset) is some(target) and is_join(ways, target) {
     carried = stack[..stack.size - operands.size]
