@@ -3,6 +3,7 @@ import regcode { StackFunction, StackOp, assemble }
 import ../demo/register_machine
 import ../demo/samples
 import ../demo/stack_machine
+import ./early_returns { one_callee }
 import ./typical { typical_module }
 
 const rounds = 9
@@ -14,8 +15,16 @@ fn main() {
   time_translation("a deep stack", repeating("get 0; ".repeat(40), "get 1; add; neg; "))
   time_translation("many shuffles", repeating("get 0; neg; get 1; ", "swap; neg; over; add; "))
   time_tiny_module()
-  time_running("fibonacci(32)", samples.fibonacci, 32)
-  time_running("count_primes(1,000,000)", samples.count_primes, 1_000_000)
+  time_running("fibonacci(32)", samples.functions(), samples.fibonacci, 32)
+  time_running("count_primes(1,000,000)", samples.functions(), samples.count_primes, 1_000_000)
+  for count in [10, 1000, 10_000] {
+    time_running(
+      "early returns past {count.with_commas()} constants",
+      one_callee(count),
+      1,
+      1_000_000,
+    )
+  }
 }
 
 // Makes a module of code that a compiler would seldom write.
@@ -50,8 +59,7 @@ fn time_translation(title: Str, functions: [StackFunction]) {
   Console.print("  {before.with_commas()} instructions became {after.with_commas()}")
 }
 
-fn time_running(title: Str, function: Int, argument: Int) {
-  original = samples.functions()
+fn time_running(title: Str, original: [StackFunction], function: Int, argument: Int) {
   translated = regcode.translate(original)
   var memory = List.filled(argument, 0), expected = 0, answer = 0
   before = best_time(() => {
