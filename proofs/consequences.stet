@@ -1,7 +1,7 @@
 // Proves that a translation with a complete trail keeps the other promises in rules/output.stet.
 import ../core/decoder { is_jump }
 import ../core/flow { pops_of }
-import ../rules/bytecode { is_start, offset_of }
+import ../rules/bytecode { is_start, offset_of, op_at, operand_at }
 import ../rules/faults { Path, can_reach, depth_before, goes_on, is_valid, leads_there, pops_at }
 import ../rules/output { comes_from, is_in_range, is_target, is_translation }
 import ./simulation { Translation, step_is_read, trail_shows_same_behavior }
@@ -307,6 +307,37 @@ proof fn reached_offset_is_run(translation: Translation, trail: [Point], offset:
   }
 }
 
+// A jump that's reached leads to a step that's run, so it doesn't lead to the end of the code.
+proof fn reached_jump_stays_inside(
+  translation: Translation,
+  trail: [Point],
+  offset: Int,
+  depth: Int,
+) {
+  spec code = translation.function.code
+
+  require is_finished(translation, trail), can_reach(translation.functions, code, offset, depth)
+  require op_at(code, offset) is some(op) and is_jump(op)
+
+  claim operand_at(code, offset) < code.size
+
+  reached_offset_is_run(translation, trail, offset, depth)
+  prove every index, step in translation.steps {
+    if step.offset == offset and is_run(trail, index, depth) {
+      operand_at(code, offset) < code.size
+    }
+  } by {
+    step_is_read(translation, index)
+    run_step_is_there(translation, trail, index, depth)
+    run_step_is_there(
+      translation,
+      trail,
+      step.operand,
+      depth - pops_of(translation.functions, step),
+    )
+  }
+}
+
 proof fn trail_shows_validity(translation: Translation, trail: [Point]) {
   require is_finished(translation, trail)
   claim is_valid(translation.functions, translation.function)
@@ -320,6 +351,16 @@ proof fn trail_shows_validity(translation: Translation, trail: [Point]) {
     }
   } by {
     reached_offset_is_run(translation, trail, offset, depth)
+  }
+
+  prove every offset: Int, depth: Int {
+    if can_reach(functions, code, offset, depth)
+        and op_at(code, offset) is some(op)
+        and is_jump(op) {
+      operand_at(code, offset) < code.size
+    }
+  } by {
+    reached_jump_stays_inside(translation, trail, offset, depth)
   }
 
   prove every index: Int, one: Int, other: Int {

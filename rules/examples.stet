@@ -112,3 +112,38 @@ pub proof fn popping_an_empty_stack_is_a_fault() {
     :stack_underflow,
   )
 }
+
+// trap; jump 6, which is the end. No path reaches the jump.
+pub proof fn a_dead_jump_to_the_end_is_no_fault() {
+  claim is_valid([], StackFunction {
+    parameter_count: 0,
+    local_count: 0,
+    code: [35, 30, 6, 0, 0, 0],
+  })
+
+  code: List<u8> = [35, 30, 6, 0, 0, 0]
+
+  prove every offset: Int, depth: Int {
+    not can_reach([], code, offset, depth) or (offset, depth) is (0, 0)
+  }
+}
+
+// jump 5, which is the end.
+pub proof fn a_reached_jump_to_the_end_is_a_fault() {
+  claim has_fault(
+    [],
+    StackFunction { parameter_count: 0, local_count: 0, code: [30, 5, 0, 0, 0] },
+    0,
+    :bad_target,
+  )
+}
+
+// trap; jump 7
+pub proof fn a_dead_jump_past_the_end_is_a_fault() {
+  claim has_fault(
+    [],
+    StackFunction { parameter_count: 0, local_count: 0, code: [35, 30, 7, 0, 0, 0] },
+    1,
+    :bad_target,
+  )
+}
