@@ -327,14 +327,7 @@ proof fn reached_jump_stays_inside(
       operand_at(code, offset) < code.size
     }
   } by {
-    step_is_read(translation, index)
     run_step_is_there(translation, trail, index, depth)
-    run_step_is_there(
-      translation,
-      trail,
-      step.operand,
-      depth - pops_of(translation.functions, step),
-    )
   }
 }
 
