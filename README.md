@@ -44,12 +44,14 @@ An instruction is a one-byte opcode and then its operand, if any, in little-endi
 
 The translator never evaluates anything, so overflow, division by zero and bad addresses are up to your interpreter. demo/stack_machine.stet wraps on the first, and traps on the others.
 
-Bad code fails with `BadCode`, which has the function, the offset and the problem. That covers unknown or truncated instructions, missing locals and functions, jumps into the middle of an instruction, stack underflow, paths that meet with different depths, and paths that run off the end.
+Bad code fails with `BadCode`, which has the function, the offset and the problem. That covers unknown or truncated instructions, missing locals and functions, jumps past the end or into the middle of an instruction, stack underflow, paths that meet with different depths, and paths that run off the end.
+
+A jump that no path reaches may lead to exactly the end of the code, as the one over the `else` arm does when both arms of a final `if` return. The function translates just as it would with a `trap` there. If a path does reach such a jump, it's a `bad_target`.
 
 ## What comes out
 A `RegisterFunction` has a list of `Instruction { op, a, b, c }`, of 16 bytes each. `a` is the register that's written or the address that's jumped to, and `b` and `c` are the registers that are read. `op.shape` says which of them an operation uses.
 
-- **Frames.** A frame has `register_count` registers: the locals, then the constants, then the temporaries. On entry, copy in the arguments and `constants`, and zero the other locals. That copy makes each call slower if a function has many constants (see Speed).
+- **Frames.** A frame has `register_count` registers: the locals, then the constants, then the temporaries. On entry, it has to hold the arguments and `constants`, with the other locals at 0. You needn't copy the constants for each call (see Calls that don't pay for constants).
 - **Calls.** `b` is the callee, and `arguments_of(instruction)` lists the registers to pass, wherever they are.
 - **Copies.** A `move` appears in three places: on the way to a join, before a local is overwritten while the stack remembers it, and for your own assignments, such as `x = y` or `x = 5`. A result goes straight to its local if `set` or `dup; set` comes next, with no jump leading there. One that waits on the stack, as in `x, y = f(), g()`, needs a `move`.
 - **Joins.** Where paths meet, the value at depth i of the stack is in temporary i. The target of a backward jump always counts as a join. So does that of a forward jump with more than 32 values that were pushed or shuffled since the last join.
@@ -75,17 +77,28 @@ bench/main.stet times other kinds of module, and measures what the translation g
 | | Stack code | Register code |
 |-|-:|-:|
 | Instructions in 10 MB of compiler-like code | 4,090,261 | 1,714,576 |
-| A sieve up to 1,000,000, in the demo's interpreters | 70 ms | 27 ms |
-| `fibonacci(32)`, where the calls take most of the time | 175 ms | 165 ms |
+| A sieve up to 1,000,000, in the demo's interpreters | 55 ms | 18 ms |
+| `fibonacci(32)`, where the calls take most of the time | 138 ms | 115 ms |
+| A million calls that return early, of a function with 10 constants | 26 ms | 16 ms |
+| The same with 1,000 constants | 26 ms | 16 ms |
+| The same with 10,000 constants | 25 ms | 17 ms |
 
-Every call copies all of the callee's constants, even those on paths that it doesn't take. So a function that has many and returns early can be slower as register code. In the demo's interpreters, a million such calls take 20 ms as stack code. As register code they take 25 ms with 100 constants, 90 ms with 1,000 and 2.5 seconds with 10,000.
+### Calls that don't pay for constants
+An interpreter that copies `constants` on every call is correct, but takes over 2 seconds for that last row. No instruction writes a constant, so a frame still has them all when its call returns. demo/register_machine.stet makes use of that, and yours can too:
+
+1. Keep a list of spare frames for each function, which starts empty.
+2. For a call, take a frame from the callee's list. Only if there's none, make one and copy in `constants`.
+3. Copy in the arguments, and zero the other locals. The temporaries needn't be cleared.
+4. When the call returns, put the frame back on that list.
+
+A function then pays for its constants only when it has more calls in progress at once than it's had before, and never if it isn't called. The price is memory, since each function keeps as many frames as its deepest recursion needed. The demo frees them when `run` ends, and finds the lists in a map so that a short run in a large module stays quick. If your interpreter has its own record for each function, keep the list there, which saves the lookup and lets frames last from one run to the next.
 
 ## What's proved, and what's tested
 ### Proved
 These hold for every module that you give `translate`, whichever translator takes each function, and whatever the functions before it left in the scratch space.
 
 - **It never panics or hangs.**
-- **It refuses bad code, and only that.** A refusal names a problem that the function really has at that offset, and the functions before it have none.
+- **It refuses bad code, and only that.** A refusal names a problem that the function really has at that offset, and the functions before it have none. So a jump to the end is only refused if a path reaches it, and no path through an accepted function jumps or falls off the end.
 - **A function does the same after translation.** It does the same arithmetic, loads, stores, calls and jumps, and ends with the same `ret` or `trap`. They come in the same order, with the same operands and the same offsets. So a pushed local keeps its old contents, and the code after a join finds each value by whichever path it came. That's so for any arguments, for any results that your interpreter gives the operations, and for anything that was left in the temporaries.
 - **The output stays inside its frame and its code.** It never writes a constant, and each call names a function of the module and passes as many arguments as that takes.
 - **Each offset is the start of an instruction,** which is the same operation, or the branch that a comparison was combined with. A `move`'s is a `set` of one of its two registers, a jump, or the instruction before a jump's target.
@@ -106,6 +119,8 @@ proofs/trail.stet is the place to start reading the proofs. Each translator's ow
 - **The two translators give identical output.** They're compared on compiler-like, random and damaged code, in any order, and on the whole application with real threads and vector instructions.
 - **Which of a function's faults is reported,** if it has several. Each refusal of damaged code is compared with a model that reads the bytes for itself.
 - **Linear time.** test/large.stet times the largest function, and shapes that would take a simpler translator quadratic time. None of those makes more than 3 instructions a byte.
+- **A dead jump to the end gives the same output as with a `trap` there,** on random modules and short series of jumps. The fast translator takes such functions too.
+- **The demo's register interpreter.** At each step of the audited runs, a frame has its constants and the same locals as the stack machine's. test/calls.stet checks that calls take at most twice as long with 10,000 constants as with 10.
 - Equal constants share a register, and `assemble` and `listing` read and write the right text.
 
 ### Checked as it runs
