@@ -16,6 +16,8 @@ pub type Shape =
   | call     // a = what function number b returns. `arguments_of` finds its arguments from c.
   | ret      // Return b.
   | trap
+  // Go to the address that `target_for` finds for b, in the table at c that has a entries.
+  | switch
 
 // Each does what the stack instruction of the same name does, if there is one. jump_lt and the like
 // are a comparison and a jump_if in one.
@@ -53,6 +55,7 @@ pub table RegisterOp | shape: Shape {
   call               | :call
   ret                | :ret
   trap               | :trap
+  switch             | :switch
 }
 
 pub type ConditionalJump = RegisterOp where it.shape is :branch | :compare
@@ -107,6 +110,9 @@ pub data RegisterFunction {
 
   // For each call, the number of its arguments and then their registers.
   arguments: List<u32>,
+
+  // For each switch, the addresses of its entries and then that of its default.
+  targets: List<u32> = [],
 }
 
 pub fn RegisterFunction.first_temporary(self) -> Int { @local_count + @constants.size }
@@ -125,10 +131,32 @@ fn RegisterFunction.has_arguments_for(self, instruction: Instruction) -> Bool {
     or (@arguments.get(instruction.c) is some(count) and count < @arguments.size - instruction.c)
 }
 
+// Returns the addresses of one of this function's switches, with the default's last.
+pub fn RegisterFunction.targets_of(self, switch: Instruction) -> [u32] {
+  require switch.op is :switch and @has_targets_for(switch)
+  claim result.size == switch.a + 1
+  claim every place, address in result { address == @targets[switch.c + place] }
+
+  @targets[switch.c..][..=switch.a]
+}
+
+// Returns the address that one of this function's switches goes to, when its b holds this value.
+pub inline fn RegisterFunction.target_for(self, switch: Instruction, value: Int) -> u32 {
+  require switch.op is :switch and @has_targets_for(switch)
+  claim result == @targets[switch.c + if 0 <= value < switch.a { value } else { switch.a }]
+
+  @targets_of(switch)[if 0 <= value < switch.a { value } else { switch.a }]
+}
+
+fn RegisterFunction.has_targets_for(self, instruction: Instruction) -> Bool {
+  instruction.op is not :switch or Int(instruction.c) + instruction.a < @targets.size
+}
+
 // Returns a line for each instruction, with its address and its original offset.
 pub fn RegisterFunction.listing(self) -> Text {
   require @offsets.size == @instructions.size
   require @instructions.all(instruction => @has_arguments_for(instruction))
+  require @instructions.all(instruction => @has_targets_for(instruction))
 
   var lines = ""
   for address, instruction in @instructions {
@@ -141,7 +169,7 @@ pub fn RegisterFunction.listing(self) -> Text {
 
 // Locals are shown as l0, l1 and so on, temporaries as t0, t1, and constants as #5.
 pub fn RegisterFunction.describe(self, instruction: Instruction) -> Text {
-  require @has_arguments_for(instruction)
+  require @has_arguments_for(instruction) and @has_targets_for(instruction)
 
   Instruction { op, a, b, c } = instruction
   match op.shape {
@@ -157,6 +185,11 @@ pub fn RegisterFunction.describe(self, instruction: Instruction) -> Text {
     }
     :ret => "ret {@name_of(b)}"
     :trap => "trap"
+    :switch => {
+      targets = @targets_of(instruction)
+      entries = targets[..a].map(address => "{address} ")
+      "switch {@name_of(b)} -> {entries.join("")}else {targets[a]}"
+    }
   }
 }
 

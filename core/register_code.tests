@@ -21,3 +21,41 @@ test "a listing names each kind of register, and gives each offset" {
     "   3  ret l0                    @31",
   ]
 }
+
+// Bytecode that's been saved, and interpreters in other languages, depend on these numbers.
+test "operations keep their numbers" {
+  names = "move add sub mul div rem bit_and bit_or bit_xor shl shr eq ne lt le gt ge neg is_zero "
+    + "load store jump jump_if jump_unless jump_eq jump_ne jump_lt jump_le jump_gt jump_ge call "
+    + "ret trap switch"
+
+  expect RegisterOp.all.map(op => op.name).join(" ") == names
+}
+
+fn two_switches() -> RegisterFunction {
+  RegisterFunction {
+    parameter_count: 1,
+    local_count: 1,
+    constants: [],
+    register_count: 1,
+    instructions: [
+      Instruction { op: :switch, a: 0, b: 0, c: 0 },
+      Instruction { op: :switch, a: 2, b: 0, c: 1 },
+      Instruction { op: :trap, a: 0, b: 0, c: 0 },
+    ],
+    offsets: [3, 13, 28],
+    arguments: [],
+    targets: [1, 0, 1, 2],
+  }
+}
+
+test "a listing shows a switch's entries, if it has any, and its default" {
+  expect two_switches().listing().lines()[..2]
+    == ["   0  switch l0 -> else 1       @3", "   1  switch l0 -> 0 1 else 2   @13"]
+}
+
+test "a switch goes to its value's entry, or else to its default" (value: Int) {
+  function = two_switches()
+  expect function.target_for(function.instructions[0], value) == 1
+  expect function.target_for(function.instructions[1], value)
+    == if value is 0 | 1 { value } else { 2 }
+}

@@ -81,6 +81,7 @@ fn call(
       :jump_le => if r[b] <= r[c] { next = a }
       :jump_gt => if r[b] > r[c] { next = a }
       :jump_ge => if r[b] >= r[c] { next = a }
+      :switch => next = code.target_for(code.instructions[address], r[b])
       :call => {
         if depth == max_call_depth {
           fail Trap { place: place_of(code, function, address), reason: :too_deep }

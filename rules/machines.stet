@@ -147,6 +147,10 @@ pub spec fn register_step(
       address: if is_taken(op, left, right) { a } else { address + 1 },
       registers,
     }
+    :switch => RegisterState {
+      address: output.targets.get(c + if 0 <= left < a { left } else { a }) else 0,
+      registers,
+    }
     :ret | :trap => none
   }
 }
@@ -155,7 +159,7 @@ pub spec fn register_step(
 pub spec fn source_count(instruction: Instruction, arguments: [u32]) -> Int {
   match instruction.op.shape {
     :jump | :trap => 0
-    :unary | :branch | :ret => 1
+    :unary | :branch | :ret | :switch => 1
     :binary | :store | :compare => 2
     :call => arguments.get(instruction.c) else 0
   }

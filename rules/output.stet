@@ -40,7 +40,7 @@ pub spec fn is_contained(output: RegisterFunction, functions: [StackFunction]) -
 
   output.local_count + output.constants.size <= output.register_count
     and output.instructions.last() is some(last)
-    and last.op is :jump | :ret | :trap
+    and last.op is :jump | :ret | :trap | :switch
     and every instruction in output.instructions { is_in_range(instruction, output, functions) }
 }
 
@@ -69,6 +69,9 @@ pub spec fn is_in_range(
       }
     :ret => a == 0 and b < size and c == 0
     :trap => a == 0 and b == 0 and c == 0
+    :switch => b < size
+      and c + a < output.targets.size
+      and every place in 0..a + 1 { output.targets[c + place] < output.instructions.size }
   }
 }
 

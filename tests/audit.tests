@@ -188,7 +188,7 @@ fn audit_step(
 fn sources(output: RegisterFunction, instruction: Instruction) -> List<u32> {
   match instruction.op.shape {
     :jump | :trap => []
-    :unary | :branch | :ret => [instruction.b]
+    :unary | :branch | :ret | :switch => [instruction.b]
     :binary | :store | :compare => [instruction.b, instruction.c]
     :call => output.arguments_of(instruction)
   }
