@@ -1,5 +1,5 @@
 // Makes stack bytecode from text, for examples and tests.
-import ./stack_code { StackOp }
+import ./stack_code { StackOp, max_entries, target_position }
 
 // The statement that couldn't be assembled. Lines are counted from 1.
 pub data BadAssembly { line: Int, statement: Text }
@@ -10,12 +10,13 @@ pub BadAssembly is Shown {
 
 type Statement { line: Int, text: Str }
 
-// A jump whose operand, at this offset, is filled in once all the labels are known.
+// A target, at this offset, that's filled in once all the labels are known.
 type Reference { offset: Int, label: Str, statement: Statement }
 
 // Statements are separated by line breaks or semicolons, and # starts a comment. A statement is a
 // label of one word, as in "again:", or an instruction, as in "get 0" or "jump again". "push"
-// stands for the shortest of push8, push32 and push64 that fits.
+// stands for the shortest of push8, push32 and push64 that fits. In "switch a b other", the last
+// label is the default.
 pub fn assemble(source: Str) -> List<u8> fails BadAssembly {
   var code = List<u8>(), labels = Map<Text, Int>(), references = List<Reference>()
   for statement in statements(source) {
@@ -25,6 +26,12 @@ pub fn assemble(source: Str) -> List<u8> fails BadAssembly {
     } else if parse_jump(statement.text) is some((op, label)) {
       references.push(Reference { offset: code.size + 1, label, statement })
       op.append_to(edit code)
+    } else if parse_switch(statement.text) is some(targets) {
+      for place, label in targets {
+        references.push(Reference { offset: target_position(code.size, place), label, statement })
+      }
+
+      StackOp.append_switch(edit code, List.filled(targets.size - 1, u32(0)), 0)
     } else {
       (op, operand) = parse_instruction(statement.text) else fail statement.refusal()
       op.append_to(edit code, operand)
@@ -62,6 +69,14 @@ fn parse_jump(text: Str) -> (StackOp, Str)? {
   [name, label] = text.words().list() else return none
   op = try StackOp.from_name(name)
   if op.operand is :target { (op, label) } else { none }
+}
+
+// Returns the labels of the entries and the default.
+fn parse_switch(text: Str) -> List<Str>? {
+  var words = text.words().list()
+  if words.first() != "switch" { return none }
+  _ = words.remove(0)
+  if 1 <= words.size <= max_entries + 1 { words } else { none }
 }
 
 fn parse_instruction(text: Str) -> (StackOp, Int)? {

@@ -7,7 +7,8 @@ test "the format, worked by hand" {
 // Bytecode that's been saved depends on these numbers.
 test "opcodes keep their numbers" {
   names = "push8 push32 push64 get set drop dup swap over rot add sub mul div rem bit_and bit_or "
-    + "bit_xor shl shr eq ne lt le gt ge neg is_zero load store jump jump_if jump_unless call ret trap"
+    + "bit_xor shl shr eq ne lt le gt ge neg is_zero load store jump jump_if jump_unless call ret trap "
+    + "switch"
 
   for opcode, name in names.words().list() { expect StackOp.all[opcode].name == name }
 }
@@ -31,6 +32,32 @@ test "a label can come before or after its jump" {
   expect assemble(source) == [30, 10, 0, 0, 0, 31, 5, 0, 0, 0, 35]
 }
 
+test "a switch has its count, its entries and then its default" {
+  code =
+    assemble("get 0; switch a b other; a:; push 10; ret; b:; push 20; ret; other:; push -1; ret")
+  expect code[3..18] == [36, 2, 0, 18, 0, 0, 0, 21, 0, 0, 0, 24, 0, 0, 0]
+  expect assemble("trap; top:; switch top") == [35, 36, 0, 0, 1, 0, 0, 0]
+}
+
+test "a switch can have 65,535 entries, and no more" {
+  code = assemble("a:; trap; b:; switch {"a ".repeat(65_535)}b")
+  expect code[1..4] == [36, 255, 255] and code[4 + 4 * 65_535..] == [1, 0, 0, 0]
+  expect assemble("a:\nswitch {"a ".repeat(65_536)}a") fails BadAssembly { line: 2, .. }
+}
+
+test "a compiler can write a switch from its offsets, at once or when they're known" {
+  expected = assemble("top:; get 0; switch a top b; a:; trap; b:; trap")
+  var code = assemble("get 0")
+  StackOp.append_switch(edit code, [18, 0], 19)
+  expect code == expected[..18]
+
+  code = assemble("get 0")
+  StackOp.append_switch(edit code, [0, 0], 0)
+  code.extend(assemble("trap; trap"))
+  StackOp.store_switch(edit code, 3, [18, 0], 19)
+  expect code == expected
+}
+
 test "a mistake is reported with its line" {
   statement = each(
     "hop",
@@ -44,13 +71,18 @@ test "a mistake is reported with its line" {
     "jump",
     "jump nowhere",
     "top:",
+    "switch",
+    "switch 0",
+    "switch nowhere",
+    "switch nowhere top",
+    "switch top nowhere",
   )
 
   expect assemble("top:\n\ndup; {statement}") fails BadAssembly { line: 3, .. }
 }
 
 test "an instruction that ends in a colon isn't taken for a label" {
-  statement = each("jump_if top:", "ret done:", "ret :")
+  statement = each("jump_if top:", "ret done:", "ret :", "switch top top:")
   expect assemble("top:; get 0\n{statement}") fails BadAssembly { line: 2, .. }
 }
 

@@ -46,7 +46,7 @@ pub fn Step.is_plain(self, op: StackOp) -> Bool { @op == op and @entry is :in_or
 // An opcode's row of StackOp, in the form that the hot loop needs.
 data Format { op: StackOp, kind: Operand, size: u8, is_push: Bool, is_jump: Bool, mask: u32 }
 
-const formats: List<Format> = StackOp.all.map(op => Format {
+const formats: List<Format> = StackOp.all[..Int(StackOp.switch)].map(op => Format {
   op,
   kind: op.operand,
   size: u8(1 + op.operand.size),

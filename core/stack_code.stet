@@ -1,6 +1,6 @@
 // The stack machine's bytecode. An instruction is one byte of opcode and then its operand, if it
 // has one, in little-endian order. Every value is a signed 64-bit integer.
-import ../rules/bytecode { after, op_at, operand_at }
+import ../rules/bytecode { after, op_at, operand_at, target_at }
 
 // The parameters are the first locals, and the other locals start at 0.
 pub data StackFunction { parameter_count: u8, local_count: u16, code: List<u8> }
@@ -14,7 +14,10 @@ pub table Operand | size: Size {
   local           | 2
   target          | 4  // This is an offset from the start of the function's code.
   function        | 4  // This is a position in the module's list of functions.
+  entry_count     | 2  // That many entries follow it, and then a default. Each is a target.
 }
+
+pub const max_entries = 65_535
 
 // An opcode is its row's position, so a new row has to go at the end. In the stack pictures, the
 // top is on the right.
@@ -55,8 +58,10 @@ pub table StackOp | operand: Operand | pops: u8 | pushes: u8 | falls_through: Bo
   call            | :function        | 0        | 1  // It also pops one value for each of the callee's parameters.
   ret             | :nothing         | 1        | 0          | false
   trap            | :nothing         | 0        | 0          | false
+  switch          | :entry_count     | 1        | 0          | false
 }
 
+// One number isn't enough for a switch, which is written by `append_switch`.
 pub fn Operand.can_hold(self, number: Int) -> Bool {
   match self {
     :nothing => number == 0
@@ -65,6 +70,7 @@ pub fn Operand.can_hold(self, number: Int) -> Bool {
     :int64 => true
     :local => 0 <= number < 1 << 16
     :target | :function => 0 <= number < 1 << 32
+    :entry_count => false
   }
 }
 
@@ -87,4 +93,46 @@ pub fn StackOp.append_to(self, edit code: List<u8>, operand: Int = 0) {
 
   code.push(u8(Int(self)))
   code.extend(u64.wrap(operand).le_bytes()[..@operand.size])
+}
+
+// Adds a switch to the end of a function's code. If its targets aren't known yet, give it any, and
+// call `store_switch` once they are.
+pub fn StackOp.append_switch(edit code: List<u8>, entries: [u32], default: u32) {
+  require entries.size <= max_entries
+
+  spec offset = old code.size
+  claim code.size == after(code, offset) and code[..offset] == old code
+  claim is_switch_to(code, offset, entries, default)
+
+  start = code.size
+  code.grow_to(target_position(start, entries.size + 1), 0)
+  StackOp.store_switch(edit code, start, entries, default)
+}
+
+// Writes a switch at an offset, in place of one that has as many entries.
+pub fn StackOp.store_switch(edit code: [u8], offset: Size, entries: [u32], default: u32) {
+  require entries.size <= max_entries and target_position(offset, entries.size + 1) <= code.size
+
+  // The switch reads back as it was given, and the code around it is left alone.
+  claim is_switch_to(code, offset, entries, default)
+  claim every other, byte in old code {
+    offset <= other < after(code, offset) or code[other] == byte
+  }
+
+  code[offset] = u8(Int(StackOp.switch))
+  code.store_le16(offset + 1, u16(entries.size))
+  for place, entry in entries { code.store_le32(target_position(offset, place), entry) }
+  code.store_le32(target_position(offset, entries.size), default)
+}
+
+// Where one of a switch's targets is in the code. The default's place is after the entries'.
+pub inline fn target_position(switch_offset: Size, place: Size) -> Int {
+  switch_offset + 3 + 4 * place
+}
+
+pub spec fn is_switch_to(code: [u8], offset: Int, entries: [u32], default: u32) -> Bool {
+  op_at(code, offset) == :switch
+    and operand_at(code, offset) == entries.size
+    and (every place, entry in entries { target_at(code, offset, place) == entry })
+    and target_at(code, offset, entries.size) == default
 }

@@ -265,6 +265,7 @@ inline fn Translator.translate_step(
     :call => @call(steps, index, functions[step.operand].parameter_count)
     :ret => @consume(:ret, steps, index)
     :trap => @consume(:trap, steps, index)
+    :switch => panic("the decoder refuses it")
   }
 
   1

@@ -90,6 +90,10 @@ fn call(
       :jump => next = code.load_le32(next)
       :jump_if => next = if pop(edit stack) != 0 { code.load_le32(next) } else { next + 4 }
       :jump_unless => next = if pop(edit stack) == 0 { code.load_le32(next) } else { next + 4 }
+      :switch => {
+        (value, count) = (pop(edit stack), code.load_le16(next))
+        next = code.load_le32(next + 2 + 4 * if 0 <= value < count { value } else { count })
+      }
       :call => {
         if depth == max_call_depth { fail Trap { place, reason: :too_deep } }
 

@@ -7,7 +7,8 @@ import ../core/stack_code { Operand, StackFunction, StackOp }
 import ../rules/bytecode { offset_of, op_at, operand_at }
 import ./rows { Row, by_opcode, growth, lanes, look_up, opcode, row_at }
 
-const opcode_count = StackOp.all.size
+// A switch's size varies, so `scan` doesn't know that opcode, which is the last.
+const opcode_count = Int(StackOp.switch)
 const sizes = by_opcode(1, op => 1 + op.operand.size)
 const operand_sizes_by_opcode = by_opcode(0, op => op.operand.size)
 

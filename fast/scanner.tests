@@ -22,7 +22,7 @@ test "it finds the instructions that were written, and no others" (seed: u64) {
         :int8 => rng.between(-128, 127)
         :int32 => Int.wrap(rng.next()) >> 32
         :int64 => Int.wrap(rng.next())
-        :local => rng.below(300)
+        :local | :entry_count => rng.below(300)
         :target | :function => rng.below(1 << 32)
       }
 

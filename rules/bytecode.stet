@@ -6,10 +6,20 @@ pub spec fn op_at(code: [u8], offset: Int) -> StackOp? { StackOp.all.get(try cod
 
 // Where the instruction at this offset ends.
 pub spec fn after(code: [u8], offset: Int) -> Int {
-  claim offset < result <= offset + 9
+  claim offset < result
 
   op = op_at(code, offset) else return offset + 1
-  offset + 1 + op.operand.size
+  offset + 1 + op.operand.size + 4 * table_size(code, offset)
+}
+
+// How many targets a switch has, counting its default. Other instructions have no table.
+pub spec fn table_size(code: [u8], offset: Int) -> Int {
+  if op_at(code, offset) == :switch { operand_at(code, offset) + 1 } else { 0 }
+}
+
+// One of the targets in a switch's table.
+pub spec fn target_at(code: [u8], offset: Int, place: Int) -> Int {
+  code.le32(offset + 3 + 4 * place) else 0
 }
 
 // Where the instruction with this many before it starts.
@@ -32,7 +42,7 @@ pub spec fn operand_at(code: [u8], offset: Int) -> Int {
     :int8 => i8.wrap(code.get(offset + 1) else 0)
     :int32 => i32.wrap(code.le32(offset + 1) else 0)
     :int64 => Int.wrap(code.le64(offset + 1) else 0)
-    :local => code.le16(offset + 1) else 0
+    :local | :entry_count => code.le16(offset + 1) else 0
     :target | :function => code.le32(offset + 1) else 0
   }
 }

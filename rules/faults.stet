@@ -55,6 +55,7 @@ pub spec fn misreading(
 ) -> Problem? {
   code = function.code
   op = op_at(code, offset) else return :unknown_opcode
+  if op is :switch { return :unknown_opcode }
   if after(code, offset) > code.size { return :truncated }
   if op is :get | :set and operand_at(code, offset) >= function.local_count {
     return :no_such_local

@@ -7,10 +7,10 @@
 // meaning, since they're combined with branches.
 import ../core/register_code { Instruction, RegisterFunction, RegisterOp, is_taken }
 import ../core/stack_code { StackFunction, StackOp }
-import ./bytecode { after, op_at, operand_at }
+import ./bytecode { after, op_at, operand_at, target_at }
 import ./faults { pops_at }
 
-// Every kind of jump is a `jump` here. The callee is 0 unless it's a call.
+// Every kind of jump but a switch is a `jump` here. The callee is 0 unless it's a call.
 pub spec data Event { offset: Int, op: RegisterOp, callee: Int = 0, operands: List<Int> = [] }
 
 pub spec data StackState { offset: Int, locals: List<Int>, stack: List<Int> }
@@ -87,7 +87,7 @@ pub spec fn stack_step(
     :swap => [popped[1], popped[0]]
     :over => [popped[0], popped[1], popped[0]]
     :rot => [popped[1], popped[2], popped[0]]
-    :set | :drop | :store | :jump | :jump_if | :jump_unless => []
+    :set | :drop | :store | :jump | :jump_if | :jump_unless | :switch => []
     else => [
       result_of(counterpart(op) else :move, value_at(popped, 0), value_at(popped, 1), answer),
     ]
@@ -96,7 +96,13 @@ pub spec fn stack_step(
   jumps =
     op is :jump or (op is :jump_if and popped[0] != 0) or (op is :jump_unless and popped[0] == 0)
   StackState {
-    offset: if jumps { operand } else { after(code, offset) },
+    offset: if op is :switch {
+      target_at(code, offset, if 0 <= popped[0] < operand { popped[0] } else { operand })
+    } else if jumps {
+      operand
+    } else {
+      after(code, offset)
+    },
     locals: if op is :set { with_value(locals, operand, popped[0]) } else { locals },
     stack: kept + pushed,
   }
@@ -219,6 +225,7 @@ pub spec fn counterpart(op: StackOp) -> RegisterOp? {
     :call => :call
     :ret => :ret
     :trap => :trap
+    :switch => :switch
   }
 }
 

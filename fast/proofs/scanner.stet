@@ -42,7 +42,7 @@ pub spec fn is_read(function: StackFunction, offset: Int, byte: u8, operand: u32
     :int8 | :int32 => i32.wrap(operand) == number
     :int64 => true
     :local => operand == number < function.local_count
-    :nothing | :target | :function => operand == number
+    :nothing | :target | :function | :entry_count => operand == number
   }
 }
 
