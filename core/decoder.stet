@@ -3,7 +3,7 @@ part proofs/decoder
 
 import ../rules/bytecode { offset_of, op_at, operand_at }
 import ../rules/faults { has_fault, misreading }
-import ./stack_code { Operand, StackFunction, StackOp }
+import ./stack_code { Operand, StackFunction, StackOp, target_position }
 
 // This limit keeps every register number, address and argument position of the output within
 // 32 bits. A byte of input makes fewer than 64 of any of them.
@@ -30,15 +30,15 @@ pub BadCode is Shown {
 }
 
 // One instruction. The operand of a push is its constant's register. A jump's is a step, or the
-// number of steps if it leads to the end of the code. The second pass fills in how it's reached,
-// and the depth of the stack before it.
+// number of steps if it leads to the end of the code. A switch's is its number of entries. The
+// second pass fills in how it's reached, and the depth of the stack before it.
 pub data Step { op: StackOp, entry: Entry = :unreached, offset: u32, operand: u32, depth: u32 = 0 }
 
 pub type Entry =
   | unreached
   | in_order  // Its only way in is from the step before, or from the caller.
-  | by_jump   // Its only way in is one jump, from an earlier step.
-  | join      // It has several ways in, or a jump leads back to it.
+  | by_jump   // Its only way in is one jump or switch, from an earlier step.
+  | join      // It has several ways in, or a jump or switch leads back to it.
 
 // Whether it's this instruction, and can be combined with the step before, as no jump leads to it.
 pub fn Step.is_plain(self, op: StackOp) -> Bool { @op == op and @entry is :in_order }
@@ -46,12 +46,12 @@ pub fn Step.is_plain(self, op: StackOp) -> Bool { @op == op and @entry is :in_or
 // An opcode's row of StackOp, in the form that the hot loop needs.
 data Format { op: StackOp, kind: Operand, size: u8, is_push: Bool, is_jump: Bool, mask: u32 }
 
-const formats: List<Format> = StackOp.all[..Int(StackOp.switch)].map(op => Format {
+const formats: List<Format> = StackOp.all.map(op => Format {
   op,
   kind: op.operand,
   size: u8(1 + op.operand.size),
   is_push: op.operand is :int8 | :int32 | :int64,
-  is_jump: op.operand is :target,
+  is_jump: op.operand is :target | :entry_count,
   mask: u32((1 << (8 * min(op.operand.size, 4))) - 1),
 })
 
@@ -63,13 +63,14 @@ pub type Decoder {
   // The code and eight more bytes, so that a word can be read after any opcode.
   padded: List<u8> = [],
 
-  // The steps that push a constant, and those that jump. Only the start of each list is in use.
+  // The steps that push a constant, and those that jump or switch. Only the start of each list is
+  // in use.
   pushes: List<u32> = [],
   jumps: List<u32> = [],
 
   // The step at each offset, and the position of each constant that fits in a byte. These are never
   // cleared, so an entry counts only if what it points to agrees.
-  step_at: List<u32> = [],
+  pub readonly step_at: List<u32> = [],
   small_constants: [u32; 256] = [0; 256],
   large_constants: Map<Int, u32> = Map(),
 }
@@ -130,12 +131,30 @@ pub fn Decoder.decode(edit self, functions: [StackFunction], function: Size) fai
       is_jump(step.op) or step.operand == with_registers[at].operand
     }
 
-    // A jump to the end is only bad if a path reaches it, which the second pass finds out.
     jump = @steps[index]
-    target = if jump.operand == code.size { u32(@steps.size) } else { @find_step(jump.operand) }
-    @steps[index].operand = target
-      else fail BadCode { function, offset: jump.offset, problem: :bad_target }
+    refusal = BadCode { function, offset: jump.offset, problem: :bad_target }
+    if jump.op is :switch {
+      if not @has_good_table(code, jump) { fail refusal }
+    } else {
+      @steps[index].operand = @find_target(jump.operand, code.size) else fail refusal
+    }
   }
+}
+
+fn Decoder.has_good_table(self, code: [u8], switch: Step) -> Bool {
+  for place in 0..Int(switch.operand) + 1 {
+    target = code.load_le32(target_position(switch.offset, place))
+    if @find_target(target, code.size) is none { return false }
+  }
+
+  true
+}
+
+// Returns a switch's *arms*, which are the steps that its entries and its default lead to.
+pub fn arms_of(switch: Step, code: [u8], step_at: [u32]) -> List<u32> {
+  List.filled_by(Int(switch.operand) + 1, place => {
+    step_at[code.load_le32(target_position(switch.offset, place))]
+  })
 }
 
 inline fn constant_at(padded: [u8], push: Step, code: ProofOnly<[u8]>) -> Int {
@@ -152,7 +171,7 @@ inline fn constant_at(padded: [u8], push: Step, code: ProofOnly<[u8]>) -> Int {
 fn Decoder.start(edit self, code: [u8]) {
   proved require code.size <= max_code_size
   claim @steps.is_empty() and @constants.is_empty() and @large_constants.is_empty()
-  claim is_padded(@padded, code) and @step_at.size >= code.size
+  claim is_padded(@padded, code) and @step_at.size > code.size
   claim @pushes.size > code.size / 2 and @jumps.size > code.size / 5
 
   @steps.clear()
@@ -160,9 +179,9 @@ fn Decoder.start(edit self, code: [u8]) {
   @padded.clear()
   @padded.extend(code)
   @padded.put_le64(0)
-  @step_at.grow_to(code.size, 0)
+  @step_at.grow_to(code.size + 1, 0)
 
-  // A push takes at least two bytes, and a jump five.
+  // A push takes at least two bytes, and a jump or a switch five.
   @pushes.grow_to(code.size / 2 + 1, 0)
   @jumps.grow_to(code.size / 5 + 1, 0)
 
@@ -171,13 +190,13 @@ fn Decoder.start(edit self, code: [u8]) {
 }
 
 // Returns how many pushes and jumps there are. The next opcode is hard to predict, so this loop
-// treats them all alike, and only branches on bad code.
+// treats them all alike, and only branches on a switch and on bad code.
 fn Decoder.read_steps(edit self, functions: [StackFunction], function: Size) -> (Size, Size)
     fails BadCode {
   spec bytes = functions[function].code
   require function < functions.size
   proved require bytes.size <= max_code_size and is_padded(@padded, bytes) and @steps.is_empty()
-  proved require @step_at.size >= bytes.size
+  proved require @step_at.size > bytes.size
   proved require @pushes.size > bytes.size / 2 and @jumps.size > bytes.size / 5
   claim never panics
   claim if succeeds {
@@ -194,12 +213,12 @@ fn Decoder.read_steps(edit self, functions: [StackFunction], function: Size) -> 
   }
 
   size = functions[function].code.size
-  var limits = [1 << 32; 7]
+  var limits = [1 << 32; 8]
   limits[Int(Operand.local)] = functions[function].local_count
   limits[Int(Operand.function)] = functions.size
 
   code = @padded[..]
-  edit step_at = @step_at[..size]
+  edit step_at = @step_at[..=size]
   edit pushes = @pushes[..]
   edit jumps = @jumps[..]
   var steps = @steps.take(), offset: Size = 0, push_count: Size = 0, jump_count: Size = 0
@@ -228,9 +247,16 @@ fn Decoder.read_steps(edit self, functions: [StackFunction], function: Size) -> 
     jumps[jump_count] = index
     jump_count += Int(format.is_jump)
     steps.push(Step { op: format.op, offset: u32(offset), operand })
-    offset += format.size
+    if format.op is :switch {
+      end = target_position(offset, Int(operand) + 1)
+      if end > size { fail BadCode { function, offset, problem: :truncated } }
+      offset = end
+    } else {
+      offset += format.size
+    }
   }
 
+  step_at[size] = u32(steps.size)
   @steps = steps
   (push_count, jump_count)
 }
@@ -254,6 +280,11 @@ fn Decoder.find_or_add_constant(edit self, number: Int) -> u32 {
   }
 
   position
+}
+
+// A jump to the end is only bad if a path reaches it, which the second pass finds out.
+inline fn Decoder.find_target(self, offset: u32, code_size: Size) -> u32? {
+  if offset == code_size { u32(@steps.size) } else { @find_step(offset) }
 }
 
 fn Decoder.find_step(self, offset: u32) -> u32? {

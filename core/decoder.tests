@@ -30,7 +30,7 @@ test "any constant reads back as it was written" (number: Int) {
 }
 
 test "a bad instruction is refused, with its offset" {
-  expect decoded([5, 36]) fails BadCode { function: 0, offset: 1, problem: :unknown_opcode }
+  expect decoded([5, 37]) fails BadCode { function: 0, offset: 1, problem: :unknown_opcode }
   expect decoded(assemble("drop; get 2")) fails BadCode { offset: 1, problem: :no_such_local, .. }
   expect decoded(assemble("drop; set 2")) fails BadCode { offset: 1, problem: :no_such_local, .. }
   expect decoded(assemble("dup; call 1")) fails BadCode {

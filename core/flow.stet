@@ -4,12 +4,13 @@ part proofs/flow
 
 import ../rules/bytecode { after }
 import ../rules/faults { Path, can_reach, depth_before, goes_on, has_fault, leads_there }
-import ./decoder { BadCode, Entry, Step, is_decoded, is_jump, is_label }
+import ./decoder { BadCode, Entry, Step, arms_of, is_decoded, is_jump, is_label }
 import ./stack_code { StackFunction }
 
 // Returns the greatest depth that the stack reaches.
 pub fn trace_paths(
   edit steps: [Step],
+  step_at: [u32],
   constants: ProofOnly<[Int]>,
   functions: [StackFunction],
   function: Size,
@@ -62,6 +63,16 @@ pub fn trace_paths(
       fail BadCode { function, offset, problem: :bad_target }
     }
 
+    if op is :switch {
+      arms = arms_of(steps[index], functions[function].code, step_at)
+      if arms.has(u32(steps.size)) { fail BadCode { function, offset, problem: :bad_target } }
+      if depth == 0 { fail BadCode { function, offset, problem: :stack_underflow } }
+      spec done[index] = true
+      fan_out(edit steps, index, arms, depth - 1, edit waiting, function)
+      is_new = false
+      continue
+    }
+
     pops = if op is :call { functions[operand].parameter_count } else { op.pops }
     if depth < pops { fail BadCode { function, offset, problem: :stack_underflow } }
     depth = depth - pops + op.pushes
@@ -82,6 +93,32 @@ pub fn trace_paths(
     index += 1
     is_new = op.falls_through and fall_into(edit steps, index, depth, functions, function)
   }
+}
+
+// A switch is one way into each of its arms, however many entries name it. So the arms that have
+// another way in are dealt with before any is marked as reached.
+fn fan_out(
+  edit steps: [Step],
+  switch: Size,
+  arms: [u32],
+  depth: Size,
+  edit waiting: List<u32>,
+  function: Size,
+) fails BadCode {
+  for arm in arms {
+    if steps[arm].entry is not :unreached { _ = arrive(edit steps[arm], :join, depth, function) }
+  }
+
+  start = waiting.size
+  for arm in arms {
+    if steps[arm].entry is :unreached {
+      _ = arrive(edit steps[arm], if arm > switch { :by_jump } else { :join }, depth, function)
+      waiting.push(arm)
+    }
+  }
+
+  // The first entry's path is the next to be followed.
+  waiting[start..].reverse()
 }
 
 inline fn fall_into(

@@ -8,7 +8,8 @@ fn traced(source: Str) -> Traced {
   functions = [StackFunction { parameter_count: 2, local_count: 2, code: assemble(source) }]
   var decoder = Decoder()
   decoder.decode(functions, 0)
-  deepest = trace_paths(edit decoder.steps, proof_only(decoder.constants), functions, 0)
+  deepest =
+    trace_paths(edit decoder.steps, decoder.step_at, proof_only(decoder.constants), functions, 0)
   Traced {
     entries: decoder.steps.map(step => step.entry),
     depths: decoder.steps.map(step => step.depth),

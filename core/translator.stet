@@ -14,7 +14,7 @@ import ../rules/bytecode { offset_of }
 import ../rules/faults { has_fault, is_first_refusal }
 import ../rules/machines { counterpart, source_at }
 import ../rules/output { are_translations, combination, is_in_proportion, is_translation }
-import ./decoder { BadCode, Decoder, Step, is_decoded, is_jump, is_label, max_code_size }
+import ./decoder { BadCode, Decoder, Step, arms_of, is_decoded, is_jump, is_label, max_code_size }
 import ./flow {
   depth_after, has_its_way_in, is_reached, is_traced, leaves_well, pops_of, starts_well,
 }
@@ -38,6 +38,9 @@ pub type Translator {
 
   // The addresses of the jumps, whose targets are steps until the function is finished.
   jumps: List<u32> = [],
+
+  // The switches' targets, which are also steps until then.
+  targets: List<u32> = [],
 
   setting: ProofOnly<Setting> =
     proof_only(Setting { functions: [], steps: [], local_count: 0, first_temporary: 0 }),
@@ -95,7 +98,13 @@ pub fn Translator.translate(edit self, functions: [StackFunction], index: Size) 
 
   function = functions[index]
   @decoder.decode(functions, index)
-  deepest = flow.trace_paths(edit @decoder.steps, proof_only(@decoder.constants), functions, index)
+  deepest = flow.trace_paths(
+    edit @decoder.steps,
+    @decoder.step_at,
+    proof_only(@decoder.constants),
+    functions,
+    index,
+  )
   steps = @decoder.steps.take()
   @setting = proof_only(
     Setting {
@@ -107,7 +116,7 @@ pub fn Translator.translate(edit self, functions: [StackFunction], index: Size) 
   )
   proof passes_prepare(@setting, function, @decoder.constants, deepest)
   @stack.start(u32(function.local_count + @decoder.constants.size), u32(deepest))
-  trail = @follow(steps, functions)
+  trail = @follow(steps, functions, function.code)
   output = RegisterFunction {
     parameter_count: function.parameter_count,
     local_count: function.local_count,
@@ -116,6 +125,7 @@ pub fn Translator.translate(edit self, functions: [StackFunction], index: Size) 
     instructions: @output.instructions,
     offsets: @output.offsets,
     arguments: @output.arguments,
+    targets: @targets,
   }
 
   proof trail_shows_translation(Translation { functions, function, steps, output }, trail)
@@ -127,6 +137,7 @@ fn Translator.follow(
   edit self,
   steps: [Step],
   functions: [StackFunction],
+  code: [u8],
 ) -> ProofOnly<List<Point>> {
   proved require @is_ready() and @setting.steps == steps and @setting.functions == functions
   proved require is_prepared(@setting, @stack.room())
@@ -143,6 +154,7 @@ fn Translator.follow(
 
   @output.clear()
   @jumps.clear()
+  @targets.clear()
   @labels.grow_to(steps.size, Label {})
   spec var progress = Progress.at_start(@setting)
   var index: Size = 0
@@ -166,7 +178,7 @@ fn Translator.follow(
     proof entering_keeps_progress(before, self, progress, index)
     spec progress = progress.entered(@point(index))
     spec entered = self
-    end = index + @translate_step(steps, index, functions)
+    end = index + @translate_step(steps, index, functions, code)
     proof step_keeps_progress(entered, self, progress, index, end)
     spec progress = @after_step(progress, end)
     index = end
@@ -188,6 +200,8 @@ fn Translator.link_jumps(edit self) {
     edit jump = @output.instructions[address]
     jump.a = @labels[jump.a].address
   }
+
+  for edit target in @targets { target = @labels[target].address }
 }
 
 // Every path arrives with the stack settled. The copies for the path that falls in belong to the
@@ -224,6 +238,7 @@ inline fn Translator.translate_step(
   steps: [Step],
   index: Size,
   functions: [StackFunction],
+  code: [u8],
 ) -> Size {
   proved require @is_before(steps, index) and functions == @setting.functions
   claim never panics
@@ -265,7 +280,7 @@ inline fn Translator.translate_step(
     :call => @call(steps, index, functions[step.operand].parameter_count)
     :ret => @consume(:ret, steps, index)
     :trap => @consume(:trap, steps, index)
-    :switch => panic("the decoder refuses it")
+    :switch => @switch(steps, index, arms_of(step, code, @decoder.step_at))
   }
 
   1
@@ -528,6 +543,21 @@ fn Translator.branch(
   prove @has_made_copies(old self, step.offset, depth_after(@setting.functions, step))
   @add_jump(op, b, if has_two { c } else { 0 }, steps, index)
   proof copying_then_jumping(old self, settled, self, first, index + 1)
+}
+
+// The stack is settled once if any arm needs that, and the arms that aren't joins share a snapshot.
+fn Translator.switch(edit self, steps: [Step], index: Size, arms: [u32]) {
+  step = steps[index]
+  var b = @stack.pop()
+  if arms.any(arm => @must_settle(steps[arm])) {
+    b = @stack.settle_keeping(b, b, edit @output.instructions).0
+    @output.give_offset(step.offset)
+  }
+
+  snapshot = @stack.snapshot()
+  for arm in arms { @labels[arm].snapshot = snapshot }
+  @output.add(Instruction { op: :switch, a: step.operand, b, c: u32(@targets.size) }, step.offset)
+  @targets.extend(arms)
 }
 
 inline fn Translator.settle(edit self, offset: u32) {

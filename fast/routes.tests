@@ -34,7 +34,13 @@ test "it finds the same dead steps and joins as the plain pass" (seed: u64) {
   for _ in 0..5 {
     functions = [random_maze(edit rng)]
     decoder.decode(functions, 0)
-    _ = flow.trace_paths(edit decoder.steps, proof_only(decoder.constants), functions, 0)
+    _ = flow.trace_paths(
+      edit decoder.steps,
+      decoder.step_at,
+      proof_only(decoder.constants),
+      functions,
+      0,
+    )
     expect scanner.scan(functions[0]) and routes.trace(edit scanner, 1, proof_only([]))
 
     var jumps = List<Jump>()

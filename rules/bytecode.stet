@@ -22,6 +22,13 @@ pub spec fn target_at(code: [u8], offset: Int, place: Int) -> Int {
   code.le32(offset + 3 + 4 * place) else 0
 }
 
+// The instruction at this offset is a jump or a switch, and this is one of its targets.
+pub spec fn has_target_at(code: [u8], offset: Int, target: Int) -> Bool {
+  (op_at(code, offset) is some(:jump | :jump_if | :jump_unless)
+      and operand_at(code, offset) == target)
+    or any place in 0..table_size(code, offset) { target_at(code, offset, place) == target }
+}
+
 // Where the instruction with this many before it starts.
 pub spec fn offset_of(code: [u8], position: Int) -> Int {
   claim result >= max(position, 0)

@@ -1,7 +1,7 @@
 // What makes stack code bad, for the claims about refusals.
 import ../core/decoder { BadCode, Problem }
 import ../core/stack_code { StackFunction }
-import ./bytecode { after, is_start, op_at, operand_at }
+import ./bytecode { after, has_target_at, is_start, op_at, operand_at }
 
 // A way through a function from its start: how many instructions it runs, and how many values it
 // leaves on the stack.
@@ -55,7 +55,6 @@ pub spec fn misreading(
 ) -> Problem? {
   code = function.code
   op = op_at(code, offset) else return :unknown_opcode
-  if op is :switch { return :unknown_opcode }
   if after(code, offset) > code.size { return :truncated }
   if op is :get | :set and operand_at(code, offset) >= function.local_count {
     return :no_such_local
@@ -64,15 +63,18 @@ pub spec fn misreading(
   if op is :call and operand_at(code, offset) >= functions.size { :no_such_function } else { none }
 }
 
-// A jump has to lead to the start of an instruction. If no path reaches it, the end will also do.
+// A jump or a switch has to lead to the start of an instruction. If no path reaches it, the end
+// will also do.
 pub spec fn has_bad_target(functions: [StackFunction], code: [u8], offset: Int) -> Bool {
-  target = operand_at(code, offset)
-  op_at(code, offset) is some(:jump | :jump_if | :jump_unless)
-    and not is_start(code, target)
-    and (target != code.size or any depth: Int { can_reach(functions, code, offset, depth) })
+  any target: u32 {
+    has_target_at(code, offset, target)
+      and not is_start(code, target)
+      and (target != code.size or any depth: Int { can_reach(functions, code, offset, depth) })
+  }
 }
 
-// Some path gets to this offset with this many values on the stack. A branch may go either way.
+// Some path gets to this offset with this many values on the stack. A branch may go either way,
+// and a switch to any of its targets.
 pub spec fn can_reach(functions: [StackFunction], code: [u8], offset: Int, depth: Int) -> Bool {
   opaque
 
@@ -100,9 +102,8 @@ pub spec fn leads_there(
 // The instruction at `from` can be followed by the one at `to`, and can leave this many values.
 pub spec fn goes_on(code: [u8], from: Int, to: Int, depth: Int) -> Bool {
   op = op_at(code, from) else return false
-  falls_there = op is not (:jump | :ret | :trap) and after(code, from) == to
-  jumps_there = op is :jump | :jump_if | :jump_unless and operand_at(code, from) == to
-  depth >= op.pushes and (falls_there or jumps_there)
+  falls_there = op is not (:jump | :ret | :trap | :switch) and after(code, from) == to
+  depth >= op.pushes and (falls_there or has_target_at(code, from, to))
 }
 
 // The depth before an instruction that leaves this depth.

@@ -1,7 +1,7 @@
 // What a caller is promised about each function that comes out.
 import ../core/register_code { Instruction, RegisterFunction, RegisterOp }
 import ../core/stack_code { StackFunction, StackOp }
-import ./bytecode { after, is_start, op_at, operand_at }
+import ./bytecode { after, has_target_at, is_start, op_at, operand_at }
 import ./faults { is_valid }
 import ./machines { counterpart, does_the_same, source_at, source_count }
 
@@ -16,6 +16,7 @@ pub spec fn are_translations(functions: [StackFunction], outputs: [RegisterFunct
 pub spec fn is_in_proportion(output: RegisterFunction, code: [u8]) -> Bool {
   output.instructions.size <= 35 * code.size
     and output.arguments.size <= 52 * code.size
+    and 4 * output.targets.size <= code.size
     and output.constants.size <= code.size
     and output.register_count <= output.local_count + 15 * code.size + 33
 }
@@ -85,15 +86,15 @@ pub spec fn maps_back(output: RegisterFunction, code: [u8]) -> Bool {
 }
 
 // An instruction starts at the offset. It's the same operation, or the branch that a comparison was
-// combined with. For a move, it's a `set` of one of its registers, a jump, or what falls into a
-// jump's target.
+// combined with. For a move, it's a `set` of one of its registers, a jump or a switch, or what
+// falls into one's target.
 pub spec fn comes_from(instruction: Instruction, code: [u8], offset: Int) -> Bool {
   original = op_at(code, offset) else return false
   if not is_start(code, offset) { return false }
   if instruction.op is :move {
     operand = operand_at(code, offset)
     return (original is :set and (instruction.a == operand or instruction.b == operand))
-      or original is :jump | :jump_if | :jump_unless
+      or original is :jump | :jump_if | :jump_unless | :switch
       or is_target(code, after(code, offset))
   }
 
@@ -104,11 +105,7 @@ pub spec fn comes_from(instruction: Instruction, code: [u8], offset: Int) -> Boo
 }
 
 pub spec fn is_target(code: [u8], offset: Int) -> Bool {
-  any jump in 0..code.size {
-    is_start(code, jump)
-      and op_at(code, jump) is some(:jump | :jump_if | :jump_unless)
-      and operand_at(code, jump) == offset
-  }
+  any jump in 0..code.size { is_start(code, jump) and has_target_at(code, jump, offset) }
 }
 
 // The one instruction that a comparison and a branch become.

@@ -23,6 +23,7 @@ fn effect_of(opcode: u8) -> Effect? {
     30 => (5, 0, 0)
     31 | 32 => (5, 1, 0)
     35 => (1, 0, 0)
+    36 => (7, 1, 0)  // That's with no entries.
     else => return none
   }
 
@@ -46,6 +47,7 @@ fn fault_in(functions: [StackFunction], function: StackFunction) -> (Int, Proble
   var effects = Map<Int, Effect>(), offset = 0
   while offset < code.size {
     var effect = effect_of(code[offset]) else return (offset, :unknown_opcode)
+    if code[offset] == 36 { effect.size += 4 * Int(code.le16(offset + 1) else 0) }
     if offset + effect.size > code.size { return (offset, :truncated) }
     if code[offset] is 3 | 4 and code.load_le16(offset + 1) >= function.local_count {
       return (offset, :no_such_local)
@@ -61,7 +63,7 @@ fn fault_in(functions: [StackFunction], function: StackFunction) -> (Int, Proble
   }
 
   for start, _ in effects {
-    if target_of(code, start) is some(target) and not effects.has(target) and target != code.size {
+    if targets_of(code, start).any(target => not effects.has(target) and target != code.size) {
       return (start, :bad_target)
     }
   }
@@ -69,8 +71,15 @@ fn fault_in(functions: [StackFunction], function: StackFunction) -> (Int, Proble
   fault_on_a_path(code, effects)
 }
 
-fn target_of(code: [u8], offset: Int) -> Int? {
-  if code[offset] is 30..=32 { code.load_le32(offset + 1) } else { none }
+fn targets_of(code: [u8], offset: Int) -> List<Int> {
+  match code[offset] {
+    30..=32 => [code.load_le32(offset + 1)]
+    36 => List.filled_by(
+      Int(code.load_le16(offset + 1)) + 1,
+      i => Int(code.load_le32(offset + 3 + 4 * i)),
+    )
+    else => []
+  }
 }
 
 fn fault_on_a_path(code: [u8], effects: Map<Int, Effect>) -> (Int, Problem)? {
@@ -78,20 +87,22 @@ fn fault_on_a_path(code: [u8], effects: Map<Int, Effect>) -> (Int, Problem)? {
 
   var depths = Map.of_pairs([(0, 0)]), waiting: List<Int> = [0]
   while waiting.pop() is some(offset) {
-    if target_of(code, offset) == code.size { return (offset, :bad_target) }
+    if targets_of(code, offset).has(code.size) { return (offset, :bad_target) }
 
     effect = effects[offset]
     if depths[offset] < effect.pops { return (offset, :stack_underflow) }
 
     depth = depths[offset] - effect.pops + effect.pushes
-    var successors = List<Int>()
-    if target_of(code, offset) is some(target) { successors.push(target) }
-    if code[offset] is not (30 | 34 | 35) { successors.push(offset + effect.size) }
+    var successors = targets_of(code, offset), found = List<Int>()
+    if code[offset] is not (30 | 34 | 35 | 36) { successors.push(offset + effect.size) }
     for next in successors {
       if next == code.size { return (next, :runs_off_end) }
-      if not depths.has(next) { waiting.push(next) }
+      if not depths.has(next) { found.push(next) }
       if depths.get_or_insert(next, depth) != depth { return (next, :depth_mismatch) }
     }
+
+    // A path goes straight on at a branch, and to a switch's first entry.
+    waiting.append(if code[offset] == 36 { found.reversed() } else { found })
   }
 
   none
