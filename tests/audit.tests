@@ -5,7 +5,7 @@ import ../demo/register_machine
 import ../demo/runtime { Place, Trap }
 import ../demo/stack_machine
 import ./copies { audit_copies }
-import ./paths { Ways, greatest_depth, is_absorbed, is_join, op_at, target_of, ways_in }
+import ./paths { Ways, greatest_depth, is_absorbed, is_join, op_at, targets_of, ways_in }
 import ./programs { memory_size }
 
 // A run that's still going after this many instructions is only compared that far.
@@ -84,7 +84,11 @@ fn first_unwritten_read(output: RegisterFunction) -> Int? {
     }
 
     if shape is :jump | :branch | :compare { waiting.push((instruction.a, copy known)) }
-    if shape is not (:jump | :ret | :trap) { waiting.push((address + 1, known)) }
+    if shape is :switch {
+      for target in output.targets_of(instruction) { waiting.push((target, copy known)) }
+    } else if shape is not (:jump | :ret | :trap) {
+      waiting.push((address + 1, known))
+    }
   }
 
   none
@@ -179,7 +183,7 @@ fn audit_step(
   expect registers.size == output.register_count
   expect registers[output.local_count..output.first_temporary()] == output.constants
   expect operands == stack.last_items(operands.size)
-  if target_of(code, event.place.offset) is some(target) and is_join(ways, target) {
+  if targets_of(code, event.place.offset).any(target => is_join(ways, target)) {
     carried = stack[..stack.size - operands.size]
     expect registers[output.first_temporary()..][..carried.size] == carried
   }

@@ -1,9 +1,9 @@
 // Checks that each copy in a translation is one that rule 5 of NOTES.md allows. It follows the
 // stack code with a model of what each slot remembers, and takes nothing from the translator.
 import regcode { Instruction, RegisterFunction, StackFunction }
-import ./paths { Ways, after, falls_through, is_join, op_at, pops_at, target_of }
+import ./paths { Ways, after, falls_through, is_join, op_at, pops_at, targets_of }
 
-// A jump with more loose values than this counts as a join.
+// A jump or a switch with more loose values than this counts as a join.
 const max_carried = 32
 
 // A slot is loose if it's been pushed or shuffled since the last join.
@@ -56,13 +56,13 @@ fn allowances(functions: [StackFunction], code: [u8], ways: Ways) -> Map<Int, Al
       apply(functions, code, ways, offset, edit stack, edit found)
     }
 
-    if target_of(code, offset) is some(target) {
-      if is_join(ways, target) or stack.count(slot => slot is not :settled) > max_carried {
-        allowance.homes = settle(edit stack)
-      }
-
-      stacks[target] = stack
+    targets = targets_of(code, offset)
+    is_crowded = stack.count(slot => slot is not :settled) > max_carried
+    if targets.any(target => is_join(ways, target) or is_crowded) {
+      allowance.homes = settle(edit stack)
     }
+
+    for target in targets { stacks[target] = stack }
 
     if falls_through(op) {
       if is_join(ways, after(code, offset)) { allowance.homes.append(settle(edit stack)) }

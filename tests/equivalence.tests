@@ -43,6 +43,23 @@ test "every short series of shuffles, assignments and joins keeps every rule" {
   }
 }
 
+// Two values are below the switch's, and each arm leaves two.
+test "every short switch keeps every rule, whatever its arms do" {
+  before = each("", "swap", "rot", "drop; over", "drop; get 1; neg; rot")
+  arms: List<Text> = ["", "swap", "push 9; set 0", "dup; set 1", "sub; ret", "jump c"]
+  for labels in ["a", "a b", "c b a", "a a c b", "b c c a"] {
+    for series in 0..arms.size.pow(2) {
+      (a, b) = (arms[series % arms.size], arms[series / arms.size])
+      code = assemble(
+        "get 0; neg; get 1; get 0; {before}; switch {labels}; a:; {a}; b:; {b}; c:; sub; ret"
+      )
+
+      functions = [StackFunction { parameter_count: 2, local_count: 2, code }]
+      audit(functions, [[0, 1], [1, 2], [2, 0], [-1, -1]])
+    }
+  }
+}
+
 test "every comparison branches the same way, for less, equal and greater" {
   comparison = each(comparisons + ["is_zero"])
   code =
@@ -91,6 +108,8 @@ test "so is every function of three instructions, with jumps to every offset" {
   for target in 0..10 {
     choices.append([[30, u8(target), 0, 0, 0], [31, u8(target), 0, 0, 0]])
   }
+
+  for target in [0, 3, 4, 7, 10, 11] { choices.push([36, 0, 0, u8(target), 0, 0, 0]) }
 
   first = each(choices)
   var valid = 0

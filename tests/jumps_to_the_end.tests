@@ -4,7 +4,7 @@ import regcode { BadCode, Problem, RegisterFunction, StackFunction, assemble }
 import ../demo/register_machine
 import ./audit { audit }
 import ./faults { first_fault }
-import ./paths { after, target_of, ways_in }
+import ./paths { after, target_positions, ways_in }
 import ./programs { random_module }
 
 fn function_of(code: [u8]) -> StackFunction {
@@ -86,7 +86,7 @@ fn check_against_model(functions: [StackFunction]) {
 test "every series of three instructions, with and without a way into the last" {
   phrases: List<Text> = [
     "get 0", "ret", "trap", "jump end", "jump_if end", "jump_unless end", "jump last",
-    "jump_if last",
+    "jump_if last", "switch last end", "switch last last",
   ]
   padding = function_of(assemble("trap; ".repeat(64)))
   first = each(phrases)
@@ -98,13 +98,13 @@ test "every series of three instructions, with and without a way into the last" 
   }
 }
 
-// Sends each dead jump to the end of the code, and one live jump in `odds`.
+// Sends each target of a dead jump or switch to the end of the code, and one live one in `odds`.
 fn send_jumps_to_the_end(edit rng: random.Rng, edit code: List<u8>, odds: Int) {
   ways = ways_in(code)
   var offset = 0
   while offset < code.size {
-    if target_of(code, offset) is not none and (not ways.has(offset) or rng.below(odds) == 0) {
-      code.store_le32(offset + 1, u32(code.size))
+    for position in target_positions(code, offset) {
+      if not ways.has(offset) or rng.below(odds) == 0 { code.store_le32(position, u32(code.size)) }
     }
 
     offset = after(code, offset)

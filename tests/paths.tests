@@ -2,28 +2,36 @@
 import regcode { StackFunction, StackOp }
 
 // For each instruction that can be reached, the offsets that lead to it. The caller's is -1. An
-// instruction comes after the first of those.
+// instruction comes after the first of those, and a switch is one way however many entries agree.
 pub type Ways = Map<Int, List<Int>>
 
 pub fn op_at(code: [u8], offset: Int) -> StackOp { StackOp.all[code[offset]] }
 
-pub fn after(code: [u8], offset: Int) -> Int { offset + 1 + op_at(code, offset).operand.size }
+pub fn after(code: [u8], offset: Int) -> Int {
+  op = op_at(code, offset)
+  offset + if op is :switch { 7 + 4 * Int(code.load_le16(offset + 1)) } else { 1 + op.operand.size }
+}
 
-pub fn target_of(code: [u8], offset: Int) -> Int? {
-  if op_at(code, offset) is :jump | :jump_if | :jump_unless {
-    code.load_le32(offset + 1)
-  } else {
-    none
+// Returns where in the code a jump or a switch has its targets.
+pub fn target_positions(code: [u8], offset: Int) -> List<Int> {
+  match op_at(code, offset) {
+    :jump | :jump_if | :jump_unless => [offset + 1]
+    :switch => List.filled_by(Int(code.load_le16(offset + 1)) + 1, place => offset + 3 + 4 * place)
+    else => []
   }
 }
 
-pub fn falls_through(op: StackOp) -> Bool { op is not (:jump | :ret | :trap) }
+// Returns each different target once.
+pub fn targets_of(code: [u8], offset: Int) -> List<Int> {
+  Set.of(target_positions(code, offset).map(position => Int(code.load_le32(position)))).keys()
+}
+
+pub fn falls_through(op: StackOp) -> Bool { op is not (:jump | :ret | :trap | :switch) }
 
 fn successors(code: [u8], offset: Int) -> List<Int> {
   var found = List<Int>()
   if falls_through(op_at(code, offset)) { found.push(after(code, offset)) }
-  if target_of(code, offset) is some(target) { found.push(target) }
-  found
+  found + targets_of(code, offset)
 }
 
 pub fn ways_in(code: [u8]) -> Ways {

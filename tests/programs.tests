@@ -1,5 +1,5 @@
 // Makes valid modules at random, with shapes that no compiler would produce: shuffles everywhere,
-// values carried through joins, jumps into loops, and code that's never reached.
+// values carried through joins, jumps into loops, switches, and code that's never reached.
 import random
 import regcode { StackFunction, assemble }
 
@@ -69,7 +69,7 @@ fn random_function(edit rng: random.Rng, most_carried: Int) -> Text {
       depth = depths[target]
     }
 
-    ending = rng.below(8)
+    ending = rng.below(10)
     if ending < 4 and block + 1 < depths.size {
       reach_depth(edit rng, edit source, depth, depths[block + 1])
 
@@ -79,6 +79,19 @@ fn random_function(edit rng: random.Rng, most_carried: Int) -> Text {
       target = rng.below(depths.size)
       reach_depth(edit rng, edit source, depth, depths[target])
       source.add("jump b{target}")
+    } else if ending < 8 {
+      carried = depths[rng.below(depths.size)]
+      labels = List
+        .filled_by(depths.size, target => target)
+        .filter(target => depths[target] == carried and (target > block or rng.below(3) == 0))
+        .map(target => "b{target}")
+
+      // The arm that comes next has no other way in. A masked value usually takes an entry.
+      own = "arm{block}"
+      targets = List.filled_by(1 + rng.below(6), _ => pick(edit rng, labels + [own]))
+      reach_depth(edit rng, edit source, depth, carried + 1)
+      source.add("{pick(edit rng, ["", "push 3; bit_and"])}; switch {targets.join(" ")}; {own}:; ")
+      source.add("get 0; {"add; ".repeat(carried)}ret")
     } else {
       // Adding up the whole stack shows each of its values to the test.
       source.add("get 0; {"add; ".repeat(depth)}{if rng.below(9) == 0 { "trap" } else { "ret" }}")

@@ -1,19 +1,21 @@
 // A switch chooses among many targets in one dispatch.
+import random
 import regcode { BadCode, Problem, RegisterFunction, StackFunction, assemble }
 import ../demo/register_machine
 import ../demo/stack_machine
+import ./audit { audit }
 import ./faults { first_fault }
 
 fn function_of(code: [u8]) -> StackFunction {
   StackFunction { parameter_count: 2, local_count: 2, code }
 }
 
-// It translates the function alone, and in a module that's long enough to bring in the fast
-// translator.
+// A module with this in it is long enough to bring in the fast translator.
+fn padding() -> StackFunction { function_of(assemble("trap; ".repeat(64))) }
+
 fn translated(code: [u8]) -> RegisterFunction {
   output = regcode.translate([function_of(code)])[0]
-  padding = function_of(assemble("trap; ".repeat(64)))
-  expect regcode.translate([function_of(code), padding])[0] == output
+  expect regcode.translate([function_of(code), padding()])[0] == output
   output
 }
 
@@ -45,10 +47,9 @@ fn answer(source: Str, first: Int, second: Int = 0) -> Int {
 
 fn expect_refusal(code: [u8], problem: Problem, offset: Int) {
   refusal = BadCode { function: 0, offset, problem }
-  padding = function_of(assemble("trap; ".repeat(64)))
   expect first_fault([function_of(code)]) == refusal
   expect regcode.translate([function_of(code)]) fails (refusal)
-  expect regcode.translate([function_of(code), padding]) fails (refusal)
+  expect regcode.translate([function_of(code), padding()]) fails (refusal)
 }
 
 const three_ways =
@@ -149,4 +150,24 @@ test "the paths from a switch are followed in the order of its entries" {
 
 test "a switch's depth is checked at all its targets before any path is followed" {
   expect_refusal(assemble("top:; get 0; get 0; switch a top; a:; add; trap"), :depth_mismatch, 0)
+}
+
+test "any switch is refused for its first fault, or else keeps every rule" (seed: u64) {
+  var rng = random.new(seed)
+  for _ in 0..20 {
+    count = 1 + rng.below(6)
+    blocks = List.filled_by(count, block => {
+      labels = List.filled_by(1 + rng.below(4), _ => "b{rng.below(count + Int(rng.below(9) == 0))}")
+      work = ["", "", "get 1", "drop"][rng.below(4)]
+      ending = ["", "trap", "get 0; jump_if {labels[0]}", "get 0; switch {labels.join(" ")}"]
+      "b{block}:; {work}; {ending[min(rng.below(6), 3)]}; "
+    })
+
+    functions = [function_of(assemble("{blocks.join("")}b{count}:")), padding()]
+    if first_fault(functions) is some(fault) {
+      expect regcode.translate(functions) fails (fault)
+    } else {
+      audit(functions.reversed(), [[rng.below(4), 7]])
+    }
+  }
 }
