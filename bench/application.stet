@@ -34,23 +34,31 @@ type Compiler {
   code: List<u8> = [],
 }
 
-// A module has 1 to 500 functions, and 50 on average, which take about 400 bytes each.
-pub fn application(module_count: Size) -> List<List<StackFunction>> {
+// A module has 1 to 500 functions, and 50 on average, which take about 400 bytes each. With
+// switches it has all the same code, but every tenth function starts with one.
+pub fn application(module_count: Size, has_switches: Bool = false) -> List<List<StackFunction>> {
   List.filled_by(module_count, index => {
     var rng = random.stream(1, index)
     count = (3.59 + 0.85 * rng.normal()).exp().to_int_clamped(1, 500)
-    compile_module(index, count, if index % initializer_spacing == 100 { 500_000 } else { 0 })
+    initializer_size = if index % initializer_spacing == 100 { 500_000 } else { 0 }
+    compile_module(index, count, initializer_size, if has_switches { 10 } else { none })
   })
 }
 
 // Unless `initializer_size` is 0, the first function is an initializer of about that many bytes.
-pub fn compile_module(seed: Int, count: Size, initializer_size: Size) -> List<StackFunction> {
+pub fn compile_module(
+  seed: Int,
+  count: Size,
+  initializer_size: Size,
+  switch_spacing: Int? = none,
+) -> List<StackFunction> {
   var rng = random.new(seed)
   parameter_counts = List.filled_by(count, _ => u8(min(rng.below(7), rng.below(7))))
   var compiler = Compiler { rng, parameter_counts }
   List.filled_by(count, index => {
     parameter_count = compiler.parameter_counts[index]
     compiler.local_count = max(Int(parameter_count), 1 + compiler.rng.below(30))
+    if switch_spacing is some(spacing) and (seed + index) % spacing == 0 { compiler.switch(16) }
     if index == 0 and initializer_size > 0 {
       compiler.initializer(initializer_size)
     } else if compiler.rng.below(10) == 0 {
@@ -85,7 +93,8 @@ fn Compiler.land(edit self, jump: Int) { @code.store_le32(jump, u32(@code.size))
 fn Compiler.initializer(edit self, size: Size) {
   numbers =
     List.filled_by(5000, _ => Int.wrap(@rng.next()) >> if @rng.below(8) == 0 { 0 } else { 40 })
-  while @code.size < size {
+  end = @code.size + size
+  while @code.size < end {
     if @rng.below(10) == 0 {
       callee = @rng.below(@parameter_counts.size)
       for _ in 0..@parameter_counts[callee] { @push(numbers[@rng.below(numbers.size)]) }
@@ -104,8 +113,27 @@ fn Compiler.initializer(edit self, size: Size) {
   @emit(:ret)
 }
 
+// Each entry and the default has a statement of its own. It leaves the random numbers as they were.
+fn Compiler.switch(edit self, entry_count: Size) {
+  rng = copy @rng
+  @expression(1)
+  start = @code.size
+  StackOp.append_switch(edit @code, List.filled(entry_count, u32(0)), 0)
+  var arms = List<u32>(), breaks = List<Int>()
+  for arm in 0..=entry_count {
+    arms.push(u32(@code.size))
+    @simple_statement()
+    if arm < entry_count { breaks.push(@jump_ahead(:jump)) }
+  }
+
+  for jump in breaks { @land(jump) }
+  StackOp.store_switch(edit @code, start, arms[..entry_count], arms[entry_count])
+  @rng = rng
+}
+
 fn Compiler.body(edit self, size: Size) {
-  while @code.size < size { @statement(min(3, (size - @code.size) / 60)) }
+  end = @code.size + size
+  while @code.size < end { @statement(min(3, (end - @code.size) / 60)) }
   @expression(1)
   @emit(:ret)
 }

@@ -1,11 +1,16 @@
 // Times the loading of a large application, as an interpreter would do it: one call for each
 // module, with every result kept until the last is ready. The argument is the number of loads.
-import regcode
+import regcode { StackFunction }
 import ./application { application }
 
 fn main() {
   rounds = max(1, Env.args().first()?.to_int() else 20)
-  modules = application(2000)
+  time_loading(application(2000), rounds)
+  Console.print("\nWith a 16-entry switch in every tenth function:")
+  time_loading(application(2000, has_switches: true), rounds)
+}
+
+fn time_loading(modules: [List<StackFunction>], rounds: Int) {
   functions = modules.sum(module => module.size)
   bytes = modules.sum(module => module.sum(function => function.code.size))
   Console.print("{functions.with_commas()} functions, {bytes.with_commas()} bytes")
