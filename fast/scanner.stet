@@ -1,9 +1,10 @@
 // Splits a function's bytes into instructions, 64 bytes at a time and without branching on any.
 part proofs/scanner
 
+import arrays
 import masks
 import ../core/decoder { max_code_size }
-import ../core/stack_code { Operand, StackFunction, StackOp }
+import ../core/stack_code { Operand, StackFunction, StackOp, target_position }
 import ../rules/bytecode { offset_of, op_at, operand_at }
 import ./rows { Row, by_opcode, growth, lanes, look_up, opcode, row_at }
 
@@ -11,6 +12,12 @@ import ./rows { Row, by_opcode, growth, lanes, look_up, opcode, row_at }
 const opcode_count = Int(StackOp.switch)
 const sizes = by_opcode(1, op => 1 + op.operand.size)
 const operand_sizes_by_opcode = by_opcode(0, op => op.operand.size)
+
+const operand_masks =
+  arrays.map(operand_sizes_by_opcode, size => u32((1 << (8 * min(Int(size), 4))) - 1))
+
+// A block's lanes of `starts` may be filled with this, once its instructions are listed.
+const no_start: u8 = 255
 
 // It holds one function at a time, and keeps its memory for the next. A *step* is an instruction's
 // position in the function.
@@ -97,6 +104,75 @@ pub simd fn Scanner.scan(edit self, function: StackFunction) -> Bool {
   @opcodes[@step_count..][..2 * lanes].fill(opcode(:trap))
   proof if bad == 0 { stored_steps_are_read(stored, function, step) }
   bad == 0
+}
+
+// Does what `scan` does, but an instruction at a time, and so it can step over a switch's table.
+// It also returns false if a target in one leads neither to a step nor to the end of the code.
+pub simd fn Scanner.scan_with_switches(edit self, function: StackFunction) -> Bool {
+  @start(function.code)
+  if not @read_steps(function) { return false }
+  @index_steps()
+  for step, byte in @opcodes[..@step_count] {
+    if byte == opcode(:switch) and @arms_of(step) is none { return false }
+  }
+
+  true
+}
+
+inline fn Scanner.read_steps(edit self, function: StackFunction) -> Bool {
+  var step: Size = 0, offset: Size = 0
+  while offset < function.code.size {
+    if step >= @opcodes.size { @make_room(step + growth) }
+    byte = @padded[offset]
+    operand = operand_of(byte, @padded.load_le32(offset + 1))
+    has_local = (byte == opcode(:get)) | (byte == opcode(:set))
+    if (byte > opcode(:switch)) | (has_local & (operand >= function.local_count)) { return false }
+
+    (@opcodes[step], @operands[step], @offsets[step]) = (byte, operand, u32(offset))
+    step += 1
+    if byte == opcode(:switch) {
+      offset = target_position(offset, Int(operand) + 1)
+    } else {
+      offset += sizes[byte]
+    }
+  }
+
+  if offset > function.code.size { return false }
+  @make_room(step + 2 * lanes)
+  @opcodes[step..][..2 * lanes].fill(opcode(:trap))
+  (@step_count, @operands[step], @offsets[step]) = (step, 0, u32(offset))
+  true
+}
+
+// `word` is the four bytes after the opcode.
+inline fn operand_of(byte: u8, word: u32) -> u32 {
+  if byte == opcode(:push8) { u32.wrap(i8.wrap(word)) } else { word & operand_masks[byte & 63] }
+}
+
+// A block that's all inside a table has no steps.
+inline fn Scanner.index_steps(edit self) {
+  for step, offset in @offsets[..=@step_count] {
+    block = offset / lanes
+    while @first_steps.size <= block {
+      @first_steps.push(u32(step))
+      @starts.extend([no_start; lanes])
+    }
+
+    @starts[block * lanes + step - @first_steps[block]] = u8(offset % lanes)
+  }
+}
+
+// Returns the steps that a switch's entries and its default lead to, unless one has a bad target.
+pub simd fn Scanner.arms_of(self, switch: Size) -> List<u32>? {
+  var arms = List<u32>()
+  arms.reserve_exact(Int(@operands[switch]) + 1)
+  for place in 0..Int(@operands[switch]) + 1 {
+    target = @padded.load_le32(target_position(@offsets[switch], place))
+    if target > @offsets[@step_count] { return none }
+    arms.push(try @step_at(target))
+  }
+
+  arms
 }
 
 // Returns the opcodes at these lanes of a block, each byte of their operands, and a bit for each

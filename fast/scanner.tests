@@ -1,5 +1,7 @@
 import random
+import ../bench/application { compile_module }
 import ../core/assembler { assemble }
+import ../tests/programs { damage }
 
 fn function_of(code: [u8], local_count: u16 = 300) -> StackFunction {
   StackFunction { parameter_count: 0, local_count, code }
@@ -41,10 +43,43 @@ test "it finds the instructions that were written, and no others" (seed: u64) {
   }
 }
 
+test "an instruction at a time, it finds the same" (seed: u32) {
+  var rng = random.new(seed), by_rows = Scanner(), by_steps = Scanner()
+  for function in compile_module(seed, 3, 0) {
+    var changed = copy function
+    if rng.below(2) == 0 { damage(edit rng, edit changed) }
+    if not by_rows.scan(changed) {
+      expect not by_steps.scan_with_switches(changed) or changed.code.has(opcode(:switch))
+      continue
+    }
+
+    expect by_steps.scan_with_switches(changed) and by_steps.step_count == by_rows.step_count
+    end = by_rows.step_count + 1
+    expect by_steps.opcodes[..end] == by_rows.opcodes[..end]
+    expect by_steps.operands[..end] == by_rows.operands[..end]
+    for offset in 0..=changed.code.size {
+      expect by_steps.step_at(u32(offset)) == by_rows.step_at(u32(offset))
+    }
+  }
+}
+
+test "it steps over a table of any size, wherever in a block that starts" {
+  var scanner = Scanner()
+  count = each(0, 1, 14, 15, 16, 50)
+  for before in 0..70 {
+    code = assemble("a:; {"neg; ".repeat(before)}switch {"a ".repeat(count)}end; trap; end:")
+    expect scanner.scan_with_switches(function_of(code))
+    expect scanner.arms_of(before) == List.filled(count, u32(0)) + [u32(before + 2)]
+    for offset in before + 1..code.size - 1 { expect scanner.step_at(u32(offset)) is none }
+    expect scanner.step_at(u32(code.size - 1)) == u32(before + 1)
+    expect not scanner.scan_with_switches(function_of(code[..code.size - 2]))
+  }
+}
+
 test "a bad instruction is found in any lane" {
   for before in 0..130 {
     start = assemble("neg; ".repeat(before))
-    for bad in [36, 64, 74, 255] { expect not is_accepted(start + [u8(bad)]) }
+    for bad in [36, 37, 64, 74, 255] { expect not is_accepted(start + [u8(bad)]) }
     expect is_accepted(start + assemble("get 299")) and not is_accepted(start + assemble("set 300"))
     push = assemble("push64 -1")
     for size in 1..=push.size {
