@@ -2,8 +2,8 @@
 // and emits instructions. Its output is exactly the plain translator's, unless it declines.
 //
 // Most stops are *routine*, and one short loop handles all of those alike, without branching on
-// what they are. It breaks off for the *special* ones: shuffles, and whatever has to look at the
-// values below its operands.
+// what they are. It breaks off for the *special* ones: shuffles, switches, and whatever has to
+// look at the values below its operands.
 part proofs/emitter, proofs/walk
 
 import masks
@@ -44,6 +44,9 @@ type Declined {}
 // address is the snapshot's position.
 data Mark { address: u32 = 0, depth: u32 = 0 }
 
+// A step that a switch leads to, and the depth of the stack that it brings.
+data Arm { step: u32, depth: u8 }
+
 // A lane of the current row, or one of the first two of the next.
 type Lane = Int where 0 <= it <= lanes + 1
 
@@ -61,6 +64,9 @@ pub type Emitter {
   count: Size = 0,
   arguments: List<u32> = [],
   argument_count: Size = 0,
+
+  // There's one for each of the output's targets.
+  arms: List<Arm> = [],
 
   // There's one for each step, but it's only filled in after a stop.
   marks: List<Mark> = [],
@@ -89,8 +95,8 @@ pub inline fn Emitter.new(code_size: Size = 0) -> Emitter {
   emitter
 }
 
-// Returns none for bad code. It also declines a stack that's too deep, untidy at a jump or a label
-// or in need of two spares, and a label whose depth it can't guess.
+// Returns none for bad code. It also declines a stack that's too deep, untidy at a jump, a switch
+// or a label or in need of two spares, and a label whose depth it can't guess.
 pub fn Emitter.translate(edit self, functions: [StackFunction], index: Size) -> RegisterFunction? {
   require index < functions.size
   proved require @is_ready()
@@ -107,7 +113,7 @@ pub fn Emitter.translate(edit self, functions: [StackFunction], index: Size) -> 
     return none
   }
 
-  if not @scanner.scan(function) { return none }
+  if not (@scanner.scan(function) or @scanner.scan_with_switches(function)) { return none }
   spec scanned = @scanner
   if not @pool.assign_registers(edit @scanner, function) { return none }
   spec (pooled, constants) = (@scanner, @pool.constants())
@@ -132,6 +138,7 @@ pub fn Emitter.translate(edit self, functions: [StackFunction], index: Size) -> 
   @stack.start(u32(function.local_count + @pool.constants().size))
   @follow(functions) catch _ { return none }
   if @stack.deepest > max_depth or not @link_jumps() { return none }
+  targets = try @link_arms()
   spec linked = @view().draft
   if @stack.uses_spare {
     @name_spare(@stack.home(@stack.deepest))
@@ -150,6 +157,7 @@ pub fn Emitter.translate(edit self, functions: [StackFunction], index: Size) -> 
     instructions: @instructions[..@count],
     offsets: @offsets[..@count],
     arguments: @arguments[..@argument_count],
+    targets,
   }
 
   proof any_trail_shows_translation(Translation { functions, function, steps, output })
@@ -169,6 +177,7 @@ simd fn Emitter.follow(edit self, functions: [StackFunction]) fails Declined {
   step_count = @scanner.step_count
   (@count, @argument_count) = (0, 0)
   @snapshots.clear()
+  @arms.clear()
   @marks.grow_to(1, Mark {})
   @marks[0] = Mark {}
   @saved = proof_only(range_list(0, step_count + 2).map(_ => nothing_saved()))
@@ -368,6 +377,8 @@ inline fn Emitter.emit_special(
     fail Declined {}
   } else if @plan.op(lane).shape is :jump | :branch | :compare {
     @jump(@plan.op(lane), @plan.pops[lane], last, base, proof_only(step))
+  } else if @plan.op(lane) is :switch {
+    @switch(step, base)
   } else {
     @emit_other(step, last, @plan.op(lane))
   }
@@ -628,11 +639,12 @@ inline fn Emitter.jump(
     if not @stack.is_tidy { fail Declined {} }
     target = Int(@scanner.step_at(@scanner.operands[step]) else panic("it was checked"))
     proof label_is_shown(old self, target, first + 1)
-    is_fallen_into = target == 0 or falls_through[@scanner.opcodes[target - 1]] == 1
-    if is_fallen_into or @routes.ways_in[target] != from_before { @settle(offset) }
+    if @is_join(target) { @settle(offset) }
     spec settled = self
     proof snapshots_stay(@chart, (old self).view(), @view(), first + 1, step + 1)
-    if not is_fallen_into and target > step { @save_snapshot(target, base, proof_only(step + 1)) }
+    if not @is_fallen_into(target) and target > step {
+      @save_snapshot(target, base, proof_only(step + 1))
+    }
   }
 
   prove settled.has_made_copies(popped, offset)
@@ -648,6 +660,32 @@ inline fn Emitter.jump(
 
   proof snapshots_stay(@chart, noted.view(), @view(), step + 1, step + 1)
   proof stop_is_done(@chart, (old self).view(), @view(), first, carried)
+}
+
+// The stack is settled once if any arm is a join.
+fn Emitter.switch(edit self, step: Size, base: Size) fails Declined {
+  arms = @scanner.arms_of(step) else panic("the scanner checked them")
+  b = @stack.pop()
+  offset = @scanner.offsets[step]
+  if @stack.depth > 0 {
+    if not @stack.is_tidy { fail Declined {} }
+    if arms.any(arm => @is_join(arm)) { @settle(offset) }
+    for arm in arms {
+      if not @is_fallen_into(arm) and arm > step { @save_snapshot(arm, base, proof_only(step + 1)) }
+    }
+  }
+
+  @add(Instruction { op: :switch, a: @scanner.operands[step], b, c: u32(@arms.size) }, offset)
+  for arm in arms { @arms.push(Arm { step: arm, depth: @stack.depth }) }
+  @stack.depth = 0
+}
+
+inline fn Emitter.is_fallen_into(self, step: Size) -> Bool {
+  step == 0 or falls_through[@scanner.opcodes[step - 1]] == 1
+}
+
+inline fn Emitter.is_join(self, label: Size) -> Bool {
+  @is_fallen_into(label) or @routes.ways_in[label] != from_before
 }
 
 // The stop before such a label has to restore the stack, so it can't be routine.
@@ -801,6 +839,12 @@ fn Emitter.link_jumps(edit self) -> Bool {
 
   proof linking_completes_trail(chart, view, @view().draft)
   true
+}
+
+// Returns the address of each arm, unless its switch's depth isn't its own.
+inline fn Emitter.link_arms(self) -> List<u32>? {
+  if @arms.any(arm => arm.depth != @marks[arm.step].depth) { return none }
+  @arms.map(arm => @marks[arm.step].address)
 }
 
 fn Emitter.name_spare(edit self, register: u32) {

@@ -26,6 +26,10 @@ test "all of a compiler's code is accepted" (seed: u32) {
   expect compare(compile_module(seed, 4, 0)) == 4
 }
 
+test "so is its code with switches" (seed: u32) {
+  expect compare(compile_module(seed, 4, 0, switch_spacing: 2)) == 4
+}
+
 test "so is an initializer with thousands of constants, and the functions after it" {
   expect compare(compile_module(1, 20, 50_000)) == 20
 }
@@ -37,7 +41,11 @@ test "random modules, up to the deepest stack and beyond" (seed: u64) {
 
 test "damaged code" (seed: u32) {
   var rng = random.new(seed)
-  for intact in [random_module(edit rng, 2), compile_module(seed, 2, 0)] {
+  for intact in [
+    random_module(edit rng, 2),
+    compile_module(seed, 2, 0),
+    compile_module(seed, 1, 0, 1),
+  ] {
     for _ in 0..10 {
       var functions = copy intact
       edit code = functions[0].code
@@ -56,7 +64,7 @@ test "damaged code" (seed: u32) {
 // Long functions leave more behind than short ones overwrite, and a declined one stops halfway.
 test "what the scratch space held before makes no difference" (seed: u32) {
   var rng = random.new(seed)
-  var functions = compile_module(seed, 4, 0)
+  var functions = compile_module(seed, 4, 0) + compile_module(seed, 2, 0, 1)
   for depth in [0, 3, 34] { functions.append(random_module(edit rng, depth)) }
   for index in 0..functions.size {
     if rng.below(3) == 0 { damage(edit rng, edit functions[index]) }
@@ -77,7 +85,14 @@ test "what the scratch space held before makes no difference" (seed: u32) {
 
 test "code that no path reaches makes no instructions, whatever its operand" {
   last = 65_534
-  phrase = each("set {last}", "get {last}; set 0", "push -1; set 0", "call 0", "jump end")
+  phrase = each(
+    "set {last}",
+    "get {last}; set 0",
+    "push -1; set 0",
+    "call 0",
+    "jump end",
+    "switch end end",
+  )
   code = assemble("jump end; {phrase}; end:; trap")
   expect compare([StackFunction { parameter_count: 0, local_count: 65_535, code }]) == 1
 }
@@ -86,6 +101,7 @@ test "a dead jump to the end is accepted, wherever in a row the code ends" {
   ending = each(
     "jump_unless no; push 1; ret; jump end; no:; push 2; ret",
     "ret; jump end",
+    "ret; switch end end",
     "ret; get 0; jump_if end; get 0; jump_unless end; get 0",
   )
 
@@ -106,6 +122,12 @@ test "steps that belong together are accepted in every lane of a row" {
     "get 0; jump b; a:; neg; b:; dup; jump_if a; drop",
     "get 0; neg; get 1; swap; neg; get 2; rot; call 0; store",
     "get 0; set 0",
+    "get 0; switch a a end; a:",
+    "get 1; get 0; switch a a b; a:; push 9; set 1; ret; b:; set 0",
+    "get 1; get 0; neg; dup; switch a b c; a:; neg; b:; ret; c:; store",
+    "jump b; a:; get 0; switch b end a c; c:; trap; b:; get 0; jump_if a",
+    "get 1; jump b; a:; dup; switch c b; c:; neg; b:; dup; jump_if a; drop",
+    "jump end; a:; get 0; switch a b; b:; jump a",
     "get 1; ".repeat(20) + "store; ".repeat(10),
   )
 
@@ -175,6 +197,9 @@ test "paths into a label need the same depth" {
       "get 0; jump_if end; get 0; get 0; jump_if end; trap; end:; trap",
       "get 0; get 0; jump_if end; jump_if end; trap; end:; trap",
       "top:; get 0; jump top",
+      "top:; get 0; get 0; switch top",
+      "get 0; switch a b; a:; get 0; b:; trap",
+      "get 0; get 0; switch a b; a:; drop; jump b; b:; trap",
       "get 0; top:; drop; jump top",
     )
   )

@@ -63,7 +63,7 @@ fn branch_for(op: StackOp) -> RegisterOp {
 
 fn usual_limit(op: StackOp) -> Int {
   match op {
-    :dup | :swap | :over | :rot => 0
+    :dup | :swap | :over | :rot | :switch => 0
     :set | :jump | :jump_if | :jump_unless | :ret | :trap => 1
     else => max_depth
   }

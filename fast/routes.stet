@@ -1,5 +1,5 @@
 // Finds which steps can be reached, and the jumps that lead to each, by looking only at the steps
-// that jump, return or trap. Each of those is the *exit* of a *run* of steps.
+// that jump, switch, return or trap. Each of those is the *exit* of a *run* of steps.
 part proofs/routes
 
 import masks
@@ -11,7 +11,8 @@ import ./scanner { Scanner }
 // This replaces the opcode of a step that no path reaches.
 pub const dead = u8(StackOp.all.size)
 
-// The jumps that lead to a step are summed up in these bits.
+// The jumps that lead to a step are summed up in these bits. A switch counts as one jump to each of
+// its arms.
 pub const from_before: u8 = 1   // At least one of them is from an earlier step.
 pub const many_or_back: u8 = 2  // There are several, or one of them goes backward.
 pub const has_snapshot: u8 = 4  // The emitter has saved the stack that one of them leaves.
@@ -38,7 +39,7 @@ pub type Routes {
   exits: List<Exit> = [],
   entries: List<u32> = [],
 
-  // Runs that a backward jump has just reached, after they were passed over.
+  // Runs that a backward jump or a switch has just reached, after they were passed over.
   revived: List<u32> = [],
 }
 
@@ -116,10 +117,16 @@ pub simd fn Routes.trace(
     gaps += Int(entries[run] != start)
     start = exit.step + 1
     if entries[run] == not_entered { continue }
-    if (exit.target_run < run) & (entries[exit.target_run] == not_entered) {
+    is_switch = exit.opcode == opcode(:switch)
+    if is_switch | ((exit.target_run < run) & (entries[exit.target_run] == not_entered)) {
+      // A switch may lead back to any number of runs, so it's followed as if it were one of them.
+      (first, end) = if is_switch { (run, run + 1) } else { (Int(exit.target_run), run) }
       jump_count = revive(
+        scanner,
+        @rows,
         exits,
-        run,
+        u32(first),
+        end,
         edit entries,
         edit ways_in,
         edit jumps,
@@ -127,6 +134,8 @@ pub simd fn Routes.trace(
         edit @revived,
         edit done,
       )
+
+      if is_switch { continue }
     }
 
     jump_count = leave(
@@ -204,8 +213,9 @@ inline fn Routes.find_targets(edit self, scanner: Scanner, steps: ProofOnly<[Ste
       proof no_exits_between(steps, base + from, base + lane)
       spec from = lane + 1
       left = masks.clear_first_set_bit(left)
-      if operands[lane] > size { return false }
-      target = scanner.step_at(operands[lane]) else return false
+      offset = if opcodes[lane] == opcode(:switch) { 0 } else { operands[lane] }
+      if offset > size { return false }
+      target = scanner.step_at(offset) else return false
       exits[run] = Exit {
         step: base | u32(lane),
         target,
@@ -334,10 +344,37 @@ inline fn leave(
   jump_count + Int(is_jump(exit.opcode))
 }
 
+// Records the ways out of a switch, and adds the runs before the current one that it's the first to
+// reach.
+fn leave_switch(
+  switch: u32,
+  arms: [u32],
+  rows: [ExitRow],
+  current: Size,
+  edit entries: [u32],
+  edit ways_in: [u8],
+  edit revived: List<u32>,
+) {
+  // This comes first, so that a second entry for an arm isn't taken for a second way into it.
+  for arm in arms {
+    if ways_in[arm] != 0 or arm <= switch { ways_in[arm] |= many_or_back }
+  }
+
+  for arm in arms {
+    if arm > switch { ways_in[arm] |= from_before }
+    run = run_of(rows, arm, proof_only([]))
+    if run < current and entries[run] == not_entered { revived.push(run) }
+    entries[run] = min(entries[run], arm)
+  }
+}
+
 // Follows a run that was passed over, and all that it leads to before the current run. That's the
 // usual way into a loop whose test is at the bottom.
 fn revive(
+  scanner: Scanner,
+  rows: [ExitRow],
   exits: [Exit],
+  first: u32,
   current: Size,
   edit entries: [u32],
   edit ways_in: [u8],
@@ -349,18 +386,15 @@ fn revive(
   spec step_count = exits.last()?.step else 0
   proved require has_left(exits, done, entries, ways_in, jumps, first_jump, step_count)
     and has_caught_up(done, entries, current, [])
-  proved require exits.get(current) is some(exit)
-    and exit.target_run < current
-    and entries[exit.target_run] == not_entered
+  proved require first < current <= exits.size and not done[first]
   claim never panics
   claim terminates
   claim has_left(exits, done, entries, ways_in, jumps, result, step_count)
     and has_caught_up(done, entries, current, [])
-  claim only_enters(old entries, entries) and entries[exits[current].target_run] != not_entered
+  claim only_enters(old entries, entries) and entries[first] != not_entered
 
   var jump_count = first_jump
-  first = exits[current].target_run
-  entries[first] = exits[first].step
+  entries[first] = min(entries[first], exits[first].step)
   revived.clear()
   revived.push(first)
   while revived.pop() is some(run) {
@@ -370,6 +404,12 @@ fn revive(
     decreases done.size - done.count_of(true)
 
     exit = exits[run]
+    if exit.opcode == opcode(:switch) {
+      arms = scanner.arms_of(exit.step) else panic("the scanner checked them")
+      leave_switch(exit.step, arms, rows, current, edit entries, edit ways_in, edit revived)
+      continue
+    }
+
     if is_branch(exit.opcode) and run + 1 < current and entries[run + 1] == not_entered {
       entries[run + 1] = exit.step + 1
       revived.push(run + 1)

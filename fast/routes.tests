@@ -1,11 +1,12 @@
 import random
 import ../core/assembler { assemble }
-import ../core/decoder { Decoder }
+import ../core/decoder { Decoder, arms_of }
 import ../core/flow
 
 fn is_accepted(code: [u8]) -> Bool {
   var scanner = Scanner(), routes = Routes()
-  expect scanner.scan(StackFunction { parameter_count: 0, local_count: 1, code })
+  function = StackFunction { parameter_count: 0, local_count: 1, code }
+  expect scanner.scan(function) or scanner.scan_with_switches(function)
   routes.trace(edit scanner, 1, proof_only([]))
 }
 
@@ -14,10 +15,11 @@ fn random_maze(edit rng: random.Rng) -> StackFunction {
   count = 1 + rng.below(1 + rng.below(80))
   statements = List.filled_by(
     count,
-    index => "s{index}:; " + match rng.below(8) {
+    index => "s{index}:; " + match rng.below(9) {
       0 | 1 => "jump s{rng.below(count)}"
       2..=4 => "get 0; jump_if s{rng.below(count)}"
       5 => "get 0; ret"
+      6 => "get 0; switch " + List.filled_by(1 + rng.below(4), _ => "s{rng.below(count)}").join(" ")
       else => "call 0; drop"
     },
   )
@@ -41,19 +43,26 @@ test "it finds the same dead steps and joins as the plain pass" (seed: u64) {
       functions,
       0,
     )
-    expect scanner.scan(functions[0]) and routes.trace(edit scanner, 1, proof_only([]))
+    expect scanner.scan(functions[0]) or scanner.scan_with_switches(functions[0])
+    expect routes.trace(edit scanner, 1, proof_only([]))
 
-    var jumps = List<Jump>()
+    var jumps = List<Jump>(), arms = List<Jump>()
     for index, step in decoder.steps {
       expect (scanner.opcodes[index] == dead) == (step.entry is :unreached)
       if step.entry is not :unreached and step.op.operand is :target {
         jumps.push(Jump { step: u32(index), target: step.operand })
       }
+
+      if step.entry is not :unreached and step.op is :switch {
+        for target in Set.of(arms_of(step, functions[0].code, decoder.step_at)) {
+          arms.push(Jump { step: u32(index), target })
+        }
+      }
     }
 
     expect routes.jumps_taken().sorted_by(jump => jump.step) == jumps
     for index in 0..decoder.steps.size {
-      ways = jumps.filter(jump => jump.target == index)
+      ways = (jumps + arms).filter(jump => jump.target == index)
       forward = ways.count(jump => jump.step < index)
       expect (routes.ways_in[index] & from_before != 0) == (forward > 0)
       expect (routes.ways_in[index] & many_or_back != 0) == (ways.size > min(forward, 1))
@@ -69,7 +78,7 @@ test "a jump that's never reached has to lead to the start of an instruction, or
 }
 
 test "a path can't reach a jump to the end, even by going backward" {
-  jump = "get 0; {each("jump", "jump_if", "jump_unless")} end; trap"
+  jump = "get 0; {each("jump", "jump_if", "jump_unless", "switch")} end; trap"
   expect not is_accepted(assemble(each("{jump}; end:", "jump b; a:; {jump}; b:; jump a; end:")))
 }
 
