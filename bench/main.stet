@@ -3,6 +3,7 @@ import regcode { StackFunction, StackOp, assemble }
 import ../demo/register_machine
 import ../demo/samples
 import ../demo/stack_machine
+import ./choices { by_comparisons, by_switch }
 import ./early_returns { one_callee }
 import ./typical { typical_module }
 
@@ -25,6 +26,9 @@ fn main() {
       1_000_000,
     )
   }
+
+  time_running("64 arms, by comparisons", by_comparisons(64), 0, 1_000_000)
+  time_running("64 arms, by a switch", by_switch(64), 0, 1_000_000)
 }
 
 // Makes a module of code that a compiler would seldom write.

@@ -1,7 +1,7 @@
 // Translates the largest function that's allowed, and shapes that would take a simpler translator
 // quadratic time or space. Each is then run on both machines. Only a built program uses vector
 // instructions and several cores, so it also compares each output with the plain translator's.
-import regcode { StackFunction, assemble }
+import regcode { StackFunction, StackOp, assemble }
 import ../bench/application { application }
 import ../core/translator
 import ../bench/typical { typical_module }
@@ -82,12 +82,59 @@ fn main() {
     function_of("get 0; {numbered(n, "push ?00; add; ")}ret"),
   ])
 
-  for module in application(2000) {
+  check_switches()
+  for module in application(2000) + application(2000, has_switches: true) {
     compare_with_plain("an application", module, regcode.translate(module))
   }
 
   _ = timed_translation("typical functions", typical_module(10_000, 1000))
   check_largest()
+}
+
+fn check_switches() {
+  shared = function_of("get 0; ".repeat(33) + "switch {"a b ".repeat(32_767)}a b; a:; neg; b:; ret")
+  check("a large switch into a join", [shared])
+  moves = regcode.translate([shared])[0].instructions.count(instruction => instruction.op is :move)
+  if moves > 32 { panic("a large switch made {moves} copies") }
+
+  largest_switch = "switch {numbered(65_536, "a? ")}; "
+  check("a large switch above a deep stack", [
+    function_of("get 0; ".repeat(100_000) + largest_switch + numbered(65_536, "a?:; ret; ")),
+  ])
+
+  check("many switches above a deep stack", [
+    function_of("get 0; ".repeat(n) + numbered(n, "get 0; switch a? b?; a?:; ret; b?:; ") + "ret"),
+  ])
+
+  // The switch may make no copies, so each arm has 33 instructions for its nine bytes.
+  check(
+    "many arms, each with all that it can take along",
+    [
+      function_of(
+        "get 0; ".repeat(33) + largest_switch + numbered(65_536, "a?:; jump end; ") + "end:; ret"
+      ),
+    ],
+    most_per_byte: 4,
+  )
+
+  // Each switch is reached only from the one after it.
+  check("switches that all go backward", [
+    function_of(
+      "get 0; jump a{n}; a0:; ret; "
+        + List.filled_by(n, i => "a{i + 1}:; dup; switch a0 a{i}; ").join("")
+    ),
+  ])
+
+  var tables = function_of("get 0")
+  size = 8 + 4 * 65_535
+  while tables.code.size + size < largest_size {
+    next = u32(tables.code.size + size)
+    StackOp.dup.append_to(edit tables.code)
+    StackOp.append_switch(edit tables.code, List.filled(65_535, next), next)
+  }
+
+  StackOp.ret.append_to(edit tables.code)
+  check("as many of the largest switches as fit", [tables])
 }
 
 fn check_largest() {
@@ -110,15 +157,19 @@ fn function_of(source: Str) -> StackFunction {
   StackFunction { parameter_count: 1, local_count: most_locals, code: assemble(source) }
 }
 
-fn check(title: Str, original: [StackFunction]) {
-  translated = timed_translation(title, original)
+fn check(title: Str, original: [StackFunction], most_per_byte: Int = 3) {
+  translated = timed_translation(title, original, most_per_byte)
   var memory = List<Int>()
   expected = stack_machine.run(original, 0, [7], edit memory, (_, _, _) => {})
   answer = register_machine.run(translated, 0, [7], edit memory, (_, _, _) => {})
   if answer != expected { panic("{title}: got {answer}, and not {expected}") }
 }
 
-fn timed_translation(title: Str, original: [StackFunction]) -> List<regcode.RegisterFunction> {
+fn timed_translation(
+  title: Str,
+  original: [StackFunction],
+  most_per_byte: Int = 3,
+) -> List<regcode.RegisterFunction> {
   start = Clock.monotonic()
   translated = regcode.translate(original)
   time = Clock.monotonic() - start
@@ -127,7 +178,7 @@ fn timed_translation(title: Str, original: [StackFunction]) -> List<regcode.Regi
   instructions = translated.sum(function => function.instructions.size)
   Console.print("{title}: {bytes} bytes to {instructions} instructions in {time.ms()} ms")
   if time > time_per_byte * bytes { panic("{title}: too slow") }
-  if instructions > 3 * bytes { panic("{title}: too many instructions") }
+  if instructions > most_per_byte * bytes { panic("{title}: too many instructions") }
 
   // That one would take 5 GB.
   if bytes < largest_size { compare_with_plain(title, original, translated) }

@@ -1,6 +1,7 @@
 // A switch chooses among many targets in one dispatch.
 import random
 import regcode { BadCode, Problem, RegisterFunction, StackFunction, assemble }
+import ../bench/choices { by_comparisons, by_switch }
 import ../demo/register_machine
 import ../demo/stack_machine
 import ./audit { audit }
@@ -60,6 +61,21 @@ test "a switch becomes one instruction, which reads its value where it lives" {
     == ["switch l0 -> 1 2 else 3 @3", "ret #10 @20", "ret #20 @23", "ret #-1 @26"]
 
   expect listed("get 0; switch only; only:; get 1; ret") == ["switch l0 -> else 1 @3", "ret l1 @13"]
+}
+
+test "a round of a loop takes six dispatches with 64 arms, where comparisons take 37" {
+  var memory = List<Int>()
+  dispatches = [by_switch(64), by_comparisons(64)].map(module => {
+    var count = 0
+    sum = register_machine.run(regcode.translate(module), 0, [64], edit memory, (_, _, _) => {
+      count += 1
+    })
+
+    expect sum == 63 * 64 / 2
+    count / 64
+  })
+
+  expect dispatches == [6, 37]
 }
 
 test "all 64 bits of the value decide the arm" {
