@@ -20,6 +20,8 @@ type Reference { offset: Int, label: Str, statement: Statement }
 pub fn assemble(source: Str) -> List<u8> fails BadAssembly {
   var code = List<u8>(), labels = Map<Text, Int>(), references = List<Reference>()
   for statement in statements(source) {
+    invariant every reference in references { 0 <= reference.offset <= code.size - 4 }
+
     if parse_label(statement.text) is some(label) {
       if labels.has(label) { fail statement.refusal() }
       labels[label] = code.size
@@ -27,11 +29,11 @@ pub fn assemble(source: Str) -> List<u8> fails BadAssembly {
       references.push(Reference { offset: code.size + 1, label, statement })
       op.append_to(edit code)
     } else if parse_switch(statement.text) is some(targets) {
-      for place, label in targets {
-        references.push(Reference { offset: target_position(code.size, place), label, statement })
-      }
-
+      start = code.size
       StackOp.append_switch(edit code, List.filled(targets.size - 1, u32(0)), 0)
+      for place, label in targets {
+        references.push(Reference { offset: target_position(start, place), label, statement })
+      }
     } else {
       (op, operand) = parse_instruction(statement.text) else fail statement.refusal()
       op.append_to(edit code, operand)

@@ -1,7 +1,9 @@
 // The first pass, which reads a function's bytes into steps of one size and checks each operand.
 part proofs/decoder
 
-import ../rules/bytecode { offset_of, op_at, operand_at }
+import ../rules/bytecode {
+  after, has_target_at, is_start, offset_of, op_at, operand_at, table_size, target_at,
+}
 import ../rules/faults { has_fault, misreading }
 import ./stack_code { Operand, StackFunction, StackOp, target_position }
 
@@ -85,6 +87,7 @@ pub fn Decoder.decode(edit self, functions: [StackFunction], function: Size) fai
     is_decoded(functions, functions[function], @steps, @constants)
   }
 
+  claim if succeeds { finds_arms(@step_at, functions[function].code, @steps) }
   claim if succeeds {
     every step in @steps { step.entry is :unreached }
   }
@@ -123,6 +126,13 @@ pub fn Decoder.decode(edit self, functions: [StackFunction], function: Size) fai
   for place, index in @jumps[..jump_count] {
     invariant keeps_places(read, @steps)
     invariant every done in 0..place { has_target(code, @steps[@jumps[done]], @steps.size) }
+    invariant every done in 0..place {
+      step = read[@jumps[done]]
+      step.op is not :switch
+        or (has_arms(code, step.offset, @steps.size)
+          and finds_arms_at(@step_at, code, step.offset, step.operand))
+    }
+
     invariant every left in place..jump_count {
       @steps[@jumps[left]].operand == read[@jumps[left]].operand
     }
@@ -136,15 +146,39 @@ pub fn Decoder.decode(edit self, functions: [StackFunction], function: Size) fai
     if jump.op is :switch {
       if not @has_good_table(code, jump) { fail refusal }
     } else {
-      @steps[index].operand = @find_target(jump.operand, code.size) else fail refusal
+      @steps[index].operand = @find_target(jump.operand, code) else fail refusal
     }
   }
 }
 
 fn Decoder.has_good_table(self, code: [u8], switch: Step) -> Bool {
+  proved require @can_find_targets(code) and after(code, switch.offset) <= code.size
+  proved require op_at(code, switch.offset) == :switch
+    and switch.operand == operand_at(code, switch.offset)
+  claim never panics
+  claim if result {
+    has_arms(code, switch.offset, @steps.size)
+      and finds_arms_at(@step_at, code, switch.offset, switch.operand)
+  } else {
+    any target: u32 {
+      has_target_at(code, switch.offset, target)
+        and not is_start(code, target)
+        and target != code.size
+    }
+  }
+
+  spec arms = arms_at(code, switch.offset)
   for place in 0..Int(switch.operand) + 1 {
+    invariant every done in 0..place {
+      target = target_at(code, switch.offset, done)
+      0 <= arms[done] <= @steps.size and offset_of(code, arms[done]) == target
+    }
+
     target = code.load_le32(target_position(switch.offset, place))
-    if @find_target(target, code.size) is none { return false }
+    prove target == target_at(code, switch.offset, place)
+      and has_target_at(code, switch.offset, target)
+    arm = @find_target(target, code) else return false
+    proof arm_is_found(code, switch.offset, place, arm)
   }
 
   true
@@ -152,6 +186,10 @@ fn Decoder.has_good_table(self, code: [u8], switch: Step) -> Bool {
 
 // Returns a switch's *arms*, which are the steps that its entries and its default lead to.
 pub fn arms_of(switch: Step, code: [u8], step_at: [u32]) -> List<u32> {
+  proved require finds_arms_at(step_at, code, switch.offset, switch.operand)
+  claim never panics
+  claim result == arms_at(code, switch.offset) and result.size == switch.operand + 1
+
   List.filled_by(Int(switch.operand) + 1, place => {
     step_at[code.load_le32(target_position(switch.offset, place))]
   })
@@ -202,7 +240,7 @@ fn Decoder.read_steps(edit self, functions: [StackFunction], function: Size) -> 
   claim if succeeds {
     are_read(functions, functions[function], @steps)
       and offset_of(bytes, @steps.size) == bytes.size
-      and finds_steps(@step_at, bytes, @steps.size)
+      and finds_steps(@step_at, bytes, @steps.size + 1)
       and lists_all(@pushes, result.0, @steps, false)
       and lists_all(@jumps, result.1, @steps, true)
   }
@@ -283,8 +321,16 @@ fn Decoder.find_or_add_constant(edit self, number: Int) -> u32 {
 }
 
 // A jump to the end is only bad if a path reaches it, which the second pass finds out.
-inline fn Decoder.find_target(self, offset: u32, code_size: Size) -> u32? {
-  if offset == code_size { u32(@steps.size) } else { @find_step(offset) }
+inline fn Decoder.find_target(self, offset: u32, code: [u8]) -> u32? {
+  proved require @can_find_targets(code)
+  claim never panics
+  claim if result is some(index) {
+    index <= @steps.size and offset_of(code, index) == offset
+  } else {
+    offset != code.size and not is_start(code, offset)
+  }
+
+  if offset == code.size { u32(@steps.size) } else { @find_step(offset) }
 }
 
 fn Decoder.find_step(self, offset: u32) -> u32? {

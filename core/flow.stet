@@ -2,9 +2,14 @@
 // the stack at each step. It visits each step once.
 part proofs/flow
 
-import ../rules/bytecode { after }
-import ../rules/faults { Path, can_reach, depth_before, goes_on, has_fault, leads_there }
-import ./decoder { BadCode, Entry, Step, arms_of, is_decoded, is_jump, is_label }
+import ../rules/bytecode { after, has_target_at, offset_of }
+import ../rules/faults {
+  Path, can_reach, depth_before, goes_on, has_bad_target, has_fault, leads_there,
+}
+import ./decoder {
+  BadCode, Entry, Step, arms_at, arms_of, finds_arms, is_decoded, is_jump, is_label, is_resolved,
+  leads_to, max_code_size, step_is_a_target,
+}
 import ./stack_code { StackFunction }
 
 // Returns the greatest depth that the stack reaches.
@@ -17,12 +22,13 @@ pub fn trace_paths(
 ) -> Size fails BadCode {
   require function < functions.size
   proved require is_decoded(functions, functions[function], steps, constants)
+  proved require finds_arms(step_at, functions[function].code, steps)
   proved require every step in steps { step.entry is :unreached }
   claim never panics
   claim terminates
   claim if succeeds {
     is_decoded(functions, functions[function], steps, constants)
-      and is_traced(functions, steps, result)
+      and is_traced(functions, functions[function].code, steps, result)
   }
 
   claim if fails refusal {
@@ -43,9 +49,9 @@ pub fn trace_paths(
   var is_new = fall_into(edit steps, 0, 0, functions, function)
   loop {
     invariant keeps_instructions(old steps, steps)
-    invariant starts_well(steps) and done_steps_leave_well(functions, steps, done, deepest)
-    invariant entries_have_causes(steps, done, jumpers)
-    invariant lone_jumps_are_known(steps, done, jumpers)
+    invariant starts_well(steps) and done_steps_leave_well(functions, code, steps, done, deepest)
+    invariant entries_have_causes(code, steps, done, jumpers)
+    invariant lone_jumps_are_known(code, steps, done, jumpers)
     invariant are_waiting(steps, done, waiting, if is_new { index } else { -1 })
     invariant not is_new or depth == steps[index].depth
     invariant deepest <= done.count(is_done => is_done)
@@ -53,22 +59,34 @@ pub fn trace_paths(
     decreases steps.size - done.count(is_done => is_done)
 
     if not is_new {
-      proof if waiting.is_empty() { all_done_is_traced(functions, steps, done, jumpers, deepest) }
+      proof if waiting.is_empty() {
+        all_done_is_traced(functions, code, steps, done, jumpers, deepest)
+      }
+
       index = waiting.pop() else return deepest
       depth = steps[index].depth
     }
 
     Step { op, offset, operand, .. } = steps[index]
     if op.operand is :target and operand == steps.size {
+      proof end_is_a_bad_target(functions, code, offset, depth, u32(code.size))
       fail BadCode { function, offset, problem: :bad_target }
     }
 
     if op is :switch {
       arms = arms_of(steps[index], functions[function].code, step_at)
-      if arms.has(u32(steps.size)) { fail BadCode { function, offset, problem: :bad_target } }
+      proof arms_are_reached(functions, code, steps, index, arms)
+      if arms.has(u32(steps.size)) {
+        proof end_is_a_bad_target(functions, code, offset, depth, u32(code.size))
+        fail BadCode { function, offset, problem: :bad_target }
+      }
+
       if depth == 0 { fail BadCode { function, offset, problem: :stack_underflow } }
+      spec (before, was_done) = (steps, done)
       spec done[index] = true
-      fan_out(edit steps, index, arms, depth - 1, edit waiting, function)
+      fan_out(edit steps, index, arms, depth - 1, edit waiting, function, proof_only(done))
+      proof switch_is_done(functions, code, before, steps, was_done, jumpers, deepest, index, arms)
+      spec jumpers = jumpers_after(jumpers, index, arms)
       is_new = false
       continue
     }
@@ -104,13 +122,50 @@ fn fan_out(
   depth: Size,
   edit waiting: List<u32>,
   function: Size,
+  done: ProofOnly<[Bool]>,
 ) fails BadCode {
-  for arm in arms {
+  proved require depth <= max_code_size and are_waiting(steps, done, waiting, -1)
+  proved require every arm in arms { arm < steps.size }
+  proved require every index, step in steps { is_reached(step) or not done[index] }
+  claim never panics
+  claim if succeeds {
+    has_fanned_out(old steps, steps, switch, arms, depth) and are_waiting(steps, done, waiting, -1)
+  }
+
+  claim if fails refusal {
+    any arm in arms {
+      step = (old steps)[arm]
+      refusal == BadCode { function, offset: step.offset, problem: :depth_mismatch }
+        and is_reached(step)
+        and step.depth != depth
+    }
+  }
+
+  for place, arm in arms {
+    invariant keeps_instructions(old steps, steps) and every index, step in old steps {
+      if is_reached(step) and is_among(arms, place, index) {
+        steps[index] == Step { ..step, entry: :join } and step.depth == depth
+      } else {
+        steps[index] == step
+      }
+    }
+
     if steps[arm].entry is not :unreached { _ = arrive(edit steps[arm], :join, depth, function) }
   }
 
+  spec joined = steps
   start = waiting.size
-  for arm in arms {
+  for place, arm in arms {
+    invariant are_waiting(steps, done, waiting, -1) and start <= waiting.size
+    invariant keeps_instructions(joined, steps) and every index, step in joined {
+      if not is_reached(step) and is_among(arms, place, index) {
+        steps[index].depth == depth
+          and steps[index].entry == if index > switch { Entry.by_jump } else { Entry.join }
+      } else {
+        steps[index] == step
+      }
+    }
+
     if steps[arm].entry is :unreached {
       _ = arrive(edit steps[arm], if arm > switch { :by_jump } else { :join }, depth, function)
       waiting.push(arm)
@@ -118,7 +173,9 @@ fn fan_out(
   }
 
   // The first entry's path is the next to be followed.
+  spec in_order = waiting
   waiting[start..].reverse()
+  proof waiting_order_is_free(steps, done, in_order, waiting, start)
 }
 
 inline fn fall_into(

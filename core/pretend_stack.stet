@@ -265,9 +265,7 @@ fn PretendStack.settle_holding(edit self, edit output: List<Instruction>, held: 
 
   // What's left is waiting in a cycle, or for a register that's being kept.
   for index in 0..@loose.size {
-    invariant @is_sound(held)
-      and @continues(old self, min(index, output.size - start))
-      and @adds_copies(old output, output)
+    invariant @is_sound(held) and @continues(old self, index) and @adds_copies(old output, output)
     invariant @keeps_values(output[start..], old self, [], held)
     invariant output.size - start + @strays().count_of(true) <= @loose.size + index
     invariant every earlier in 0..index { not @strays()[earlier] }

@@ -6,17 +6,21 @@ part proofs/translator, proofs/progress
 import ../proofs/consequences { trail_shows_translation }
 import ../proofs/simulation { Translation }
 import ../proofs/trail {
-  Draft, Point, Setting, absorbs, adds_to, bytes_before, follows, is_complete, is_copy, is_landing,
-  is_trail, is_well_formed, links, origin, performs, point_after, settles, trail_goes_on,
-  trail_stays,
+  Draft, Point, Setting, absorbs, adds_to, arms_before, bytes_before, follows, has_switched,
+  is_arm_landing, switches_land, is_complete, is_copy, is_landing, is_trail, is_well_formed, links,
+  origin, performs, point_after, settles, trail_goes_on, trail_stays,
 }
 import ../rules/bytecode { offset_of }
 import ../rules/faults { has_fault, is_first_refusal }
 import ../rules/machines { counterpart, source_at }
 import ../rules/output { are_translations, combination, is_in_proportion, is_translation }
-import ./decoder { BadCode, Decoder, Step, arms_of, is_decoded, is_jump, is_label, max_code_size }
+import ./decoder {
+  BadCode, Decoder, Step, arms_at, arms_of, finds_arms, finds_arms_at, is_decoded, is_jump,
+  is_label, max_code_size,
+}
 import ./flow {
-  depth_after, has_its_way_in, is_reached, is_traced, leaves_well, pops_of, starts_well,
+  depth_after, expects_jump, has_its_way_in, is_reached, is_traced, jumps_to, leaves_well, pops_of,
+  starts_well,
 }
 import ./pretend_stack { Move, PretendStack, snapshot_stays }
 import ./register_code { ConditionalJump, Instruction, RegisterFunction, RegisterOp, opposite }
@@ -43,7 +47,7 @@ pub type Translator {
   targets: List<u32> = [],
 
   setting: ProofOnly<Setting> =
-    proof_only(Setting { functions: [], steps: [], local_count: 0, first_temporary: 0 }),
+    proof_only(Setting { functions: [], code: [], steps: [], local_count: 0, first_temporary: 0 }),
 }
 
 // The snapshot is of the stack at the jump, for a step that has no other way in.
@@ -109,6 +113,7 @@ pub fn Translator.translate(edit self, functions: [StackFunction], index: Size) 
   @setting = proof_only(
     Setting {
       functions,
+      code: function.code,
       steps,
       local_count: function.local_count,
       first_temporary: function.local_count + @decoder.constants.size,
@@ -140,6 +145,7 @@ fn Translator.follow(
   code: [u8],
 ) -> ProofOnly<List<Point>> {
   proved require @is_ready() and @setting.steps == steps and @setting.functions == functions
+  proved require @setting.code == code and finds_arms(@decoder.step_at, code, steps)
   proved require is_prepared(@setting, @stack.room())
     and @stack.first_home == @setting.first_temporary
   proved require @stack.slots() == [] and @stack.snapshot_space() == 0
@@ -148,9 +154,10 @@ fn Translator.follow(
   claim terminates
   claim @is_ready() and is_complete(@setting, @draft(), result)
   claim @setting.first_temporary <= @stack.register_count
-  claim @stack.register_count <= old @stack.register_count + @output.instructions.size
-  claim @output.instructions.size <= 13 * bytes_before(steps, steps.size)
+  claim @stack.register_count <= old @stack.register_count + 13 * bytes_before(steps, steps.size)
+  claim @output.instructions.size <= 16 * bytes_before(steps, steps.size)
   claim @output.arguments.size <= 52 * bytes_before(steps, steps.size)
+  claim 4 * @targets.size <= bytes_before(steps, steps.size)
 
   @output.clear()
   @jumps.clear()
@@ -179,14 +186,26 @@ fn Translator.follow(
     spec progress = progress.entered(@point(index))
     spec entered = self
     end = index + @translate_step(steps, index, functions, code)
-    proof step_keeps_progress(entered, self, progress, index, end)
-    spec progress = @after_step(progress, end)
+    spec is_switch = steps[index].op is :switch
+    proof if is_switch {
+      switch_keeps_progress(entered, self, progress, index)
+    } else {
+      step_keeps_progress(entered, self, progress, index, end)
+    }
+
+    spec progress = if is_switch {
+      @after_switch(progress, index)
+    } else {
+      @after_step(progress, end)
+    }
+
     index = end
   }
 
   spec unlinked = self
   proof can_link(self, progress)
   @link_jumps()
+  @link_switches()
   proof linking_completes_trail(unlinked, self, progress)
   proof_only(progress.trail)
 }
@@ -200,6 +219,12 @@ fn Translator.link_jumps(edit self) {
     edit jump = @output.instructions[address]
     jump.a = @labels[jump.a].address
   }
+}
+
+fn Translator.link_switches(edit self) {
+  proved require every target in @targets { target < @labels.size }
+  claim never panics
+  claim @has_linked_switches(old self)
 
   for edit target in @targets { target = @labels[target].address }
 }
@@ -240,10 +265,19 @@ inline fn Translator.translate_step(
   functions: [StackFunction],
   code: [u8],
 ) -> Size {
-  proved require @is_before(steps, index) and functions == @setting.functions
+  proved require @is_before(steps, index)
+    and functions == @setting.functions
+    and code == @setting.code
+  proved require steps[index].op is not :switch
+    or finds_arms_at(@decoder.step_at, code, steps[index].offset, steps[index].operand)
   claim never panics
   claim terminates
-  claim @has_translated(old self, index, index + result)
+  claim if steps[index].op is :switch {
+    result == 1 and @has_fanned_out(old self, index)
+  } else {
+    @has_translated(old self, index, index + result) and @targets == old @targets
+  }
+
   claim result == 1
     or (result == 2
       and steps.get(index + 1) is some(next)
@@ -351,7 +385,7 @@ fn Translator.assign(edit self, steps: [Step], index: Size) {
 }
 
 inline fn Translator.save_local(edit self, set: Step, operand_count: Size) {
-  proved require @is_working(@setting.steps) and @has_room(13) and set.operand < @stack.first_home
+  proved require @is_working(@setting.steps) and @has_room(16) and set.operand < @stack.first_home
   claim never panics
   claim @has_saved(old self, set, operand_count)
 
@@ -547,17 +581,42 @@ fn Translator.branch(
 
 // The stack is settled once if any arm needs that, and the arms that aren't joins share a snapshot.
 fn Translator.switch(edit self, steps: [Step], index: Size, arms: [u32]) {
+  proved require @is_before(steps, index) and steps[index].op is :switch
+  proved require arms == arms_at(@setting.code, steps[index].offset)
+    and arms.size == steps[index].operand + 1
+  claim never panics
+  claim terminates
+  claim @has_fanned_out(old self, index)
+
   step = steps[index]
+  prove every arm in arms { expects_jump(steps, index, arm, step.depth - 1) }
   var b = @stack.pop()
   if arms.any(arm => @must_settle(steps[arm])) {
     b = @stack.settle_keeping(b, b, edit @output.instructions).0
     @output.give_offset(step.offset)
   }
 
+  spec settled = self
+  prove @has_made_copies(old self, step.offset, step.depth - 1)
+  prove every arm in arms {
+    @stack.loose_slots() <= if steps[arm].entry is :join { 0 } else { max_carried }
+  }
+
+  prove @stack.loose_slots() <= if steps[arms[0]].entry is :join { 0 } else { max_carried }
   snapshot = @stack.snapshot()
-  for arm in arms { @labels[arm].snapshot = snapshot }
+  for place, arm in arms {
+    invariant @labels.size == old @labels.size and every other, label in old @labels {
+      @labels[other].address == label.address
+        and @labels[other].snapshot
+          == if any done in 0..place { arms[done] == other } { snapshot } else { label.snapshot }
+    }
+
+    @labels[arm].snapshot = snapshot
+  }
+
   @output.add(Instruction { op: :switch, a: step.operand, b, c: u32(@targets.size) }, step.offset)
   @targets.extend(arms)
+  proof copying_then_jumping(old self, settled, self, index, index + 1)
 }
 
 inline fn Translator.settle(edit self, offset: u32) {

@@ -119,12 +119,20 @@ pub fn Emitter.translate(edit self, functions: [StackFunction], index: Size) -> 
   spec (pooled, constants) = (@scanner, @pool.constants())
   spec steps = steps_of(@scanner)
   proof passes_show_steps(scanned, pooled, function, constants)
-  if not @routes.trace(edit @scanner, functions.size, proof_only(steps)) { return none }
+  if not @routes.trace(
+    edit @scanner,
+    functions.size,
+    proof_only(function.code),
+    proof_only(steps),
+  ) {
+    return none
+  }
 
   @chart = proof_only(
     Chart {
       setting: Setting {
         functions,
+        code: function.code,
         steps,
         local_count: function.local_count,
         first_temporary: function.local_count + constants.size,

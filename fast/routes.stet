@@ -80,6 +80,7 @@ pub simd fn Routes.trace(
   edit self,
   edit scanner: Scanner,
   function_count: Size,
+  code: ProofOnly<[u8]>,
   steps: ProofOnly<[Step]>,
 ) -> Bool {
   proved require @is_ready() and shows(scanner, steps)
@@ -88,7 +89,7 @@ pub simd fn Routes.trace(
   claim @is_ready() and scanner.is_ready()
   claim if result {
     has_marked(old scanner, scanner, steps, function_count)
-      and is_routed(steps, scanner.opcodes, @ways_in)
+      and is_routed(code, steps, scanner.opcodes, @ways_in)
       and @lists_live_jumps(steps, scanner.opcodes)
       and @ways_in.size >= steps.size + 2 * lanes
   }
@@ -164,7 +165,9 @@ pub simd fn Routes.trace(
     return false
   }
 
-  proof runs_show_routes(steps, exits, done, entries, ways_in, jumps, jump_count, scanner.opcodes)
+  proof runs_show_routes(
+    code, steps, exits, done, entries, ways_in, jumps, jump_count, scanner.opcodes,
+  )
   true
 }
 

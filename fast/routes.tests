@@ -7,7 +7,7 @@ fn is_accepted(code: [u8]) -> Bool {
   var scanner = Scanner(), routes = Routes()
   function = StackFunction { parameter_count: 0, local_count: 1, code }
   expect scanner.scan(function) or scanner.scan_with_switches(function)
-  routes.trace(edit scanner, 1, proof_only([]))
+  routes.trace(edit scanner, 1, proof_only([]), proof_only([]))
 }
 
 // Every statement has a label, and leaves the stack empty.
@@ -44,7 +44,7 @@ test "it finds the same dead steps and joins as the plain pass" (seed: u64) {
       0,
     )
     expect scanner.scan(functions[0]) or scanner.scan_with_switches(functions[0])
-    expect routes.trace(edit scanner, 1, proof_only([]))
+    expect routes.trace(edit scanner, 1, proof_only([]), proof_only([]))
 
     var jumps = List<Jump>(), arms = List<Jump>()
     for index, step in decoder.steps {

@@ -1,12 +1,13 @@
 // Proves that a translation with a complete trail keeps the other promises in rules/output.stet.
-import ../core/decoder { is_jump }
+import ../core/decoder { is_jump, leads_to, position_at, step_is_a_target, target_is_a_step }
 import ../core/flow { pops_of }
-import ../rules/bytecode { is_start, offset_of, op_at, operand_at }
+import ../rules/bytecode { has_target_at, is_start, offset_of }
 import ../rules/faults { Path, can_reach, depth_before, goes_on, is_valid, leads_there, pops_at }
 import ../rules/output { comes_from, is_in_range, is_target, is_translation }
 import ./simulation { Translation, step_is_read, trail_shows_same_behavior }
 import ./trail {
-  Draft, Point, Setting, follows, is_complete, is_landing, is_trail, performs, settles,
+  Draft, Point, Setting, arms_before, follows, has_switched, is_arm_landing, is_complete,
+  is_landing, is_trail, performs, settles, switches_land,
 }
 
 pub proof fn trail_shows_translation(translation: Translation, trail: [Point]) {
@@ -63,7 +64,8 @@ pub proof fn piece_goes_forward(setting: Setting, draft: Draft, from: Point, to:
 
 proof fn trail_ends_in_an_exit(translation: Translation, trail: [Point]) {
   require is_finished(translation, trail)
-  claim translation.output.instructions.last() is some(last) and last.op is :jump | :ret | :trap
+  claim translation.output.instructions.last() is some(last)
+    and last.op is :jump | :ret | :trap | :switch
 
   (setting, draft) = (translation.setting(), translation.draft())
   point_follows(setting, draft, trail, trail.size - 1)
@@ -102,6 +104,7 @@ proof fn instruction_is_good(translation: Translation, trail: [Point], place: In
       trail_is_in_order(setting, draft, trail, target, trail.size - 1)
     }
 
+    if has_switched(setting, to) { unfold switches_land(setting, draft, trail) }
     work_is_good(translation, from, to)
   }
 }
@@ -117,11 +120,12 @@ proof fn settling_copy_is_good(translation: Translation, from: Point, to: Point,
   claim is_good(translation, address)
 
   prove every index, step in translation.steps {
-    if is_jump(step.op) and step.operand == from.step {
+    if leads_to(translation.function.code, step, from.step) {
       is_target(translation.function.code, offset_of(translation.function.code, from.step))
     }
   } by {
     step_is_read(translation, index)
+    step_is_a_target(translation.function.code, step, translation.steps.size, from.step)
   }
 }
 
@@ -140,6 +144,11 @@ proof fn work_is_good(translation: Translation, from: Point, to: Point) {
   require translation.steps.get(to.step - 1) is some(last)
     and translation.output.instructions.get(to.address - 1) is some(work)
     and (not is_jump(last.op) or work.a < translation.output.instructions.size)
+    and (last.op is not :switch or every place in 0..arms_before(translation.setting(), to).size {
+      translation.output.targets.get(work.c + place) is some(address)
+        and address < translation.output.instructions.size
+    })
+
   claim is_good(translation, to.address - 1)
 
   unfold performs(translation.setting(), translation.draft(), from, to)
@@ -181,7 +190,10 @@ proof fn runs_go_on(translation: Translation, trail: [Point], place: Int, index:
   spec left = depth - pops_of(translation.functions, step)
   claim left >= 0
   claim if step.op.falls_through { is_run(trail, index + 1, left + step.op.pushes) }
-  claim if is_jump(step.op) { is_run(trail, step.operand, left + step.op.pushes) }
+  claim every target in 0..translation.steps.size + 1 {
+    not leads_to(translation.function.code, step, target)
+      or is_run(trail, target, left + step.op.pushes)
+  }
 
   (setting, draft) = (translation.setting(), translation.draft())
   (from, to) = (trail[place], trail[place + 1])
@@ -192,6 +204,26 @@ proof fn runs_go_on(translation: Translation, trail: [Point], place: Int, index:
     if is_landing(setting, draft, to, trail[target]) {
       is_run(trail, trail[target].step, to.slots.size)
     }
+  } by {
+    live_point_is_run(translation, trail, target)
+  }
+
+  if step.op is :switch {
+    prove has_switched(setting, to) and to.step == index + 1 and to.slots.size == left
+    arms_are_run(translation, trail, place + 1)
+  }
+}
+
+proof fn arms_are_run(translation: Translation, trail: [Point], place: Int) {
+  require is_finished(translation, trail), 0 <= place < trail.size
+  require has_switched(translation.setting(), trail[place])
+  claim every arm in arms_before(translation.setting(), trail[place]) {
+    is_run(trail, arm, trail[place].slots.size)
+  }
+
+  unfold switches_land(translation.setting(), translation.draft(), trail)
+  prove every target, point in trail {
+    if point.is_live { is_run(trail, point.step, point.slots.size) }
   } by {
     live_point_is_run(translation, trail, target)
   }
@@ -239,7 +271,12 @@ proof fn paths_are_run(
       } by {
         step_is_read(translation, index)
         run_step_is_there(translation, trail, index, before)
-        if step.op.falls_through { run_step_is_there(translation, trail, index + 1, depth) }
+        if has_target_at(code, from, offset) {
+          target_is_a_step(code, step, translation.steps.size, offset)
+          run_step_is_there(translation, trail, position_at(code, offset), depth)
+        } else {
+          run_step_is_there(translation, trail, index + 1, depth)
+        }
       }
     }
   }
@@ -262,7 +299,10 @@ spec fn runs_well(translation: Translation, trail: [Point], index: Int, depth: I
   left = depth - pops_of(translation.functions, step)
   left >= 0
     and (not step.op.falls_through or is_run(trail, index + 1, left + step.op.pushes))
-    and (not is_jump(step.op) or is_run(trail, step.operand, left + step.op.pushes))
+    and every target in 0..translation.steps.size + 1 {
+      not leads_to(translation.function.code, step, target)
+        or is_run(trail, target, left + step.op.pushes)
+    }
 }
 
 proof fn step_has_one_depth(
@@ -307,7 +347,7 @@ proof fn reached_offset_is_run(translation: Translation, trail: [Point], offset:
   }
 }
 
-// A jump that's reached leads to a step that's run, so it doesn't lead to the end of the code.
+// A jump or a switch that's reached leads to steps that are run, and so not to the end of the code.
 proof fn reached_jump_stays_inside(
   translation: Translation,
   trail: [Point],
@@ -317,17 +357,26 @@ proof fn reached_jump_stays_inside(
   spec code = translation.function.code
 
   require is_finished(translation, trail), can_reach(translation.functions, code, offset, depth)
-  require op_at(code, offset) is some(op) and is_jump(op)
 
-  claim operand_at(code, offset) < code.size
+  claim not has_target_at(code, offset, code.size)
 
   reached_offset_is_run(translation, trail, offset, depth)
   prove every index, step in translation.steps {
     if step.offset == offset and is_run(trail, index, depth) {
-      operand_at(code, offset) < code.size
+      not has_target_at(code, offset, code.size)
     }
   } by {
     run_step_is_there(translation, trail, index, depth)
+    step_is_read(translation, index)
+    if has_target_at(code, offset, code.size) {
+      target_is_a_step(code, step, translation.steps.size, code.size)
+      run_step_is_there(
+        translation,
+        trail,
+        position_at(code, code.size),
+        depth - pops_of(translation.functions, step) + step.op.pushes,
+      )
+    }
   }
 }
 
@@ -347,11 +396,7 @@ proof fn trail_shows_validity(translation: Translation, trail: [Point]) {
   }
 
   prove every offset: Int, depth: Int {
-    if can_reach(functions, code, offset, depth)
-        and op_at(code, offset) is some(op)
-        and is_jump(op) {
-      operand_at(code, offset) < code.size
-    }
+    if can_reach(functions, code, offset, depth) { not has_target_at(code, offset, code.size) }
   } by {
     reached_jump_stays_inside(translation, trail, offset, depth)
   }
@@ -364,6 +409,15 @@ proof fn trail_shows_validity(translation: Translation, trail: [Point]) {
 
   prove every index in 0..translation.steps.size { is_start(code, offset_of(code, index)) } by {
     step_starts(translation, index)
+  }
+
+  prove every index in 0..translation.steps.size, target: u32 {
+    if has_target_at(code, offset_of(code, index), target) {
+      is_start(code, target) or target == code.size
+    }
+  } by {
+    step_is_read(translation, index)
+    target_is_a_step(code, translation.steps[index], translation.steps.size, target)
   }
 
   prove every position in 0..code.size {

@@ -1,5 +1,8 @@
 // Proves that a translation with a complete trail does the same as its original.
-import ../core/decoder { Step, has_own_operand, has_register, has_target, is_decoded, is_jump }
+import ../core/decoder {
+  Step, arms_at, has_arms, has_own_operand, has_register, has_target, is_decoded, is_jump,
+  is_resolved,
+}
 import ../core/flow { pops_of }
 import ../core/register_code { Instruction, RegisterFunction }
 import ../core/stack_code { StackFunction }
@@ -10,8 +13,9 @@ import ../rules/machines {
   source_at, stack_event, stack_events, stack_step, value_at, with_value,
 }
 import ./trail {
-  Draft, Point, Setting, absorbs, follows, is_about_to_set, is_complete, is_copy, is_landing,
-  is_trail, lands, origin, performs, settles,
+  Draft, Point, Setting, absorbs, arms_before, follows, has_switched, is_about_to_set,
+  is_arm_landing, switches_land, is_complete, is_copy, is_landing, is_trail, lands, origin,
+  performs, settles,
 }
 
 // A function, its steps and its finished output.
@@ -25,6 +29,7 @@ pub spec data Translation {
 pub spec fn Translation.setting(self) -> Setting {
   Setting {
     functions: @functions,
+    code: @function.code,
     steps: @steps,
     local_count: @function.local_count,
     first_temporary: @function.local_count + @output.constants.size,
@@ -32,8 +37,8 @@ pub spec fn Translation.setting(self) -> Setting {
 }
 
 pub spec fn Translation.draft(self) -> Draft {
-  RegisterFunction { instructions, offsets, arguments, register_count, .. } = @output
-  Draft { instructions, offsets, arguments, register_count }
+  RegisterFunction { instructions, offsets, arguments, targets, register_count, .. } = @output
+  Draft { instructions, offsets, arguments, targets, register_count }
 }
 
 pub spec fn Translation.is_set_up(self) -> Bool {
@@ -76,7 +81,7 @@ pub proof fn step_is_read(translation: Translation, index: Int) {
   claim after(code, step.offset) == offset_of(code, index + 1)
   claim pops_at(translation.functions, code, step.offset) == pops_of(translation.functions, step)
   claim has_register(translation.function, step, translation.output.constants)
-  claim has_target(code, step, translation.steps.size) and has_own_operand(code, step)
+  claim is_resolved(code, step, translation.steps.size) and has_own_operand(code, step)
   claim if step.op is :get | :set { step.operand < translation.function.local_count }
   claim if step.op is :call { step.operand < translation.functions.size }
 }
@@ -221,6 +226,7 @@ proof fn lone_step_agrees(
   answer: Int,
 ) {
   require translation.is_poised(from, to, state, registers), to.step == from.step + 1
+  require translation.steps[from.step].op is not :switch
 
   spec code = translation.function.code
   spec machine = RegisterState { address: to.address - 1, registers }
@@ -235,6 +241,47 @@ proof fn lone_step_agrees(
   )
 
   step_is_read(translation, from.step)
+}
+
+// Which of a switch's targets the value on top of the stack chooses.
+spec fn Translation.choice_at(self, from: Point, state: StackState) -> Int {
+  (value, count) = (state.stack.last() else 0, @steps.get(from.step)?.operand else 0)
+  if 0 <= value < count { value } else { count }
+}
+
+// Both machines take the same arm, so their runs are the same if they are from there.
+proof fn switch_agrees(
+  translation: Translation,
+  from: Point,
+  to: Point,
+  state: StackState,
+  registers: [Int],
+  answers: [Int],
+) {
+  require translation.is_poised(from, to, state, registers), answers.size > 0
+  require translation.steps[from.step].op is :switch
+
+  spec code = translation.function.code
+  spec choice = translation.choice_at(from, state)
+  spec work = translation.output.instructions[to.address - 1]
+  spec address = Int(translation.output.targets.get(work.c + choice) else 0)
+  claim to.step == from.step + 1
+  claim arms_before(translation.setting(), to).get(choice) is some(arm)
+    and stack_step(translation.functions, code, state, answers[0]) is some(next)
+    and translation.agrees(arm, to.slots, next, registers)
+    and (not translation.have_same_events(address, next, registers, answers[1..])
+      or translation.have_same_events(to.address - 1, state, registers, answers))
+
+  step_is_read(translation, from.step)
+  unfold performs(translation.setting(), translation.draft(), from, to)
+  unfold has_arms(code, state.offset, translation.steps.size)
+  machine = RegisterState { address: to.address - 1, registers }
+  prove work.op is :switch and state.stack.last() == value_at(registers, work.b)
+  prove register_step(translation.output, machine, answers[0])
+    == RegisterState { address, registers }
+  prove stack_event(translation.functions, code, state)
+    == register_event(translation.output, machine)
+  prove register_event(translation.output, machine) is not none
 }
 
 proof fn combined_steps_agree(
@@ -302,6 +349,24 @@ proof fn runs_agree(
     absorbed_step_agrees(translation, from, to, state, registers, answer)
     if stack_step(functions, function.code, state, answer) is some(next) {
       runs_agree(translation, trail, place + 1, next, registers, answers)
+    }
+  } else if translation.steps[from.step].op is :switch {
+    copies_get_ready(translation, from, to, state, registers, answers)
+    moved = copied(output.instructions[from.address..to.address - 1], registers)
+    switch_agrees(translation, from, to, state, moved, answers)
+    choice = translation.choice_at(from, state)
+    if stack_step(functions, function.code, state, answer) is some(next) {
+      prove any target in trail { is_arm_landing(setting, draft, to, choice, target) } by {
+        unfold switches_land(setting, draft, trail)
+      }
+
+      prove every target in 0..trail.size {
+        if is_arm_landing(setting, draft, to, choice, trail[target]) {
+          translation.have_same_events(to.address - 1, state, moved, answers)
+        }
+      } by {
+        runs_agree(translation, trail, target, next, moved, answers[1..])
+      }
     }
   } else {
     copies_get_ready(translation, from, to, state, registers, answers)
@@ -407,6 +472,7 @@ proof fn work_agrees(
   answers: [Int],
 ) {
   require translation.is_poised(from, to, state, registers), answers.size > 0
+  require translation.steps[from.step].op is not :switch
 
   spec functions = translation.functions
   spec code = translation.function.code

@@ -2,7 +2,7 @@
 // step of the stack code with an address of the register code, and says which register has each
 // value on the stack there. Each translator proves that it leaves a trail, and simulation.stet
 // proves what follows from one.
-import ../core/decoder { Step, is_jump, is_label }
+import ../core/decoder { Step, arms_at, is_jump, is_label }
 import ../core/flow { pops_of }
 import ../core/register_code { Instruction }
 import ../core/stack_code { StackFunction, StackOp }
@@ -12,23 +12,25 @@ import ../rules/output { combination }
 // The function that's being translated.
 pub spec data Setting {
   functions: List<StackFunction>,
+  code: List<u8>,
   steps: List<Step>,
   local_count: Int,
   first_temporary: Int,
 }
 
-// The output so far. A jump's address isn't final, and `spare` may stand for a register that has no
-// number yet.
+// The output so far. A jump's address and the targets aren't final, and `spare` may stand for a
+// register that has no number yet.
 pub spec data Draft {
   instructions: List<Instruction>,
   offsets: List<u32>,
   arguments: List<u32>,
+  targets: List<u32> = [],
   register_count: Int,
   spare: Int = -1,
 }
 
 // A point isn't live if the step before it doesn't fall through. It still has the stack that a jump
-// takes along.
+// or a switch takes along.
 pub spec data Point {
   step: Int,
   address: Int,
@@ -65,7 +67,7 @@ pub spec fn settles(setting: Setting, draft: Draft, from: Point, to: Point) -> B
   opaque
 
   is_span(draft, from.address, to.address)
-    and (from.address == to.address or is_label(setting.steps, from.step))
+    and (from.address == to.address or is_label(setting.code, setting.steps, from.step))
     and to.slots.size == from.slots.size
     and (every address in from.address..to.address {
       is_copy(setting, draft, draft.instructions[address])
@@ -146,6 +148,8 @@ pub spec fn is_well_formed(draft: Draft, work: Instruction, operand: Int, pops: 
     and (work.op.shape is not (:store | :ret | :trap) or work.a == 0)
     and if work.op is :call {
       work.b == operand and work.c + pops < draft.arguments.size
+    } else if work.op is :switch {
+      work.a == operand
     } else {
       (pops >= 1 or work.b == 0) and (pops == 2 or work.c == 0)
     }
@@ -175,10 +179,11 @@ pub spec fn next_set(steps: [Step], index: Int) -> Step? {
   if set.op is :set { set } else { none }
 }
 
-// A copy before a step's own instruction is for its jump, or saves the local that it overwrites.
+// A copy before a step's own instruction is for its jump or switch, or saves the local that it
+// overwrites.
 pub spec fn has_reason(steps: [Step], index: Int, move: Instruction, offset: Int) -> Bool {
   step = steps.get(index) else return false
-  if is_jump(step.op) { return offset == step.offset }
+  if is_jump(step.op) or step.op is :switch { return offset == step.offset }
   set = next_set(steps, if step.op is :set { index } else { index + 1 }) else return false
   offset == set.offset and move.b == set.operand
 }
@@ -216,13 +221,49 @@ pub spec fn origin(copies: [Instruction], register: Int) -> Int {
   origin(copies[..copies.size - 1], if last.a == register { last.b } else { register })
 }
 
-// The trail ends with the code, and each jump leads to a point that has the stack it takes along.
+// The trail ends with the code, and each jump or switch leads to points that have the stack it
+// takes along.
 pub spec fn is_complete(setting: Setting, draft: Draft, trail: [Point]) -> Bool {
   is_trail(setting, draft, trail)
     and trail.last() is some(last)
     and not last.is_live
     and last.address == draft.instructions.size == draft.offsets.size
-    and every point in trail { not point.has_jumped or lands(setting, draft, trail, point) }
+    and (every point in trail { not point.has_jumped or lands(setting, draft, trail, point) })
+    and switches_land(setting, draft, trail)
+}
+
+pub spec fn has_switched(setting: Setting, point: Point) -> Bool {
+  not point.is_live and setting.steps.get(point.step - 1) is some(step) and step.op is :switch
+}
+
+pub spec fn switches_land(setting: Setting, draft: Draft, trail: [Point]) -> Bool {
+  opaque
+
+  every point in trail {
+    not has_switched(setting, point) or every place in 0..arms_before(setting, point).size {
+      any target in trail { is_arm_landing(setting, draft, point, place, target) }
+    }
+  }
+}
+
+// The arms of the switch that a point follows.
+pub spec fn arms_before(setting: Setting, point: Point) -> List<Int> {
+  arms_at(setting.code, setting.steps.get(point.step - 1)?.offset else 0)
+}
+
+pub spec fn is_arm_landing(
+  setting: Setting,
+  draft: Draft,
+  switched: Point,
+  place: Int,
+  target: Point,
+) -> Bool {
+  switch = draft.instructions.get(switched.address - 1) else return false
+  address = draft.targets.get(switch.c + place) else return false
+  target.is_live
+    and arms_before(setting, switched).get(place) == target.step
+    and target.address == address
+    and target.slots == switched.slots
 }
 
 pub spec fn lands(setting: Setting, draft: Draft, trail: [Point], jumped: Point) -> Bool {
@@ -312,7 +353,10 @@ proof fn performing_stays(setting: Setting, before: Draft, now: Draft, from: Poi
 
 pub spec fn bytes_before(steps: [Step], index: Int) -> Int {
   step = steps.get(index - 1) else return 0
-  step.offset + 1 + step.op.operand.size
+  step.offset
+    + 1
+    + step.op.operand.size
+    + if step.op is :switch { 4 * (step.operand + 1) } else { 0 }
 }
 
 pub spec data Trail { points: List<Point> }

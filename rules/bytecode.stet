@@ -14,6 +14,8 @@ pub spec fn after(code: [u8], offset: Int) -> Int {
 
 // How many targets a switch has, counting its default. Other instructions have no table.
 pub spec fn table_size(code: [u8], offset: Int) -> Int {
+  claim 0 <= result <= 65_536
+
   if op_at(code, offset) == :switch { operand_at(code, offset) + 1 } else { 0 }
 }
 

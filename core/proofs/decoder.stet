@@ -18,6 +18,7 @@ pub spec fn is_decoded(
         and has_register(function, step, constants)
         and has_target(code, step, steps.size)
         and has_own_operand(code, step)
+        and (step.op is not :switch or has_arms(code, step.offset, steps.size))
     }
 }
 
@@ -38,8 +39,91 @@ pub spec fn is_push(op: StackOp) -> Bool { op is :push8 | :push32 | :push64 }
 
 pub spec fn is_jump(op: StackOp) -> Bool { op is :jump | :jump_if | :jump_unless }
 
-pub spec fn is_label(steps: [Step], index: Int) -> Bool {
-  any step in steps { is_jump(step.op) and step.operand == index }
+// The step is a jump or a switch, and the step at this position is one of its targets.
+pub spec fn leads_to(code: [u8], step: Step, target: Int) -> Bool {
+  (is_jump(step.op) and step.operand == target)
+    or (step.op is :switch and arms_at(code, step.offset).has(target))
+}
+
+pub spec fn is_label(code: [u8], steps: [Step], index: Int) -> Bool {
+  any step in steps { leads_to(code, step, index) }
+}
+
+// The step that starts at an offset, if one does.
+pub spec fn position_at(code: [u8], offset: Int) -> Int {
+  opaque
+
+  claim result >= 0
+  claim every position in 0..code.size + 1 {
+    offset_of(code, position) != offset or result == position
+  }
+
+  range_list(0, code.size + 1).find_where(position => offset_of(code, position) == offset) else 0
+}
+
+// The steps that the switch at this offset leads to, with the default's last.
+pub spec fn arms_at(code: [u8], offset: Int) -> List<Int> {
+  opaque
+
+  claim result.size == table_size(code, offset)
+
+  range_list(0, table_size(code, offset))
+    .map(place => position_at(code, target_at(code, offset, place)))
+}
+
+// Each of the switch's targets is a step, or the end of the code.
+pub spec fn has_arms(code: [u8], offset: Int, step_count: Int) -> Bool {
+  opaque
+
+  every place, arm in arms_at(code, offset) {
+    0 <= arm <= step_count and offset_of(code, arm) == target_at(code, offset, place)
+  }
+}
+
+pub proof fn arm_is_found(code: [u8], offset: Int, place: Int, arm: Int) {
+  require 0 <= place < table_size(code, offset), 0 <= arm <= code.size
+  require offset_of(code, arm) == target_at(code, offset, place)
+  claim arms_at(code, offset)[place] == arm
+}
+
+// `step_at` has the arms of each switch.
+pub spec fn finds_arms(step_at: [u32], code: [u8], steps: [Step]) -> Bool {
+  every step in steps {
+    step.op is not :switch or finds_arms_at(step_at, code, step.offset, step.operand)
+  }
+}
+
+pub spec fn finds_arms_at(step_at: [u32], code: [u8], offset: Int, entry_count: Int) -> Bool {
+  opaque
+
+  arms = arms_at(code, offset)
+  arms.size == entry_count + 1
+    and offset + 3 + 4 * arms.size <= code.size
+    and every place, arm in arms {
+      step_at.get(target_at(code, offset, place)) is some(found) and found == arm
+    }
+}
+
+// A step leads to the steps at its instruction's targets, and to no others.
+pub proof fn target_is_a_step(code: [u8], step: Step, step_count: Int, target: Int) {
+  require is_resolved(code, step, step_count), has_target_at(code, step.offset, target)
+
+  spec position = position_at(code, target)
+  claim position <= step_count
+    and offset_of(code, position) == target
+    and leads_to(code, step, position)
+}
+
+pub proof fn step_is_a_target(code: [u8], step: Step, step_count: Int, position: Int) {
+  require is_resolved(code, step, step_count), leads_to(code, step, position)
+  claim 0 <= position <= step_count and has_target_at(code, step.offset, offset_of(code, position))
+}
+
+pub spec fn is_resolved(code: [u8], step: Step, step_count: Int) -> Bool {
+  step_count <= code.size
+    and op_at(code, step.offset) == step.op
+    and has_target(code, step, step_count)
+    and (step.op is not :switch or has_arms(code, step.offset, step_count))
 }
 
 pub spec fn has_register(function: StackFunction, step: Step, constants: [Int]) -> Bool {
@@ -72,6 +156,13 @@ spec fn finds_steps(step_at: [u32], code: [u8], step_count: Int) -> Bool {
   }
 }
 
+spec fn Decoder.can_find_targets(self, code: [u8]) -> Bool {
+  code.size <= max_code_size
+    and offset_of(code, @steps.size) == code.size
+    and finds_steps(@step_at, code, @steps.size + 1)
+    and every index, step in @steps { step.offset == offset_of(code, index) }
+}
+
 // The first few positions are those of all the steps of one kind, in order.
 spec fn lists_all(positions: [u32], count: Int, steps: [Step], wants_jumps: Bool) -> Bool {
   0 <= count <= min(positions.size, steps.size)
@@ -87,7 +178,7 @@ spec fn lists_all(positions: [u32], count: Int, steps: [Step], wants_jumps: Bool
 }
 
 spec fn is_wanted(op: StackOp, wants_jumps: Bool) -> Bool {
-  if wants_jumps { is_jump(op) } else { is_push(op) }
+  if wants_jumps { is_jump(op) or op is :switch } else { is_push(op) }
 }
 
 spec fn is_padded(padded: [u8], code: [u8]) -> Bool {

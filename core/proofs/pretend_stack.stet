@@ -183,7 +183,7 @@ pub spec fn PretendStack.has_settled(
   earlier: [Instruction],
   output: [Instruction],
 ) -> Bool {
-  @continues(before, output.size - earlier.size)
+  @continues(before, before.loose.size)
     and @adds_copies(earlier, output)
     and output.size <= earlier.size + 2 * before.loose.size
     and @loose.is_empty()

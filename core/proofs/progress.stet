@@ -6,7 +6,7 @@ spec data Progress {
   trail: List<Point>,
   expected: List<List<Int>>,  // The stack that a jump has to bring.
   places: List<Int>,          // Where the label is in the trail, once it's been entered.
-  is_awaited: List<Bool>,     // Its one jump has been translated, and it hasn't been entered.
+  is_awaited: List<Bool>,     // It has a snapshot, which the budget has yet to pay for.
 }
 
 spec fn Progress.at_start(setting: Setting) -> Progress {
@@ -42,6 +42,36 @@ spec fn Progress.stepped(self, setting: Setting, point: Point) -> Progress {
     expected: @expected.with_item_at(target, point.slots),
     is_awaited: @is_awaited.with_item_at(target, true),
   }
+}
+
+spec fn Translator.after_switch(self, progress: Progress, index: Int) -> Progress {
+  point = point_after(@setting, index + 1, @output.instructions.size, @stack.slots())
+  arms = arms_before(@setting, point)
+  Progress {
+    ..progress,
+    trail: progress.trail + [point],
+    expected: with_items_at(progress.expected, arms, point.slots),
+    is_awaited: with_items_at(progress.is_awaited, arms, true),
+  }
+}
+
+spec fn with_items_at<T: Exact>(items: [T], positions: [Int], item: T) -> List<T> {
+  claim result.size == items.size
+  claim every position, before in items {
+    identical(result[position], if positions.has(position) { item } else { before })
+  }
+
+  last = positions.last() else return items
+  earlier = with_items_at(items, positions[..positions.size - 1], item)
+  if 0 <= last < items.size { earlier.with_item_at(last, item) } else { earlier }
+}
+
+proof fn each_arm_is_awaited_once(is_awaited: [Bool], arms: [Int]) {
+  decreases arms.size
+  claim with_items_at(is_awaited, arms, true).count_of(true)
+    <= is_awaited.count_of(true) + arms.size
+
+  if arms.size > 0 { each_arm_is_awaited_once(is_awaited, arms[..arms.size - 1]) }
 }
 
 spec fn is_fallen_into(steps: [Step], index: Int) -> Bool {
@@ -89,6 +119,7 @@ spec fn Translator.has_progress(self, progress: Progress, done: Int, entered: In
     and is_trail(@setting, @draft(), progress.trail)
     and @lists_jumps()
     and @knows_jumps(progress, done)
+    and @knows_switches(progress, done)
     and @knows_labels(progress, entered)
     and @knows_snapshots(progress, done, entered)
     and @keeps_budget(progress, bytes_before(steps, done))
@@ -123,6 +154,24 @@ spec fn Translator.knows_jumps(self, progress: Progress, done: Int) -> Bool {
   }
 }
 
+spec fn Translator.knows_switches(self, progress: Progress, done: Int) -> Bool {
+  opaque
+
+  (every target in @targets { target < @labels.size }) and every point in progress.trail {
+    not has_switched(@setting, point) or @knows_switch(progress, point, done)
+  }
+}
+
+spec fn Translator.knows_switch(self, progress: Progress, point: Point, done: Int) -> Bool {
+  step = @setting.steps.get(point.step - 1) else return false
+  switch = @output.instructions.get(point.address - 1) else return false
+  point.step <= done and is_reached(step) and every place, arm in arms_before(@setting, point) {
+    @targets.get(switch.c + place) is some(target)
+      and target == arm
+      and progress.expected.get(arm) == point.slots
+  }
+}
+
 spec fn Translator.knows_labels(self, progress: Progress, entered: Int) -> Bool {
   opaque
 
@@ -142,11 +191,12 @@ spec fn Translator.knows_snapshots(self, progress: Progress, done: Int, entered:
 
   steps = @setting.steps
   (every index, step in steps {
-    index >= done
-      or not (is_reached(step) and is_jump(step.op))
-      or step.operand < entered
-      or (steps.get(step.operand) is some(target) and target.entry is :join)
-      or progress.is_awaited.get(step.operand) == true
+    index >= done or every other, target in steps {
+      not jumps_to(@setting.code, step, other)
+        or other < entered
+        or target.entry is :join
+        or progress.is_awaited.get(other) == true
+    }
   })
     and every index, is_awaited in progress.is_awaited {
       not is_awaited
@@ -158,13 +208,14 @@ spec fn Translator.knows_snapshots(self, progress: Progress, done: Int, entered:
     }
 }
 
-// A jump has five bytes, which pay for it and for settling the values that it takes along.
+// A jump's or an entry's bytes pay for settling the values that it takes along.
 spec fn Translator.keeps_budget(self, progress: Progress, bytes: Int) -> Bool {
   bytes <= max_code_size
-    and @debt() + 2 * max_carried * progress.is_awaited.count_of(true) <= 13 * bytes
-    and @setting.first_temporary
-      <= @stack.register_count
-      <= @setting.first_temporary + @stack.room() + @output.instructions.size
+    and @debt() + 2 * max_carried * progress.is_awaited.count_of(true) <= 16 * bytes
+    and @setting.first_temporary <= @stack.register_count
+    and @frame_debt() + max_carried * progress.is_awaited.count_of(true)
+      <= @setting.first_temporary + @stack.room() + 13 * bytes
+    and 4 * @targets.size <= bytes
     and @output.arguments.size <= 52 * bytes
     and @stack.snapshot_space() <= 7 * bytes
 }
@@ -172,9 +223,9 @@ spec fn Translator.keeps_budget(self, progress: Progress, bytes: Int) -> Bool {
 spec fn Translator.can_enter(self, steps: [Step], index: Int) -> Bool {
   step = steps.get(index) else return false
   @is_working(steps)
-    and @has_room(13)
+    and @has_room(16)
     and step.depth <= @stack.room()
-    and (step.entry is not :join or is_label(steps, index))
+    and (step.entry is not :join or is_label(@setting.code, steps, index))
     and (not is_fallen_into(steps, index)
       or (@stack.slots().size == step.depth and step.entry is not :by_jump))
 }
@@ -184,9 +235,10 @@ spec fn Translator.has_entered(self, before: Translator, index: Int, slots: [Int
   @is_working(before.setting.steps)
     and @setting == before.setting
     and @jumps == before.jumps
+    and @targets == before.targets
     and @output.arguments == before.output.arguments
     and adds_to(before.draft(), @draft())
-    and @stack.continues(before.stack, added)
+    and @stack.continues(before.stack, before.stack.loose_slots())
     and @stack.slots() == slots
     and @labels.size == before.labels.size
     and (every other, label in @labels {
@@ -196,6 +248,8 @@ spec fn Translator.has_entered(self, before: Translator, index: Int, slots: [Int
     })
     and @setting.steps.get(index) is some(step)
     and @debt() <= before.debt() + (if step.entry is :by_jump { 2 * max_carried } else { 0 })
+    and @frame_debt()
+      <= before.frame_debt() + (if step.entry is :by_jump { max_carried } else { 0 })
     and if index > 0 and is_fallen_into(@setting.steps, index) {
       settles(@setting, @draft(), before.point(index), @point(index))
     } else {
@@ -268,6 +322,7 @@ proof fn entering_keeps_progress(
   trail_goes_on(now.setting, before.draft(), now.draft(), progress.trail, now.point(index))
   prove now.lists_jumps() by { unfold before.lists_jumps() }
   prove now.knows_jumps(next, index) by { unfold before.knows_jumps(progress, index) }
+  prove now.knows_switches(next, index) by { unfold before.knows_switches(progress, index) }
   prove now.knows_labels(next, index + 1) by { unfold before.knows_labels(progress, index) }
   prove now.knows_snapshots(next, index, index + 1) by {
     unfold before.knows_snapshots(progress, index, index)
@@ -293,6 +348,8 @@ spec fn Translator.has_stepped(
   0 <= index
     and before.is_in(progress, index)
     and @has_translated(before, index, end)
+    and @targets == before.targets
+    and @setting.steps.get(index)?.op != :switch
     and (end == index + 1
       or (end == index + 2
         and @setting.steps.get(index + 1) is some(next)
@@ -322,6 +379,7 @@ proof fn step_keeps_progress(
   trail_goes_on(now.setting, before.draft(), now.draft(), progress.trail, point)
   prove now.lists_jumps()
   step_keeps_jumps(before, now, progress, index, end)
+  step_keeps_switches(before, now, progress, index, end)
   step_keeps_labels(before, now, progress, index, end)
   step_keeps_snapshots(before, now, progress, index, end)
   prove now.keeps_budget(now.after_step(progress, end), bytes_before(now.setting.steps, end))
@@ -344,6 +402,25 @@ proof fn step_keeps_jumps(
     step_is_prepared(before.setting, last.operand, before.stack.room())
 
     prove now.jumps[before.jumps.size] == now.output.instructions.size - 1
+  }
+}
+
+proof fn step_keeps_switches(
+  before: Translator,
+  now: Translator,
+  progress: Progress,
+  index: Int,
+  end: Int,
+) {
+  require now.has_stepped(before, progress, index, end)
+  claim now.knows_switches(now.after_step(progress, end), end)
+
+  unfold before.is_in(progress, index)
+  unfold before.knows_switches(progress, index)
+  last = now.setting.steps[end - 1]
+  step_is_prepared(before.setting, index, before.stack.room())
+  if is_jump(last.op) {
+    step_is_prepared(before.setting, last.operand, before.stack.room())
   }
 }
 
@@ -379,6 +456,86 @@ proof fn step_keeps_snapshots(
   }
 }
 
+proof fn switch_keeps_progress(
+  before: Translator,
+  now: Translator,
+  progress: Progress,
+  index: Int,
+) {
+  require before.is_in(progress, index), now.has_fanned_out(before, index)
+  claim now.is_at(now.after_switch(progress, index), index + 1)
+
+  unfold before.is_in(progress, index)
+  step_is_prepared(before.setting, index, before.stack.room())
+  point = point_after(now.setting, index + 1, now.output.instructions.size, now.stack.slots())
+  prove follows(now.setting, now.draft(), before.point(index), point)
+  trail_goes_on(now.setting, before.draft(), now.draft(), progress.trail, point)
+  prove now.lists_jumps() by { unfold before.lists_jumps() }
+  switch_keeps_jumps(before, now, progress, index)
+  switch_keeps_labels(before, now, progress, index)
+  each_arm_is_awaited_once(progress.is_awaited, arms_before(now.setting, point))
+  prove now.keeps_budget(
+    now.after_switch(progress, index),
+    bytes_before(now.setting.steps, index + 1),
+  )
+}
+
+// An arm that an earlier step leads to is a join, so the stack that it expects stays the same.
+proof fn switch_keeps_jumps(before: Translator, now: Translator, progress: Progress, index: Int) {
+  require before.is_in(progress, index), now.has_fanned_out(before, index)
+
+  spec next = now.after_switch(progress, index)
+  claim now.knows_jumps(next, index + 1) and now.knows_switches(next, index + 1)
+
+  unfold before.is_in(progress, index)
+  (code, steps) = (before.setting.code, before.setting.steps)
+  step_is_prepared(before.setting, index, before.stack.room())
+  prove every earlier in 0..index, target in 0..steps.size {
+    if jumps_to(code, steps[earlier], target) { next.expected[target] == progress.expected[target] }
+  } by {
+    step_is_prepared(before.setting, target, before.stack.room())
+    unfold before.knows_labels(progress, index + 1)
+  }
+
+  prove now.knows_jumps(next, index + 1) by { unfold before.knows_jumps(progress, index) }
+  prove every point in progress.trail {
+    if has_switched(now.setting, point) { now.knows_switch(next, point, index + 1) }
+  } by {
+    unfold before.knows_switches(progress, index)
+    prove before.knows_switch(progress, point, index)
+    prove every arm in arms_before(now.setting, point) {
+      jumps_to(code, steps[point.step - 1], arm)
+    }
+  }
+
+  prove now.knows_switch(next, next.trail[progress.trail.size], index + 1)
+  prove every place, target in now.targets { target < now.labels.size } by {
+    unfold before.knows_switches(progress, index)
+    if place >= before.targets.size {
+      prove target == arms_at(code, steps[index].offset)[place - before.targets.size]
+    }
+  }
+}
+
+proof fn switch_keeps_labels(before: Translator, now: Translator, progress: Progress, index: Int) {
+  require before.is_in(progress, index), now.has_fanned_out(before, index)
+
+  spec next = now.after_switch(progress, index)
+  claim now.knows_labels(next, index + 1) and now.knows_snapshots(next, index + 1, index + 1)
+
+  unfold before.is_in(progress, index)
+  step_is_prepared(before.setting, index, before.stack.room())
+  prove now.knows_labels(next, index + 1) by { unfold before.knows_labels(progress, index + 1) }
+  unfold before.knows_snapshots(progress, index, index + 1)
+  prove every other, slots in progress.expected {
+    if before.stack.has_snapshot(before.labels[other].snapshot, slots, max_carried) {
+      now.stack.has_snapshot(before.labels[other].snapshot, slots, max_carried)
+    }
+  } by {
+    snapshot_stays(before.stack, now.stack, before.labels[other].snapshot, slots, max_carried)
+  }
+}
+
 // The first few jumps have their addresses.
 spec fn Translator.has_linked(self, before: Translator, count: Int) -> Bool {
   links(before.draft(), @draft())
@@ -390,8 +547,15 @@ spec fn Translator.has_linked(self, before: Translator, count: Int) -> Bool {
     }
 }
 
+spec fn Translator.has_linked_switches(self, before: Translator) -> Bool {
+  @targets.size == before.targets.size and every place, target in before.targets {
+    @labels.get(target) is some(label) and @targets[place] == label.address
+  }
+}
+
 proof fn can_link(translator: Translator, progress: Progress) {
   require translator.is_at(progress, translator.setting.steps.size)
+  claim every target in translator.targets { target < translator.labels.size }
   claim translator.lists_jumps()
     and translator.keeps_budget(
       progress,
@@ -402,7 +566,9 @@ proof fn can_link(translator: Translator, progress: Progress) {
 proof fn linking_completes_trail(before: Translator, now: Translator, progress: Progress) {
   spec end = before.setting.steps.size
 
-  require before.is_at(progress, end), now.has_linked(before, now.jumps.size)
+  require before.is_at(progress, end),
+    now.has_linked(before, now.jumps.size),
+    now.has_linked_switches(before)
   require now.setting == before.setting, now.jumps == before.jumps, now.labels == before.labels
   require now.output.offsets == before.output.offsets
 
@@ -420,4 +586,20 @@ proof fn linking_completes_trail(before: Translator, now: Translator, progress: 
   } by {
     step_is_prepared(before.setting, point.step - 1, before.stack.room())
   }
+
+  prove every point in progress.trail {
+    if has_switched(now.setting, point) {
+      every place, arm in arms_before(now.setting, point) {
+        progress.places.get(arm) is some(position)
+          and progress.trail.get(position) is some(target)
+          and is_arm_landing(now.setting, now.draft(), point, place, target)
+      }
+    }
+  } by {
+    unfold before.knows_switches(progress, end)
+    unfold before.knows_labels(progress, end)
+    step_is_prepared(before.setting, point.step - 1, before.stack.room())
+  }
+
+  prove switches_land(now.setting, now.draft(), progress.trail)
 }

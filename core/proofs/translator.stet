@@ -5,7 +5,13 @@ pub spec fn Translator.is_ready(self) -> Bool { @stack.is_valid() }
 
 spec fn Translator.draft(self) -> Draft {
   Output { instructions, offsets, arguments } = @output
-  Draft { instructions, offsets, arguments, register_count: @stack.register_count }
+  Draft {
+    instructions,
+    offsets,
+    arguments,
+    targets: @targets,
+    register_count: @stack.register_count,
+  }
 }
 
 spec fn Translator.point(self, step: Int) -> Point {
@@ -16,7 +22,7 @@ spec fn Translator.point(self, step: Int) -> Point {
 spec fn is_prepared(setting: Setting, deepest: Int) -> Bool {
   opaque
 
-  is_traced(setting.functions, setting.steps, deepest)
+  is_traced(setting.functions, setting.code, setting.steps, deepest)
     and setting.local_count <= setting.first_temporary
     and setting.first_temporary + deepest <= 3 * max_code_size
     and every index in 0..setting.steps.size { is_in_place(setting, index) }
@@ -29,6 +35,7 @@ spec fn is_in_place(setting: Setting, index: Int) -> Bool {
     and match step.op {
       :push8 | :push32 | :push64 | :get | :set => step.operand < setting.first_temporary
       :call => step.operand < setting.functions.size
+      :switch => arms_at(setting.code, step.offset).size == step.operand + 1
       else => true
     }
 }
@@ -36,13 +43,15 @@ spec fn is_in_place(setting: Setting, index: Int) -> Bool {
 spec fn is_runnable(setting: Setting, index: Int, deepest: Int) -> Bool {
   step = setting.steps.get(index) else return true
   is_in_place(setting, index)
-    and (not is_reached(step) or leaves_well(setting.functions, setting.steps, index, deepest))
+    and (not is_reached(step)
+      or leaves_well(setting.functions, setting.code, setting.steps, index, deepest))
 }
 
 proof fn passes_prepare(setting: Setting, function: StackFunction, constants: [Int], deepest: Int) {
   require is_decoded(setting.functions, function, setting.steps, constants),
-    is_traced(setting.functions, setting.steps, deepest)
-  require setting.local_count == function.local_count,
+    is_traced(setting.functions, setting.code, setting.steps, deepest)
+  require setting.code == function.code,
+    setting.local_count == function.local_count,
     setting.first_temporary == function.local_count + constants.size
   claim is_prepared(setting, deepest)
     and deepest <= max_code_size
@@ -59,7 +68,7 @@ proof fn step_is_prepared(setting: Setting, index: Int, deepest: Int) {
   claim is_runnable(setting, index, deepest)
     and is_runnable(setting, index + 1, deepest)
     and is_runnable(setting, index + 2, deepest)
-  claim has_its_way_in(setting.steps, index) and starts_well(setting.steps)
+  claim has_its_way_in(setting.code, setting.steps, index) and starts_well(setting.steps)
   claim setting.first_temporary + deepest <= 3 * max_code_size
 }
 
@@ -77,13 +86,14 @@ spec fn Translator.has_room(self, limit: Int) -> Bool {
   @output.instructions.size + 2 * @stack.loose_slots() <= limit * max_code_size
     and @stack.register_count + @stack.loose_slots() <= (limit + 4) * max_code_size
     and @output.arguments.size <= 52 * max_code_size
+    and @targets.size <= max_code_size
     and @stack.snapshot_space() <= 7 * max_code_size
 }
 
 spec fn Translator.is_before(self, steps: [Step], index: Int) -> Bool {
   step = steps.get(index) else return false
   @is_working(steps)
-    and @has_room(13)
+    and @has_room(16)
     and is_reached(step)
     and @stack.slots().size == step.depth
     and is_runnable(@setting, index, @stack.room())
@@ -100,7 +110,6 @@ spec fn Translator.has_translated(self, before: Translator, index: Int, end: Int
     and adds_to(before.draft(), @draft())
     and (absorbs(@setting, from, to) or performs(@setting, @draft(), from, to))
     and @stack.slots().size == depth_after(@setting.functions, last)
-    and @stack.register_count - before.stack.register_count <= to.address - from.address
     and @output.arguments.size
       <= before.output.arguments.size + if last.op is :call { 256 } else { 0 }
     and if is_jump(last.op) {
@@ -116,10 +125,50 @@ spec fn Translator.has_translated(self, before: Translator, index: Int, end: Int
 // The instructions so far, and the most that settling the stack would add.
 spec fn Translator.debt(self) -> Int { @output.instructions.size + 2 * @stack.loose_slots() }
 
+// The registers so far, and the most that settling the stack would add.
+spec fn Translator.frame_debt(self) -> Int { @stack.register_count + @stack.loose_slots() }
+
+// The switch has been translated, and each of its arms has a snapshot of the stack that it leaves.
+spec fn Translator.has_fanned_out(self, before: Translator, index: Int) -> Bool {
+  step = @setting.steps.get(index) else return false
+  switch = @output.instructions.last() else return false
+  arms = arms_at(@setting.code, step.offset)
+  step.op is :switch
+    and @is_working(before.setting.steps)
+    and @setting == before.setting
+    and adds_to(before.draft(), @draft())
+    and performs(@setting, @draft(), before.point(index), @point(index + 1))
+    and @stack.slots().size == step.depth - 1
+    and @debt() <= before.debt() + 1
+    and @frame_debt() <= before.frame_debt()
+    and @output.arguments == before.output.arguments
+    and @jumps == before.jumps
+    and switch.c == before.targets.size
+    and @targets.size == switch.c + arms.size
+    and (every place, target in before.targets { @targets[place] == target })
+    and (every place, arm in arms { @targets[switch.c + place] == arm })
+    and @stack.keeps_snapshots(before.stack)
+    and @stack.snapshot_space() <= before.stack.snapshot_space() + 2 + max_carried
+    and @labels.size == before.labels.size
+    and (every other, label in @labels {
+      label.address == before.labels[other].address
+        and if arms.has(other) {
+          @stack.has_snapshot(label.snapshot, @stack.slots(), max_carried)
+        } else {
+          label.snapshot == before.labels[other].snapshot
+        }
+    })
+    and every arm in arms {
+      @setting.steps.get(arm) is some(target)
+        and (target.entry is not :join or @stack.slots() == homes(@setting, target))
+    }
+}
+
 spec fn Translator.has_jumped(self, before: Translator, target: Int) -> Bool {
   step = @setting.steps.get(target) else return false
   jump = @output.instructions.last() else return false
   @debt() <= before.debt() + 1
+    and @frame_debt() <= before.frame_debt()
     and jump.a == target
     and jump.op.shape is :jump | :branch | :compare
     and @jumps.size == before.jumps.size + 1
@@ -241,8 +290,9 @@ spec fn Translator.has_made_copies(self, before: Translator, offset: Int, depth:
   start = before.output.instructions.size
   @is_working(before.setting.steps)
     and adds_to(before.draft(), @draft())
-    and @stack.continues(before.stack, @output.instructions.size - start)
+    and @stack.continues(before.stack, before.stack.loose_slots())
     and @debt() <= before.debt()
+    and @frame_debt() <= before.frame_debt()
     and (every address in start..@output.instructions.size {
       is_copy(@setting, @draft(), @output.instructions[address])
         and @output.offsets[address] == offset
@@ -270,7 +320,7 @@ proof fn copying_then_jumping(
   spec pops = pops_of(before.setting.functions, first)
   spec kept = before.stack.slots().size - pops
 
-  require is_jump(last.op), settled.has_made_copies(before, last.offset, kept)
+  require is_jump(last.op) or last.op is :switch, settled.has_made_copies(before, last.offset, kept)
   require now.stack.slots() == settled.stack.slots(),
     now.stack.register_count == settled.stack.register_count
   require now.output.instructions.size > 0
@@ -282,7 +332,7 @@ proof fn copying_then_jumping(
     now.output.arguments == settled.output.arguments
   require (end == index + 1 and counterpart(last.op) == work.op)
     or (end == index + 2 and combination(first.op, last.op) == work.op)
-  require is_well_formed(now.draft(), work, 0, pops)
+  require is_well_formed(now.draft(), work, first.operand, pops)
 
   spec copies = settled.output.instructions[before.output.instructions.size..]
 

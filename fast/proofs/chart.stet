@@ -86,7 +86,7 @@ pub spec fn Chart.limit(self, index: Int) -> Int {
 pub spec fn Chart.is_sound(self) -> Bool {
   opaque
 
-  is_routed(@setting.steps, @opcodes, @ways)
+  is_routed(@setting.code, @setting.steps, @opcodes, @ways)
     and 0 <= @setting.first_temporary <= 2 * max_code_size
     and @size() <= max_code_size
     and every index in 0..@size() { @is_in_place(index) }
@@ -106,11 +106,11 @@ pub spec fn Chart.is_in_place(self, index: Int) -> Bool {
 pub proof fn step_is_sound(chart: Chart, index: Int) {
   require chart.is_sound(), 0 <= index <= chart.size() + 1
   claim chart.is_in_place(index)
-    and is_step_routed(chart.setting.steps, chart.opcodes, chart.ways, index)
+    and is_step_routed(chart.setting.code, chart.setting.steps, chart.opcodes, chart.ways, index)
   claim chart.op(0) is not none
     and chart.size() <= max_code_size
     and 0 <= chart.setting.first_temporary <= 2 * max_code_size
-  claim chart.way(index) == 0 or is_label(chart.setting.steps, index)
+  claim chart.way(index) == 0 or is_label(chart.setting.code, chart.setting.steps, index)
 }
 
 pub proof fn lone_label_has_one_jump(chart: Chart, one: Int, other: Int) {

@@ -18,7 +18,7 @@ spec fn Emitter.keeps_sizes(self, before: Emitter) -> Bool {
 
 spec fn no_chart() -> Chart {
   Chart {
-    setting: Setting { functions: [], steps: [], local_count: 0, first_temporary: 0 },
+    setting: Setting { functions: [], code: [], steps: [], local_count: 0, first_temporary: 0 },
     opcodes: [],
     ways: [],
   }
@@ -189,7 +189,7 @@ proof fn label_is_shown(emitter: Emitter, label: Int, entered: Int) {
     or not chart.is_fallen_into(label)
     or emitter.scanner.offsets[label - 1] == chart.offset(label - 1)
   claim chart.way(label) < has_snapshot
-    and (chart.way(label) == 0 or is_label(chart.setting.steps, label))
+    and (chart.way(label) == 0 or is_label(chart.setting.code, chart.setting.steps, label))
   claim view.saved.size == chart.size() + 2
     and if view.saved_at(label) is some(slots) {
       emitter.routes.ways_in[label] == chart.way(label) + has_snapshot
@@ -826,11 +826,12 @@ proof fn passes_make_chart(
   require is_pooled(scanned, pooled, function, constants),
     marked.has_same_split(pooled),
     function.parameter_count <= function.local_count
-  require setting.steps == steps_of(pooled),
+  require setting.code == function.code,
+    setting.steps == steps_of(pooled),
     setting.first_temporary == function.local_count + constants.size
   require has_marked(pooled, marked, setting.steps, setting.functions.size),
     chart.opcodes == marked.opcodes
-  require is_routed(setting.steps, chart.opcodes, chart.ways)
+  require is_routed(setting.code, setting.steps, chart.opcodes, chart.ways)
 
   claim chart.is_sound() and chart.is_shown_by(marked)
   claim every index in 0..chart.size() { chart.is_in_place(index) }

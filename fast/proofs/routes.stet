@@ -61,12 +61,12 @@ pub spec fn is_live_jump(steps: [Step], opcodes: [u8], index: Int) -> Bool {
 }
 
 // A live step only leads to live ones, and `ways` sums up the live jumps.
-pub spec fn is_routed(steps: [Step], opcodes: [u8], ways: [u8]) -> Bool {
+pub spec fn is_routed(code: [u8], steps: [Step], opcodes: [u8], ways: [u8]) -> Bool {
   opaque
 
   is_live(steps, opcodes, 0)
     and ways.size >= steps.size + 2
-    and (every index in 0..steps.size + 2 { is_step_routed(steps, opcodes, ways, index) })
+    and (every index in 0..steps.size + 2 { is_step_routed(code, steps, opcodes, ways, index) })
     and every one in 0..steps.size, other in 0..steps.size {
       one == other
         or not (is_live_jump(steps, opcodes, one) and is_live_jump(steps, opcodes, other))
@@ -75,12 +75,18 @@ pub spec fn is_routed(steps: [Step], opcodes: [u8], ways: [u8]) -> Bool {
     }
 }
 
-pub spec fn is_step_routed(steps: [Step], opcodes: [u8], ways: [u8], index: Int) -> Bool {
+pub spec fn is_step_routed(
+  code: [u8],
+  steps: [Step],
+  opcodes: [u8],
+  ways: [u8],
+  index: Int,
+) -> Bool {
   own = ways.get(index) else return false
   if not is_live(steps, opcodes, index) { return own == 0 }
   Step { op, operand, .. } = steps[index]
   own < has_snapshot
-    and (own == 0 or is_label(steps, index))
+    and (own == 0 or is_label(code, steps, index))
     and (not op.falls_through or is_live(steps, opcodes, index + 1))
     and (not decoder.is_jump(op)
       or (ways.get(operand) is some(way)
@@ -339,6 +345,7 @@ spec fn marks_dead(steps: [Step], entries: [u32], before: [u8], now: [u8], end: 
 }
 
 proof fn runs_show_routes(
+  code: [u8],
   steps: [Step],
   exits: [Exit],
   done: [Bool],
@@ -357,7 +364,8 @@ proof fn runs_show_routes(
         and (opcodes[index] == dead) == (index < entry)
     }
 
-  claim is_routed(steps, opcodes, ways_in) and are_live_jumps(jumps[..jump_count], steps, opcodes)
+  claim is_routed(code, steps, opcodes, ways_in)
+    and are_live_jumps(jumps[..jump_count], steps, opcodes)
 
   prove every index in 0..steps.size {
     not is_live_jump(steps, opcodes, index)
