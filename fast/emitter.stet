@@ -7,19 +7,21 @@
 part proofs/emitter, proofs/walk
 
 import masks
-import ../core/decoder { Step, is_decoded, is_jump, is_label, is_read, max_code_size }
+import ../core/decoder { Step, has_arms, is_decoded, is_jump, is_label, is_read, max_code_size }
+import ../core/flow { is_among }
 import ../core/register_code { Instruction, RegisterFunction, RegisterOp }
 import ../core/stack_code { StackFunction, StackOp }
 import ../proofs/consequences { trail_shows_translation }
 import ../proofs/simulation { Translation }
-import ../rules/bytecode { offset_of, op_at }
+import ../rules/bytecode { offset_of, op_at, operand_at }
 import ../rules/machines { counterpart, source_at }
 import ../rules/output { is_in_proportion, is_translation }
 import ./proofs/renaming { is_renamed_instruction, renaming_keeps_trail }
 import ../proofs/trail {
   Trail, bytes_before, is_complete, is_copy, is_well_formed, origin, Draft, Point, Setting, absorbs,
   adds_to, has_trail, is_register, is_trail, lands, links, performs, point_after, settles,
-  trail_goes_on, trail_starts, trail_stays,
+  trail_goes_on, trail_starts, trail_stays, arms_before, has_switched, is_a_trail, is_arm_landing,
+  switches_land,
 }
 import ./proofs/chart { Chart, lone_label_has_one_jump, next_stop, row_ends, step_is_sound }
 import ./constant_pool { ConstantPool, has_its_register }
@@ -28,7 +30,7 @@ import ./routes {
   Jump, Routes, are_live_jumps, from_before, has_marked, has_snapshot, is_routed, shows,
 }
 import ./rows { by_opcode, growth, lanes, opcode }
-import ./scanner { Scanner, typical_steps }
+import ./scanner { Scanner, scanner_shows_arms, typical_steps }
 import ./short_stack { ShortStack, are_tidy, spare }
 
 const blank = Instruction { op: :move, a: 0, b: 0, c: 0 }
@@ -145,13 +147,14 @@ pub fn Emitter.translate(edit self, functions: [StackFunction], index: Size) -> 
   proof passes_make_chart(scanned, pooled, @scanner, function, constants, @chart)
   @stack.start(u32(function.local_count + @pool.constants().size))
   @follow(functions) catch _ { return none }
-  if @stack.deepest > max_depth or not @link_jumps() { return none }
   targets = try @link_arms()
-  spec linked = @view().draft
+  if @stack.deepest > max_depth or not @link_jumps(proof_only(targets)) { return none }
+  spec linked = Draft { ..@view().draft, targets }
   if @stack.uses_spare {
     @name_spare(@stack.home(@stack.deepest))
     proof renaming_keeps_trail(@chart.setting, linked, Draft {
       ..@view().draft,
+      targets,
       register_count: linked.register_count + 1,
       spare: -1,
     })
@@ -398,7 +401,7 @@ inline fn Emitter.emit_other(edit self, step: Size, last: Size, op: RegisterOp) 
   proved require @is_before(step)
     and last + 1 == @chart.end(step)
     and op == @chart.register_op(step)
-  proved require op.shape is not (:jump | :branch | :compare | :call)
+  proved require op.shape is not (:jump | :branch | :compare | :call | :switch)
     and (@chart.op(step)?.pops else 0) <= @stack.depth
   claim never panics
   claim @keeps_sizes(old self)
@@ -672,20 +675,75 @@ inline fn Emitter.jump(
 
 // The stack is settled once if any arm is a join.
 fn Emitter.switch(edit self, step: Size, base: Size) fails Declined {
-  arms = @scanner.arms_of(step) else panic("the scanner checked them")
+  proved require @is_before(step) and @has_plan(base) and base <= step
+  proved require @chart.op(step) == :switch and @stack.depth > 0
+  claim never panics
+  claim @keeps_sizes(old self)
+  claim if succeeds { @is_after(step) and @has_plan(base) }
+
+  proof step_is_shown(self, step)
+  proof step_is_sound(@chart, step)
+  arms = @scanner.arms_of(step, proof_only(@chart.setting.code), proof_only(@chart.setting.steps))
+  prove every arm in arms {
+    arm < @chart.size() and @chart.way(arm) != 0 and (@is_join(arm) or @chart.is_lone(arm))
+  } by {
+    label_is_shown(self, arm, step + 1)
+  }
+
   b = @stack.pop()
   offset = @scanner.offsets[step]
+  spec popped = self
+  spec var settled = self
   if @stack.depth > 0 {
     if not @stack.is_tidy { fail Declined {} }
     if arms.any(arm => @is_join(arm)) { @settle(offset) }
-    for arm in arms {
-      if not @is_fallen_into(arm) and arm > step { @save_snapshot(arm, base, proof_only(step + 1)) }
-    }
+    spec settled = self
+    proof snapshots_stay(@chart, (old self).view(), @view(), step + 1, step + 1)
+    @save_snapshots(arms, step, base)
   }
 
+  prove settled.has_made_copies(popped, offset)
+  prove is_settled(@chart, @stack.registers()) or every arm in arms { @chart.is_lone(arm) }
+  spec (noted, carried) = (self, @stack.registers())
   @add(Instruction { op: :switch, a: @scanner.operands[step], b, c: u32(@arms.size) }, offset)
-  for arm in arms { @arms.push(Arm { step: arm, depth: @stack.depth }) }
+  @list_arms(arms)
   @stack.depth = 0
+  proof copying_then_jumping(old self, popped, settled, @view().draft, step)
+  proof if noted.stack.depth == 0 {
+    snapshots_stay(@chart, (old self).view(), noted.view(), step + 1, step + 1)
+  }
+
+  proof snapshots_stay(@chart, noted.view(), @view(), step + 1, step + 1)
+  proof switch_is_done(@chart, (old self).view(), @view(), step, carried)
+}
+
+inline fn Emitter.list_arms(edit self, arms: [u32]) {
+  spec start = old @arms.size
+  proved require @arms.size + arms.size <= 2 * max_code_size
+  claim never panics
+  claim @arms.size == start + arms.size and every place, arm in old @arms { @arms[place] == arm }
+  claim every place, step in arms { @arms[start + place] == Arm { step, depth: @stack.depth } }
+
+  for step in arms { @arms.push(Arm { step, depth: @stack.depth }) }
+}
+
+// Saves the stack for the arms that come later, unless the step before falls into them.
+inline fn Emitter.save_snapshots(edit self, arms: [u32], switch: Size, base: Size) {
+  proved require @is_working() and @has_plan(base) and @view().keeps_snapshots(@chart, switch + 1)
+  proved require base <= switch and @snapshots.size <= 9 * max_code_size and arms.size <= 65_536
+  proved require @stack.is_tidy and @stack.depth <= max_depth
+  proved require every arm in arms { can_save(@chart, @stack.registers(), arm) }
+  claim never panics
+  claim @has_saved_arms(old self, arms, arms.size, switch) and @has_plan(base)
+
+  for place, arm in arms {
+    invariant @has_saved_arms(old self, arms, place, switch) and @has_plan(base)
+
+    proof label_is_shown(self, arm, switch + 1)
+    if not @is_fallen_into(arm) and arm > switch {
+      @save_snapshot(arm, base, proof_only(switch + 1))
+    }
+  }
 }
 
 inline fn Emitter.is_fallen_into(self, step: Size) -> Bool {
@@ -701,7 +759,7 @@ inline fn Emitter.save_snapshot(edit self, target: Size, base: Size, entered: Pr
   proved require @is_working()
     and @has_plan(base)
     and @view().keeps_snapshots(@chart, entered)
-    and @snapshots.size <= 7 * max_code_size
+    and @snapshots.size <= 10 * max_code_size
   proved require base < entered <= target < @chart.size()
     and @chart.way(target) != 0
     and not @chart.is_fallen_into(target)
@@ -810,15 +868,16 @@ inline fn Emitter.enter_label(edit self, label: Size) fails Declined {
 }
 
 // Gives each jump its address. Returns false if its depth isn't its label's.
-fn Emitter.link_jumps(edit self) -> Bool {
+fn Emitter.link_jumps(edit self, targets: ProofOnly<[u32]>) -> Bool {
   spec chart = old @chart
   spec view = (old self).view()
+  proved require view.has_linked_arms(targets)
   proved require @is_at(chart.size())
     and @routes.lists_live_jumps(chart.setting.steps, chart.opcodes)
   claim never panics
   claim terminates
   claim @instructions.size == old @instructions.size
-  claim if result { has_trail(chart.setting, @view().draft) }
+  claim if result { has_trail(chart.setting, Draft { ..@view().draft, targets }) }
 
   proof jumps_are_apart(chart, view, @routes.jumps_taken())
   for done, jump in @routes.jumps_taken() {
@@ -845,12 +904,16 @@ fn Emitter.link_jumps(edit self) -> Bool {
     instruction.a = @marks[jump.target].address
   }
 
-  proof linking_completes_trail(chart, view, @view().draft)
+  proof linking_completes_trail(chart, view, Draft { ..@view().draft, targets })
   true
 }
 
 // Returns the address of each arm, unless its switch's depth isn't its own.
 inline fn Emitter.link_arms(self) -> List<u32>? {
+  proved require are_steps(@arms, @chart) and @chart.size() <= @marks.size
+  claim never panics
+  claim if result is some(targets) { @view().has_linked_arms(targets) }
+
   if @arms.any(arm => arm.depth != @marks[arm.step].depth) { return none }
   @arms.map(arm => @marks[arm.step].address)
 }

@@ -3,7 +3,8 @@
 part proofs/routes
 
 import masks
-import ../core/decoder { Step, is_label, max_code_size }
+import ../core/decoder { Step, arms_at, is_label, leads_to, max_code_size }
+import ../core/flow { is_among }
 import ../core/stack_code { StackFunction, StackOp }
 import ./rows { first_lanes, lanes, opcode, row_at }
 import ./scanner { Scanner }
@@ -83,7 +84,7 @@ pub simd fn Routes.trace(
   code: ProofOnly<[u8]>,
   steps: ProofOnly<[Step]>,
 ) -> Bool {
-  proved require @is_ready() and shows(scanner, steps)
+  proved require @is_ready() and shows(scanner, steps) and scanner.shows_arms(code, steps)
   claim never panics
   claim terminates
   claim @is_ready() and scanner.is_ready()
@@ -100,13 +101,14 @@ pub simd fn Routes.trace(
 
   exits = @exits[..run_count]
   proof exits_end_runs(steps, exits)
+  prove can_leave_switches(scanner, @rows, exits, code, steps)
   edit entries = @entries[..=run_count]
   edit ways_in = @ways_in[..]
   edit jumps = @jumps[..]
   var jump_count: Size = 0, start: u32 = 0, gaps = 0
   var done: ProofOnly<List<Bool>> = proof_only(exits.map(_ => false))
   for run, exit in exits {
-    invariant has_left(exits, done, entries, ways_in, jumps, jump_count, steps.size)
+    invariant has_left(exits, done, entries, ways_in, jumps, jump_count, code, steps)
     invariant has_caught_up(done, entries, run, [])
     invariant start == start_of(exits, run) and 0 <= gaps <= run
     invariant gaps > 0 or every earlier in 0..run { entries[earlier] == start_of(exits, earlier) }
@@ -134,6 +136,8 @@ pub simd fn Routes.trace(
         jump_count,
         edit @revived,
         edit done,
+        code,
+        steps,
       )
 
       if is_switch { continue }
@@ -148,6 +152,8 @@ pub simd fn Routes.trace(
       jump_count,
       proof_only(exits),
       edit done,
+      code,
+      steps,
     )
   }
 
@@ -307,13 +313,15 @@ inline fn leave(
   jump_count: Size,
   exits: ProofOnly<[Exit]>,
   edit done: ProofOnly<List<Bool>>,
+  code: ProofOnly<[u8]>,
+  steps: ProofOnly<[Step]>,
 ) -> Size {
-  spec step_count = exits.last()?.step else 0
-  proved require has_left(exits, done, entries, ways_in, jumps, jump_count, step_count)
+  proved require has_left(exits, done, entries, ways_in, jumps, jump_count, code, steps)
   proved require exits.get(run) == exit and not done[run] and entries[run] != not_entered
+  proved require exit.opcode != opcode(:switch)
   claim never panics
   claim done == (old done).with_item_at(run, true)
-  claim has_left(exits, done, entries, ways_in, jumps, result, step_count)
+  claim has_left(exits, done, entries, ways_in, jumps, result, code, steps)
   claim only_enters(old entries, entries) and every other, entry in entries {
     entry == (old entries)[other]
       or other == exit.target_run
@@ -330,15 +338,19 @@ inline fn leave(
   edit ways = ways_in[exit.target]
   way = (many_or_back >> Int(exit.target > exit.step)) | ((ways & from_before) << 1)
   ways |= way & (0 -% u8(is_jump(exit.opcode)))
-  prove has_ways(exits, done, ways_in, step_count) by {
-    unfold has_ways(exits, old done, old ways_in, step_count)
+  prove has_ways(exits, done, ways_in, code, steps) by {
     (was, now) = ((old ways_in)[exit.target], ways_in[exit.target])
-    prove now < has_snapshot
-      and if is_jump(exit.opcode) {
-        now != 0 and (now != from_before or (was == 0 and exit.target > exit.step))
-      } else {
-        now == was
-      }
+    prove if is_jump(exit.opcode) {
+      has_gained_way(was, now, exit.target > exit.step)
+    } else {
+      now == was
+    }
+
+    ways_are_added(exits, old done, old ways_in, ways_in, code, steps, run)
+  }
+
+  prove has_entered_arms(exits, done, entries, code, steps) by {
+    unfold has_entered_arms(exits, old done, old entries, code, steps)
   }
 
   jumps[jump_count] = Jump { step: exit.step, target: exit.target }
@@ -347,27 +359,79 @@ inline fn leave(
   jump_count + Int(is_jump(exit.opcode))
 }
 
-// Records the ways out of a switch, and adds the runs before the current one that it's the first to
-// reach.
-fn leave_switch(
-  switch: u32,
+// Enters the runs of a switch's arms, and revives those before the current one that were passed
+// over.
+fn enter_arms(
   arms: [u32],
   rows: [ExitRow],
   current: Size,
   edit entries: [u32],
-  edit ways_in: [u8],
   edit revived: List<u32>,
+  exits: ProofOnly<[Exit]>,
+  done: ProofOnly<[Bool]>,
+  steps: ProofOnly<[Step]>,
 ) {
-  // This comes first, so that a second entry for an arm isn't taken for a second way into it.
-  for arm in arms {
+  proved require are_exits(steps, exits) and are_rows(steps, rows) and steps.size <= max_code_size
+  proved require done.size == exits.size and entries.size == exits.size + 1
+  proved require has_caught_up(done, entries, current, revived)
+  proved require every run, is_done in done { not is_done or entries[run] != not_entered }
+  proved require every arm in arms { arm <= steps.size }
+  claim never panics
+  claim only_enters(old entries, entries) and has_caught_up(done, entries, current, revived)
+  claim every arm in arms {
+    entries.get(run_at(steps, arm)) is some(entry) and entry <= arm
+  }
+
+  claim enters_within_runs(exits, old entries, entries)
+
+  for place, arm in arms {
+    invariant only_enters(old entries, entries) and has_caught_up(done, entries, current, revived)
+    invariant enters_within_runs(exits, old entries, entries)
+    invariant every earlier in 0..place {
+      entries.get(run_at(steps, arms[earlier])) is some(entry) and entry <= arms[earlier]
+    }
+
+    proof step_is_in_its_run(steps, exits, arm)
+    run = run_of(rows, arm, steps)
+    if run < current and entries[run] == not_entered { revived.push(run) }
+    entries[run] = min(entries[run], arm)
+  }
+}
+
+// A switch is one way into each of its arms, however many entries name it. So the arms that have
+// another way in are dealt with first.
+fn add_ways(switch: u32, arms: [u32], edit ways_in: [u8]) {
+  proved require every arm in arms { arm < ways_in.size }
+  claim never panics
+  claim every step, way in old ways_in {
+    if is_among(arms, arms.size, step) {
+      has_gained_way(way, ways_in[step], step > switch)
+    } else {
+      ways_in[step] == way
+    }
+  }
+
+  for place, arm in arms {
+    invariant every step, way in old ways_in {
+      ways_in[step]
+        == if is_among(arms, place, step) and (way != 0 or step <= switch) {
+          way | many_or_back
+        } else {
+          way
+        }
+    }
+
     if ways_in[arm] != 0 or arm <= switch { ways_in[arm] |= many_or_back }
   }
 
-  for arm in arms {
+  spec joined = ways_in
+  for place, arm in arms {
+    invariant every step, way in joined {
+      ways_in[step]
+        == if is_among(arms, place, step) and step > switch { way | from_before } else { way }
+    }
+
     if arm > switch { ways_in[arm] |= from_before }
-    run = run_of(rows, arm, proof_only([]))
-    if run < current and entries[run] == not_entered { revived.push(run) }
-    entries[run] = min(entries[run], arm)
   }
 }
 
@@ -385,31 +449,59 @@ fn revive(
   first_jump: Size,
   edit revived: List<u32>,
   edit done: ProofOnly<List<Bool>>,
+  code: ProofOnly<[u8]>,
+  steps: ProofOnly<[Step]>,
 ) -> Size {
-  spec step_count = exits.last()?.step else 0
-  proved require has_left(exits, done, entries, ways_in, jumps, first_jump, step_count)
-    and has_caught_up(done, entries, current, [])
-  proved require first < current <= exits.size and not done[first]
+  proved require has_left(exits, done, entries, ways_in, jumps, first_jump, code, steps)
+  proved require can_leave_switches(scanner, rows, exits, code, steps)
+    and first < current <= exits.size
+  proved require if entries[first] == not_entered {
+    has_caught_up(done, entries, current, [])
+  } else {
+    has_caught_up(done, entries, current, [first])
+  }
+
   claim never panics
   claim terminates
-  claim has_left(exits, done, entries, ways_in, jumps, result, step_count)
+  claim has_left(exits, done, entries, ways_in, jumps, result, code, steps)
     and has_caught_up(done, entries, current, [])
   claim only_enters(old entries, entries) and entries[first] != not_entered
 
   var jump_count = first_jump
   entries[first] = min(entries[first], exits[first].step)
+  prove has_entered_arms(exits, done, entries, code, steps) by {
+    unfold has_entered_arms(exits, done, old entries, code, steps)
+  }
+
   revived.clear()
   revived.push(first)
   while revived.pop() is some(run) {
-    invariant has_left(exits, done, entries, ways_in, jumps, jump_count, step_count)
+    invariant has_left(exits, done, entries, ways_in, jumps, jump_count, code, steps)
     invariant has_caught_up(done, entries, current, revived)
     invariant only_enters(old entries, entries) and entries[first] != not_entered
     decreases done.size - done.count_of(true)
 
     exit = exits[run]
     if exit.opcode == opcode(:switch) {
-      arms = scanner.arms_of(exit.step) else panic("the scanner checked them")
-      leave_switch(exit.step, arms, rows, current, edit entries, edit ways_in, edit revived)
+      proof exit_is_its_step(steps, exits, run)
+      spec (was_done, old_entries, old_ways) = (done, entries, ways_in)
+      done = proof_only(done.with_item_at(run, true))
+      arms = scanner.arms_of(exit.step, code, steps)
+      add_ways(exit.step, arms, edit ways_in)
+      enter_arms(
+        arms,
+        rows,
+        current,
+        edit entries,
+        edit revived,
+        proof_only(exits),
+        proof_only(done),
+        steps,
+      )
+      proof switch_has_left(
+        exits, was_done, old_entries, entries, old_ways, ways_in, jumps, jump_count, code, steps,
+        run, arms,
+      )
       continue
     }
 
@@ -431,6 +523,8 @@ fn revive(
       jump_count,
       proof_only(exits),
       edit done,
+      code,
+      steps,
     )
   }
 

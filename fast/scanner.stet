@@ -3,9 +3,9 @@ part proofs/scanner
 
 import arrays
 import masks
-import ../core/decoder { max_code_size }
+import ../core/decoder { Step, arm_is_found, arms_at, has_arms, max_code_size }
 import ../core/stack_code { Operand, StackFunction, StackOp, target_position }
-import ../rules/bytecode { offset_of, op_at, operand_at }
+import ../rules/bytecode { after, offset_of, op_at, operand_at, target_at }
 import ./rows { Row, by_opcode, growth, lanes, look_up, opcode, row_at }
 
 // A switch's size varies, so `scan` doesn't know that opcode, which is the last.
@@ -63,7 +63,9 @@ pub simd fn Scanner.scan(edit self, function: StackFunction) -> Bool {
   proved require @is_ready() and function.code.size <= max_code_size
   claim never panics
   claim @is_ready()
-  claim if result { @has_split(function.code) and @has_read(function) }
+  claim if result {
+    @has_split(function.code) and @has_read(function) and @has_tables(function.code)
+  }
 
   size = function.code.size
   block_count = size / lanes + 1
@@ -109,25 +111,60 @@ pub simd fn Scanner.scan(edit self, function: StackFunction) -> Bool {
 // Does what `scan` does, but an instruction at a time, and so it can step over a switch's table.
 // It also returns false if a target in one leads neither to a step nor to the end of the code.
 pub simd fn Scanner.scan_with_switches(edit self, function: StackFunction) -> Bool {
+  proved require @is_ready() and function.code.size <= max_code_size
+  claim never panics
+  claim terminates
+  claim @is_ready()
+  claim if result {
+    @has_split(function.code) and @has_read(function) and @has_tables(function.code)
+  }
+
   @start(function.code)
   if not @read_steps(function) { return false }
   @index_steps()
   for step, byte in @opcodes[..@step_count] {
-    if byte == opcode(:switch) and @arms_of(step) is none { return false }
+    invariant every earlier in 0..step { has_table(function.code, @offsets[earlier], @step_count) }
+
+    if byte == opcode(:switch) and @find_arms(step, proof_only(function.code)) is none {
+      return false
+    }
   }
 
   true
 }
 
 inline fn Scanner.read_steps(edit self, function: StackFunction) -> Bool {
+  spec code = function.code
+  proved require @is_ready() and code.size <= max_code_size and is_padded(@padded, code)
+  claim never panics
+  claim terminates
+  claim @is_ready()
+  claim if result {
+    @has_read(function)
+      and @step_count <= code.size
+      and offset_of(code, @step_count) == code.size
+      and every step in 0..@step_count + 1 { @offsets[step] == offset_of(code, step) }
+  }
+
   var step: Size = 0, offset: Size = 0
   while offset < function.code.size {
+    invariant @is_ready() and step <= @opcodes.size and step <= code.size
+    invariant offset == offset_of(code, step) or offset > code.size
+    invariant offset > code.size or every earlier in 0..step {
+      @offsets[earlier] == offset_of(code, earlier)
+        and is_read(function, @offsets[earlier], @opcodes[earlier], @operands[earlier])
+    }
+
+    decreases code.size - offset
+
     if step >= @opcodes.size { @make_room(step + growth) }
     byte = @padded[offset]
     operand = operand_of(byte, @padded.load_le32(offset + 1))
+    proof word_has_operand(@padded, offset, operand)
     has_local = (byte == opcode(:get)) | (byte == opcode(:set))
     if (byte > opcode(:switch)) | (has_local & (operand >= function.local_count)) { return false }
 
+    proof lone_step_is_read(@padded, function, offset, operand)
     (@opcodes[step], @operands[step], @offsets[step]) = (byte, operand, u32(offset))
     step += 1
     if byte == opcode(:switch) {
@@ -151,25 +188,85 @@ inline fn operand_of(byte: u8, word: u32) -> u32 {
 
 // A block that's all inside a table has no steps.
 inline fn Scanner.index_steps(edit self) {
+  proved require @starts.is_empty() and @first_steps.is_empty() and @step_count < @offsets.size
+  proved require @offsets[@step_count] <= max_code_size and are_rising(@offsets, @step_count)
+  claim never panics
+  claim terminates
+  claim are_indexed(@starts, @first_steps, @offsets, @step_count)
+
   for step, offset in @offsets[..=@step_count] {
+    invariant lists_steps(@starts, @first_steps, @offsets, step)
+    invariant if step == 0 {
+      @first_steps.is_empty()
+    } else {
+      @first_steps.size == @offsets[step - 1] / lanes + 1
+    }
+
     block = offset / lanes
     while @first_steps.size <= block {
+      invariant lists_steps(@starts, @first_steps, @offsets, step)
+        and @first_steps.size <= block + 1
+      invariant step == 0 or @offsets[step - 1] < @first_steps.size * lanes
+      decreases block + 1 - @first_steps.size
+
+      proof empty_block_is_listed(@starts, @first_steps, @offsets, u32(step), @step_count)
       @first_steps.push(u32(step))
       @starts.extend([no_start; lanes])
     }
 
+    proof step_is_listed(@starts, @first_steps, @offsets, step, @step_count)
     @starts[block * lanes + step - @first_steps[block]] = u8(offset % lanes)
   }
+
+  proof listed_steps_are_indexed(@starts, @first_steps, @offsets, @step_count)
 }
 
-// Returns the steps that a switch's entries and its default lead to, unless one has a bad target.
-pub simd fn Scanner.arms_of(self, switch: Size) -> List<u32>? {
+// Returns the steps that a switch's entries and its default lead to.
+pub inline fn Scanner.arms_of(
+  self,
+  switch: Size,
+  code: ProofOnly<[u8]>,
+  steps: ProofOnly<[Step]>,
+) -> List<u32> {
+  proved require @shows_arms(code, steps) and steps.get(switch)?.op == :switch
+  claim never panics
+  claim result == arms_at(code, steps[switch].offset) and every arm in result { arm <= steps.size }
+
+  proof switch_is_shown(self, code, steps, switch)
+  @find_arms(switch, code) else panic("the scan checked its targets")
+}
+
+simd fn Scanner.find_arms(self, switch: Size, code: ProofOnly<[u8]>) -> List<u32>? {
+  proved require @has_split(code)
+    and switch < @step_count
+    and op_at(code, @offsets[switch]) == :switch
+  claim never panics
+  claim (result is not none) == has_arms(code, @offsets[switch], @step_count)
+  claim if result is some(arms) {
+    arms == arms_at(code, @offsets[switch]) and every arm in arms { arm <= @step_count }
+  }
+
+  offset = @offsets[switch]
+  count = Int(@padded.load_le16(offset + 1)) + 1
+  spec expected = arms_at(code, offset)
+  prove after(code, offset) == offset_of(code, switch + 1) <= code.size and count == expected.size
   var arms = List<u32>()
-  arms.reserve_exact(Int(@operands[switch]) + 1)
-  for place in 0..Int(@operands[switch]) + 1 {
-    target = @padded.load_le32(target_position(@offsets[switch], place))
+  arms.reserve_exact(count)
+  for place in 0..count {
+    invariant arms.size == place and every done, arm in arms {
+      arm == expected[done]
+        and arm <= @step_count
+        and offset_of(code, arm) == target_at(code, offset, done)
+    }
+
+    target = @padded.load_le32(target_position(offset, place))
+    prove target == target_at(code, offset, place)
+    prove not has_arms(code, offset, @step_count)
+      or (0 <= expected[place] <= @step_count and @offsets[expected[place]] == target <= code.size)
     if target > @offsets[@step_count] { return none }
-    arms.push(try @step_at(target))
+    arm = try @step_at(target)
+    proof arm_is_found(code, offset, place, arm)
+    arms.push(arm)
   }
 
   arms

@@ -69,7 +69,8 @@ test "it steps over a table of any size, wherever in a block that starts" {
   for before in 0..70 {
     code = assemble("a:; {"neg; ".repeat(before)}switch {"a ".repeat(count)}end; trap; end:")
     expect scanner.scan_with_switches(function_of(code))
-    expect scanner.arms_of(before) == List.filled(count, u32(0)) + [u32(before + 2)]
+    expect scanner.find_arms(before, proof_only(code))
+      == List.filled(count, u32(0)) + [u32(before + 2)]
     for offset in before + 1..code.size - 1 { expect scanner.step_at(u32(offset)) is none }
     expect scanner.step_at(u32(code.size - 1)) == u32(before + 1)
     expect not scanner.scan_with_switches(function_of(code[..code.size - 2]))

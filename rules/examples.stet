@@ -2,6 +2,7 @@
 // that they give the answers that a person would, and that they rule out the usual mistakes.
 import ../core/register_code { Instruction, RegisterFunction }
 import ../core/stack_code { StackFunction }
+import ./bytecode { has_target_at, offset_of, target_at }
 import ./faults { can_reach, has_fault, is_valid }
 import ./machines { Event, RegisterState, StackState, does_the_same, register_events, stack_events }
 import ./output { comes_from }
@@ -14,6 +15,9 @@ const branches: List<u8> = [3, 0, 0, 3, 1, 0, 22, 31, 20, 0, 0, 0, 3, 0, 0, 3, 1
 
 // get 0; get 1; get 2; rot; swap; over; dup; drop; store; store; trap
 const shuffles: List<u8> = [3, 0, 0, 3, 1, 0, 3, 2, 0, 9, 7, 8, 6, 5, 29, 29, 35]
+
+// get 0; switch a b other; a:; trap; b:; trap; other:; trap
+const switches: List<u8> = [3, 0, 0, 36, 2, 0, 18, 0, 0, 0, 19, 0, 0, 0, 20, 0, 0, 0, 35, 35, 35]
 
 spec fn events_from(
   code: [u8],
@@ -44,6 +48,15 @@ pub proof fn a_branch_decides_what_happens(x: Int, y: Int, quotient: Int) {
         Event { offset: 19, op: :ret, operands: [quotient] },
       ]
     }
+}
+
+pub proof fn a_switch_takes_its_default_for_any_value_but_an_entry(x: Int) {
+  spec arm = if x == 0 { 18 } else if x == 1 { 19 } else { 20 }
+  claim events_from(switches, 0, [x], [], [0, 0])
+    == [Event { offset: 3, op: :switch, operands: [x] }, Event { offset: arm, op: :trap }]
+
+  prove events_from(switches, arm, [x], [], [0]) == [Event { offset: arm, op: :trap }]
+  prove events_from(switches, 0, [x], [], [0, 0]) == events_from(switches, 3, [x], [x], [0, 0])
 }
 
 pub proof fn shuffles_are_as_in_forth(a: Int, b: Int, c: Int) {
@@ -136,6 +149,8 @@ pub proof fn a_reached_jump_to_the_end_is_a_fault() {
     0,
     :bad_target,
   )
+
+  prove has_target_at([30, 5, 0, 0, 0], 0, u32(5))
 }
 
 // trap; jump 7
@@ -145,5 +160,31 @@ pub proof fn a_dead_jump_past_the_end_is_a_fault() {
     StackFunction { parameter_count: 0, local_count: 0, code: [35, 30, 7, 0, 0, 0] },
     1,
     :bad_target,
+  )
+
+  prove has_target_at([35, 30, 7, 0, 0, 0], 1, u32(7))
+}
+
+// trap; switch 4, which is inside its own table.
+pub proof fn a_dead_switch_into_a_table_is_a_fault() {
+  spec function = StackFunction {
+    parameter_count: 0,
+    local_count: 0,
+    code: [35, 36, 0, 0, 4, 0, 0, 0],
+  }
+
+  claim has_fault([], function, 1, :bad_target)
+
+  prove target_at(function.code, 1, 0) == 4 and has_target_at(function.code, 1, u32(4))
+  prove offset_of(function.code, 1) == 1 and offset_of(function.code, 2) == 8
+}
+
+// The switch has room for its one entry, but not for its default.
+pub proof fn a_switch_without_its_default_is_a_fault() {
+  claim has_fault(
+    [],
+    StackFunction { parameter_count: 0, local_count: 0, code: [36, 1, 0, 0, 0, 0, 0] },
+    0,
+    :truncated,
   )
 }

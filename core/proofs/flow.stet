@@ -133,7 +133,8 @@ spec fn has_fanned_out(before: [Step], now: [Step], switch: Int, arms: [u32], de
   }
 }
 
-spec fn is_among(arms: [u32], count: Int, index: Int) -> Bool {
+// It's one of the first few arms.
+pub spec fn is_among(arms: [u32], count: Int, index: Int) -> Bool {
   any place in 0..min(count, arms.size) { arms[place] == index }
 }
 

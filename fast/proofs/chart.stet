@@ -1,6 +1,6 @@
 // A *chart* is all that the fast translator's earlier passes have found out about a function. The
 // claims about the plan and the emitter are in its terms.
-import ../../core/decoder { is_jump, is_label, is_push, max_code_size }
+import ../../core/decoder { arms_at, is_jump, is_label, is_push, max_code_size }
 import ../../core/flow { pops_of }
 import ../../core/register_code { RegisterOp }
 import ../../core/stack_code { StackOp }
@@ -8,7 +8,7 @@ import ../../proofs/trail { Setting, bytes_before }
 import ../../rules/machines { counterpart }
 import ../../rules/output { combination }
 import ../plan { max_depth, max_pushes }
-import ../routes { dead, from_before, is_live, is_routed, is_step_routed }
+import ../routes { dead, from_before, is_live, is_routed, is_step_routed, is_way_in }
 import ../rows { lanes }
 import ../scanner { Scanner }
 
@@ -30,6 +30,13 @@ pub spec fn Chart.way(self, index: Int) -> Int { @ways.get(index) else 0 }
 
 pub spec fn Chart.jumps(self, index: Int) -> Bool { @op(index) is some(op) and is_jump(op) }
 
+pub spec fn Chart.arms(self, index: Int) -> List<Int> { arms_at(@setting.code, @offset(index)) }
+
+// It's a live jump or switch, with this target.
+pub spec fn Chart.leads_to(self, index: Int, target: Int) -> Bool {
+  is_way_in(@setting.code, @setting.steps, @opcodes, index, target)
+}
+
 pub spec fn Chart.pushes(self, index: Int) -> Bool {
   @op(index) is some(op) and (is_push(op) or op is :get)
 }
@@ -38,7 +45,7 @@ pub spec fn Chart.is_fallen_into(self, index: Int) -> Bool {
   index == 0 or (@op(index - 1) is some(op) and op.falls_through)
 }
 
-// Its only way in is one forward jump, so it isn't a join.
+// Its only way in is one forward jump or switch, so it isn't a join.
 pub spec fn Chart.is_lone(self, index: Int) -> Bool {
   @way(index) == from_before and not @is_fallen_into(index)
 }
@@ -78,7 +85,7 @@ pub spec fn Chart.homes(self, index: Int) -> Bool {
 // A stop can only be routine if it leaves fewer values than this below its operands.
 pub spec fn Chart.limit(self, index: Int) -> Int {
   op = @op(index)
-  if op is some(:dup | :swap | :over | :rot) { return 0 }
+  if op is some(:dup | :swap | :over | :rot | :switch) { return 0 }
   is_tight = op is some(:set | :jump | :jump_if | :jump_unless | :ret | :trap)
   if is_tight or @takes_next(index) or @way(index + 1) != 0 { 1 } else { max_depth }
 }
@@ -99,6 +106,7 @@ pub spec fn Chart.is_in_place(self, index: Int) -> Bool {
     and match step.op.operand {
       :nothing => step.operand == 0
       :target | :function => true
+      :entry_count => @arms(index).size == step.operand + 1
       else => step.operand < @setting.first_temporary
     }
 }
@@ -113,17 +121,18 @@ pub proof fn step_is_sound(chart: Chart, index: Int) {
   claim chart.way(index) == 0 or is_label(chart.setting.code, chart.setting.steps, index)
 }
 
-pub proof fn lone_label_has_one_jump(chart: Chart, one: Int, other: Int) {
-  require chart.is_sound(),
-    chart.jumps(one),
-    chart.jumps(other),
-    chart.operand(one) == chart.operand(other)
-  claim one == other or not chart.is_lone(chart.operand(one))
+pub proof fn lone_label_has_one_jump(chart: Chart, one: Int, other: Int, label: Int) {
+  require chart.is_sound(), chart.leads_to(one, label), chart.leads_to(other, label)
+  claim one == other or not chart.is_lone(label)
+
+  step_is_sound(chart, one)
+  unfold is_routed(chart.setting.code, chart.setting.steps, chart.opcodes, chart.ways)
 }
 
 pub spec fn Chart.is_shown_by(self, scanner: Scanner) -> Bool {
   scanner.is_ready()
     and scanner.step_count == @size()
+    and scanner.shows_arms(@setting.code, @setting.steps)
     and @size() + 2 * lanes <= scanner.opcodes.size
     and every index in 0..@size() + 2 { @is_step_shown(scanner, index) }
 }

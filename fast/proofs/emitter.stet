@@ -40,6 +40,7 @@ spec fn Emitter.view(self) -> View {
     ways_in: @routes.ways_in,
     snapshots: @snapshots,
     saved: @saved,
+    arms: @arms,
   }
 }
 
@@ -113,8 +114,16 @@ spec fn View.is_at(self, chart: Chart, done: Int, entered: Int) -> Bool {
     and bytes <= max_code_size
     and @count() + (if entered == done { max_depth + 1 } else { 0 }) <= 35 * bytes
     and @draft.arguments.size <= 7 * bytes
-    and @snapshots.size <= 7 * bytes
+    and @snapshots.size <= 9 * bytes
+    and 4 * @arms.size <= bytes
+    and are_steps(@arms, chart)
     and entered <= @marks.size
+}
+
+spec fn are_steps(arms: [Arm], chart: Chart) -> Bool {
+  opaque
+
+  every arm in arms { arm.step < chart.size() }
 }
 
 spec fn View.keeps_snapshots(self, chart: Chart, entered: Int) -> Bool {
@@ -207,7 +216,10 @@ proof fn emitter_starts(chart: Chart, view: View) {
     view.draft.offsets.is_empty(),
     view.slots.is_empty(),
     view.marks.first() == Mark {}
-  require view.draft.arguments.is_empty(), view.snapshots.is_empty(), view.ways_in == chart.ways
+  require view.draft.arguments.is_empty(),
+    view.snapshots.is_empty(),
+    view.arms.is_empty(),
+    view.ways_in == chart.ways
   require view.saved.size == chart.size() + 2, every stack in view.saved { stack is none }
   claim view.is_at(chart, 0, 1)
 
@@ -218,7 +230,8 @@ proof fn emitter_starts(chart: Chart, view: View) {
 proof fn view_stays(chart: Chart, before: View, now: View, index: Int) {
   require before.is_at(chart, index, index + 1),
     now.has_same_snapshots(before, 0),
-    now.slots == before.slots
+    now.slots == before.slots,
+    now.arms == before.arms
   require now.draft == Draft { ..before.draft, register_count: now.draft.register_count },
     now.draft.offsets.size == now.count()
   claim now.is_at(chart, index, index + 1)
@@ -314,6 +327,56 @@ proof fn plain_stop_is_done(chart: Chart, before: View, now: View, index: Int, s
   claim now.is_at(chart, chart.end(index), chart.end(index))
 
   stop_is_done(chart, before, now, index, slots)
+}
+
+proof fn switch_is_done(chart: Chart, before: View, now: View, index: Int, slots: [Int]) {
+  require chart.is_sound(),
+    before.is_at(chart, index, index + 1),
+    now.has_fanned_out(chart, before, index, slots)
+  require now.keeps_snapshots(chart, index + 1), now.count() <= before.count() + max_depth + 1
+  require now.draft.arguments.size == before.draft.arguments.size
+  require now.snapshots.size <= before.snapshots.size + (max_depth + 1) * chart.arms(index).size
+  claim now.is_at(chart, index + 1, index + 1)
+
+  unfold now.keeps_snapshots(chart, index + 1)
+  switch_is_walked(chart, before, now, index, slots)
+  step_is_sound(chart, index)
+  prove every place, arm in now.arms { arm.step < chart.size() } by {
+    unfold are_steps(before.arms, chart)
+    if place >= before.arms.size {
+      prove arm.step == chart.arms(index)[place - before.arms.size]
+    }
+  }
+}
+
+// The step is a label, and may be brought these slots.
+spec fn can_save(chart: Chart, slots: [Int], label: Int) -> Bool {
+  0 <= label < chart.size()
+    and chart.way(label) != 0
+    and (chart.is_lone(label) or is_settled(chart, slots))
+}
+
+// The first few of a switch's arms have their snapshots, if they need them.
+spec fn Emitter.has_saved_arms(
+  self,
+  before: Emitter,
+  arms: [u32],
+  count: Int,
+  switch: Int,
+) -> Bool {
+  @keeps_sizes(before)
+    and @view().keeps_snapshots(@chart, switch + 1)
+    and @snapshots.size <= before.snapshots.size + (max_depth + 1) * count
+    and @marks.size >= before.marks.size
+    and (every label, mark in before.marks { label > switch or @marks[label] == mark })
+    and @saved.size == before.saved.size
+    and every label, stack in before.saved {
+      if is_among(arms, count, label) and label > switch and not @chart.is_fallen_into(label) {
+        @saved[label] == @stack.registers()
+      } else {
+        @saved[label] == stack
+      }
+    }
 }
 
 proof fn dead_step_is_done(chart: Chart, view: View, index: Int) {
@@ -450,7 +513,7 @@ proof fn copying_then_jumping(
   require before.is_working(),
     before.stack.depth <= before.stack.deepest,
     chart.op(index) is not none,
-    chart.jumps(end - 1),
+    chart.jumps(end - 1) or chart.op(index) == :switch,
     kept >= 0
   require identical(popped, before.with_counts(before.count, kept, before.stack.deepest))
   require settled.chart == chart, settled.has_made_copies(popped, chart.offset(end - 1))
@@ -462,8 +525,12 @@ proof fn copying_then_jumping(
   spec work = draft.instructions[settled.count]
 
   require work.op == chart.register_op(index)
-  require work.b == (if pops >= 1 { before.stack.slots[kept] } else { 0 }),
+  require work.b == (if pops >= 1 { before.stack.slots[kept] } else { 0 })
+  require if work.op is :switch {
+    work.a == chart.operand(index)
+  } else {
     work.c == if pops == 2 { before.stack.slots[kept + 1] } else { 0 }
+  }
 
   claim performs(chart.setting, draft, before.view().point(index), Point {
     step: end,
@@ -783,6 +850,7 @@ spec fn is_pooled(
 ) -> Bool {
   scanned.has_split(function.code)
     and scanned.has_read(function)
+    and scanned.has_tables(function.code)
     and pooled.has_same_split(scanned)
     and pooled.opcodes == scanned.opcodes
     and pooled.operands.size == scanned.operands.size
@@ -799,7 +867,7 @@ proof fn passes_show_steps(
   constants: [Int],
 ) {
   require is_pooled(scanned, pooled, function, constants)
-  claim shows(pooled, steps_of(pooled))
+  claim shows(pooled, steps_of(pooled)) and pooled.shows_arms(function.code, steps_of(pooled))
   claim every step in steps_of(pooled) { op_at(function.code, step.offset) == step.op }
 
   prove every index, step in steps_of(pooled) {
@@ -809,6 +877,8 @@ proof fn passes_show_steps(
   } by {
     opcode_finds_its_op(op_at(function.code, scanned.offsets[index]) else :trap)
   }
+
+  scanner_shows_arms(pooled, function.code, steps_of(pooled))
 }
 
 proof fn opcode_finds_its_op(op: StackOp) { claim StackOp.all.get(Int(op)) == op }
@@ -844,6 +914,12 @@ proof fn passes_make_chart(
   passes_show_steps(scanned, pooled, function, constants)
   prove every index, step in setting.steps {
     step.offset == offset_of(code, index) and op_at(code, step.offset) == step.op
+  }
+
+  prove every step in setting.steps {
+    if step.op is :switch {
+      step.operand == operand_at(code, step.offset) and has_arms(code, step.offset, chart.size())
+    }
   }
 
   prove every index in 0..chart.size() + 1 {

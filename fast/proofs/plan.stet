@@ -61,7 +61,7 @@ proof fn tables_fit(chart: Chart, scanner: Scanner, index: Int) {
   claim thresholds[byte]
     == if op == :set { 1 } else if counterpart(op else :drop) is none { 255 } else { 0 }
   claim limits[byte]
-    == if op is some(:dup | :swap | :over | :rot) {
+    == if op is some(:dup | :swap | :over | :rot | :switch) {
       0
     } else if op is some(:set | :jump | :jump_if | :jump_unless | :ret | :trap) {
       1

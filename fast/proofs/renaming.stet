@@ -3,7 +3,8 @@ import ../../core/register_code { Instruction }
 import ../../proofs/consequences { trail_is_in_order }
 import ../../proofs/trail {
   Draft, Point, Setting, Trail, absorbs, follows, has_trail, is_complete, is_copy, is_landing,
-  is_register, is_trail, lands, origin, performs, settles,
+  is_register, is_trail, lands, origin, performs, settles, arms_before, has_switched,
+  is_arm_landing, switches_land,
 }
 import ../../rules/machines { source_at }
 
@@ -12,6 +13,7 @@ pub spec fn is_renamed(before: Draft, now: Draft) -> Bool {
   now.register_count == before.register_count + 1
     and now.spare == -1
     and now.offsets == before.offsets
+    and now.targets == before.targets
     and now.instructions.size == before.instructions.size
     and now.arguments.size == before.arguments.size
     and (every address, instruction in before.instructions {
@@ -47,8 +49,10 @@ spec fn name_in(draft: Draft, register: Int) -> Int {
 pub spec fn can_rename(setting: Setting, draft: Draft) -> Bool {
   0 <= setting.first_temporary <= draft.register_count < draft.spare
     and max(max(draft.instructions.size, draft.arguments.size), 255) < draft.spare
+    and draft.targets.size < draft.spare
     and every step in setting.steps {
       step.op is :call | :jump | :jump_if | :jump_unless
+        or (step.op is :switch and step.operand < draft.spare)
         or step.operand < setting.first_temporary
         or step.op.operand is :nothing
     }
@@ -96,6 +100,38 @@ proof fn renamed_trail_is_complete(setting: Setting, before: Draft, now: Draft, 
     not point.has_jumped or lands(setting, now, points, point)
   } by {
     prove lands(setting, before, trail, trail[place])
+  }
+
+  renamed_switches_land(setting, before, now, trail, points)
+}
+
+proof fn renamed_switches_land(
+  setting: Setting,
+  before: Draft,
+  now: Draft,
+  trail: [Point],
+  points: [Point],
+) {
+  require switches_land(setting, before, trail),
+    can_rename(setting, before),
+    is_renamed(before, now)
+  require points.size == trail.size,
+    every place, point in points { point == renamed(before, trail[place]) }
+  claim switches_land(setting, now, points)
+
+  unfold switches_land(setting, before, trail)
+  prove every switch, point in points {
+    if has_switched(setting, point) {
+      every place in 0..arms_before(setting, point).size {
+        any target in points { is_arm_landing(setting, now, point, place, target) }
+      }
+    }
+  } by {
+    prove has_switched(setting, trail[switch])
+    prove every place in 0..arms_before(setting, point).size, target in 0..trail.size {
+      not is_arm_landing(setting, before, trail[switch], place, trail[target])
+        or is_arm_landing(setting, now, point, place, points[target])
+    }
   }
 }
 

@@ -60,19 +60,23 @@ pub spec fn is_live_jump(steps: [Step], opcodes: [u8], index: Int) -> Bool {
   is_live(steps, opcodes, index) and decoder.is_jump(steps[index].op)
 }
 
-// A live step only leads to live ones, and `ways` sums up the live jumps.
+// A live step only leads to live ones, and `ways` sums up the live jumps and switches.
 pub spec fn is_routed(code: [u8], steps: [Step], opcodes: [u8], ways: [u8]) -> Bool {
   opaque
 
   is_live(steps, opcodes, 0)
     and ways.size >= steps.size + 2
     and (every index in 0..steps.size + 2 { is_step_routed(code, steps, opcodes, ways, index) })
-    and every one in 0..steps.size, other in 0..steps.size {
+    and every one in 0..steps.size, other in 0..steps.size, target in 0..steps.size {
       one == other
-        or not (is_live_jump(steps, opcodes, one) and is_live_jump(steps, opcodes, other))
-        or steps[one].operand != steps[other].operand
-        or ways.get(steps[one].operand) != from_before
+        or not (is_way_in(code, steps, opcodes, one, target)
+          and is_way_in(code, steps, opcodes, other, target))
+        or ways[target] != from_before
     }
+}
+
+pub spec fn is_way_in(code: [u8], steps: [Step], opcodes: [u8], from: Int, target: Int) -> Bool {
+  is_live(steps, opcodes, from) and leads_to(code, steps[from], target)
 }
 
 pub spec fn is_step_routed(
@@ -84,15 +88,19 @@ pub spec fn is_step_routed(
 ) -> Bool {
   own = ways.get(index) else return false
   if not is_live(steps, opcodes, index) { return own == 0 }
-  Step { op, operand, .. } = steps[index]
+  Step { op, offset, operand, .. } = steps[index]
   own < has_snapshot
     and (own == 0 or is_label(code, steps, index))
     and (not op.falls_through or is_live(steps, opcodes, index + 1))
-    and (not decoder.is_jump(op)
-      or (ways.get(operand) is some(way)
-        and way != 0
-        and is_live(steps, opcodes, operand)
-        and (way != from_before or operand > index)))
+    and (not decoder.is_jump(op) or is_marked(steps, opcodes, ways, index, operand))
+    and (op is not :switch
+      or every arm in arms_at(code, offset) { is_marked(steps, opcodes, ways, index, arm) })
+}
+
+// The target is live, and knows that a jump or a switch may come from this step.
+spec fn is_marked(steps: [Step], opcodes: [u8], ways: [u8], from: Int, target: Int) -> Bool {
+  way = ways.get(target) else return false
+  way != 0 and is_live(steps, opcodes, target) and (way != from_before or target > from)
 }
 
 // These are the live jumps, once each.
@@ -116,7 +124,7 @@ pub spec fn are_live_jumps(jumps: [Jump], steps: [Step], opcodes: [u8]) -> Bool 
 
 spec fn is_exit(steps: [Step], index: Int) -> Bool {
   step = steps.get(index) else return index == steps.size
-  decoder.is_jump(step.op) or step.op is :ret | :trap
+  decoder.is_jump(step.op) or step.op is :ret | :trap | :switch
 }
 
 // The run that a step is in, which is the number of exits before it.
@@ -184,7 +192,7 @@ spec fn is_exit_of(steps: [Step], run: Int, exit: Exit) -> Bool {
   is_exit(steps, exit.step)
     and run_at(steps, exit.step) == run
     and exit.opcode == Int(step?.op else :trap)
-    and exit.target == (step?.operand else 0)
+    and exit.target == (if step?.op == :switch { 0 } else { step?.operand else 0 })
     and exit.target <= steps.size
     and exit.target_run == run_at(steps, exit.target)
 }
@@ -239,8 +247,10 @@ spec fn has_left(
   ways_in: [u8],
   jumps: [Jump],
   jump_count: Int,
-  step_count: Int,
+  code: [u8],
+  steps: [Step],
 ) -> Bool {
+  step_count = steps.size
   are_runs(exits, step_count)
     and done.size == exits.size
     and entries.size == exits.size + 1
@@ -248,7 +258,8 @@ spec fn has_left(
     and 0 <= jump_count <= done.count_of(true)
     and jumps.size >= exits.size
     and has_entries(exits, done, entries)
-    and has_ways(exits, done, ways_in, step_count)
+    and has_entered_arms(exits, done, entries, code, steps)
+    and has_ways(exits, done, ways_in, code, steps)
     and has_jumps(exits, done, jumps, jump_count)
 }
 
@@ -270,27 +281,126 @@ spec fn has_jumped(exits: [Exit], done: [Bool], run: Int) -> Bool {
   done.get(run) == true and exits.get(run) is some(exit) and is_jump(exit.opcode)
 }
 
-spec fn has_ways(exits: [Exit], done: [Bool], ways_in: [u8], step_count: Int) -> Bool {
+spec fn arms_of_exit(exit: Exit, code: [u8], steps: [Step]) -> List<Int> {
+  arms_at(code, steps.get(exit.step)?.offset else 0)
+}
+
+spec fn has_entered_arms(
+  exits: [Exit],
+  done: [Bool],
+  entries: [u32],
+  code: [u8],
+  steps: [Step],
+) -> Bool {
   opaque
 
+  every run, exit in exits {
+    done.get(run) != true
+      or exit.opcode != opcode(:switch)
+      or every arm in arms_of_exit(exit, code, steps) {
+        0 <= arm <= steps.size and entries.get(run_at(steps, arm)) is some(entry) and entry <= arm
+      }
+  }
+}
+
+// The run is done, and ends with a jump or a switch that leads to the target.
+spec fn has_led_to(
+  exits: [Exit],
+  done: [Bool],
+  code: [u8],
+  steps: [Step],
+  run: Int,
+  target: Int,
+) -> Bool {
+  exit = exits.get(run) else return false
+  done.get(run) == true
+    and ((is_jump(exit.opcode) and exit.target == target)
+      or (exit.opcode == opcode(:switch) and arms_of_exit(exit, code, steps).has(target)))
+}
+
+spec fn has_ways(exits: [Exit], done: [Bool], ways_in: [u8], code: [u8], steps: [Step]) -> Bool {
+  opaque
+
+  step_count = steps.size
   ways_in.size >= step_count + 2
     and (every step in 0..step_count + 2 {
       ways_in[step] < has_snapshot
         and (ways_in[step] == 0
-          or any run, exit in exits { has_jumped(exits, done, run) and exit.target == step })
+          or any run in 0..exits.size { has_led_to(exits, done, code, steps, run, step) })
     })
-    and (every run, exit in exits {
-      not has_jumped(exits, done, run)
-        or (ways_in.get(exit.target) is some(way)
-          and way != 0
-          and (way != from_before or exit.target > exit.step))
+    and (every run in 0..exits.size, target in 0..step_count + 1 {
+      not has_led_to(exits, done, code, steps, run, target)
+        or (ways_in[target] != 0 and (ways_in[target] != from_before or target > exits[run].step))
     })
-    and every one in 0..exits.size, other in 0..exits.size {
+    and every one in 0..exits.size, other in 0..exits.size, target in 0..step_count + 1 {
       one == other
-        or not (has_jumped(exits, done, one) and has_jumped(exits, done, other))
-        or exits[one].target != exits[other].target
-        or ways_in.get(exits[one].target) != from_before
+        or not (has_led_to(exits, done, code, steps, one, target)
+          and has_led_to(exits, done, code, steps, other, target))
+        or ways_in[target] != from_before
     }
+}
+
+// One more run is done, and the steps that it leads to each have one more way in.
+proof fn ways_are_added(
+  exits: [Exit],
+  done: [Bool],
+  before: [u8],
+  now: [u8],
+  code: [u8],
+  steps: [Step],
+  run: Int,
+) {
+  require has_ways(exits, done, before, code, steps),
+    done.size == exits.size,
+    done.get(run) == false
+
+  spec now_done = done.with_item_at(run, true)
+
+  require now.size == before.size,
+    every target, way in now {
+      if has_led_to(exits, now_done, code, steps, run, target) {
+        has_gained_way(before[target], way, target > exits[run].step)
+      } else {
+        way == before[target]
+      }
+    }
+
+  claim has_ways(exits, now_done, now, code, steps)
+
+  unfold has_ways(exits, done, before, code, steps)
+  prove every other in 0..exits.size, target in 0..steps.size + 2 {
+    other == run
+      or has_led_to(exits, now_done, code, steps, other, target)
+        == has_led_to(exits, done, code, steps, other, target)
+  }
+}
+
+spec fn has_gained_way(before: u8, now: u8, is_forward: Bool) -> Bool {
+  before >= has_snapshot
+    or (0 < now < has_snapshot and (now != from_before or (before == 0 and is_forward)))
+}
+
+// The rows and the exits are those of these steps, and the scanner can find their arms.
+spec fn can_leave_switches(
+  scanner: Scanner,
+  rows: [ExitRow],
+  exits: [Exit],
+  code: [u8],
+  steps: [Step],
+) -> Bool {
+  scanner.shows_arms(code, steps) and are_exits(steps, exits) and are_rows(steps, rows)
+}
+
+spec fn are_rows(steps: [Step], rows: [ExitRow]) -> Bool {
+  opaque
+
+  rows.size > steps.size / lanes
+    and every index in 0..steps.size / lanes + 1 { is_row(steps, index, rows[index]) }
+}
+
+proof fn exit_is_its_step(steps: [Step], exits: [Exit], run: Int) {
+  require are_exits(steps, exits), 0 <= run < exits.size
+  claim is_exit_of(steps, run, exits[run])
 }
 
 spec fn has_jumps(exits: [Exit], done: [Bool], jumps: [Jump], jump_count: Int) -> Bool {
@@ -315,6 +425,66 @@ spec fn has_jumps(exits: [Exit], done: [Bool], jumps: [Jump], jump_count: Int) -
 // No entry has moved later.
 spec fn only_enters(before: [u32], now: [u32]) -> Bool {
   now.size == before.size and every run, entry in now { entry <= before[run] }
+}
+
+spec fn enters_within_runs(exits: [Exit], before: [u32], now: [u32]) -> Bool {
+  now.size == before.size == exits.size + 1 and every run, exit in exits {
+    now[run] == before[run] or start_of(exits, run) <= now[run] <= exit.step
+  }
+}
+
+proof fn switch_has_left(
+  exits: [Exit],
+  done: [Bool],
+  old_entries: [u32],
+  entries: [u32],
+  old_ways: [u8],
+  ways_in: [u8],
+  jumps: [Jump],
+  jump_count: Int,
+  code: [u8],
+  steps: [Step],
+  run: Int,
+  arms: [u32],
+) {
+  require has_left(exits, done, old_entries, old_ways, jumps, jump_count, code, steps)
+  require done.get(run) == false, old_entries[run] != not_entered
+
+  spec exit = exits[run]
+
+  require exit.opcode == opcode(:switch),
+    exit.target == 0,
+    exit.target_run == 0,
+    arms == arms_of_exit(exit, code, steps)
+  require only_enters(old_entries, entries), enters_within_runs(exits, old_entries, entries)
+  require every arm in arms {
+    arm <= steps.size and entries.get(run_at(steps, arm)) is some(entry) and entry <= arm
+  }
+
+  require ways_in.size == old_ways.size,
+    every step, way in old_ways {
+      if is_among(arms, arms.size, step) {
+        has_gained_way(way, ways_in[step], step > exit.step)
+      } else {
+        ways_in[step] == way
+      }
+    }
+
+  spec now_done = done.with_item_at(run, true)
+  claim has_left(exits, now_done, entries, ways_in, jumps, jump_count, code, steps)
+
+  prove every step in 0..ways_in.size {
+    is_among(arms, arms.size, step) == has_led_to(exits, now_done, code, steps, run, step)
+  }
+
+  ways_are_added(exits, done, old_ways, ways_in, code, steps, run)
+  prove has_jumps(exits, now_done, jumps, jump_count) by {
+    unfold has_jumps(exits, done, jumps, jump_count)
+  }
+
+  prove has_entered_arms(exits, now_done, entries, code, steps) by {
+    unfold has_entered_arms(exits, done, old_entries, code, steps)
+  }
 }
 
 // Before the current run, those that have been entered are done or waiting. None from it on is.
@@ -356,7 +526,7 @@ proof fn runs_show_routes(
   opcodes: [u8],
 ) {
   require are_exits(steps, exits),
-    has_left(exits, done, entries, ways_in, jumps, jump_count, steps.size)
+    has_left(exits, done, entries, ways_in, jumps, jump_count, code, steps)
   require has_caught_up(done, entries, exits.size, []), entries[exits.size - 1] == not_entered
   require opcodes.size > steps.size,
     every index in 0..steps.size {
@@ -381,6 +551,37 @@ proof fn runs_show_routes(
         and is_live(steps, opcodes, exit.target))
   }
 
+  prove every index in 0..steps.size, target in 0..steps.size + 2 {
+    if is_way_in(code, steps, opcodes, index, target) {
+      has_led_to(exits, done, code, steps, run_at(steps, index), target)
+        and exits[run_at(steps, index)].step == index
+    }
+  } by {
+    step_is_in_its_run(steps, exits, index)
+  }
+
+  prove every run in 0..exits.size, target in 0..steps.size + 2 {
+    if has_led_to(exits, done, code, steps, run, target) {
+      is_label(code, steps, target) and is_live(steps, opcodes, target)
+    }
+  } by {
+    exit_is_its_step(steps, exits, run)
+    prove leads_to(code, steps[exits[run].step], target)
+    unfold has_entered_arms(exits, done, entries, code, steps)
+  }
+
+  prove every index in 0..steps.size {
+    if is_live(steps, opcodes, index) and steps[index].op is :switch {
+      every arm in arms_at(code, steps[index].offset) {
+        0 <= arm <= steps.size and is_way_in(code, steps, opcodes, index, arm)
+      }
+    }
+  } by {
+    step_is_in_its_run(steps, exits, index)
+    unfold has_entered_arms(exits, done, entries, code, steps)
+  }
+
+  unfold has_ways(exits, done, ways_in, code, steps)
   prove every index in 0..steps.size {
     not (is_live(steps, opcodes, index) and steps[index].op.falls_through)
       or is_live(steps, opcodes, index + 1)

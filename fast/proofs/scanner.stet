@@ -5,12 +5,23 @@ pub spec fn Scanner.is_ready(self) -> Bool { @opcodes.size == @operands.size == 
 
 // It knows where the code's instructions are. The later passes leave all of this alone.
 pub spec fn Scanner.has_split(self, code: [u8]) -> Bool {
-  @step_count <= code.size <= max_code_size
-    and @step_count + 2 * lanes <= @offsets.size
-    and offset_of(code, @step_count) == code.size
-    and (every step in 0..@step_count + 1 { @offsets[step] == offset_of(code, step) })
-    and is_padded(@padded, code)
-    and are_indexed(@starts, @first_steps, @offsets, @step_count)
+  is_split(code, @step_count, @offsets, @padded, @starts, @first_steps)
+}
+
+spec fn is_split(
+  code: [u8],
+  step_count: Size,
+  offsets: [u32],
+  padded: [u8],
+  starts: [u8],
+  first_steps: [u32],
+) -> Bool {
+  step_count <= code.size <= max_code_size
+    and step_count + 2 * lanes <= offsets.size
+    and offset_of(code, step_count) == code.size
+    and (every step in 0..step_count + 1 { offsets[step] == offset_of(code, step) })
+    and is_padded(padded, code)
+    and are_indexed(starts, first_steps, offsets, step_count)
 }
 
 // Only opcodes and operands differ.
@@ -33,6 +44,61 @@ pub spec fn Scanner.has_read(self, function: StackFunction) -> Bool {
     })
     and (every step in @step_count..@step_count + 2 * lanes { @opcodes[step] == Int(StackOp.trap) })
     and @operands[@step_count] == 0
+}
+
+// Each target of each switch is a step, or the end of the code.
+pub spec fn Scanner.has_tables(self, code: [u8]) -> Bool {
+  @step_count <= @offsets.size
+    and every step in 0..@step_count { has_table(code, @offsets[step], @step_count) }
+}
+
+pub spec fn has_table(code: [u8], offset: Int, step_count: Int) -> Bool {
+  op_at(code, offset) != :switch or has_arms(code, offset, step_count)
+}
+
+// It can find the arms of each switch among these steps, whatever the opcodes and operands become.
+pub spec fn Scanner.shows_arms(self, code: [u8], steps: [Step]) -> Bool {
+  split_shows_arms(code, steps, @step_count, @offsets, @padded, @starts, @first_steps)
+}
+
+spec fn split_shows_arms(
+  code: [u8],
+  steps: [Step],
+  step_count: Size,
+  offsets: [u32],
+  padded: [u8],
+  starts: [u8],
+  first_steps: [u32],
+) -> Bool {
+  opaque
+
+  is_split(code, step_count, offsets, padded, starts, first_steps)
+    and steps.size == step_count
+    and every index, step in steps {
+      step.op is not :switch
+        or (offsets[index] == step.offset
+          and op_at(code, step.offset) == :switch
+          and has_arms(code, step.offset, step_count))
+    }
+}
+
+pub proof fn scanner_shows_arms(scanner: Scanner, code: [u8], steps: [Step]) {
+  require scanner.has_split(code), scanner.has_tables(code), steps.size == scanner.step_count
+  require every index, step in steps {
+    step.offset == scanner.offsets[index] and op_at(code, step.offset) == step.op
+  }
+
+  claim scanner.shows_arms(code, steps)
+}
+
+proof fn switch_is_shown(scanner: Scanner, code: [u8], steps: [Step], switch: Int) {
+  require scanner.shows_arms(code, steps), steps.get(switch)?.op == :switch
+  claim scanner.has_split(code) and steps.size == scanner.step_count
+
+  spec offset = steps[switch].offset
+  claim scanner.offsets[switch] == offset
+    and op_at(code, offset) == :switch
+    and has_arms(code, offset, steps.size)
 }
 
 pub spec fn is_read(function: StackFunction, offset: Int, byte: u8, operand: u32) -> Bool {
@@ -85,6 +151,7 @@ spec fn are_indexed(starts: [u8], first_steps: [u32], offsets: [u32], step_count
       step = first_steps[place / lanes] + place % lanes
       offset = place / lanes * lanes + start
       (place % lanes > 0 and starts[place - 1] == start)
+        or start == no_start
         or offset > size
         or (step <= step_count and offsets[step] == offset)
     })
@@ -304,4 +371,122 @@ proof fn stored_steps_are_read(scanner: Scanner, function: StackFunction, stored
   }
 
   claim scanner.operands[step_count] == 0
+  claim every step in 0..step_count { op_at(function.code, scanner.offsets[step]) != :switch }
+}
+
+proof fn word_has_operand(padded: [u8], offset: Int, operand: u32) {
+  require 0 <= offset, offset + 5 <= padded.size
+  require operand == operand_of(padded[offset], padded.load_le32(offset + 1))
+  claim padded[offset] > opcode(:switch) or operand == operand_in(padded, offset)
+
+  word = padded.load_le32(offset + 1)
+  prove word & 0 == 0
+    and word & 0xff == word % 0x100
+    and word & 0xffff == word % 0x1_0000
+    and word & 0xffff_ffff == word by bits
+  unfold operand_in(padded, offset)
+}
+
+// The instruction reads as the scanner has it, unless it's cut short.
+proof fn lone_step_is_read(padded: [u8], function: StackFunction, offset: Int, operand: u32) {
+  require is_padded(padded, function.code), 0 <= offset < function.code.size
+
+  spec byte = padded[offset]
+
+  require byte <= opcode(:switch), operand == operand_in(padded, offset)
+  require byte is not (3 | 4) or operand < function.local_count
+
+  spec end = if byte == opcode(:switch) { offset + 7 + 4 * operand } else { offset + sizes[byte] }
+  claim if end <= function.code.size {
+    after(function.code, offset) == end and is_read(function, offset, byte, operand)
+  } else {
+    after(function.code, offset) > function.code.size
+  }
+
+  unfold operand_in(padded, offset)
+}
+
+spec fn are_rising(offsets: [u32], step_count: Int) -> Bool {
+  step_count < offsets.size
+    and (every step in 0..step_count + 1 { step <= offsets[step] })
+    and every later in 0..step_count + 1 {
+      every earlier in 0..later { offsets[earlier] < offsets[later] }
+    }
+}
+
+// The first few steps are in `starts` and `first_steps`, and the other lanes are empty.
+spec fn lists_steps(starts: [u8], first_steps: [u32], offsets: [u32], count: Int) -> Bool {
+  0 <= count <= offsets.size
+    and starts.size == first_steps.size * lanes
+    and (every block, step in first_steps {
+      step <= min(count, block * lanes) and step < offsets.size and offsets[step] >= block * lanes
+    })
+    and (every place, start in starts {
+      step = first_steps[place / lanes] + place % lanes
+      start == no_start or (step < count and offsets[step] == place / lanes * lanes + start)
+    })
+    and every step in 0..count { is_listed(starts, first_steps, step, offsets[step]) }
+}
+
+proof fn empty_block_is_listed(
+  starts: [u8],
+  first_steps: [u32],
+  offsets: [u32],
+  step: u32,
+  step_count: Int,
+) {
+  require lists_steps(starts, first_steps, offsets, step),
+    are_rising(offsets, step_count),
+    step <= step_count
+  require offsets[step] >= first_steps.size * lanes,
+    step == 0 or offsets[step - 1] < first_steps.size * lanes
+  claim lists_steps(starts + [no_start; lanes], first_steps + [step], offsets, step)
+}
+
+proof fn step_is_listed(
+  starts: [u8],
+  first_steps: [u32],
+  offsets: [u32],
+  step: Int,
+  step_count: Int,
+) {
+  require lists_steps(starts, first_steps, offsets, step),
+    are_rising(offsets, step_count),
+    step <= step_count
+
+  spec block = offsets[step] / lanes
+
+  require first_steps.size == block + 1
+
+  spec lane = step - first_steps[block]
+  claim 0 <= lane < lanes
+  claim lists_steps(
+    starts.with_item_at(block * lanes + lane, u8(offsets[step] % lanes)),
+    first_steps,
+    offsets,
+    step + 1,
+  )
+
+  steps_are_apart(offsets, step_count, first_steps[block], step)
+}
+
+proof fn steps_are_apart(offsets: [u32], step_count: Int, earlier: Int, later: Int) {
+  require are_rising(offsets, step_count), 0 <= earlier <= later <= step_count
+  decreases later
+  claim offsets[earlier] + later - earlier <= offsets[later]
+
+  if earlier < later { steps_are_apart(offsets, step_count, earlier, later - 1) }
+}
+
+proof fn listed_steps_are_indexed(
+  starts: [u8],
+  first_steps: [u32],
+  offsets: [u32],
+  step_count: Int,
+) {
+  require step_count >= 0,
+    lists_steps(starts, first_steps, offsets, step_count + 1),
+    are_rising(offsets, step_count)
+  require first_steps.size == offsets[step_count] / lanes + 1
+  claim are_indexed(starts, first_steps, offsets, step_count)
 }

@@ -9,6 +9,7 @@ spec data View {
   ways_in: List<u8>,
   snapshots: List<u32>,
   saved: List<List<Int>?>,
+  arms: List<Arm>,
 }
 
 spec fn View.count(self) -> Int { @draft.instructions.size }
@@ -45,6 +46,7 @@ spec fn View.is_walk(self, chart: Chart, walk: Walk, done: Int, entered: Int) ->
     and knows_departures(chart, walk, done)
     and @knows_jumps(chart, walk, done, entered)
     and @knows_stacks(chart, walk, done, entered)
+    and @knows_switches(chart, walk, done, entered)
     and @knows_labels(chart, walk, entered)
 }
 
@@ -89,22 +91,60 @@ spec fn are_moves(instructions: [Instruction], start: Int, end: Int) -> Bool {
     and every address in start..end { instructions[address].op is :move }
 }
 
-// A jump takes a settled stack along, unless it's the only way into its label.
 spec fn View.knows_stacks(self, chart: Chart, walk: Walk, done: Int, entered: Int) -> Bool {
   opaque
 
   every index, point in walk.departures {
-    target = chart.operand(index)
     index >= done
       or not chart.jumps(index)
-      or if point.slots.is_empty() or not chart.is_lone(target) {
-        is_settled(chart, point.slots)
-      } else if target < entered {
-        arrival(walk, target)?.slots == point.slots
-      } else {
-        @saved_at(target) == point.slots
-      }
+      or @can_bring(chart, walk, point.slots, chart.operand(index), entered)
   }
+}
+
+// A jump or a switch takes a settled stack along, unless it's the only way into the label.
+spec fn View.can_bring(
+  self,
+  chart: Chart,
+  walk: Walk,
+  slots: [Int],
+  label: Int,
+  entered: Int,
+) -> Bool {
+  if slots.is_empty() or not chart.is_lone(label) {
+    is_settled(chart, slots)
+  } else if label < entered {
+    arrival(walk, label)?.slots == slots
+  } else {
+    @saved_at(label) == slots
+  }
+}
+
+spec fn View.knows_switches(self, chart: Chart, walk: Walk, done: Int, entered: Int) -> Bool {
+  opaque
+
+  every point in walk.trail {
+    not has_switched(chart.setting, point) or @knows_switch(chart, walk, point, done, entered)
+  }
+}
+
+// The switch before the point has listed its arms, with the depth of its stack.
+spec fn View.knows_switch(
+  self,
+  chart: Chart,
+  walk: Walk,
+  point: Point,
+  done: Int,
+  entered: Int,
+) -> Bool {
+  switch = @draft.instructions.get(point.address - 1) else return false
+  point.step <= done
+    and chart.op(point.step - 1) == :switch
+    and every place, label in chart.arms(point.step - 1) {
+      @arms.get(switch.c + place) is some(arm)
+        and arm.step == label
+        and arm.depth == point.slots.size
+        and @can_bring(chart, walk, point.slots, label, entered)
+    }
 }
 
 spec fn View.saved_at(self, label: Int) -> List<Int>? { try @saved.get(label) }
@@ -156,6 +196,7 @@ proof fn walk_starts(chart: Chart, view: View) {
 // The draft has only been added to, and the first few marks are as they were.
 spec fn View.builds_on(self, before: View, entered: Int) -> Bool {
   adds_to(before.draft, @draft)
+    and @arms == before.arms
     and @draft.offsets.size == @count()
     and entered <= min(@marks.size, before.marks.size)
     and every label in 0..entered { @marks[label] == before.marks[label] }
@@ -172,6 +213,7 @@ proof fn walk_stays(chart: Chart, before: View, now: View, index: Int) {
   } by {
     trail_stays(chart.setting, before.draft, now.draft, walk.trail)
     unfold before.knows_stacks(chart, walk, index, index + 1)
+    unfold before.knows_switches(chart, walk, index, index + 1)
     is_a_walk(chart, now, walk, index, index + 1)
   }
 }
@@ -188,6 +230,7 @@ spec fn View.has_stepped(
   to = Point { step: end, address: @count(), slots }
   target = chart.operand(end - 1)
   chart.op(index) is not none
+    and chart.op(index) != :switch
     and (end == index + 1 or (end == index + 2 and chart.combined(index) is not none))
     and end < @marks.size
     and @builds_on(before, index + 1)
@@ -257,9 +300,119 @@ proof fn step_extends_walk(
         not chart.is_lone(chart.operand(other))
       }
     } by {
-      lone_label_has_one_jump(chart, other, end - 1)
+      lone_label_has_one_jump(chart, other, end - 1, chart.operand(other))
     }
   }
+
+  prove every earlier in walk.trail {
+    if has_switched(chart.setting, earlier) { now.knows_switch(chart, next, earlier, end, end) }
+  } by {
+    unfold before.knows_switches(chart, walk, index, index + 1)
+    prove before.knows_switch(chart, walk, earlier, index, index + 1)
+    prove every label in chart.arms(earlier.step - 1) {
+      if chart.leads_to(end - 1, label) { not chart.is_lone(label) }
+    } by {
+      lone_label_has_one_jump(chart, earlier.step - 1, end - 1, label)
+    }
+
+    step_is_sound(chart, earlier.step - 1)
+  }
+
+  prove now.knows_switches(chart, next, end, end)
+  is_a_walk(chart, now, next, end, end)
+}
+
+// The switch has been translated, and took these slots along.
+spec fn View.has_fanned_out(self, chart: Chart, before: View, index: Int, slots: [Int]) -> Bool {
+  switch = @draft.instructions.last() else return false
+  chart.op(index) == :switch
+    and index + 1 < @marks.size
+    and View { ..self, arms: before.arms }.builds_on(before, index + 1)
+    and performs(chart.setting, @draft, before.point(index), Point {
+      step: index + 1,
+      address: @count(),
+      slots,
+    })
+    and switch.c == before.arms.size
+    and @arms.size == before.arms.size + chart.arms(index).size
+    and (every place, arm in before.arms { @arms[place] == arm })
+    and (every place, label in chart.arms(index) {
+      @arms[switch.c + place].step == label and @arms[switch.c + place].depth == slots.size
+    })
+    and (is_settled(chart, slots) or every label in chart.arms(index) { chart.is_lone(label) })
+    and @saved.size == before.saved.size
+    and every label, stack in before.saved {
+      if slots.size > 0
+          and chart.arms(index).has(label)
+          and label > index
+          and not chart.is_fallen_into(label) {
+        @saved[label] == slots
+      } else {
+        @saved[label] == stack
+      }
+    }
+}
+
+proof fn switch_is_walked(chart: Chart, before: View, now: View, index: Int, slots: [Int]) {
+  require before.has_walked(chart, index, index + 1),
+    now.has_fanned_out(chart, before, index, slots)
+  require now.saved.size == chart.size() + 2
+  claim now.has_walked(chart, index + 1, index + 1)
+
+  prove every walk: Walk {
+    if before.is_walk(chart, walk, index, index + 1) { now.has_walked(chart, index + 1, index + 1) }
+  } by {
+    switch_extends_walk(chart, before, now, walk, index, slots)
+  }
+}
+
+proof fn switch_extends_walk(
+  chart: Chart,
+  before: View,
+  now: View,
+  walk: Walk,
+  index: Int,
+  slots: [Int],
+) {
+  require before.is_walk(chart, walk, index, index + 1),
+    now.has_fanned_out(chart, before, index, slots)
+  require now.saved.size == chart.size() + 2
+  claim now.has_walked(chart, index + 1, index + 1)
+
+  end = index + 1
+  point = point_after(chart.setting, end, now.count(), slots)
+  next = Walk { ..walk, trail: walk.trail + [point] }
+  trail_goes_on(chart.setting, before.draft, now.draft, walk.trail, point)
+  step_is_sound(chart, index)
+  prove every other in 0..index, label in 0..chart.size() + 2 {
+    if chart.leads_to(other, label) and chart.is_lone(label) {
+      now.saved[label] == before.saved[label]
+    }
+  } by {
+    if chart.leads_to(index, label) { lone_label_has_one_jump(chart, other, index, label) }
+  }
+
+  prove knows_departures(chart, next, end) by { unfold knows_departures(chart, walk, index) }
+  prove now.knows_jumps(chart, next, end, end) by {
+    unfold before.knows_jumps(chart, walk, index, end)
+  }
+
+  prove now.knows_labels(chart, next, end) by { unfold before.knows_labels(chart, walk, end) }
+  prove now.knows_stacks(chart, next, end, end) by {
+    unfold before.knows_stacks(chart, walk, index, end)
+  }
+
+  prove every earlier in walk.trail {
+    if has_switched(chart.setting, earlier) { now.knows_switch(chart, next, earlier, end, end) }
+  } by {
+    unfold before.knows_switches(chart, walk, index, end)
+    prove before.knows_switch(chart, walk, earlier, index, end)
+    prove every label in chart.arms(earlier.step - 1) { chart.leads_to(earlier.step - 1, label) }
+  }
+
+  prove now.knows_switch(chart, next, point, end, end)
+  prove now.knows_switches(chart, next, end, end)
+  is_a_walk(chart, now, next, end, end)
 }
 
 proof fn dead_step_is_walked(chart: Chart, view: View, index: Int) {
@@ -320,6 +473,16 @@ proof fn label_extends_walk(chart: Chart, before: View, now: View, walk: Walk, i
   prove now.knows_labels(chart, next, index + 1)
 
   prove now.knows_stacks(chart, next, index, index + 1)
+  prove every point in walk.trail {
+    if has_switched(chart.setting, point) { now.knows_switch(chart, next, point, index, index + 1) }
+  } by {
+    unfold before.knows_switches(chart, walk, index, index)
+    prove before.knows_switch(chart, walk, point, index, index)
+    step_is_sound(chart, point.step - 1)
+  }
+
+  prove now.knows_switches(chart, next, index, index + 1)
+  is_a_walk(chart, now, next, index, index + 1)
 }
 
 spec fn View.has_registers(self) -> Bool {
@@ -446,11 +609,21 @@ spec fn View.is_linked(self, chart: Chart, linked: [Instruction], jump: Int) -> 
   before.a == chart.setting.first_temporary + mark.depth and now.a == mark.address
 }
 
+// Each arm had its label's depth, and these are their addresses.
+spec fn View.has_linked_arms(self, targets: [u32]) -> Bool {
+  targets.size == @arms.size and every place, arm in @arms {
+    @marks.get(arm.step) is some(mark)
+      and mark.depth == arm.depth
+      and mark.address == targets[place]
+  }
+}
+
 proof fn linking_completes_trail(chart: Chart, view: View, linked: Draft) {
   spec end = chart.size()
 
   require view.has_walked(chart, end, end + 1), links(view.draft, linked)
   require linked.instructions.size == view.count(), linked.offsets.size == view.count()
+  require view.has_linked_arms(linked.targets)
   require every jump in 0..end {
     not chart.jumps(jump) or view.is_linked(chart, linked.instructions, jump)
   }
@@ -466,6 +639,33 @@ proof fn linking_completes_trail(chart: Chart, view: View, linked: Draft) {
     } by {
       jump_lands(chart, view, walk, linked, point.step - 1, point)
     }
+
+    arms_land(chart, view, walk, linked)
+    is_a_trail(chart.setting, linked, walk.trail)
+  }
+}
+
+proof fn arms_land(chart: Chart, view: View, walk: Walk, linked: Draft) {
+  spec end = chart.size()
+
+  require view.is_walk(chart, walk, end, end + 1),
+    links(view.draft, linked),
+    view.has_linked_arms(linked.targets)
+
+  claim switches_land(chart.setting, linked, walk.trail)
+
+  prove every point in walk.trail {
+    if has_switched(chart.setting, point) {
+      every place, label in arms_before(chart.setting, point) {
+        arrival(walk, label) is some(target)
+          and is_arm_landing(chart.setting, linked, point, place, target)
+      }
+    }
+  } by {
+    unfold view.knows_switches(chart, walk, end, end + 1)
+    unfold view.knows_labels(chart, walk, end + 1)
+    prove view.knows_switch(chart, walk, point, end, end + 1)
+    step_is_sound(chart, point.step - 1)
   }
 }
 
