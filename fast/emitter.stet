@@ -115,7 +115,8 @@ pub fn Emitter.translate(edit self, functions: [StackFunction], index: Size) -> 
     return none
   }
 
-  if not (@scanner.scan(function) or @scanner.scan_with_switches(function)) { return none }
+  has_switches = not @scanner.scan(function)
+  if has_switches and not @scanner.scan_with_switches(function) { return none }
   spec scanned = @scanner
   if not @pool.assign_registers(edit @scanner, function) { return none }
   spec (pooled, constants) = (@scanner, @pool.constants())
@@ -146,7 +147,12 @@ pub fn Emitter.translate(edit self, functions: [StackFunction], index: Size) -> 
 
   proof passes_make_chart(scanned, pooled, @scanner, function, constants, @chart)
   @stack.start(u32(function.local_count + @pool.constants().size))
-  @follow(functions) catch _ { return none }
+  {
+    if has_switches { @follow(functions, () => true) } else { @follow(functions, () => false) }
+  } catch _ {
+    return none
+  }
+
   targets = try @link_arms()
   if @stack.deepest > max_depth or not @link_jumps(proof_only(targets)) { return none }
   spec linked = Draft { ..@view().draft, targets }
@@ -175,7 +181,10 @@ pub fn Emitter.translate(edit self, functions: [StackFunction], index: Size) -> 
   output
 }
 
-simd fn Emitter.follow(edit self, functions: [StackFunction]) fails Declined {
+// It's compiled once for each closure. Even unused, the code for a switch would slow the routine
+// loop.
+simd fn Emitter.follow(edit self, functions: [StackFunction], has_switches: pure fn() -> Bool)
+    fails Declined {
   proved require @has_chart()
     and @chart.setting.functions == functions
     and @routes.ways_in == @chart.ways
@@ -226,7 +235,7 @@ simd fn Emitter.follow(edit self, functions: [StackFunction]) fails Declined {
       lane = masks.first_set_bit(stops)
       proof next_stop(@chart, base, stops, waiting, lane, masks.clear_first_set_bit(stops))
       stops = masks.clear_first_set_bit(stops)
-      @emit_special(functions, base, lane, waiting)
+      @emit_special(functions, base, lane, waiting, has_switches())
       waiting = lane + Int(@plan.takes_next[lane] != 0) + 1
     }
 
@@ -360,6 +369,7 @@ inline fn Emitter.emit_special(
   base: Size,
   lane: Size,
   waiting: Lane,
+  has_switches: Bool,
 ) fails Declined {
   proved require @is_at(base + waiting)
     and @has_plan(base)
@@ -389,6 +399,7 @@ inline fn Emitter.emit_special(
   } else if @plan.op(lane).shape is :jump | :branch | :compare {
     @jump(@plan.op(lane), @plan.pops[lane], last, base, proof_only(step))
   } else if @plan.op(lane) is :switch {
+    if not has_switches { fail Declined {} }
     @switch(step, base)
   } else {
     @emit_other(step, last, @plan.op(lane))
@@ -674,7 +685,7 @@ inline fn Emitter.jump(
 }
 
 // The stack is settled once if any arm is a join.
-fn Emitter.switch(edit self, step: Size, base: Size) fails Declined {
+inline fn Emitter.switch(edit self, step: Size, base: Size) fails Declined {
   proved require @is_before(step) and @has_plan(base) and base <= step
   proved require @chart.op(step) == :switch and @stack.depth > 0
   claim never panics

@@ -236,7 +236,7 @@ pub inline fn Scanner.arms_of(
   @find_arms(switch, code) else panic("the scan checked its targets")
 }
 
-simd fn Scanner.find_arms(self, switch: Size, code: ProofOnly<[u8]>) -> List<u32>? {
+inline fn Scanner.find_arms(self, switch: Size, code: ProofOnly<[u8]>) -> List<u32>? {
   proved require @has_split(code)
     and switch < @step_count
     and op_at(code, @offsets[switch]) == :switch
