@@ -175,8 +175,6 @@ fn Decoder.has_good_table(self, code: [u8], switch: Step) -> Bool {
     }
 
     target = code.load_le32(target_position(switch.offset, place))
-    prove target == target_at(code, switch.offset, place)
-      and has_target_at(code, switch.offset, target)
     arm = @find_target(target, code) else return false
     proof arm_is_found(code, switch.offset, place, arm)
   }

@@ -8,7 +8,7 @@ import ../rules/faults {
 }
 import ./decoder {
   BadCode, Entry, Step, arms_at, arms_of, finds_arms, is_decoded, is_jump, is_label, is_resolved,
-  leads_to, max_code_size, step_is_a_target,
+  leads_to, max_code_size,
 }
 import ./stack_code { StackFunction }
 
@@ -76,10 +76,7 @@ pub fn trace_paths(
     if op is :switch {
       arms = arms_of(steps[index], functions[function].code, step_at)
       proof arms_are_reached(functions, code, steps, index, arms)
-      if arms.has(u32(steps.size)) {
-        proof end_is_a_bad_target(functions, code, offset, depth, u32(code.size))
-        fail BadCode { function, offset, problem: :bad_target }
-      }
+      if arms.has(u32(steps.size)) { fail BadCode { function, offset, problem: :bad_target } }
 
       if depth == 0 { fail BadCode { function, offset, problem: :stack_underflow } }
       spec (before, was_done) = (steps, done)
@@ -156,7 +153,6 @@ fn fan_out(
   spec joined = steps
   start = waiting.size
   for place, arm in arms {
-    invariant are_waiting(steps, done, waiting, -1) and start <= waiting.size
     invariant keeps_instructions(joined, steps) and every index, step in joined {
       if not is_reached(step) and is_among(arms, place, index) {
         steps[index].depth == depth

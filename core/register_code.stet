@@ -16,8 +16,7 @@ pub type Shape =
   | call     // a = what function number b returns. `arguments_of` finds its arguments from c.
   | ret      // Return b.
   | trap
-  // Go to the address that `target_for` finds for b, in the table at c that has a entries.
-  | switch
+  | switch  // Go where `target_for` says for b. There are a entries, from `targets[c]` on.
 
 // Each does what the stack instruction of the same name does, if there is one. jump_lt and the like
 // are a comparison and a jump_if in one.

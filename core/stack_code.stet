@@ -121,14 +121,9 @@ pub fn StackOp.store_switch(edit code: [u8], offset: Size, entries: [u32], defau
 
   code[offset] = u8(Int(StackOp.switch))
   code.store_le16(offset + 1, u16(entries.size))
-  spec counted = code
   for place in 0..entries.size + 1 {
     invariant every done in 0..place {
       target_at(code, offset, done) == (entries.get(done) else default)
-    }
-
-    invariant every other, byte in counted {
-      offset + 3 <= other < offset + 3 + 4 * place or code[other] == byte
     }
 
     code.store_le32(target_position(offset, place), entries.get(place) else default)

@@ -19,8 +19,7 @@ import ./decoder {
   is_label, max_code_size,
 }
 import ./flow {
-  depth_after, expects_jump, has_its_way_in, is_reached, is_traced, jumps_to, leaves_well, pops_of,
-  starts_well,
+  depth_after, has_its_way_in, is_reached, is_traced, jumps_to, leaves_well, pops_of, starts_well,
 }
 import ./pretend_stack { Move, PretendStack, snapshot_stays }
 import ./register_code { ConditionalJump, Instruction, RegisterFunction, RegisterOp, opposite }
@@ -589,7 +588,6 @@ fn Translator.switch(edit self, steps: [Step], index: Size, arms: [u32]) {
   claim @has_fanned_out(old self, index)
 
   step = steps[index]
-  prove every arm in arms { expects_jump(steps, index, arm, step.depth - 1) }
   var b = @stack.pop()
   if arms.any(arm => @must_settle(steps[arm])) {
     b = @stack.settle_keeping(b, b, edit @output.instructions).0

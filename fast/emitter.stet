@@ -20,7 +20,7 @@ import ./proofs/renaming { is_renamed_instruction, renaming_keeps_trail }
 import ../proofs/trail {
   Trail, bytes_before, is_complete, is_copy, is_well_formed, origin, Draft, Point, Setting, absorbs,
   adds_to, has_trail, is_register, is_trail, lands, links, performs, point_after, settles,
-  trail_goes_on, trail_starts, trail_stays, arms_before, has_switched, is_a_trail, is_arm_landing,
+  trail_goes_on, trail_starts, trail_stays, arms_before, has_switched, is_arm_landing,
   switches_land,
 }
 import ./proofs/chart { Chart, lone_label_has_one_jump, next_stop, row_ends, step_is_sound }
@@ -30,7 +30,7 @@ import ./routes {
   Jump, Routes, are_live_jumps, from_before, has_marked, has_snapshot, is_routed, shows,
 }
 import ./rows { by_opcode, growth, lanes, opcode }
-import ./scanner { Scanner, scanner_shows_arms, typical_steps }
+import ./scanner { Scanner, typical_steps }
 import ./short_stack { ShortStack, are_tidy, spare }
 
 const blank = Instruction { op: :move, a: 0, b: 0, c: 0 }
@@ -219,6 +219,8 @@ simd fn Emitter.follow(edit self, functions: [StackFunction], has_switches: pure
       invariant @routes.ways_in.size == old @routes.ways_in.size
         and @is_at(base + waiting)
         and @has_plan(base)
+
+      // The bits that are left are the stops that haven't been handled.
       invariant @chart.has_stops(base, stops, waiting) and base + waiting <= step_count
       decreases stops
 
@@ -391,7 +393,6 @@ inline fn Emitter.emit_special(
 
   step = base + lane
   last = step + Int(@plan.takes_next[lane] != 0)
-  prove @plan.describes(@chart, step, lane)
   if @plan.pops[lane] == varies {
     @call(functions, step, last)
   } else if @stack.depth < @plan.pops[lane] {
@@ -695,11 +696,6 @@ inline fn Emitter.switch(edit self, step: Size, base: Size) fails Declined {
   proof step_is_shown(self, step)
   proof step_is_sound(@chart, step)
   arms = @scanner.arms_of(step, proof_only(@chart.setting.code), proof_only(@chart.setting.steps))
-  prove every arm in arms {
-    arm < @chart.size() and @chart.way(arm) != 0 and (@is_join(arm) or @chart.is_lone(arm))
-  } by {
-    label_is_shown(self, arm, step + 1)
-  }
 
   b = @stack.pop()
   offset = @scanner.offsets[step]
@@ -713,7 +709,6 @@ inline fn Emitter.switch(edit self, step: Size, base: Size) fails Declined {
     @save_snapshots(arms, step, base)
   }
 
-  prove settled.has_made_copies(popped, offset)
   prove is_settled(@chart, @stack.registers()) or every arm in arms { @chart.is_lone(arm) }
   spec (noted, carried) = (self, @stack.registers())
   @add(Instruction { op: :switch, a: @scanner.operands[step], b, c: u32(@arms.size) }, offset)

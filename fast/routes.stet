@@ -349,9 +349,7 @@ inline fn leave(
     ways_are_added(exits, old done, old ways_in, ways_in, code, steps, run)
   }
 
-  prove has_entered_arms(exits, done, entries, code, steps) by {
-    unfold has_entered_arms(exits, old done, old entries, code, steps)
-  }
+  prove has_entered_arms(exits, done, entries, code, steps)
 
   jumps[jump_count] = Jump { step: exit.step, target: exit.target }
   prove has_jumps(exits, done, jumps, jump_count + Int(is_jump(exit.opcode)))
@@ -384,14 +382,7 @@ fn enter_arms(
 
   claim enters_within_runs(exits, old entries, entries)
 
-  for place, arm in arms {
-    invariant only_enters(old entries, entries) and has_caught_up(done, entries, current, revived)
-    invariant enters_within_runs(exits, old entries, entries)
-    invariant every earlier in 0..place {
-      entries.get(run_at(steps, arms[earlier])) is some(entry) and entry <= arms[earlier]
-    }
-
-    proof step_is_in_its_run(steps, exits, arm)
+  for arm in arms {
     run = run_of(rows, arm, steps)
     if run < current and entries[run] == not_entered { revived.push(run) }
     entries[run] = min(entries[run], arm)
@@ -469,10 +460,6 @@ fn revive(
 
   var jump_count = first_jump
   entries[first] = min(entries[first], exits[first].step)
-  prove has_entered_arms(exits, done, entries, code, steps) by {
-    unfold has_entered_arms(exits, done, old entries, code, steps)
-  }
-
   revived.clear()
   revived.push(first)
   while revived.pop() is some(run) {

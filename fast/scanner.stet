@@ -74,6 +74,8 @@ pub simd fn Scanner.scan(edit self, function: StackFunction) -> Bool {
   var step: Size = 0, first = [u8(0); lanes], bad: u64 = 0
   for block in 0..block_count {
     invariant @has_stored(step) and (block == 0 or step + 2 * lanes <= @opcodes.size)
+
+    // `step_at` can find each step in the blocks so far.
     invariant @first_steps.size == block and lists_blocks(@padded, @starts, @first_steps, step)
     invariant step <= block * lanes and every lane in 0..lanes {
       first[lane] < lanes and block * lanes + first[lane] == start_in(@padded, step)
@@ -123,8 +125,6 @@ pub simd fn Scanner.scan_with_switches(edit self, function: StackFunction) -> Bo
   if not @read_steps(function) { return false }
   @index_steps()
   for step, byte in @opcodes[..@step_count] {
-    invariant every earlier in 0..step { has_table(function.code, @offsets[earlier], @step_count) }
-
     if byte == opcode(:switch) and @find_arms(step, proof_only(function.code)) is none {
       return false
     }
@@ -204,12 +204,8 @@ inline fn Scanner.index_steps(edit self) {
 
     block = offset / lanes
     while @first_steps.size <= block {
-      invariant lists_steps(@starts, @first_steps, @offsets, step)
-        and @first_steps.size <= block + 1
-      invariant step == 0 or @offsets[step - 1] < @first_steps.size * lanes
       decreases block + 1 - @first_steps.size
 
-      proof empty_block_is_listed(@starts, @first_steps, @offsets, u32(step), @step_count)
       @first_steps.push(u32(step))
       @starts.extend([no_start; lanes])
     }
@@ -217,8 +213,6 @@ inline fn Scanner.index_steps(edit self) {
     proof step_is_listed(@starts, @first_steps, @offsets, step, @step_count)
     @starts[block * lanes + step - @first_steps[block]] = u8(offset % lanes)
   }
-
-  proof listed_steps_are_indexed(@starts, @first_steps, @offsets, @step_count)
 }
 
 // Returns the steps that a switch's entries and its default lead to.
@@ -232,7 +226,6 @@ pub inline fn Scanner.arms_of(
   claim never panics
   claim result == arms_at(code, steps[switch].offset) and every arm in result { arm <= steps.size }
 
-  proof switch_is_shown(self, code, steps, switch)
   @find_arms(switch, code) else panic("the scan checked its targets")
 }
 

@@ -1,13 +1,13 @@
 // Proves that a translation with a complete trail keeps the other promises in rules/output.stet.
-import ../core/decoder { is_jump, leads_to, position_at, step_is_a_target, target_is_a_step }
+import ../core/decoder { is_jump, leads_to, position_at, target_is_a_step }
 import ../core/flow { pops_of }
 import ../rules/bytecode { has_target_at, is_start, offset_of }
 import ../rules/faults { Path, can_reach, depth_before, goes_on, is_valid, leads_there, pops_at }
 import ../rules/output { comes_from, is_in_range, is_target, is_translation }
 import ./simulation { Translation, step_is_read, trail_shows_same_behavior }
 import ./trail {
-  Draft, Point, Setting, arms_before, follows, has_switched, is_arm_landing, is_complete,
-  is_landing, is_trail, performs, settles, switches_land,
+  Draft, Point, Setting, arms_before, follows, has_switched, is_complete, is_landing, is_trail,
+  performs, settles, switches_land,
 }
 
 pub proof fn trail_shows_translation(translation: Translation, trail: [Point]) {
@@ -125,7 +125,6 @@ proof fn settling_copy_is_good(translation: Translation, from: Point, to: Point,
     }
   } by {
     step_is_read(translation, index)
-    step_is_a_target(translation.function.code, step, translation.steps.size, from.step)
   }
 }
 
@@ -151,10 +150,6 @@ proof fn work_is_good(translation: Translation, from: Point, to: Point) {
 
   claim is_good(translation, to.address - 1)
 
-  unfold performs(translation.setting(), translation.draft(), from, to)
-  step_is_read(translation, from.step)
-  step_is_read(translation, to.step - 1)
-  if to.step < translation.steps.size { step_is_read(translation, to.step) }
   if to.step + 1 < translation.steps.size { step_is_read(translation, to.step + 1) }
   work = translation.output.instructions[to.address - 1]
   prove is_in_range(work, translation.output, translation.functions)
@@ -208,10 +203,7 @@ proof fn runs_go_on(translation: Translation, trail: [Point], place: Int, index:
     live_point_is_run(translation, trail, target)
   }
 
-  if step.op is :switch {
-    prove has_switched(setting, to) and to.step == index + 1 and to.slots.size == left
-    arms_are_run(translation, trail, place + 1)
-  }
+  if step.op is :switch { arms_are_run(translation, trail, place + 1) }
 }
 
 proof fn arms_are_run(translation: Translation, trail: [Point], place: Int) {
@@ -221,7 +213,6 @@ proof fn arms_are_run(translation: Translation, trail: [Point], place: Int) {
     is_run(trail, arm, trail[place].slots.size)
   }
 
-  unfold switches_land(translation.setting(), translation.draft(), trail)
   prove every target, point in trail {
     if point.is_live { is_run(trail, point.step, point.slots.size) }
   } by {
@@ -367,7 +358,6 @@ proof fn reached_jump_stays_inside(
     }
   } by {
     run_step_is_there(translation, trail, index, depth)
-    step_is_read(translation, index)
     if has_target_at(code, offset, code.size) {
       target_is_a_step(code, step, translation.steps.size, code.size)
       run_step_is_there(

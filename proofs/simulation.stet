@@ -1,7 +1,6 @@
 // Proves that a translation with a complete trail does the same as its original.
 import ../core/decoder {
-  Step, arms_at, has_arms, has_own_operand, has_register, has_target, is_decoded, is_jump,
-  is_resolved,
+  Step, has_arms, has_own_operand, has_register, is_decoded, is_jump, is_resolved,
 }
 import ../core/flow { pops_of }
 import ../core/register_code { Instruction, RegisterFunction }
@@ -13,9 +12,8 @@ import ../rules/machines {
   source_at, stack_event, stack_events, stack_step, value_at, with_value,
 }
 import ./trail {
-  Draft, Point, Setting, absorbs, arms_before, follows, has_switched, is_about_to_set,
-  is_arm_landing, switches_land, is_complete, is_copy, is_landing, is_trail, lands, origin,
-  performs, settles,
+  Draft, Point, Setting, absorbs, arms_before, follows, is_about_to_set, is_arm_landing,
+  switches_land, is_complete, is_copy, is_landing, is_trail, lands, origin, performs, settles,
 }
 
 // A function, its steps and its finished output.

@@ -2,7 +2,7 @@
 // that they give the answers that a person would, and that they rule out the usual mistakes.
 import ../core/register_code { Instruction, RegisterFunction }
 import ../core/stack_code { StackFunction }
-import ./bytecode { has_target_at, offset_of, target_at }
+import ./bytecode { has_target_at }
 import ./faults { can_reach, has_fault, is_valid }
 import ./machines { Event, RegisterState, StackState, does_the_same, register_events, stack_events }
 import ./output { comes_from }
@@ -174,9 +174,6 @@ pub proof fn a_dead_switch_into_a_table_is_a_fault() {
   }
 
   claim has_fault([], function, 1, :bad_target)
-
-  prove target_at(function.code, 1, 0) == 4 and has_target_at(function.code, 1, u32(4))
-  prove offset_of(function.code, 1) == 1 and offset_of(function.code, 2) == 8
 }
 
 // The switch has room for its one entry, but not for its default.

@@ -1,5 +1,5 @@
 // Checks that a switch costs little to load, and no more to run when it's large.
-import regcode { StackFunction }
+import regcode
 import ../bench/application { application }
 import ../bench/choices { by_last_entry }
 import ../demo/register_machine

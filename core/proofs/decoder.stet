@@ -104,7 +104,7 @@ pub spec fn finds_arms_at(step_at: [u32], code: [u8], offset: Int, entry_count: 
     }
 }
 
-// A step leads to the steps at its instruction's targets, and to no others.
+// A step leads to the step at each of its instruction's targets.
 pub proof fn target_is_a_step(code: [u8], step: Step, step_count: Int, target: Int) {
   require is_resolved(code, step, step_count), has_target_at(code, step.offset, target)
 
@@ -112,11 +112,6 @@ pub proof fn target_is_a_step(code: [u8], step: Step, step_count: Int, target: I
   claim position <= step_count
     and offset_of(code, position) == target
     and leads_to(code, step, position)
-}
-
-pub proof fn step_is_a_target(code: [u8], step: Step, step_count: Int, position: Int) {
-  require is_resolved(code, step, step_count), leads_to(code, step, position)
-  claim 0 <= position <= step_count and has_target_at(code, step.offset, offset_of(code, position))
 }
 
 pub spec fn is_resolved(code: [u8], step: Step, step_count: Int) -> Bool {

@@ -202,14 +202,11 @@ proof fn arms_are_reached(
 
   claim every arm in arms {
     arm <= steps.size and has_target_at(code, step.offset, offset_of(code, arm))
-  } by {
-    step_is_a_target(code, step, steps.size, arm)
   }
 
   claim every arm in arms {
     step.depth == 0 or can_reach(functions, code, offset_of(code, arm), step.depth - 1)
   } by {
-    step_is_a_target(code, step, steps.size, arm)
     if step.depth > 0 {
       paths_go_on(functions, code, step.offset, offset_of(code, arm), step.depth - 1)
     }
@@ -220,8 +217,6 @@ proof fn waiting_order_is_free(steps: [Step], done: [Bool], before: [u32], now: 
   require are_waiting(steps, done, before, -1), now.size == before.size, 0 <= start <= now.size
   require every place, index in now { index == before[mirrored(place, start, now.size)] }
   claim are_waiting(steps, done, now, -1)
-
-  prove every place, index in before { index == now[mirrored(place, start, now.size)] }
 }
 
 spec fn mirrored(place: Int, start: Int, end: Int) -> Int {

@@ -371,7 +371,6 @@ proof fn step_keeps_progress(
   require now.has_stepped(before, progress, index, end)
   claim now.is_at(now.after_step(progress, end), end)
 
-  unfold before.is_in(progress, index)
   step_is_prepared(before.setting, index, before.stack.room())
   point = point_after(now.setting, end, now.output.instructions.size, now.stack.slots())
   prove follows(now.setting, now.draft(), before.point(index), point)
@@ -416,9 +415,7 @@ proof fn step_keeps_switches(
   claim now.knows_switches(now.after_step(progress, end), end)
 
   unfold before.is_in(progress, index)
-  unfold before.knows_switches(progress, index)
   last = now.setting.steps[end - 1]
-  step_is_prepared(before.setting, index, before.stack.room())
   if is_jump(last.op) {
     step_is_prepared(before.setting, last.operand, before.stack.room())
   }
@@ -470,14 +467,9 @@ proof fn switch_keeps_progress(
   point = point_after(now.setting, index + 1, now.output.instructions.size, now.stack.slots())
   prove follows(now.setting, now.draft(), before.point(index), point)
   trail_goes_on(now.setting, before.draft(), now.draft(), progress.trail, point)
-  prove now.lists_jumps() by { unfold before.lists_jumps() }
   switch_keeps_jumps(before, now, progress, index)
   switch_keeps_labels(before, now, progress, index)
   each_arm_is_awaited_once(progress.is_awaited, arms_before(now.setting, point))
-  prove now.keeps_budget(
-    now.after_switch(progress, index),
-    bytes_before(now.setting.steps, index + 1),
-  )
 }
 
 // An arm that an earlier step leads to is a join, so the stack that it expects stays the same.
@@ -497,23 +489,9 @@ proof fn switch_keeps_jumps(before: Translator, now: Translator, progress: Progr
     unfold before.knows_labels(progress, index + 1)
   }
 
-  prove now.knows_jumps(next, index + 1) by { unfold before.knows_jumps(progress, index) }
+  prove now.knows_jumps(next, index + 1)
   prove every point in progress.trail {
     if has_switched(now.setting, point) { now.knows_switch(next, point, index + 1) }
-  } by {
-    unfold before.knows_switches(progress, index)
-    prove before.knows_switch(progress, point, index)
-    prove every arm in arms_before(now.setting, point) {
-      jumps_to(code, steps[point.step - 1], arm)
-    }
-  }
-
-  prove now.knows_switch(next, next.trail[progress.trail.size], index + 1)
-  prove every place, target in now.targets { target < now.labels.size } by {
-    unfold before.knows_switches(progress, index)
-    if place >= before.targets.size {
-      prove target == arms_at(code, steps[index].offset)[place - before.targets.size]
-    }
   }
 }
 
@@ -523,16 +501,11 @@ proof fn switch_keeps_labels(before: Translator, now: Translator, progress: Prog
   spec next = now.after_switch(progress, index)
   claim now.knows_labels(next, index + 1) and now.knows_snapshots(next, index + 1, index + 1)
 
-  unfold before.is_in(progress, index)
   step_is_prepared(before.setting, index, before.stack.room())
-  prove now.knows_labels(next, index + 1) by { unfold before.knows_labels(progress, index + 1) }
-  unfold before.knows_snapshots(progress, index, index + 1)
   prove every other, slots in progress.expected {
     if before.stack.has_snapshot(before.labels[other].snapshot, slots, max_carried) {
       now.stack.has_snapshot(before.labels[other].snapshot, slots, max_carried)
     }
-  } by {
-    snapshot_stays(before.stack, now.stack, before.labels[other].snapshot, slots, max_carried)
   }
 }
 
@@ -596,8 +569,6 @@ proof fn linking_completes_trail(before: Translator, now: Translator, progress: 
       }
     }
   } by {
-    unfold before.knows_switches(progress, end)
-    unfold before.knows_labels(progress, end)
     step_is_prepared(before.setting, point.step - 1, before.stack.room())
   }
 

@@ -126,7 +126,6 @@ pub proof fn lone_label_has_one_jump(chart: Chart, one: Int, other: Int, label: 
   claim one == other or not chart.is_lone(label)
 
   step_is_sound(chart, one)
-  unfold is_routed(chart.setting.code, chart.setting.steps, chart.opcodes, chart.ways)
 }
 
 pub spec fn Chart.is_shown_by(self, scanner: Scanner) -> Bool {
@@ -199,7 +198,6 @@ proof fn pushes_wait(chart: Chart, base: Int, stops: u64, waiting: Int, lane: In
   claim every index in base + waiting..base + lane { chart.can_wait(index) }
   claim lane == waiting or lane < lanes
 
-  unfold chart.has_stops(base, stops, waiting)
   if lane > waiting { pushes_wait(chart, base, stops, waiting, lane - 1) }
 }
 
@@ -208,7 +206,6 @@ pub proof fn row_ends(chart: Chart, base: Int, waiting: Int) {
   claim base + waiting == chart.size() or waiting == lanes + Int(chart.takes_next(base + lanes - 1))
   claim base + waiting <= chart.size()
 
-  step_is_sound(chart, chart.size() - 1)
   if waiting < lanes {
     pushes_wait(chart, base, 0, waiting, min(lanes, chart.size() - base))
   }

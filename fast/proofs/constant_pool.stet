@@ -58,7 +58,4 @@ proof fn push_is_read(scanner: Scanner, function: StackFunction, step: Int) {
     offset + 9 <= function.code.size
       and Int.wrap(scanner.padded.load_le64(offset + 1)) == operand_at(function.code, offset)
   }
-
-  prove is_read(function, offset, scanner.opcodes[step], scanner.operands[step])
-  prove every at in 0..function.code.size { scanner.padded[at] == function.code[at] }
 }

@@ -315,7 +315,6 @@ proof fn stop_is_done(chart: Chart, before: View, now: View, index: Int, slots: 
 
   stop_is_walked(chart, before, now, index, slots)
   step_is_sound(chart, index)
-  step_is_sound(chart, index + 1)
 }
 
 // It took no snapshot.
@@ -338,15 +337,8 @@ proof fn switch_is_done(chart: Chart, before: View, now: View, index: Int, slots
   require now.snapshots.size <= before.snapshots.size + (max_depth + 1) * chart.arms(index).size
   claim now.is_at(chart, index + 1, index + 1)
 
-  unfold now.keeps_snapshots(chart, index + 1)
   switch_is_walked(chart, before, now, index, slots)
   step_is_sound(chart, index)
-  prove every place, arm in now.arms { arm.step < chart.size() } by {
-    unfold are_steps(before.arms, chart)
-    if place >= before.arms.size {
-      prove arm.step == chart.arms(index)[place - before.arms.size]
-    }
-  }
 }
 
 // The step is a label, and may be brought these slots.
@@ -814,10 +806,6 @@ proof fn jumps_are_apart(chart: Chart, view: View, jumps: [Jump]) {
 
   claim every one in 0..jumps.size, other in 0..jumps.size {
     one == other or view.address_of(jumps[one].step) != view.address_of(jumps[other].step)
-  } by {
-    (earlier, later) =
-      (min(jumps[one].step, jumps[other].step), max(jumps[one].step, jumps[other].step))
-    bytes_rise(chart, earlier, later)
   }
 }
 
@@ -874,14 +862,8 @@ proof fn passes_show_steps(
     op_at(function.code, scanned.offsets[index]) == step.op
       and scanned.opcodes[index] == Int(step.op)
       and has_its_register(scanned, pooled.operands[index], index, function, constants)
-  } by {
-    opcode_finds_its_op(op_at(function.code, scanned.offsets[index]) else :trap)
   }
-
-  scanner_shows_arms(pooled, function.code, steps_of(pooled))
 }
-
-proof fn opcode_finds_its_op(op: StackOp) { claim StackOp.all.get(Int(op)) == op }
 
 proof fn passes_make_chart(
   scanned: Scanner,

@@ -3,8 +3,7 @@ import ../../core/register_code { Instruction }
 import ../../proofs/consequences { trail_is_in_order }
 import ../../proofs/trail {
   Draft, Point, Setting, Trail, absorbs, follows, has_trail, is_complete, is_copy, is_landing,
-  is_register, is_trail, lands, origin, performs, settles, arms_before, has_switched,
-  is_arm_landing, switches_land,
+  is_register, origin, performs, settles, switches_land,
 }
 import ../../rules/machines { source_at }
 
@@ -87,19 +86,12 @@ proof fn renamed_trail_is_complete(setting: Setting, before: Draft, now: Draft, 
     if performs(setting, before, from, to) { renamed_performs(setting, before, now, from, to) }
   }
 
-  prove is_trail(setting, now, points)
   prove every jump in 0..trail.size, target in 0..trail.size {
     if is_landing(setting, before, trail[jump], trail[target]) {
       is_landing(setting, now, points[jump], points[target])
     }
   } by {
     trail_is_in_order(setting, before, trail, target, trail.size - 1)
-  }
-
-  prove every place, point in points {
-    not point.has_jumped or lands(setting, now, points, point)
-  } by {
-    prove lands(setting, before, trail, trail[place])
   }
 
   renamed_switches_land(setting, before, now, trail, points)
@@ -118,21 +110,6 @@ proof fn renamed_switches_land(
   require points.size == trail.size,
     every place, point in points { point == renamed(before, trail[place]) }
   claim switches_land(setting, now, points)
-
-  unfold switches_land(setting, before, trail)
-  prove every switch, point in points {
-    if has_switched(setting, point) {
-      every place in 0..arms_before(setting, point).size {
-        any target in points { is_arm_landing(setting, now, point, place, target) }
-      }
-    }
-  } by {
-    prove has_switched(setting, trail[switch])
-    prove every place in 0..arms_before(setting, point).size, target in 0..trail.size {
-      not is_arm_landing(setting, before, trail[switch], place, trail[target])
-        or is_arm_landing(setting, now, point, place, points[target])
-    }
-  }
 }
 
 proof fn origin_is_renamed(

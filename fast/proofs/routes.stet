@@ -366,13 +366,6 @@ proof fn ways_are_added(
     }
 
   claim has_ways(exits, now_done, now, code, steps)
-
-  unfold has_ways(exits, done, before, code, steps)
-  prove every other in 0..exits.size, target in 0..steps.size + 2 {
-    other == run
-      or has_led_to(exits, now_done, code, steps, other, target)
-        == has_led_to(exits, done, code, steps, other, target)
-  }
 }
 
 spec fn has_gained_way(before: u8, now: u8, is_forward: Bool) -> Bool {
@@ -473,18 +466,9 @@ proof fn switch_has_left(
   spec now_done = done.with_item_at(run, true)
   claim has_left(exits, now_done, entries, ways_in, jumps, jump_count, code, steps)
 
-  prove every step in 0..ways_in.size {
-    is_among(arms, arms.size, step) == has_led_to(exits, now_done, code, steps, run, step)
-  }
-
   ways_are_added(exits, done, old_ways, ways_in, code, steps, run)
-  prove has_jumps(exits, now_done, jumps, jump_count) by {
-    unfold has_jumps(exits, done, jumps, jump_count)
-  }
 
-  prove has_entered_arms(exits, now_done, entries, code, steps) by {
-    unfold has_entered_arms(exits, done, old_entries, code, steps)
-  }
+  prove has_entered_arms(exits, now_done, entries, code, steps)
 }
 
 // Before the current run, those that have been entered are done or waiting. None from it on is.
@@ -556,18 +540,12 @@ proof fn runs_show_routes(
       has_led_to(exits, done, code, steps, run_at(steps, index), target)
         and exits[run_at(steps, index)].step == index
     }
-  } by {
-    step_is_in_its_run(steps, exits, index)
   }
 
   prove every run in 0..exits.size, target in 0..steps.size + 2 {
     if has_led_to(exits, done, code, steps, run, target) {
       is_label(code, steps, target) and is_live(steps, opcodes, target)
     }
-  } by {
-    exit_is_its_step(steps, exits, run)
-    prove leads_to(code, steps[exits[run].step], target)
-    unfold has_entered_arms(exits, done, entries, code, steps)
   }
 
   prove every index in 0..steps.size {
@@ -578,10 +556,8 @@ proof fn runs_show_routes(
     }
   } by {
     step_is_in_its_run(steps, exits, index)
-    unfold has_entered_arms(exits, done, entries, code, steps)
   }
 
-  unfold has_ways(exits, done, ways_in, code, steps)
   prove every index in 0..steps.size {
     not (is_live(steps, opcodes, index) and steps[index].op.falls_through)
       or is_live(steps, opcodes, index + 1)

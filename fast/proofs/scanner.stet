@@ -82,25 +82,6 @@ spec fn split_shows_arms(
     }
 }
 
-pub proof fn scanner_shows_arms(scanner: Scanner, code: [u8], steps: [Step]) {
-  require scanner.has_split(code), scanner.has_tables(code), steps.size == scanner.step_count
-  require every index, step in steps {
-    step.offset == scanner.offsets[index] and op_at(code, step.offset) == step.op
-  }
-
-  claim scanner.shows_arms(code, steps)
-}
-
-proof fn switch_is_shown(scanner: Scanner, code: [u8], steps: [Step], switch: Int) {
-  require scanner.shows_arms(code, steps), steps.get(switch)?.op == :switch
-  claim scanner.has_split(code) and steps.size == scanner.step_count
-
-  spec offset = steps[switch].offset
-  claim scanner.offsets[switch] == offset
-    and op_at(code, offset) == :switch
-    and has_arms(code, offset, steps.size)
-}
-
 pub spec fn is_read(function: StackFunction, offset: Int, byte: u8, operand: u32) -> Bool {
   op = op_at(function.code, offset) else return false
   number = operand_at(function.code, offset)
@@ -378,13 +359,6 @@ proof fn word_has_operand(padded: [u8], offset: Int, operand: u32) {
   require 0 <= offset, offset + 5 <= padded.size
   require operand == operand_of(padded[offset], padded.load_le32(offset + 1))
   claim padded[offset] > opcode(:switch) or operand == operand_in(padded, offset)
-
-  word = padded.load_le32(offset + 1)
-  prove word & 0 == 0
-    and word & 0xff == word % 0x100
-    and word & 0xffff == word % 0x1_0000
-    and word & 0xffff_ffff == word by bits
-  unfold operand_in(padded, offset)
 }
 
 // The instruction reads as the scanner has it, unless it's cut short.
@@ -402,8 +376,6 @@ proof fn lone_step_is_read(padded: [u8], function: StackFunction, offset: Int, o
   } else {
     after(function.code, offset) > function.code.size
   }
-
-  unfold operand_in(padded, offset)
 }
 
 spec fn are_rising(offsets: [u32], step_count: Int) -> Bool {
@@ -426,21 +398,6 @@ spec fn lists_steps(starts: [u8], first_steps: [u32], offsets: [u32], count: Int
       start == no_start or (step < count and offsets[step] == place / lanes * lanes + start)
     })
     and every step in 0..count { is_listed(starts, first_steps, step, offsets[step]) }
-}
-
-proof fn empty_block_is_listed(
-  starts: [u8],
-  first_steps: [u32],
-  offsets: [u32],
-  step: u32,
-  step_count: Int,
-) {
-  require lists_steps(starts, first_steps, offsets, step),
-    are_rising(offsets, step_count),
-    step <= step_count
-  require offsets[step] >= first_steps.size * lanes,
-    step == 0 or offsets[step - 1] < first_steps.size * lanes
-  claim lists_steps(starts + [no_start; lanes], first_steps + [step], offsets, step)
 }
 
 proof fn step_is_listed(
@@ -476,17 +433,4 @@ proof fn steps_are_apart(offsets: [u32], step_count: Int, earlier: Int, later: I
   claim offsets[earlier] + later - earlier <= offsets[later]
 
   if earlier < later { steps_are_apart(offsets, step_count, earlier, later - 1) }
-}
-
-proof fn listed_steps_are_indexed(
-  starts: [u8],
-  first_steps: [u32],
-  offsets: [u32],
-  step_count: Int,
-) {
-  require step_count >= 0,
-    lists_steps(starts, first_steps, offsets, step_count + 1),
-    are_rising(offsets, step_count)
-  require first_steps.size == offsets[step_count] / lanes + 1
-  claim are_indexed(starts, first_steps, offsets, step_count)
 }

@@ -213,7 +213,6 @@ proof fn walk_stays(chart: Chart, before: View, now: View, index: Int) {
   } by {
     trail_stays(chart.setting, before.draft, now.draft, walk.trail)
     unfold before.knows_stacks(chart, walk, index, index + 1)
-    unfold before.knows_switches(chart, walk, index, index + 1)
     is_a_walk(chart, now, walk, index, index + 1)
   }
 }
@@ -307,19 +306,12 @@ proof fn step_extends_walk(
   prove every earlier in walk.trail {
     if has_switched(chart.setting, earlier) { now.knows_switch(chart, next, earlier, end, end) }
   } by {
-    unfold before.knows_switches(chart, walk, index, index + 1)
-    prove before.knows_switch(chart, walk, earlier, index, index + 1)
     prove every label in chart.arms(earlier.step - 1) {
       if chart.leads_to(end - 1, label) { not chart.is_lone(label) }
     } by {
       lone_label_has_one_jump(chart, earlier.step - 1, end - 1, label)
     }
-
-    step_is_sound(chart, earlier.step - 1)
   }
-
-  prove now.knows_switches(chart, next, end, end)
-  is_a_walk(chart, now, next, end, end)
 }
 
 // The switch has been translated, and took these slots along.
@@ -388,16 +380,11 @@ proof fn switch_extends_walk(
     if chart.leads_to(other, label) and chart.is_lone(label) {
       now.saved[label] == before.saved[label]
     }
-  } by {
-    if chart.leads_to(index, label) { lone_label_has_one_jump(chart, other, index, label) }
   }
 
-  prove knows_departures(chart, next, end) by { unfold knows_departures(chart, walk, index) }
-  prove now.knows_jumps(chart, next, end, end) by {
-    unfold before.knows_jumps(chart, walk, index, end)
-  }
+  prove now.knows_jumps(chart, next, end, end)
 
-  prove now.knows_labels(chart, next, end) by { unfold before.knows_labels(chart, walk, end) }
+  prove now.knows_labels(chart, next, end)
   prove now.knows_stacks(chart, next, end, end) by {
     unfold before.knows_stacks(chart, walk, index, end)
   }
@@ -406,13 +393,9 @@ proof fn switch_extends_walk(
     if has_switched(chart.setting, earlier) { now.knows_switch(chart, next, earlier, end, end) }
   } by {
     unfold before.knows_switches(chart, walk, index, end)
-    prove before.knows_switch(chart, walk, earlier, index, end)
-    prove every label in chart.arms(earlier.step - 1) { chart.leads_to(earlier.step - 1, label) }
   }
 
   prove now.knows_switch(chart, next, point, end, end)
-  prove now.knows_switches(chart, next, end, end)
-  is_a_walk(chart, now, next, end, end)
 }
 
 proof fn dead_step_is_walked(chart: Chart, view: View, index: Int) {
@@ -450,7 +433,6 @@ proof fn label_extends_walk(chart: Chart, before: View, now: View, walk: Walk, i
   require before.is_walk(chart, walk, index, index), now.has_entered(chart, before, index)
   claim now.has_walked(chart, index, index + 1)
 
-  step_is_sound(chart, index - 1)
   step_is_sound(chart, index)
   next = if chart.op(index) is none {
     walk
@@ -475,14 +457,7 @@ proof fn label_extends_walk(chart: Chart, before: View, now: View, walk: Walk, i
   prove now.knows_stacks(chart, next, index, index + 1)
   prove every point in walk.trail {
     if has_switched(chart.setting, point) { now.knows_switch(chart, next, point, index, index + 1) }
-  } by {
-    unfold before.knows_switches(chart, walk, index, index)
-    prove before.knows_switch(chart, walk, point, index, index)
-    step_is_sound(chart, point.step - 1)
   }
-
-  prove now.knows_switches(chart, next, index, index + 1)
-  is_a_walk(chart, now, next, index, index + 1)
 }
 
 spec fn View.has_registers(self) -> Bool {
@@ -641,7 +616,6 @@ proof fn linking_completes_trail(chart: Chart, view: View, linked: Draft) {
     }
 
     arms_land(chart, view, walk, linked)
-    is_a_trail(chart.setting, linked, walk.trail)
   }
 }
 
@@ -663,8 +637,6 @@ proof fn arms_land(chart: Chart, view: View, walk: Walk, linked: Draft) {
     }
   } by {
     unfold view.knows_switches(chart, walk, end, end + 1)
-    unfold view.knows_labels(chart, walk, end + 1)
-    prove view.knows_switch(chart, walk, point, end, end + 1)
     step_is_sound(chart, point.step - 1)
   }
 }
@@ -678,5 +650,4 @@ proof fn jump_lands(chart: Chart, view: View, walk: Walk, linked: Draft, jump: I
 
   jump_can_be_found(chart, view, walk, jump)
   step_is_sound(chart, jump)
-  unfold view.knows_stacks(chart, walk, chart.size(), chart.size() + 1)
 }
