@@ -41,20 +41,42 @@ An instruction is a one-byte opcode and then its operand, if any, in little-endi
 | 30–32 | `jump` `jump_if` `jump_unless` | u32 | Go to an offset in this function. The last two pop a condition, where 0 is false |
 | 33 | `call` | u32 | Pop the arguments of the module's function at that position, last first, and push its result |
 | 34–35 | `ret` `trap` | | Return the top value, or stop. Other values may be left on the stack |
+| 36 | `switch` | u16, then u32s | Pop v, and go to entry v if 0 <= v < the count, or else to the default. The count is followed by that many entries and then the default, each an offset in this function |
 
 The translator never evaluates anything, so overflow, division by zero and bad addresses are up to your interpreter. demo/stack_machine.stet wraps on the first, and traps on the others.
 
-Bad code fails with `BadCode`, which has the function, the offset and the problem. That covers unknown or truncated instructions, missing locals and functions, jumps past the end or into the middle of an instruction, stack underflow, paths that meet with different depths, and paths that run off the end.
+Bad code fails with `BadCode`, which has the function, the offset and the problem. That covers unknown or truncated instructions, missing locals and functions, jumps past the end or into the middle of an instruction or a switch's table, stack underflow, paths that meet with different depths, and paths that run off the end.
 
 A jump that no path reaches may lead to exactly the end of the code, as the one over the `else` arm does when both arms of a final `if` return. The function translates just as it would with a `trap` there. If a path does reach such a jump, it's a `bad_target`.
+
+### Writing a switch
+A `switch` chooses among up to 65,535 entries and a default in one dispatch, and never falls through. Its targets may repeat or lead backward, and it may have no entries. It counts as a jump wherever this page says "jump", and all of its targets count as reached, even if v is a constant. In text it's `switch a b other`, where the last label is the default.
+
+A compiler calls `StackOp.append_switch`, and not `append_to`. If the arms come later, write any offsets at first, and then the real ones with `StackOp.store_switch`:
+
+```stet
+start = code.size
+StackOp.append_switch(edit code, List.filled(2, u32(0)), 0)
+var arms = List<u32>()
+for result in [10, 20, -1] {
+  arms.push(u32(code.size))
+  StackOp.push8.append_to(edit code, result)
+  StackOp.ret.append_to(edit code)
+}
+
+StackOp.store_switch(edit code, start, arms[..2], arms[2])  // The entries, and the default.
+```
+
+If you read bytecode yourself, a switch takes 7 bytes and 4 for each entry. Its `operand.size` only covers the count.
 
 ## What comes out
 A `RegisterFunction` has a list of `Instruction { op, a, b, c }`, of 16 bytes each. `a` is the register that's written or the address that's jumped to, and `b` and `c` are the registers that are read. `op.shape` says which of them an operation uses.
 
 - **Frames.** A frame has `register_count` registers: the locals, then the constants, then the temporaries. On entry, it has to hold the arguments and `constants`, with the other locals at 0. You needn't copy the constants for each call (see Calls that don't pay for constants).
 - **Calls.** `b` is the callee, and `arguments_of(instruction)` lists the registers to pass, wherever they are.
+- **Switches.** Each one that a path reaches is one instruction, listed as `switch l0 -> 1 2 else 3`. `b` is the register that has v, and `a` is the number of entries. Their addresses start at `targets[c]`, with the default's after them. To run one, go to `target_for(instruction, r[b])`, which takes constant time and doesn't allocate. It's `targets[c + v]` if 0 <= v < a, comparing all 64 bits, and otherwise `targets[c + a]`. `targets_of(instruction)` lists them all.
 - **Copies.** A `move` appears in three places: on the way to a join, before a local is overwritten while the stack remembers it, and for your own assignments, such as `x = y` or `x = 5`. A result goes straight to its local if `set` or `dup; set` comes next, with no jump leading there. One that waits on the stack, as in `x, y = f(), g()`, needs a `move`.
-- **Joins.** Where paths meet, the value at depth i of the stack is in temporary i. The target of a backward jump always counts as a join. So does that of a forward jump with more than 32 values that were pushed or shuffled since the last join.
+- **Joins.** Where paths meet, the value at depth i of the stack is in temporary i. The target of a backward jump always counts as a join. So does that of a forward jump with more than 32 values that were pushed or shuffled since the last join. A switch is one way into a target, however many entries name it. It makes its copies once if any target is a join, and otherwise makes none.
 - **Branches.** A comparison that's followed by a conditional jump becomes one instruction, such as `jump_lt`.
 - **Offsets.** `offsets[address]` is where an instruction came from, for traps and stack traces. A combined branch has the jump's offset. A `move` has that of the `set` or jump that needed it, or of the instruction that falls into the join. So offsets aren't always in order, as the example shows.
 
@@ -66,11 +88,13 @@ A `RegisterFunction` has a list of `Instruction { op, a, b, c }`, of 16 bytes ea
 | With AVX-512 | 290 ms | 135 ms |
 | With AVX2 | 480 ms | 215 ms |
 
-That peaks at about 240 MB, nearly all of which is the bytecode and the results. Freeing the results takes another 15 to 30 ms.
+With a 16-entry switch at the start of every tenth function, and a statement in each arm, it has a tenth more bytecode and takes about a third longer. The bench times that too.
+
+A load peaks at about 240 MB, nearly all of which is the bytecode and the results. Freeing the results takes another 15 to 30 ms.
 
 - **Cores.** A module of more than about 2 KB is shared among the idle cores, with the same output on any number. `STET_CORES=1` keeps a program to one. A function is never split, so one of 500 KB takes about 2 ms, and one of 64 MiB with an instruction in every byte takes about 2 seconds and 4 GB.
-- **Memory.** That's about 60 bytes for each byte of code. Code that's crafted from calls with 255 arguments takes about 200, so limit the size of modules that you don't trust.
-- **Two translators.** The one in fast/ works on 64 instructions at a time. It leaves some functions to the plain one in core/, which runs at about 60 MB/s on a core: bad ones, those with a stack deeper than 32, and a few shapes that a compiler seldom writes, such as results that are swapped just before a jump. A module of under 64 bytes goes straight to the plain one, and takes about 300 ns, or up to a millisecond if it declares 65,535 locals.
+- **Memory.** That's about 60 bytes for each byte of code. Code that's crafted from calls with 255 arguments takes about 200, and from switches that take 32 values along about 160, so limit the size of modules that you don't trust.
+- **Two translators.** The one in fast/ works on 64 instructions at a time, though it first splits a function that has a switch one instruction at a time. It leaves some functions to the plain one in core/, which runs at about 60 MB/s on a core: bad ones, those with a stack deeper than 32, and a few shapes that a compiler seldom writes, such as results that are swapped just before a jump. A module of under 64 bytes goes straight to the plain one, and takes about 300 ns, or up to a millisecond if it declares 65,535 locals.
 
 bench/main.stet times other kinds of module, and measures what the translation gains:
 
@@ -82,9 +106,13 @@ bench/main.stet times other kinds of module, and measures what the translation g
 | A million calls that return early, of a function with 10 constants | 26 ms | 16 ms |
 | The same with 1,000 constants | 26 ms | 16 ms |
 | The same with 10,000 constants | 25 ms | 17 ms |
+| A million rounds of a loop that takes each of 64 arms in turn, by comparisons | 190 ms | 45 ms |
+| The same by a switch | 21 ms | 14 ms |
+
+So a switch makes that loop about 3 times as fast in register code, where a round takes 6 dispatches instead of 37. In stack code it's 9 times as fast.
 
 ### Calls that don't pay for constants
-An interpreter that copies `constants` on every call is correct, but takes over 2 seconds for that last row. No instruction writes a constant, so a frame still has them all when its call returns. demo/register_machine.stet makes use of that, and yours can too:
+An interpreter that copies `constants` on every call is correct, but takes over 2 seconds for the row with 10,000 constants. No instruction writes a constant, so a frame still has them all when its call returns. demo/register_machine.stet makes use of that, and yours can too:
 
 1. Keep a list of spare frames for each function, which starts empty.
 2. For a call, take a frame from the callee's list. Only if there's none, make one and copy in `constants`.
@@ -99,12 +127,12 @@ These hold for every module that you give `translate`, whichever translator take
 
 - **It never panics or hangs.**
 - **It refuses bad code, and only that.** A refusal names a problem that the function really has at that offset, and the functions before it have none. So a jump to the end is only refused if a path reaches it, and no path through an accepted function jumps or falls off the end.
-- **A function does the same after translation.** It does the same arithmetic, loads, stores, calls and jumps, and ends with the same `ret` or `trap`. They come in the same order, with the same operands and the same offsets. So a pushed local keeps its old contents, and the code after a join finds each value by whichever path it came. That's so for any arguments, for any results that your interpreter gives the operations, and for anything that was left in the temporaries.
-- **The output stays inside its frame and its code.** It never writes a constant, and each call names a function of the module and passes as many arguments as that takes.
+- **A function does the same after translation.** It does the same arithmetic, loads, stores, calls, jumps and switches, and ends with the same `ret` or `trap`. They come in the same order, with the same operands and the same offsets. So a pushed local keeps its old contents, and the code after a join finds each value by whichever path it came. A switch takes the same arm for every 64-bit value, whatever copies come before it, and one arm makes no difference to what another finds. That's so for any arguments, for any results that your interpreter gives the operations, and for anything that was left in the temporaries.
+- **The output stays inside its frame and its code.** It never writes a constant, each switch has a whole table of addresses in the code, and each call names a function of the module and passes as many arguments as that takes.
 - **Each offset is the start of an instruction,** which is the same operation, or the branch that a comparison was combined with. A `move`'s is a `set` of one of its two registers, a jump, or the instruction before a jump's target.
-- **The output grows in proportion.** For each byte of code, there are at most 35 instructions, 52 entries of `arguments` and one constant. Besides its locals, a frame has at most 15 registers for each byte, and 33 more.
+- **The output grows in proportion.** For each byte of code, there are at most 35 instructions, 52 entries of `arguments` and one constant, and for every four bytes at most one entry of `targets`. Besides its locals, a frame has at most 15 registers for each byte, and 33 more.
 
-An instruction that you write with `append_to` reads back with the same opcode and operand, and the push that `StackOp.for_constant` chooses can hold its number. `assemble` never panics. The package says `must not panic`, so `stet add` takes about a minute to prove that again. It still mentions four loops, which the first claim above covers.
+An instruction that you write with `append_to` reads back with the same opcode and operand, and the push that `StackOp.for_constant` chooses can hold its number. A switch that you write with `append_switch` or `store_switch` reads back with the same targets, and `target_for` returns entry v or the default, as described above. `assemble` never panics. The package says `must not panic`, so `stet add` takes about a minute to prove that again. It still mentions four loops, which the first claim above covers.
 
 ### Where the proofs stop
 - They're about the machines and the faults that rules/ defines, so read that folder to see exactly what's promised. It relies on `is_taken` and the two tables of operations in core/, and the translators use those tables too. rules/examples.stet tries its definitions on examples that are worked by hand.
@@ -114,14 +142,15 @@ An instruction that you write with `append_to` reads back with the same opcode a
 proofs/trail.stet is the place to start reading the proofs. Each translator's own part is in core/proofs/ or fast/proofs/.
 
 ### Only tested
-- **Where copies appear.** Each `move` has one of the three reasons above, and the offset of the instruction that needed it. An audit checks that against its own model of what the stack remembers, on random modules, damaged ones, and every series of three from ten shuffles, assignments and branches.
-- **The rest of the output's form,** on the same modules. Each instruction that does work appears once, at its own offset. No path reads a temporary before it's written, and there are at most twice as many temporaries as the stack's greatest depth. When both machines run in step, the value at depth i is in temporary i at each jump to a join.
+- **Where copies appear.** Each `move` has one of the three reasons above, and the offset of the instruction that needed it. An audit checks that against its own model of what the stack remembers, on random modules, damaged ones, every series of three from ten shuffles, assignments and branches, and short switches with such arms.
+- **The rest of the output's form,** on the same modules. Each instruction that does work appears once, at its own offset, and that includes a switch. No path reads a temporary before it's written, and there are at most twice as many temporaries as the stack's greatest depth. When both machines run in step, the value at depth i is in temporary i at each jump to a join.
 - **The two translators give identical output.** They're compared on compiler-like, random and damaged code, in any order, and on the whole application with real threads and vector instructions.
 - **Which of a function's faults is reported,** if it has several. Each refusal of damaged code is compared with a model that reads the bytes for itself.
-- **Linear time.** test/large.stet times the largest function, and shapes that would take a simpler translator quadratic time. None of those makes more than 3 instructions a byte.
+- **Linear time.** test/large.stet times the largest function, and shapes that would take a simpler translator quadratic time. None of those makes more than 3 instructions a byte, but for one that makes nearly 4: a switch that takes 32 values along to arms that each jump to a join. They include the largest tables, above shallow and deep stacks.
+- **What a switch costs.** test/switches.stet checks that one with 65,535 entries takes at most twice as long as one with 4, in both interpreters, and that the application with switches takes at most half as long again to load.
 - **A dead jump to the end gives the same output as with a `trap` there,** on random modules and short series of jumps. The fast translator takes such functions too.
 - **The demo's register interpreter.** At each step of the audited runs, a frame has its constants and the same locals as the stack machine's. test/calls.stet checks that calls take at most twice as long with 10,000 constants as with 10.
 - Equal constants share a register, and `assemble` and `listing` read and write the right text.
 
 ### Checked as it runs
-`append_to` panics if the operand doesn't fit its instruction, which you can ask first with `op.operand.can_hold(number)`. `arguments_of`, `describe` and `listing` panic if you give them a call whose arguments aren't in that function's list. So does `arguments_of` for an instruction that isn't a call, and `listing` for a function without an offset for each instruction.
+`append_to` panics if the operand doesn't fit its instruction, which you can ask first with `op.operand.can_hold(number)`, and that's never so for a switch. `append_switch` and `store_switch` panic on more than 65,535 entries, and the latter if the switch doesn't fit in the code. `targets_of`, `target_for`, `describe` and `listing` panic on a switch whose table isn't in that function's list, and the first two on any other instruction. `arguments_of`, `describe` and `listing` panic if you give them a call whose arguments aren't in that function's list. So does `arguments_of` for an instruction that isn't a call, and `listing` for a function without an offset for each instruction.
