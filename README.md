@@ -132,7 +132,7 @@ These hold for every module that you give `translate`, whichever translator take
 - **Each offset is the start of an instruction,** which is the same operation, or the branch that a comparison was combined with. A `move`'s is a `set` of one of its two registers, a jump, or the instruction before a jump's target.
 - **The output grows in proportion.** For each byte of code, there are at most 35 instructions, 52 entries of `arguments` and one constant, and for every four bytes at most one entry of `targets`. Besides its locals, a frame has at most 15 registers for each byte, and 33 more.
 
-An instruction that you write with `append_to` reads back with the same opcode and operand, and the push that `StackOp.for_constant` chooses can hold its number. A switch that you write with `append_switch` or `store_switch` reads back with the same targets, and `target_for` returns entry v or the default, as described above. `assemble` never panics. The package says `must not panic`, so `stet add` takes about a minute to prove that again. It still mentions four loops, which the first claim above covers.
+An instruction that you write with `append_to` reads back with the same opcode and operand, and the push that `StackOp.for_constant` chooses can hold its number. A switch that you write with `append_switch` or `store_switch` reads back with the same targets, and `target_for` returns entry v or the default, as described above. `assemble` never panics. The package says `must not panic`, so `stet add` takes about two minutes to prove that again. It still mentions four loops, which the first claim above covers.
 
 ### Where the proofs stop
 - They're about the machines and the faults that rules/ defines, so read that folder to see exactly what's promised. It relies on `is_taken` and the two tables of operations in core/, and the translators use those tables too. rules/examples.stet tries its definitions on examples that are worked by hand.
@@ -146,7 +146,7 @@ proofs/trail.stet is the place to start reading the proofs. Each translator's ow
 - **The rest of the output's form,** on the same modules. Each instruction that does work appears once, at its own offset, and that includes a switch. No path reads a temporary before it's written, and there are at most twice as many temporaries as the stack's greatest depth. When both machines run in step, the value at depth i is in temporary i at each jump to a join.
 - **The two translators give identical output.** They're compared on compiler-like, random and damaged code, in any order, and on the whole application with real threads and vector instructions.
 - **Which of a function's faults is reported,** if it has several. Each refusal of damaged code is compared with a model that reads the bytes for itself.
-- **Linear time.** test/large.stet times the largest function, and shapes that would take a simpler translator quadratic time. None of those makes more than 3 instructions a byte, but for one that makes nearly 4: a switch that takes 32 values along to arms that each jump to a join. They include the largest tables, above shallow and deep stacks.
+- **Linear time.** test/large.stet times the largest function, the largest tables, and shapes that would take a simpler translator quadratic time. None of those makes more than 3 instructions a byte, but for one that makes nearly 4: a switch that takes 32 values along to arms that each jump to a join.
 - **What a switch costs.** test/switches.stet checks that one with 65,535 entries takes at most twice as long as one with 4, in both interpreters, and that the application with switches takes at most half as long again to load.
 - **A dead jump to the end gives the same output as with a `trap` there,** on random modules and short series of jumps. The fast translator takes such functions too.
 - **The demo's register interpreter.** At each step of the audited runs, a frame has its constants and the same locals as the stack machine's. test/calls.stet checks that calls take at most twice as long with 10,000 constants as with 10.

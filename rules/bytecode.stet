@@ -6,7 +6,7 @@ pub spec fn op_at(code: [u8], offset: Int) -> StackOp? { StackOp.all.get(try cod
 
 // Where the instruction at this offset ends.
 pub spec fn after(code: [u8], offset: Int) -> Int {
-  claim offset < result
+  claim offset < result <= offset + 9 + 4 * table_size(code, offset)
 
   op = op_at(code, offset) else return offset + 1
   offset + 1 + op.operand.size + 4 * table_size(code, offset)
