@@ -35,13 +35,13 @@ fn offsets_of_moves(source: Str) -> List<u32> {
     .map(address => function.offsets[address])
 }
 
-// Returns what both machines return.
+// Returns what both machines return. The stack machine may only run code that's been accepted.
 fn answer(source: Str, first: Int, second: Int = 0) -> Int {
   code = assemble(source)
+  output = translated(code)
   var memory = List<Int>()
   found = stack_machine.run([function_of(code)], 0, [first, second], edit memory, (_, _, _) => {})
-  expect register_machine.run([translated(code)], 0, [first, second], edit memory, (_, _, _) => {})
-    == found
+  expect register_machine.run([output], 0, [first, second], edit memory, (_, _, _) => {}) == found
 
   found
 }
