@@ -862,8 +862,13 @@ proof fn passes_show_steps(
     op_at(function.code, scanned.offsets[index]) == step.op
       and scanned.opcodes[index] == Int(step.op)
       and has_its_register(scanned, pooled.operands[index], index, function, constants)
+  } by {
+    // Without this, the proof needs a long search.
+    opcode_finds_its_op(op_at(function.code, scanned.offsets[index]) else :trap)
   }
 }
+
+proof fn opcode_finds_its_op(op: StackOp) { claim StackOp.all.get(Int(op)) == op }
 
 proof fn passes_make_chart(
   scanned: Scanner,
