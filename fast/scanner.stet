@@ -1,7 +1,6 @@
 // Splits a function's bytes into instructions, 64 bytes at a time and without branching on any.
 part proofs/scanner
 
-import arrays
 import masks
 import ../core/decoder { Step, arm_is_found, arms_at, has_arms, max_code_size }
 import ../core/stack_code { Operand, StackFunction, StackOp, target_position }
@@ -13,8 +12,16 @@ const opcode_count = Int(StackOp.switch)
 const sizes = by_opcode(1, op => 1 + op.operand.size)
 const operand_sizes_by_opcode = by_opcode(0, op => op.operand.size)
 
-const operand_masks =
-  arrays.map(operand_sizes_by_opcode, size => u32((1 << (8 * min(Int(size), 4))) - 1))
+const operand_masks = masks_by_opcode()
+
+fn masks_by_opcode() -> [u32; lanes] {
+  var table = [u32(0); lanes]
+  for opcode, op in StackOp.all {
+    table[opcode] = u32((1 << (8 * min(op.operand.size, 4))) - 1)
+  }
+
+  table
+}
 
 // A block's lanes of `starts` may be filled with this, once its instructions are listed.
 const no_start: u8 = 255
