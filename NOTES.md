@@ -1,10 +1,11 @@
 # Notes
 
 ## Open questions about the spec
-- The ticket says that the paths from a switch are followed in the order of its entries. It doesn't
-  say when a target's depth is checked, or what happens where one arm runs into another. I kept what
-  a branch does today: every target's depth is checked at the switch, and a path stops at code that
-  another way already leads to. This only decides which of several faults is reported.
+- The ticket says that pushes, drops and shuffles aren't work. But on the way to a join they can need
+  a copy, as in `a:; push 1; jump join`, and to skip that would break rules 1 and 3. So I count a
+  copy as work, and such a jump isn't passed over.
+- The ticket doesn't say where a target leads if the plain jumps go round in a circle. The code still
+  loops for ever: one jump of the circle leads to itself, and the other targets lead to that one.
 
 ## Rules that must always hold
 1. My function does the same after translation: the same result, memory writes, calls and traps,
@@ -25,6 +26,8 @@
 10. A switch costs one dispatch, whatever its size, and takes the same arm as my stack code does for
     every 64-bit value. What one arm does to the stack or to a local makes no difference to what
     another finds.
+11. Passing over a jump changes only the addresses that are jumped to. Every instruction keeps its
+    place, its operation, its registers and its offset, and no run takes more dispatches for it.
 
 ## Other rules
 - The stack machine is the invented one that README.md describes, with 64-bit integers, locals, a
@@ -50,8 +53,17 @@
 - If a function has several faults, a bad instruction is reported before a jump past the end or into
   an instruction, and the earliest of either. Then comes the first that's met on a path, going
   straight on at each branch. A jump to the end is one of those, and is met as soon as the path
-  reaches it, before its condition is popped. The paths from a switch are followed in the order of
-  its entries, with the default last, once the depth at each of its targets has been checked.
+  reaches it, before its condition is popped.
+- Every target's depth is checked at the switch. Its paths are then followed in the order of its
+  entries, with the default last, and a path stops at code that another way already leads to.
+- A target that leads to a plain `jump`, with no work to do first, goes straight to where that jump
+  leads, through any number of them. That's so for every kind of jump, forward and backward.
+- Work is whatever makes an instruction. So pushes, drops, shuffles and `x = x` aren't work, while a
+  copy, a conditional jump, a switch, a `ret`, a `trap` and an operation whose result is dropped are.
+- A jump that's passed over stays in the output, and code that falls into it still runs it.
+- Joins, copies and refusals go by the stack code's own targets, before any jump is passed over.
+- Passing over jumps makes the bench's application take at most a tenth longer to load, with or
+  without switches.
 - An operation whose result is dropped still runs, since it may trap.
 - Equal constants in a function share one register.
 - In `assemble`'s text, a label is one word and a colon, and is a statement by itself. A switch needs
