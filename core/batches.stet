@@ -8,6 +8,7 @@ import ../rules/faults { has_fault, is_first_refusal, is_valid }
 import ../rules/output { are_translations, is_in_proportion, is_translation }
 import ./decoder { BadCode, max_code_size }
 import ./register_code { RegisterFunction }
+import ./shortcuts { take_shortcuts }
 import ./stack_code { StackFunction }
 import ./translator { Translator }
 
@@ -170,11 +171,12 @@ fn translate_batch(functions: [StackFunction], owners: [u8], owner: u8) -> Batch
       for line in 0..6 { functions[next].code.prefetch(64 * line) }
     }
 
-    output = (fast.translate(functions, index)
+    var output = (fast.translate(functions, index)
         else plain.translate(functions, index)) catch refusal {
       return Batch { refusal }
     }
 
+    take_shortcuts(edit output)
     outputs.push(output)
   }
 

@@ -23,6 +23,7 @@ import ./flow {
 }
 import ./pretend_stack { Move, PretendStack, snapshot_stays }
 import ./register_code { ConditionalJump, Instruction, RegisterFunction, RegisterOp, opposite }
+import ./shortcuts { take_shortcuts }
 import ./stack_code { StackFunction }
 
 // A jump to a step that isn't a join makes no copies, and takes the loose slots along. With more
@@ -73,7 +74,9 @@ pub fn translate(functions: [StackFunction]) -> List<RegisterFunction> fails Bad
         and is_in_proportion(output, functions[earlier].code)
     }
 
-    outputs.push(translator.translate(functions, index))
+    var output = translator.translate(functions, index)
+    take_shortcuts(edit output)
+    outputs.push(output)
   }
 
   outputs

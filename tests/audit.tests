@@ -13,7 +13,10 @@ const max_events = 150
 
 // The stack machine's locals and stack, just before an instruction that the output has to keep, or
 // before the comparison that it absorbs.
-data Event { place: Place, frame: List<Int> }
+data Event { place: Place, frame: List<Int>, is_passed_over: Bool }
+
+// Either machine is stopped with this once it's in a circle of plain jumps.
+const endless = Trap { place: Place { function: -1, offset: -1 }, reason: :stopped }
 
 type Ending = returned(Int) | trapped(Trap)
 
@@ -24,6 +27,7 @@ pub fn audit(original: [StackFunction], runs: [List<Int>]) {
   for index, function in original {
     audit_work(function.code, translated[index], ways[index])
     audit_copies(original, index, translated[index], ways[index])
+    audit_targets(translated[index])
     audit_frame(translated[index], greatest_depth(original, function.code, ways[index]))
     expect first_unwritten_read(translated[index]) is none
   }
@@ -56,6 +60,15 @@ fn audit_work(code: [u8], output: RegisterFunction, ways: Ways) {
   }
 
   expect working == ways.keys().filter(offset => not is_absorbed(code, ways, offset)).sorted()
+}
+
+// No target is left at a plain jump, unless that jump leads to itself.
+fn audit_targets(output: RegisterFunction) {
+  jumps =
+    output.instructions.filter(instruction => instruction.op.shape is :jump | :branch | :compare)
+  for target in jumps.map(jump => jump.a) + output.targets {
+    expect output.instructions[target].op is not :jump or output.instructions[target].a == target
+  }
 }
 
 // Each call pays for the frame. A slot of the stack needs a temporary, and at most one spare.
@@ -114,6 +127,10 @@ fn audit_run(
   main = original.size - 1
   var events = List<Event>(), expected_memory = List.filled_by(memory_size, word => word * 1009 - 5)
   var memory = copy expected_memory, seen = 0, previous = List<Int>()
+
+  // These are the jumps that have been passed over since one was taken. It's none once there's been
+  // any work since.
+  var passed: List<Int>? = none
   expected = ending_of(
     () => stack_machine.run(
       original,
@@ -123,14 +140,27 @@ fn audit_run(
       (function, offset, frame) => {
         place = Place { function, offset }
         code = original[function].code
+        if has_copy(translated[function], offset) { passed = none }
         if is_absorbed(code, ways[function], offset) {
           previous = frame
           return
         }
 
-        if events.size == max_events { fail Trap { place, reason: :stopped } }
+        is_passed_over = passed is not none and op_at(code, offset) is :jump
+        if is_passed_over and edit passed is some(jumps) {
+          if jumps.has(offset) { fail endless }
+          jumps.push(offset)
+        } else {
+          if events.size >= max_events { fail Trap { place, reason: :stopped } }
+          passed = if is_taken(op_at(code, offset), frame) { [] } else { none }
+        }
+
         has_comparison = comparison_before(code, ways[function], offset) is not none
-        events.push(Event { place, frame: if has_comparison { previous } else { frame } })
+        events.push(Event {
+          place,
+          frame: if has_comparison { previous } else { frame },
+          is_passed_over,
+        })
       },
     )
   )
@@ -144,15 +174,30 @@ fn audit_run(
       (function, address, registers) => {
         output = translated[function]
         place = Place { function, offset: output.offsets[address] }
-        if output.instructions[address].op is :move { return }
+        (code, instruction) = (original[function].code, output.instructions[address])
+
+        // The registers are still as they would have been at each jump that was passed over.
+        while events.get(seen) is some(event) and event.is_passed_over {
+          expect event.place.function == function
+          audit_step(code, ways[function], event, output, [], registers)
+          seen += 1
+        }
+
+        if seen == events.size and expected == :trapped(endless) {
+          expect instruction.op is :jump and instruction.a == address
+          expect passed is some(jumps) and jumps.has(place.offset)
+          fail endless
+        }
+
+        if instruction.op is :move { return }
         if seen == events.size { fail Trap { place, reason: :stopped } }
         expect place == events[seen].place
         audit_step(
-          original[function].code,
+          code,
           ways[function],
           events[seen],
           output,
-          address,
+          sources(output, instruction),
           registers,
         )
         seen += 1
@@ -161,6 +206,19 @@ fn audit_run(
   )
 
   expect ending == expected and seen == events.size and memory == expected_memory
+}
+
+// audit_copies checks that these are where they should be.
+fn has_copy(output: RegisterFunction, offset: Int) -> Bool {
+  output.offsets.find(u32(offset)) is some(address) and output.instructions[address].op is :move
+}
+
+fn is_taken(op: StackOp, frame: [Int]) -> Bool {
+  match op {
+    :jump_if => frame.last() != 0
+    :jump_unless => frame.last() == 0
+    else => op is :jump | :switch
+  }
 }
 
 fn ending_of(run: fn() -> Int fails Trap) -> Ending {
@@ -174,11 +232,11 @@ fn audit_step(
   ways: Ways,
   event: Event,
   output: RegisterFunction,
-  address: Int,
+  operand_registers: [u32],
   registers: [Int],
 ) {
   stack = event.frame[output.local_count..]
-  operands = sources(output, output.instructions[address]).map(register => registers[register])
+  operands = operand_registers.map(register => registers[register])
   expect registers[..output.local_count] == event.frame[..output.local_count]
   expect registers.size == output.register_count
   expect registers[output.local_count..output.first_temporary()] == output.constants
