@@ -1,5 +1,4 @@
 import random
-import ./register_code { RegisterOp }
 
 // Each instruction is an operation and its field a. One table serves any switches.
 fn function_of(code: [(RegisterOp, Int)], targets: [u32] = []) -> RegisterFunction {
