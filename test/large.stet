@@ -83,6 +83,7 @@ fn main() {
   ])
 
   check_switches()
+  check_chains()
   for module in application(2000) + application(2000, has_switches: true) {
     compare_with_plain("an application", module, regcode.translate(module))
   }
@@ -135,6 +136,33 @@ fn check_switches() {
 
   StackOp.ret.append_to(edit tables.code)
   check("as many of the largest switches as fit", [tables])
+}
+
+fn check_chains() {
+  forward = List.filled_by(n, i => "a{i}:; jump a{i + 1}; ").join("")
+  backward = List.filled_by(n, i => "a{i + 1}:; jump a{i}; ").join("")
+  branches = numbered(n, "get 0; jump_if a?; ")
+  check("branches into a chain of jumps", [function_of("{branches}{forward}a{n}:; get 0; ret")])
+  check("branches into a chain that goes backward", [
+    function_of("{branches}jump a{n}; a0:; get 0; ret; {backward}"),
+  ])
+
+  check("a large switch into a chain", [
+    function_of("get 0; switch {numbered(65_536, "a? ")}; {forward}a{n}:; get 0; ret"),
+  ])
+
+  // The run takes none of these branches.
+  untaken = numbered(n, "get 1; jump_if a?; ") + "get 0; ret; "
+  check("one long circle of jumps", [function_of("{untaken}{forward}a{n}:; jump a0")])
+  check("many short circles", [function_of(untaken + numbered(n, "a?:; jump b?; b?:; jump a?; "))])
+
+  var longest = function_of("get 0")
+  while longest.code.size + 5 < largest_size {
+    StackOp.jump.append_to(edit longest.code, longest.code.size + 5)
+  }
+
+  StackOp.ret.append_to(edit longest.code)
+  check("the longest chain that fits", [longest])
 }
 
 fn check_largest() {
