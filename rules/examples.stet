@@ -40,10 +40,10 @@ pub proof fn a_pushed_local_keeps_its_old_contents(x: Int) {
 pub proof fn a_branch_decides_what_happens(x: Int, y: Int, quotient: Int) {
   claim events_from(branches, 0, [x, y], [], [0, quotient, 0])
     == if x < y {
-      [Event { offset: 7, op: :jump }, Event { offset: 20, op: :trap }]
+      [Event { offset: 7, op: :jump_if, operands: [1] }, Event { offset: 20, op: :trap }]
     } else {
       [
-        Event { offset: 7, op: :jump },
+        Event { offset: 7, op: :jump_if, operands: [0] },
         Event { offset: 18, op: :div, operands: [x, y] },
         Event { offset: 19, op: :ret, operands: [quotient] },
       ]

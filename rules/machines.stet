@@ -10,7 +10,8 @@ import ../core/stack_code { StackFunction, StackOp }
 import ./bytecode { after, op_at, operand_at, target_at }
 import ./faults { pops_at }
 
-// Every kind of jump but a switch is a `jump` here. The callee is 0 unless it's a call.
+// Every kind of conditional jump is a `jump_if` here, whose operand is 1 if it's taken and
+// otherwise 0. The callee is 0 unless it's a call.
 pub spec data Event { offset: Int, op: RegisterOp, callee: Int = 0, operands: List<Int> = [] }
 
 pub spec data StackState { offset: Int, locals: List<Int>, stack: List<Int> }
@@ -60,7 +61,11 @@ pub spec fn stack_event(functions: [StackFunction], code: [u8], state: StackStat
   op = try counterpart(original)
   pops = pops_at(functions, code, offset)
   if stack.size < pops or not is_event(op) { return none }
-  if op.shape is :jump | :branch { return Event { offset, op: :jump } }
+  if op.shape is :branch {
+    return branch_event(offset, (value_at(stack, stack.size - 1) != 0) == (op is :jump_if))
+  }
+
+  if op is :jump { return Event { offset, op } }
   callee = if op is :call { operand_at(code, offset) } else { 0 }
   Event { offset, op, callee, operands: stack[stack.size - pops..] }
 }
@@ -127,7 +132,13 @@ pub spec fn register_event(output: RegisterFunction, state: RegisterState) -> Ev
   op = instruction.op
   offset: Int = output.offsets.get(state.address) else 0
   if not is_event(op) { return none }
-  if op.shape is :jump | :branch | :compare { return Event { offset, op: :jump } }
+  if op is :jump { return Event { offset, op } }
+  if op.shape is :branch | :compare {
+    (left, right) =
+      (value_at(state.registers, instruction.b), value_at(state.registers, instruction.c))
+    return branch_event(offset, is_taken(op, left, right))
+  }
+
   operands = range_list(0, source_count(instruction, output.arguments)).map(place => {
     value_at(state.registers, source_at(instruction, output.arguments, place))
   })
@@ -159,6 +170,10 @@ pub spec fn register_step(
     }
     :ret | :trap => none
   }
+}
+
+pub spec fn branch_event(offset: Int, was_taken: Bool) -> Event {
+  Event { offset, op: :jump_if, operands: [Int(was_taken)] }
 }
 
 // How many registers an instruction reads.
