@@ -4,6 +4,7 @@ part proofs/batches
 
 import parallel
 import ../fast/emitter { Emitter }
+import ../proofs/passing { shortcuts_finish_translation }
 import ../rules/faults { has_fault, is_first_refusal, is_valid }
 import ../rules/output { are_translations, is_in_proportion, is_translation }
 import ./decoder { BadCode, max_code_size }
@@ -176,7 +177,9 @@ fn translate_batch(functions: [StackFunction], owners: [u8], owner: u8) -> Batch
       return Batch { refusal }
     }
 
+    spec literal = output
     take_shortcuts(edit output)
+    proof shortcuts_finish_translation(functions, functions[index], literal, output)
     outputs.push(output)
   }
 

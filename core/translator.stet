@@ -3,7 +3,8 @@
 // instructions. The one in fast/ is tested to give the same output.
 part proofs/translator, proofs/progress
 
-import ../proofs/consequences { trail_shows_translation }
+import ../proofs/consequences { is_literal_translation, trail_shows_translation }
+import ../proofs/passing { shortcuts_finish_translation }
 import ../proofs/simulation { Translation }
 import ../proofs/trail {
   Draft, Point, Setting, absorbs, adds_to, arms_before, bytes_before, follows, has_switched,
@@ -75,7 +76,9 @@ pub fn translate(functions: [StackFunction]) -> List<RegisterFunction> fails Bad
     }
 
     var output = translator.translate(functions, index)
+    spec literal = output
     take_shortcuts(edit output)
+    proof shortcuts_finish_translation(functions, functions[index], literal, output)
     outputs.push(output)
   }
 
@@ -95,7 +98,7 @@ pub fn Translator.translate(edit self, functions: [StackFunction], index: Size) 
   claim never panics
   claim terminates
   claim @is_ready()
-  claim if succeeds { is_translation(functions, functions[index], result) }
+  claim if succeeds { is_literal_translation(functions, functions[index], result) }
   claim if succeeds { is_in_proportion(result, functions[index].code) }
   claim if fails refusal {
     refusal.function == index

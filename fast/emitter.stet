@@ -11,11 +11,11 @@ import ../core/decoder { Step, has_arms, is_decoded, is_jump, is_label, is_read,
 import ../core/flow { is_among }
 import ../core/register_code { Instruction, RegisterFunction, RegisterOp }
 import ../core/stack_code { StackFunction, StackOp }
-import ../proofs/consequences { trail_shows_translation }
+import ../proofs/consequences { is_literal_translation, trail_shows_translation }
 import ../proofs/simulation { Translation }
 import ../rules/bytecode { offset_of, op_at, operand_at }
 import ../rules/machines { counterpart, source_at }
-import ../rules/output { is_in_proportion, is_translation }
+import ../rules/output { is_in_proportion }
 import ./proofs/renaming { is_renamed_instruction, renaming_keeps_trail }
 import ../proofs/trail {
   Trail, bytes_before, is_complete, is_copy, is_well_formed, origin, Draft, Point, Setting, absorbs,
@@ -106,7 +106,7 @@ pub fn Emitter.translate(edit self, functions: [StackFunction], index: Size) -> 
   claim terminates
   claim @is_ready()
   claim if result is some(output) {
-    is_translation(functions, functions[index], output)
+    is_literal_translation(functions, functions[index], output)
       and is_in_proportion(output, functions[index].code)
   }
 

@@ -1,18 +1,35 @@
 // Proves that a translation with a complete trail keeps the other promises in rules/output.stet.
 import ../core/decoder { is_jump, leads_to, position_at, target_is_a_step }
 import ../core/flow { pops_of }
+import ../core/register_code { RegisterFunction }
+import ../core/stack_code { StackFunction }
 import ../rules/bytecode { has_target_at, is_start, offset_of }
 import ../rules/faults { Path, can_reach, depth_before, goes_on, is_valid, leads_there, pops_at }
-import ../rules/output { comes_from, is_in_range, is_target, is_translation }
-import ./simulation { Translation, step_is_read, trail_shows_same_behavior }
+import ../rules/output { comes_from, is_contained, is_in_range, is_target, maps_back }
+import ./simulation { Translation, has_every_event, step_is_read, trail_shows_same_behavior }
 import ./trail {
   Draft, Point, Setting, arms_before, follows, has_switched, is_complete, is_landing, is_trail,
   performs, settles, switches_land,
 }
 
+// This is what each translator makes, before any jump is passed over. passing.stet goes on from
+// here.
+pub spec fn is_literal_translation(
+  functions: [StackFunction],
+  function: StackFunction,
+  output: RegisterFunction,
+) -> Bool {
+  is_valid(functions, function)
+    and output.parameter_count == function.parameter_count
+    and output.local_count == function.local_count
+    and has_every_event(functions, function, output)
+    and is_contained(output, functions)
+    and maps_back(output, function.code)
+}
+
 pub proof fn trail_shows_translation(translation: Translation, trail: [Point]) {
   require is_finished(translation, trail)
-  claim is_translation(translation.functions, translation.function, translation.output)
+  claim is_literal_translation(translation.functions, translation.function, translation.output)
 
   Translation { functions, function, output, .. } = translation
   trail_shows_same_behavior(translation, trail)

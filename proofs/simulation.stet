@@ -8,8 +8,8 @@ import ../core/stack_code { StackFunction }
 import ../rules/bytecode { after, offset_of, op_at }
 import ../rules/faults { pops_at }
 import ../rules/machines {
-  RegisterState, StackState, does_the_same, register_event, register_events, register_step,
-  source_at, stack_event, stack_events, stack_step, value_at, with_value,
+  RegisterState, Run, StackState, register_event, register_events, register_step, source_at,
+  stack_event, stack_events, stack_step, value_at, with_value,
 }
 import ./trail {
   Draft, Point, Setting, absorbs, arms_before, follows, is_about_to_set, is_arm_landing,
@@ -494,20 +494,42 @@ proof fn work_agrees(
   }
 }
 
+// Both have exactly the same events, since no jump has been passed over yet. A run's answers can be
+// longer than any real list.
+pub spec fn has_every_event(
+  functions: [StackFunction],
+  function: StackFunction,
+  output: RegisterFunction,
+) -> Bool {
+  opaque
+
+  every locals: List<Int>, temporaries: List<Int>, run: Run {
+    registers = locals + output.constants + temporaries
+    locals.size != function.local_count
+      or registers.size != output.register_count
+      or stack_events(
+        functions,
+        function.code,
+        StackState { offset: 0, locals, stack: [] },
+        run.answers,
+      ) == register_events(output, RegisterState { address: 0, registers }, run.answers)
+  }
+}
+
 pub proof fn trail_shows_same_behavior(translation: Translation, trail: [Point]) {
   require translation.is_set_up(), is_complete(translation.setting(), translation.draft(), trail)
-  claim does_the_same(translation.functions, translation.function, translation.output)
+  claim has_every_event(translation.functions, translation.function, translation.output)
 
   output = translation.output
 
-  prove every locals: List<Int>, temporaries: List<Int>, answers: List<Int> {
+  prove every locals: List<Int>, temporaries: List<Int>, run: Run {
     if locals.size == output.local_count
         and locals.size + output.constants.size + temporaries.size == output.register_count {
       translation.have_same_events(
         0,
         StackState { offset: 0, locals, stack: [] },
         locals + output.constants + temporaries,
-        answers,
+        run.answers,
       )
     }
   } by {
@@ -517,7 +539,7 @@ pub proof fn trail_shows_same_behavior(translation: Translation, trail: [Point])
       0,
       StackState { offset: 0, locals, stack: [] },
       locals + output.constants + temporaries,
-      answers,
+      run.answers,
     )
   }
 }

@@ -4,7 +4,10 @@ import ../core/register_code { Instruction, RegisterFunction }
 import ../core/stack_code { StackFunction }
 import ./bytecode { has_target_at }
 import ./faults { can_reach, has_fault, is_valid }
-import ./machines { Event, RegisterState, StackState, does_the_same, register_events, stack_events }
+import ./machines {
+  Event, RegisterState, Run, StackState, does_the_same, is_stack_run, passes_over_jumps,
+  register_run, stack_events,
+}
 import ./output { comes_from }
 
 // get 0; push 5; set 0; ret
@@ -29,12 +32,17 @@ spec fn events_from(
   stack_events([], code, StackState { offset, locals, stack }, answers)
 }
 
-pub proof fn a_pushed_local_keeps_its_old_contents(x: Int) {
-  claim events_from(overwrites, 0, [x], [], [0]) == [Event { offset: 8, op: :ret, operands: [x] }]
+pub proof fn a_pushed_local_keeps_its_old_contents(x: Int, answers: [Int]) {
+  require answers.size > 0
+  claim events_from(overwrites, 0, [x], [], answers)
+    == [Event { offset: 8, op: :ret, operands: [x] }]
 
-  prove events_from(overwrites, 8, [5], [x], [0]) == [Event { offset: 8, op: :ret, operands: [x] }]
-  prove events_from(overwrites, 5, [x], [x, 5], [0]) == events_from(overwrites, 8, [5], [x], [0])
-  prove events_from(overwrites, 3, [x], [x], [0]) == events_from(overwrites, 5, [x], [x, 5], [0])
+  prove events_from(overwrites, 8, [5], [x], answers)
+    == [Event { offset: 8, op: :ret, operands: [x] }]
+  prove events_from(overwrites, 5, [x], [x, 5], answers)
+    == events_from(overwrites, 8, [5], [x], answers)
+  prove events_from(overwrites, 3, [x], [x], answers)
+    == events_from(overwrites, 5, [x], [x, 5], answers)
 }
 
 pub proof fn a_branch_decides_what_happens(x: Int, y: Int, quotient: Int) {
@@ -76,12 +84,14 @@ pub proof fn returning_anything_but_the_old_value_is_ruled_out(register: u32) {
   )
 
   output = careless(register)
-  a_pushed_local_keeps_its_old_contents(7)
-  prove register_events(
-    output,
-    RegisterState { address: 0, registers: [7] + output.constants + [9] },
-    [0],
-  ) != [Event { offset: 8, op: :ret, operands: [7] }]
+  short =
+    register_run(output, RegisterState { address: 0, registers: [7] + output.constants + [9] }, [0])
+  prove short.events.size == 1 and short.events[0] != Event { offset: 8, op: :ret, operands: [7] }
+  prove every full: Run {
+    if is_stack_run([], overwrites, [7], full) { not passes_over_jumps(full, short, false) }
+  } by {
+    if full.answers.size > 0 { a_pushed_local_keeps_its_old_contents(7, full.answers) }
+  }
 }
 
 spec fn careless(register: u32) -> RegisterFunction {
@@ -96,6 +106,37 @@ spec fn careless(register: u32) -> RegisterFunction {
     ],
     offsets: [5, 8],
     arguments: [],
+  }
+}
+
+pub proof fn only_a_plain_jump_that_is_jumped_to_is_passed_over(first: Event, second: Event) {
+  spec last = Event { offset: 20, op: :trap }
+  claim passes_over_jumps(
+    Run { events: [first, second, last], answers: [1, 2, 3] },
+    Run { events: [first, last], answers: [1, 3] },
+    false,
+  )
+    == (second.op is :jump
+      and (first.op is :jump | :switch or (first.op is :jump_if and first.operands == [1])))
+}
+
+// a:; jump a
+const spins: List<u8> = [30, 0, 0, 0, 0]
+
+// However many of a loop's jumps are passed over, the output can't get out of it.
+pub proof fn leaving_an_endless_loop_is_ruled_out(full: Run, short: Run, has_jumped: Bool) {
+  require is_stack_run([], spins, [], full), passes_over_jumps(full, short, has_jumped)
+  decreases full.answers.size
+  claim short.events.size == short.answers.size
+    and every event in short.events { event.op is :jump }
+
+  if full.answers.is_empty() { return }
+  prove full.events
+    == [Event { offset: 0, op: :jump }] + events_from(spins, 0, [], [], full.answers[1..])
+  if passes_over_jumps(full.rest(), short, true) {
+    leaving_an_endless_loop_is_ruled_out(full.rest(), short, true)
+  } else {
+    leaving_an_endless_loop_is_ruled_out(full.rest(), short.rest(), true)
   }
 }
 

@@ -18,8 +18,11 @@ pub spec data StackState { offset: Int, locals: List<Int>, stack: List<Int> }
 
 pub spec data RegisterState { address: Int, registers: List<Int> }
 
-// Both have the same events, whatever the arguments and the answers, and whatever was left in the
-// temporaries.
+// Any answers that are left over came after the run's end.
+pub spec data Run { events: List<Event>, answers: List<Int> }
+
+// Each run of the output is a run of the original, but for the jumps that are passed over. That's
+// so whatever the arguments and the answers, and whatever was left in the temporaries.
 pub spec fn does_the_same(
   functions: [StackFunction],
   function: StackFunction,
@@ -31,13 +34,43 @@ pub spec fn does_the_same(
     registers = locals + output.constants + temporaries
     locals.size != function.local_count
       or registers.size != output.register_count
-      or stack_events(
-        functions,
-        function.code,
-        StackState { offset: 0, locals, stack: [] },
-        answers,
-      ) == register_events(output, RegisterState { address: 0, registers }, answers)
+      or any full: Run {
+        is_stack_run(functions, function.code, locals, full)
+          and passes_over_jumps(
+            full,
+            register_run(output, RegisterState { address: 0, registers }, answers),
+            false,
+          )
+      }
   }
+}
+
+// The short run has the full one's events and answers, except for some plain jumps. Each of those
+// comes straight after a switch or a jump that's taken, and `has_jumped` says if the first would.
+pub spec fn passes_over_jumps(full: Run, short: Run, has_jumped: Bool) -> Bool {
+  decreases full.events.size
+
+  event = full.events.first() else return short == full
+  is_kept = short.events.first() == event and short.answers.first() == full.answers.first()
+  (is_kept and passes_over_jumps(full.rest(), short.rest(), event.goes_to_a_target()))
+    or (has_jumped and event.op is :jump and passes_over_jumps(full.rest(), short, true))
+}
+
+pub spec fn Event.goes_to_a_target(self) -> Bool {
+  @op is :jump | :switch or (@op is :jump_if and @operands == [1])
+}
+
+pub spec fn Run.rest(self) -> Run {
+  Run { events: @events[min(1, @events.size)..], answers: @answers[min(1, @answers.size)..] }
+}
+
+pub spec fn is_stack_run(functions: [StackFunction], code: [u8], locals: [Int], run: Run) -> Bool {
+  run.events
+    == stack_events(functions, code, StackState { offset: 0, locals, stack: [] }, run.answers)
+}
+
+pub spec fn register_run(output: RegisterFunction, state: RegisterState, answers: [Int]) -> Run {
+  Run { events: register_events(output, state, answers), answers }
 }
 
 pub spec fn stack_events(

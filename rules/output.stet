@@ -32,6 +32,23 @@ pub spec fn is_translation(
     and does_the_same(functions, function, output)
     and is_contained(output, functions)
     and maps_back(output, function.code)
+    and goes_straight(output)
+}
+
+// No target is left at a plain jump that could be passed over.
+pub spec fn goes_straight(output: RegisterFunction) -> Bool {
+  instructions = output.instructions
+  (every jump in instructions {
+    not has_target(jump.op) or is_destination(instructions, jump.a)
+  }) and every target in output.targets { is_destination(instructions, target) }
+}
+
+pub spec fn has_target(op: RegisterOp) -> Bool { op.shape is :jump | :branch | :compare }
+
+// There's no plain jump here, unless it's one that leads to itself.
+pub spec fn is_destination(instructions: [Instruction], address: Int) -> Bool {
+  instruction = instructions.get(address) else return true
+  instruction.op is not :jump or instruction.a == address
 }
 
 // No instruction can take an interpreter outside the function's frame or its code, change a

@@ -924,11 +924,11 @@ proof fn passes_make_chart(
 
 proof fn any_trail_shows_translation(translation: Translation) {
   require translation.is_set_up(), has_trail(translation.setting(), translation.draft())
-  claim is_translation(translation.functions, translation.function, translation.output)
+  claim is_literal_translation(translation.functions, translation.function, translation.output)
 
   prove every trail: Trail {
     if is_complete(translation.setting(), translation.draft(), trail.points) {
-      is_translation(translation.functions, translation.function, translation.output)
+      is_literal_translation(translation.functions, translation.function, translation.output)
     }
   } by {
     trail_shows_translation(translation, trail.points)
