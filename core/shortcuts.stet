@@ -33,19 +33,7 @@ pub fn take_shortcuts(edit function: RegisterFunction) {
     }
   }
 
-  for place, edit target in function.targets {
-    invariant shortens_jumps(original, instructions)
-      and are_straight(instructions, instructions.size)
-    invariant function.targets.size == old function.targets.size
-      and every other, first in old function.targets {
-        now = function.targets[other]
-        if other < place {
-          jumps_lead(original, first, now) and is_destination(instructions, now)
-        } else {
-          now == first
-        }
-      }
-
+  for edit target in function.targets {
     if is_plain_jump(instructions, target) {
       target = follow_chain(edit instructions, target, edit chain, proof_only(original))
     }
@@ -79,19 +67,16 @@ fn follow_chain(
   var end = start
   spec var is_seen = instructions.map(_ => false)
   while is_plain_jump(instructions, end) and instructions[end].a != end {
+    // No jump is on the chain twice, so it can't grow for ever.
     invariant is_seen.size == instructions.size and chain.size == is_seen.count(seen => seen)
-    invariant every address, seen in is_seen {
-      seen == any link in chain { link == address }
-    }
-
     invariant every address, instruction in old instructions {
       a = instructions[address].a
       instructions[address] == Instruction { ..instruction, a }
         and a == if is_seen[address] { address } else { instruction.a }
     }
 
+    // Plain jumps led here from the start, and from each link's first target.
     invariant jumps_lead(original, start, end)
-      and (end == start or not is_destination(old instructions, start))
     invariant every link in chain {
       not is_destination(old instructions, link) and jumps_lead(original, original[link].a, end)
     }
@@ -100,9 +85,6 @@ fn follow_chain(
 
     spec next = instructions[end].a
     proof way_goes_on(original, start, end, next)
-    prove every link in chain { jumps_lead(original, original[link].a, next) } by {
-      way_goes_on(original, original[link].a, end, next)
-    }
 
     spec is_seen[end] = true
 

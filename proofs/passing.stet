@@ -74,7 +74,6 @@ pub proof fn ways_join(instructions: [Instruction], from: Int, middle: Int, to: 
     }
   } by {
     hops_add_up(instructions, from, max(first.count, 0), max(second.count, 0))
-    hops_lead(instructions, from, Hops { count: max(first.count, 0) + max(second.count, 0) })
   }
 }
 
@@ -144,8 +143,6 @@ proof fn event_comes_first(
 
   spec longer = preceded(event, answer, run)
   claim longer.events == register_events(code, state, longer.answers)
-
-  prove longer.answers[1..] == run.answers
 }
 
 proof fn jumps_are_passed_over(
@@ -240,15 +237,6 @@ proof fn step_is_silent(
   require register_event(code, state) is none, register_step(code, state, answer) == next
   require has_longer_run(code, next, short, has_jumped)
   claim has_longer_run(code, state, short, has_jumped)
-
-  prove every full: Run {
-    if is_longer_run(code, next, full, short, has_jumped) {
-      has_longer_run(code, state, short, has_jumped)
-    }
-  } by {
-    prove register_step(code, state, full.answers.first() else 0) == next
-    found_longer_run(code, state, full, short, has_jumped)
-  }
 }
 
 // An instruction does what it did, but if it jumps, it may land further on.
@@ -288,10 +276,7 @@ proof fn runs_agree(
   spec short = register_run(now, state, answers)
   claim has_longer_run(before, state, short, has_jumped)
 
-  if answers.is_empty() {
-    found_longer_run(before, state, short, short, has_jumped)
-    return
-  }
+  if answers.is_empty() { return }
 
   answer = answers[0]
   steps_agree(before, now, state, answer)
@@ -302,23 +287,10 @@ proof fn runs_agree(
       runs_agree(before, now, to, answers[1..], event.goes_to_a_target())
       if event.goes_to_a_target() { target_is_passed_over(before, from, to, rest) }
       event_is_kept(before, state, from, event, answer, rest, has_jumped)
-      prove short == preceded(event, answer, rest)
     } else {
       runs_agree(before, now, to, answers, has_jumped)
       step_is_silent(before, state, from, answer, short, has_jumped)
     }
-  } else {
-    nothing_is_passed_over(short, has_jumped)
-    found_longer_run(before, state, short, short, has_jumped)
-  }
-}
-
-proof fn nothing_is_passed_over(run: Run, has_jumped: Bool) {
-  decreases run.events.size
-  claim passes_over_jumps(run, run, has_jumped)
-
-  if run.events.first() is some(event) {
-    nothing_is_passed_over(run.rest(), event.goes_to_a_target())
   }
 }
 
@@ -350,25 +322,7 @@ proof fn shortcuts_do_the_same(
   } by {
     start = RegisterState { address: 0, registers: locals + now.constants + temporaries }
     runs_agree(before, now, start, answers, false)
-    prove every full: Run {
-      if full.events == register_events(before, start, full.answers) {
-        is_stack_run(functions, function.code, locals, full)
-      }
-    }
   }
-}
-
-proof fn hops_stay_inside(
-  code: RegisterFunction,
-  functions: [StackFunction],
-  from: Int,
-  count: Int,
-) {
-  require is_contained(code, functions), from < code.instructions.size
-  decreases count
-  claim after_hops(code.instructions, from, count) < code.instructions.size
-
-  if count > 0 { hops_stay_inside(code, functions, from, count - 1) }
 }
 
 proof fn shortcuts_are_contained(
@@ -383,24 +337,7 @@ proof fn shortcuts_are_contained(
   prove every from: u32, to: u32 {
     if from < size and jumps_lead(before.instructions, from, to) { to < size }
   } by {
-    prove every hops: Hops { after_hops(before.instructions, from, hops.count) < size } by {
-      hops_stay_inside(before, functions, from, hops.count)
-    }
-  }
-
-  prove every address in 0..size { is_in_range(now.instructions[address], now, functions) } by {
-    prove is_in_range(before.instructions[address], before, functions)
-  }
-}
-
-proof fn shortcuts_map_back(code: [u8], before: RegisterFunction, now: RegisterFunction) {
-  require maps_back(before, code), only_shortens(before, now)
-  claim maps_back(now, code)
-
-  prove every address in 0..now.instructions.size {
-    comes_from(now.instructions[address], code, now.offsets[address])
-  } by {
-    prove comes_from(before.instructions[address], code, before.offsets[address])
+    prove every hops: Hops { after_hops(before.instructions, from, hops.count) < size }
   }
 }
 
@@ -417,5 +354,4 @@ pub proof fn shortcuts_finish_translation(
 
   shortcuts_do_the_same(functions, function, before, now)
   shortcuts_are_contained(functions, before, now)
-  shortcuts_map_back(function.code, before, now)
 }

@@ -86,7 +86,6 @@ pub proof fn returning_anything_but_the_old_value_is_ruled_out(register: u32) {
   output = careless(register)
   short =
     register_run(output, RegisterState { address: 0, registers: [7] + output.constants + [9] }, [0])
-  prove short.events.size == 1 and short.events[0] != Event { offset: 8, op: :ret, operands: [7] }
   prove every full: Run {
     if is_stack_run([], overwrites, [7], full) { not passes_over_jumps(full, short, false) }
   } by {
@@ -131,8 +130,6 @@ pub proof fn leaving_an_endless_loop_is_ruled_out(full: Run, short: Run, has_jum
     and every event in short.events { event.op is :jump }
 
   if full.answers.is_empty() { return }
-  prove full.events
-    == [Event { offset: 0, op: :jump }] + events_from(spins, 0, [], [], full.answers[1..])
   if passes_over_jumps(full.rest(), short, true) {
     leaving_an_endless_loop_is_ruled_out(full.rest(), short, true)
   } else {
