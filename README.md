@@ -76,9 +76,29 @@ A `RegisterFunction` has a list of `Instruction { op, a, b, c }`, of 16 bytes ea
 - **Calls.** `b` is the callee, and `arguments_of(instruction)` lists the registers to pass, wherever they are.
 - **Switches.** Each one that a path reaches is one instruction, listed as `switch l0 -> 1 2 else 3`. `b` is the register that has v, and `a` is the number of entries. Their addresses start at `targets[c]`, with the default's after them. To run one, go to `target_for(instruction, r[b])`, which takes constant time and doesn't allocate. It's `targets[c + v]` if 0 <= v < a, comparing all 64 bits, and otherwise `targets[c + a]`. `targets_of(instruction)` lists them all.
 - **Copies.** A `move` appears in three places: on the way to a join, before a local is overwritten while the stack remembers it, and for your own assignments, such as `x = y` or `x = 5`. A result goes straight to its local if `set` or `dup; set` comes next, with no jump leading there. One that waits on the stack, as in `x, y = f(), g()`, needs a `move`.
-- **Joins.** Where paths meet, the value at depth i of the stack is in temporary i. The target of a backward jump always counts as a join. So does that of a forward jump with more than 32 values that were pushed or shuffled since the last join. A switch is one way into a target, however many entries name it. It makes its copies once if any target is a join, and otherwise makes none.
+- **Joins.** Where paths meet, the value at depth i of the stack is in temporary i. The target of a backward jump always counts as a join. So does that of a forward jump with more than 32 values that were pushed or shuffled since the last join. A switch is one way into a target, however many entries name it. It makes its copies once if any target is a join, and otherwise makes none. All of this goes by the stack code's own targets, before any shortcut is taken.
 - **Branches.** A comparison that's followed by a conditional jump becomes one instruction, such as `jump_lt`.
+- **Shortcuts.** A target that leads to a plain `jump` goes straight to where that jump leads, as described below.
 - **Offsets.** `offsets[address]` is where an instruction came from, for traps and stack traces. A combined branch has the jump's offset. A `move` has that of the `set` or jump that needed it, or of the instruction that falls into the join. So offsets aren't always in order, as the example shows.
+
+### Jumps that are passed over
+When an `if` or a `switch` ends a loop, the jump at the end of an arm lands on another one, back to the top. So where a target leads to a plain `jump` with no work to do first, it goes straight to where that jump leads, through any number of them. That's always done, for every kind of jump and for each entry and default of a switch, forward and backward. Here's Euclid's algorithm by subtraction, where address 3 would otherwise lead to 5:
+
+```text
+   0  jump_eq l0 l1 -> 6        @7
+   1  jump_le l0 l1 -> 4        @19
+   2  l0 = sub l0 l1            @30
+   3  jump -> 0                 @34
+   4  l1 = sub l1 l0            @45
+   5  jump -> 0                 @49
+   6  ret l0                    @57
+```
+
+- Pushes, drops and shuffles aren't work, unless they need a `move` on the way to a join. Anything else that makes an instruction still runs, including an operation whose result is dropped.
+- Only the addresses that are jumped to change. A jump that's passed over stays in the output, even if nothing leads to it any more, and code that falls into it still runs it.
+- Plain jumps that go round in a circle still never end. One of them then leads to itself, and the others lead to that one.
+
+**A branch or a switch's entry that led forward in your stack code may now lead backward,** and the other way round. A loop may then go round without running any plain `jump`. So if your interpreter counts fuel, checks for interrupts or looks for hot loops on the way back, do that in every kind of jump and in a switch, whenever the new address isn't greater than the current one.
 
 ## Speed
 `stet build bench/load.stet -o tmp/load && tmp/load` times the loading of a large application: 2,000 modules with 100,000 functions and 40 MB of bytecode, one call for each module. The times are from a shared cloud machine, and vary by about a fifth.
@@ -88,7 +108,7 @@ A `RegisterFunction` has a list of `Instruction { op, a, b, c }`, of 16 bytes ea
 | With AVX-512 | 290 ms | 135 ms |
 | With AVX2 | 480 ms | 215 ms |
 
-With a 16-entry switch at the start of every tenth function, and a statement in each arm, it has a tenth more bytecode and takes about a third longer. The bench times that too.
+With a 16-entry switch at the start of every tenth function, and a statement in each arm, it has a tenth more bytecode and takes about a third longer. The bench times that too. Passing over jumps takes about 4% of either load.
 
 A load peaks at about 240 MB, nearly all of which is the bytecode and the results. Freeing the results takes another 15 to 30 ms.
 
@@ -127,27 +147,30 @@ These hold for every module that you give `translate`, whichever translator take
 
 - **It never panics or hangs.**
 - **It refuses bad code, and only that.** A refusal names a problem that the function really has at that offset, and the functions before it have none. So a jump to the end is only refused if a path reaches it, and no path through an accepted function jumps or falls off the end.
-- **A function does the same after translation.** It does the same arithmetic, loads, stores, calls, jumps and switches, and ends with the same `ret` or `trap`. They come in the same order, with the same operands and the same offsets. So a pushed local keeps its old contents, and the code after a join finds each value by whichever path it came. A switch takes the same arm for every 64-bit value, whatever copies come before it, and one arm makes no difference to what another finds. That's so for any arguments, for any results that your interpreter gives the operations, and for anything that was left in the temporaries.
+- **A function does the same after translation.** It does the same arithmetic, loads, stores, calls, jumps and switches, and ends with the same `ret` or `trap`. They come in the same order, with the same operands and the same offsets, and each branch goes the same way. That leaves out the jumps that are passed over, which can only be plain ones that come straight after a switch or a jump that's taken. So a pushed local keeps its old contents, and the code after a join finds each value by whichever path it came. A switch takes the same arm for every 64-bit value, whatever copies come before it, and one arm makes no difference to what another finds. An endless loop stays endless. That's so for any arguments, for any results that your interpreter gives the operations, and for anything that was left in the temporaries.
+- **No target is left at a plain `jump`,** unless that jump leads to itself. Taking the shortcuts changes nothing but targets, and each only to an address that plain jumps led to from the old one.
 - **The output stays inside its frame and its code.** It never writes a constant, each switch has a whole table of addresses in the code, and each call names a function of the module and passes as many arguments as that takes.
 - **Each offset is the start of an instruction,** which is the same operation, or the branch that a comparison was combined with. A `move`'s is a `set` of one of its two registers, a jump, or the instruction before a jump's target.
 - **The output grows in proportion.** For each byte of code, there are at most 35 instructions, 52 entries of `arguments` and one constant, and for every four bytes at most one entry of `targets`. Besides its locals, a frame has at most 15 registers for each byte, and 33 more.
 
-An instruction that you write with `append_to` reads back with the same opcode and operand, and the push that `StackOp.for_constant` chooses can hold its number. A switch that you write with `append_switch` or `store_switch` reads back with the same targets, and `target_for` returns entry v or the default, as described above. `assemble` never panics. The package says `must not panic`, so `stet add` takes about two minutes to prove that again. It still mentions four loops, which the first claim above covers.
+An instruction that you write with `append_to` reads back with the same opcode and operand, and the push that `StackOp.for_constant` chooses can hold its number. A switch that you write with `append_switch` or `store_switch` reads back with the same targets, and `target_for` returns entry v or the default, as described above. `assemble` never panics. The package says `must not panic`, so `stet add` takes about two minutes to prove that again. It still mentions five loops, which the first claim above covers.
 
 ### Where the proofs stop
 - They're about the machines and the faults that rules/ defines, so read that folder to see exactly what's promised. It relies on `is_taken` and the two tables of operations in core/, and the translators use those tables too. rules/examples.stet tries its definitions on examples that are worked by hand.
 - They're about one call at a time. Your interpreter has to set up each frame as described above, and give an operation the same meaning as the stack machine's. Comparisons have to be signed, and give 1 or 0. The interpreters in demo/ are only tested.
 - They assume that there's enough memory, and that the compiler and the standard library are right, including its parallel loops and vector instructions.
 
-proofs/trail.stet is the place to start reading the proofs. Each translator's own part is in core/proofs/ or fast/proofs/.
+proofs/trail.stet is the place to start reading the proofs. Each translator's own part is in core/proofs/ or fast/proofs/, and proofs/passing.stet covers the jumps that are passed over.
 
 ### Only tested
 - **Where copies appear.** Each `move` has one of the three reasons above, and the offset of the instruction that needed it. An audit checks that against its own model of what the stack remembers, on random modules, damaged ones, every series of three from ten shuffles, assignments and branches, and short switches with such arms.
 - **The rest of the output's form,** on the same modules. Each instruction that does work appears once, at its own offset, and that includes a switch. No path reads a temporary before it's written, and there are at most twice as many temporaries as the stack's greatest depth. When both machines run in step, the value at depth i is in temporary i at each jump to a join.
+- **Exactly which jumps a run passes over,** and so how many dispatches it saves. The audit works that out from the stack code and the copies, on the same modules and on blocks that mostly just jump. It checks the locals and the stack at those jumps too.
 - **The two translators give identical output.** They're compared on compiler-like, random and damaged code, in any order, and on the whole application with real threads and vector instructions.
 - **Which of a function's faults is reported,** if it has several. Each refusal of damaged code is compared with a model that reads the bytes for itself.
-- **Linear time.** test/large.stet times the largest function, the largest tables, and shapes that would take a simpler translator quadratic time. None of those makes more than 3 instructions a byte, but for one that makes nearly 4: a switch that takes 32 values along to arms that each jump to a join.
+- **Linear time.** test/large.stet times the largest function, the largest tables, and shapes that would take a simpler translator quadratic time, such as long chains and circles of jumps. None of those makes more than 3 instructions a byte, but for one that makes nearly 4: a switch that takes 32 values along to arms that each jump to a join.
 - **What a switch costs.** test/switches.stet checks that one with 65,535 entries takes at most twice as long as one with 4, in both interpreters, and that the application with switches takes at most half as long again to load.
+- **What shortcuts cost.** test/shortcuts.stet checks that they add at most a tenth to the time that the application takes to translate, with or without switches.
 - **A dead jump to the end gives the same output as with a `trap` there,** on random modules and short series of jumps. The fast translator takes such functions too.
 - **The demo's register interpreter.** At each step of the audited runs, a frame has its constants and the same locals as the stack machine's. test/calls.stet checks that calls take at most twice as long with 10,000 constants as with 10.
 - Equal constants share a register, and `assemble` and `listing` read and write the right text.

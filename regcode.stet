@@ -37,7 +37,8 @@ pub fn translate(functions: [StackFunction]) -> List<RegisterFunction> fails Bad
   claim terminates
 
   // A module is only accepted if it's valid. Each function then does the same as its original,
-  // stays inside its frame, and maps back to it.
+  // but for the jumps that it passes over. It stays inside its frame, and maps back to the
+  // original.
   claim if succeeds { are_translations(functions, result) }
 
   // A module is only refused for a fault that it has, in its first bad function.

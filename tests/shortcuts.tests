@@ -105,6 +105,33 @@ test "the arms of a switch at the end of a loop go straight back to its top" {
   expect run(source, 300) == Run { answer: 1100, dispatches: 1602, before: 1902 }
 }
 
+test "Euclid's algorithm by subtraction saves a dispatch in five, as README.md shows" {
+  source = """
+    top:
+      get 0; get 1; ne; jump_unless done
+      get 0; get 1; gt; jump_unless other
+      get 0; get 1; sub; set 0; jump end
+    other:
+      get 1; get 0; sub; set 1
+    end:
+      jump top
+    done:
+      get 0; ret
+    """
+
+  expect listed(source) == [
+    "jump_eq l0 l1 -> 6 @7",
+    "jump_le l0 l1 -> 4 @19",
+    "l0 = sub l0 l1 @30",
+    "jump -> 0 @34",
+    "l1 = sub l1 l0 @45",
+    "jump -> 0 @49",
+    "ret l0 @57",
+  ]
+
+  expect run(source, 101, 1) == Run { answer: 1, dispatches: 402, before: 502 }
+}
+
 test "code that falls into a jump still runs it" {
   source = "get 0; jump_if a; get 1; neg; set 1; a:; jump b; b:; get 1; ret"
   expect listed(source)[0] == "jump_if l0 -> 3 @3"
