@@ -113,7 +113,7 @@ With a 16-entry switch at the start of every tenth function, and a statement in 
 A load peaks at about 240 MB, nearly all of which is the bytecode and the results. Freeing the results takes another 15 to 30 ms.
 
 - **Cores.** A module of more than about 2 KB is shared among the idle cores, with the same output on any number. `STET_CORES=1` keeps a program to one. A function is never split, so one of 500 KB takes about 2 ms, and one of 64 MiB with an instruction in every byte takes about 2 seconds and 4 GB.
-- **Memory.** That's about 60 bytes for each byte of code. Code that's crafted from calls with 255 arguments takes about 200, and from switches that take 32 values along about 160, so limit the size of modules that you don't trust.
+- **Memory.** That's about 60 bytes for each byte of code, or 110 if the fast translator gives up near the function's end. Crafted code takes more. The worst that's been measured is about 430, from calls with 255 arguments, so 15 MB of code took 6.5 GB. Nothing limits that, so limit the size of modules that you don't trust.
 - **Two translators.** The one in fast/ works on 64 instructions at a time, though it first splits a function that has a switch one instruction at a time. It leaves some functions to the plain one in core/, which runs at about 60 MB/s on a core: bad ones, those with a stack deeper than 32, and a few shapes that a compiler seldom writes, such as results that are swapped just before a jump. A module of under 64 bytes goes straight to the plain one, and takes about 300 ns, or up to a millisecond if it declares 65,535 locals.
 
 bench/main.stet times other kinds of module, and measures what the translation gains:
@@ -143,28 +143,40 @@ A function then pays for its constants only when it has more calls in progress a
 
 ## What's proved, and what's tested
 ### Proved
-These hold for every module that you give `translate`, whichever translator takes each function, and whatever the functions before it left in the scratch space.
+These hold for every module that you give `translate`, whichever translator takes each function.
 
-- **It never panics or hangs.**
+- **It never panics or hangs.** `stet add` still mentions five loops that may not end, but they're proved to.
 - **It refuses bad code, and only that.** A refusal names a problem that the function really has at that offset, and the functions before it have none. So a jump to the end is only refused if a path reaches it, and no path through an accepted function jumps or falls off the end.
-- **A function does the same after translation.** It does the same arithmetic, loads, stores, calls, jumps and switches, and ends with the same `ret` or `trap`. They come in the same order, with the same operands and the same offsets, and each branch goes the same way. That leaves out the jumps that are passed over, which can only be plain ones that come straight after a switch or a jump that's taken. So a pushed local keeps its old contents, and the code after a join finds each value by whichever path it came. A switch takes the same arm for every 64-bit value, whatever copies come before it, and one arm makes no difference to what another finds. An endless loop stays endless. That's so for any arguments, for any results that your interpreter gives the operations, and for anything that was left in the temporaries.
-- **No target is left at a plain `jump`,** unless that jump leads to itself. Taking the shortcuts changes nothing but targets, and each only to an address that plain jumps led to from the old one.
+- **A function does the same after translation,** for any arguments, any results that your interpreter gives the operations, and anything that was left in the temporaries.
+  - It does the same arithmetic, loads, stores, calls and switches, and ends with the same `ret` or `trap`. They come in the same order, with the same operands and offsets. So a pushed local keeps its old contents, and the code after a join finds each value by whichever path it came.
+  - Each branch goes the same way, and each switch takes the same arm, for every 64-bit value. One arm makes no difference to what another finds.
+  - It runs the same jumps in the same order, except that it may pass over plain ones that come straight after a switch or a jump that's taken. An endless loop stays endless.
+- **No target in the output leads to a plain `jump`,** unless that jump leads to itself. Passing over jumps changes nothing but targets, and each only to where plain jumps led from the old one.
 - **The output stays inside its frame and its code.** It never writes a constant, each switch has a whole table of addresses in the code, and each call names a function of the module and passes as many arguments as that takes.
-- **Each offset is the start of an instruction,** which is the same operation, or the branch that a comparison was combined with. A `move`'s is a `set` of one of its two registers, a jump, or the instruction before a jump's target.
+- **Each offset is the start of a stack instruction.** It's exactly the right one for arithmetic, loads, stores, calls, jumps, switches, `ret` and `trap` whenever they run. For the rest, only the kind of instruction is proved. A comparison's offset is that of the same kind of comparison. A `move`'s is that of a `set` of one of its two registers, a jump, or the instruction before a jump's target.
 - **The output grows in proportion.** For each byte of code, there are at most 35 instructions, 52 entries of `arguments` and one constant, and for every four bytes at most one entry of `targets`. Besides its locals, a frame has at most 15 registers for each byte, and 33 more.
 
-An instruction that you write with `append_to` reads back with the same opcode and operand, and the push that `StackOp.for_constant` chooses can hold its number. A switch that you write with `append_switch` or `store_switch` reads back with the same targets, and `target_for` returns entry v or the default, as described above. `assemble` never panics. The package says `must not panic`, so `stet add` takes about two minutes to prove that again. It still mentions five loops, which the first claim above covers.
+These hold for the helpers:
+
+- An instruction that you write with `append_to` reads back with the same opcode and operand, and the push that `StackOp.for_constant` chooses can hold its number.
+- A switch that you write with `append_switch` or `store_switch` reads back with the same targets.
+- `target_for` returns entry v or the default, as described above.
+- `assemble` never panics.
+
+The package says `must not panic`, so `stet add` takes a few minutes to prove that again.
 
 ### Where the proofs stop
 - They're about the machines and the faults that rules/ defines, so read that folder to see exactly what's promised. It relies on `is_taken` and the two tables of operations in core/, and the translators use those tables too. rules/examples.stet tries its definitions on examples that are worked by hand.
 - They're about one call at a time. Your interpreter has to set up each frame as described above, and give an operation the same meaning as the stack machine's. Comparisons have to be signed, and give 1 or 0. The interpreters in demo/ are only tested.
-- They assume that there's enough memory, and that the compiler and the standard library are right, including its parallel loops and vector instructions.
+- They're about what a function does, and not about what's in its frame along the way. That a debugger or a trap would find the same locals there is only tested.
+- They don't say that the output is any faster. That pushes, pops and shuffles make no instructions is only tested.
+- They assume that there's enough memory, and don't bound what translation itself uses (see Speed). They also assume that the compiler and the standard library are right, including its parallel loops and vector instructions.
 
 proofs/trail.stet is the place to start reading the proofs. Each translator's own part is in core/proofs/ or fast/proofs/, and proofs/passing.stet covers the jumps that are passed over.
 
 ### Only tested
-- **Where copies appear.** Each `move` has one of the three reasons above, and the offset of the instruction that needed it. An audit checks that against its own model of what the stack remembers, on random modules, damaged ones, every series of three from ten shuffles, assignments and branches, and short switches with such arms.
-- **The rest of the output's form,** on the same modules. Each instruction that does work appears once, at its own offset, and that includes a switch. No path reads a temporary before it's written, and there are at most twice as many temporaries as the stack's greatest depth. When both machines run in step, the value at depth i is in temporary i at each jump to a join.
+- **Where copies appear.** Each `move` has one of the three reasons under What comes out, and the offset of the instruction that needed it. An audit checks that against its own model of what the stack remembers, on random modules, damaged ones, every series of three from ten shuffles, assignments and branches, and short switches with such arms.
+- **The rest of the output's form,** on the same modules. Each instruction that does work appears once, at its own offset, and that includes a comparison and a switch. No path reads a temporary before it's written, and there are at most twice as many temporaries as the stack's greatest depth. When both machines run in step, the value at depth i is in temporary i at each jump to a join.
 - **Exactly which jumps a run passes over,** and so how many dispatches it saves. The audit works that out from the stack code and the copies, on the same modules and on blocks that mostly just jump. It checks the locals and the stack at those jumps too.
 - **The two translators give identical output.** They're compared on compiler-like, random and damaged code, in any order, and on the whole application with real threads and vector instructions.
 - **Which of a function's faults is reported,** if it has several. Each refusal of damaged code is compared with a model that reads the bytes for itself.
@@ -176,4 +188,10 @@ proofs/trail.stet is the place to start reading the proofs. Each translator's ow
 - Equal constants share a register, and `assemble` and `listing` read and write the right text.
 
 ### Checked as it runs
-`append_to` panics if the operand doesn't fit its instruction, which you can ask first with `op.operand.can_hold(number)`, and that's never so for a switch. `append_switch` and `store_switch` panic on more than 65,535 entries, and the latter if the switch doesn't fit in the code. `targets_of`, `target_for`, `describe` and `listing` panic on a switch whose table isn't in that function's list, and the first two on any other instruction. `arguments_of`, `describe` and `listing` panic if you give them a call whose arguments aren't in that function's list. So does `arguments_of` for an instruction that isn't a call, and `listing` for a function without an offset for each instruction.
+These helpers panic if they're misused:
+
+- `append_to`, if the operand doesn't fit its instruction, or the instruction is a switch. You can ask first with `op.operand.can_hold(number)`.
+- `append_switch` and `store_switch`, on more than 65,535 entries. `store_switch` also panics if the switch doesn't fit in the code. **It doesn't check that you give it as many entries as the switch had,** and with more it overwrites the code that follows.
+- `targets_of` and `target_for`, on anything but a switch, and `arguments_of`, on anything but a call.
+- Those three, `describe` and `listing`, if a switch's table or a call's arguments aren't in that function's lists.
+- `listing`, if the function doesn't have an offset for each instruction.
