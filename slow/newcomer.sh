@@ -62,4 +62,53 @@ for option in --thorough --fresh; do
   prints_as_shown "x++"
 done
 
+# An importer only proves what it reaches, so this one reaches all that the package offers. It also
+# relies on the package's claims for its own, and then proves the rest of them.
+new_tool "everything" <<'END'
+import vm/regcode { BadCode, Operand, RegisterFunction, StackFunction, StackOp, assemble }
+
+fn load(module: [StackFunction]) -> List<RegisterFunction> fails BadCode {
+  claim terminates
+  claim if succeeds { result.size == module.size }
+
+  regcode.translate(module)
+}
+
+fn switch_to(target: u32) -> List<u8> {
+  var code = List<u8>()
+  StackOp.for_constant(7).append_to(edit code, 7)
+  start = code.size
+  StackOp.append_switch(edit code, [0], 0)
+  StackOp.store_switch(edit code, start, [target], target)
+  code
+}
+
+fn main() {
+  Console.print("{Operand.int8.can_hold(7)}")
+  arm = assemble("call 0; ret") catch e {
+    Console.print("{e}")
+    return
+  }
+
+  module = [StackFunction { parameter_count: 0, local_count: 0, code: switch_to(13) + arm }]
+  functions = load(module) catch e {
+    Console.print("{e}")
+    return
+  }
+
+  for function in functions {
+    Console.print("{function.first_temporary()}\n{function.listing()}")
+    for instruction in function.instructions {
+      Console.print(function.describe(instruction))
+      if instruction.op is :call { Console.print("{function.arguments_of(instruction)}") }
+      if instruction.op is :switch {
+        Console.print("{function.targets_of(instruction)} {function.target_for(instruction, 0)}")
+      }
+    }
+  }
+}
+END
+stet prove --thorough
+stet prove deps
+
 echo "== passed"
