@@ -53,8 +53,8 @@ pub simd fn ConstantPool.assign_registers(
   claim terminates
   claim @is_ready() and scanner.operands.size == old scanner.operands.size
   claim if result {
-    @constants().size <= scanner.step_count and every step in 0..scanner.step_count + 1 {
-      has_its_register(old scanner, scanner.operands[step], step, function, @constants())
+    @contents().size <= scanner.step_count and every step in 0..scanner.step_count + 1 {
+      has_its_register(old scanner, scanner.operands[step], step, function, @contents())
     }
   }
 

@@ -23,7 +23,9 @@ import ../proofs/trail {
   trail_goes_on, trail_starts, trail_stays, arms_before, has_switched, is_arm_landing,
   switches_land,
 }
-import ./proofs/chart { Chart, lone_label_has_one_jump, next_stop, row_ends, step_is_sound }
+import ./proofs/chart {
+  Chart, lone_label_has_one_jump, next_stop, row_ends, step_is_sound, stop_ends_in_jump,
+}
 import ./constant_pool { ConstantPool, has_its_register }
 import ./plan { Plan, max_depth, max_pushes, varies }
 import ./routes {
@@ -119,7 +121,7 @@ pub fn Emitter.translate(edit self, functions: [StackFunction], index: Size) -> 
   if has_switches and not @scanner.scan_with_switches(function) { return none }
   spec scanned = @scanner
   if not @pool.assign_registers(edit @scanner, function) { return none }
-  spec (pooled, constants) = (@scanner, @pool.constants())
+  spec (pooled, constants) = (@scanner, @pool.contents())
   spec steps = steps_of(@scanner)
   proof passes_show_steps(scanned, pooled, function, constants)
   if not @routes.trace(
@@ -650,6 +652,8 @@ inline fn Emitter.jump(
   claim @keeps_sizes(old self)
   claim if succeeds { @is_after(first) and @has_plan(base) }
 
+  // Without this step the search is too long for an importer, which doesn't get proofs/found/.
+  proof stop_ends_in_jump(@chart, first)
   proof step_is_shown(self, step)
   prove @chart.jumps(step) and pops <= 2
   @stack.depth -= pops

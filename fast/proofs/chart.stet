@@ -121,6 +121,12 @@ pub proof fn step_is_sound(chart: Chart, index: Int) {
   claim chart.way(index) == 0 or is_label(chart.setting.code, chart.setting.steps, index)
 }
 
+pub proof fn stop_ends_in_jump(chart: Chart, index: Int) {
+  require chart.register_op(index).shape is :jump | :branch | :compare
+  claim chart.jumps(chart.end(index) - 1)
+  claim chart.op(index) is some(op) and op.pops <= 2
+}
+
 pub proof fn lone_label_has_one_jump(chart: Chart, one: Int, other: Int, label: Int) {
   require chart.is_sound(), chart.leads_to(one, label), chart.leads_to(other, label)
   claim one == other or not chart.is_lone(label)

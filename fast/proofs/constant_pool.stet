@@ -8,6 +8,9 @@ pub spec fn ConstantPool.is_ready(self) -> Bool {
     and 4 * (@end - @first) <= @slots.size + 2 * lanes
 }
 
+// Proofs use this in place of `constants`, which an importer doesn't assume will return.
+pub spec fn ConstantPool.contents(self) -> List<Int> { @numbers[@first..@end] }
+
 spec fn ConstantPool.is_sound(self, end: Int) -> Bool {
   1 <= @first <= end <= @numbers.size
     and @numbers.size >= 4 * lanes
