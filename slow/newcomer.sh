@@ -62,6 +62,20 @@ for option in --thorough --fresh; do
   prints_as_shown "x++"
 done
 
+new_tool "a loader that must not panic" <<'END'
+must not panic
+
+import vm/regcode { StackFunction }
+
+fn main() {
+  module = [StackFunction { parameter_count: 0, local_count: 0, code: [35] }]
+  functions = regcode.translate(module) catch _ { return }
+  Console.print("{functions.size}")
+}
+END
+stet release
+test "$(out/main)" = 1
+
 # An importer only proves what it reaches, so this one reaches all that the package offers. It also
 # relies on the package's claims for its own, and then proves the rest of them.
 new_tool "everything" <<'END'
