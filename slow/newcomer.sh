@@ -77,15 +77,17 @@ stet release
 test "$(out/main)" = 1
 
 # An importer only proves what it reaches, so this one reaches all that the package offers. It also
-# relies on the package's claims for its own, and then proves the rest of them.
+# relies on the package's claims for its own and for its guards, and then proves the rest of them.
 new_tool "everything" <<'END'
-import vm/regcode { BadCode, Operand, RegisterFunction, StackFunction, StackOp, assemble }
+must not panic
 
-fn load(module: [StackFunction]) -> List<RegisterFunction> fails BadCode {
+import vm/regcode { BadCode, Operand, StackFunction, StackOp, assemble }
+
+fn count(module: [StackFunction]) -> Size fails BadCode {
   claim terminates
-  claim if succeeds { result.size == module.size }
+  claim if succeeds { result == module.size }
 
-  regcode.translate(module)
+  regcode.translate(module).size
 }
 
 fn switch_to(target: u32) -> List<u8> {
@@ -105,7 +107,8 @@ fn main() {
   }
 
   module = [StackFunction { parameter_count: 0, local_count: 0, code: switch_to(13) + arm }]
-  functions = load(module) catch e {
+  _ = count(module) catch _ { return }
+  functions = regcode.translate(module) catch e {
     Console.print("{e}")
     return
   }
@@ -123,6 +126,7 @@ fn main() {
 }
 END
 stet prove --thorough
+stet release
 stet prove deps
 
 echo "== passed"
