@@ -33,7 +33,7 @@
 ## Other rules
 - The stack machine is the invented one that README.md describes, with 64-bit integers, locals, a
   memory of words, jumps and calls.
-- The package says `must not panic`.
+- The package says `must not panic`, and a program that imports it can say so too.
 - An assignment may need a `move`, as in `x = y`, `x = 5` or `x, y = f(), g()`.
 - The target of a backward jump counts as a join, even if it has no other way in. So does that of a
   jump with more than 32 loose values, which are those pushed or shuffled since the last join.

@@ -343,7 +343,7 @@ inline fn PretendStack.move_home(
   held: ProofOnly<[u32]>,
 ) -> u32 {
   proved require @is_sound(held) and index < @loose.size and 0 <= start <= output.size < 1 << 34
-  proved require @is_free(@home(@settled + u32(index)))
+  proved require @has_free_home(index)
   claim never panics
   claim @is_sound(held) and @continues(old self, 0) and @adds_copies(old output, output)
   claim @keeps_values(output[start..], old self, (old output)[start..], held)

@@ -3,7 +3,7 @@ part proofs/constant_pool
 
 import masks
 import ../core/decoder { max_code_size }
-import ../core/stack_code { StackFunction }
+import ../core/stack_code { StackFunction, StackOp }
 import ../rules/bytecode { operand_at }
 import ./rows { lanes, opcode, row_at }
 import ./scanner { Scanner, is_read }

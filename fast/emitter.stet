@@ -277,10 +277,8 @@ inline fn Emitter.emit_routine(
   all_stops: u64,
   first: Lane,
 ) -> (u64, Lane) {
-  proved require @is_at(base + first)
-    and @has_plan(base)
-    and @stack.is_tidy
-    and @chart.setting.functions == functions
+  proved require @is_at(base + first) and @stack.is_tidy and @chart.setting.functions == functions
+  proved require @has_plan(base)
   proved require @chart.has_stops(base, all_stops, first) and @count + lanes <= @instructions.size
   claim never panics
   claim terminates
@@ -375,9 +373,8 @@ inline fn Emitter.emit_special(
   waiting: Lane,
   has_switches: Bool,
 ) fails Declined {
-  proved require @is_at(base + waiting)
-    and @has_plan(base)
-    and @chart.setting.functions == functions
+  proved require @is_at(base + waiting) and @chart.setting.functions == functions
+  proved require @has_plan(base)
   proved require @chart.can_reach_stop(base, waiting, lane)
     and @count + max_emitted <= @instructions.size
   claim never panics
@@ -691,8 +688,8 @@ inline fn Emitter.jump(
 
 // The stack is settled once if any arm is a join.
 inline fn Emitter.switch(edit self, step: Size, base: Size) fails Declined {
-  proved require @is_before(step) and @has_plan(base) and base <= step
-  proved require @chart.op(step) == :switch and @stack.depth > 0
+  proved require @is_before(step) and @chart.op(step) == :switch and @stack.depth > 0
+  proved require @has_plan(base) and base <= step
   claim never panics
   claim @keeps_sizes(old self)
   claim if succeeds { @is_after(step) and @has_plan(base) }

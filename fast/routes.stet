@@ -318,14 +318,14 @@ inline fn leave(
 ) -> Size {
   proved require has_left(exits, done, entries, ways_in, jumps, jump_count, code, steps)
   proved require exits.get(run) == exit and not done[run] and entries[run] != not_entered
-  proved require exit.opcode != opcode(:switch)
+  proved require exit.opcode != Int(StackOp.switch)
   claim never panics
   claim done == (old done).with_item_at(run, true)
   claim has_left(exits, done, entries, ways_in, jumps, result, code, steps)
   claim only_enters(old entries, entries) and every other, entry in entries {
     entry == (old entries)[other]
       or other == exit.target_run
-      or (is_branch(exit.opcode) and other == run + 1)
+      or (exit.branches() and other == run + 1)
   }
 
   done = proof_only(done.with_item_at(run, true))
@@ -340,11 +340,7 @@ inline fn leave(
   ways |= way & (0 -% u8(is_jump(exit.opcode)))
   prove has_ways(exits, done, ways_in, code, steps) by {
     (was, now) = ((old ways_in)[exit.target], ways_in[exit.target])
-    prove if is_jump(exit.opcode) {
-      has_gained_way(was, now, exit.target > exit.step)
-    } else {
-      now == was
-    }
+    prove if exit.jumps() { has_gained_way(was, now, exit.target > exit.step) } else { now == was }
 
     ways_are_added(exits, old done, old ways_in, ways_in, code, steps, run)
   }
@@ -352,7 +348,7 @@ inline fn leave(
   prove has_entered_arms(exits, done, entries, code, steps)
 
   jumps[jump_count] = Jump { step: exit.step, target: exit.target }
-  prove has_jumps(exits, done, jumps, jump_count + Int(is_jump(exit.opcode)))
+  prove has_jumps(exits, done, jumps, jump_count + Int(exit.jumps()))
 
   jump_count + Int(is_jump(exit.opcode))
 }

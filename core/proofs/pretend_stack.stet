@@ -163,6 +163,11 @@ spec fn PretendStack.strays(self) -> List<Bool> {
     .map(index => @register_of(@loose[index]) != @first_home + @settled + index)
 }
 
+spec fn PretendStack.has_free_home(self, index: Int) -> Bool {
+  cell = @cell_of.get(@first_home + @settled + index) else return false
+  @cells.get(cell)?.uses == 0
+}
+
 spec fn PretendStack.keeps_cells(self, before: PretendStack) -> Bool {
   @cells.size >= before.cells.size and every index, cell in before.cells { @cells[index] == cell }
 }

@@ -27,7 +27,7 @@ pub spec fn has_its_register(
 ) -> Bool {
   byte = before.opcodes.get(step) else return false
   offset = before.offsets.get(step) else return false
-  if byte > opcode(:push64) { return before.operands.get(step) == operand }
+  if byte > Int(StackOp.push64) { return before.operands.get(step) == operand }
   constants.get(operand - function.local_count) == operand_at(function.code, offset)
 }
 
@@ -43,7 +43,7 @@ spec fn has_its_position(
   byte = before.opcodes.get(step) else return false
   offset = before.offsets.get(step) else return false
   position = first + operand - function.local_count
-  if byte > opcode(:push64) { return before.operands.get(step) == operand }
+  if byte > Int(StackOp.push64) { return before.operands.get(step) == operand }
   first <= position < end and numbers.get(position) == operand_at(function.code, offset)
 }
 
@@ -53,11 +53,11 @@ proof fn push_is_read(scanner: Scanner, function: StackFunction, step: Int) {
     0 <= step < scanner.step_count
 
   spec offset = scanner.offsets[step]
-  claim if scanner.opcodes[step] < opcode(:push64) {
+  claim if scanner.opcodes[step] < Int(StackOp.push64) {
     i32.wrap(scanner.operands[step]) == operand_at(function.code, offset)
   }
 
-  claim if scanner.opcodes[step] == opcode(:push64) {
+  claim if scanner.opcodes[step] == Int(StackOp.push64) {
     offset + 9 <= function.code.size
       and Int.wrap(scanner.padded.load_le64(offset + 1)) == operand_at(function.code, offset)
   }

@@ -67,6 +67,9 @@ spec fn Emitter.is_working(self) -> Bool {
 }
 
 // The stop before a label that has a snapshot is special.
+//
+// Don't put this in one `proved require` with `is_at` or `is_before`. An importer then can't show
+// that the clause returns, and so can't say `must not panic`.
 spec fn Emitter.has_plan(self, base: Int) -> Bool {
   @plan.describes_row(@chart, base) and base + lanes + 2 <= @marks.size and every lane in 0..lanes {
     base + lane >= @chart.size()

@@ -53,7 +53,7 @@ proof fn tables_fit(chart: Chart, scanner: Scanner, index: Int) {
   spec byte = scanner.opcodes[index]
   spec op = chart.op(index)
   claim chart.is_step_shown(scanner, index) and chart.is_step_shown(scanner, index + 1)
-  claim byte <= dead and (byte <= opcode(:get)) == chart.pushes(index)
+  claim byte <= dead and (byte <= Int(StackOp.get)) == chart.pushes(index)
   claim (results[byte] != 0) == chart.has_result(index) and (jumps[byte] != 0) == chart.jumps(index)
   claim pops[byte] == (if op == :call { varies } else { op?.pops else 0 })
     and pushes[byte] == (op?.pushes else 0)

@@ -17,7 +17,7 @@ pub spec fn shows(scanner: Scanner, steps: [Step]) -> Bool {
     and scanner.can_find(scanner.offsets[count])
     and scanner.offsets[0] == 0
     and scanner.operands[count] == 0
-    and (every index in count..count + 2 * lanes { scanner.opcodes[index] == opcode(:trap) })
+    and (every index in count..count + 2 * lanes { scanner.opcodes[index] == Int(StackOp.trap) })
     and every index, step in steps {
       scanner.opcodes[index] == Int(step.op)
         and (step.op is not (:ret | :trap) or step.operand == 0)
@@ -48,7 +48,8 @@ spec fn marks_only(before: Scanner, now: Scanner, function_count: Int) -> Bool {
       (byte == before.opcodes[index] and now.operands[index] == before.operands[index])
         or (byte == dead
           and now.operands[index] == 0
-          and (before.opcodes[index] != opcode(:call) or before.operands[index] < function_count))
+          and (before.opcodes[index] != Int(StackOp.call)
+            or before.operands[index] < function_count))
     }
 }
 
@@ -214,7 +215,7 @@ spec fn are_runs(exits: [Exit], step_count: Int) -> Bool {
   0 < exits.size <= step_count + 1
     and 0 <= step_count <= max_code_size
     and exits[exits.size - 1].step == step_count
-    and exits[exits.size - 1].opcode == opcode(:trap)
+    and exits[exits.size - 1].opcode == Int(StackOp.trap)
     and (every later in 0..exits.size {
       every earlier in 0..later { exits[earlier].step < exits[later].step }
     })
@@ -273,12 +274,18 @@ spec fn has_entries(exits: [Exit], done: [Bool], entries: [u32]) -> Bool {
           or (entries[run] != not_entered
             and entries.get(exit.target_run) is some(entry)
             and entry <= exit.target
-            and (not is_branch(exit.opcode) or entries[run + 1] == exit.step + 1)))
+            and (not exit.branches() or entries[run + 1] == exit.step + 1)))
     }
 }
 
+spec fn Exit.jumps(self) -> Bool { @opcode <= Int(StackOp.jump_unless) }
+
+spec fn Exit.branches(self) -> Bool {
+  @opcode == Int(StackOp.jump_if) or @opcode == Int(StackOp.jump_unless)
+}
+
 spec fn has_jumped(exits: [Exit], done: [Bool], run: Int) -> Bool {
-  done.get(run) == true and exits.get(run) is some(exit) and is_jump(exit.opcode)
+  done.get(run) == true and exits.get(run) is some(exit) and exit.jumps()
 }
 
 spec fn arms_of_exit(exit: Exit, code: [u8], steps: [Step]) -> List<Int> {
@@ -296,7 +303,7 @@ spec fn has_entered_arms(
 
   every run, exit in exits {
     done.get(run) != true
-      or exit.opcode != opcode(:switch)
+      or exit.opcode != Int(StackOp.switch)
       or every arm in arms_of_exit(exit, code, steps) {
         0 <= arm <= steps.size and entries.get(run_at(steps, arm)) is some(entry) and entry <= arm
       }
@@ -314,8 +321,8 @@ spec fn has_led_to(
 ) -> Bool {
   exit = exits.get(run) else return false
   done.get(run) == true
-    and ((is_jump(exit.opcode) and exit.target == target)
-      or (exit.opcode == opcode(:switch) and arms_of_exit(exit, code, steps).has(target)))
+    and ((exit.jumps() and exit.target == target)
+      or (exit.opcode == Int(StackOp.switch) and arms_of_exit(exit, code, steps).has(target)))
 }
 
 spec fn has_ways(exits: [Exit], done: [Bool], ways_in: [u8], code: [u8], steps: [Step]) -> Bool {
@@ -445,7 +452,7 @@ proof fn switch_has_left(
 
   spec exit = exits[run]
 
-  require exit.opcode == opcode(:switch),
+  require exit.opcode == Int(StackOp.switch),
     exit.target == 0,
     exit.target_run == 0,
     arms == arms_of_exit(exit, code, steps)

@@ -95,7 +95,7 @@ pub spec fn is_read(function: StackFunction, offset: Int, byte: u8, operand: u32
 
 spec fn is_padded(padded: [u8], code: [u8]) -> Bool {
   padded.size == code.size + 2 * lanes
-    and every offset, byte in padded { byte == (code.get(offset) else opcode(:trap)) }
+    and every offset, byte in padded { byte == (code.get(offset) else Int(StackOp.trap)) }
 }
 
 // The step that starts at an offset, or `step_count` for the end of the code.
@@ -199,7 +199,7 @@ spec fn are_starts(row: Row, first: Int, starts: Row, count: Int) -> Bool {
 spec fn operand_byte(bytes: [u8], offset: Int, part: Int) -> u8 {
   byte = bytes.get(offset) else 0
   if operand_sizes_by_opcode[byte & 63] > part { return bytes.get(offset + 1 + part) else 0 }
-  if byte == opcode(:push8) and (bytes.get(offset + 1) else 0) >= 128 { 255 } else { 0 }
+  if byte == Int(StackOp.push8) and (bytes.get(offset + 1) else 0) >= 128 { 255 } else { 0 }
 }
 
 spec fn operand_in(bytes: [u8], offset: Int) -> Int {
@@ -358,7 +358,7 @@ proof fn stored_steps_are_read(scanner: Scanner, function: StackFunction, stored
 proof fn word_has_operand(padded: [u8], offset: Int, operand: u32) {
   require 0 <= offset, offset + 5 <= padded.size
   require operand == operand_of(padded[offset], padded.load_le32(offset + 1))
-  claim padded[offset] > opcode(:switch) or operand == operand_in(padded, offset)
+  claim padded[offset] > Int(StackOp.switch) or operand == operand_in(padded, offset)
 }
 
 // The instruction reads as the scanner has it, unless it's cut short.
@@ -367,10 +367,15 @@ proof fn lone_step_is_read(padded: [u8], function: StackFunction, offset: Int, o
 
   spec byte = padded[offset]
 
-  require byte <= opcode(:switch), operand == operand_in(padded, offset)
+  require byte <= Int(StackOp.switch), operand == operand_in(padded, offset)
   require byte is not (3 | 4) or operand < function.local_count
 
-  spec end = if byte == opcode(:switch) { offset + 7 + 4 * operand } else { offset + sizes[byte] }
+  spec end = if byte == Int(StackOp.switch) {
+    offset + 7 + 4 * operand
+  } else {
+    offset + sizes[byte]
+  }
+
   claim if end <= function.code.size {
     after(function.code, offset) == end and is_read(function, offset, byte, operand)
   } else {
