@@ -37,8 +37,10 @@ pub fn trace_paths(
   }
 
   spec code = functions[function].code
-  spec var done = steps.map(_ => false)
-  spec var jumpers = steps.map(_ => 0)
+
+  // An importer can't show that `steps.map` returns, and would lose the proof that the loop ends.
+  spec var done = range_list(0, steps.size).map(_ => false)
+  spec var jumpers = range_list(0, steps.size).map(_ => 0)
   proof the_start_is_reached(functions, code)
   var deepest: Size = 0, index: Size = 0, depth: Size = 0
 

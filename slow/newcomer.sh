@@ -80,11 +80,11 @@ test "$(out/main)" = 1
 # relies on the package's claims for its own and for its guards, and then proves the rest of them.
 new_tool "everything" <<'END'
 must not panic
+must terminate
 
 import vm/regcode { BadCode, Operand, StackFunction, StackOp, assemble }
 
 fn count(module: [StackFunction]) -> Size fails BadCode {
-  claim terminates
   claim if succeeds { result == module.size }
 
   regcode.translate(module).size
