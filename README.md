@@ -100,6 +100,49 @@ When an `if` or a `switch` ends a loop, the jump at the end of an arm lands on a
 
 **A branch or a switch's entry that led forward in your stack code may now lead backward,** and the other way round. A loop may then go round without running any plain `jump`. So if your interpreter counts fuel, checks for interrupts or looks for hot loops on the way back, do that in every kind of jump and in a switch, whenever the new address isn't greater than the current one.
 
+## Loading code that you don't trust
+### A loader that can't panic
+Your program can say `must not panic`, and `must terminate` too. Its first release then proves the package's part again, which takes about two minutes.
+
+```stet
+must not panic
+
+import vm/regcode { RegisterFunction, StackFunction, assemble }
+
+fn main() {
+  code = assemble("get 0; switch a b; a:; get 0; call 0; ret; b:; trap") catch _ { return }
+  module = [StackFunction { parameter_count: 1, local_count: 1, code }]
+  functions = regcode.translate(module) catch refusal {
+    Console.print("refused: {refusal}")
+    return
+  }
+
+  for function in functions { inspect(function) }
+}
+
+fn inspect(function: RegisterFunction) {
+  proved require every instruction in function.instructions {
+    function.has_targets_for(instruction) and function.has_arguments_for(instruction)
+  }
+
+  for instruction in function.instructions {
+    if instruction.op is :switch {
+      Console.print("for 7, go to {function.target_for(instruction, 7)}")
+    } else if instruction.op is :call {
+      Console.print("pass the registers {function.arguments_of(instruction)}")
+    }
+  }
+}
+```
+```text
+for 7, go to 3
+pass the registers [0]
+```
+
+`target_for` needs a switch whose table is in that function, and `arguments_of` needs a call whose arguments are. So test the instruction's `op`, and the rest follows from what `translate` promises. A function of yours that's handed the output asks for that with the `proved require` above, which never runs. If a `RegisterFunction` comes from anywhere else, test `has_targets_for` or `has_arguments_for` with an `if`.
+
+Use the `must` lines, and not a `claim never panics` or `claim terminates` on your own function. From outside the package, Stet doesn't manage to prove those of a call of `translate`.
+
 ## Speed
 `stet build bench/load.stet -o tmp/load && tmp/load` times the loading of a large application: 2,000 modules with 100,000 functions and 40 MB of bytecode, one call for each module. The times are from a shared cloud machine, and vary by about a fifth.
 

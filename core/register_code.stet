@@ -125,7 +125,8 @@ pub fn RegisterFunction.arguments_of(self, call: Instruction) -> [u32] {
   @arguments[Int(call.c) + 1..][..@arguments[call.c]]
 }
 
-fn RegisterFunction.has_arguments_for(self, instruction: Instruction) -> Bool {
+// This is true of each instruction that `translate` gave the function, and of any but a call.
+pub fn RegisterFunction.has_arguments_for(self, instruction: Instruction) -> Bool {
   instruction.op is not :call
     or (@arguments.get(instruction.c) is some(count) and count < @arguments.size - instruction.c)
 }
@@ -147,7 +148,8 @@ pub inline fn RegisterFunction.target_for(self, switch: Instruction, value: Int)
   @targets_of(switch)[if 0 <= value < switch.a { value } else { switch.a }]
 }
 
-fn RegisterFunction.has_targets_for(self, instruction: Instruction) -> Bool {
+// This is true of each instruction that `translate` gave the function, and of any but a switch.
+pub fn RegisterFunction.has_targets_for(self, instruction: Instruction) -> Bool {
   instruction.op is not :switch or Int(instruction.c) + instruction.a < @targets.size
 }
 

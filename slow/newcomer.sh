@@ -76,6 +76,10 @@ END
 stet release
 test "$(out/main)" = 1
 
+readme_tool "must not panic"
+stet release
+prints_as_shown "must not panic"
+
 # An importer only proves what it reaches, so this one reaches all that the package offers. It also
 # relies on the package's claims for its own and for its guards, and then proves the rest of them.
 new_tool "everything" <<'END'
