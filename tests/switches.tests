@@ -1,6 +1,8 @@
 // A switch chooses among many targets in one dispatch.
 import random
-import regcode { BadCode, Problem, RegisterFunction, StackFunction, assemble }
+import regcode { BadCode, Problem, RegisterFunction, StackFunction, StackOp, assemble }
+import sim
+import tasks
 import ../bench/choices { by_comparisons, by_switch }
 import ../demo/register_machine
 import ../demo/stack_machine
@@ -186,4 +188,45 @@ test "any switch is refused for its first fault, or else keeps every rule" (seed
       audit(functions.reversed(), [[rng.below(4), 7]])
     }
   }
+}
+
+fn stored(code: [u8], offset: Size, entries: [u32], default: u32) -> List<u8> {
+  var changed = copy code
+  StackOp.store_switch(edit changed, offset, entries, default)
+  changed
+}
+
+fn expect_panic(code: [u8], offset: Size, entries: [u32], default: u32) {
+  sim.allow_panics(1)
+  expect tasks.isolated(() => stored(code, offset, entries, default)) fails tasks.StopReport {
+    reason: :panic,
+    ..,
+  }
+}
+
+test "a switch's targets can be replaced" {
+  swapped = "get 0; switch b a other; a:; push 10; ret; b:; push 20; ret; other:; push -1; ret"
+  expect stored(assemble(three_ways), 3, [21, 18], 24) == assemble(swapped)
+  expect assemble(swapped).size == 27
+  expect listed(swapped)
+    == ["switch l0 -> 2 1 else 3 @3", "ret #10 @20", "ret #20 @23", "ret #-1 @26"]
+
+  expect [0, 1, 2].map(value => answer(swapped, value)) == [20, 10, -1]
+}
+
+test "so can the default of a switch that has no entries" {
+  arms = "a:; push 1; ret; b:; push 2; ret"
+  code = assemble("get 0; switch a; {arms}")
+  expect stored(code, 3, [], 13) == assemble("get 0; switch b; {arms}")
+  expect answer("get 0; switch b; {arms}", 0) == 2
+}
+
+test "storing too many targets or too few panics" {
+  expect_panic(assemble(three_ways), 3, [18, 21, 24], 24)
+  expect_panic(assemble(three_ways), 3, [18], 24)
+}
+
+test "so does storing them where there's no switch" {
+  expect_panic(assemble(three_ways), 0, [18, 21], 24)
+  expect_panic(List.filled(7, u8(0)), 0, [], 0)
 }
