@@ -1,6 +1,6 @@
 // The stack machine's bytecode. An instruction is one byte of opcode and then its operand, if it
 // has one, in little-endian order. Every value is a signed 64-bit integer.
-import ../rules/bytecode { after, op_at, operand_at, target_at }
+import ../rules/bytecode { after, op_at, operand_at, table_size, target_at }
 
 // The parameters are the first locals, and the other locals start at 0.
 pub data StackFunction { parameter_count: u8, local_count: u16, code: List<u8> }
@@ -113,10 +113,12 @@ pub fn StackOp.append_switch(edit code: List<u8>, entries: [u32], default: u32) 
 pub fn StackOp.store_switch(edit code: [u8], offset: Size, entries: [u32], default: u32) {
   require entries.size <= max_entries and target_position(offset, entries.size + 1) <= code.size
 
-  // The switch reads back as it was given, and the code around it is left alone.
+  // The switch reads back as it was given.
   claim is_switch_to(code, offset, entries, default)
+
+  // No byte changes but the targets of a switch that was already there.
   claim every other, byte in old code {
-    offset <= other < after(code, offset) or code[other] == byte
+    offset + 3 <= other < offset + 3 + 4 * table_size(old code, offset) or code[other] == byte
   }
 
   code[offset] = u8(Int(StackOp.switch))

@@ -230,3 +230,17 @@ test "so does storing them where there's no switch" {
   expect_panic(assemble(three_ways), 0, [18, 21], 24)
   expect_panic(List.filled(7, u8(0)), 0, [], 0)
 }
+
+// The last switch has 256 entries, so that its count is 0 in the low byte, and is cut short.
+test "at any offset and with any count, it either panics or changes just that switch's targets" {
+  code = assemble("a:; switch a; switch a a; get 0; switch a a a; trap") + [36, 0, 1, 0, 0, 0, 0]
+  (offset, count) = (each(0..=code.size), each(0, 1, 2, 3, 256))
+  entries = List.filled(count, u32.max_value())
+  if [(0, 0), (7, 1), (21, 2)].has((offset, count)) {
+    table = List.filled(4 * count + 4, u8(255))
+    expect stored(code, offset, entries, u32.max_value())
+      == code[..offset + 3] + table + code[offset + 3 + table.size..]
+  } else {
+    expect_panic(code, offset, entries, u32.max_value())
+  }
+}
