@@ -29,6 +29,7 @@
 11. Passing over a jump changes only the addresses that are jumped to. Every instruction keeps its
     place, its operation, its registers and its offset, and no run takes more dispatches for it.
 12. Importing the package never leaves one of its claims unproved in my program.
+13. Filling in a switch's targets changes no byte of my code but those targets.
 
 ## Other rules
 - The stack machine is the invented one that README.md describes, with 64-bit integers, locals, a

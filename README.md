@@ -67,6 +67,8 @@ for result in [10, 20, -1] {
 StackOp.store_switch(edit code, start, arms[..2], arms[2])  // The entries, and the default.
 ```
 
+`store_switch` changes only the targets. It panics, before it writes anything, unless the byte at that offset is a switch's opcode and the count after it is the number of entries that you give. It looks at just those three bytes, so it can't tell a real switch from an operand that looks like one.
+
 If you read bytecode yourself, a switch takes 7 bytes and 4 for each entry. Its `operand.size` only covers the count.
 
 ## What comes out
@@ -203,6 +205,7 @@ These hold for the helpers:
 
 - An instruction that you write with `append_to` reads back with the same opcode and operand, and the push that `StackOp.for_constant` chooses can hold its number.
 - A switch that you write with `append_switch` or `store_switch` reads back with the same targets.
+- `store_switch` changes no byte but the targets of the switch that was at that offset, or of what looks like one. That there is one is checked on every call.
 - `target_for` returns entry v or the default, as described above.
 - `assemble` never panics.
 
@@ -234,7 +237,7 @@ proofs/trail.stet is the place to start reading the proofs. Each translator's ow
 These helpers panic if they're misused:
 
 - `append_to`, if the operand doesn't fit its instruction, or the instruction is a switch. You can ask first with `op.operand.can_hold(number)`.
-- `append_switch` and `store_switch`, on more than 65,535 entries. `store_switch` also panics if the switch doesn't fit in the code. **It doesn't check that you give it as many entries as the switch had,** and with more it overwrites the code that follows.
+- `append_switch` and `store_switch`, on more than 65,535 entries. `store_switch` also panics if the switch doesn't fit in the code, or if that offset doesn't have a switch's opcode and the same count.
 - `targets_of` and `target_for`, on anything but a switch, and `arguments_of`, on anything but a call.
 - Those three, `describe` and `listing`, if a switch's table or a call's arguments aren't in that function's lists.
 - `listing`, if the function doesn't have an offset for each instruction.

@@ -105,13 +105,17 @@ pub fn StackOp.append_switch(edit code: List<u8>, entries: [u32], default: u32) 
   claim is_switch_to(code, offset, entries, default)
 
   start = code.size
+  code.push(u8(Int(StackOp.switch)))
+  code.put_le16(u16(entries.size))
   code.grow_to(target_position(start, entries.size + 1), 0)
   StackOp.store_switch(edit code, start, entries, default)
 }
 
-// Writes a switch at an offset, in place of one that has as many entries.
+// Replaces the targets of the switch at an offset, which has to have as many entries. It can't tell
+// a switch from an operand that looks like one.
 pub fn StackOp.store_switch(edit code: [u8], offset: Size, entries: [u32], default: u32) {
   require entries.size <= max_entries and target_position(offset, entries.size + 1) <= code.size
+  require code[offset] == Int(StackOp.switch) and code.load_le16(offset + 1) == entries.size
 
   // The switch reads back as it was given.
   claim is_switch_to(code, offset, entries, default)
@@ -121,8 +125,6 @@ pub fn StackOp.store_switch(edit code: [u8], offset: Size, entries: [u32], defau
     offset + 3 <= other < offset + 3 + 4 * table_size(old code, offset) or code[other] == byte
   }
 
-  code[offset] = u8(Int(StackOp.switch))
-  code.store_le16(offset + 1, u16(entries.size))
   for place in 0..entries.size + 1 {
     invariant every done in 0..place {
       target_at(code, offset, done) == (entries.get(done) else default)
