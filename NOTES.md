@@ -44,7 +44,7 @@
 - A switch with no join among its targets, and at most 32 loose values below the one that it pops,
   makes no copies. Any other makes its copies once, before it chooses, and they have its offset.
 - A switch whose count, entry or default is cut short is `truncated`, at the switch's offset.
-- There's no memory limit. README.md warns about modules that aren't trusted.
+- `translate` has no memory limit of its own. README.md shows how a caller sets one.
 - Code that no path reaches is left out of the output. It still has to have valid opcodes, operands
   and jump targets, but its stack needn't balance. Its constants still get registers.
 - A jump of any kind that no path reaches may lead to exactly the end of its function's code. The

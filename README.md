@@ -145,6 +145,49 @@ pass the registers [0]
 
 Use the `must` lines, and not a `claim never panics` or `claim terminates` on your own function. From outside the package, Stet doesn't manage to prove those of a call of `translate`.
 
+### A limit on memory
+`translate` has no limit of its own, and a crafted module can take hundreds of times its size. Inside `tasks.isolated` with a memory limit, such a translation is stopped and your program goes on. Bad code still fails with `BadCode`, and a stop fails with `tasks.StopReport`:
+
+```stet
+import tasks
+import vm/regcode { BadCode, StackFunction, assemble }
+
+fn load(module: [StackFunction]) -> Text {
+  limits = tasks.Limits { memory: 256 << 20 }
+  functions = tasks.isolated(limits, () => regcode.translate(module)) catch e {
+    return match e {
+      BadCode(refusal) => "bad code: {refusal}"
+      tasks.StopReport(report) => "stopped: {report.reason}"
+    }
+  }
+
+  functions[0].listing()
+}
+
+fn function_of(code: [u8]) -> StackFunction {
+  StackFunction { parameter_count: 1, local_count: 1, code }
+}
+
+fn main() {
+  // This is 1.6 MB of valid code, which takes over 600 MB to translate.
+  labels = List.filled_by(3000, arm => "a{arm}")
+  arms = labels.map(label => "{label}:; {"call 1; ".repeat(100)}ret; ")
+  crafted = assemble("{"get 0; ".repeat(25_501)}switch {labels.join(" ")}; {arms.join("")}")
+  callee = StackFunction { parameter_count: 255, local_count: 255, code: assemble("get 0; ret") }
+
+  Console.print(load([function_of(crafted), callee]))
+  Console.print(load([function_of([200])]))
+  Console.print(load([function_of(assemble("get 0; ret"))]))
+}
+```
+```text
+stopped: the work ran out of memory
+bad code: function 0, offset 0: no instruction has this opcode
+   0  ret l0                    @3
+```
+
+The runtime also reports each stop on standard error. Its limit is loose, so allow for a brief peak of two or three times as much, and for a copy of the result. It only works in a native program.
+
 ## Speed
 `stet build bench/load.stet -o tmp/load && tmp/load` times the loading of a large application: 2,000 modules with 100,000 functions and 40 MB of bytecode, one call for each module. The times are from a shared cloud machine, and vary by about a fifth.
 
@@ -158,7 +201,7 @@ With a 16-entry switch at the start of every tenth function, and a statement in 
 A load peaks at about 240 MB, nearly all of which is the bytecode and the results. Freeing the results takes another 15 to 30 ms.
 
 - **Cores.** A module of more than about 2 KB is shared among the idle cores, with the same output on any number. `STET_CORES=1` keeps a program to one. A function is never split, so one of 500 KB takes about 2 ms, and one of 64 MiB with an instruction in every byte takes about 2 seconds and 4 GB.
-- **Memory.** That's about 60 bytes for each byte of code, or 110 if the fast translator gives up near the function's end. Crafted code takes more. The worst that's been measured is about 430, from calls with 255 arguments, so 15 MB of code took 6.5 GB. Nothing limits that, so limit the size of modules that you don't trust.
+- **Memory.** That's about 60 bytes for each byte of code, or 110 if the fast translator gives up near the function's end. Crafted code takes more. The worst that's been measured is about 430, from calls with 255 arguments, so 15 MB of code took 6.5 GB. `translate` has no limit of its own, so set one for modules that you don't trust (see A limit on memory).
 - **Two translators.** The one in fast/ works on 64 instructions at a time, though it first splits a function that has a switch one instruction at a time. It leaves some functions to the plain one in core/, which runs at about 60 MB/s on a core: bad ones, those with a stack deeper than 32, and a few shapes that a compiler seldom writes, such as results that are swapped just before a jump. A module of under 64 bytes goes straight to the plain one, and takes about 300 ns, or up to a millisecond if it declares 65,535 locals.
 
 bench/main.stet times other kinds of module, and measures what the translation gains:
@@ -227,10 +270,12 @@ proofs/trail.stet is the place to start reading the proofs. Each translator's ow
 - **The two translators give identical output.** They're compared on compiler-like, random and damaged code, in any order, and on the whole application with real threads and vector instructions.
 - **Which of a function's faults is reported,** if it has several. Each refusal of damaged code is compared with a model that reads the bytes for itself.
 - **Linear time.** test/large.stet times the largest function, the largest tables, and shapes that would take a simpler translator quadratic time, such as long chains and circles of jumps. None of those makes more than 3 instructions a byte, but for one that makes nearly 4: a switch that takes 32 values along to arms that each jump to a join.
+- **A caller's memory limit.** test/memory_limit.stet checks that it stops a crafted module, and that good and bad code then load as usual.
 - **What a switch costs.** test/switches.stet checks that one with 65,535 entries takes at most twice as long as one with 4, in both interpreters, and that the application with switches takes at most half as long again to load.
 - **What shortcuts cost.** test/shortcuts.stet checks that they add at most a tenth to the time that the application takes to translate, with or without switches.
 - **A dead jump to the end gives the same output as with a `trap` there,** on random modules and short series of jumps. The fast translator takes such functions too.
 - **The demo's register interpreter.** At each step of the audited runs, a frame has its constants and the same locals as the stack machine's. test/calls.stet checks that calls take at most twice as long with 10,000 constants as with 10.
+- **Importing the package.** slow/newcomer.sh adds it to new tools, each with an empty cache, and proves and releases them. They include this page's three whole programs, whose output it compares, and one that says `must not panic` and calls every function.
 - Equal constants share a register, and `assemble` and `listing` read and write the right text.
 
 ### Checked as it runs

@@ -80,6 +80,10 @@ readme_tool "must not panic"
 stet release
 prints_as_shown "must not panic"
 
+readme_tool "tasks.isolated"
+stet release
+prints_as_shown "tasks.isolated"
+
 # An importer only proves what it reaches, so this one reaches all that the package offers. It also
 # relies on the package's claims for its own and for its guards, and then proves the rest of them.
 new_tool "everything" <<'END'
