@@ -1,11 +1,7 @@
 # Notes
 
 ## Open questions about the spec
-- The ticket says that pushes, drops and shuffles aren't work. But on the way to a join they can need
-  a copy, as in `a:; push 1; jump join`, and to skip that would break rules 1 and 3. So I count a
-  copy as work, and such a jump isn't passed over.
-- The ticket doesn't say where a target leads if the plain jumps go round in a circle. The code still
-  loops for ever: one jump of the circle leads to itself, and the other targets lead to that one.
+None.
 
 ## Rules that must always hold
 1. My function does the same after translation: the same result, memory writes, calls and traps,
@@ -62,6 +58,9 @@
   leads, through any number of them. That's so for every kind of jump, forward and backward.
 - Work is whatever makes an instruction. So pushes, drops, shuffles and `x = x` aren't work, while a
   copy, a conditional jump, a switch, a `ret`, a `trap` and an operation whose result is dropped are.
+- A copy on the way to a join is work, as in `a:; push 1; jump join`, so the jump after it isn't
+  passed over.
+- In a circle of plain jumps, one leads to itself and the others lead to that one.
 - A jump that's passed over stays in the output, and code that falls into it still runs it.
 - Joins, copies and refusals go by the stack code's own targets, before any jump is passed over.
 - Passing over jumps makes the bench's application take at most a tenth longer to load, with or

@@ -158,6 +158,20 @@ test "so does a copy for a join or an assignment, and the jump after it" {
   expect run(source, 0).answer == 5
 }
 
+test "a jump isn't passed over if its arm pushes a value for the join" {
+  source = "get 0; jump_if a; push 2; jump j; a:; push 1; jump j; j:; ret"
+  expect listed(source) == [
+    "jump_if l0 -> 3 @3",
+    "t0 = move #2 @10",
+    "jump -> 5 @10",
+    "t0 = move #1 @17",
+    "jump -> 5 @17",
+    "ret t0 @22",
+  ]
+
+  expect run(source, 1) == Run { answer: 1, dispatches: 4, before: 4 }
+}
+
 test "a jump to the end is still refused, at that jump" {
   expect translated("jump a; a:; jump end; end:") fails BadCode {
     function: 0,
@@ -171,6 +185,11 @@ test "a circle of jumps still never ends" {
   source = "get 0; jump_if a; get 0; ret; a:; jump b; b:; get 1; drop; jump a"
   expect listed(source) == ["jump_if l0 -> 2 @3", "ret l0 @11", "jump -> 2 @12", "jump -> 2 @21"]
   audit([function_of(source)], [[0, 0], [1, 0]])
+}
+
+test "one jump of a circle leads to itself, and the others lead to that one" {
+  expect listed("a:; jump b; b:; jump c; c:; jump a")
+    == ["jump -> 1 @0", "jump -> 1 @5", "jump -> 1 @10"]
 }
 
 // One value is on the stack between the blocks.
