@@ -171,9 +171,7 @@ fn fan_out(
   }
 
   // The first entry's path is the next to be followed.
-  spec in_order = waiting
   waiting[start..].reverse()
-  proof waiting_order_is_free(steps, done, in_order, waiting, start)
 }
 
 inline fn fall_into(

@@ -461,7 +461,6 @@ fn revive(
   while revived.pop() is some(run) {
     invariant has_left(exits, done, entries, ways_in, jumps, jump_count, code, steps)
     invariant has_caught_up(done, entries, current, revived)
-    invariant only_enters(old entries, entries) and entries[first] != not_entered
     decreases done.size - done.count_of(true)
 
     exit = exits[run]

@@ -304,9 +304,6 @@ proof fn combined_steps_agree(
       stack_step(translation.functions, code, compared, answer),
       register_step(translation.output, machine, answer),
     )
-
-  step_is_read(translation, from.step)
-  step_is_read(translation, from.step + 1)
 }
 
 spec fn Translation.have_same_events(

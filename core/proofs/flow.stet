@@ -213,16 +213,6 @@ proof fn arms_are_reached(
   }
 }
 
-proof fn waiting_order_is_free(steps: [Step], done: [Bool], before: [u32], now: [u32], start: Int) {
-  require are_waiting(steps, done, before, -1), now.size == before.size, 0 <= start <= now.size
-  require every place, index in now { index == before[mirrored(place, start, now.size)] }
-  claim are_waiting(steps, done, now, -1)
-}
-
-spec fn mirrored(place: Int, start: Int, end: Int) -> Int {
-  if place < start { place } else { start + end - 1 - place }
-}
-
 proof fn all_done_is_traced(
   functions: [StackFunction],
   code: [u8],

@@ -414,7 +414,6 @@ proof fn step_keeps_switches(
   require now.has_stepped(before, progress, index, end)
   claim now.knows_switches(now.after_step(progress, end), end)
 
-  unfold before.is_in(progress, index)
   last = now.setting.steps[end - 1]
   if is_jump(last.op) {
     step_is_prepared(before.setting, last.operand, before.stack.room())
@@ -479,7 +478,6 @@ proof fn switch_keeps_jumps(before: Translator, now: Translator, progress: Progr
   spec next = now.after_switch(progress, index)
   claim now.knows_jumps(next, index + 1) and now.knows_switches(next, index + 1)
 
-  unfold before.is_in(progress, index)
   (code, steps) = (before.setting.code, before.setting.steps)
   step_is_prepared(before.setting, index, before.stack.room())
   prove every earlier in 0..index, target in 0..steps.size {
@@ -489,7 +487,6 @@ proof fn switch_keeps_jumps(before: Translator, now: Translator, progress: Progr
     unfold before.knows_labels(progress, index + 1)
   }
 
-  prove now.knows_jumps(next, index + 1)
   prove every point in progress.trail {
     if has_switched(now.setting, point) { now.knows_switch(next, point, index + 1) }
   }

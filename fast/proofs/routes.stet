@@ -474,8 +474,6 @@ proof fn switch_has_left(
   claim has_left(exits, now_done, entries, ways_in, jumps, jump_count, code, steps)
 
   ways_are_added(exits, done, old_ways, ways_in, code, steps, run)
-
-  prove has_entered_arms(exits, now_done, entries, code, steps)
 }
 
 // Before the current run, those that have been entered are done or waiting. None from it on is.

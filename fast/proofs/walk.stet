@@ -287,10 +287,9 @@ proof fn step_extends_walk(
 
   trail_goes_on(chart.setting, before.draft, now.draft, walk.trail, point)
   step_is_sound(chart, end - 1)
-  prove end == index + 1 or not chart.jumps(index)
   prove now.knows_jumps(chart, next, end, end)
 
-  prove now.knows_labels(chart, next, end) by { unfold before.knows_labels(chart, walk, index + 1) }
+  prove now.knows_labels(chart, next, end)
   prove now.knows_stacks(chart, next, end, end) by {
     prove every other in 0..index {
       if chart.jumps(other)
@@ -391,8 +390,6 @@ proof fn switch_extends_walk(
 
   prove every earlier in walk.trail {
     if has_switched(chart.setting, earlier) { now.knows_switch(chart, next, earlier, end, end) }
-  } by {
-    unfold before.knows_switches(chart, walk, index, end)
   }
 
   prove now.knows_switch(chart, next, point, end, end)
@@ -454,7 +451,6 @@ proof fn label_extends_walk(chart: Chart, before: View, now: View, walk: Walk, i
 
   prove now.knows_labels(chart, next, index + 1)
 
-  prove now.knows_stacks(chart, next, index, index + 1)
   prove every point in walk.trail {
     if has_switched(chart.setting, point) { now.knows_switch(chart, next, point, index, index + 1) }
   }
