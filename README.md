@@ -104,7 +104,7 @@ When an `if` or a `switch` ends a loop, the jump at the end of an arm lands on a
 
 ## Loading code that you don't trust
 ### A loader that can't panic
-Your program can say `must not panic`, and `must terminate` too. Its first release then proves the package's part again, which takes about two minutes.
+Your program can say `must not panic`, and `must terminate` too. Its first release then proves the package's part again, which takes a minute or two.
 
 ```stet
 must not panic

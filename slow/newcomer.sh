@@ -1,7 +1,7 @@
 #!/bin/sh
 # Imports the package into new tools, as README.md says to. An importer proves the package's claims
 # again, without proofs/found/ and by stricter rules, so this can fail while `stet prove` passes
-# here. It takes about a quarter of an hour.
+# here. It takes about ten minutes.
 set -eu
 
 package=$(cd "$(dirname "$0")/.." && pwd)
