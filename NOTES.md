@@ -28,51 +28,20 @@ None.
 13. Filling in a switch's targets changes no byte of my code but those targets.
 
 ## Other rules
-- The stack machine is the invented one that README.md describes, with 64-bit integers, locals, a
-  memory of words, jumps and calls.
-- The package says `must not panic`, and a program that imports it can say so too.
-- An assignment may need a `move`, as in `x = y`, `x = 5` or `x, y = f(), g()`.
-- The target of a backward jump counts as a join, even if it has no other way in. So does that of a
-  jump with more than 32 loose values, which are those pushed or shuffled since the last join.
-- A switch counts as a jump in all of these rules, and each of its entries and its default is a
-  target. Every target of a reached switch is reached, even if the value is a constant.
-- A forward target that nothing but one switch leads to isn't a join, however many entries name it.
-- A switch with no join among its targets, and at most 32 loose values below the one that it pops,
-  makes no copies. Any other makes its copies once, before it chooses, and they have its offset.
-- A switch whose count, entry or default is cut short is `truncated`, at the switch's offset.
-- `translate` has no memory limit of its own. README.md shows how a caller sets one.
+These are the ones that SPEC.md and README.md don't give.
+
 - Code that no path reaches is left out of the output. It still has to have valid opcodes, operands
   and jump targets, but its stack needn't balance. Its constants still get registers.
-- A jump of any kind that no path reaches may lead to exactly the end of its function's code. The
-  function translates just as it would with a `trap` added there, and about as quickly.
-- A jump to the end that some path reaches is `bad_target`, at the jump's offset. So is a jump past
-  the end, or into the middle of an instruction or a table, reached or not.
-- One bad function fails the whole module, and the first such function is the one that's reported.
+- A `bad_target` has the offset of the jump or the switch. So does `truncated`, for a switch whose
+  count, entry or default is cut short.
 - If a function has several faults, a bad instruction is reported before a jump past the end or into
-  an instruction, and the earliest of either. Then comes the first that's met on a path, going
-  straight on at each branch. A jump to the end is one of those, and is met as soon as the path
-  reaches it, before its condition is popped.
-- Every target's depth is checked at the switch. Its paths are then followed in the order of its
-  entries, with the default last, and a path stops at code that another way already leads to.
-- A target that leads to a plain `jump`, with no work to do first, goes straight to where that jump
-  leads, through any number of them. That's so for every kind of jump, forward and backward.
-- Work is whatever makes an instruction. So pushes, drops, shuffles and `x = x` aren't work, while a
-  copy, a conditional jump, a switch, a `ret`, a `trap` and an operation whose result is dropped are.
-- A copy on the way to a join is work, as in `a:; push 1; jump join`, so the jump after it isn't
-  passed over.
-- In a circle of plain jumps, one leads to itself and the others lead to that one.
-- A jump that's passed over stays in the output, and code that falls into it still runs it.
-- Joins, copies and refusals go by the stack code's own targets, before any jump is passed over.
-- Passing over jumps makes the bench's application take at most a tenth longer to load, with or
-  without switches.
-- An operation whose result is dropped still runs, since it may trap.
-- Equal constants in a function share one register.
+  an instruction, and the earliest of either. Then comes the first that's met on a path.
+  - A path goes straight on at each branch, and stops at code that another way already leads to.
+  - A jump to the end is met as soon as the path reaches it, before its condition is popped.
+  - Every target's depth is checked at the switch. Its paths are then followed in the order of its
+    entries, with the default last.
+- The value that a switch pops isn't one of the 32 that it may take along without a join.
+- A jump is only passed over if there's no work before it, and work is whatever makes an
+  instruction. So `x = x` isn't work, while the copy in `a:; push 1; jump join` is.
 - In `assemble`'s text, a label is one word and a colon, and is a statement by itself. A switch needs
   1 to 65,536 labels, all of them known.
-- With a 16-entry switch in one function of every ten, the bench's application takes at most half as
-  long again to load.
-- In both of the demo's interpreters, a switch's time doesn't grow with its number of entries.
-- In the demo's register interpreter, a call's time doesn't grow with the callee's number of
-  constants, whatever calls came before it. It pays for them only when it takes that function to
-  more calls in progress at once than it has had in this run. A function that's never called costs
-  nothing for its constants.
