@@ -1,6 +1,7 @@
 // Makes loops that choose among many arms. Each runs as many rounds as its argument says, and adds
 // up the numbers of the arms that it takes.
-import regcode { StackFunction, assemble }
+import regcode { StackFunction }
+import ./functions { function_of }
 
 // It takes each arm in turn. The count has to be a power of two.
 pub fn by_switch(arm_count: Size) -> List<StackFunction> {
@@ -22,6 +23,5 @@ pub fn by_last_entry(entry_count: Size) -> List<StackFunction> {
 fn looping(choice: Str, arm_count: Size) -> List<StackFunction> {
   arms = List.filled_by(arm_count, arm => "arm{arm}:; get 1; push {arm}; add; set 1; jump next; ")
   ending = "next:; get 0; push 1; sub; dup; set 0; jump_if again; get 1; ret"
-  code = assemble("again:; {choice}; {arms.join("")}{ending}")
-  [StackFunction { parameter_count: 1, local_count: 3, code }]
+  [function_of("again:; {choice}; {arms.join("")}{ending}", 1, 3)]
 }

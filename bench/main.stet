@@ -1,10 +1,11 @@
 // Times translation, and then the demo's two interpreters.
-import regcode { StackFunction, StackOp, assemble }
+import regcode { StackFunction, StackOp }
 import ../demo/register_machine
 import ../demo/samples
 import ../demo/stack_machine
 import ./choices { by_comparisons, by_switch }
 import ./early_returns { one_callee }
+import ./functions { function_of }
 import ./typical { typical_module }
 
 const rounds = 9
@@ -33,13 +34,11 @@ fn main() {
 
 // Makes a module of code that a compiler would seldom write.
 fn repeating(start: Str, phrase: Str) -> List<StackFunction> {
-  code = assemble(start + phrase.repeat(200) + "ret")
-  List.filled(10_000, StackFunction { parameter_count: 2, local_count: 2, code })
+  List.filled(10_000, function_of(start + phrase.repeat(200) + "ret"))
 }
 
 fn time_tiny_module() {
-  code = assemble("get 0; push 1; add; ret")
-  functions = [StackFunction { parameter_count: 1, local_count: 1, code }]
+  functions = [function_of("get 0; push 1; add; ret", 1, 1)]
   var after = 0
   time = best_time(() => {
     after = 0

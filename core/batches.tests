@@ -1,37 +1,34 @@
 import random
 import ../bench/application { compile_module }
+import ../bench/functions { function_of }
 import ../tests/programs { random_module }
-import ./assembler { assemble }
 
-fn function_of(size: Size) -> StackFunction {
-  code = assemble("get 0; {"neg; ".repeat(size - 4)}ret")
-  StackFunction { parameter_count: 1, local_count: 1, code }
-}
+fn sized(size: Size) -> StackFunction { function_of("get 0; {"neg; ".repeat(size - 4)}ret") }
 
 test "a module is shared out unless it's small, or mostly one long function" {
-  expect batch_count(List.filled(9, function_of(100)), 900) == 1
-  expect batch_count(List.filled(90, function_of(100)), 9000) == 4
-  expect batch_count(List.filled(1500, function_of(100)), 150_000) == 8
-  expect batch_count([function_of(140_000)] + List.filled(100, function_of(100)), 150_000) == 1
+  expect batch_count(List.filled(9, sized(100)), 900) == 1
+  expect batch_count(List.filled(90, sized(100)), 9000) == 4
+  expect batch_count(List.filled(1500, sized(100)), 150_000) == 8
+  expect batch_count([sized(140_000)] + List.filled(100, sized(100)), 150_000) == 1
 }
 
 test "large functions are spread out, and small ones fill the gaps" {
-  functions = [10, 300, 10, 10, 400, 200, 10].map(size => function_of(size))
+  functions = [10, 300, 10, 10, 400, 200, 10].map(size => sized(size))
   expect share_out(functions, 470, 2) == [0, 1, 0, 0, 0, 1, 0]
-  expect share_out(List.filled(20, function_of(10)), 100, 2)
+  expect share_out(List.filled(20, sized(10)), 100, 2)
     == List.filled(10, u8(0)) + List.filled(10, u8(1))
 }
 
 type Sizes = List<u8> where it.size <= 40
 
 test "every function is translated once, in its place" (sizes: Sizes) {
-  functions = sizes.map(size => function_of(4 + 2 * Int(size)))
+  functions = sizes.map(size => sized(4 + 2 * Int(size)))
   expect translate(functions) == translator.translate(functions)
 }
 
 test "the first bad function is reported, whichever batch it's in" {
-  var functions = List.filled(12, function_of(600))
-  functions[11] = function_of(3000)
+  var functions = List.filled(12, sized(600))
+  functions[11] = sized(3000)
   first = each(0..12)
   for edit function in functions[first..] { function.code[3] = 255 }
   expect translate(functions) fails BadCode { function: (first), .. }

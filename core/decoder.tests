@@ -1,12 +1,9 @@
+import ../bench/functions { function_of, function_with }
 import ./assembler { assemble }
-
-fn function_of(code: [u8]) -> StackFunction {
-  StackFunction { parameter_count: 1, local_count: 2, code }
-}
 
 fn decoded(code: [u8]) -> Decoder {
   var decoder = Decoder()
-  decoder.decode([function_of(code)], 0)
+  decoder.decode([function_with(code)], 0)
   decoder
 }
 
@@ -60,7 +57,7 @@ test "a jump to the end names the step after the last" {
 test "nothing is left over from the function before" {
   var jumping = assemble("push 9; get 0")
   StackOp.jump.append_to(edit jumping, 3)
-  functions = [function_of(assemble("push 8; dup; dup; push 9; dup; dup")), function_of(jumping)]
+  functions = [function_of("push 8; dup; dup; push 9; dup; dup"), function_with(jumping)]
 
   var decoder = Decoder()
   decoder.decode(functions, 0)
@@ -70,6 +67,6 @@ test "nothing is left over from the function before" {
 
 test "parameters have to fit in the locals" {
   var decoder = Decoder()
-  function = StackFunction { parameter_count: 2, local_count: 1, code: assemble("trap") }
+  function = function_of("trap", parameter_count: 2, local_count: 1)
   expect decoder.decode([function], 0) fails BadCode { problem: :too_many_parameters, .. }
 }

@@ -1,11 +1,11 @@
-import ./assembler { assemble }
+import ../bench/functions { function_of }
 import ./decoder { Decoder }
 
 data Traced { entries: List<Entry>, depths: List<u32>, deepest: Int }
 
 // The function can call itself, with two arguments.
 fn traced(source: Str) -> Traced {
-  functions = [StackFunction { parameter_count: 2, local_count: 2, code: assemble(source) }]
+  functions = [function_of(source)]
   var decoder = Decoder()
   decoder.decode(functions, 0)
   deepest =

@@ -1,7 +1,7 @@
 import random
 
 // Each instruction is an operation and its field a. One table serves any switches.
-fn function_of(code: [(RegisterOp, Int)], targets: [u32] = []) -> RegisterFunction {
+fn output_of(code: [(RegisterOp, Int)], targets: [u32] = []) -> RegisterFunction {
   RegisterFunction {
     parameter_count: 0,
     local_count: 100,
@@ -21,31 +21,31 @@ fn shortened(take function: RegisterFunction) -> RegisterFunction {
 
 test "every kind of jump goes to the end of a chain, forward and backward" {
   op = each(RegisterOp.all.filter(op => op.shape is :jump | :branch | :compare))
-  expect shortened(function_of([(op, 3), (:jump, 4), (:trap, 0), (:jump, 1), (:jump, 2)]))
-    == function_of([(op, 2), (:jump, 2), (:trap, 0), (:jump, 2), (:jump, 2)])
+  expect shortened(output_of([(op, 3), (:jump, 4), (:trap, 0), (:jump, 1), (:jump, 2)]))
+    == output_of([(op, 2), (:jump, 2), (:trap, 0), (:jump, 2), (:jump, 2)])
 }
 
 test "so does each target of a switch" {
-  expect shortened(function_of([(:switch, 3), (:jump, 3), (:trap, 0), (:jump, 0)], [1, 2, 3, 1]))
-    == function_of([(:switch, 3), (:jump, 0), (:trap, 0), (:jump, 0)], [0, 2, 0, 0])
+  expect shortened(output_of([(:switch, 3), (:jump, 3), (:trap, 0), (:jump, 0)], [1, 2, 3, 1]))
+    == output_of([(:switch, 3), (:jump, 0), (:trap, 0), (:jump, 0)], [0, 2, 0, 0])
 }
 
 test "only plain jumps are passed over" {
   function =
-    function_of([(:jump, 1), (each(RegisterOp.all.filter(op => op != :jump)), 2), (:trap, 0)])
+    output_of([(:jump, 1), (each(RegisterOp.all.filter(op => op != :jump)), 2), (:trap, 0)])
   expect shortened(function) == function
 }
 
 test "a register or a count isn't taken for an address" {
   op = each(RegisterOp.all.filter(op => op.shape is not (:jump | :branch | :compare)))
-  function = function_of([(:jump, 2), (op, each(0, 3, 99)), (:trap, 0), (:jump, 2)])
+  function = output_of([(:jump, 2), (op, each(0, 3, 99)), (:trap, 0), (:jump, 2)])
   expect shortened(function) == function
 }
 
 test "a circle of jumps becomes one that leads to itself" {
-  expect shortened(function_of([(:jump, 0)])) == function_of([(:jump, 0)])
-  expect shortened(function_of([(:jump_if, 1), (:jump, 2), (:jump, 3), (:jump, 4), (:jump, 2)]))
-    == function_of([(:jump_if, 2), (:jump, 2), (:jump, 2), (:jump, 2), (:jump, 2)])
+  expect shortened(output_of([(:jump, 0)])) == output_of([(:jump, 0)])
+  expect shortened(output_of([(:jump_if, 1), (:jump, 2), (:jump, 3), (:jump, 4), (:jump, 2)]))
+    == output_of([(:jump_if, 2), (:jump, 2), (:jump, 2), (:jump, 2), (:jump, 2)])
 }
 
 // Follows the original's plain jumps one at a time, for long enough to be in any circle.
@@ -69,7 +69,7 @@ test "any tangle of jumps matches a slow model, and nothing else changes" (seed:
   var rng = random.new(seed)
   ops: List<RegisterOp> = [:jump, :jump, :jump, :jump, :jump_if, :jump_lt, :move, :ret]
   for size in 1..16 {
-    original = function_of(
+    original = output_of(
       List.filled_by(size, _ => (ops[rng.below(ops.size)], rng.below(size))),
       List.filled_by(rng.below(4), _ => u32(rng.below(size))),
     )

@@ -1,4 +1,5 @@
 import system { FakeLog, FakeStdout }
+import ../bench/functions { function_of }
 import ./runtime { Place, Trap }
 
 test "the demo gets the known answers, and reports its trap at the store" {
@@ -14,13 +15,7 @@ test "the demo gets the known answers, and reports its trap at the store" {
 }
 
 test "both machines stop an endless recursion at its call" {
-  original = [
-    StackFunction {
-      parameter_count: 1,
-      local_count: 1,
-      code: regcode.assemble("get 0; call 0; ret"),
-    },
-  ]
+  original = [function_of("get 0; call 0; ret", 1, 1)]
   translated = regcode.translate(original)
   var memory = List<Int>()
   expect stack_machine.run(original, 0, [1], edit memory, (_, _, _) => {}) fails Trap {

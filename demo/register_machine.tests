@@ -1,9 +1,5 @@
-import regcode { StackFunction, assemble }
+import ../bench/functions { function_of }
 import ../tests/audit { audit }
-
-fn function_of(parameter_count: u8, local_count: u16, source: Str) -> StackFunction {
-  StackFunction { parameter_count, local_count, code: assemble(source) }
-}
 
 // It adds up the numbers to its argument. Its second local has to start at 0, and to outlast a
 // call.
@@ -17,8 +13,8 @@ const sum_source = """
 
 test "a frame that's used again starts afresh, and isn't one that a call is still using" {
   original = [
-    function_of(1, 2, sum_source),
-    function_of(0, 1, "push 10; call 0; push 4; call 0; add; ret"),
+    function_of(sum_source, 1, 2),
+    function_of("push 10; call 0; push 4; call 0; add; ret", 0, 1),
   ]
   var memory = List<Int>()
   expect run(regcode.translate(original), 1, [], edit memory, (_, _, _) => {}) == 65
@@ -27,23 +23,29 @@ test "a frame that's used again starts afresh, and isn't one that a call is stil
 
 // The run starts in the second function, so that one's first frame isn't made by a call.
 test "functions that call each other keep their own locals and constants" {
-  original = [100, 7].map(constant => function_of(1, 2, """
-      get 1; push {constant}; add; set 1
-      get 0; jump_unless out
-      get 0; push 1; sub; call 0; get 0; push 1; sub; call 1; sub; get 1; mul; ret
-    out:
-      get 1; ret
-    """))
+  original = [100, 7].map(
+    constant => function_of(
+      """
+          get 1; push {constant}; add; set 1
+          get 0; jump_unless out
+          get 0; push 1; sub; call 0; get 0; push 1; sub; call 1; sub; get 1; mul; ret
+        out:
+          get 1; ret
+        """,
+      1,
+      2,
+    )
+  )
 
   audit(original, [[0], [1], [2], [3]])
 }
 
 test "a function gets only as many frames as it has had calls in progress at once" {
   functions = regcode.translate([
-    function_of(1, 2, sum_source),
-    function_of(1, 1, "get 0; call 0; ret"),
-    function_of(0, 0, "push 5; ret"),
-    function_of(0, 0, "push 2; call 0; push 4; call 1; push 3; call 0; push 4; call 1; ret"),
+    function_of(sum_source, 1, 2),
+    function_of("get 0; call 0; ret", 1, 1),
+    function_of("push 5; ret", 0, 0),
+    function_of("push 2; call 0; push 4; call 1; push 3; call 0; push 4; call 1; ret", 0, 0),
   ])
 
   var frame = new_frame(functions[3]), spares = Spares(), memory = List<Int>()

@@ -1,7 +1,7 @@
 // The fast translator may decline a function. Otherwise its output has to be the plain one's.
 import random
 import ../bench/application { compile_module }
-import ../core/assembler { assemble }
+import ../bench/functions { function_of }
 import ../core/translator { Translator }
 import ../tests/programs { damage, random_module }
 
@@ -18,9 +18,7 @@ fn compare(functions: [StackFunction]) -> Int {
 }
 
 // The function has three locals, of which two are parameters, and it can call itself.
-fn is_accepted(source: Str) -> Bool {
-  compare([StackFunction { parameter_count: 2, local_count: 3, code: assemble(source) }]) == 1
-}
+fn is_accepted(source: Str) -> Bool { compare([function_of(source, 2, 3)]) == 1 }
 
 test "all of a compiler's code is accepted" (seed: u32) {
   expect compare(compile_module(seed, 4, 0)) == 4
@@ -93,8 +91,7 @@ test "code that no path reaches makes no instructions, whatever its operand" {
     "jump end",
     "switch end end",
   )
-  code = assemble("jump end; {phrase}; end:; trap")
-  expect compare([StackFunction { parameter_count: 0, local_count: 65_535, code }]) == 1
+  expect compare([function_of("jump end; {phrase}; end:; trap", 0, 65_535)]) == 1
 }
 
 test "a dead jump to the end is accepted, wherever in a row the code ends" {
@@ -166,8 +163,8 @@ test "one spare is enough to shuffle results, and a call can read it" {
 
 test "a call can have as many arguments as the stack holds" {
   for count in 0..=max_depth + 1 {
-    code = assemble("{List.filled_by(count, i => "push {i}; ").join("")}call 0; ret")
-    accepted = compare([StackFunction { parameter_count: u8(count), local_count: 40, code }])
+    source = "{List.filled_by(count, i => "push {i}; ").join("")}call 0; ret"
+    accepted = compare([function_of(source, u8(count), 40)])
     expect accepted == Int(count <= max_depth)
   }
 }

@@ -1,11 +1,12 @@
 import random
+import ../bench/functions { function_of, function_with }
 import ../core/assembler { assemble }
 import ../core/decoder { Decoder, arms_of }
 import ../core/flow
 
 fn is_accepted(code: [u8]) -> Bool {
   var scanner = Scanner(), routes = Routes()
-  function = StackFunction { parameter_count: 0, local_count: 1, code }
+  function = function_with(code, 0, 1)
   expect scanner.scan(function) or scanner.scan_with_switches(function)
   routes.trace(edit scanner, 1, proof_only([]), proof_only([]))
 }
@@ -24,11 +25,7 @@ fn random_maze(edit rng: random.Rng) -> StackFunction {
     },
   )
 
-  StackFunction {
-    parameter_count: 0,
-    local_count: 1,
-    code: assemble(statements.join("; ") + "; trap"),
-  }
+  function_of(statements.join("; ") + "; trap", 0, 1)
 }
 
 test "it finds the same dead steps and joins as the plain pass" (seed: u64) {

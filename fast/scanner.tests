@@ -1,15 +1,14 @@
 import random
 import ../bench/application { compile_module }
+import ../bench/functions { function_with }
 import ../core/assembler { assemble }
 import ../tests/programs { damage }
 
-fn function_of(code: [u8], local_count: u16 = 300) -> StackFunction {
-  StackFunction { parameter_count: 0, local_count, code }
-}
+const many_locals = 300
 
-fn is_accepted(code: [u8], local_count: u16 = 300) -> Bool {
+fn is_accepted(code: [u8], local_count: u16 = many_locals) -> Bool {
   var scanner = Scanner()
-  scanner.scan(function_of(code, local_count))
+  scanner.scan(function_with(code, 0, local_count))
 }
 
 // One scanner serves every size, so something left over from a function would show in the next.
@@ -24,7 +23,7 @@ test "it finds the instructions that were written, and no others" (seed: u64) {
         :int8 => rng.between(-128, 127)
         :int32 => Int.wrap(rng.next()) >> 32
         :int64 => Int.wrap(rng.next())
-        :local | :entry_count => rng.below(300)
+        :local | :entry_count => rng.below(many_locals)
         :target | :function => rng.below(1 << 32)
       }
 
@@ -33,7 +32,7 @@ test "it finds the instructions that were written, and no others" (seed: u64) {
       op.append_to(edit code, operand)
     }
 
-    expect scanner.scan(function_of(code))
+    expect scanner.scan(function_with(code, 0, many_locals))
     count = scanner.step_count
     expect scanner.offsets[..count] == offsets and scanner.operands[..count] == operands
     expect scanner.opcodes[..count] == offsets.map(offset => code[offset])
@@ -68,12 +67,12 @@ test "it steps over a table of any size, wherever in a block that starts" {
   count = each(0, 1, 14, 15, 16, 50)
   for before in 0..70 {
     code = assemble("a:; {"neg; ".repeat(before)}switch {"a ".repeat(count)}end; trap; end:")
-    expect scanner.scan_with_switches(function_of(code))
+    expect scanner.scan_with_switches(function_with(code))
     expect scanner.find_arms(before, proof_only(code))
       == List.filled(count, u32(0)) + [u32(before + 2)]
     for offset in before + 1..code.size - 1 { expect scanner.step_at(u32(offset)) is none }
     expect scanner.step_at(u32(code.size - 1)) == u32(before + 1)
-    expect not scanner.scan_with_switches(function_of(code[..code.size - 2]))
+    expect not scanner.scan_with_switches(function_with(code[..code.size - 2]))
   }
 }
 

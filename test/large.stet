@@ -3,8 +3,9 @@
 // instructions and several cores, so it also compares each output with the plain translator's.
 import regcode { StackFunction, StackOp, assemble }
 import ../bench/application { application }
-import ../core/translator
+import ../bench/functions { function_of }
 import ../bench/typical { typical_module }
+import ../core/translator
 import ../demo/register_machine
 import ../demo/stack_machine
 
@@ -21,13 +22,13 @@ fn main() {
     + "push 1; ".repeat(n - most_locals)
     + numbered(most_locals, "push 5; set ?; ")
 
-  check("locals overwritten deep in the stack", [function_of(overwriting + adding)])
+  check("locals overwritten deep in the stack", [wide_function(overwriting + adding)])
   check("joins above a deep stack", [
-    function_of("get 0; ".repeat(n) + numbered(n, "get 0; jump_if a?; a?:; ") + adding),
+    wide_function("get 0; ".repeat(n) + numbered(n, "get 0; jump_if a?; a?:; ") + adding),
   ])
 
   check("many ways out of a deep stack", [
-    function_of(
+    wide_function(
       "get 0; ".repeat(n)
         + numbered(n, "get 1; jump_if a?; ")
         + numbered(n, "jump end; a?:; ")
@@ -37,7 +38,7 @@ fn main() {
   ])
 
   check("many ways out, each with all that it can take along", [
-    function_of(
+    wide_function(
       "get 0; ".repeat(32)
         + numbered(n, "get 1; jump_if a?; ")
         + numbered(n, "jump end; a?:; ")
@@ -46,7 +47,7 @@ fn main() {
   ])
 
   check("cycles at a join", [
-    function_of(
+    wide_function(
       numbered(n / 2, "push ?; neg; get 0; neg; swap; ")
         + "get 0; jump_if end; end:; "
         + "sub; ".repeat(n - 1)
@@ -56,7 +57,7 @@ fn main() {
 
   // Each block is reached only from the one after it.
   check("jumps that all go backward", [
-    function_of(
+    wide_function(
       "get 0; jump last; done:; ret; a0:; jump done; "
         + List.filled_by(n, i => "a{i + 1}:; neg; jump a{i}; ").join("")
         + "last:; jump a{n}"
@@ -64,22 +65,22 @@ fn main() {
   ])
 
   check("dead jumps to the end", [
-    function_of(
+    wide_function(
       numbered(n, "get 0; jump_if a?; push 1; ret; jump end; a?:; ") + "get 0; ret; end:"
     ),
   ])
 
-  constants = function_of(numbered(n, "push ?00000000; ") + adding)
+  constants = wide_function(numbered(n, "push ?00000000; ") + adding)
   check(
     "small functions after a large one",
-    [constants] + List.filled(n, function_of("push 999; ret")),
+    [constants] + List.filled(n, wide_function("push 999; ret")),
   )
 
   // Each of these times the constant pool's multiplier is a small number, so they all collide.
   colliding = List.filled_by(n, i => "push {Int.wrap(u64(i) *% 0xf1de_83e1_9937_733d)}; add; ")
-  check("constants that collide", [function_of("get 0; {colliding.join("")}ret")])
+  check("constants that collide", [wide_function("get 0; {colliding.join("")}ret")])
   check("different constants on a short stack", [
-    function_of("get 0; {numbered(n, "push ?00; add; ")}ret"),
+    wide_function("get 0; {numbered(n, "push ?00; add; ")}ret"),
   ])
 
   check_switches()
@@ -93,25 +94,28 @@ fn main() {
 }
 
 fn check_switches() {
-  shared = function_of("get 0; ".repeat(33) + "switch {"a b ".repeat(32_767)}a b; a:; neg; b:; ret")
+  shared =
+    wide_function("get 0; ".repeat(33) + "switch {"a b ".repeat(32_767)}a b; a:; neg; b:; ret")
   check("a large switch into a join", [shared])
   moves = regcode.translate([shared])[0].instructions.count(instruction => instruction.op is :move)
   if moves > 32 { panic("a large switch made {moves} copies") }
 
   largest_switch = "switch {numbered(65_536, "a? ")}; "
   check("a large switch above a deep stack", [
-    function_of("get 0; ".repeat(100_000) + largest_switch + numbered(65_536, "a?:; ret; ")),
+    wide_function("get 0; ".repeat(100_000) + largest_switch + numbered(65_536, "a?:; ret; ")),
   ])
 
   check("many switches above a deep stack", [
-    function_of("get 0; ".repeat(n) + numbered(n, "get 0; switch a? b?; a?:; ret; b?:; ") + "ret"),
+    wide_function(
+      "get 0; ".repeat(n) + numbered(n, "get 0; switch a? b?; a?:; ret; b?:; ") + "ret"
+    ),
   ])
 
   // The switch may make no copies, so each arm has 33 instructions for its nine bytes.
   check(
     "many arms, each with all that it can take along",
     [
-      function_of(
+      wide_function(
         "get 0; ".repeat(33) + largest_switch + numbered(65_536, "a?:; jump end; ") + "end:; ret"
       ),
     ],
@@ -120,13 +124,13 @@ fn check_switches() {
 
   // Each switch is reached only from the one after it.
   check("switches that all go backward", [
-    function_of(
+    wide_function(
       "get 0; jump a{n}; a0:; ret; "
         + List.filled_by(n, i => "a{i + 1}:; dup; switch a0 a{i}; ").join("")
     ),
   ])
 
-  var tables = function_of("get 0")
+  var tables = wide_function("get 0")
   size = 8 + 4 * 65_535
   while tables.code.size + size < largest_size {
     next = u32(tables.code.size + size)
@@ -142,21 +146,23 @@ fn check_chains() {
   forward = List.filled_by(n, i => "a{i}:; jump a{i + 1}; ").join("")
   backward = List.filled_by(n, i => "a{i + 1}:; jump a{i}; ").join("")
   branches = numbered(n, "get 0; jump_if a?; ")
-  check("branches into a chain of jumps", [function_of("{branches}{forward}a{n}:; get 0; ret")])
+  check("branches into a chain of jumps", [wide_function("{branches}{forward}a{n}:; get 0; ret")])
   check("branches into a chain that goes backward", [
-    function_of("{branches}jump a{n}; a0:; get 0; ret; {backward}"),
+    wide_function("{branches}jump a{n}; a0:; get 0; ret; {backward}"),
   ])
 
   check("a large switch into a chain", [
-    function_of("get 0; switch {numbered(65_536, "a? ")}; {forward}a{n}:; get 0; ret"),
+    wide_function("get 0; switch {numbered(65_536, "a? ")}; {forward}a{n}:; get 0; ret"),
   ])
 
   // The run takes none of these branches.
   untaken = numbered(n, "get 1; jump_if a?; ") + "get 0; ret; "
-  check("one long circle of jumps", [function_of("{untaken}{forward}a{n}:; jump a0")])
-  check("many short circles", [function_of(untaken + numbered(n, "a?:; jump b?; b?:; jump a?; "))])
+  check("one long circle of jumps", [wide_function("{untaken}{forward}a{n}:; jump a0")])
+  check("many short circles", [
+    wide_function(untaken + numbered(n, "a?:; jump b?; b?:; jump a?; ")),
+  ])
 
-  var longest = function_of("get 0")
+  var longest = wide_function("get 0")
   while longest.code.size + 5 < largest_size {
     StackOp.jump.append_to(edit longest.code, longest.code.size + 5)
   }
@@ -166,7 +172,7 @@ fn check_chains() {
 }
 
 fn check_largest() {
-  var largest = function_of("get 0")
+  var largest = wide_function("get 0")
   largest.code.grow_to(largest_size - 1, assemble("neg")[0])
   largest.code.extend(assemble("ret"))
   check("the largest function", [largest])
@@ -181,9 +187,8 @@ fn numbered(count: Size, source: Str) -> Text {
   List.filled_by(count, i => source.replace("?", "{i}")).join("")
 }
 
-fn function_of(source: Str) -> StackFunction {
-  StackFunction { parameter_count: 1, local_count: most_locals, code: assemble(source) }
-}
+// It has as many locals as a function can.
+fn wide_function(source: Str) -> StackFunction { function_of(source, 1, most_locals) }
 
 fn check(title: Str, original: [StackFunction], most_per_byte: Int = 3) {
   translated = timed_translation(title, original, most_per_byte)

@@ -1,7 +1,8 @@
 // Checks that a caller's memory limit stops a crafted module, and that later loads still work. It
 // calls `translate` as README.md's example does, and slow/newcomer.sh runs that example itself.
-import regcode { BadCode, RegisterFunction, StackFunction, assemble }
+import regcode { BadCode, RegisterFunction, StackFunction }
 import tasks
+import ../bench/functions { function_of, function_with }
 
 fn main() {
   crafted = crafted_module()
@@ -10,9 +11,13 @@ fn main() {
   // Several such functions are shared among the cores, and the limit has to count them all.
   check_stopped(crafted + List.filled(3, crafted[0]))
 
-  first = load([function_of(assemble("get 0; dup; push 1; add; set 0; push 3; mul; ret"))])
+  first = load([function_of("get 0; dup; push 1; add; set 0; push 3; mul; ret", 1, 1)])
   if first[0].listing() != first_listing { panic("after a stop, it gave {first[0].listing()}") }
-  check_refused([function_of([200])], BadCode { function: 0, offset: 0, problem: :unknown_opcode })
+  check_refused([function_with([200])], BadCode {
+    function: 0,
+    offset: 0,
+    problem: :unknown_opcode,
+  })
 
   size = regcode.translate(crafted).sum(function => function.instructions.size)
   if size != 328_502 { panic("with no limit, it made {size} instructions") }
@@ -48,11 +53,6 @@ fn check_refused(module: [StackFunction], expected: BadCode) {
 fn crafted_module() -> List<StackFunction> {
   labels = List.filled_by(3000, arm => "a{arm}")
   arms = labels.map(label => "{label}:; {"call 1; ".repeat(100)}ret; ")
-  code = assemble("{"get 0; ".repeat(25_501)}switch {labels.join(" ")}; {arms.join("")}")
-  callee = StackFunction { parameter_count: 255, local_count: 255, code: assemble("get 0; ret") }
-  [function_of(code), callee]
-}
-
-fn function_of(code: [u8]) -> StackFunction {
-  StackFunction { parameter_count: 1, local_count: 1, code }
+  source = "{"get 0; ".repeat(25_501)}switch {labels.join(" ")}; {arms.join("")}"
+  [function_of(source, 1, 1), function_of("get 0; ret", 255, 255)]
 }
