@@ -14,7 +14,7 @@ import ./stack_code { StackFunction }
 import ./translator { Translator }
 
 // Below this many bytes, the plain translator has finished before the fast one is set up.
-const tiny_module = 64
+pub const tiny_module = 64
 
 // A batch with fewer bytes than this takes less time to translate than to hand to another core.
 const smallest_batch = 1000

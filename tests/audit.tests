@@ -1,6 +1,7 @@
 // Checks a translation against the rules in NOTES.md. It reads the stack code for itself, and takes
 // nothing from the translator but its output.
-import regcode { Instruction, RegisterFunction, StackFunction, StackOp, assemble }
+import regcode { Instruction, RegisterFunction, StackFunction, StackOp }
+import ../bench/functions { function_of }
 import ../demo/register_machine
 import ../demo/runtime { Place, Trap }
 import ../demo/stack_machine
@@ -108,9 +109,8 @@ fn first_unwritten_read(output: RegisterFunction) -> Int? {
 }
 
 test "the audit sees a temporary that only one path writes" {
-  code = assemble("get 0; jump_if a; push 1; jump b; a:; push 2; b:; ret")
-  var output =
-    copy regcode.translate([StackFunction { parameter_count: 1, local_count: 1, code }])[0]
+  function = function_of("get 0; jump_if a; push 1; jump b; a:; push 2; b:; ret")
+  var output = copy regcode.translate([function])[0]
   expect first_unwritten_read(output) is none
 
   // Each arm has a move to the temporary that's returned.

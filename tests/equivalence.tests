@@ -1,8 +1,10 @@
 import random
 import regcode { StackFunction, assemble }
 import ../bench/application { compile_module }
+import ../bench/functions { function_of, function_with }
 import ./audit { audit }
 import ./faults { first_fault }
+import ./helpers { padding }
 import ./programs { comparisons, damage, random_module }
 
 fn random_arguments(edit rng: random.Rng) -> List<List<Int>> {
@@ -38,8 +40,8 @@ test "every short series of shuffles, assignments and joins keeps every rule" {
 
   for series in 0..phrases.size.pow(3) {
     middle = List.filled_by(3, place => phrases[series / phrases.size.pow(place) % phrases.size])
-    code = assemble("get 0; get 1; neg; get 0; {middle.join("; ")}; end:; sub; sub; ret")
-    audit([StackFunction { parameter_count: 2, local_count: 2, code }], [[3, 50], [0, 7], [7, 0]])
+    source = "get 0; get 1; neg; get 0; {middle.join("; ")}; end:; sub; sub; ret"
+    audit([function_of(source)], [[3, 50], [0, 7], [7, 0]])
   }
 }
 
@@ -50,21 +52,19 @@ test "every short switch keeps every rule, whatever its arms do" {
   for labels in ["a", "a b", "c b a", "a a c b", "b c c a"] {
     for series in 0..arms.size.pow(2) {
       (a, b) = (arms[series % arms.size], arms[series / arms.size])
-      code = assemble(
+      function = function_of(
         "get 0; neg; get 1; get 0; {before}; switch {labels}; a:; {a}; b:; {b}; c:; sub; ret"
       )
 
-      functions = [StackFunction { parameter_count: 2, local_count: 2, code }]
-      audit(functions, [[0, 1], [1, 2], [2, 0], [-1, -1]])
+      audit([function], [[0, 1], [1, 2], [2, 0], [-1, -1]])
     }
   }
 }
 
 test "every comparison branches the same way, for less, equal and greater" {
   comparison = each(comparisons + ["is_zero"])
-  code =
-    assemble("get 0; get 1; {comparison}; {each("jump_if", "jump_unless")} end; trap; end:; trap")
-  audit([StackFunction { parameter_count: 2, local_count: 2, code }], [[-1, 0], [0, 0], [2, 1]])
+  source = "get 0; get 1; {comparison}; {each("jump_if", "jump_unless")} end; trap; end:; trap"
+  audit([function_of(source)], [[-1, 0], [0, 0], [2, 1]])
 }
 
 // Returns whether the module is valid.
@@ -98,9 +98,7 @@ test "so is a compiler's code with several faults, in any of its functions" (see
   }
 }
 
-// The first function is long enough to bring in the fast translator.
 test "so is every function of three instructions, with jumps to every offset" {
-  padding = StackFunction { parameter_count: 2, local_count: 2, code: List.filled(64, u8(35)) }
   var choices = ["get 0", "get 1", "drop", "dup", "call 0", "call 2", "ret", "trap"].map(
     source => assemble(source)
   )
@@ -115,8 +113,8 @@ test "so is every function of three instructions, with jumps to every offset" {
   var valid = 0
   for second in choices {
     for third in choices {
-      function = StackFunction { parameter_count: 1, local_count: 1, code: first + second + third }
-      valid += Int(audit_or_refusal([padding, function], [[0], [1]]))
+      function = function_with(first + second + third, 1, 1)
+      valid += Int(audit_or_refusal([padding(), function], [[0], [1]]))
     }
   }
 

@@ -1,45 +1,21 @@
 // A jump to the end of a function's code is accepted if no path reaches it.
 import random
-import regcode { BadCode, Problem, RegisterFunction, StackFunction, assemble }
-import ../demo/register_machine
+import regcode { StackFunction, assemble }
+import ../bench/functions { function_of, function_with }
 import ./audit { audit }
 import ./faults { first_fault }
+import ./helpers { answer, expect_refusal, lines_of, listed, padding, translated }
 import ./paths { after, target_positions, ways_in }
 import ./programs { random_module }
 
-fn function_of(code: [u8]) -> StackFunction {
-  StackFunction { parameter_count: 1, local_count: 1, code }
-}
-
-// It tries the function alone, and in a module that's long enough to bring in the fast translator.
-fn translated(code: [u8]) -> RegisterFunction {
-  padding = function_of(assemble("trap; ".repeat(each(1, 64))))
-  regcode.translate([function_of(code), padding])[0]
-}
-
-fn listed(function: RegisterFunction) -> List<Text> {
-  List.filled_by(function.instructions.size, address => {
-    "{function.describe(function.instructions[address])} @{function.offsets[address]}"
-  })
-}
-
-fn expect_refusal(code: [u8], problem: Problem, offset: Int) {
-  expect translated(code) fails (BadCode { function: 0, offset, problem })
-}
-
 test "a function can end with a choice whose arms both return" {
-  function =
-    translated(assemble("get 0; jump_unless no; push 1; ret; jump end; no:; push 2; ret; end:"))
-  expect listed(function) == ["jump_unless l0 -> 2 @3", "ret #1 @10", "ret #2 @18"]
-
-  var memory = List<Int>()
-  expect register_machine.run([function], 0, [7], edit memory, (_, _, _) => {}) == 1
-  expect register_machine.run([function], 0, [0], edit memory, (_, _, _) => {}) == 2
+  source = "get 0; jump_unless no; push 1; ret; jump end; no:; push 2; ret; end:"
+  expect listed(source) == ["jump_unless l0 -> 2 @3", "ret #1 @10", "ret #2 @18"]
+  expect answer(source, 7) == 1 and answer(source, 0) == 2
 }
 
 test "a dead branch can lead to the end too" {
-  code = assemble("get 0; ret; get 0; jump_if end; get 0; jump_unless end; end:")
-  expect listed(translated(code)) == ["ret l0 @3"]
+  expect listed("get 0; ret; get 0; jump_if end; get 0; jump_unless end; end:") == ["ret l0 @3"]
 }
 
 test "a jump to the end that a path reaches is refused, at the jump" {
@@ -48,7 +24,7 @@ test "a jump to the end that a path reaches is refused, at the jump" {
 }
 
 test "a dead jump can't lead past the end, or into an instruction" {
-  expect listed(translated([3, 0, 0, 34, 30, 9, 0, 0, 0])) == ["ret l0 @3"]
+  expect lines_of(translated(function_with([3, 0, 0, 34, 30, 9, 0, 0, 0]))) == ["ret l0 @3"]
   expect_refusal([3, 0, 0, 34, 30, each(10, 1), 0, 0, 0], :bad_target, 4)
 }
 
@@ -88,12 +64,11 @@ test "every series of three instructions, with and without a way into the last" 
     "get 0", "ret", "trap", "jump end", "jump_if end", "jump_unless end", "jump last",
     "jump_if last", "switch last end", "switch last last",
   ]
-  padding = function_of(assemble("trap; ".repeat(64)))
   first = each(phrases)
   for second in phrases {
     for third in phrases {
-      code = assemble("get 0; {first}; {second}; last:; {third}; end:")
-      check_against_model([padding, function_of(code)])
+      source = "get 0; {first}; {second}; last:; {third}; end:"
+      check_against_model([padding(), function_of(source, 1, 1)])
     }
   }
 }

@@ -1,42 +1,26 @@
 // A target that leads to a plain jump goes straight to where that jump leads.
 import random
-import regcode { BadCode, RegisterFunction, StackFunction, assemble }
+import regcode { RegisterFunction, assemble }
+import ../bench/functions { function_of }
 import ../core/translator { Translator }
 import ../demo/register_machine
 import ../demo/runtime { Place, Trap }
 import ./audit { audit }
+import ./helpers { expect_refusal, listed, translated }
 
 // What a run returns, and how many dispatches it takes with the shortcuts and without them.
 data Run { answer: Int, dispatches: Int, before: Int }
-
-fn function_of(source: Str) -> StackFunction {
-  StackFunction { parameter_count: 2, local_count: 2, code: assemble(source) }
-}
-
-// It tries the function alone, and in a module that's long enough to bring in the fast translator.
-fn translated(source: Str) -> RegisterFunction {
-  output = regcode.translate([function_of(source)])[0]
-  expect regcode.translate([function_of(source), function_of("trap; ".repeat(64))])[0] == output
-  output
-}
 
 fn without_shortcuts(source: Str) -> RegisterFunction {
   var plain = Translator()
   plain.translate([function_of(source)], 0)
 }
 
-fn listed(source: Str) -> List<Text> {
-  function = translated(source)
-  List.filled_by(function.instructions.size, address => {
-    "{function.describe(function.instructions[address])} @{function.offsets[address]}"
-  })
-}
-
 fn run(source: Str, first: Int, second: Int = 0) -> Run {
   audit([function_of(source)], [[first, second]])
   var memory = List<Int>(), dispatches = 0, before = 0
   answer = register_machine.run(
-    [translated(source)],
+    [translated(function_of(source))],
     0,
     [first, second],
     edit memory,
@@ -141,7 +125,7 @@ test "code that falls into a jump still runs it" {
 
 test "an operation whose result is dropped still runs" {
   source = "get 0; jump_if a; get 0; ret; a:; get 0; get 1; div; drop; jump b; b:; get 1; ret"
-  expect translated(source) == without_shortcuts(source)
+  expect translated(function_of(source)) == without_shortcuts(source)
   expect run(source, 1, 0) fails Trap {
     place: Place { function: 0, offset: 18 },
     reason: :divide_by_zero,
@@ -154,7 +138,7 @@ test "so does a copy for a join or an assignment, and the jump after it" {
     "jump a; a:; push 5; set 0; jump b; b:; get 0; ret",
   )
 
-  expect translated(source) == without_shortcuts(source)
+  expect translated(function_of(source)) == without_shortcuts(source)
   expect run(source, 0).answer == 5
 }
 
@@ -173,11 +157,7 @@ test "a jump isn't passed over if its arm pushes a value for the join" {
 }
 
 test "a jump to the end is still refused, at that jump" {
-  expect translated("jump a; a:; jump end; end:") fails BadCode {
-    function: 0,
-    offset: 5,
-    problem: :bad_target,
-  }
+  expect_refusal(assemble("jump a; a:; jump end; end:"), :bad_target, 5)
 }
 
 test "a circle of jumps still never ends" {
@@ -212,7 +192,7 @@ test "blocks that mostly just jump keep every rule" (seed: u64) {
     })
 
     source = "get 0; {blocks.join("")}b{count}:; ret"
-    _ = translated(source)
+    _ = translated(function_of(source))
     audit([function_of(source)], [[0, 1], [1, 0], [2, 2]])
   }
 }

@@ -1,58 +1,21 @@
 // A switch chooses among many targets in one dispatch.
 import random
-import regcode { BadCode, Problem, RegisterFunction, StackFunction, StackOp, assemble }
+import regcode { StackOp, assemble }
 import sim
 import tasks
 import ../bench/choices { by_comparisons, by_switch }
+import ../bench/functions { function_of, function_with }
 import ../demo/register_machine
-import ../demo/stack_machine
 import ./audit { audit }
 import ./faults { first_fault }
-
-fn function_of(code: [u8]) -> StackFunction {
-  StackFunction { parameter_count: 2, local_count: 2, code }
-}
-
-// A module with this in it is long enough to bring in the fast translator.
-fn padding() -> StackFunction { function_of(assemble("trap; ".repeat(64))) }
-
-fn translated(code: [u8]) -> RegisterFunction {
-  output = regcode.translate([function_of(code)])[0]
-  expect regcode.translate([function_of(code), padding()])[0] == output
-  output
-}
-
-fn listed(source: Str) -> List<Text> {
-  function = translated(assemble(source))
-  List.filled_by(function.instructions.size, address => {
-    "{function.describe(function.instructions[address])} @{function.offsets[address]}"
-  })
-}
+import ./helpers { answer, expect_refusal, listed, padding, translated }
 
 fn offsets_of_moves(source: Str) -> List<u32> {
-  function = translated(assemble(source))
+  function = translated(function_of(source))
   List
     .filled_by(function.instructions.size, address => address)
     .filter(address => function.instructions[address].op is :move)
     .map(address => function.offsets[address])
-}
-
-// Returns what both machines return. The stack machine may only run code that's been accepted.
-fn answer(source: Str, first: Int, second: Int = 0) -> Int {
-  code = assemble(source)
-  output = translated(code)
-  var memory = List<Int>()
-  found = stack_machine.run([function_of(code)], 0, [first, second], edit memory, (_, _, _) => {})
-  expect register_machine.run([output], 0, [first, second], edit memory, (_, _, _) => {}) == found
-
-  found
-}
-
-fn expect_refusal(code: [u8], problem: Problem, offset: Int) {
-  refusal = BadCode { function: 0, offset, problem }
-  expect first_fault([function_of(code)]) == refusal
-  expect regcode.translate([function_of(code)]) fails (refusal)
-  expect regcode.translate([function_of(code), padding()]) fails (refusal)
 }
 
 const three_ways =
@@ -123,20 +86,24 @@ test "a switch takes up to 32 values along, and settles more" {
 
 test "a switch that no path reaches is left out, makes no joins, and may lead to the end" {
   expect listed("get 0; ret; switch end end; end:") == ["ret l0 @3"]
-  expect translated(assemble("get 0; ret; switch end end; end:")).targets == []
+  expect translated(function_of("get 0; ret; switch end end; end:")).targets == []
   expect listed("get 0; a:; ret; switch a a") == ["ret l0 @3"]
 }
 
 test "a target has to be the start of an instruction, reached or not" {
   var code: List<u8> = [3, 0, 0, 36, 1, 0, 14, 0, 0, 0, 14, 0, 0, 0, 35]
-  expect translated(code).instructions.size == 2
+  expect translated(function_with(code)).instructions.size == 2
 
   target = each(u8(6), 15, 16)
   code[each(6, 10)] = target
   expect_refusal(code, :bad_target, 3)
 
   code[..3].fill(35)
-  if target == 15 { expect translated(code) succeeds } else { expect_refusal(code, :bad_target, 3) }
+  if target == 15 {
+    expect translated(function_with(code)) succeeds
+  } else {
+    expect_refusal(code, :bad_target, 3)
+  }
 }
 
 test "a count, an entry or a default can't be cut short" {
@@ -181,7 +148,7 @@ test "any switch is refused for its first fault, or else keeps every rule" (seed
       "b{block}:; {work}; {ending[min(rng.below(6), 3)]}; "
     })
 
-    functions = [function_of(assemble("{blocks.join("")}b{count}:")), padding()]
+    functions = [function_of("{blocks.join("")}b{count}:"), padding()]
     if first_fault(functions) is some(fault) {
       expect regcode.translate(functions) fails (fault)
     } else {
