@@ -1,7 +1,7 @@
 import random
 import ./bench/functions { function_of }
 import ./tests/helpers { listed }
-import ./tests/programs { random_module }
+import ./tests/programs { damage, random_module }
 
 test "pushes become operands" {
   expect listed("get 0; push 2; mul; get 1; neg; sub; ret")
@@ -131,11 +131,13 @@ expect translate([]).is_empty()
 test "the output is contained and maps back, for random modules and damaged ones" (seed: u64) {
   var rng = random.new(seed)
   for depth in 0..4 {
-    var functions = random_module(edit rng, depth)
-    expect translate(functions) succeeds
+    intact = random_module(edit rng, depth)
+    expect translate(intact) succeeds
 
-    edit code = functions[3].code
-    code[rng.below(code.size)] = u8(rng.below(40))
-    _ = translate(functions) catch e { expect e.function == 3 }
+    for _ in 0..3 {
+      var functions = copy intact
+      damage(edit rng, edit functions[3])
+      _ = translate(functions) catch e { expect e.function == 3 }
+    }
   }
 }

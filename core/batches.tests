@@ -1,7 +1,7 @@
 import random
 import ../bench/application { compile_module }
 import ../bench/functions { function_of }
-import ../tests/programs { random_module }
+import ../tests/programs { damage, random_module }
 
 fn sized(size: Size) -> StackFunction { function_of("get 0; {"neg; ".repeat(size - 4)}ret") }
 
@@ -42,10 +42,7 @@ test "a damaged module gets the plain translator's output or refusal" (seed: u32
     compile_module(seed, 8, 0)
   }
 
-  for _ in 0..rng.below(3) {
-    edit code = functions[rng.below(functions.size)].code
-    code[rng.below(code.size)] = u8(rng.below(40))
-  }
+  for _ in 0..rng.below(3) { damage(edit rng, edit functions[rng.below(functions.size)]) }
 
   expected = translator.translate(functions) catch refusal {
     expect translate(functions) fails (refusal)

@@ -44,16 +44,9 @@ test "damaged code" (seed: u32) {
     compile_module(seed, 2, 0),
     compile_module(seed, 1, 0, 1),
   ] {
-    for _ in 0..10 {
+    for _ in 0..15 {
       var functions = copy intact
-      edit code = functions[0].code
-      at = rng.below(code.size)
-      match rng.below(4) {
-        0 => code.truncate(at)
-        1 => code.remove(at)
-        else => code[at] = u8(rng.below(40))
-      }
-
+      damage(edit rng, edit functions[0])
       _ = compare(functions)
     }
   }

@@ -6,6 +6,7 @@ import ../demo/register_machine
 import ../demo/runtime { Place, Trap }
 import ../demo/stack_machine
 import ./copies { audit_copies }
+import ./faults { first_fault }
 import ./paths { Ways, greatest_depth, is_absorbed, is_join, op_at, targets_of, ways_in }
 import ./programs { memory_size }
 
@@ -34,6 +35,17 @@ pub fn audit(original: [StackFunction], runs: [List<Int>]) {
   }
 
   for arguments in runs { audit_run(original, translated, ways, arguments) }
+}
+
+// A module is either refused for its first fault, or audited. Returns whether it's valid.
+pub fn audit_or_refusal(functions: [StackFunction], runs: [List<Int>]) -> Bool {
+  if first_fault(functions) is some(fault) {
+    expect regcode.translate(functions) fails (fault)
+    return false
+  }
+
+  audit(functions, runs)
+  true
 }
 
 // Returns the comparison that the instruction at this offset has absorbed, if there is one.

@@ -2,8 +2,7 @@ import random
 import regcode { StackFunction, assemble }
 import ../bench/application { compile_module }
 import ../bench/functions { function_of, function_with }
-import ./audit { audit }
-import ./faults { first_fault }
+import ./audit { audit, audit_or_refusal }
 import ./helpers { padding }
 import ./programs { comparisons, damage, random_module }
 
@@ -65,17 +64,6 @@ test "every comparison branches the same way, for less, equal and greater" {
   comparison = each(comparisons + ["is_zero"])
   source = "get 0; get 1; {comparison}; {each("jump_if", "jump_unless")} end; trap; end:; trap"
   audit([function_of(source)], [[-1, 0], [0, 0], [2, 1]])
-}
-
-// Returns whether the module is valid.
-fn audit_or_refusal(functions: [StackFunction], runs: [List<Int>]) -> Bool {
-  if first_fault(functions) is some(fault) {
-    expect regcode.translate(functions) fails (fault)
-    return false
-  }
-
-  audit(functions, runs)
-  true
 }
 
 test "damaged code is refused for its first fault, or else keeps every rule" (seed: u64) {

@@ -2,8 +2,7 @@
 import random
 import regcode { StackFunction, assemble }
 import ../bench/functions { function_of, function_with }
-import ./audit { audit }
-import ./faults { first_fault }
+import ./audit { audit_or_refusal }
 import ./helpers { answer, expect_refusal, lines_of, listed, padding, translated }
 import ./paths { after, target_positions, ways_in }
 import ./programs { random_module }
@@ -48,15 +47,12 @@ test "a dead jump to the end doesn't let a path run off it" {
 
 // A module is either refused for its first fault, or comes out as it would with traps at the ends.
 fn check_against_model(functions: [StackFunction]) {
-  if first_fault(functions) is some(fault) {
-    expect regcode.translate(functions) fails (fault)
-    return
-  }
+  arguments = List.filled(functions[functions.size - 1].parameter_count, 1)
+  if not audit_or_refusal(functions, [arguments]) { return }
 
   with_traps =
     functions.map(function => StackFunction { ..function, code: function.code + assemble("trap") })
   expect regcode.translate(functions) == regcode.translate(with_traps)
-  audit(functions, [List.filled(functions[functions.size - 1].parameter_count, 1)])
 }
 
 test "every series of three instructions, with and without a way into the last" {

@@ -6,8 +6,7 @@ import tasks
 import ../bench/choices { by_comparisons, by_switch }
 import ../bench/functions { function_of, function_with }
 import ../demo/register_machine
-import ./audit { audit }
-import ./faults { first_fault }
+import ./audit { audit_or_refusal }
 import ./helpers { answer, expect_refusal, listed, padding, translated }
 
 fn offsets_of_moves(source: Str) -> List<u32> {
@@ -148,12 +147,8 @@ test "any switch is refused for its first fault, or else keeps every rule" (seed
       "b{block}:; {work}; {ending[min(rng.below(6), 3)]}; "
     })
 
-    functions = [function_of("{blocks.join("")}b{count}:"), padding()]
-    if first_fault(functions) is some(fault) {
-      expect regcode.translate(functions) fails (fault)
-    } else {
-      audit(functions.reversed(), [[rng.below(4), 7]])
-    }
+    function = function_of("{blocks.join("")}b{count}:")
+    _ = audit_or_refusal([padding(), function], [[rng.below(4), 7]])
   }
 }
 
