@@ -73,3 +73,14 @@ pub fn is_absorbed(code: [u8], ways: Ways, offset: Int) -> Bool {
     else => false
   }
 }
+
+// Returns the comparison that the instruction at this offset has absorbed, if there is one.
+pub fn comparison_before(code: [u8], ways: Ways, offset: Int) -> StackOp? {
+  if ways[offset] != [offset - 1] or offset == 0 { return none }
+  op = op_at(code, offset - 1)
+  if op is :eq | :ne | :lt | :le | :gt | :ge | :is_zero and is_absorbed(code, ways, offset - 1) {
+    op
+  } else {
+    none
+  }
+}
