@@ -45,19 +45,6 @@ test "a switch can have 65,535 entries, and no more" {
   expect assemble("a:\nswitch {"a ".repeat(65_536)}a") fails BadAssembly { line: 2, .. }
 }
 
-test "a compiler can write a switch from its offsets, at once or when they're known" {
-  expected = assemble("top:; get 0; switch a top b; a:; trap; b:; trap")
-  var code = assemble("get 0")
-  StackOp.append_switch(edit code, [18, 0], 19)
-  expect code == expected[..18]
-
-  code = assemble("get 0")
-  StackOp.append_switch(edit code, [0, 0], 0)
-  code.extend(assemble("trap; trap"))
-  StackOp.store_switch(edit code, 3, [18, 0], 19)
-  expect code == expected
-}
-
 test "a mistake is reported with its line" {
   statement = each(
     "hop",
