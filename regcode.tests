@@ -1,6 +1,7 @@
 import random
 import ./bench/functions { function_of }
-import ./tests/helpers { listed }
+import ./demo/register_machine
+import ./tests/helpers { lines_of, listed, padding, translated }
 import ./tests/programs { damage, random_module }
 
 test "pushes become operands" {
@@ -116,9 +117,44 @@ test "code that no path reaches is left out" {
   expect listed("get 0; ret; add; ret") == ["ret l0 @3"]
 }
 
+test "constants that no path reaches still get registers" {
+  output = translated(function_of("get 0; ret; push 5; push 300; push64 5; ret"))
+  expect lines_of(output) == ["ret l0 @3"]
+  expect output.constants == [5, 300] and output.register_count == 5
+}
+
+test "a result that waits on the stack is moved to its local, as in x, y = f(x), f(y)" {
+  functions = [
+    function_of("get 0; call 1; get 1; call 1; set 0; set 1; get 0; get 1; sub; ret"),
+    function_of("get 0; neg; ret", 1, 1),
+  ]
+
+  outputs = translate(each(functions, functions + [padding()]))
+  expect lines_of(outputs[0]) == [
+    "t0 = call 1(l0) @3",
+    "l0 = call 1(l1) @11",
+    "l1 = move t0 @19",
+    "t0 = sub l0 l1 @28",
+    "ret t0 @29",
+  ]
+
+  var memory = List<Int>()
+  expect outputs[0].arguments == [1, 0, 1, 1]
+  expect register_machine.run(outputs, 0, [3, 7], edit memory, (_, _, _) => {}) == -4
+}
+
 test "a refusal names the function and the offset" {
-  _ = translate([function_of("trap"), function_of("get 0; add")]) catch e {
-    expect "{e}" == "function 1, offset 3: the stack has too few values for this instruction"
+  (source, text) = each(
+    ("get 0; add", "function 1, offset 3: the stack has too few values for this instruction"),
+    (
+      "get 0; jump_if a; get 1; a:; trap",
+      "function 1, offset 11: two paths get here with different numbers of values on the stack",
+    ),
+  )
+
+  functions = [function_of("trap"), function_of(source)]
+  _ = translate(each(functions, functions + [padding()])) catch e {
+    expect "{e}" == text
     return
   }
 

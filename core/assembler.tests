@@ -68,6 +68,15 @@ test "a mistake is reported with its line" {
   expect assemble("top:\n\ndup; {statement}") fails BadAssembly { line: 3, .. }
 }
 
+test "a mistake's text has its statement, without the comment" {
+  _ = assemble("get 0\npush8 128 # big") catch e {
+    expect "{e}" == `line 2: can't assemble "push8 128"`
+    return
+  }
+
+  expect false
+}
+
 test "an instruction that ends in a colon isn't taken for a label" {
   statement = each("jump_if top:", "ret done:", "ret :", "switch top top:")
   expect assemble("top:; get 0\n{statement}") fails BadAssembly { line: 2, .. }

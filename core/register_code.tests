@@ -1,3 +1,6 @@
+import ../bench/functions { function_of }
+import ../tests/helpers { expect_panic, translated }
+
 test "a listing names each kind of register, and gives each offset" {
   function = RegisterFunction {
     parameter_count: 1,
@@ -58,4 +61,30 @@ test "a switch goes to its value's entry, or else to its default" (value: Int) {
   expect function.target_for(function.instructions[0], value) == 1
   expect function.target_for(function.instructions[1], value)
     == if value is 0 | 1 { value } else { 2 }
+}
+
+const switch_and_call = "get 0; switch a; a:; get 0; get 1; call 0; ret"
+
+test "only a switch has targets to ask for, and only a call has arguments" {
+  function = translated(function_of(switch_and_call))
+  instructions = function.instructions
+  expect instructions.map(instruction => instruction.op) == [:switch, :call, :ret]
+  for instruction in instructions {
+    expect function.has_targets_for(instruction) and function.has_arguments_for(instruction)
+  }
+
+  expect_panic(() => function.target_for(instructions[1], 0))
+  expect_panic(() => function.arguments_of(instructions[0]).size)
+}
+
+test "a function that has lost its lists says so, and can't be listed" {
+  function = RegisterFunction {
+    ..translated(function_of(switch_and_call)),
+    targets: [],
+    arguments: [],
+  }
+
+  expect function.instructions.map(one => function.has_targets_for(one)) == [false, true, true]
+  expect function.instructions.map(one => function.has_arguments_for(one)) == [true, false, true]
+  expect_panic(() => function.listing())
 }

@@ -1,6 +1,5 @@
-import sim
-import tasks
-import ../tests/helpers { answer, listed }
+import ../bench/functions { function_with }
+import ../tests/helpers { answer, expect_panic, lines_of, listed, translated }
 import ./assembler { assemble }
 
 const three_ways =
@@ -25,14 +24,6 @@ fn stored(code: [u8], offset: Size, entries: [u32], default: u32) -> List<u8> {
   changed
 }
 
-fn expect_panic(code: [u8], offset: Size, entries: [u32], default: u32) {
-  sim.allow_panics(1)
-  expect tasks.isolated(() => stored(code, offset, entries, default)) fails tasks.StopReport {
-    reason: :panic,
-    ..,
-  }
-}
-
 test "a switch's targets can be replaced" {
   swapped = "get 0; switch b a other; a:; push 10; ret; b:; push 20; ret; other:; push -1; ret"
   expect stored(assemble(three_ways), 3, [21, 18], 24) == assemble(swapped)
@@ -51,13 +42,18 @@ test "so can the default of a switch that has no entries" {
 }
 
 test "storing too many targets or too few panics" {
-  expect_panic(assemble(three_ways), 3, [18, 21, 24], 24)
-  expect_panic(assemble(three_ways), 3, [18], 24)
+  expect_panic(() => stored(assemble(three_ways), 3, [18, 21, 24], 24))
+  expect_panic(() => stored(assemble(three_ways), 3, [18], 24))
 }
 
 test "so does storing them where there's no switch" {
-  expect_panic(assemble(three_ways), 0, [18, 21], 24)
-  expect_panic(List.filled(7, u8(0)), 0, [], 0)
+  expect_panic(() => stored(assemble(three_ways), 0, [18, 21], 24))
+  expect_panic(() => stored(List.filled(7, u8(0)), 0, [], 0))
+}
+
+test "an operand that looks like a switch is taken for one" {
+  code = stored(assemble("push64 36; ret"), 1, [], 1)
+  expect lines_of(translated(function_with(code))) == ["ret #16777252 @9"]
 }
 
 // The last switch has 256 entries, so that its count is 0 in the low byte, and is cut short.
@@ -70,6 +66,6 @@ test "at any offset and with any count, it either panics or changes just that sw
     expect stored(code, offset, entries, u32.max_value())
       == code[..offset + 3] + table + code[offset + 3 + table.size..]
   } else {
-    expect_panic(code, offset, entries, u32.max_value())
+    expect_panic(() => stored(code, offset, entries, u32.max_value()))
   }
 }

@@ -1,6 +1,8 @@
 // Translates and runs one function, for tests that are worked by hand. Each helper tries the
 // function both alone and in a padded module, so that a short one meets both translators.
 import regcode { BadCode, Problem, RegisterFunction, StackFunction }
+import sim
+import tasks
 import ../bench/functions { function_of, function_with }
 import ../core/batches { tiny_module }
 import ../demo/register_machine
@@ -43,4 +45,9 @@ pub fn expect_refusal(code: [u8], problem: Problem, offset: Int) {
   expect first_fault([function]) == refusal
   expect regcode.translate([function]) fails (refusal)
   expect regcode.translate([function, padding()]) fails (refusal)
+}
+
+pub fn expect_panic<T: Owned + Copy>(work: fn() -> T) {
+  sim.allow_panics(1)
+  expect tasks.isolated(() => work()) fails tasks.StopReport { reason: :panic, .. }
 }

@@ -64,6 +64,23 @@ test "the value survives the copies for a join" {
   expect [0, -1, 5].map(value => answer(source, value, 7)) == [-7, 7, 7]
 }
 
+test "results that are swapped before a switch or a join go home through a spare" {
+  source = "get 0; neg; get 1; neg; swap; get 0; switch a j; a:; swap; j:; sub; ret"
+  lines = listed(source)
+  expect lines.size == 11 and translated(function_of(source)).register_count == 6
+  expect lines[2..9] == [
+    "t3 = move t0 @12",
+    "t0 = move t1 @12",
+    "t1 = move t3 @12",
+    "switch l0 -> 6 else 9 @12",
+    "t3 = move t0 @23",
+    "t0 = move t1 @23",
+    "t1 = move t3 @23",
+  ]
+
+  expect answer(source, 0, 7) == 7 and answer(source, 3, 7) == -4
+}
+
 test "a target can lead backward" {
   source = "push 0; top:; get 0; add; get 0; push 1; sub; dup; set 0; switch done top; done:; ret"
   expect answer(source, 10) == 55
