@@ -6,6 +6,7 @@ import ../demo/stack_machine
 import ./choices { by_comparisons, by_switch }
 import ./early_returns { one_callee }
 import ./functions { function_of }
+import ./timing { best_time }
 import ./typical { typical_module }
 
 const rounds = 9
@@ -40,7 +41,7 @@ fn repeating(start: Str, phrase: Str) -> List<StackFunction> {
 fn time_tiny_module() {
   functions = [function_of("get 0; push 1; add; ret", 1, 1)]
   var after = 0
-  time = best_time(() => {
+  time = best_time(rounds, () => {
     after = 0
     for _ in 0..100_000 { after += regcode.translate(functions)[0].instructions.size }
   })
@@ -50,7 +51,7 @@ fn time_tiny_module() {
 
 fn time_translation(title: Str, functions: [StackFunction]) {
   var after = 0
-  time = best_time(() => {
+  time = best_time(rounds, () => {
     after = regcode.translate(functions).sum(function => function.instructions.size)
   })
 
@@ -65,12 +66,12 @@ fn time_translation(title: Str, functions: [StackFunction]) {
 fn time_running(title: Str, original: [StackFunction], function: Int, argument: Int) {
   translated = regcode.translate(original)
   var memory = List.filled(argument, 0), expected = 0, answer = 0
-  before = best_time(() => {
+  before = best_time(rounds, () => {
     memory.fill(0)
     expected = stack_machine.run(original, function, [argument], edit memory, (_, _, _) => {})
   })
 
-  after = best_time(() => {
+  after = best_time(rounds, () => {
     memory.fill(0)
     answer = register_machine.run(translated, function, [argument], edit memory, (_, _, _) => {})
   })
@@ -79,17 +80,6 @@ fn time_running(title: Str, original: [StackFunction], function: Int, argument: 
   Console.print(
     "{title} = {answer}: {before.ms()} ms as stack code, {after.ms()} ms as register code"
   )
-}
-
-fn best_time<E>(work: fn() fails E) -> Duration fails E {
-  var best = 1h
-  for _ in 0..rounds {
-    start = Clock.monotonic()
-    work()
-    best = min(best, Clock.monotonic() - start)
-  }
-
-  best
 }
 
 fn instruction_count(code: [u8]) -> Int {

@@ -1,9 +1,9 @@
 // Checks that the register interpreter's calls don't pay for constants that they never read.
 import regcode { RegisterFunction, StackFunction }
 import ../bench/early_returns { one_callee, two_callees }
+import ../bench/timing { best_times }
 import ../demo/register_machine
 
-// Other scripts run at the same time, so the modules take turns, and each one's best time counts.
 const rounds = 15
 
 fn main() {
@@ -19,22 +19,15 @@ fn main() {
 // The large module may take at most twice as long as the small one.
 fn compare(title: Str, small: [StackFunction], large: [StackFunction], runs: Int, calls: Int) {
   translated = [regcode.translate(small), regcode.translate(large)]
-  var best = [1h, 1h]
-  for _ in 0..rounds {
-    for index, module in translated { best[index] = min(best[index], time(module, runs, calls)) }
-  }
-
+  best = best_times(rounds, 2, side => run_repeatedly(translated[side], runs, calls))
   Console.print("{title}: {best[0]} with few constants, and {best[1]} with many")
   if best[1] > best[0] * 2 { panic("{title}: too slow") }
 }
 
-fn time(module: [RegisterFunction], runs: Int, calls: Int) -> Duration {
+fn run_repeatedly(module: [RegisterFunction], runs: Int, calls: Int) {
   var memory = List<Int>()
-  start = Clock.monotonic()
   for _ in 0..runs {
     sum = register_machine.run(module, module.size - 1, [calls], edit memory, (_, _, _) => {})
     if sum != calls * (calls + 1) / 2 { panic("{calls} calls added up to {sum}") }
   }
-
-  Clock.monotonic() - start
 }

@@ -2,17 +2,17 @@
 // load, with or without switches.
 import regcode { RegisterFunction, StackFunction }
 import ../bench/application { application }
+import ../bench/timing { best_times }
 import ../core/shortcuts { take_shortcuts }
 import ../fast/emitter { Emitter }
 
-// Other scripts run at the same time, so each module's best times count.
 const rounds = 15
 
 fn main() {
   for has_switches in [false, true] {
     var translating = 0s, shortening = 0s
     for module in application(400, has_switches) {
-      (first, second) = best_times(module)
+      (first, second) = time_passes(module)
       translating += first
       shortening += second
     }
@@ -24,20 +24,17 @@ fn main() {
 }
 
 // Times the fast translator, and then the shortcuts, on one core.
-fn best_times(module: [StackFunction]) -> (Duration, Duration) {
-  var translating = 1h, shortening = 1h
-  for _ in 0..rounds {
-    start = Clock.monotonic()
-    var fast = Emitter(), outputs = List<RegisterFunction>()
-    for index in 0..module.size {
+fn time_passes(module: [StackFunction]) -> (Duration, Duration) {
+  var fast = Emitter(), outputs = List<RegisterFunction>()
+  times = best_times(rounds, 3, job => match job {
+    0 => for index in 0..module.size {
       outputs.push(fast.translate(module, index) else panic("it takes all of a compiler's code"))
     }
+    1 => for edit output in outputs { take_shortcuts(edit output) }
 
-    middle = Clock.monotonic()
-    for edit output in outputs { take_shortcuts(edit output) }
-    shortening = min(shortening, Clock.monotonic() - middle)
-    translating = min(translating, middle - start)
-  }
+    // Starting afresh is a job of its own, so that freeing doesn't count as translating.
+    else => (fast, outputs) = (Emitter(), [])
+  })
 
-  (translating, shortening)
+  (times[0], times[1])
 }

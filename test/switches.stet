@@ -2,10 +2,10 @@
 import regcode
 import ../bench/application { application }
 import ../bench/choices { by_last_entry }
+import ../bench/timing { best_times }
 import ../demo/register_machine
 import ../demo/stack_machine
 
-// Other scripts run at the same time, so the two sides take turns, and each one's best time counts.
 const rounds = 15
 const passes = 1_000_000
 
@@ -13,18 +13,18 @@ fn main() {
   original = [by_last_entry(4), by_last_entry(65_535)]
   translated = original.map(module => regcode.translate(module))
   var memory = List<Int>()
-  compare("the stack machine", 2.0, best_times(side => {
+  compare("the stack machine", 2.0, best_times(rounds, 2, side => {
     check(stack_machine.run(original[side], 0, [passes], edit memory, (_, _, _) => {}))
   }))
 
-  compare("the register machine", 2.0, best_times(side => {
+  compare("the register machine", 2.0, best_times(rounds, 2, side => {
     check(register_machine.run(translated[side], 0, [passes], edit memory, (_, _, _) => {}))
   }))
 
   applications = [application(400), application(400, has_switches: true)]
   var totals = [0s, 0s]
   for index in 0..applications[0].size {
-    times = best_times(side => { _ = regcode.translate(applications[side][index]) })
+    times = best_times(rounds, 2, side => { _ = regcode.translate(applications[side][index]) })
     for side, time in times { totals[side] += time }
   }
 
@@ -35,20 +35,7 @@ fn check(sum: Int) {
   if sum != passes { panic("the last entry was taken {sum} times") }
 }
 
-fn best_times<E>(work: fn(Int) fails E) -> [Duration; 2] fails E {
-  var best = [1h, 1h]
-  for _ in 0..rounds {
-    for side in 0..2 {
-      start = Clock.monotonic()
-      work(side)
-      best[side] = min(best[side], Clock.monotonic() - start)
-    }
-  }
-
-  best
-}
-
-fn compare(title: Str, greatest_ratio: F64, times: [Duration; 2]) {
+fn compare(title: Str, greatest_ratio: F64, times: [Duration]) {
   Console.print("{title}: {times[1]}, against {times[0]}")
   if times[1].float_seconds() > greatest_ratio * times[0].float_seconds() {
     panic("{title}: too slow")
