@@ -208,7 +208,7 @@ bench/main.stet times other kinds of module, and measures what the translation g
 
 | | Stack code | Register code |
 |-|-:|-:|
-| Instructions in 10 MB of compiler-like code | 4,090,261 | 1,714,576 |
+| Instructions in 10 MB of compiler-like code | 4,076,475 | 1,744,867 |
 | A sieve up to 1,000,000, in the demo's interpreters | 55 ms | 18 ms |
 | `fibonacci(32)`, where the calls take most of the time | 138 ms | 115 ms |
 | A million calls that return early, of a function with 10 constants | 26 ms | 16 ms |

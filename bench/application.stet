@@ -32,6 +32,7 @@ type Compiler {
   parameter_counts: List<u8>,  // There's one for each function of the module.
   local_count: Int = 1,
   code: List<u8> = [],
+  returns_early: Bool = true,
 }
 
 // A module has 1 to 500 functions, and 50 on average, which take about 400 bytes each. With
@@ -52,12 +53,9 @@ pub fn compile_module(
   initializer_size: Size,
   switch_spacing: Int? = none,
 ) -> List<StackFunction> {
-  var rng = random.new(seed)
-  parameter_counts = List.filled_by(count, _ => u8(min(rng.below(7), rng.below(7))))
-  var compiler = Compiler { rng, parameter_counts }
+  var compiler = Compiler(seed, count)
   List.filled_by(count, index => {
-    parameter_count = compiler.parameter_counts[index]
-    compiler.local_count = max(Int(parameter_count), 1 + compiler.rng.below(30))
+    compiler.begin_function(index)
     if switch_spacing is some(spacing) and (seed + index) % spacing == 0 { compiler.switch(16) }
     if index == 0 and initializer_size > 0 {
       compiler.initializer(initializer_size)
@@ -67,12 +65,37 @@ pub fn compile_module(
       compiler.body(compiler.rng.between(15, 300))
     }
 
-    StackFunction {
-      parameter_count,
-      local_count: u16(compiler.local_count),
-      code: copy compiler.code.take(),
-    }
+    compiler.end_function(index)
   })
+}
+
+// Each function has a little over `function_size` bytes.
+pub fn uniform_module(count: Size, function_size: Size) -> List<StackFunction> {
+  // Once both arms of a choice had returned, no path would reach the rest of a long function.
+  var compiler = Compiler { ..Compiler(1, count), returns_early: false }
+  List.filled_by(count, index => {
+    compiler.begin_function(index)
+    compiler.body(function_size)
+    compiler.end_function(index)
+  })
+}
+
+fn Compiler.new(seed: Int, function_count: Size) -> Compiler {
+  var rng = random.new(seed)
+  parameter_counts = List.filled_by(function_count, _ => u8(min(rng.below(7), rng.below(7))))
+  Compiler { rng, parameter_counts }
+}
+
+fn Compiler.begin_function(edit self, index: Int) {
+  @local_count = max(Int(@parameter_counts[index]), 1 + @rng.below(30))
+}
+
+fn Compiler.end_function(edit self, index: Int) -> StackFunction {
+  StackFunction {
+    parameter_count: @parameter_counts[index],
+    local_count: u16(@local_count),
+    code: copy @code.take(),
+  }
 }
 
 fn Compiler.emit(edit self, op: StackOp, operand: Int = 0) { op.append_to(edit @code, operand) }
@@ -143,7 +166,7 @@ fn Compiler.block(edit self, nesting: Size) {
 
   // allow(deep-input): The nesting starts at 3 or less.
   for _ in 0..=@rng.below(3) { @statement(nesting) }
-  if @rng.below(8) == 0 {
+  if @returns_early and @rng.below(8) == 0 {
     @expression(1)
     @emit(:ret)
   }

@@ -3,18 +3,18 @@ import regcode { StackFunction, StackOp }
 import ../demo/register_machine
 import ../demo/samples
 import ../demo/stack_machine
+import ./application { uniform_module }
 import ./choices { by_comparisons, by_switch }
 import ./early_returns { one_callee }
 import ./functions { function_of }
 import ./timing { best_time }
-import ./typical { typical_module }
 
 const rounds = 9
 
 fn main() {
-  time_translation("100,000 small functions", typical_module(100_000, 50))
-  time_translation("10,000 medium functions", typical_module(10_000, 1000))
-  time_translation("1 huge function", typical_module(1, 10_000_000))
+  time_translation("100,000 small functions", uniform_module(100_000, 50))
+  time_translation("10,000 medium functions", uniform_module(10_000, 1000))
+  time_translation("1 huge function", uniform_module(1, 10_000_000))
   time_translation("a deep stack", repeating("get 0; ".repeat(40), "get 1; add; neg; "))
   time_translation("many shuffles", repeating("get 0; neg; get 1; ", "swap; neg; over; add; "))
   time_tiny_module()

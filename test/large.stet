@@ -2,9 +2,8 @@
 // quadratic time or space. Each is then run on both machines. Only a built program uses vector
 // instructions and several cores, so it also compares each output with the plain translator's.
 import regcode { StackFunction, StackOp, assemble }
-import ../bench/application { application }
+import ../bench/application { application, uniform_module }
 import ../bench/functions { function_of }
-import ../bench/typical { typical_module }
 import ../core/translator
 import ../demo/register_machine
 import ../demo/stack_machine
@@ -89,7 +88,7 @@ fn main() {
     compare_with_plain("an application", module, regcode.translate(module))
   }
 
-  _ = timed_translation("typical functions", typical_module(10_000, 1000))
+  _ = timed_translation("typical functions", uniform_module(10_000, 1000))
   check_largest()
 }
 
