@@ -1,12 +1,12 @@
 // Times translation, and then the demo's two interpreters.
-import regcode { StackFunction, StackOp }
+import regcode { StackFunction }
 import ../demo/register_machine
 import ../demo/samples
 import ../demo/stack_machine
 import ./application { uniform_module }
 import ./choices { by_comparisons, by_switch }
 import ./early_returns { one_callee }
-import ./functions { function_of }
+import ./functions { function_of, ops_in }
 import ./timing { best_time }
 
 const rounds = 9
@@ -56,7 +56,7 @@ fn time_translation(title: Str, functions: [StackFunction]) {
   })
 
   bytes = functions.sum(function => function.code.size)
-  before = functions.sum(function => instruction_count(function.code))
+  before = functions.sum(function => ops_in(function.code).size)
   Console.print(
     "{title}: {bytes.with_commas()} bytes in {time.ms()} ms, {bytes / time.micros()} MB/s"
   )
@@ -80,14 +80,4 @@ fn time_running(title: Str, original: [StackFunction], function: Int, argument: 
   Console.print(
     "{title} = {answer}: {before.ms()} ms as stack code, {after.ms()} ms as register code"
   )
-}
-
-fn instruction_count(code: [u8]) -> Int {
-  var offset = 0, count = 0
-  while offset < code.size {
-    offset += 1 + StackOp.all[code[offset]].operand.size
-    count += 1
-  }
-
-  count
 }

@@ -1,3 +1,5 @@
+import ../bench/functions { ops_in }
+
 test "the format, worked by hand" {
   expect assemble("get 258; push -2; add; ret") == [3, 2, 1, 0, 254, 10, 34]
   expect assemble("call 7") == [33, 7, 0, 0, 0]
@@ -80,17 +82,6 @@ test "a mistake's text has its statement, without the comment" {
 test "an instruction that ends in a colon isn't taken for a label" {
   statement = each("jump_if top:", "ret done:", "ret :", "switch top top:")
   expect assemble("top:; get 0\n{statement}") fails BadAssembly { line: 2, .. }
-}
-
-fn ops_in(code: [u8]) -> List<StackOp> {
-  var ops = List<StackOp>(), offset = 0
-  while offset < code.size {
-    op = StackOp.all[code[offset]]
-    ops.push(op)
-    offset += 1 + op.operand.size
-  }
-
-  ops
 }
 
 // No label here has an instruction's name, so each word that does has to become that instruction.
