@@ -30,6 +30,8 @@ fn time_passes(module: [StackFunction]) -> (Duration, Duration) {
     0 => for index in 0..module.size {
       outputs.push(fast.translate(module, index) else panic("it takes all of a compiler's code"))
     }
+
+    // allow(lost-edit): Only the time that this takes matters.
     1 => for edit output in outputs { take_shortcuts(edit output) }
 
     // Starting afresh is a job of its own, so that freeing doesn't count as translating.
