@@ -1,5 +1,8 @@
 // Finds which steps can be reached, and the jumps that lead to each, by looking only at the steps
 // that jump, switch, return or trap. Each of those is the *exit* of a *run* of steps.
+//
+// One sweep goes through the runs in order, and leaves each that's been reached by its exit. A run
+// that's only reached after the sweep has gone by is *revived*, and dealt with before it goes on.
 part proofs/routes
 
 import masks
@@ -37,11 +40,15 @@ pub type Routes {
   rows: List<ExitRow> = [],
 
   // For each run, its exit and the first of its steps that's been reached.
+  run_count: Size = 0,
   exits: List<Exit> = [],
   entries: List<u32> = [],
 
-  // Runs that a backward jump or a switch has just reached, after they were passed over.
+  // The revived runs that have yet to be left.
   revived: List<u32> = [],
+
+  // This is for the proof, and says which runs have been left.
+  done: ProofOnly<List<Bool>> = proof_only([]),
 }
 
 data ExitRow { exits: u64, first_run: Size }
@@ -99,65 +106,9 @@ pub simd fn Routes.trace(
   run_count = @find_exits(scanner, steps)
   if not @find_targets(scanner, steps) { return false }
 
-  exits = @exits[..run_count]
-  proof exits_end_runs(steps, exits)
-  prove can_leave_switches(scanner, @rows, exits, code, steps)
-  edit entries = @entries[..=run_count]
-  edit ways_in = @ways_in[..]
-  edit jumps = @jumps[..]
-  var jump_count: Size = 0, start: u32 = 0, gaps = 0
-  var done: ProofOnly<List<Bool>> = proof_only(exits.map(_ => false))
-  for run, exit in exits {
-    invariant has_left(exits, done, entries, ways_in, jumps, jump_count, code, steps)
-    invariant has_caught_up(done, entries, run, [])
-    invariant start == start_of(exits, run) and 0 <= gaps <= run
-    invariant gaps > 0 or every earlier in 0..run { entries[earlier] == start_of(exits, earlier) }
-    invariant gaps > 1
-      or run == 0
-      or entries[run - 1] != not_entered
-      or every earlier in 0..run - 1 { entries[earlier] == start_of(exits, earlier) }
-
-    gaps += Int(entries[run] != start)
-    start = exit.step + 1
-    if entries[run] == not_entered { continue }
-    is_switch = exit.opcode == opcode(:switch)
-    if is_switch | ((exit.target_run < run) & (entries[exit.target_run] == not_entered)) {
-      // A switch may lead back to any number of runs, so it's followed as if it were one of them.
-      (first, end) = if is_switch { (run, run + 1) } else { (Int(exit.target_run), run) }
-      jump_count = revive(
-        scanner,
-        @rows,
-        exits,
-        u32(first),
-        end,
-        edit entries,
-        edit ways_in,
-        edit jumps,
-        jump_count,
-        edit @revived,
-        edit done,
-        code,
-        steps,
-      )
-
-      if is_switch { continue }
-    }
-
-    jump_count = leave(
-      run,
-      exit,
-      edit entries,
-      edit ways_in,
-      edit jumps,
-      jump_count,
-      proof_only(exits),
-      edit done,
-      code,
-      steps,
-    )
-  }
-
-  @jump_count = jump_count
+  @run_count = run_count
+  gaps = @sweep(scanner, code, steps)
+  (exits, entries) = (@exits[..run_count], @entries[..=run_count])
   if entries[run_count - 1] != not_entered { return false }
 
   // That trap is always a gap. If it's the only one, no step is dead.
@@ -172,9 +123,62 @@ pub simd fn Routes.trace(
   }
 
   proof runs_show_routes(
-    code, steps, exits, done, entries, ways_in, jumps, jump_count, scanner.opcodes,
+    code, steps, exits, @done, entries, @ways_in, @jumps, @jump_count, scanner.opcodes,
   )
   true
+}
+
+// Leaves every run that a path reaches. Returns the number of *gaps*, which are the runs that
+// hadn't been entered at their start when it came to them.
+inline fn Routes.sweep(
+  edit self,
+  scanner: Scanner,
+  code: ProofOnly<[u8]>,
+  steps: ProofOnly<[Step]>,
+) -> Int {
+  spec exits = (old self).run_exits()
+  proved require @is_ready() and @has_runs(scanner, code, steps) and steps.size <= max_code_size
+  proved require every step in 0..steps.size + 2 { @ways_in.get(step) == 0 }
+  proved require @entries[0] == 0
+    and every run in 1..@run_count + 1 { @entries[run] == not_entered }
+  claim never panics
+  claim terminates
+  claim @keeps_sizes(old self) and @has_left(code, steps) and @has_caught_up(@run_count)
+  claim @revived.is_empty() and (result != 1 or has_no_early_gap(exits, @run_entries(), @run_count))
+
+  proof exits_end_runs(steps, exits)
+  @jump_count = 0
+  @revived.clear()
+  @done = proof_only(range_list(0, @run_count).map(_ => false))
+  var start: u32 = 0, gaps = 0
+  for run in 0..@run_count {
+    invariant @keeps_sizes(old self) and @has_left(code, steps)
+    invariant @has_caught_up(run) and @revived.is_empty()
+    invariant start == start_of(exits, run) and 0 <= gaps <= run
+    invariant gaps > 0 or every earlier in 0..run { @entries[earlier] == start_of(exits, earlier) }
+    invariant gaps > 1 or has_no_early_gap(exits, @run_entries(), run)
+
+    exit = @exits[run]
+    gaps += Int(@entries[run] != start)
+    start = exit.step + 1
+    if @entries[run] == not_entered { continue }
+    if exit.is_switch() {
+      @leave_by_switch(scanner, run, run + 1, code, steps)
+      @catch_up(scanner, run + 1, code, steps)
+      continue
+    }
+
+    // This is the usual way into a loop whose test is at the bottom.
+    if (exit.target_run < run) & (@entries[exit.target_run] == not_entered) {
+      @entries[exit.target_run] = exit.target
+      @revived.push(exit.target_run)
+      @catch_up(scanner, run, code, steps)
+    }
+
+    @leave(run, exit, code, steps)
+  }
+
+  gaps
 }
 
 // Returns false if a jump leads neither to the start of a step nor to the end of the code.
@@ -296,92 +300,116 @@ inline fn run_of(rows: [ExitRow], step: u32, steps: ProofOnly<[Step]>) -> u32 {
   u32(row.first_run + (row.exits & ((u64(1) << (step & 63)) - 1)).count_ones())
 }
 
-inline fn is_jump(exit: u8) -> Bool { exit <= opcode(:jump_unless) }
+inline fn Exit.is_jump(self) -> Bool { @opcode <= opcode(:jump_unless) }
 
-inline fn is_branch(exit: u8) -> Bool {
-  (exit == opcode(:jump_if)) | (exit == opcode(:jump_unless))
+inline fn Exit.is_branch(self) -> Bool {
+  (@opcode == opcode(:jump_if)) | (@opcode == opcode(:jump_unless))
 }
 
-// Records the ways out of a run that's been reached. Exits are hard to predict, so it treats them
-// all alike.
-inline fn leave(
+inline fn Exit.is_switch(self) -> Bool { @opcode == opcode(:switch) }
+
+// Records the ways out of a run that doesn't end in a switch. Exits are hard to predict, so it
+// treats them all alike.
+inline fn Routes.leave(
+  edit self,
   run: Size,
   exit: Exit,
-  edit entries: [u32],
-  edit ways_in: [u8],
-  edit jumps: [Jump],
-  jump_count: Size,
-  exits: ProofOnly<[Exit]>,
-  edit done: ProofOnly<List<Bool>>,
   code: ProofOnly<[u8]>,
   steps: ProofOnly<[Step]>,
-) -> Size {
-  proved require has_left(exits, done, entries, ways_in, jumps, jump_count, code, steps)
-  proved require exits.get(run) == exit and not done[run] and entries[run] != not_entered
+) {
+  proved require @has_left(code, steps) and @can_leave(run) and @exits[run] == exit
   proved require exit.opcode != Int(StackOp.switch)
   claim never panics
-  claim done == (old done).with_item_at(run, true)
-  claim has_left(exits, done, entries, ways_in, jumps, result, code, steps)
-  claim only_enters(old entries, entries) and every other, entry in entries {
-    entry == (old entries)[other]
+  claim @keeps_sizes(old self) and @done == (old @done).with_item_at(run, true)
+  claim @has_left(code, steps)
+  claim only_enters(old @entries, @entries) and every other, entry in @entries {
+    entry == (old @entries)[other]
       or other == exit.target_run
       or (exit.branches() and other == run + 1)
   }
 
-  done = proof_only(done.with_item_at(run, true))
-  edit next = entries[run + 1]
-  next = if is_branch(exit.opcode) { exit.step + 1 } else { next }
-  edit entry = entries[exit.target_run]
+  spec exits = @run_exits()
+  @done = proof_only(@done.with_item_at(run, true))
+  edit next = @entries[run + 1]
+  next = if exit.is_branch() { exit.step + 1 } else { next }
+  edit entry = @entries[exit.target_run]
   entry = min(entry, exit.target)
 
   // A first forward jump sets from_before, and any other jump sets many_or_back.
-  edit ways = ways_in[exit.target]
+  edit ways = @ways_in[exit.target]
   way = (many_or_back >> Int(exit.target > exit.step)) | ((ways & from_before) << 1)
-  ways |= way & (0 -% u8(is_jump(exit.opcode)))
-  prove has_ways(exits, done, ways_in, code, steps) by {
-    (was, now) = ((old ways_in)[exit.target], ways_in[exit.target])
+  ways |= way & (0 -% u8(exit.is_jump()))
+  prove has_ways(exits, @done, @ways_in, code, steps) by {
+    (was, now) = ((old @ways_in)[exit.target], @ways_in[exit.target])
     prove if exit.jumps() { has_gained_way(was, now, exit.target > exit.step) } else { now == was }
 
-    ways_are_added(exits, old done, old ways_in, ways_in, code, steps, run)
+    ways_are_added(exits, old @done, old @ways_in, @ways_in, code, steps, run)
   }
 
-  prove has_entered_arms(exits, done, entries, code, steps)
+  prove has_entered_arms(exits, @done, @run_entries(), code, steps)
 
-  jumps[jump_count] = Jump { step: exit.step, target: exit.target }
-  prove has_jumps(exits, done, jumps, jump_count + Int(exit.jumps()))
-
-  jump_count + Int(is_jump(exit.opcode))
+  @jumps[@jump_count] = Jump { step: exit.step, target: exit.target }
+  prove has_jumps(exits, @done, @jumps, @jump_count + Int(exit.jumps()))
+  @jump_count += Int(exit.is_jump())
 }
 
-// Enters the runs of a switch's arms, and revives those before the current one that were passed
-// over.
-fn enter_arms(
-  arms: [u32],
-  rows: [ExitRow],
-  current: Size,
-  edit entries: [u32],
-  edit revived: List<u32>,
-  exits: ProofOnly<[Exit]>,
-  done: ProofOnly<[Bool]>,
+// Records the ways out of a run that ends in a switch. `swept` is the number of runs that the sweep
+// has gone by.
+fn Routes.leave_by_switch(
+  edit self,
+  scanner: Scanner,
+  run: Size,
+  swept: Size,
+  code: ProofOnly<[u8]>,
   steps: ProofOnly<[Step]>,
 ) {
-  proved require are_exits(steps, exits) and are_rows(steps, rows) and steps.size <= max_code_size
-  proved require done.size == exits.size and entries.size == exits.size + 1
-  proved require has_caught_up(done, entries, current, revived)
-  proved require every run, is_done in done { not is_done or entries[run] != not_entered }
-  proved require every arm in arms { arm <= steps.size }
+  proved require @has_runs(scanner, code, steps) and @has_left(code, steps) and @can_leave(run)
+  proved require @exits[run].opcode == Int(StackOp.switch)
+  proved require has_caught_up(@done.with_item_at(run, true), @run_entries(), swept, @revived)
   claim never panics
-  claim only_enters(old entries, entries) and has_caught_up(done, entries, current, revived)
+  claim @keeps_sizes(old self) and @done == (old @done).with_item_at(run, true)
+  claim @has_left(code, steps) and @has_caught_up(swept) and only_enters(old @entries, @entries)
+
+  proof exit_is_its_step(steps, @run_exits(), run)
+  @done = proof_only(@done.with_item_at(run, true))
+  switch = @exits[run].step
+  arms = scanner.arms_of(switch, code, steps)
+  add_ways(switch, arms, edit @ways_in)
+  @enter_arms(arms, swept, steps)
+  proof switch_has_left(
+    @run_exits(),
+    old @done,
+    (old self).run_entries(),
+    @run_entries(),
+    old @ways_in,
+    @ways_in,
+    @jumps,
+    @jump_count,
+    code,
+    steps,
+    run,
+    arms,
+  )
+}
+
+// Enters the runs of a switch's arms, and revives those that need it.
+inline fn Routes.enter_arms(edit self, arms: [u32], swept: Size, steps: ProofOnly<[Step]>) {
+  proved require @has_lists() and @done.size == @run_count and @has_caught_up(swept)
+  proved require are_exits(steps, @run_exits()) and are_rows(steps, @rows)
+  proved require every run, is_done in @done { not is_done or @entries[run] != not_entered }
+  proved require steps.size <= max_code_size and every arm in arms { arm <= steps.size }
+  claim never panics
+  claim only_enters(old @entries, @entries) and @has_caught_up(swept)
   claim every arm in arms {
-    entries.get(run_at(steps, arm)) is some(entry) and entry <= arm
+    @run_entries().get(run_at(steps, arm)) is some(entry) and entry <= arm
   }
 
-  claim enters_within_runs(exits, old entries, entries)
+  claim enters_within_runs(@run_exits(), (old self).run_entries(), @run_entries())
 
   for arm in arms {
-    run = run_of(rows, arm, steps)
-    if run < current and entries[run] == not_entered { revived.push(run) }
-    entries[run] = min(entries[run], arm)
+    run = run_of(@rows, arm, steps)
+    if run < swept and @entries[run] == not_entered { @revived.push(run) }
+    @entries[run] = min(@entries[run], arm)
   }
 }
 
@@ -422,95 +450,42 @@ fn add_ways(switch: u32, arms: [u32], edit ways_in: [u8]) {
   }
 }
 
-// Follows a run that was passed over, and all that it leads to before the current run. That's the
-// usual way into a loop whose test is at the bottom.
-fn revive(
+// Leaves the revived runs, and any more that they revive among those that the sweep has gone by.
+fn Routes.catch_up(
+  edit self,
   scanner: Scanner,
-  rows: [ExitRow],
-  exits: [Exit],
-  first: u32,
-  current: Size,
-  edit entries: [u32],
-  edit ways_in: [u8],
-  edit jumps: [Jump],
-  first_jump: Size,
-  edit revived: List<u32>,
-  edit done: ProofOnly<List<Bool>>,
+  swept: Size,
   code: ProofOnly<[u8]>,
   steps: ProofOnly<[Step]>,
-) -> Size {
-  proved require has_left(exits, done, entries, ways_in, jumps, first_jump, code, steps)
-  proved require can_leave_switches(scanner, rows, exits, code, steps)
-    and first < current <= exits.size
-  proved require if entries[first] == not_entered {
-    has_caught_up(done, entries, current, [])
-  } else {
-    has_caught_up(done, entries, current, [first])
-  }
-
+) {
+  proved require @has_runs(scanner, code, steps) and @has_left(code, steps)
+  proved require swept <= @run_count and @has_caught_up(swept)
   claim never panics
   claim terminates
-  claim has_left(exits, done, entries, ways_in, jumps, result, code, steps)
-    and has_caught_up(done, entries, current, [])
-  claim only_enters(old entries, entries) and entries[first] != not_entered
+  claim @keeps_sizes(old self) and @has_left(code, steps) and only_enters(old @entries, @entries)
+  claim @has_caught_up(swept) and @revived.is_empty()
 
-  var jump_count = first_jump
-  entries[first] = min(entries[first], exits[first].step)
-  revived.clear()
-  revived.push(first)
-  while revived.pop() is some(run) {
-    invariant has_left(exits, done, entries, ways_in, jumps, jump_count, code, steps)
-    invariant has_caught_up(done, entries, current, revived)
-    decreases done.size - done.count_of(true)
+  while @revived.pop() is some(run) {
+    invariant @keeps_sizes(old self) and @has_left(code, steps) and @has_caught_up(swept)
+    decreases @done.size - @done.count_of(true)
 
-    exit = exits[run]
-    if exit.opcode == opcode(:switch) {
-      proof exit_is_its_step(steps, exits, run)
-      spec (was_done, old_entries, old_ways) = (done, entries, ways_in)
-      done = proof_only(done.with_item_at(run, true))
-      arms = scanner.arms_of(exit.step, code, steps)
-      add_ways(exit.step, arms, edit ways_in)
-      enter_arms(
-        arms,
-        rows,
-        current,
-        edit entries,
-        edit revived,
-        proof_only(exits),
-        proof_only(done),
-        steps,
-      )
-      proof switch_has_left(
-        exits, was_done, old_entries, entries, old_ways, ways_in, jumps, jump_count, code, steps,
-        run, arms,
-      )
+    exit = @exits[run]
+    if exit.is_switch() {
+      @leave_by_switch(scanner, run, swept, code, steps)
       continue
     }
 
-    if is_branch(exit.opcode) and run + 1 < current and entries[run + 1] == not_entered {
-      entries[run + 1] = exit.step + 1
-      revived.push(run + 1)
+    if exit.is_branch() and run + 1 < swept and @entries[run + 1] == not_entered {
+      @entries[run + 1] = exit.step + 1
+      @revived.push(run + 1)
     }
 
-    if exit.target_run < current and entries[exit.target_run] == not_entered {
-      revived.push(exit.target_run)
+    if exit.target_run < swept and @entries[exit.target_run] == not_entered {
+      @revived.push(exit.target_run)
     }
 
-    jump_count = leave(
-      run,
-      exit,
-      edit entries,
-      edit ways_in,
-      edit jumps,
-      jump_count,
-      proof_only(exits),
-      edit done,
-      code,
-      steps,
-    )
+    @leave(run, exit, code, steps)
   }
-
-  jump_count
 }
 
 // A dead step loses its operand too, which the emitter could otherwise mistake for a register.

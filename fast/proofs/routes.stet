@@ -7,6 +7,41 @@ pub spec fn Routes.is_ready(self) -> Bool {
     and @entries.size == @exits.size + 16
 }
 
+spec fn Routes.keeps_sizes(self, before: Routes) -> Bool {
+  @ways_in.size == before.ways_in.size
+    and @jumps.size == before.jumps.size
+    and @entries.size == before.entries.size
+}
+
+spec fn Routes.has_lists(self) -> Bool { @run_count <= @exits.size and @run_count < @entries.size }
+
+// These are the parts of the two lists that are in use.
+spec fn Routes.run_exits(self) -> List<Exit> { @exits[..min(@run_count, @exits.size)] }
+
+spec fn Routes.run_entries(self) -> List<u32> { @entries[..min(@run_count + 1, @entries.size)] }
+
+// The rows and the exits are those of these steps, and the scanner can find their arms.
+spec fn Routes.has_runs(self, scanner: Scanner, code: [u8], steps: [Step]) -> Bool {
+  @has_lists()
+    and scanner.shows_arms(code, steps)
+    and are_exits(steps, @run_exits())
+    and are_rows(steps, @rows)
+}
+
+spec fn Routes.has_left(self, code: [u8], steps: [Step]) -> Bool {
+  @has_lists()
+    and has_left(@run_exits(), @done, @run_entries(), @ways_in, @jumps, @jump_count, code, steps)
+}
+
+spec fn Routes.has_caught_up(self, swept: Int) -> Bool {
+  has_caught_up(@done, @run_entries(), swept, @revived)
+}
+
+// The run has been entered, but not yet left.
+spec fn Routes.can_leave(self, run: Int) -> Bool {
+  @done.get(run) == false and @entries.get(run) is some(entry) and entry != not_entered
+}
+
 // The scanner has these steps, none of which is marked as dead. A jump's operand is still an
 // offset.
 pub spec fn shows(scanner: Scanner, steps: [Step]) -> Bool {
@@ -380,17 +415,6 @@ spec fn has_gained_way(before: u8, now: u8, is_forward: Bool) -> Bool {
     or (0 < now < has_snapshot and (now != from_before or (before == 0 and is_forward)))
 }
 
-// The rows and the exits are those of these steps, and the scanner can find their arms.
-spec fn can_leave_switches(
-  scanner: Scanner,
-  rows: [ExitRow],
-  exits: [Exit],
-  code: [u8],
-  steps: [Step],
-) -> Bool {
-  scanner.shows_arms(code, steps) and are_exits(steps, exits) and are_rows(steps, rows)
-}
-
 spec fn are_rows(steps: [Step], rows: [ExitRow]) -> Bool {
   opaque
 
@@ -420,6 +444,12 @@ spec fn has_jumps(exits: [Exit], done: [Bool], jumps: [Jump], jump_count: Int) -
       not has_jumped(exits, done, run)
         or any place in 0..jump_count { jumps[place].step == exit.step }
     }
+}
+
+// If the last of these runs hasn't been entered, the others have, each at its start.
+spec fn has_no_early_gap(exits: [Exit], entries: [u32], count: Int) -> Bool {
+  entries.get(count - 1) != not_entered
+    or every run in 0..count - 1 { entries[run] == start_of(exits, run) }
 }
 
 // No entry has moved later.
