@@ -27,16 +27,14 @@ fn main() {
 fn time_passes(module: [StackFunction]) -> (Duration, Duration) {
   var fast = Emitter(), outputs = List<RegisterFunction>()
   times = best_times(rounds, 3, job => match job {
-    0 => for index in 0..module.size {
+    // Starting afresh is a job of its own, so that freeing doesn't count as translating.
+    0 => (fast, outputs) = (Emitter(), [])
+    1 => for index in 0..module.size {
       outputs.push(fast.translate(module, index) else panic("it takes all of a compiler's code"))
     }
-
-    // allow(lost-edit): Only the time that this takes matters.
-    1 => for edit output in outputs { take_shortcuts(edit output) }
-
-    // Starting afresh is a job of its own, so that freeing doesn't count as translating.
-    else => (fast, outputs) = (Emitter(), [])
+    else => for edit output in outputs { take_shortcuts(edit output) }
   })
 
-  (times[0], times[1])
+  if outputs != regcode.translate(module) { panic("the two passes aren't all that a load does") }
+  (times[1], times[2])
 }
