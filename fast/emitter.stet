@@ -117,8 +117,7 @@ pub fn Emitter.translate(edit self, functions: [StackFunction], index: Size) -> 
     return none
   }
 
-  has_switches = not @scanner.scan(function)
-  if has_switches and not @scanner.scan_with_switches(function) { return none }
+  if not @scanner.scan(function) { return none }
   spec scanned = @scanner
   if not @pool.assign_registers(edit @scanner, function) { return none }
   spec (pooled, constants) = (@scanner, @pool.contents())
@@ -150,7 +149,11 @@ pub fn Emitter.translate(edit self, functions: [StackFunction], index: Size) -> 
   proof passes_make_chart(scanned, pooled, @scanner, function, constants, @chart)
   @stack.start(u32(function.local_count + @pool.constants().size))
   {
-    if has_switches { @follow(functions, () => true) } else { @follow(functions, () => false) }
+    if @scanner.has_switches {
+      @follow(functions, () => true)
+    } else {
+      @follow(functions, () => false)
+    }
   } catch _ {
     return none
   }

@@ -7,7 +7,7 @@ import ../core/flow
 fn is_accepted(code: [u8]) -> Bool {
   var scanner = Scanner(), routes = Routes()
   function = function_with(code, 0, 1)
-  expect scanner.scan(function) or scanner.scan_with_switches(function)
+  expect scanner.scan(function)
   routes.trace(edit scanner, 1, proof_only([]), proof_only([]))
 }
 
@@ -40,7 +40,7 @@ test "it finds the same dead steps and joins as the plain pass" (seed: u64) {
       functions,
       0,
     )
-    expect scanner.scan(functions[0]) or scanner.scan_with_switches(functions[0])
+    expect scanner.scan(functions[0])
     expect routes.trace(edit scanner, 1, proof_only([]), proof_only([]))
 
     var jumps = List<Jump>(), arms = List<Jump>()

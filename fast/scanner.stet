@@ -1,4 +1,5 @@
-// Splits a function's bytes into instructions, 64 bytes at a time and without branching on any.
+// Splits a function's bytes into instructions, 64 bytes at a time and without branching on any. A
+// function that has a switch is split an instruction at a time instead.
 part proofs/scanner
 
 import masks
@@ -7,8 +8,8 @@ import ../core/stack_code { Operand, StackFunction, StackOp, target_position }
 import ../rules/bytecode { after, offset_of, op_at, operand_at, target_at }
 import ./rows { Row, by_opcode, growth, lanes, look_up, opcode, row_at }
 
-// A switch's size varies, so `scan` doesn't know that opcode, which is the last.
-const opcode_count = Int(StackOp.switch)
+// Only a switch's size varies, and its opcode is the last.
+const fixed_size_opcodes = Int(StackOp.switch)
 const sizes = by_opcode(1, op => 1 + op.operand.size)
 const operand_sizes_by_opcode = by_opcode(0, op => op.operand.size)
 
@@ -30,6 +31,7 @@ const no_start: u8 = 255
 // position in the function.
 pub type Scanner {
   pub readonly step_count: Size = 0,
+  pub readonly has_switches: Bool = false,
 
   // These have an item for each step, and room to read two rows more. The opcodes there are traps.
   // An operand is its low 32 bits, or 0 if there's none.
@@ -65,8 +67,23 @@ pub fn Scanner.new(code_size: Size = 0) -> Scanner {
 // Code seldom has more steps than this.
 pub fn typical_steps(code_size: Size) -> Size { code_size / 9 * 4 }
 
-// Returns false if an opcode is unknown, a local is missing or the last instruction is cut short.
-pub simd fn Scanner.scan(edit self, function: StackFunction) -> Bool {
+// Returns false if an opcode is unknown, a local is missing, the last instruction is cut short, or
+// a switch has a target that's neither a step nor the end of the code.
+pub inline fn Scanner.scan(edit self, function: StackFunction) -> Bool {
+  proved require @is_ready() and function.code.size <= max_code_size
+  claim never panics
+  claim terminates
+  claim @is_ready()
+  claim if result {
+    @has_split(function.code) and @has_read(function) and @has_tables(function.code)
+  }
+
+  // The first scan doesn't say why it failed, so bad code gets the second too.
+  @scan_by_rows(function) or @scan_by_steps(function)
+}
+
+// Returns false for bad code, and for any that has a switch.
+simd fn Scanner.scan_by_rows(edit self, function: StackFunction) -> Bool {
   proved require @is_ready() and function.code.size <= max_code_size
   claim never panics
   claim @is_ready()
@@ -117,9 +134,8 @@ pub simd fn Scanner.scan(edit self, function: StackFunction) -> Bool {
   bad == 0
 }
 
-// Does what `scan` does, but an instruction at a time, and so it can step over a switch's table.
-// It also returns false if a target in one leads neither to a step nor to the end of the code.
-pub simd fn Scanner.scan_with_switches(edit self, function: StackFunction) -> Bool {
+// It's slower, but it can step over a switch's table. Returns false for bad code.
+simd fn Scanner.scan_by_steps(edit self, function: StackFunction) -> Bool {
   proved require @is_ready() and function.code.size <= max_code_size
   claim never panics
   claim terminates
@@ -132,9 +148,9 @@ pub simd fn Scanner.scan_with_switches(edit self, function: StackFunction) -> Bo
   if not @read_steps(function) { return false }
   @index_steps()
   for step, byte in @opcodes[..@step_count] {
-    if byte == opcode(:switch) and @find_arms(step, proof_only(function.code)) is none {
-      return false
-    }
+    if byte != opcode(:switch) { continue }
+    @has_switches = true
+    if @find_arms(step, proof_only(function.code)) is none { return false }
   }
 
   true
@@ -321,7 +337,7 @@ inline fn read_row(
     word_of(parts, lane) == operand_in(padded, block_offset + starts[lane])
   }
 
-  unknown = masks.bitmask_x64(lane => opcodes[lane] >= opcode_count)
+  unknown = masks.bitmask_x64(lane => opcodes[lane] >= fixed_size_opcodes)
   has_local = masks.bitmask_x64(lane => operand_sizes[lane] == Operand.local.size)
   too_high = at_least(parts[0], parts[1], local_count)
   bad = unknown | (has_local & too_high)
@@ -380,6 +396,7 @@ fn Scanner.start(edit self, code: [u8]) {
   @padded.extend([opcode(:trap); 2 * lanes])
   @starts.clear()
   @first_steps.clear()
+  @has_switches = false
 }
 
 fn Scanner.make_room(edit self, size: Size) {

@@ -1,6 +1,6 @@
 import random
 import ../bench/application { compile_module }
-import ../bench/functions { function_with }
+import ../bench/functions { function_of, function_with }
 import ../core/assembler { assemble }
 import ../tests/programs { damage }
 
@@ -8,7 +8,7 @@ const many_locals = 300
 
 fn is_accepted(code: [u8], local_count: u16 = many_locals) -> Bool {
   var scanner = Scanner()
-  scanner.scan(function_with(code, 0, local_count))
+  scanner.scan_by_rows(function_with(code, 0, local_count))
 }
 
 // One scanner serves every size, so something left over from a function would show in the next.
@@ -17,7 +17,7 @@ test "it finds the instructions that were written, and no others" (seed: u64) {
   for _ in 0..4 {
     var code = List<u8>(), offsets = List<u32>(), operands = List<u32>()
     for _ in 0..rng.below(200) {
-      op = StackOp.all[rng.below(1 + rng.below(opcode_count))]
+      op = StackOp.all[rng.below(1 + rng.below(fixed_size_opcodes))]
       operand = match op.operand {
         :nothing => 0
         :int8 => rng.between(-128, 127)
@@ -32,7 +32,7 @@ test "it finds the instructions that were written, and no others" (seed: u64) {
       op.append_to(edit code, operand)
     }
 
-    expect scanner.scan(function_with(code, 0, many_locals))
+    expect scanner.scan_by_rows(function_with(code, 0, many_locals))
     count = scanner.step_count
     expect scanner.offsets[..count] == offsets and scanner.operands[..count] == operands
     expect scanner.opcodes[..count] == offsets.map(offset => code[offset])
@@ -47,12 +47,12 @@ test "an instruction at a time, it finds the same" (seed: u32) {
   for function in compile_module(seed, 3, 0) {
     var changed = copy function
     if rng.below(2) == 0 { damage(edit rng, edit changed) }
-    if not by_rows.scan(changed) {
-      expect not by_steps.scan_with_switches(changed) or changed.code.has(opcode(:switch))
+    if not by_rows.scan_by_rows(changed) {
+      expect not by_steps.scan_by_steps(changed) or changed.code.has(opcode(:switch))
       continue
     }
 
-    expect by_steps.scan_with_switches(changed) and by_steps.step_count == by_rows.step_count
+    expect by_steps.scan_by_steps(changed) and by_steps.step_count == by_rows.step_count
     end = by_rows.step_count + 1
     expect by_steps.opcodes[..end] == by_rows.opcodes[..end]
     expect by_steps.operands[..end] == by_rows.operands[..end]
@@ -67,12 +67,12 @@ test "it steps over a table of any size, wherever in a block that starts" {
   count = each(0, 1, 14, 15, 16, 50)
   for before in 0..70 {
     code = assemble("a:; {"neg; ".repeat(before)}switch {"a ".repeat(count)}end; trap; end:")
-    expect scanner.scan_with_switches(function_with(code))
+    expect scanner.scan_by_steps(function_with(code))
     expect scanner.find_arms(before, proof_only(code))
       == List.filled(count, u32(0)) + [u32(before + 2)]
     for offset in before + 1..code.size - 1 { expect scanner.step_at(u32(offset)) is none }
     expect scanner.step_at(u32(code.size - 1)) == u32(before + 1)
-    expect not scanner.scan_with_switches(function_with(code[..code.size - 2]))
+    expect not scanner.scan_by_steps(function_with(code[..code.size - 2]))
   }
 }
 
@@ -92,4 +92,11 @@ test "a local has to be below the count" {
   limits = [0, 1, 255, 256, 257, 512, 65_535]
   (local, count) = (each(limits), each(limits))
   expect is_accepted(assemble("get {local}"), u16(count)) == (local < count)
+}
+
+test "it says whether the latest function has a switch, and isn't misled by an operand" {
+  var scanner = Scanner()
+  expect scanner.scan(function_of("a:; get 0; switch a")) and scanner.has_switches
+  expect scanner.scan(function_of("push 36; ret")) and not scanner.has_switches
+  expect not scanner.scan(function_with([200])) and not scanner.has_switches
 }

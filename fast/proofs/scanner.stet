@@ -213,7 +213,7 @@ spec fn operand_in(bytes: [u8], offset: Int) -> Int {
 
 spec fn is_known(bytes: [u8], offset: Int, local_count: Int) -> Bool {
   byte = bytes.get(offset) else return false
-  byte < opcode_count and (byte is not (3 | 4) or operand_in(bytes, offset) < local_count)
+  byte < fixed_size_opcodes and (byte is not (3 | 4) or operand_in(bytes, offset) < local_count)
 }
 
 // The steps so far are stored.
