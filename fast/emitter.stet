@@ -10,7 +10,7 @@ import masks
 import ../core/decoder { Step, has_arms, is_decoded, is_jump, is_label, is_read, max_code_size }
 import ../core/flow { is_among }
 import ../core/register_code { Instruction, RegisterFunction, RegisterOp }
-import ../core/stack_code { StackFunction, StackOp }
+import ../core/stack_code { StackFunction, StackOp, max_entries }
 import ../proofs/consequences { is_literal_translation, trail_shows_translation }
 import ../proofs/simulation { Translation }
 import ../rules/bytecode { offset_of, op_at, operand_at }
@@ -659,37 +659,20 @@ inline fn Emitter.jump(
   @stack.depth -= pops
   b = if pops >= 1 { @stack.slots[@stack.depth] } else { 0 }
   c = if pops == 2 { @stack.slots[@stack.depth + 1] } else { 0 }
-  offset = @scanner.offsets[step]
   spec popped = self
-  spec var settled = self
-  if @stack.depth > 0 {
-    if not @stack.is_tidy { fail Declined {} }
-    target = Int(@scanner.step_at(@scanner.operands[step]) else panic("it was checked"))
-    proof label_is_shown(old self, target, first + 1)
-    if @is_join(target) { @settle(offset) }
-    spec settled = self
-    proof snapshots_stay(@chart, (old self).view(), @view(), first + 1, step + 1)
-    if not @is_fallen_into(target) and target > step {
-      @save_snapshot(target, base, proof_only(step + 1))
-    }
-  }
-
-  prove settled.has_made_copies(popped, offset)
-    and (@chart.is_lone(@chart.operand(step)) or is_settled(@chart, @stack.registers()))
+  target = @scanner.step_at(@scanner.operands[step]) else panic("it was checked")
+  proof snapshots_stay(@chart, (old self).view(), @view(), first + 1, step + 1)
+  @carry_stack([target], step, base)
   spec noted = self
-  @add(Instruction { op, a: @stack.home(@stack.depth), b, c }, offset)
+  @add(Instruction { op, a: @stack.home(@stack.depth), b, c }, @scanner.offsets[step])
   spec carried = @stack.registers()
   if op is :jump and @routes.ways_in[step + 1] == 0 { @stack.depth = 0 }
-  proof copying_then_jumping(old self, popped, settled, @view().draft, first)
-  proof if noted.stack.depth == 0 {
-    snapshots_stay(@chart, (old self).view(), noted.view(), first + 1, step + 1)
-  }
-
+  proof copying_then_jumping(old self, popped, noted, @view().draft, first)
   proof snapshots_stay(@chart, noted.view(), @view(), step + 1, step + 1)
   proof stop_is_done(@chart, (old self).view(), @view(), first, carried)
 }
 
-// The stack is settled once if any arm is a join.
+// As with a jump, the depth is checked against each arm's once they all have one.
 inline fn Emitter.switch(edit self, step: Size, base: Size) fails Declined {
   proved require @is_before(step) and @chart.op(step) == :switch and @stack.depth > 0
   proved require @has_plan(base) and base <= step
@@ -702,27 +685,16 @@ inline fn Emitter.switch(edit self, step: Size, base: Size) fails Declined {
   arms = @scanner.arms_of(step, proof_only(@chart.setting.code), proof_only(@chart.setting.steps))
 
   b = @stack.pop()
-  offset = @scanner.offsets[step]
   spec popped = self
-  spec var settled = self
-  if @stack.depth > 0 {
-    if not @stack.is_tidy { fail Declined {} }
-    if arms.any(arm => @is_join(arm)) { @settle(offset) }
-    spec settled = self
-    proof snapshots_stay(@chart, (old self).view(), @view(), step + 1, step + 1)
-    @save_snapshots(arms, step, base)
-  }
-
-  prove is_settled(@chart, @stack.registers()) or every arm in arms { @chart.is_lone(arm) }
+  @carry_stack(arms, step, base)
   spec (noted, carried) = (self, @stack.registers())
-  @add(Instruction { op: :switch, a: @scanner.operands[step], b, c: u32(@arms.size) }, offset)
+  @add(
+    Instruction { op: :switch, a: @scanner.operands[step], b, c: u32(@arms.size) },
+    @scanner.offsets[step],
+  )
   @list_arms(arms)
   @stack.depth = 0
-  proof copying_then_jumping(old self, popped, settled, @view().draft, step)
-  proof if noted.stack.depth == 0 {
-    snapshots_stay(@chart, (old self).view(), noted.view(), step + 1, step + 1)
-  }
-
+  proof copying_then_jumping(old self, popped, noted, @view().draft, step)
   proof snapshots_stay(@chart, noted.view(), @view(), step + 1, step + 1)
   proof switch_is_done(@chart, (old self).view(), @view(), step, carried)
 }
@@ -737,21 +709,41 @@ inline fn Emitter.list_arms(edit self, arms: [u32]) {
   for step in arms { @arms.push(Arm { step, depth: @stack.depth }) }
 }
 
-// Saves the stack for the arms that come later, unless the step before falls into them.
-inline fn Emitter.save_snapshots(edit self, arms: [u32], switch: Size, base: Size) {
-  proved require @is_working() and @has_plan(base) and @view().keeps_snapshots(@chart, switch + 1)
-  proved require base <= switch and @snapshots.size <= 9 * max_code_size and arms.size <= 65_536
-  proved require @stack.is_tidy and @stack.depth <= max_depth
-  proved require every arm in arms { can_save(@chart, @stack.registers(), arm) }
+// Gets what's left on the stack ready for the targets of the jump or switch at this step. It's
+// settled once if any of them is a join, and saved for those that will have to restore it.
+inline fn Emitter.carry_stack(edit self, targets: [u32], step: Size, base: Size) fails Declined {
+  proved require @is_working() and @view().keeps_snapshots(@chart, step + 1)
+  proved require @has_plan(base) and base <= step and @chart.op(step) is not none
+  proved require @snapshots.size <= 9 * max_code_size and targets.size <= max_entries + 1
+  proved require @stack.depth <= max_depth and @count + @stack.depth <= @instructions.size
+  proved require every target in targets { target < @chart.size() and @chart.way(target) != 0 }
   claim never panics
-  claim @has_saved_arms(old self, arms, arms.size, switch) and @has_plan(base)
+  claim @keeps_sizes(old self)
+  claim if succeeds { @has_carried(old self, targets, step) and @has_plan(base) }
 
-  for place, arm in arms {
-    invariant @has_saved_arms(old self, arms, place, switch) and @has_plan(base)
+  proof step_is_shown(self, step)
+  if @stack.depth == 0 { return }
+  if not @stack.is_tidy { fail Declined {} }
+  if targets.any(target => @is_join(target)) { @settle(@scanner.offsets[step]) }
+  proof snapshots_stay(@chart, (old self).view(), @view(), step + 1, step + 1)
+  @save_snapshots(targets, step, base)
+}
 
-    proof label_is_shown(self, arm, switch + 1)
-    if not @is_fallen_into(arm) and arm > switch {
-      @save_snapshot(arm, base, proof_only(switch + 1))
+// Saves the stack for the targets that come later, unless the step before falls into them.
+inline fn Emitter.save_snapshots(edit self, targets: [u32], step: Size, base: Size) {
+  proved require @is_working() and @has_plan(base) and @view().keeps_snapshots(@chart, step + 1)
+  proved require base <= step and @snapshots.size <= 9 * max_code_size
+  proved require @stack.is_tidy and @stack.depth <= max_depth and targets.size <= max_entries + 1
+  proved require every target in targets { can_save(@chart, @stack.registers(), target) }
+  claim never panics
+  claim @has_saved_for(old self, targets, targets.size, step) and @has_plan(base)
+
+  for place, target in targets {
+    invariant @has_saved_for(old self, targets, place, step) and @has_plan(base)
+
+    proof label_is_shown(self, target, step + 1)
+    if not @is_fallen_into(target) and target > step {
+      @save_snapshot(target, base, proof_only(step + 1))
     }
   }
 }

@@ -351,27 +351,34 @@ spec fn can_save(chart: Chart, slots: [Int], label: Int) -> Bool {
     and (chart.is_lone(label) or is_settled(chart, slots))
 }
 
-// The first few of a switch's arms have their snapshots, if they need them.
-spec fn Emitter.has_saved_arms(
+// The first few of a step's targets have their snapshots, if they need them.
+spec fn Emitter.has_saved_for(
   self,
   before: Emitter,
-  arms: [u32],
+  targets: [u32],
   count: Int,
-  switch: Int,
+  step: Int,
 ) -> Bool {
   @keeps_sizes(before)
-    and @view().keeps_snapshots(@chart, switch + 1)
+    and @view().keeps_snapshots(@chart, step + 1)
     and @snapshots.size <= before.snapshots.size + (max_depth + 1) * count
     and @marks.size >= before.marks.size
-    and (every label, mark in before.marks { label > switch or @marks[label] == mark })
+    and (every label, mark in before.marks { label > step or @marks[label] == mark })
     and @saved.size == before.saved.size
     and every label, stack in before.saved {
-      if is_among(arms, count, label) and label > switch and not @chart.is_fallen_into(label) {
+      if is_among(targets, count, label) and label > step and not @chart.is_fallen_into(label) {
         @saved[label] == @stack.registers()
       } else {
         @saved[label] == stack
       }
     }
+}
+
+// Each of the step's targets can be brought the stack, and has a snapshot of it if it needs one.
+spec fn Emitter.has_carried(self, before: Emitter, targets: [u32], step: Int) -> Bool {
+  @has_made_copies(before, @chart.offset(step))
+    and @has_saved_for(before, targets, if @stack.depth == 0 { 0 } else { targets.size }, step)
+    and every target in targets { can_save(@chart, @stack.registers(), target) }
 }
 
 proof fn dead_step_is_done(chart: Chart, view: View, index: Int) {
