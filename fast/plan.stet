@@ -2,6 +2,9 @@
 //
 // The emitter doesn't visit every step. It visits *stops*, and each takes care of the pushes before
 // it, and of the `set` or branch after it if the two make one instruction.
+//
+// Each loop over the lanes becomes a few vector instructions, so long as it has no branches. That's
+// why they use & and | in place of `and` and `or`, and work in bytes for as long as they can.
 part proofs/plan
 
 import masks
@@ -22,6 +25,9 @@ pub const max_pushes = 8
 
 // A call's lane of `pops` has this, since its count depends on the callee.
 pub const varies: u8 = 255
+
+// This is a mask of one byte, which `widen` makes a word.
+const all_ones: u8 = 255
 
 // Each field has a lane for each step. A mask is all ones or all zeros.
 pub data Plan {
@@ -50,6 +56,14 @@ pub data Plan {
   thresholds: [u32; lanes] = [0; lanes],
 }
 
+// How each step of a row goes with the next. Each lane is a mask.
+data Pairings {
+  assigns: Row = [0; lanes],          // Its result goes straight to the local that the next sets.
+  branches_if: Row = [0; lanes],      // It's a comparison, and one instruction with a jump_if.
+  branches_unless: Row = [0; lanes],  // It's the same with a jump_unless.
+  settles: Row = [0; lanes],          // It's a push before a label, so it's moved to its home.
+}
+
 fn register_op(op: StackOp) -> RegisterOp { RegisterOp.from_name(op.name) else :move }
 
 fn is_comparison(op: StackOp) -> Bool { op is :eq | :ne | :lt | :le | :gt | :ge | :is_zero }
@@ -70,7 +84,7 @@ fn usual_limit(op: StackOp) -> Int {
 }
 
 fn usual_threshold(op: StackOp) -> Int {
-  if op is :set { 1 } else if register_op(op) is :move { 255 } else { 0 }
+  if op is :set { 1 } else if register_op(op) is :move { all_ones } else { 0 }
 }
 
 fn ops_by_number() -> [RegisterOp; 256] {
@@ -89,7 +103,7 @@ const limits = by_opcode(max_depth, usual_limit)
 const results = by_opcode(0, op => Int(has_result(op)))
 const comparisons = by_opcode(0, op => Int(is_comparison(op)))
 const jumps = by_opcode(0, op => Int(op.operand is :target))
-const thresholds = by_opcode(255, usual_threshold)
+const thresholds = by_opcode(all_ones, usual_threshold)
 
 pub inline fn Plan.op(self, lane: Size) -> RegisterOp {
   proved require lane < lanes
@@ -125,107 +139,152 @@ pub inline fn Plan.fill(
 
   opcodes = scanner.opcodes[base..][..2 * lanes]
   ways_in = routes.ways_in[base..][..2 * lanes]
-  operands = scanner.operands[base..][..2 * lanes]
-  offsets = scanner.offsets[base..][..2 * lanes]
-  (this, next, third) = (row_at(opcodes, 0), row_at(opcodes, 1), row_at(opcodes, 2))
-  (next_ways, third_ways) = (row_at(ways_in, 1), row_at(ways_in, 2))
-  (gives_result, compares) = (look_up(results, this), look_up(comparisons, this))
-  (if_true, if_false) = (look_up(ops_if, this), look_up(ops_unless, this))
-  popped = look_up(pops, this)
-  is_jump = look_up(jumps, this)
-  var ops = look_up(usual_ops, this), limit = look_up(limits, this), pushed = look_up(pushes, this)
-  var threshold = look_up(thresholds, this)
-  var assigning = [u8(0); lanes], branching = [u8(0); lanes], homing = [u8(0); lanes]
-  var reading_b = [u8(0); lanes], reading_c = [u8(0); lanes], takes_next = [u8(0); lanes]
-  for lane in 0..lanes {
-    is_plain = next_ways[lane] == 0
-    can_assign = is_plain & (gives_result[lane] != 0)
-    can_branch = is_plain & (compares[lane] != 0)
-    assigns = can_assign & (next[lane] == opcode(:set))
-    branches_if = can_branch & (next[lane] == opcode(:jump_if))
-    branches_unless = can_branch & (next[lane] == opcode(:jump_unless))
-    takes = assigns | branches_if | branches_unless
-    takes_next[lane] = u8(takes)
-
-    // A value that's pushed just before a label is moved to its home.
-    settles = (this[lane] <= opcode(:get)) & (not is_plain)
-    threshold[lane] = if settles { 1 } else { threshold[lane] }
-
-    ops[lane] = if branches_if { if_true[lane] } else { ops[lane] }
-    ops[lane] = if branches_unless { if_false[lane] } else { ops[lane] }
-    pushed[lane] = if takes { 0 } else { pushed[lane] }
-    assigning[lane] = if assigns { 255 } else { 0 }
-    branching[lane] = if branches_if | branches_unless { 255 } else { 0 }
-    homing[lane] = if ((gives_result[lane] != 0) & (not assigns)) | (is_jump[lane] != 0) | settles {
-      255
-    } else {
-      0
-    }
-
-    reading_b[lane] = if (popped[lane] >= 1) | settles { 255 } else { 0 }
-    reading_c[lane] = if popped[lane] >= 2 { 255 } else { 0 }
-
-    // An assignment, a branch and a label are routine only if there's nothing below the operands.
-    limit[lane] = if takes | (not is_plain) { min(limit[lane], 1) } else { limit[lane] }
-    keeps_assigned = can_assign
-      & (next[lane] == opcode(:dup))
-      & (third[lane] == opcode(:set))
-      & (third_ways[lane] == 0)
-    limit[lane] = if keeps_assigned | (next_ways[lane] >= has_snapshot) { 0 } else { limit[lane] }
-  }
-
+  this = row_at(opcodes, 0)
+  pairings = find_pairings(opcodes, ways_in)
   prove every lane in 0..lanes {
-    index = base + lane
-    if index < chart.size() {
-      (takes_next[lane] != 0) == chart.takes_next(index)
-        and widen(assigning[lane]) == mask(chart.assigns(index))
-        and widen(branching[lane]) == mask(chart.combined(index) is not none)
-        and widen(homing[lane]) == mask(chart.homes(index))
-        and (this[lane] <= opcode(:get) and next_ways[lane] == 0) == chart.can_wait(index)
-    }
+    base + lane >= chart.size() or pairings.describes(chart, base + lane, lane)
   } by {
     tables_fit(chart, scanner, base + lane)
   }
 
-  (@ops, @pops, @pushes, @limits, @takes_next) = (ops, popped, pushed, limit, takes_next)
-  for lane in 0..lanes {
-    (assigns, homes) = (widen(assigning[lane]), widen(homing[lane]))
-    @operands[lane] = operands[lane]
-    @offsets[lane] = blend(widen(branching[lane]), offsets[lane + 1], offsets[lane])
-    @a_bases[lane] = blend(homes, first_home, blend(assigns, operands[lane + 1], operands[lane]))
-    @a_masks[lane] = homes
-    @b_masks[lane] = widen(reading_b[lane])
-    @c_masks[lane] = widen(reading_c[lane])
-    @thresholds[lane] = widen(threshold[lane])
-  }
-
-  prove every lane in 0..lanes {
-    index = base + lane
-    if index < chart.size() {
-      @offsets[lane]
-          == (if chart.combined(index) is none { offsets[lane] } else { offsets[lane + 1] })
-        and @a_bases[lane]
-          == if chart.homes(index) {
-            first_home
-          } else if chart.assigns(index) {
-            operands[lane + 1]
-          } else {
-            operands[lane]
-          }
-    }
-  }
-
+  @choose_ops(this, pairings)
+  @choose_limits(opcodes, ways_in)
+  @choose_fields(this, pairings, scanner.operands[base..][..2 * lanes], first_home)
+  @choose_offsets(pairings, scanner.offsets[base..][..2 * lanes])
   prove every lane in 0..lanes {
     base + lane >= chart.size() or @describes(chart, base + lane, lane)
   } by {
     tables_fit(chart, scanner, base + lane)
   }
 
+  next_ways = row_at(ways_in, 1)
   pushing = masks.bitmask_x64(lane => this[lane] <= opcode(:get))
     & masks.bitmask_x64(lane => next_ways[lane] == 0)
 
-  taking = masks.bitmask_x64(lane => takes_next[lane] != 0)
+  taking = masks.bitmask_x64(lane => @takes_next[lane] != 0)
   find_stops(pushing, taking, skipped, scanner.step_count - base, chart, proof_only(base))
+}
+
+inline fn find_pairings(opcodes: [u8], ways_in: [u8]) -> Pairings {
+  proved require opcodes.size == ways_in.size == 2 * lanes
+
+  (this, next, next_ways) = (row_at(opcodes, 0), row_at(opcodes, 1), row_at(ways_in, 1))
+  (gives_result, compares) = (look_up(results, this), look_up(comparisons, this))
+  var pairings = Pairings {}
+  for lane in 0..lanes {
+    is_plain = next_ways[lane] == 0
+    can_assign = is_plain & (gives_result[lane] != 0)
+    can_branch = is_plain & (compares[lane] != 0)
+    pairings.assigns[lane] = mask_if(can_assign & (next[lane] == opcode(:set)))
+    pairings.branches_if[lane] = mask_if(can_branch & (next[lane] == opcode(:jump_if)))
+    pairings.branches_unless[lane] = mask_if(can_branch & (next[lane] == opcode(:jump_unless)))
+    pairings.settles[lane] = mask_if((this[lane] <= opcode(:get)) & (not is_plain))
+  }
+
+  pairings
+}
+
+inline fn Pairings.branches(self, lane: Size) -> Bool {
+  proved require lane < lanes
+
+  (@branches_if[lane] != 0) | (@branches_unless[lane] != 0)
+}
+
+// Says which instruction each step makes, and what that does to the stack.
+inline fn Plan.choose_ops(edit self, this: Row, pairings: Pairings) {
+  (if_true, if_false) = (look_up(ops_if, this), look_up(ops_unless, this))
+  var ops = look_up(usual_ops, this), pushed = look_up(pushes, this), takes_next = [u8(0); lanes]
+  for lane in 0..lanes {
+    takes = (pairings.assigns[lane] != 0) | pairings.branches(lane)
+    takes_next[lane] = u8(takes)
+    ops[lane] = if pairings.branches_if[lane] != 0 { if_true[lane] } else { ops[lane] }
+    ops[lane] = if pairings.branches_unless[lane] != 0 { if_false[lane] } else { ops[lane] }
+    pushed[lane] = if takes { 0 } else { pushed[lane] }
+  }
+
+  (@ops, @pops, @pushes, @takes_next) = (ops, look_up(pops, this), pushed, takes_next)
+}
+
+// Says when each stop is routine. It comes after `choose_ops`.
+inline fn Plan.choose_limits(edit self, opcodes: [u8], ways_in: [u8]) {
+  proved require opcodes.size == ways_in.size == 2 * lanes
+  claim every lane in 0..lanes {
+    @limits[lane] <= limits[opcodes[lane] & 63]
+      and (@limits[lane] <= 1 or (@takes_next[lane] == 0 and ways_in[lane + 1] == 0))
+      and (@limits[lane] == 0 or ways_in[lane + 1] < has_snapshot)
+  }
+
+  (this, next, third) = (row_at(opcodes, 0), row_at(opcodes, 1), row_at(opcodes, 2))
+  (next_ways, third_ways) = (row_at(ways_in, 1), row_at(ways_in, 2))
+  gives_result = look_up(results, this)
+  var limit = look_up(limits, this)
+  for lane in 0..lanes {
+    // An assignment, a branch and a label are routine only if there's nothing below the operands.
+    is_plain = next_ways[lane] == 0
+    is_tight = (@takes_next[lane] != 0) | (not is_plain)
+    limit[lane] = if is_tight { min(limit[lane], 1) } else { limit[lane] }
+
+    // A result before `dup; set` never is, and nor is a stop before a label that has a snapshot.
+    keeps_assigned = is_plain
+      & (gives_result[lane] != 0)
+      & (next[lane] == opcode(:dup))
+      & (third[lane] == opcode(:set))
+      & (third_ways[lane] == 0)
+    limit[lane] = if keeps_assigned | (next_ways[lane] >= has_snapshot) { 0 } else { limit[lane] }
+  }
+
+  @limits = limit
+}
+
+// Says where each instruction's a, b and c come from, and when it's kept.
+inline fn Plan.choose_fields(
+  edit self,
+  this: Row,
+  pairings: Pairings,
+  operands: [u32],
+  first_home: u32,
+) {
+  proved require operands.size == 2 * lanes
+  proved require every assigns in pairings.assigns { assigns == 0 or assigns == all_ones }
+  claim every lane in 0..lanes { @has_fields(this, pairings, operands, first_home, lane) }
+
+  (gives_result, has_target, popped) =
+    (look_up(results, this), look_up(jumps, this), look_up(pops, this))
+  var homing = [u8(0); lanes], reading_b = [u8(0); lanes], reading_c = [u8(0); lanes]
+  var threshold = look_up(thresholds, this)
+  for lane in 0..lanes {
+    settles = pairings.settles[lane] != 0
+    pushes_result = (gives_result[lane] != 0) & (pairings.assigns[lane] == 0)
+    homing[lane] = mask_if(pushes_result | (has_target[lane] != 0) | settles)
+    reading_b[lane] = mask_if((popped[lane] >= 1) | settles)
+    reading_c[lane] = mask_if(popped[lane] >= 2)
+    threshold[lane] = if settles { 1 } else { threshold[lane] }
+  }
+
+  for lane in 0..lanes {
+    (assigns, homes) = (widen(pairings.assigns[lane]), widen(homing[lane]))
+    @operands[lane] = operands[lane]
+    @a_bases[lane] = blend(homes, first_home, blend(assigns, operands[lane + 1], operands[lane]))
+    @a_masks[lane] = homes
+    @b_masks[lane] = widen(reading_b[lane])
+    @c_masks[lane] = widen(reading_c[lane])
+    @thresholds[lane] = widen(threshold[lane])
+  }
+}
+
+// A comparison that's one instruction with its branch has the branch's offset.
+inline fn Plan.choose_offsets(edit self, pairings: Pairings, offsets: [u32]) {
+  proved require offsets.size == 2 * lanes
+  claim every lane in 0..lanes {
+    branches = pairings.branches_if[lane] != 0 or pairings.branches_unless[lane] != 0
+    @offsets[lane] == offsets[if branches { lane + 1 } else { lane }]
+  }
+
+  var branching = [u8(0); lanes]
+  for lane in 0..lanes { branching[lane] = mask_if(pairings.branches(lane)) }
+  for lane in 0..lanes {
+    @offsets[lane] = blend(widen(branching[lane]), offsets[lane + 1], offsets[lane])
+  }
 }
 
 // A push is a stop if it's before a label, at the end of the row, or after too many others.
@@ -248,6 +307,8 @@ inline fn find_stops(
   claim chart.has_stops(base, result, skipped)
 
   waiting = pushing & (u64.max_value() >> 1)
+
+  // Each line doubles the length of the series that it finds, up to `max_pushes`.
   var too_many = waiting & (waiting <<% 1)
   too_many &= too_many <<% 2
   too_many &= too_many <<% 4
@@ -274,6 +335,10 @@ inline fn blend(mask: u32, if_set: u32, otherwise: u32) -> u32 {
   claim if mask == 0 { result == otherwise } else { mask != u32.max_value() or result == if_set }
 
   (if_set & mask) | (otherwise & ~mask)
+}
+
+inline fn mask_if(is_set: Bool) -> u8 {
+  if is_set { all_ones } else { 0 }
 }
 
 inline fn widen(mask: u8) -> u32 { u32.wrap(i8.wrap(mask)) }
