@@ -24,6 +24,10 @@ const smallest_batch = 1000
 const bytes_per_four_batches = 100_000
 const most_batches = 64
 
+// This many lines of the cache hold about a typical function's code.
+const prefetched_lines = 6
+const cache_line = 64
+
 // The outputs are in reverse order. A batch stops at its first bad function.
 type Batch { outputs: List<RegisterFunction> = [], refusal: BadCode? = none }
 
@@ -169,7 +173,7 @@ fn translate_batch(functions: [StackFunction], owners: [u8], owner: u8) -> Batch
 
     // The next function's code is seldom in the cache.
     if members.get(place + 1) is some(next) {
-      for line in 0..6 { functions[next].code.prefetch(64 * line) }
+      for line in 0..prefetched_lines { functions[next].code.prefetch(cache_line * line) }
     }
 
     var output = (fast.translate(functions, index)

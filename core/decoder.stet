@@ -45,6 +45,8 @@ pub type Entry =
 // Whether it's this instruction, and can be combined with the step before, as no jump leads to it.
 pub fn Step.is_plain(self, op: StackOp) -> Bool { @op == op and @entry is :in_order }
 
+const operand_kinds = Operand.all.size
+
 // An opcode's row of StackOp, in the form that the hot loop needs.
 data Format { op: StackOp, kind: Operand, size: u8, is_push: Bool, is_jump: Bool, mask: u32 }
 
@@ -249,7 +251,9 @@ fn Decoder.read_steps(edit self, functions: [StackFunction], function: Size) -> 
   }
 
   size = functions[function].code.size
-  var limits = [1 << 32; 8]
+
+  // An operand has to be below the limit for its kind. Most kinds have one that's out of reach.
+  var limits = [1 << 32; operand_kinds]
   limits[Int(Operand.local)] = functions[function].local_count
   limits[Int(Operand.function)] = functions.size
 

@@ -41,6 +41,10 @@ const blank = Instruction { op: :move, a: 0, b: 0, c: 0 }
 // One stop makes at most a copy for each slot, before and after its own instruction.
 const max_emitted = 2 * max_depth + 1
 
+// A call's arguments are copied as one vector of this many, however few it has, since that's
+// quicker than a loop. A call with more is special.
+const usual_arguments = 8
+
 // The function is bad or unusual, and is left to the plain translator.
 type Declined {}
 
@@ -91,6 +95,8 @@ pub inline fn Emitter.new(code_size: Size = 0) -> Emitter {
 
   steps = typical_steps(code_size)
   var emitter = Emitter { scanner: Scanner(code_size), routes: Routes(steps) }
+
+  // Five steps typically make two instructions, and six make one item of `arguments`.
   room = steps * 2 / 5 + lanes + max_emitted + growth
   emitter.instructions.reserve_exact(room)
   emitter.offsets.reserve_exact(room)

@@ -209,7 +209,7 @@ inline fn Plan.choose_ops(edit self, this: Row, pairings: Pairings) {
 inline fn Plan.choose_limits(edit self, opcodes: [u8], ways_in: [u8]) {
   proved require opcodes.size == ways_in.size == 2 * lanes
   claim every lane in 0..lanes {
-    @limits[lane] <= limits[opcodes[lane] & 63]
+    @limits[lane] <= limits[opcodes[lane] % lanes]
       and (@limits[lane] <= 1 or (@takes_next[lane] == 0 and ways_in[lane + 1] == 0))
       and (@limits[lane] == 0 or ways_in[lane + 1] < has_snapshot)
   }

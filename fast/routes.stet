@@ -23,6 +23,16 @@ pub const has_snapshot: u8 = 4  // The emitter has saved the stack that one of t
 
 const not_entered = u32.max_value()
 
+// `entries` is reset a whole vector at a time, which is quicker than stopping exactly at its end.
+// So it has room for this many more.
+const entries_per_vector = 16
+
+// Typical code has fewer runs than one for every ten steps, and a few more. A long function is
+// rare, so it's left to make its own room.
+const steps_per_run = 10
+const few_runs = 16
+const many_runs = 200
+
 pub data Jump { step: u32, target: u32 }
 
 // An exit that isn't a jump is given the first step as its target, since that's reached anyway.
@@ -60,8 +70,8 @@ pub fn Routes.new(step_count: Size = 0) -> Routes {
   claim result.is_ready()
 
   var routes = Routes {}
-  routes.make_room_for_rows((step_count >> 6) + 1)
-  routes.make_room_for_runs(min(step_count / 10, 200) + 16)
+  routes.make_room_for_rows(step_count / lanes + 1)
+  routes.make_room_for_runs(min(step_count / steps_per_run, many_runs) + few_runs)
   routes
 }
 
@@ -73,7 +83,7 @@ fn Routes.make_room_for_rows(edit self, count: Size) {
 fn Routes.make_room_for_runs(edit self, count: Size) {
   @exits.grow_to(count, Exit { step: 0, target: 0, target_run: 0, opcode: 0 })
   @jumps.grow_to(count, Jump { step: 0, target: 0 })
-  @entries.grow_to(count + 16, 0)
+  @entries.grow_to(count + entries_per_vector, 0)
 }
 
 pub fn Routes.jumps_taken(self) -> [Jump] {
@@ -196,7 +206,7 @@ inline fn Routes.find_targets(edit self, scanner: Scanner, steps: ProofOnly<[Ste
   }
 
   size = scanner.offsets[scanner.step_count]
-  rows = @rows[..=scanner.step_count >> 6]
+  rows = @rows[..=scanner.step_count / lanes]
   edit exits = @exits[..]
   var run: Size = 0
   for index, row in rows {
@@ -262,7 +272,7 @@ inline fn Routes.find_exits(edit self, scanner: Scanner, steps: ProofOnly<[Step]
   claim @entries[0] == 0 and every run in 1..result + 1 { @entries[run] == not_entered }
 
   end = scanner.step_count
-  row_count = (end >> 6) + 1
+  row_count = end / lanes + 1
   if row_count > @rows.size { @make_room_for_rows(row_count) }
 
   var run_count: Size = 0
@@ -284,7 +294,9 @@ inline fn Routes.find_exits(edit self, scanner: Scanner, steps: ProofOnly<[Step]
 
   proof no_exits_between(steps, end + 1, row_count * lanes)
   if run_count > @exits.size { @make_room_for_runs(run_count) }
-  for group in 0..run_count / 16 + 1 { @entries[16 * group..][..16].fill(not_entered) }
+  for vector in 0..run_count / entries_per_vector + 1 {
+    @entries[entries_per_vector * vector..][..entries_per_vector].fill(not_entered)
+  }
 
   @entries[0] = 0
   run_count
@@ -295,9 +307,9 @@ inline fn run_of(rows: [ExitRow], step: u32, steps: ProofOnly<[Step]>) -> u32 {
   claim never panics
   claim result == run_at(steps, step)
 
-  row = rows[step >> 6]
+  row = rows[step / lanes]
   proof bits_count_runs(steps, step / lanes, row, step % lanes)
-  u32(row.first_run + (row.exits & ((u64(1) << (step & 63)) - 1)).count_ones())
+  u32(row.first_run + (row.exits & ((u64(1) << (step % lanes)) - 1)).count_ones())
 }
 
 inline fn Exit.is_jump(self) -> Bool { @opcode <= opcode(:jump_unless) }

@@ -1,7 +1,8 @@
 // A row is 64 bytes that the processor works on together, with a lane for each.
 import ../core/stack_code { StackOp }
 
-pub const lanes = 64
+pub const lane_bits = 6
+pub const lanes = 1 << lane_bits
 
 // Long lists grow by this many items at a time, so that the zeros that they're filled with are
 // still in the cache when they're overwritten, and room that isn't needed is never touched.
@@ -29,10 +30,10 @@ pub inline fn row_at(bytes: [u8], start: Int) -> Row {
 // An index wraps around, as it does in the processor's shuffle. Only an unknown opcode is that
 // large, and the scanner refuses it.
 pub inline fn look_up(table: Row, indexes: Row) -> Row {
-  claim every lane in 0..lanes { result[lane] == table[indexes[lane] & 63] }
+  claim every lane in 0..lanes { result[lane] == table[indexes[lane] % lanes] }
 
   var row = table
-  for lane in 0..lanes { row[lane] = table[indexes[lane] & 63] }
+  for lane in 0..lanes { row[lane] = table[indexes[lane] % lanes] }
   row
 }
 

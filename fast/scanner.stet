@@ -6,7 +6,7 @@ import masks
 import ../core/decoder { Step, arm_is_found, arms_at, has_arms, max_code_size }
 import ../core/stack_code { Operand, StackFunction, StackOp, target_position }
 import ../rules/bytecode { after, offset_of, op_at, operand_at, target_at }
-import ./rows { Row, by_opcode, growth, lanes, look_up, opcode, row_at }
+import ./rows { Row, by_opcode, growth, lane_bits, lanes, look_up, opcode, row_at }
 
 // Only a switch's size varies, and its opcode is the last.
 const fixed_size_opcodes = Int(StackOp.switch)
@@ -206,7 +206,7 @@ inline fn Scanner.read_steps(edit self, function: StackFunction) -> Bool {
 
 // `word` is the four bytes after the opcode.
 inline fn operand_of(byte: u8, word: u32) -> u32 {
-  if byte == opcode(:push8) { u32.wrap(i8.wrap(word)) } else { word & operand_masks[byte & 63] }
+  if byte == opcode(:push8) { u32.wrap(i8.wrap(word)) } else { word & operand_masks[byte % lanes] }
 }
 
 // A block that's all inside a table has no steps.
@@ -429,7 +429,7 @@ inline fn find_starts(row: Row, first: Row) -> (Row, Size, Row) {
 
   // Lane n moves on by n instructions, with a leap for each bit of n.
   var starts = first
-  for bit in 0..6 {
+  for bit in 0..lane_bits {
     invariant every lane in 0..lanes { leap[lane] == hop(row, lane, 1 << bit) }
     invariant every lane in 0..lanes { starts[lane] == hop(row, first[0], lane % (1 << bit)) }
 
@@ -510,5 +510,9 @@ inline fn Scanner.find_step(self, offset: u32) -> u32? {
   wanted = u8(offset & (lanes - 1))
   found = masks.bitmask_x64(lane => starts[lane] == wanted)
 
-  if found == 0 { none } else { @first_steps[offset >> 6] + u32(masks.first_set_bit(found)) }
+  if found == 0 {
+    none
+  } else {
+    @first_steps[offset / lanes] + u32(masks.first_set_bit(found))
+  }
 }

@@ -9,9 +9,12 @@ import ./plan { max_depth, max_pushes }
 // The spare's register isn't known until the function's greatest depth is, so this stands for it.
 pub const spare = u32.max_value()
 
+// There's a slot for any depth that a byte can hold, so that no index needs a guard. There's room
+// above that too, so that pushes can be copied in before the depth is checked.
+const slot_count = 256 + lanes + max_pushes
+
 pub data ShortStack {
-  // There's room above the greatest depth, so that pushes can be copied in before it's checked.
-  slots: [u32; 256 + lanes + max_pushes] = [0; 256 + lanes + max_pushes],
+  slots: [u32; slot_count] = [0; slot_count],
   depth: u8 = 0,
   deepest: u8 = 0,
   first_home: u32 = 0,

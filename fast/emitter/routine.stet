@@ -52,14 +52,14 @@ inline fn Emitter.emit_routine(
       argument_count = (functions.get(callee) else break).parameter_count
       below = top - argument_count
       start = @argument_count
-      if argument_count > 8
+      if argument_count > usual_arguments
           or not (0 <= below < @plan.limits[lane])
-          or start + 9 > @arguments.size {
+          or start + 1 + usual_arguments > @arguments.size {
         break
       }
 
       @arguments[start] = argument_count
-      @arguments[start + 1..][..8].copy_from(@stack.slots[below..][..8])
+      @arguments[start + 1..][..usual_arguments].copy_from(@stack.slots[below..][..usual_arguments])
       @argument_count = start + 1 + argument_count
       (@stack.slots[below], @stack.slots[below + 1]) = (callee, u32(start))
       deepest = max(deepest, below + 1)

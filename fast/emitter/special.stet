@@ -251,8 +251,10 @@ inline fn Emitter.list_arguments(edit self, count: u8) -> u32 {
   start = @argument_count
   if start + 1 + max_depth > @arguments.size { @arguments.grow_to(start + growth, 0) }
   @arguments[start] = count
-  @arguments[start + 1..][..8].copy_from(@stack.slots[@stack.depth..][..8])
-  if count > 8 {
+  @arguments[start + 1..][..usual_arguments].copy_from(
+    @stack.slots[@stack.depth..][..usual_arguments]
+  )
+  if count > usual_arguments {
     @arguments[start + 1..][..count].copy_from(@stack.slots[@stack.depth..][..count])
   }
 

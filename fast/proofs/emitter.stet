@@ -568,7 +568,7 @@ spec fn Emitter.has_listed(self, pushed: Emitter, index: Int, below: Int) -> Boo
     argument_count: @argument_count,
   })
     and chart.operand(index) < chart.setting.functions.size
-    and pops <= 8
+    and pops <= usual_arguments
     and @argument_count == start + 1 + pops <= @arguments.size
     and @arguments.size == pushed.arguments.size
     and (every position in 0..start { @arguments[position] == pushed.arguments[position] })

@@ -62,7 +62,7 @@ spec fn Plan.has_fields(
 ) -> Bool {
   require 0 <= lane < lanes and operands.size > lanes
 
-  byte = this[lane] & 63
+  byte = this[lane] % lanes
   (assigns, settles) = (pairings.assigns[lane] != 0, pairings.settles[lane] != 0)
   homes = (results[byte] != 0 and not assigns) or jumps[byte] != 0 or settles
   @operands[lane] == operands[lane]

@@ -4,7 +4,7 @@ part of routes
 pub spec fn Routes.is_ready(self) -> Bool {
   @ways_in.size == (@rows.size + 2) * lanes
     and @jumps.size == @exits.size
-    and @entries.size == @exits.size + 16
+    and @entries.size == @exits.size + entries_per_vector
 }
 
 spec fn Routes.keeps_sizes(self, before: Routes) -> Bool {

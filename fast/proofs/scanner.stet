@@ -150,7 +150,7 @@ spec fn is_listed(starts: [u8], first_steps: [u32], step: Int, offset: Int) -> B
 spec fn end_in(bytes: [u8], offset: Int) -> Int {
   claim offset < result <= offset + 9
 
-  offset + sizes[(bytes.get(offset) else 0) & 63]
+  offset + sizes[(bytes.get(offset) else 0) % lanes]
 }
 
 spec fn start_in(bytes: [u8], step: Int) -> Int {
@@ -198,7 +198,7 @@ spec fn are_starts(row: Row, first: Int, starts: Row, count: Int) -> Bool {
 // The operand's bytes as the scanner reads them, with a push8's sign extended.
 spec fn operand_byte(bytes: [u8], offset: Int, part: Int) -> u8 {
   byte = bytes.get(offset) else 0
-  if operand_sizes_by_opcode[byte & 63] > part { return bytes.get(offset + 1 + part) else 0 }
+  if operand_sizes_by_opcode[byte % lanes] > part { return bytes.get(offset + 1 + part) else 0 }
   if byte == Int(StackOp.push8) and (bytes.get(offset + 1) else 0) >= 128 { 255 } else { 0 }
 }
 
