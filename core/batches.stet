@@ -80,7 +80,7 @@ fn gather(
   outputs.reserve_exact(owners.size)
   for index, owner in owners {
     invariant outputs.size == index
-      and every earlier, output in outputs { is_good(functions, earlier, output) }
+      and every earlier, output in outputs { is_output_for(functions, earlier, output) }
     invariant batches.size == old batches.size and every other, batch in batches {
       has_outputs(functions, owners, other, batch.outputs, index)
     }
@@ -169,7 +169,9 @@ fn translate_batch(functions: [StackFunction], owners: [u8], owner: u8) -> Batch
   outputs.reserve_exact(members.size)
   for place, index in members {
     invariant plain.is_ready() and fast.is_ready() and outputs.size == place
-    invariant every earlier, output in outputs { is_good(functions, members[earlier], output) }
+    invariant every earlier, output in outputs {
+      is_output_for(functions, members[earlier], output)
+    }
 
     // The next function's code is seldom in the cache.
     if members.get(place + 1) is some(next) {

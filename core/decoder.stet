@@ -48,14 +48,21 @@ pub fn Step.is_plain(self, op: StackOp) -> Bool { @op == op and @entry is :in_or
 const operand_kinds = Operand.all.size
 
 // An opcode's row of StackOp, in the form that the hot loop needs.
-data Format { op: StackOp, kind: Operand, size: u8, is_push: Bool, is_jump: Bool, mask: u32 }
+data Format {
+  op: StackOp,
+  kind: Operand,
+  size: u8,
+  is_push: Bool,
+  is_jump_or_switch: Bool,
+  mask: u32,
+}
 
 const formats: List<Format> = StackOp.all.map(op => Format {
   op,
   kind: op.operand,
   size: u8(1 + op.operand.size),
   is_push: op.operand is :int8 | :int32 | :int64,
-  is_jump: op.operand is :target | :entry_count,
+  is_jump_or_switch: op.operand is :target | :entry_count,
   mask: u32((1 << (8 * min(op.operand.size, 4))) - 1),
 })
 
@@ -127,7 +134,7 @@ pub fn Decoder.decode(edit self, functions: [StackFunction], function: Size) fai
   spec with_registers = @steps
   for place, index in @jumps[..jump_count] {
     invariant keeps_places(read, @steps)
-    invariant every done in 0..place { has_target(code, @steps[@jumps[done]], @steps.size) }
+    invariant every done in 0..place { has_resolved_jump(code, @steps[@jumps[done]], @steps.size) }
     invariant every done in 0..place {
       step = read[@jumps[done]]
       step.op is not :switch
@@ -227,8 +234,8 @@ fn Decoder.start(edit self, code: [u8]) {
   if not @large_constants.is_empty() { @large_constants = Map() }
 }
 
-// Returns how many pushes and jumps there are. The next opcode is hard to predict, so this loop
-// treats them all alike, and only branches on a switch and on bad code.
+// Returns how many pushes there are, and how many jumps and switches. The next opcode is hard to
+// predict, so this loop treats them all alike, and only branches on a switch and on bad code.
 fn Decoder.read_steps(edit self, functions: [StackFunction], function: Size) -> (Size, Size)
     fails BadCode {
   spec bytes = functions[function].code
@@ -285,7 +292,7 @@ fn Decoder.read_steps(edit self, functions: [StackFunction], function: Size) -> 
     pushes[push_count] = index
     push_count += Int(format.is_push)
     jumps[jump_count] = index
-    jump_count += Int(format.is_jump)
+    jump_count += Int(format.is_jump_or_switch)
     steps.push(Step { op: format.op, offset: u32(offset), operand })
     if format.op is :switch {
       end = target_position(offset, Int(operand) + 1)

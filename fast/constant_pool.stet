@@ -6,7 +6,7 @@ import ../core/decoder { max_code_size }
 import ../core/stack_code { StackFunction, StackOp }
 import ../rules/bytecode { operand_at }
 import ./rows { lanes, opcode, row_at }
-import ./scanner { Scanner, is_read }
+import ./scanner { Scanner }
 
 // This is 2^64 divided by the golden ratio, which spreads nearby numbers evenly.
 const multiplier: u64 = 0x9e37_79b9_7f4a_7c15

@@ -248,14 +248,14 @@ inline fn Plan.choose_fields(
   proved require every assigns in pairings.assigns { assigns == 0 or assigns == all_ones }
   claim every lane in 0..lanes { @has_fields(this, pairings, operands, first_home, lane) }
 
-  (gives_result, has_target, popped) =
+  (gives_result, is_jump, popped) =
     (look_up(results, this), look_up(jumps, this), look_up(pops, this))
   var homing = [u8(0); lanes], reading_b = [u8(0); lanes], reading_c = [u8(0); lanes]
   var threshold = look_up(thresholds, this)
   for lane in 0..lanes {
     settles = pairings.settles[lane] != 0
     pushes_result = (gives_result[lane] != 0) & (pairings.assigns[lane] == 0)
-    homing[lane] = mask_if(pushes_result | (has_target[lane] != 0) | settles)
+    homing[lane] = mask_if(pushes_result | (is_jump[lane] != 0) | settles)
     reading_b[lane] = mask_if((popped[lane] >= 1) | settles)
     reading_c[lane] = mask_if(popped[lane] >= 2)
     threshold[lane] = if settles { 1 } else { threshold[lane] }

@@ -175,7 +175,7 @@ inline fn Scanner.read_steps(edit self, function: StackFunction) -> Bool {
     invariant offset == offset_of(code, step) or offset > code.size
     invariant offset > code.size or every earlier in 0..step {
       @offsets[earlier] == offset_of(code, earlier)
-        and is_read(function, @offsets[earlier], @opcodes[earlier], @operands[earlier])
+        and is_scanned(function, @offsets[earlier], @opcodes[earlier], @operands[earlier])
     }
 
     decreases code.size - offset

@@ -1,7 +1,7 @@
 // What a batch holds.
 part of batches
 
-spec fn is_good(functions: [StackFunction], index: Int, output: RegisterFunction) -> Bool {
+spec fn is_output_for(functions: [StackFunction], index: Int, output: RegisterFunction) -> Bool {
   function = functions.get(index) else return false
   is_translation(functions, function, output) and is_in_proportion(output, function.code)
 }
@@ -65,6 +65,6 @@ spec fn has_outputs(
     and every index in first..owners.size {
       owners[index] != owner
         or (outputs.get(count - 1 - rank(owners, owner, index)) is some(output)
-          and is_good(functions, index, output))
+          and is_output_for(functions, index, output))
     }
 }

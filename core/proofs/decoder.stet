@@ -16,7 +16,7 @@ pub spec fn is_decoded(
     and every index, step in steps {
       is_read(functions, function, index, step.op, step.offset)
         and has_register(function, step, constants)
-        and has_target(code, step, steps.size)
+        and has_resolved_jump(code, step, steps.size)
         and has_own_operand(code, step)
         and (step.op is not :switch or has_arms(code, step.offset, steps.size))
     }
@@ -117,7 +117,7 @@ pub proof fn target_is_a_step(code: [u8], step: Step, step_count: Int, target: I
 pub spec fn is_resolved(code: [u8], step: Step, step_count: Int) -> Bool {
   step_count <= code.size
     and op_at(code, step.offset) == step.op
-    and has_target(code, step, step_count)
+    and has_resolved_jump(code, step, step_count)
     and (step.op is not :switch or has_arms(code, step.offset, step_count))
 }
 
@@ -126,7 +126,7 @@ pub spec fn has_register(function: StackFunction, step: Step, constants: [Int]) 
     or constants.get(step.operand - function.local_count) == operand_at(function.code, step.offset)
 }
 
-pub spec fn has_target(code: [u8], step: Step, step_count: Int) -> Bool {
+pub spec fn has_resolved_jump(code: [u8], step: Step, step_count: Int) -> Bool {
   not is_jump(step.op)
     or (step.operand <= step_count
       and offset_of(code, step.operand) == operand_at(code, step.offset))

@@ -57,7 +57,7 @@ pub spec fn shows(scanner: Scanner, steps: [Step]) -> Bool {
       scanner.opcodes[index] == Int(step.op)
         and (step.op is not (:ret | :trap) or step.operand == 0)
         and step.operand
-          == if decoder.is_jump(step.op) {
+          == if is_jump(step.op) {
             scanner.position_of(scanner.operands[index]) else 0
           } else {
             scanner.operands[index]
@@ -73,7 +73,7 @@ pub spec fn has_marked(before: Scanner, now: Scanner, steps: [Step], function_co
 
 spec fn has_good_target(scanner: Scanner, steps: [Step], index: Int) -> Bool {
   step = steps.get(index) else return true
-  not decoder.is_jump(step.op)
+  not is_jump(step.op)
     or (scanner.operands.get(index) is some(offset) and scanner.position_of(offset) is not none)
 }
 
@@ -93,7 +93,7 @@ pub spec fn is_live(steps: [Step], opcodes: [u8], index: Int) -> Bool {
 }
 
 pub spec fn is_live_jump(steps: [Step], opcodes: [u8], index: Int) -> Bool {
-  is_live(steps, opcodes, index) and decoder.is_jump(steps[index].op)
+  is_live(steps, opcodes, index) and is_jump(steps[index].op)
 }
 
 // A live step only leads to live ones, and `ways` sums up the live jumps and switches.
@@ -128,7 +128,7 @@ pub spec fn is_step_routed(
   own < has_snapshot
     and (own == 0 or is_label(code, steps, index))
     and (not op.falls_through or is_live(steps, opcodes, index + 1))
-    and (not decoder.is_jump(op) or is_marked(steps, opcodes, ways, index, operand))
+    and (not is_jump(op) or is_marked(steps, opcodes, ways, index, operand))
     and (op is not :switch
       or every arm in arms_at(code, offset) { is_marked(steps, opcodes, ways, index, arm) })
 }
@@ -160,7 +160,7 @@ pub spec fn are_live_jumps(jumps: [Jump], steps: [Step], opcodes: [u8]) -> Bool 
 
 spec fn is_exit(steps: [Step], index: Int) -> Bool {
   step = steps.get(index) else return index == steps.size
-  decoder.is_jump(step.op) or step.op is :ret | :trap | :switch
+  is_jump(step.op) or step.op is :ret | :trap | :switch
 }
 
 // The run that a step is in, which is the number of exits before it.

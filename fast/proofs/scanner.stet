@@ -40,7 +40,7 @@ pub spec fn Scanner.has_read(self, function: StackFunction) -> Bool {
   @is_ready()
     and @step_count + 2 * lanes <= @opcodes.size
     and (every step in 0..@step_count {
-      is_read(function, @offsets[step], @opcodes[step], @operands[step])
+      is_scanned(function, @offsets[step], @opcodes[step], @operands[step])
     })
     and (every step in @step_count..@step_count + 2 * lanes { @opcodes[step] == Int(StackOp.trap) })
     and @operands[@step_count] == 0
@@ -82,7 +82,7 @@ spec fn split_shows_arms(
     }
 }
 
-pub spec fn is_read(function: StackFunction, offset: Int, byte: u8, operand: u32) -> Bool {
+pub spec fn is_scanned(function: StackFunction, offset: Int, byte: u8, operand: u32) -> Bool {
   op = op_at(function.code, offset) else return false
   number = operand_at(function.code, offset)
   byte == Int(op) and match op.operand {
@@ -320,7 +320,7 @@ proof fn known_step_is_read(padded: [u8], function: StackFunction, offset: Int, 
     0 <= offset,
     end_in(padded, offset) <= function.code.size
   require is_known(padded, offset, function.local_count), operand == operand_in(padded, offset)
-  claim is_read(function, offset, padded[offset], operand)
+  claim is_scanned(function, offset, padded[offset], operand)
 }
 
 spec fn word_of(parts: [Row; 4], lane: Int) -> Int {
@@ -346,7 +346,7 @@ proof fn stored_steps_are_read(scanner: Scanner, function: StackFunction, stored
   }
 
   claim every step in 0..step_count {
-    is_read(function, scanner.offsets[step], scanner.opcodes[step], scanner.operands[step])
+    is_scanned(function, scanner.offsets[step], scanner.opcodes[step], scanner.operands[step])
   } by {
     known_step_is_read(padded, function, scanner.offsets[step], scanner.operands[step])
   }
@@ -377,7 +377,7 @@ proof fn lone_step_is_read(padded: [u8], function: StackFunction, offset: Int, o
   }
 
   claim if end <= function.code.size {
-    after(function.code, offset) == end and is_read(function, offset, byte, operand)
+    after(function.code, offset) == end and is_scanned(function, offset, byte, operand)
   } else {
     after(function.code, offset) > function.code.size
   }
