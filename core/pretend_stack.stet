@@ -430,7 +430,8 @@ fn PretendStack.grow_frame(edit self, register_count: u32) {
 
 fn PretendStack.home(self, slot: u32) -> u32 { @first_home + slot }
 
-// This doesn't know about settled slots, so it mustn't be asked about their homes.
+// This doesn't know about settled slots, so it mustn't be asked about their homes. A
+// `proved require` uses `has_free_home` instead, for an importer's sake.
 fn PretendStack.is_free(self, register: u32) -> Bool { @cells[@cell_of[register]].uses == 0 }
 
 // Counts one more use of the value in a register, and returns its cell.

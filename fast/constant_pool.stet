@@ -36,6 +36,7 @@ pub fn ConstantPool.new() -> ConstantPool {
   ConstantPool {}
 }
 
+// Claims use `contents` in place of this, for an importer's sake.
 pub fn ConstantPool.constants(self) -> [Int] {
   proved require @is_ready()
 

@@ -312,6 +312,7 @@ inline fn run_of(rows: [ExitRow], step: u32, steps: ProofOnly<[Step]>) -> u32 {
   u32(row.first_run + (row.exits & ((u64(1) << (step % lanes)) - 1)).count_ones())
 }
 
+// Claims use `Exit.jumps` and `Exit.branches` in place of these two, for an importer's sake.
 inline fn Exit.is_jump(self) -> Bool { @opcode <= opcode(:jump_unless) }
 
 inline fn Exit.is_branch(self) -> Bool {

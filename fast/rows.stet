@@ -37,6 +37,8 @@ pub inline fn look_up(table: Row, indexes: Row) -> Row {
   row
 }
 
+// A `proved require`, and any spec function that one reaches, has to write `Int(StackOp.trap)` and
+// not `opcode(:trap)`. An importer can't say `must not panic` if they call an ordinary function.
 pub inline fn opcode(op: StackOp) -> u8 { u8(Int(op)) }
 
 // Returns a bit for each of the first few lanes, or for all of them.

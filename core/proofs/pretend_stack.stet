@@ -163,6 +163,8 @@ spec fn PretendStack.strays(self) -> List<Bool> {
     .map(index => @register_of(@loose[index]) != @first_home + @settled + index)
 }
 
+// This says what `is_free` does, but keep the two apart. An importer can't say `must not panic` if
+// a `proved require` calls an ordinary function.
 spec fn PretendStack.has_free_home(self, index: Int) -> Bool {
   cell = @cell_of.get(@first_home + @settled + index) else return false
   @cells.get(cell)?.uses == 0

@@ -313,6 +313,8 @@ spec fn has_entries(exits: [Exit], done: [Bool], entries: [u32]) -> Bool {
     }
 }
 
+// These two say what `Exit.is_jump` and `Exit.is_branch` do, but keep them apart. An importer can't
+// say `must not panic` if a `proved require` reaches an ordinary function.
 spec fn Exit.jumps(self) -> Bool { @opcode <= Int(StackOp.jump_unless) }
 
 spec fn Exit.branches(self) -> Bool {
