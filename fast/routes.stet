@@ -8,7 +8,7 @@ part proofs/routes
 import masks
 import ../core/decoder { Step, arms_at, is_jump, is_label, leads_to, max_code_size }
 import ../core/flow { is_among }
-import ../core/stack_code { StackFunction, StackOp }
+import ../core/stack_code { StackOp }
 import ./rows { first_lanes, lanes, opcode, row_at }
 import ./scanner { Scanner }
 

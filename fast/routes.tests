@@ -3,6 +3,7 @@ import ../bench/functions { function_of, function_with }
 import ../core/assembler { assemble }
 import ../core/decoder { Decoder, arms_of }
 import ../core/flow
+import ../core/stack_code { StackFunction }
 
 fn is_accepted(code: [u8]) -> Bool {
   var scanner = Scanner(), routes = Routes()

@@ -71,14 +71,6 @@ pub proof fn point_follows(setting: Setting, draft: Draft, trail: [Point], place
   claim place == 0 or follows(setting, draft, trail[place - 1], trail[place])
 }
 
-pub proof fn piece_goes_forward(setting: Setting, draft: Draft, from: Point, to: Point) {
-  require follows(setting, draft, from, to)
-  claim from.step <= to.step and from.address <= to.address
-  claim if to.has_jumped or not to.is_live {
-    from.is_live and performs(setting, draft, from, to) and from.address < to.address
-  }
-}
-
 proof fn trail_ends_in_an_exit(translation: Translation, trail: [Point]) {
   require is_finished(translation, trail)
   claim translation.output.instructions.last() is some(last)

@@ -2,12 +2,10 @@
 import ../core/register_code { Instruction, RegisterFunction }
 import ../core/stack_code { StackFunction }
 import ../rules/machines {
-  Event, RegisterState, Run, StackState, does_the_same, is_stack_run, passes_over_jumps,
-  register_event, register_events, register_run, register_step, stack_events,
+  Event, RegisterState, Run, does_the_same, is_stack_run, passes_over_jumps, register_event,
+  register_events, register_run, register_step,
 }
-import ../rules/output {
-  comes_from, goes_straight, has_target, is_contained, is_in_range, is_translation, maps_back,
-}
+import ../rules/output { goes_straight, has_target, is_contained, is_translation }
 import ./consequences { is_literal_translation }
 import ./simulation { has_every_event }
 

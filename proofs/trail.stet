@@ -366,8 +366,3 @@ pub spec fn has_trail(setting: Setting, draft: Draft) -> Bool {
 
   any trail: Trail { is_complete(setting, draft, trail.points) }
 }
-
-pub proof fn is_a_trail(setting: Setting, draft: Draft, points: [Point]) {
-  require is_complete(setting, draft, points)
-  claim has_trail(setting, draft)
-}

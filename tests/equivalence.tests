@@ -1,5 +1,5 @@
 import random
-import regcode { StackFunction, assemble }
+import regcode { assemble }
 import ../bench/application { compile_module }
 import ../bench/functions { function_of, function_with }
 import ./audit { audit, audit_or_refusal }
