@@ -28,7 +28,7 @@ None.
 13. Filling in a switch's targets changes no byte of my code but those targets.
 
 ## Other rules
-These are the ones that SPEC.md and README.md don't give.
+These are the ones that SPEC.md, README.md and its second page, REFERENCE.md, don't give.
 
 - Code that no path reaches is left out of the output. It still has to have valid opcodes, operands
   and jump targets, but its stack needn't balance. Its constants still get registers.

@@ -1,288 +1,108 @@
 # regcode
-Translates stack bytecode into three-operand register bytecode, so that an interpreter has fewer instructions to dispatch. It follows each function with a pretend stack that remembers where every value already lives, so pushes, pops and shuffles become no instructions at all. It also checks the bytecode, and takes linear time, so you can call it whenever a module loads.
+This package is for the author of an interpreter. Stack bytecode is easy to generate, but an interpreter spends much of its time pushing and popping. `regcode.translate` turns it into register bytecode, where each instruction names its operands, so pushes, pops and shuffles become no instructions at all. A compiler's typical code comes out with less than half as many instructions.
 
-Add the package with `stet add PATH/TO/regcode vm/regcode`, and then:
+It also checks the bytecode, and refuses any that's bad. It takes linear time, and translates 40 MB in under half a second, so you can call it whenever a module loads.
+
+## Translate a module and run it
+Add the package with `stet add PATH/TO/regcode vm/regcode`. That takes a few minutes, because Stet proves again that the package can't panic.
+
+A module is a list of functions. This program translates a module of one, and runs the result in a small interpreter:
 
 ```stet
-import vm/regcode { StackFunction, assemble }
+import vm/regcode { Instruction, RegisterFunction, StackFunction, assemble }
 
 fn main() {
   // This is x++ * 3. The old x is still on the stack when x is overwritten.
   code = assemble("get 0; dup; push 1; add; set 0; push 3; mul; ret")
   functions = regcode.translate([StackFunction { parameter_count: 1, local_count: 1, code }])
-  Console.print(functions[0].listing())
-}
-```
-```text
-   0  t0 = move l0              @7
-   1  l0 = add t0 #1            @6
-   2  t0 = mul t0 #3            @12
-   3  ret t0                    @13
-```
 
-`l0` is a local, `t0` a temporary and `#1` a constant. `@7` is the offset that the instruction came from.
-
-`stet run demo/main.stet` runs a small module before and after translation. demo/register_machine.stet is a whole interpreter of the output, to copy as a start for your own.
-
-## What goes in
-`translate` takes a module's functions. Each has up to 255 parameters, which are the first of its up to 65,535 locals, and up to 64 MiB of code. The other locals start at 0, and a function returns one value. Values are signed 64-bit integers.
-
-An instruction is a one-byte opcode and then its operand, if any, in little-endian order. A compiler writes one with `StackOp.get.append_to(edit code, 3)`. For examples and tests, `assemble` reads text, with labels such as `again:` and `push` for a constant of any size.
-
-| Opcodes | Instructions | Operand | What they do |
-|-|-|-|-|
-| 0–2 | `push8` `push32` `push64` | i8, i32, i64 | Push a constant |
-| 3–4 | `get` `set` | u16 | Push a local, or pop into one |
-| 5–9 | `drop` `dup` `swap` `over` `rot` | | Shuffle, as in Forth |
-| 10–19 | `add` `sub` `mul` `div` `rem` `bit_and` `bit_or` `bit_xor` `shl` `shr` | | Pop b, pop a, and push a *op* b |
-| 20–25 | `eq` `ne` `lt` `le` `gt` `ge` | | The same, pushing 1 or 0 |
-| 26–28 | `neg` `is_zero` `load` | | Replace the top value. `load` reads the word at that address |
-| 29 | `store` | | Pop a value, pop an address, and write the word |
-| 30–32 | `jump` `jump_if` `jump_unless` | u32 | Go to an offset in this function. The last two pop a condition, where 0 is false |
-| 33 | `call` | u32 | Pop the arguments of the module's function at that position, last first, and push its result |
-| 34–35 | `ret` `trap` | | Return the top value, or stop. Other values may be left on the stack |
-| 36 | `switch` | u16, then u32s | Pop v, and go to entry v if 0 <= v < the count, or else to the default. The count is followed by that many entries and then the default, each an offset in this function |
-
-The translator never evaluates anything, so overflow, division by zero and bad addresses are up to your interpreter. demo/stack_machine.stet wraps on the first, and traps on the others.
-
-Bad code fails with `BadCode`, which has the function, the offset and the problem. That covers unknown or truncated instructions, missing locals and functions, jumps past the end or into the middle of an instruction or a switch's table, stack underflow, paths that meet with different depths, and paths that run off the end.
-
-A jump that no path reaches may lead to exactly the end of the code, as the one over the `else` arm does when both arms of a final `if` return. The function translates just as it would with a `trap` there. If a path does reach such a jump, it's a `bad_target`.
-
-### Writing a switch
-A `switch` chooses among up to 65,535 entries and a default in one dispatch, and never falls through. Its targets may repeat or lead backward, and it may have no entries. It counts as a jump wherever this page says "jump", and all of its targets count as reached, even if v is a constant. In text it's `switch a b other`, where the last label is the default.
-
-A compiler calls `StackOp.append_switch`, and not `append_to`. If the arms come later, write any offsets at first, and then the real ones with `StackOp.store_switch`:
-
-```stet
-start = code.size
-StackOp.append_switch(edit code, List.filled(2, u32(0)), 0)
-var arms = List<u32>()
-for result in [10, 20, -1] {
-  arms.push(u32(code.size))
-  StackOp.push8.append_to(edit code, result)
-  StackOp.ret.append_to(edit code)
-}
-
-StackOp.store_switch(edit code, start, arms[..2], arms[2])  // The entries, and the default.
-```
-
-`store_switch` changes only the targets. It panics, before it writes anything, unless the byte at that offset is a switch's opcode and the count after it is the number of entries that you give. It looks at just those three bytes, so it can't tell a real switch from an operand that looks like one.
-
-If you read bytecode yourself, a switch takes 7 bytes and 4 for each entry. Its `operand.size` only covers the count.
-
-## What comes out
-A `RegisterFunction` has a list of `Instruction { op, a, b, c }`, of 16 bytes each. `a` is the register that's written or the address that's jumped to, and `b` and `c` are the registers that are read. `op.shape` says which of them an operation uses.
-
-- **Frames.** A frame has `register_count` registers: the locals, then the constants, then the temporaries. On entry, it has to hold the arguments and `constants`, with the other locals at 0. You needn't copy the constants for each call (see Calls that don't pay for constants).
-- **Calls.** `b` is the callee, and `arguments_of(instruction)` lists the registers to pass, wherever they are.
-- **Switches.** Each one that a path reaches is one instruction, listed as `switch l0 -> 1 2 else 3`. `b` is the register that has v, and `a` is the number of entries. Their addresses start at `targets[c]`, with the default's after them. To run one, go to `target_for(instruction, r[b])`, which takes constant time and doesn't allocate. It's `targets[c + v]` if 0 <= v < a, comparing all 64 bits, and otherwise `targets[c + a]`. `targets_of(instruction)` lists them all.
-- **Copies.** A `move` appears in three places: on the way to a join, before a local is overwritten while the stack remembers it, and for your own assignments, such as `x = y` or `x = 5`. A result goes straight to its local if `set` or `dup; set` comes next, with no jump leading there. One that waits on the stack, as in `x, y = f(), g()`, needs a `move`.
-- **Joins.** Where paths meet, the value at depth i of the stack is in temporary i. The target of a backward jump always counts as a join. So does that of a forward jump with more than 32 values that were pushed or shuffled since the last join. A switch is one way into a target, however many entries name it. It makes its copies once if any target is a join, and otherwise makes none. All of this goes by the stack code's own targets, before any shortcut is taken.
-- **Branches.** A comparison that's followed by a conditional jump becomes one instruction, such as `jump_lt`.
-- **Shortcuts.** A target that leads to a plain `jump` goes straight to where that jump leads, as described below.
-- **Offsets.** `offsets[address]` is where an instruction came from, for traps and stack traces. A combined branch has the jump's offset. A `move` has that of the `set` or jump that needed it, or of the instruction that falls into the join. So offsets aren't always in order, as the example shows.
-
-### Jumps that are passed over
-When an `if` or a `switch` ends a loop, the jump at the end of an arm lands on another one, back to the top. So where a target leads to a plain `jump` with no work to do first, it goes straight to where that jump leads, through any number of them. That's always done, for every kind of jump and for each entry and default of a switch, forward and backward. Here's Euclid's algorithm by subtraction, where address 3 would otherwise lead to 5:
-
-```text
-   0  jump_eq l0 l1 -> 6        @7
-   1  jump_le l0 l1 -> 4        @19
-   2  l0 = sub l0 l1            @30
-   3  jump -> 0                 @34
-   4  l1 = sub l1 l0            @45
-   5  jump -> 0                 @49
-   6  ret l0                    @57
-```
-
-- Pushes, drops and shuffles aren't work, unless they need a `move` on the way to a join. Anything else that makes an instruction still runs, including an operation whose result is dropped.
-- Only the addresses that are jumped to change. A jump that's passed over stays in the output, even if nothing leads to it any more, and code that falls into it still runs it.
-- Plain jumps that go round in a circle still never end. One of them then leads to itself, and the others lead to that one.
-
-**A branch or a switch's entry that led forward in your stack code may now lead backward,** and the other way round. A loop may then go round without running any plain `jump`. So if your interpreter counts fuel, checks for interrupts or looks for hot loops on the way back, do that in every kind of jump and in a switch, whenever the new address isn't greater than the current one.
-
-## Loading code that you don't trust
-### A loader that can't panic
-Your program can say `must not panic`, and `must terminate` too. Its first release then proves the package's part again, which takes a minute or two.
-
-```stet
-must not panic
-
-import vm/regcode { RegisterFunction, StackFunction, assemble }
-
-fn main() {
-  code = assemble("get 0; switch a b; a:; get 0; call 0; ret; b:; trap") catch _ { return }
-  module = [StackFunction { parameter_count: 1, local_count: 1, code }]
-  functions = regcode.translate(module) catch refusal {
-    Console.print("refused: {refusal}")
-    return
+  function = functions[0]
+  for address, instruction in function.instructions {
+    Console.print("{function.describe(instruction)}, from offset {function.offsets[address]}")
   }
 
-  for function in functions { inspect(function) }
+  Console.print("For 14, it returns {run(function, [14])}.")
 }
 
-fn inspect(function: RegisterFunction) {
-  proved require every instruction in function.instructions {
-    function.has_targets_for(instruction) and function.has_arguments_for(instruction)
-  }
+fn run(function: RegisterFunction, arguments: [Int]) -> Int {
+  // A call's registers are its locals, which begin with the arguments, then its constants, and
+  // then its temporaries.
+  var registers = List.filled(function.register_count, 0)
+  registers[..arguments.size].copy_from(arguments)
+  registers[function.local_count..function.first_temporary()].copy_from(function.constants)
 
-  for instruction in function.instructions {
-    if instruction.op is :switch {
-      Console.print("for 7, go to {function.target_for(instruction, 7)}")
-    } else if instruction.op is :call {
-      Console.print("pass the registers {function.arguments_of(instruction)}")
+  var next = 0
+  loop {
+    Instruction { op, a, b, c } = function.instructions[next]
+    next += 1
+    match op {
+      :move => registers[a] = registers[b]
+      :add => registers[a] = registers[b] +% registers[c]
+      :mul => registers[a] = registers[b] *% registers[c]
+      :ret => return registers[b]
+      else => panic("this example doesn't run {op.name}")
     }
   }
 }
 ```
 ```text
-for 7, go to 3
-pass the registers [0]
+t0 = move l0, from offset 7
+l0 = add t0 #1, from offset 6
+t0 = mul t0 #3, from offset 12
+ret t0, from offset 13
+For 14, it returns 42.
 ```
 
-`target_for` needs a switch whose table is in that function, and `arguments_of` needs a call whose arguments are. So test the instruction's `op`, and the rest follows from what `translate` promises. A function of yours that's handed the output asks for that with the `proved require` above, which never runs. If a `RegisterFunction` comes from anywhere else, test `has_targets_for` or `has_arguments_for` with an `if`.
+Eight stack instructions have become four. `l0` is a local, `t0` is a temporary and `#1` is a constant. Each instruction has the offset in the stack code that it came from, which you can report in a trap or a stack trace. If the code is bad, `translate` fails with a `BadCode` that names the function, the offset and the problem.
 
-Use the `must` lines, and not a `claim never panics` or `claim terminates` on your own function. From outside the package, Stet doesn't manage to prove those of a call of `translate`.
+The package doesn't run code itself. demo/register_machine.stet is a whole interpreter, with jumps, switches and calls, which you can copy with demo/runtime.stet as a start for your own. In this repository, `stet run demo/main.stet` runs a small module before and after translation.
 
-### A limit on memory
-`translate` has no limit of its own, and a crafted module can take hundreds of times its size. Inside `tasks.isolated` with a memory limit, such a translation is stopped and your program goes on. Bad code still fails with `BadCode`, and a stop fails with `tasks.StopReport`:
+## Where to read more
+[REFERENCE.md](REFERENCE.md) has the rest of what you need:
 
-```stet
-import tasks
-import vm/regcode { BadCode, StackFunction, assemble }
+- [What goes in](REFERENCE.md#what-goes-in) lists the stack instructions, and shows how a compiler writes them.
+- [What comes out](REFERENCE.md#what-comes-out) describes frames, calls and switches. Read it if your interpreter counts fuel or checks for interrupts, since a branch that led forward may now lead backward.
+- [Loading code that you don't trust](REFERENCE.md#loading-code-that-you-dont-trust) shows a loader that can't panic, and how to limit its memory. `translate` has no limit of its own, and a crafted module can take hundreds of times its size.
+- [Speed](REFERENCE.md#speed) gives measured times, and shows how to make calls cheap.
+- [Helpers that can panic](REFERENCE.md#helpers-that-can-panic) lists the mistakes that are checked on every call.
 
-fn load(module: [StackFunction]) -> Text {
-  limits = tasks.Limits { memory: 256 << 20 }
-  functions = tasks.isolated(limits, () => regcode.translate(module)) catch e {
-    return match e {
-      BadCode(refusal) => "bad code: {refusal}"
-      tasks.StopReport(report) => "stopped: {report.reason}"
-    }
-  }
+## What's proved
+The package has a fast translator in fast/, which leaves bad and unusual functions to a plain one in core/. These hold for every module, whichever of them takes each function.
 
-  functions[0].listing()
-}
+- **`translate` never panics or hangs.** `stet add` mentions five loops that may not end, but they're proved to.
+- **It refuses bad code, and only that.** A refusal names a problem that the function really has at that offset, and the functions before it have none.
+- **A function does the same after translation,** for any arguments. It does the same arithmetic, loads, stores and calls, in the same order and with the same operands, and ends with the same `ret` or `trap`. Each branch goes the same way, each switch takes the same arm, and an endless loop stays endless. So a value that's pushed from a local keeps its old contents, and the code after a join finds each value by whichever path it came.
+- **It runs the same jumps,** except that it may pass over plain ones that come straight after a switch or a jump that's taken. That changes nothing but targets, and no target is left at a plain `jump` unless that jump leads to itself.
+- **The output stays inside its frame and its code.** It never writes a constant or runs off the end. Each call names a function of the module, and passes as many arguments as that takes.
+- **Each offset is the start of a stack instruction.** It's exactly the right one for arithmetic, loads, stores, calls, jumps, switches, `ret` and `trap`, whenever they run. For a comparison or a `move`, it's only proved to be an instruction of a fitting kind.
+- **The output grows in proportion.** For each byte of code, there are at most 35 instructions, 52 entries of `arguments`, one constant and a quarter of an entry of `targets`. Besides its locals, a frame has at most 15 registers for each byte, and 33 more.
 
-fn function_of(code: [u8]) -> StackFunction {
-  StackFunction { parameter_count: 1, local_count: 1, code }
-}
+The helpers have proofs too. What you write with `append_to`, `append_switch` or `store_switch` reads back as you gave it, and `store_switch` changes only the targets of the switch at that offset, or of what looks like one. `for_constant` chooses a push that can hold its number, `target_for` returns the right entry or the default, and `assemble` never panics.
 
-fn main() {
-  // This is 1.6 MB of valid code, which takes over 600 MB to translate.
-  labels = List.filled_by(3000, arm => "a{arm}")
-  arms = labels.map(label => "{label}:; {"call 1; ".repeat(100)}ret; ")
-  crafted = assemble("{"get 0; ".repeat(25_501)}switch {labels.join(" ")}; {arms.join("")}")
-  callee = StackFunction { parameter_count: 255, local_count: 255, code: assemble("get 0; ret") }
+The proofs have limits:
 
-  Console.print(load([function_of(crafted), callee]))
-  Console.print(load([function_of([200])]))
-  Console.print(load([function_of(assemble("get 0; ret"))]))
-}
-```
-```text
-stopped: the work ran out of memory
-bad code: function 0, offset 0: no instruction has this opcode
-   0  ret l0                    @3
-```
+- They're about the machines and the faults that rules/ defines, so read that folder to see exactly what's promised. It shares `is_taken` and the two tables of operations with core/.
+- They're about one call at a time. Your interpreter has to set up each frame as the example does, though it needn't clear the temporaries. It has to give each operation the meaning that it has in your stack code, and its comparisons have to be signed and give 1 or 0.
+- They assume that there's enough memory, and that the compiler and the standard library are right, including its parallel loops and vector instructions.
 
-The runtime also reports each stop on standard error. Its limit is loose, so allow for a brief peak of two or three times as much, and for a copy of the result. It only works in a native program.
+To read the proofs, start with proofs/trail.stet.
 
-## Speed
-`stet build bench/load.stet -o tmp/load && tmp/load` times the loading of a large application: 2,000 modules with 100,000 functions and 40 MB of bytecode, one call for each module. The times are from a shared cloud machine, and vary by about a fifth.
+## What's only tested
+An audit in tests/ checks these on random modules, on damaged ones, and on short series of shuffles, assignments, branches and switches:
 
-| | One core | Four cores |
-|-|-:|-:|
-| With AVX-512 | 290 ms | 135 ms |
-| With AVX2 | 480 ms | 215 ms |
+- Pushes, pops and shuffles make no instructions. Each `move` has one of the three reasons that REFERENCE.md gives, and the offset of the instruction that needed it.
+- Each instruction that does work appears once, at its own offset.
+- No path reads a temporary before it's written, and there are at most twice as many temporaries as the stack's greatest depth. Equal constants share a register.
+- A debugger or a trap would find the same locals as in the stack code. At each jump to a join, the value at depth i is in temporary i.
+- A run passes over exactly the jumps that it should.
+- If a function has several faults, the one that's reported is the one that NOTES.md says.
 
-With a 16-entry switch at the start of every tenth function, and a statement in each arm, it has a tenth more bytecode and takes about a third longer. The bench times that too. Passing over jumps takes about 4% of either load.
+Other tests check these:
 
-A load peaks at about 240 MB, nearly all of which is the bytecode and the results. Freeing the results takes another 15 to 30 ms.
-
-- **Cores.** A module of more than about 2 KB is shared among the idle cores, with the same output on any number. `STET_CORES=1` keeps a program to one. A function is never split, so one of 500 KB takes about 2 ms, and one of 64 MiB with an instruction in every byte takes about 2 seconds and 4 GB.
-- **Memory.** That's about 60 bytes for each byte of code, or 110 if the fast translator gives up near the function's end. Crafted code takes more. The worst that's been measured is about 430, from calls with 255 arguments, so 15 MB of code took 6.5 GB. `translate` has no limit of its own, so set one for modules that you don't trust (see A limit on memory).
-- **Two translators.** The one in fast/ works on 64 instructions at a time, though it first splits a function that has a switch one instruction at a time. It leaves some functions to the plain one in core/, which runs at about 60 MB/s on a core: bad ones, those with a stack deeper than 32, and a few shapes that a compiler seldom writes, such as results that are swapped just before a jump. A module of under 64 bytes goes straight to the plain one, and takes about 300 ns, or up to a millisecond if it declares 65,535 locals.
-
-bench/main.stet times other kinds of module, and measures what the translation gains:
-
-| | Stack code | Register code |
-|-|-:|-:|
-| Instructions in 10 MB of compiler-like code | 4,076,475 | 1,744,867 |
-| A sieve up to 1,000,000, in the demo's interpreters | 55 ms | 18 ms |
-| `fibonacci(32)`, where the calls take most of the time | 138 ms | 115 ms |
-| A million calls that return early, of a function with 10 constants | 26 ms | 16 ms |
-| The same with 1,000 constants | 26 ms | 16 ms |
-| The same with 10,000 constants | 25 ms | 17 ms |
-| A million rounds of a loop that takes each of 64 arms in turn, by comparisons | 190 ms | 45 ms |
-| The same by a switch | 21 ms | 14 ms |
-
-So a switch makes that loop about 3 times as fast in register code, where a round takes 6 dispatches instead of 37. In stack code it's 9 times as fast.
-
-### Calls that don't pay for constants
-An interpreter that copies `constants` on every call is correct, but takes over 2 seconds for the row with 10,000 constants. No instruction writes a constant, so a frame still has them all when its call returns. demo/register_machine.stet makes use of that, and yours can too:
-
-1. Keep a list of spare frames for each function, which starts empty.
-2. For a call, take a frame from the callee's list. Only if there's none, make one and copy in `constants`.
-3. Copy in the arguments, and zero the other locals. The temporaries needn't be cleared.
-4. When the call returns, put the frame back on that list.
-
-A function then pays for its constants only when it has more calls in progress at once than it's had before, and never if it isn't called. The price is memory, since each function keeps as many frames as its deepest recursion needed. The demo frees them when `run` ends, and finds the lists in a map so that a short run in a large module stays quick. If your interpreter has its own record for each function, keep the list there, which saves the lookup and lets frames last from one run to the next.
-
-## What's proved, and what's tested
-### Proved
-These hold for every module that you give `translate`, whichever translator takes each function.
-
-- **It never panics or hangs.** `stet add` still mentions five loops that may not end, but they're proved to.
-- **It refuses bad code, and only that.** A refusal names a problem that the function really has at that offset, and the functions before it have none. So a jump to the end is only refused if a path reaches it, and no path through an accepted function jumps or falls off the end.
-- **A function does the same after translation,** for any arguments, any results that your interpreter gives the operations, and anything that was left in the temporaries.
-  - It does the same arithmetic, loads, stores, calls and switches, and ends with the same `ret` or `trap`. They come in the same order, with the same operands and offsets. So a pushed local keeps its old contents, and the code after a join finds each value by whichever path it came.
-  - Each branch goes the same way, and each switch takes the same arm, for every 64-bit value. One arm makes no difference to what another finds.
-  - It runs the same jumps in the same order, except that it may pass over plain ones that come straight after a switch or a jump that's taken. An endless loop stays endless.
-- **No target in the output leads to a plain `jump`,** unless that jump leads to itself. Passing over jumps changes nothing but targets, and each only to where plain jumps led from the old one.
-- **The output stays inside its frame and its code.** It never writes a constant, each switch has a whole table of addresses in the code, and each call names a function of the module and passes as many arguments as that takes.
-- **Each offset is the start of a stack instruction.** It's exactly the right one for arithmetic, loads, stores, calls, jumps, switches, `ret` and `trap` whenever they run. For the rest, only the kind of instruction is proved. A comparison's offset is that of the same kind of comparison. A `move`'s is that of a `set` of one of its two registers, a jump, or the instruction before a jump's target.
-- **The output grows in proportion.** For each byte of code, there are at most 35 instructions, 52 entries of `arguments` and one constant, and for every four bytes at most one entry of `targets`. Besides its locals, a frame has at most 15 registers for each byte, and 33 more.
-
-These hold for the helpers:
-
-- An instruction that you write with `append_to` reads back with the same opcode and operand, and the push that `StackOp.for_constant` chooses can hold its number.
-- A switch that you write with `append_switch` or `store_switch` reads back with the same targets.
-- `store_switch` changes no byte but the targets of the switch that was at that offset, or of what looks like one. That there is one is checked on every call.
-- `target_for` returns entry v or the default, as described above.
-- `assemble` never panics.
-
-The package says `must not panic`, so `stet add` takes a few minutes to prove that again.
-
-### Where the proofs stop
-- They're about the machines and the faults that rules/ defines, so read that folder to see exactly what's promised. It relies on `is_taken` and the two tables of operations in core/, and the translators use those tables too. rules/examples.stet tries its definitions on examples that are worked by hand.
-- They're about one call at a time. Your interpreter has to set up each frame as described above, and give an operation the same meaning as the stack machine's. Comparisons have to be signed, and give 1 or 0. The interpreters in demo/ are only tested.
-- They're about what a function does, and not about what's in its frame along the way. That a debugger or a trap would find the same locals there is only tested.
-- They don't say that the output is any faster. That pushes, pops and shuffles make no instructions is only tested.
-- They assume that there's enough memory, and don't bound what translation itself uses (see Speed). They also assume that the compiler and the standard library are right, including its parallel loops and vector instructions.
-
-proofs/trail.stet is the place to start reading the proofs. Each translator's own part is in core/proofs/ or fast/proofs/, and proofs/passing.stet covers the jumps that are passed over.
-
-### Only tested
-- **Where copies appear.** Each `move` has one of the three reasons under What comes out, and the offset of the instruction that needed it. An audit checks that against its own model of what the stack remembers, on random modules, damaged ones, every series of three from ten shuffles, assignments and branches, and short switches with such arms.
-- **The rest of the output's form,** on the same modules. Each instruction that does work appears once, at its own offset, and that includes a comparison and a switch. No path reads a temporary before it's written, and there are at most twice as many temporaries as the stack's greatest depth. When both machines run in step, the value at depth i is in temporary i at each jump to a join.
-- **Exactly which jumps a run passes over,** and so how many dispatches it saves. The audit works that out from the stack code and the copies, on the same modules and on blocks that mostly just jump. It checks the locals and the stack at those jumps too.
-- **The two translators give identical output.** They're compared on compiler-like, random and damaged code, in any order, and on the whole application with real threads and vector instructions.
-- **Which of a function's faults is reported,** if it has several. Each refusal of damaged code is compared with a model that reads the bytes for itself.
-- **Linear time.** test/large.stet times the largest function, the largest tables, and shapes that would take a simpler translator quadratic time, such as long chains and circles of jumps. None of those makes more than 3 instructions a byte, but for one that makes nearly 4: a switch that takes 32 values along to arms that each jump to a join.
-- **A caller's memory limit.** test/memory_limit.stet checks that it stops a crafted module, and that good and bad code then load as usual.
-- **What a switch costs.** test/switches.stet checks that one with 65,535 entries takes at most twice as long as one with 4, in both interpreters, and that the application with switches takes at most half as long again to load.
-- **What shortcuts cost.** test/shortcuts.stet checks that they add at most a tenth to the time that the application takes to translate, with or without switches.
-- **A dead jump to the end gives the same output as with a `trap` there,** on random modules and short series of jumps. The fast translator takes such functions too.
-- **The demo's register interpreter.** At each step of the audited runs, a frame has its constants and the same locals as the stack machine's. test/calls.stet checks that calls take at most twice as long with 10,000 constants as with 10.
-- **Importing the package.** slow/newcomer.sh adds it to new tools, each with an empty cache, and proves and releases them. They include this page's three whole programs, whose output it compares, and one that says `must not panic` and calls every function.
-- Equal constants share a register, and `assemble` and `listing` read and write the right text.
-
-### Checked as it runs
-These helpers panic if they're misused:
-
-- `append_to`, if the operand doesn't fit its instruction, or the instruction is a switch. You can ask first with `op.operand.can_hold(number)`.
-- `append_switch` and `store_switch`, on more than 65,535 entries. `store_switch` also panics if the switch doesn't fit in the code, or if that offset doesn't have a switch's opcode and the same count.
-- `targets_of` and `target_for`, on anything but a switch, and `arguments_of`, on anything but a call.
-- Those three, `describe` and `listing`, if a switch's table or a call's arguments aren't in that function's lists.
-- `listing`, if the function doesn't have an offset for each instruction.
+- The two translators give identical output, and a dead jump to the end gives the same output as it would with a `trap` there.
+- Translation takes linear time, even for the largest function and for shapes that would take a simpler translator quadratic time. None of those makes more than 4 instructions a byte.
+- A large application takes at most half as long again to load with a switch in every tenth function. Passing over jumps adds at most a tenth.
+- The demo's two interpreters agree. In both, a switch with 65,535 entries takes at most twice as long as one with 4. In the register interpreter, a call takes at most twice as long with 10,000 constants as with 10.
+- A caller's memory limit stops a crafted module, and later loads still work.
+- `assemble` and `listing` read and write the right text.
+- A new program can import the package, prove it and say `must not panic`. slow/newcomer.sh checks that, and runs the whole programs on this page and in REFERENCE.md.

@@ -8,7 +8,8 @@ package=$(cd "$(dirname "$0")/.." && pwd)
 work=$(mktemp -d)
 trap 'rm -rf "$work"' EXIT
 
-# Prints the block of Stet in README.md that contains $1. With `text`, prints the output under it.
+# Prints the block of Stet in README.md or REFERENCE.md that contains $1. With `text`, prints the
+# output under it.
 readme() {
   awk -v words="$1" -v wanted="${2:-stet}" '
     /^```./ { language = substr($0, 4); block = ""; next }
@@ -18,7 +19,7 @@ readme() {
     }
     { block = block $0 "\n" }
     END { exit !is_printed }
-  ' "$package/README.md"
+  ' "$package/README.md" "$package/REFERENCE.md"
 }
 
 # Enters a tool that has only just added the package, with an empty cache. Its code is on stdin.
@@ -34,16 +35,16 @@ new_tool() {
 # Enters a new tool whose code is the example that contains $1.
 readme_tool() {
   readme "$1" > "$work/example.stet"
-  new_tool "README.md's example with $1" < "$work/example.stet"
+  new_tool "the example with $1" < "$work/example.stet"
 }
 
-# The release has to print what README.md shows under the example that contains $1.
+# The release has to print what's shown under the example that contains $1.
 prints_as_shown() {
   readme "$1" text > shown.txt
   out/main > printed.txt
 
-  # A listing ends with a line break, so printing one leaves an empty line.
-  grep . printed.txt | diff shown.txt -
+  # A listing ends with a line break, so printing one last leaves an empty line.
+  printf '%s\n' "$(cat printed.txt)" | diff shown.txt -
 }
 
 export STET_CACHE="$work/cache"
@@ -51,6 +52,12 @@ cd "$work"
 stet new added tool empty
 cd added
 stet add "$package" vm/regcode
+
+# The first example has to run with no warning.
+readme_tool "x++"
+stet check > checked.txt 2>&1
+stet run src/main.stet >> checked.txt 2>&1
+if grep -i warning checked.txt; then exit 1; fi
 
 # Whichever of these comes first has to pass, so none may use what another has found.
 readme_tool "x++"

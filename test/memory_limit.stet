@@ -1,5 +1,5 @@
 // Checks that a caller's memory limit stops a crafted module, and that later loads still work. It
-// calls `translate` as README.md's example does, and slow/newcomer.sh runs that example itself.
+// calls `translate` as REFERENCE.md's example does, and slow/newcomer.sh runs that example itself.
 import regcode { BadCode, RegisterFunction, StackFunction }
 import tasks
 import ../bench/functions { function_of, function_with }

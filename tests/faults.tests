@@ -1,8 +1,8 @@
-// Says what's wrong with a module, as README.md and NOTES.md describe it. It reads the bytes for
+// Says what's wrong with a module, as REFERENCE.md and NOTES.md describe it. It reads the bytes for
 // itself, and has its own idea of each instruction's size and what it pops.
 import regcode { BadCode, Problem, StackFunction }
 
-// A row of the README's table of instructions.
+// A row of REFERENCE.md's table of instructions.
 data Effect { size: Int, pops: Int, pushes: Int }
 
 fn effect_of(opcode: u8) -> Effect? {

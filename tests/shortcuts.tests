@@ -89,7 +89,7 @@ test "the arms of a switch at the end of a loop go straight back to its top" {
   expect run(source, 300) == Run { answer: 1100, dispatches: 1602, before: 1902 }
 }
 
-test "Euclid's algorithm by subtraction saves a dispatch in five, as README.md shows" {
+test "Euclid's algorithm by subtraction saves a dispatch in five, as REFERENCE.md shows" {
   source = """
     top:
       get 0; get 1; ne; jump_unless done
