@@ -343,8 +343,11 @@ inline fn Routes.leave(
 
   spec exits = @run_exits()
   @done = proof_only(@done.with_item_at(run, true))
+
+  // Only a branch enters the next run. An `if` here would be compiled as a jump, and mispredicted.
+  unless_branch = not_entered * u32(not exit.is_branch())
   edit next = @entries[run + 1]
-  next = if exit.is_branch() { exit.step + 1 } else { next }
+  next = min(next, max(exit.step + 1, unless_branch))
   edit entry = @entries[exit.target_run]
   entry = min(entry, exit.target)
 
