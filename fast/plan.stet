@@ -56,13 +56,11 @@ pub data Plan {
   thresholds: [u32; lanes] = [0; lanes],
 }
 
-// How each step of a row goes with the next. Each lane is a mask.
-data Pairings {
-  assigns: Row = [0; lanes],          // Its result goes straight to the local that the next sets.
-  branches_if: Row = [0; lanes],      // It's a comparison, and one instruction with a jump_if.
-  branches_unless: Row = [0; lanes],  // It's the same with a jump_unless.
-  settles: Row = [0; lanes],          // It's a push before a label, so it's moved to its home.
-}
+// Each step of a row, and what comes next. Its methods say how the two go together. They're asked
+// afresh in each loop, which the compiler shares, since keeping their answers in rows is slower.
+data Pairs { this: Row, next: Row, next_ways: Row, gives_result: Row, compares: Row }
+
+type RowLane = Int where 0 <= it < lanes
 
 fn register_op(op: StackOp) -> RegisterOp { RegisterOp.from_name(op.name) else :move }
 
@@ -139,122 +137,118 @@ pub inline fn Plan.fill(
 
   opcodes = scanner.opcodes[base..][..2 * lanes]
   ways_in = routes.ways_in[base..][..2 * lanes]
-  this = row_at(opcodes, 0)
-  pairings = find_pairings(opcodes, ways_in)
+  operands = scanner.operands[base..][..2 * lanes]
+  offsets = scanner.offsets[base..][..2 * lanes]
+  pairs = pairs_in(opcodes, ways_in)
   prove every lane in 0..lanes {
-    base + lane >= chart.size() or pairings.describes(chart, base + lane, lane)
+    base + lane >= chart.size() or pairs.describes(chart, base + lane, lane)
   } by {
     tables_fit(chart, scanner, base + lane)
   }
 
-  @choose_ops(this, pairings)
-  @choose_limits(opcodes, ways_in)
-  @choose_fields(this, pairings, scanner.operands[base..][..2 * lanes], first_home)
-  @choose_offsets(pairings, scanner.offsets[base..][..2 * lanes])
+  @choose_ops(pairs)
+  @choose_limits(pairs, row_at(opcodes, 2), row_at(ways_in, 2))
+  @choose_fields(pairs, operands, first_home)
+  @choose_offsets(pairs, offsets)
   prove every lane in 0..lanes {
     base + lane >= chart.size() or @describes(chart, base + lane, lane)
   } by {
     tables_fit(chart, scanner, base + lane)
   }
 
-  next_ways = row_at(ways_in, 1)
-  pushing = masks.bitmask_x64(lane => this[lane] <= opcode(:get))
-    & masks.bitmask_x64(lane => next_ways[lane] == 0)
+  pushing = masks.bitmask_x64(lane => pairs.this[lane] <= opcode(:get))
+    & masks.bitmask_x64(lane => pairs.next_ways[lane] == 0)
 
   taking = masks.bitmask_x64(lane => @takes_next[lane] != 0)
   find_stops(pushing, taking, skipped, scanner.step_count - base, chart, proof_only(base))
 }
 
-inline fn find_pairings(opcodes: [u8], ways_in: [u8]) -> Pairings {
+inline fn pairs_in(opcodes: [u8], ways_in: [u8]) -> Pairs {
   proved require opcodes.size == ways_in.size == 2 * lanes
 
-  (this, next, next_ways) = (row_at(opcodes, 0), row_at(opcodes, 1), row_at(ways_in, 1))
-  (gives_result, compares) = (look_up(results, this), look_up(comparisons, this))
-  var pairings = Pairings {}
-  for lane in 0..lanes {
-    is_plain = next_ways[lane] == 0
-    can_assign = is_plain & (gives_result[lane] != 0)
-    can_branch = is_plain & (compares[lane] != 0)
-    pairings.assigns[lane] = mask_if(can_assign & (next[lane] == opcode(:set)))
-    pairings.branches_if[lane] = mask_if(can_branch & (next[lane] == opcode(:jump_if)))
-    pairings.branches_unless[lane] = mask_if(can_branch & (next[lane] == opcode(:jump_unless)))
-    pairings.settles[lane] = mask_if((this[lane] <= opcode(:get)) & (not is_plain))
+  this = row_at(opcodes, 0)
+  Pairs {
+    this,
+    next: row_at(opcodes, 1),
+    next_ways: row_at(ways_in, 1),
+    gives_result: look_up(results, this),
+    compares: look_up(comparisons, this),
   }
-
-  pairings
 }
 
-inline fn Pairings.branches(self, lane: Size) -> Bool {
-  proved require lane < lanes
+// The step has a result, and is the only way into this instruction.
+inline fn Pairs.hands_to(self, lane: RowLane, next: StackOp) -> Bool {
+  (@next_ways[lane] == 0) & (@gives_result[lane] != 0) & (@next[lane] == opcode(next))
+}
 
-  (@branches_if[lane] != 0) | (@branches_unless[lane] != 0)
+// The step is a comparison, and makes one instruction with this branch.
+inline fn Pairs.combines(self, lane: RowLane, branch: StackOp) -> Bool {
+  (@next_ways[lane] == 0) & (@compares[lane] != 0) & (@next[lane] == opcode(branch))
+}
+
+inline fn Pairs.branches(self, lane: RowLane) -> Bool {
+  @combines(lane, :jump_if) | @combines(lane, :jump_unless)
+}
+
+inline fn Pairs.takes_next(self, lane: RowLane) -> Bool { @hands_to(lane, :set) | @branches(lane) }
+
+// A value that's pushed just before a label is moved to its home.
+inline fn Pairs.settles(self, lane: RowLane) -> Bool {
+  (@this[lane] <= opcode(:get)) & (@next_ways[lane] != 0)
 }
 
 // Says which instruction each step makes, and what that does to the stack.
-inline fn Plan.choose_ops(edit self, this: Row, pairings: Pairings) {
-  (if_true, if_false) = (look_up(ops_if, this), look_up(ops_unless, this))
-  var ops = look_up(usual_ops, this), pushed = look_up(pushes, this), takes_next = [u8(0); lanes]
+inline fn Plan.choose_ops(edit self, pairs: Pairs) {
+  (if_true, if_false) = (look_up(ops_if, pairs.this), look_up(ops_unless, pairs.this))
+  var ops = look_up(usual_ops, pairs.this), pushed = look_up(pushes, pairs.this)
+  var takes_next = [u8(0); lanes]
   for lane in 0..lanes {
-    takes = (pairings.assigns[lane] != 0) | pairings.branches(lane)
-    takes_next[lane] = u8(takes)
-    ops[lane] = if pairings.branches_if[lane] != 0 { if_true[lane] } else { ops[lane] }
-    ops[lane] = if pairings.branches_unless[lane] != 0 { if_false[lane] } else { ops[lane] }
-    pushed[lane] = if takes { 0 } else { pushed[lane] }
+    takes_next[lane] = u8(pairs.takes_next(lane))
+    ops[lane] = if pairs.combines(lane, :jump_if) { if_true[lane] } else { ops[lane] }
+    ops[lane] = if pairs.combines(lane, :jump_unless) { if_false[lane] } else { ops[lane] }
+    pushed[lane] = if pairs.takes_next(lane) { 0 } else { pushed[lane] }
   }
 
-  (@ops, @pops, @pushes, @takes_next) = (ops, look_up(pops, this), pushed, takes_next)
+  (@ops, @pops, @pushes, @takes_next) = (ops, look_up(pops, pairs.this), pushed, takes_next)
 }
 
-// Says when each stop is routine. It comes after `choose_ops`.
-inline fn Plan.choose_limits(edit self, opcodes: [u8], ways_in: [u8]) {
-  proved require opcodes.size == ways_in.size == 2 * lanes
+// Says when each stop is routine. `third` has the steps after the next.
+inline fn Plan.choose_limits(edit self, pairs: Pairs, third: Row, third_ways: Row) {
   claim every lane in 0..lanes {
-    @limits[lane] <= limits[opcodes[lane] % lanes]
-      and (@limits[lane] <= 1 or (@takes_next[lane] == 0 and ways_in[lane + 1] == 0))
-      and (@limits[lane] == 0 or ways_in[lane + 1] < has_snapshot)
+    @limits[lane] <= limits[pairs.this[lane] % lanes]
+      and (@limits[lane] <= 1 or (not pairs.takes_next(lane) and pairs.next_ways[lane] == 0))
+      and (@limits[lane] == 0 or pairs.next_ways[lane] < has_snapshot)
   }
 
-  (this, next, third) = (row_at(opcodes, 0), row_at(opcodes, 1), row_at(opcodes, 2))
-  (next_ways, third_ways) = (row_at(ways_in, 1), row_at(ways_in, 2))
-  gives_result = look_up(results, this)
-  var limit = look_up(limits, this)
+  var limit = look_up(limits, pairs.this)
   for lane in 0..lanes {
     // An assignment, a branch and a label are routine only if there's nothing below the operands.
-    is_plain = next_ways[lane] == 0
-    is_tight = (@takes_next[lane] != 0) | (not is_plain)
+    is_tight = pairs.takes_next(lane) | (pairs.next_ways[lane] != 0)
     limit[lane] = if is_tight { min(limit[lane], 1) } else { limit[lane] }
 
     // A result before `dup; set` never is, and nor is a stop before a label that has a snapshot.
-    keeps_assigned = is_plain
-      & (gives_result[lane] != 0)
-      & (next[lane] == opcode(:dup))
-      & (third[lane] == opcode(:set))
-      & (third_ways[lane] == 0)
-    limit[lane] = if keeps_assigned | (next_ways[lane] >= has_snapshot) { 0 } else { limit[lane] }
+    keeps_assigned =
+      pairs.hands_to(lane, :dup) & (third[lane] == opcode(:set)) & (third_ways[lane] == 0)
+    is_special = keeps_assigned | (pairs.next_ways[lane] >= has_snapshot)
+    limit[lane] = if is_special { 0 } else { limit[lane] }
   }
 
   @limits = limit
 }
 
 // Says where each instruction's a, b and c come from, and when it's kept.
-inline fn Plan.choose_fields(
-  edit self,
-  this: Row,
-  pairings: Pairings,
-  operands: [u32],
-  first_home: u32,
-) {
+inline fn Plan.choose_fields(edit self, pairs: Pairs, operands: [u32], first_home: u32) {
   proved require operands.size == 2 * lanes
-  proved require every assigns in pairings.assigns { assigns == 0 or assigns == all_ones }
-  claim every lane in 0..lanes { @has_fields(this, pairings, operands, first_home, lane) }
+  claim every lane in 0..lanes { @has_fields(pairs, operands, first_home, lane) }
 
-  (gives_result, is_jump, popped) =
-    (look_up(results, this), look_up(jumps, this), look_up(pops, this))
-  var homing = [u8(0); lanes], reading_b = [u8(0); lanes], reading_c = [u8(0); lanes]
-  var threshold = look_up(thresholds, this)
+  (is_jump, popped) = (look_up(jumps, pairs.this), look_up(pops, pairs.this))
+  var assigning = [u8(0); lanes], homing = [u8(0); lanes]
+  var reading_b = [u8(0); lanes], reading_c = [u8(0); lanes]
+  var threshold = look_up(thresholds, pairs.this)
   for lane in 0..lanes {
-    settles = pairings.settles[lane] != 0
-    pushes_result = (gives_result[lane] != 0) & (pairings.assigns[lane] == 0)
+    (assigns, settles) = (pairs.hands_to(lane, :set), pairs.settles(lane))
+    pushes_result = (pairs.gives_result[lane] != 0) & (not assigns)
+    assigning[lane] = mask_if(assigns)
     homing[lane] = mask_if(pushes_result | (is_jump[lane] != 0) | settles)
     reading_b[lane] = mask_if((popped[lane] >= 1) | settles)
     reading_c[lane] = mask_if(popped[lane] >= 2)
@@ -262,7 +256,7 @@ inline fn Plan.choose_fields(
   }
 
   for lane in 0..lanes {
-    (assigns, homes) = (widen(pairings.assigns[lane]), widen(homing[lane]))
+    (assigns, homes) = (widen(assigning[lane]), widen(homing[lane]))
     @operands[lane] = operands[lane]
     @a_bases[lane] = blend(homes, first_home, blend(assigns, operands[lane + 1], operands[lane]))
     @a_masks[lane] = homes
@@ -273,15 +267,14 @@ inline fn Plan.choose_fields(
 }
 
 // A comparison that's one instruction with its branch has the branch's offset.
-inline fn Plan.choose_offsets(edit self, pairings: Pairings, offsets: [u32]) {
+inline fn Plan.choose_offsets(edit self, pairs: Pairs, offsets: [u32]) {
   proved require offsets.size == 2 * lanes
   claim every lane in 0..lanes {
-    branches = pairings.branches_if[lane] != 0 or pairings.branches_unless[lane] != 0
-    @offsets[lane] == offsets[if branches { lane + 1 } else { lane }]
+    @offsets[lane] == offsets[if pairs.branches(lane) { lane + 1 } else { lane }]
   }
 
   var branching = [u8(0); lanes]
-  for lane in 0..lanes { branching[lane] = mask_if(pairings.branches(lane)) }
+  for lane in 0..lanes { branching[lane] = mask_if(pairs.branches(lane)) }
   for lane in 0..lanes {
     @offsets[lane] = blend(widen(branching[lane]), offsets[lane + 1], offsets[lane])
   }

@@ -42,36 +42,28 @@ pub spec fn Plan.describes(self, chart: Chart, index: Int, lane: Int) -> Bool {
     and @thresholds[lane] == threshold
 }
 
-spec fn Pairings.describes(self, chart: Chart, index: Int, lane: Int) -> Bool {
+spec fn Pairs.describes(self, chart: Chart, index: Int, lane: Int) -> Bool {
   require 0 <= lane < lanes
 
   combines = chart.combined(index) is not none
-  @assigns[lane] == (if chart.assigns(index) { all_ones } else { 0 })
-    and (@branches_if[lane] != 0) == (combines and chart.op(index + 1) == :jump_if)
-    and (@branches_unless[lane] != 0) == (combines and chart.op(index + 1) == :jump_unless)
-    and (@settles[lane] != 0) == chart.settles(index)
+  @hands_to(lane, :set) == chart.assigns(index)
+    and @combines(lane, :jump_if) == (combines and chart.op(index + 1) == :jump_if)
+    and @combines(lane, :jump_unless) == (combines and chart.op(index + 1) == :jump_unless)
+    and @settles(lane) == chart.settles(index)
 }
 
-spec fn Plan.has_fields(
-  self,
-  this: Row,
-  pairings: Pairings,
-  operands: [u32],
-  first_home: u32,
-  lane: Int,
-) -> Bool {
+spec fn Plan.has_fields(self, pairs: Pairs, operands: [u32], first_home: u32, lane: Int) -> Bool {
   require 0 <= lane < lanes and operands.size > lanes
 
-  byte = this[lane] % lanes
-  (assigns, settles) = (pairings.assigns[lane] != 0, pairings.settles[lane] != 0)
-  homes = (results[byte] != 0 and not assigns) or jumps[byte] != 0 or settles
+  byte = pairs.this[lane] % lanes
+  (assigns, settles) = (pairs.hands_to(lane, :set), pairs.settles(lane))
+  homes = (pairs.gives_result[lane] != 0 and not assigns) or jumps[byte] != 0 or settles
   @operands[lane] == operands[lane]
     and @a_bases[lane] == (if homes { first_home } else { operands[lane + Int(assigns)] })
     and @a_masks[lane] == mask(homes)
     and @b_masks[lane] == mask(pops[byte] >= 1 or settles)
     and @c_masks[lane] == mask(pops[byte] >= 2)
-    and @thresholds[lane]
-      == if settles or thresholds[byte] == 1 { 1 } else { mask(thresholds[byte] != 0) }
+    and @thresholds[lane] == if settles { 1 } else { widen(thresholds[byte]) }
 }
 
 spec fn mask(is_set: Bool) -> Int {
