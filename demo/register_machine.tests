@@ -23,20 +23,15 @@ test "a frame that's used again starts afresh, and isn't one that a call is stil
 
 // The run starts in the second function, so that one's first frame isn't made by a call.
 test "functions that call each other keep their own locals and constants" {
-  original = [100, 7].map(
-    constant => function_of(
-      """
-          get 1; push {constant}; add; set 1
-          get 0; jump_unless out
-          get 0; push 1; sub; call 0; get 0; push 1; sub; call 1; sub; get 1; mul; ret
-        out:
-          get 1; ret
-        """,
-      1,
-      2,
-    )
-  )
+  sources = [100, 7].map(constant => """
+      get 1; push {constant}; add; set 1
+      get 0; jump_unless out
+      get 0; push 1; sub; call 0; get 0; push 1; sub; call 1; sub; get 1; mul; ret
+    out:
+      get 1; ret
+    """)
 
+  original = sources.map(source => function_of(source, 1, 2))
   audit(original, [[0], [1], [2], [3]])
 }
 

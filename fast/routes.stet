@@ -27,8 +27,8 @@ const not_entered = u32.max_value()
 // So it has room for this many more.
 const entries_per_vector = 16
 
-// Typical code has fewer runs than one for every ten steps, and a few more. A long function is
-// rare, so it's left to make its own room.
+// These size the lists at first. Ten steps seldom make more than one run, though a short function
+// may have a few extra. A function with many runs is rare, so it's left to make its own room.
 const steps_per_run = 10
 const few_runs = 16
 const many_runs = 200
@@ -50,9 +50,9 @@ pub type Routes {
   rows: List<ExitRow> = [],
 
   // For each run, its exit and the first of its steps that's been reached.
-  run_count: Size = 0,
   exits: List<Exit> = [],
   entries: List<u32> = [],
+  run_count: Size = 0,
 
   // The revived runs that have yet to be left.
   revived: List<u32> = [],
