@@ -69,8 +69,6 @@ pub fn translate(functions: [StackFunction]) -> List<RegisterFunction> fails Bad
   var translator = Translator(), outputs = List<RegisterFunction>()
   outputs.reserve_exact(functions.size)
   for index in 0..functions.size {
-    invariant translator.is_ready() and outputs.size == index
-
     // Each function that's done already has what's promised for the whole module.
     invariant every earlier, output in outputs {
       is_translation(functions, functions[earlier], output)

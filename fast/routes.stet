@@ -386,7 +386,6 @@ fn Routes.leave_by_switch(
   claim @keeps_sizes(old self) and @done == (old @done).with_item_at(run, true)
   claim @has_left(code, steps) and @has_caught_up(swept) and only_enters(old @entries, @entries)
 
-  proof exit_is_its_step(steps, @run_exits(), run)
   @done = proof_only(@done.with_item_at(run, true))
   switch = @exits[run].step
   arms = scanner.arms_of(switch, code, steps)

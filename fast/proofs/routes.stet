@@ -424,11 +424,6 @@ spec fn are_rows(steps: [Step], rows: [ExitRow]) -> Bool {
     and every index in 0..steps.size / lanes + 1 { is_row(steps, index, rows[index]) }
 }
 
-proof fn exit_is_its_step(steps: [Step], exits: [Exit], run: Int) {
-  require are_exits(steps, exits), 0 <= run < exits.size
-  claim is_exit_of(steps, run, exits[run])
-}
-
 spec fn has_jumps(exits: [Exit], done: [Bool], jumps: [Jump], jump_count: Int) -> Bool {
   opaque
 

@@ -384,9 +384,7 @@ proof fn switch_extends_walk(
   prove now.knows_jumps(chart, next, end, end)
 
   prove now.knows_labels(chart, next, end)
-  prove now.knows_stacks(chart, next, end, end) by {
-    unfold before.knows_stacks(chart, walk, index, end)
-  }
+  prove now.knows_stacks(chart, next, end, end)
 
   prove every earlier in walk.trail {
     if has_switched(chart.setting, earlier) { now.knows_switch(chart, next, earlier, end, end) }
