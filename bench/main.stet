@@ -56,7 +56,7 @@ fn time_translation(title: Str, functions: [StackFunction]) {
   })
 
   bytes = functions.sum(function => function.code.size)
-  before = functions.sum(function => ops_in(function.code).size)
+  before = functions.sum(function => (ops_in(function.code) else panic("it was translated")).size)
   Console.print(
     "{title}: {bytes.with_commas()} bytes in {time.ms()} ms, {bytes / time.micros()} MB/s"
   )

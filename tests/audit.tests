@@ -1,10 +1,10 @@
 // Checks a translation against the rules in NOTES.md. It reads the stack code for itself, and takes
 // nothing from the translator but its output.
 import regcode { RegisterFunction, StackFunction }
-import ../bench/functions { function_of, op_at }
+import ../bench/functions { function_of }
 import ./copies { audit_copies }
 import ./faults { first_fault }
-import ./paths { Ways, comparison_before, greatest_depth, is_absorbed, ways_in }
+import ./paths { Ways, comparison_before, greatest_depth, is_absorbed, op_at, ways_in }
 import ./runs { Subject, audit_run, sources }
 
 // Runs the last function on both machines, once for each list of arguments.

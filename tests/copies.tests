@@ -1,8 +1,7 @@
 // Checks that each copy in a translation is one that rule 5 of NOTES.md allows. It follows the
 // stack code with a model of what each slot remembers, and takes nothing from the translator.
 import regcode { Instruction, RegisterFunction, StackFunction }
-import ../bench/functions { after, op_at }
-import ./paths { Ways, falls_through, is_join, pops_at, targets_of }
+import ./paths { Ways, after, falls_through, is_join, op_at, pops_at, targets_of }
 
 // A jump or a switch with more loose values than this counts as a join.
 const max_carried = 32

@@ -1,10 +1,10 @@
 // A jump to the end of a function's code is accepted if no path reaches it.
 import random
 import regcode { StackFunction, assemble }
-import ../bench/functions { after, function_of, function_with }
+import ../bench/functions { function_of, function_with }
 import ./audit { audit_or_refusal }
 import ./helpers { answer, expect_refusal, lines_of, listed, padding, translated }
-import ./paths { target_positions, ways_in }
+import ./paths { after, target_positions, ways_in }
 import ./programs { random_module }
 
 test "a function can end with a choice whose arms both return" {

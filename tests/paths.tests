@@ -1,10 +1,16 @@
 // Finds the paths through valid stack code, for the audits.
 import regcode { StackFunction, StackOp }
-import ../bench/functions { after, op_at }
 
 // For each instruction that can be reached, the offsets that lead to it. The caller's is -1. An
 // instruction comes after the first of those, and a switch is one way however many entries agree.
 pub type Ways = Map<Int, List<Int>>
+
+pub fn op_at(code: [u8], offset: Int) -> StackOp { StackOp.all[code[offset]] }
+
+pub fn after(code: [u8], offset: Int) -> Int {
+  op = op_at(code, offset)
+  offset + if op is :switch { 7 + 4 * Int(code.load_le16(offset + 1)) } else { 1 + op.operand.size }
+}
 
 // Returns where in the code a jump or a switch has its targets.
 pub fn target_positions(code: [u8], offset: Int) -> List<Int> {

@@ -1,11 +1,10 @@
 // Checks that one run does the same on both machines. It records the stack machine's run, and then
 // follows the register machine's through that recording.
 import regcode { Instruction, RegisterFunction, StackFunction, StackOp }
-import ../bench/functions { op_at }
 import ../demo/register_machine
 import ../demo/runtime { Place, Trap }
 import ../demo/stack_machine
-import ./paths { Ways, comparison_before, is_absorbed, is_join, targets_of }
+import ./paths { Ways, comparison_before, is_absorbed, is_join, op_at, targets_of }
 import ./programs { memory_size }
 
 // A run that's still going after this many instructions is only compared that far.
