@@ -6,8 +6,12 @@ import tasks
 import ../bench/functions { function_of, function_with }
 import ../core/batches { tiny_module }
 import ../demo/register_machine
+import ../demo/runtime { Place, Trap }
 import ../demo/stack_machine
 import ./faults { first_fault }
+
+// A run that takes longer than this is stopped, so that an endless loop fails its test.
+const max_steps = 100_000
 
 // A module with this in it is long enough to bring in the fast translator.
 pub fn padding() -> StackFunction { function_of("trap; ".repeat(tiny_module)) }
@@ -33,8 +37,14 @@ pub fn listed(source: Str, local_count: u16 = 2) -> List<Text> {
 pub fn answer(source: Str, first: Int, second: Int = 0) -> Int {
   function = function_of(source)
   output = translated(function)
-  var memory = List<Int>()
-  found = stack_machine.run([function], 0, [first, second], edit memory, (_, _, _) => {})
+  var memory = List<Int>(), steps = 0
+  found = stack_machine.run([function], 0, [first, second], edit memory, (index, offset, _) => {
+    steps += 1
+    if steps > max_steps {
+      fail Trap { place: Place { function: index, offset }, reason: :stopped }
+    }
+  })
+
   expect register_machine.run([output], 0, [first, second], edit memory, (_, _, _) => {}) == found
 
   found
