@@ -347,7 +347,7 @@ inline fn Routes.leave(
   // Only a branch enters the next run. An `if` here would be compiled as a jump, and mispredicted.
   unless_branch = not_entered * u32(not exit.is_branch())
   edit next = @entries[run + 1]
-  next = min(next, max(exit.step + 1, unless_branch))
+  next = min(next, (exit.step + 1) | unless_branch)
   edit entry = @entries[exit.target_run]
   entry = min(entry, exit.target)
 
