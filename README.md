@@ -77,7 +77,7 @@ The package has a fast translator in fast/, which leaves bad and unusual functio
 - **Each offset is the start of a stack instruction.** It's exactly the right one for arithmetic, loads, stores, calls, jumps, switches, `ret` and `trap`, whenever they run. For a comparison or a `move`, it's only proved to be an instruction of a fitting kind.
 - **The output grows in proportion.** For each byte of code, there are at most 35 instructions, 52 entries of `arguments`, one constant and a quarter of an entry of `targets`. Besides its locals, a frame has at most 15 registers for each byte, and 33 more.
 
-The helpers have proofs too. What you write with `append_to`, `append_switch` or `store_switch` reads back as you gave it, and `store_switch` changes only the targets of the switch at that offset, or of what looks like one. `for_constant` chooses a push that can hold its number, `target_for` returns the right entry or the default, and `assemble` never panics.
+The helpers have proofs too. What you write with `append_to`, `append_switch` or `store_switch` reads back as you gave it, and `store_switch` changes only the targets of the switch at that offset, or of what looks like one. That there is one is checked on every call. `for_constant` chooses a push that can hold its number, `target_for` returns the right entry or the default, and `assemble` never panics.
 
 The proofs have limits:
 
